@@ -1,0 +1,98 @@
+// Everything that the translator has recorded.
+import json { Json }
+import ./link { Filled, Link, LinkId, Links, MeaningId }
+
+// One sense of a term in one country's law. The definition may be empty.
+pub data Meaning { term: Filled, country: Filled, source: Filled, definition: Text = "" }
+
+pub type Web {
+  pub readonly meanings: Map<MeaningId, Meaning>,
+  pub readonly links: Links,
+  next_id: Int,
+}
+  // A link always joins two different meanings, both of which are recorded.
+  claim every _, link in @links {
+    link.from != link.to and @meanings.has(link.from) and @meanings.has(link.to)
+  }
+  claim every id, _ in @meanings { Int(id) < @next_id }
+  claim every id, _ in @links { Int(id) < @next_id }
+
+pub Web is Json
+
+pub type Refusal = meaning_is_gone | link_is_gone | linked_to_itself
+
+pub fn Web.new() -> Web { Web { meanings: Map(), links: Map(), next_id: 1 } }
+
+pub fn Web.meaning(self, id: MeaningId) -> read Meaning {
+  @meanings.get(id) else panic("no meaning has this id")
+}
+
+pub fn Web.link(self, id: LinkId) -> read Link { @links.get(id) else panic("no link has this id") }
+
+// However it's spelled, a new meaning replaces no other, and is linked to none.
+pub fn Web.add_meaning(edit self, meaning: Meaning) -> MeaningId {
+  claim not (old @meanings).has(result) and @meanings.get(result) == meaning
+  claim every id, other in old @meanings { @meanings.get(id) == other }
+  claim identical(@links, old @links)
+  claim every _, link in @links { link.from != result and link.to != result }
+
+  id = MeaningId(@next_id)
+  @next_id += 1
+  @meanings[id] = meaning
+  id
+}
+
+// Respelling a meaning doesn't merge it with another or link it, either.
+pub fn Web.change_meaning(edit self, id: MeaningId, meaning: Meaning) {
+  claim succeeds == (old @meanings).has(id)
+  claim if succeeds { @meanings.get(id) == meaning }
+  claim every other_id, other in old @meanings {
+    other_id == id or @meanings.get(other_id) == other
+  }
+
+  claim identical(@links, old @links)
+
+  if not @meanings.has(id) { fail Refusal.meaning_is_gone }
+  @meanings[id] = meaning
+}
+
+// The meaning's own links go with it, and nothing else does.
+pub fn Web.remove_meaning(edit self, id: MeaningId) {
+  claim not @meanings.has(id)
+  claim every other_id, other in old @meanings {
+    other_id == id or @meanings.get(other_id) == other
+  }
+
+  claim every link_id, link in old @links {
+    link.from == id or link.to == id or @links.get(link_id) == link
+  }
+
+  @links.retain((_, link) => not link.touches(id))
+  @meanings.retain((other_id, _) => other_id != id)
+}
+
+fn Web.check_ends(self, link: Link) {
+  if link.from == link.to { fail Refusal.linked_to_itself }
+  if not @meanings.has(link.from) or not @meanings.has(link.to) { fail Refusal.meaning_is_gone }
+}
+
+// A link is accepted even if it contradicts others, since real sources do.
+pub fn Web.add_link(edit self, link: Link) -> LinkId {
+  claim succeeds == (link.from != link.to and @meanings.has(link.from) and @meanings.has(link.to))
+  claim if succeeds { @links.get(result) == link }
+  claim every id, other in old @links { @links.get(id) == other }
+
+  @check_ends(link)
+  id = LinkId(@next_id)
+  @next_id += 1
+  @links[id] = link
+  id
+}
+
+pub fn Web.change_link(edit self, id: LinkId, link: Link) {
+  if not @links.has(id) { fail Refusal.link_is_gone }
+  @check_ends(link)
+  @links[id] = link
+}
+
+pub fn Web.remove_link(edit self, id: LinkId) { @links.retain((other_id, _) => other_id != id) }
