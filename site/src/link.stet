@@ -19,3 +19,29 @@ pub data Link {
 pub type Links = Map<LinkId, Link>
 
 pub fn Link.touches(self, meaning: MeaningId) -> Bool { @from == meaning or @to == meaning }
+
+// A link, read in the direction that it's being followed.
+pub data Hop { link: LinkId, from: MeaningId, relation: Relation, to: MeaningId }
+
+// Whether the hop says just what the link that it names says.
+pub fn Hop.is_recorded_in(self, links: Links) -> Bool {
+  link = links.get(@link) else return false
+  (link.from == @from and link.to == @to and link.relation == @relation)
+    or (link.from == @to and link.to == @from and link.relation == @relation.reversed())
+}
+
+// The hop that leaves a meaning by this link, or none if the link doesn't touch that meaning.
+pub fn hop_from(links: Links, from: MeaningId, id: LinkId) -> Hop? {
+  claim (result is not none) == (links.get(id) is some(link) and link.touches(from))
+  claim if result is some(hop) {
+    hop.link == id and hop.from == from and hop.is_recorded_in(links)
+  }
+
+  link = try links.get(id)
+  if link.from == from {
+    return Hop { link: id, from, relation: link.relation, to: link.to }
+  }
+
+  if link.to != from { return none }
+  Hop { link: id, from, relation: link.relation.reversed(), to: link.from }
+}

@@ -1,0 +1,99 @@
+// A chain of hops, and what it shows about its first and last meanings. Every inference on the page
+// is a Chain, so a conclusion can't be parted from the links that it rests on.
+import ./link { Hop, LinkId, Links, MeaningId, hop_from }
+import ./relation { Possible, Relation }
+
+pub type Chain {
+  pub readonly start: MeaningId,
+  pub readonly end: MeaningId,
+  pub readonly hops: List<Hop>,
+  pub readonly possible: Possible,
+}
+  claim leads(@hops, @start, @end)
+  claim @possible == conclusion(@hops)
+
+// Whether the hops go from start to end, each beginning where the one before it ended.
+pub spec fn leads(hops: [Hop], start: MeaningId, end: MeaningId) -> Bool {
+  last = hops.last() else return start == end
+  last.to == end and leads(hops[..hops.size - 1], start, last.from)
+}
+
+pub spec fn conclusion(hops: [Hop]) -> Possible {
+  last = hops.last() else return Possible.only(:equal)
+  conclusion(hops[..hops.size - 1]).then(last.relation)
+}
+
+pub fn Chain.new(start: MeaningId) -> Chain {
+  Chain { start, end: start, hops: [], possible: Possible.only(:equal) }
+}
+
+pub fn Chain.then(take self, hop: Hop) -> Chain {
+  require hop.from == @end
+
+  Chain { start: @start, end: hop.to, hops: @hops + [hop], possible: @possible.then(hop.relation) }
+}
+
+pub fn Chain.rests_on(self, links: Links) -> Bool { @hops.all(hop => hop.is_recorded_in(links)) }
+
+pub fn Chain.link_ids(self) -> List<LinkId> { @hops.map(hop => hop.link) }
+
+pub fn Chain.stops(self) -> List<MeaningId> { [@start] + @hops.map(hop => hop.to) }
+
+pub fn Chain.visits(self, meaning: MeaningId) -> Bool {
+  @start == meaning or @hops.any(hop => hop.to == meaning)
+}
+
+// The chain as it stood after each of its hops.
+pub fn Chain.stages(self) -> List<Chain> {
+  var stages = List<Chain>(), so_far = Chain(@start)
+  for hop in @hops {
+    so_far = so_far.then(hop)
+    stages.push(so_far)
+  }
+
+  stages
+}
+
+// Follows the links in order. It stops at one that has been deleted, no longer joins on, or leads
+// back to a meaning that has been visited.
+pub fn follow(links: Links, start: MeaningId, ids: [LinkId]) -> Chain {
+  claim result.start == start and result.rests_on(links)
+
+  var chain = Chain(start)
+  for id in ids {
+    hop = hop_from(links, chain.end, id) else break
+    if chain.visits(hop.to) { break }
+    chain = chain.then(hop)
+  }
+
+  chain
+}
+
+// A chain establishes equivalence when all of its hops are equal, and at no other time.
+pub proof fn only_equal_hops_give_equivalence(chain: Chain) {
+  claim (chain.possible.settled() == :equal) == every hop in chain.hops { hop.relation == :equal }
+
+  doubt_remains(chain.hops)
+}
+
+// So a broader step followed by a narrower one never does, nor the other way round, whatever comes
+// before or after them.
+pub proof fn broader_and_narrower_never_cancel(chain: Chain, at: Int) {
+  require 0 <= at < chain.hops.size - 1
+  require chain.hops[at].relation is :broader | :narrower
+  require chain.hops[at + 1].relation == chain.hops[at].relation.reversed()
+  claim chain.possible.settled() != :equal
+
+  only_equal_hops_give_equivalence(chain)
+}
+
+// Once a hop isn't equal, some relation other than equal stays possible for good.
+proof fn doubt_remains(hops: [Hop]) {
+  claim if hops.all(hop => hop.relation == :equal) {
+    conclusion(hops) == Possible.only(:equal)
+  } else {
+    any other: Relation { other != :equal and conclusion(hops).has(other) }
+  }
+
+  if not hops.is_empty() { doubt_remains(hops[..hops.size - 1]) }
+}

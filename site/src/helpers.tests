@@ -1,0 +1,26 @@
+import ./chain { Chain, follow }
+import ./link { Link, LinkId, Links, MeaningId }
+import ./relation { Relation }
+
+// Each link's id is its position.
+pub fn links_of(facts: [(Int, Relation, Int)]) -> Links {
+  var links: Links = Map()
+  for id, (from, relation, to) in facts {
+    links[LinkId(id)] = Link {
+      from: MeaningId(from),
+      relation,
+      to: MeaningId(to),
+      source: "A book",
+    }
+  }
+
+  links
+}
+
+// A chain through the meanings 0, 1, 2 and so on.
+pub fn chain_of(steps: [Relation]) -> Chain {
+  links = links_of(List.filled_by(steps.size, i => (i, steps[i], i + 1)))
+  follow(links, MeaningId(0), links.keys())
+}
+
+pub fn numbers(ids: [LinkId]) -> List<Int> { ids.map(id => Int(id)) }

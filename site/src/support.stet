@@ -1,0 +1,33 @@
+// Whether what's known about two meanings supports translating one by the other.
+import ./chain { Chain }
+import ./relation { Possible }
+
+pub table Support | allows_translation: Bool | label: Str      | tone: Literal {
+  equivalent      | true                     | "Equivalent"    | "success"
+  partial         | true                     | "Partial match" | "warning"
+  // The meanings have cases in common, but nobody could say how they differ.
+  unsettled       | false                    | "Unsettled"     | "danger"
+  // For all that's known, they have no case in common.
+  unsupported     | false                    | "Unsupported"   | "danger"
+  distinct        | false                    | "Distinct"      | "danger"
+}
+
+pub fn support_of(possible: Possible) -> Support {
+  claim (result == :equivalent) == (possible == Possible.only(:equal))
+  claim result.allows_translation == (possible.settled() is some(known) and known != :distinct)
+
+  // She's never told that a term will do while it might have nothing in common with the original.
+  claim if result.allows_translation { not possible.has(:distinct) }
+
+  match possible.settled() {
+    some(:equal) => :equivalent
+    some(:distinct) => :distinct
+    some(_) => :partial
+    none => if possible.has(:distinct) { :unsupported } else { :unsettled }
+  }
+}
+
+// The position of the hop at which the chain stopped supporting a translation.
+pub fn breaking_hop(chain: Chain) -> Size? {
+  chain.stages().find_where(stage => not support_of(stage.possible).allows_translation)
+}

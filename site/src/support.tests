@@ -1,0 +1,17 @@
+import ./helpers { chain_of }
+import ./relation { Relation }
+
+fn support_after(steps: [Relation]) -> Support { support_of(chain_of(steps).possible) }
+
+expect support_after([:equal, :equal]) == :equivalent
+expect support_after([:narrower, :equal, :narrower]) == :partial
+expect support_after([:equal, :overlapping]) == :partial
+expect support_after([:broader, :narrower]) == :unsettled
+expect support_after([:narrower, :broader]) == :unsupported
+expect support_after([:overlapping, :overlapping]) == :unsupported
+expect support_after([:narrower, :distinct]) == :distinct
+expect breaking_hop(chain_of([:narrower, :equal, :broader, :equal])) == 2
+
+test "a chain that has broken never supports a translation again" (steps: List<Relation>) {
+  expect (breaking_hop(chain_of(steps)) is none) == support_after(steps).allows_translation
+}
