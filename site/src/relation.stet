@@ -44,7 +44,7 @@ pub table can_give(first: Relation, second: Relation, outcome: Relation) -> Bool
 // The relations that two meanings may still have. The fewer are left, the more is known.
 pub type Possible { equal: Bool, broader: Bool, narrower: Bool, overlapping: Bool, distinct: Bool }
 
-fn those(is_possible: fn(Relation) -> Bool) -> Possible {
+pub fn Possible.those(is_possible: fn(Relation) -> Bool) -> Possible {
   Possible {
     equal: is_possible(:equal),
     broader: is_possible(:broader),
@@ -54,9 +54,9 @@ fn those(is_possible: fn(Relation) -> Bool) -> Possible {
   }
 }
 
-pub fn Possible.anything() -> Possible { those(_ => true) }
+pub fn Possible.anything() -> Possible { Possible.those(_ => true) }
 
-pub fn Possible.only(relation: Relation) -> Possible { those(other => other == relation) }
+pub fn Possible.only(relation: Relation) -> Possible { Possible.those(other => other == relation) }
 
 pub fn Possible.has(self, relation: Relation) -> Bool {
   match relation {
@@ -83,7 +83,9 @@ pub fn Possible.then(self, step: Relation) -> Possible {
     result.has(outcome) == any so_far: Relation { @has(so_far) and can_give(so_far, step, outcome) }
   }
 
-  those(outcome => Relation.all.any(so_far => @has(so_far) and can_give(so_far, step, outcome)))
+  Possible.those(
+    outcome => Relation.all.any(so_far => @has(so_far) and can_give(so_far, step, outcome))
+  )
 }
 
 // What's left when two lines of reasoning about the same two meanings are both believed.
@@ -92,5 +94,5 @@ pub fn Possible.intersect(self, other: Possible) -> Possible {
     result.has(relation) == (@has(relation) and other.has(relation))
   }
 
-  those(relation => @has(relation) and other.has(relation))
+  Possible.those(relation => @has(relation) and other.has(relation))
 }

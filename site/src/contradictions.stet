@@ -1,0 +1,40 @@
+// Finding the links that can't all be true.
+import ./chain { Chain }
+import ./link { LinkId, Links }
+import ./routes { Network }
+
+// A link, and a chain of other links between the same two meanings that rules out what it says.
+pub type Contradiction { pub readonly link: LinkId, pub readonly against: Chain }
+
+pub fn Contradiction.link_ids(self) -> List<LinkId> { [@link] + @against.link_ids() }
+
+spec fn is_real(found: Contradiction, links: Links) -> Bool {
+  link = links.get(found.link) else return false
+  found.against.rests_on(links)
+    and found.against.start == link.from
+    and found.against.end == link.to
+    and not found.against.possible.has(link.relation)
+}
+
+// Every link in an impossible loop is contradicted by the rest of it. The loop is reported once,
+// from the side of its newest link.
+pub fn find_contradictions(network: Network) -> List<Contradiction> {
+  claim every found in result { is_real(found, network.links) }
+
+  var contradictions = List<Contradiction>(), loops = Set<List<Int>>()
+  for id in reverse network.links.keys() {
+    link = network.links[id]
+    routes = network.routes(link.from, link.to, Set.of([id]))
+    against = routes.first_where(route => not route.possible.has(link.relation)) else continue
+    contradiction = Contradiction { link: id, against }
+    members = contradiction.link_ids().map(member => Int(member)).sorted()
+    if not loops.has(members) { contradictions.push(contradiction) }
+    loops.add(members)
+  }
+
+  contradictions
+}
+
+pub fn disputed_links(contradictions: [Contradiction]) -> Set<LinkId> {
+  Set.of(contradictions.flat_map(contradiction => contradiction.link_ids()))
+}

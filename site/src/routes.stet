@@ -1,0 +1,85 @@
+// Searching the whole web for what can be said about two meanings.
+import ./chain { Chain }
+import ./link { Hop, LinkId, Links, MeaningId, hop_from }
+import ./relation { Possible, Relation }
+
+// The links, with an index of those that touch each meaning.
+pub type Network { pub readonly links: Links, exits: Map<MeaningId, List<LinkId>> }
+
+pub fn Network.new(links: Links) -> Network {
+  var exits = Map<MeaningId, List<LinkId>>()
+  for id, link in links {
+    exits.get_or_insert(link.from, []).push(id)
+    exits.get_or_insert(link.to, []).push(id)
+  }
+
+  Network { links, exits }
+}
+
+pub fn Network.hops_from(self, meaning: MeaningId) -> List<Hop> {
+  claim every hop in result { hop.from == meaning and hop.is_recorded_in(@links) }
+
+  ids = @exits.get(meaning) else return []
+  ids.filter_map(id => hop_from(@links, meaning, id))
+}
+
+// A shortest chain from start to end for each conclusion that can be reached, shortest first. A
+// chain that has come to allow every relation can never rule one out again, so it's dropped.
+pub fn Network.routes(self, start: MeaningId, end: MeaningId, avoided: Set<LinkId>) -> List<Chain> {
+  claim every route in result { route.end == end and is_fair(route, start, @links, avoided) }
+
+  var chains: List<Chain> = [Chain(start)], seen = Set<(MeaningId, Possible)>(), next = 0
+  while next < chains.size {
+    invariant chains.all(found => is_fair(found, start, @links, avoided))
+
+    chain = copy chains[next]
+    next += 1
+    if chain.end == end { continue }
+
+    for hop in @hops_from(chain.end) {
+      invariant chains.all(found => is_fair(found, start, @links, avoided))
+
+      possible = chain.possible.then(hop.relation)
+      if possible == Possible.anything() or seen.has((hop.to, possible)) { continue }
+      if avoided.has(hop.link) or chain.visits(hop.to) { continue }
+      seen.add((hop.to, possible))
+      chains.push(chain.then(hop))
+    }
+  }
+
+  chains.filter(chain => chain.end == end)
+}
+
+spec fn is_fair(route: Chain, start: MeaningId, links: Links, avoided: Set<LinkId>) -> Bool {
+  route.start == start
+    and route.rests_on(links)
+    and route.hops.all(hop => not avoided.has(hop.link))
+}
+
+// What's left if all of the routes are believed.
+pub fn allowed_by(routes: [Chain]) -> Possible {
+  claim every relation: Relation {
+    result.has(relation) == routes.all(route => route.possible.has(relation))
+  }
+
+  Possible.those(relation => routes.all(route => route.possible.has(relation)))
+}
+
+// The other routes between the trail's ends that rule out something more than the trail does.
+pub fn Network.better_routes(self, trail: Chain, avoided: Set<LinkId>) -> List<Chain> {
+  claim every route in result {
+    route.end == trail.end and is_fair(route, trail.start, @links, avoided)
+  }
+
+  var candidates = @routes(trail.start, trail.end, avoided)
+  candidates.sort_by(route => route.possible.list().size)
+
+  var better = List<Chain>(), possible = trail.possible
+  for route in candidates {
+    narrowed = possible.intersect(route.possible)
+    if narrowed != possible { better.push(route) }
+    possible = narrowed
+  }
+
+  better
+}

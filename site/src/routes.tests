@@ -1,0 +1,25 @@
+import ./chain { follow }
+import ./helpers { links_of, numbers }
+import ./venn_model { Number, can_all_be_true, consistent_part, facts_from, meaning_count }
+
+test "the routes rule out just what the Venn model does" (drawn: List<(Number, Relation, Number)>) {
+  facts = consistent_part(facts_from(drawn))
+  network = Network(links_of(facts))
+  for end in 1..meaning_count {
+    found = allowed_by(network.routes(MeaningId(0), MeaningId(end), Set()))
+    expected = Relation.all.filter(relation => can_all_be_true(facts + [(0, relation, end)]))
+    expect found.list() == expected
+  }
+}
+
+test "routes that settle nothing alone can settle it together, unless one is avoided" {
+  links =
+    links_of([(0, :broader, 1), (1, :overlapping, 3), (0, :overlapping, 2), (2, :narrower, 3)])
+  trail = follow(links, MeaningId(0), [LinkId(0), LinkId(1)])
+  better = Network(links).better_routes(trail, Set())
+
+  expect better.map(route => numbers(route.link_ids())) == [[2, 3]]
+  expect allowed_by(better).settled() is none
+  expect allowed_by(better + [trail]).settled() == :overlapping
+  expect Network(links).better_routes(trail, Set.of([LinkId(3)])).is_empty()
+}
