@@ -1,0 +1,17 @@
+import ./sample { sample_web }
+import ./web { Meaning }
+
+fn found(web: Web, typed: Str) -> List<Text> {
+  names = names_in(web)
+  search(names, typed).map(id => names[id].text())
+}
+
+expect found(sample_web(), "APROPIACION") == ["apropiación indebida (Spain)"]
+expect found(sample_web(), " mex  robo") == ["robo (Mexico)"]
+expect found(sample_web(), "v") == ["vol (France)", "robo con violencia (Spain)"]
+
+test "two senses of a term in one country are numbered" {
+  var web = sample_web()
+  _ = web.add_meaning(Meaning { term: "vol", country: "France", source: "Code des transports" })
+  expect found(web, "vol") == ["vol (France, sense 1)", "vol (France, sense 2)"]
+}
