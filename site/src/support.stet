@@ -2,14 +2,14 @@
 import ./chain { Chain }
 import ./relation { Possible }
 
-pub table Support | allows_translation: Bool | label: Str      | tone: Literal {
-  equivalent      | true                     | "Equivalent"    | "success"
-  partial         | true                     | "Partial match" | "warning"
+pub table Support | allows_translation: Bool | label: Str        | tone: Literal {
+  equivalent      | true                     | "equivalent"      | "success"
+  partial         | true                     | "a partial match" | "warning"
   // The meanings have cases in common, but nobody could say how they differ.
-  unsettled       | false                    | "Unsettled"     | "danger"
+  unsettled       | false                    | "unsettled"       | "danger"
   // For all that's known, they have no case in common.
-  unsupported     | false                    | "Unsupported"   | "danger"
-  distinct        | false                    | "Distinct"      | "danger"
+  unsupported     | false                    | "unsupported"     | "danger"
+  distinct        | false                    | "ruled out"       | "danger"
 }
 
 pub fn support_of(possible: Possible) -> Support {

@@ -1,0 +1,7 @@
+import test_tabs { BrowserTab, css }
+
+pub fn hop_to(tab: BrowserTab, name: Str) { tab.click(css(".choice .term", text: name)) }
+
+pub fn stops(tab: BrowserTab) -> List<Text> { tab.texts(css(".stop .term")) }
+
+pub fn text_of(tab: BrowserTab, selector: Str) -> Text { tab.texts(css(selector)).join(" | ") }

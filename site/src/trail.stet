@@ -1,0 +1,46 @@
+// The trail that she has walked. Only its links' ids are kept, and its chain is worked out from the
+// web as it stands, so it can't go on showing what a changed or deleted link used to say.
+import json { Json }
+import storage
+import ./chain { Chain, follow }
+import ./link { Hop, LinkId, MeaningId }
+import ./notebook
+
+data Walk { start: MeaningId, links: List<LinkId> = [] }
+Walk is Json
+
+live store = storage.slot<Walk?>("trail", none, area: :session)
+
+// This is none only when the web is empty.
+pub live walked: Chain? = current_chain()
+
+fn current_chain() -> Chain? {
+  web = notebook.web
+  if @store.value is some(walk) and web.meanings.has(walk.start) {
+    return follow(web.links, walk.start, walk.links)
+  }
+
+  // A first visit opens a few hops into the sample, so that there's something to see.
+  opening: List<LinkId> = if notebook.is_sample { web.links.keys()[..3] } else { [] }
+  follow(web.links, try web.meanings.keys().first(), opening)
+}
+
+pub fn start_at(meaning: MeaningId) { @store.set(Walk { start: meaning }) }
+
+pub fn show(chain: Chain) {
+  @store.set(Walk { start: chain.start, links: chain.link_ids() })
+}
+
+pub fn step(hop: Hop) {
+  if @walked is some(chain) and chain.end == hop.from { show(chain.then(hop)) }
+}
+
+pub fn go_back_to(meaning: MeaningId) {
+  chain = @walked else return
+  show(chain.stages().first_where(stage => stage.end == meaning) else Chain(chain.start))
+}
+
+// The hops that lead on from the chain's end, to meanings that it hasn't visited.
+pub fn onward_hops(chain: Chain) -> List<Hop> {
+  notebook.network.hops_from(chain.end).filter(hop => not chain.visits(hop.to))
+}

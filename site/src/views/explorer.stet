@@ -1,0 +1,27 @@
+// The main screen, where she moves from term to term.
+import ../chain { Chain }
+import ./onward { Onward }
+import ./steps { Steps }
+import ./term { Term }
+import ./verdict { Verdict }
+
+pub view Explorer(chain: Chain) {
+  <div class="explorer">
+    <div class="column">
+      <Onward chain={chain}/>
+    </div>
+    <div class="column">
+      if chain.hops.is_empty() {
+        <section class="panel">
+          <h2>"The trail starts at " <Term id={chain.start}/></h2>
+          <p class="muted">
+            "Hop to a linked term. After each hop, you’ll see what can still be said about the first term and the last."
+          </p>
+        </section>
+      } else {
+        <Verdict chain={chain}/>
+        <Steps chain={chain}/>
+      }
+    </div>
+  </div>
+}

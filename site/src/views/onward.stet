@@ -1,0 +1,44 @@
+// The meaning that the trail has reached, and where each of its links would lead.
+import ../chain { Chain }
+import ../link { Hop }
+import ../notebook
+import ../support { support_of }
+import ../trail
+import ./term { Term }
+
+pub view Onward(chain: Chain) {
+  live hops = trail.onward_hops(chain)
+
+  meaning = notebook.web.meaning(chain.end)
+
+  <section class="onward panel" aria-label="Where next" tabindex="-1">
+    <header>
+      <hgroup class="here">
+        <h2>"Onward from " <Term id={chain.end}/></h2>
+        <p>
+          if not meaning.definition.is_empty() { "{meaning.definition} · " }
+          <cite>{meaning.source}</cite>
+        </p>
+      </hgroup>
+    </header>
+    if @hops.is_empty() {
+      <p class="muted">"No recorded link leads on from here."</p>
+    } else {
+      <div class="choices">
+        for hop in @hops key hop.link { <Choice chain={chain} hop={hop}/> }
+      </div>
+    }
+  </section>
+}
+
+view Choice(chain: Chain, hop: Hop) {
+  support = support_of(chain.possible.then(hop.relation))
+
+  <button class="plain choice" on.click={trail.step(hop)}>
+    <Term id={hop.to}/>
+    <small>
+      <strong>"{hop.relation.effect} the meaning"</strong>" · {notebook.web.link(hop.link).source}"
+    </small>
+    <span class="tag" data-tone={support.tone}>"Trail would be: {support.label}"</span>
+  </button>
+}

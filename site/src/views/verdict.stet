@@ -1,0 +1,58 @@
+// What the trail shows about its first and last terms.
+import icons { Icon }
+import ../chain { Chain }
+import ../notebook
+import ../relation { Possible, Relation }
+import ../support { Support, support_of }
+import ../wording
+import ./term { Term }
+import ./venn { Venn }
+
+table headline(support: Support) -> Str {
+  :equivalent                => "This chain supports a direct translation"
+  :partial                   => "This chain supports a translation with a note"
+  :distinct                  => "This chain rules out a translation"
+  :unsettled or :unsupported => "This chain no longer supports a translation"
+}
+
+pub view Verdict(chain: Chain) {
+  support = support_of(chain.possible)
+
+  <section class="verdict panel" aria-label="Verdict" data-tone={support.tone}>
+    <p class="headline" role="status">
+      <Icon
+        name={if support.allows_translation { icons.circle_check } else { icons.triangle_alert }}
+      />
+      {headline(support)}
+    </p>
+    <Conclusion chain={chain}/>
+    <Possibilities possible={chain.possible}/>
+    <p class="advice">{wording.advice(notebook.names, chain)}</p>
+  </section>
+}
+
+view Conclusion(chain: Chain) {
+  settled = chain.possible.settled()
+
+  <h2 class="conclusion">
+    <span class="first"><Term id={chain.start}/></span>
+    " {settled?.phrase else "has no settled relation to"} "
+    <span class="last"><Term id={chain.end}/></span>
+  </h2>
+}
+
+view Possibilities(possible: Possible) {
+  <ul class="possibilities" aria-label="The five relations">
+    for relation in Relation.all {
+      is_possible = possible.has(relation)
+      <li class.possible={is_possible}>
+        <Venn relation={relation}/>
+        if is_possible {
+          {relation.name}
+        } else {
+          <s>{relation.name}</s><span class="sr-only">" is ruled out"</span>
+        }
+      </li>
+    }
+  </ul>
+}
