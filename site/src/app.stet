@@ -1,3 +1,4 @@
+import widgets/toasts
 import ./trail
 import ./views/explorer { Explorer }
 import ./views/venn { Venn }
@@ -10,5 +11,6 @@ view Page() {
     <main>
       if trail.walked is some(chain) { <Explorer chain={chain}/> }
     </main>
+    <toasts.ToastList/>
   </div>
 }

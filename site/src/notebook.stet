@@ -1,5 +1,6 @@
 // The translator's web as the browser keeps it, and what's worked out from it.
 import storage
+import ./contradictions { disputed_links, find_contradictions }
 import ./link { MeaningId }
 import ./names { Name, names_in }
 import ./routes { Network }
@@ -12,5 +13,7 @@ pub live web = @store.value
 pub live is_sample = @store.found is none
 pub live names = names_in(@web)
 pub live network = Network(@web.links)
+pub live contradictions = find_contradictions(@network)
+pub live disputed = disputed_links(@contradictions)
 
 pub fn name(id: MeaningId) -> Name { @names[id] }

@@ -5,3 +5,13 @@ pub fn hop_to(tab: BrowserTab, name: Str) { tab.click(css(".choice .term", text:
 pub fn stops(tab: BrowserTab) -> List<Text> { tab.texts(css(".stop .term")) }
 
 pub fn text_of(tab: BrowserTab, selector: Str) -> Text { tab.texts(css(selector)).join(" | ") }
+
+pub fn pick(tab: BrowserTab, field: Str, typed: Str) {
+  tab.type(field, typed)
+  tab.press("enter")
+}
+
+pub fn compare(tab: BrowserTab, first: Str, last: Str) {
+  pick(tab, "First term", first)
+  pick(tab, "Last term", last)
+}

@@ -83,3 +83,28 @@ pub fn Network.better_routes(self, trail: Chain, avoided: Set<LinkId>) -> List<C
 
   better
 }
+
+// A shortest chain to each meaning that's connected to this one, nearest first.
+pub fn Network.reach(self, start: MeaningId) -> List<Chain> {
+  var chains: List<Chain> = [Chain(start)], seen = Set.of([start]), next = 0
+  while next < chains.size {
+    for hop in @hops_from(chains[next].end) {
+      if not seen.has(hop.to) { chains.push(chains[next].then(hop)) }
+      seen.add(hop.to)
+    }
+
+    next += 1
+  }
+
+  chains
+}
+
+// The route that rules out the most, keeping off disputed links if one that says anything can. It's
+// none if no links connect the two meanings.
+pub fn Network.best_route(self, start: MeaningId, end: MeaningId, disputed: Set<LinkId>) -> Chain? {
+  most_telling(@routes(start, end, disputed))
+    else most_telling(@routes(start, end, Set()))
+    else @reach(start).first_where(chain => chain.end == end)
+}
+
+fn most_telling(routes: [Chain]) -> Chain? { routes.min_by(route => route.possible.list().size) }

@@ -2,6 +2,7 @@
 // web as it stands, so it can't go on showing what a changed or deleted link used to say.
 import json { Json }
 import storage
+import widgets/toasts
 import ./chain { Chain, follow }
 import ./link { Hop, LinkId, MeaningId }
 import ./notebook
@@ -38,6 +39,17 @@ pub fn step(hop: Hop) {
 pub fn go_back_to(meaning: MeaningId) {
   chain = @walked else return
   show(chain.stages().first_where(stage => stage.end == meaning) else Chain(chain.start))
+}
+
+pub fn find_way_to(meaning: MeaningId) {
+  start = @walked?.start else return
+  if notebook.network.best_route(start, meaning, notebook.disputed) is some(route) {
+    show(route)
+  } else {
+    (first, last) = (notebook.name(start).text(), notebook.name(meaning).text())
+    start_at(start)
+    toasts.show("No links connect {first} to {last}, so nothing can be said.", kind: :warning)
+  }
 }
 
 // The hops that lead on from the chain's end, to meanings that it hasn't visited.

@@ -1,5 +1,5 @@
 import test_tabs { css, open_tab }
-import ./page_helpers { hop_to, stops, text_of }
+import ./page_helpers { compare, hop_to, stops, text_of }
 
 with test_tabs
 
@@ -47,4 +47,42 @@ test "going back to a stop shortens the trail, which outlasts a reload" {
   expect text_of(tab, ".headline") == "This chain rules out a translation"
   hop_to(tab, "burglary (England and Wales)")
   expect text_of(tab, ".possible") == "narrower | overlapping | distinct"
+}
+
+test "choosing two terms finds the route that says most, though another is as short" {
+  tab = open_tab("/")
+  compare(tab, "hurto", "robbery")
+  expect text_of(tab, ".conclusion") == "hurto (Spain) is distinct from robbery (England and Wales)"
+
+  compare(tab, "theft", "robo spain")
+  expect stops(tab)
+    == ["theft (England and Wales)", "vol (France)", "robo (Mexico)", "robo (Spain)"]
+  expect text_of(tab, ".advice")
+    == "Translate with a note: robo (Spain) leaves out cases that theft (England and Wales) covers."
+}
+
+test "a broader step and then a narrower one don't establish equivalence" {
+  tab = open_tab("/")
+  compare(tab, "robo spain", "robbery")
+  hop_to(tab, "theft (England and Wales)")
+  expect text_of(tab, ".headline") == "This chain no longer supports a translation"
+  expect tab.texts(css(".so-far"))
+    == ["so far: broader", "so far: broader", "so far: equal, broader, narrower or overlapping"]
+  expect tab.has_text(css(".break"), "Narrowing and then widening")
+}
+
+test "nothing is said of identical spellings that she hasn't linked" {
+  tab = open_tab("/")
+  compare(tab, "robo spain", "robo argentina")
+  expect tab.is_visible(
+    "No links connect robo (Spain) to robo (Argentina), so nothing can be said."
+  )
+  expect tab.count(css(".verdict")) == 0 and tab.value("Last term") == ""
+}
+
+test "a search that's abandoned leaves the chosen term showing" {
+  tab = open_tab("/")
+  tab.type("First term", "not a term")
+  tab.focus("Last term")
+  expect tab.value("First term") == "hurto (Spain)"
 }

@@ -1,6 +1,8 @@
 // The main screen, where she moves from term to term.
 import ../chain { Chain }
+import ../trail
 import ./onward { Onward }
+import ./picker { Picker }
 import ./steps { Steps }
 import ./term { Term }
 import ./verdict { Verdict }
@@ -8,6 +10,16 @@ import ./verdict { Verdict }
 pub view Explorer(chain: Chain) {
   <div class="explorer">
     <div class="column">
+      <section class="panel" aria-label="Term web">
+        <div class="ends">
+          <Picker label="First term" chosen={chain.start} on.pick={trail.start_at(value)}/>
+          <Picker
+            label="Last term"
+            chosen={chain.hops.last()?.to}
+            on.pick={trail.find_way_to(value)}
+          />
+        </div>
+      </section>
       <Onward chain={chain}/>
     </div>
     <div class="column">

@@ -1,0 +1,34 @@
+import widgets/combobox { Combobox }
+import ../link { MeaningId }
+import ../names { search }
+import ../notebook
+import ./term { Term }
+
+const most_options = 50
+
+// A field for choosing a meaning. If she types and leaves without picking, it shows the chosen
+// meaning again, so that it never seems to hold one that it doesn't.
+pub view Picker(label: Str, chosen: MeaningId?, on.pick: MeaningId) {
+  var typed: Text? = none
+  live matches = search(notebook.names, @typed else "")
+  live chosen_name = if chosen is some(id) { notebook.names.get(id)?.text() } else { none }
+
+  <label>
+    {label}
+    <Combobox
+      text={@typed else @chosen_name else ""}
+      options={@matches[..min(@matches.size, most_options)]}
+      mode={:auto_highlight}
+      placeholder="Type a term or a country"
+      no_options="No recorded meaning matches."
+      on.input={@typed = value}
+      on.blur={@typed = none}
+      on.pick={
+        @typed = none
+        on.pick(value)
+      }
+    >
+      view row(id) { <Term id={id}/> }
+    </Combobox>
+  </label>
+}
