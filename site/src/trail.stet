@@ -52,6 +52,15 @@ pub fn find_way_to(meaning: MeaningId) {
   }
 }
 
+// Goes back to a meaning that's on the trail, or on to one that's a hop away. For any other, it
+// finds a new way from the first term.
+pub fn go_to(meaning: MeaningId) {
+  chain = @walked else return
+  if chain.visits(meaning) { return go_back_to(meaning) }
+  hop = onward_hops(chain).first_where(next => next.to == meaning) else return find_way_to(meaning)
+  step(hop)
+}
+
 // The hops that lead on from the chain's end, to meanings that it hasn't visited.
 pub fn onward_hops(chain: Chain) -> List<Hop> {
   notebook.network.hops_from(chain.end).filter(hop => not chain.visits(hop.to))

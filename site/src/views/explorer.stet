@@ -1,6 +1,7 @@
 // The main screen, where she moves from term to term.
 import ../chain { Chain }
 import ../trail
+import ./map { WebMap }
 import ./onward { Onward }
 import ./picker { Picker }
 import ./steps { Steps }
@@ -19,6 +20,7 @@ pub view Explorer(chain: Chain) {
             on.pick={trail.find_way_to(value)}
           />
         </div>
+        <WebMap chain={chain}/>
       </section>
       <Onward chain={chain}/>
     </div>

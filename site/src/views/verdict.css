@@ -12,6 +12,7 @@
 }
 
 .conclusion { font-size: 1.35rem; font-weight: 400; line-height: 1.5; text-wrap: pretty }
+.first, .last { display: inline-block; line-height: 1.25 }
 .first { border-bottom: 2px solid var(--first) }
 .last { border-bottom: 2px dashed var(--last) }
 
