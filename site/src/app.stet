@@ -1,5 +1,9 @@
+import widgets/tabs
 import widgets/toasts
+import ./notebook
+import ./screens { Screen }
 import ./trail
+import ./views/disputes { Disputes }
 import ./views/explorer { Explorer }
 import ./views/venn { Venn }
 
@@ -7,10 +11,34 @@ view Page() {
   <div class="page">
     <header class="masthead">
       <h1><Venn relation={:overlapping}/>"Almost the Same Term"</h1>
+      <ScreenTabs/>
     </header>
     <main>
-      if trail.walked is some(chain) { <Explorer chain={chain}/> }
+      <tabs.Panel id="screens">
+        match screens.current {
+          :trail => if trail.walked is some(chain) { <Explorer chain={chain}/> }
+          :contradictions => <Disputes/>
+        }
+      </tabs.Panel>
     </main>
     <toasts.ToastList/>
   </div>
+}
+
+view ScreenTabs() {
+  <tabs.Tabs
+    id="screens"
+    class="screens"
+    aria-label="Screens"
+    items={Screen.all}
+    selected={screens.current}
+    on.select={screens.open(value)}
+  >
+    view label(screen) {
+      {screen.label}
+      if screen == :contradictions and not notebook.contradictions.is_empty() {
+        " " <span class="tag" data-tone="danger">{notebook.contradictions.size}</span>
+      }
+    }
+  </tabs.Tabs>
 }

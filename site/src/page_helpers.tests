@@ -15,3 +15,5 @@ pub fn compare(tab: BrowserTab, first: Str, last: Str) {
   pick(tab, "First term", first)
   pick(tab, "Last term", last)
 }
+
+pub fn open_contradictions(tab: BrowserTab) { tab.click(css("[role=tab]:last-child")) }

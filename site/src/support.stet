@@ -1,5 +1,6 @@
 // Whether what's known about two meanings supports translating one by the other.
 import ./chain { Chain }
+import ./link { LinkId }
 import ./relation { Possible }
 
 pub table Support | allows_translation: Bool | label: Str        | tone: Literal {
@@ -10,6 +11,7 @@ pub table Support | allows_translation: Bool | label: Str        | tone: Literal
   // For all that's known, they have no case in common.
   unsupported     | false                    | "unsupported"     | "danger"
   distinct        | false                    | "ruled out"       | "danger"
+  disputed        | false                    | "disputed"        | "danger"
 }
 
 pub fn support_of(possible: Possible) -> Support {
@@ -25,6 +27,15 @@ pub fn support_of(possible: Possible) -> Support {
     some(_) => :partial
     none => if possible.has(:distinct) { :unsupported } else { :unsettled }
   }
+}
+
+// Whatever a chain seems to show, it's no support while one of its links is disputed.
+pub fn judge(chain: Chain, disputed: Set<LinkId>) -> Support {
+  claim if result.allows_translation {
+    result == support_of(chain.possible) and every hop in chain.hops { not disputed.has(hop.link) }
+  }
+
+  if chain.hops.any(hop => disputed.has(hop.link)) { :disputed } else { support_of(chain.possible) }
 }
 
 // The position of the hop at which the chain stopped supporting a translation.

@@ -1,14 +1,20 @@
 // The main screen, where she moves from term to term.
 import ../chain { Chain }
+import ../finding { Finding }
+import ../notebook
 import ../trail
+import ./disputes { Dispute }
 import ./map { WebMap }
 import ./onward { Onward }
+import ./other_routes { OtherRoutes }
 import ./picker { Picker }
 import ./steps { Steps }
 import ./term { Term }
 import ./verdict { Verdict }
 
 pub view Explorer(chain: Chain) {
+  live finding = Finding(chain, notebook.network, notebook.contradictions)
+
   <div class="explorer">
     <div class="column">
       <section class="panel" aria-label="Term web">
@@ -35,6 +41,8 @@ pub view Explorer(chain: Chain) {
       } else {
         <Verdict chain={chain}/>
         <Steps chain={chain}/>
+        for dispute in @finding.disputes key dispute.link { <Dispute contradiction={dispute}/> }
+        if not @finding.other_routes.is_empty() { <OtherRoutes finding={@finding}/> }
       }
     </div>
   </div>

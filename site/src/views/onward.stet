@@ -2,7 +2,7 @@
 import ../chain { Chain }
 import ../link { Hop }
 import ../notebook
-import ../support { support_of }
+import ../support { judge }
 import ../trail
 import ./term { Term }
 
@@ -32,7 +32,7 @@ pub view Onward(chain: Chain) {
 }
 
 view Choice(chain: Chain, hop: Hop) {
-  support = support_of(chain.possible.then(hop.relation))
+  support = judge(chain.then(hop), notebook.disputed)
 
   <button class="plain choice" on.click={trail.step(hop)}>
     <Term id={hop.to}/>

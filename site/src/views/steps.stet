@@ -2,7 +2,7 @@
 import ../chain { Chain }
 import ../link { Hop, MeaningId }
 import ../notebook
-import ../support { breaking_hop, support_of }
+import ../support { breaking_hop, judge }
 import ../trail
 import ../wording
 import ./term { Term }
@@ -17,7 +17,7 @@ pub view Steps(chain: Chain) {
     <ol class="steps">
       <li><Stop id={chain.start} is_last={false}/></li>
       for i, stage in chain.stages() key stage.end {
-        <li data-tone={support_of(stage.possible).tone}>
+        <li data-tone={judge(stage, notebook.disputed).tone}>
           <div class="hop">
             <HopDetails hop={chain.hops[i]}/>
             if @break_at == i and wording.reason_for_break(chain) is some(reason) {
@@ -55,6 +55,7 @@ view HopDetails(hop: Hop) {
 
   <p class="effect">
     <strong>"{hop.relation.effect} the meaning"</strong>" · "<cite>{link.source}</cite>
+    if notebook.disputed.has(hop.link) { " " <span class="tag">"disputed"</span> }
   </p>
   if not link.remark.is_empty() { <p class="muted">{link.remark}</p> }
 }

@@ -3,7 +3,7 @@ import icons { Icon }
 import ../chain { Chain }
 import ../notebook
 import ../relation { Possible, Relation }
-import ../support { Support, support_of }
+import ../support { Support, judge }
 import ../wording
 import ./term { Term }
 import ./venn { Venn }
@@ -13,10 +13,11 @@ table headline(support: Support) -> Str {
   :partial                   => "This chain supports a translation with a note"
   :distinct                  => "This chain rules out a translation"
   :unsettled or :unsupported => "This chain no longer supports a translation"
+  :disputed                  => "This chain rests on a disputed link"
 }
 
 pub view Verdict(chain: Chain) {
-  support = support_of(chain.possible)
+  support = judge(chain, notebook.disputed)
 
   <section class="verdict panel" aria-label="Verdict" data-tone={support.tone}>
     <p class="headline" role="status">
@@ -27,7 +28,13 @@ pub view Verdict(chain: Chain) {
     </p>
     <Conclusion chain={chain}/>
     <Possibilities possible={chain.possible}/>
-    <p class="advice">{wording.advice(notebook.names, chain)}</p>
+    <p class="advice">
+      if support == :disputed {
+        "That is what this chain says, but it uses a disputed link. Don’t rely on it until the contradiction below is settled."
+      } else {
+        {wording.advice(notebook.names, chain)}
+      }
+    </p>
   </section>
 }
 

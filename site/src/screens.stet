@@ -1,0 +1,8 @@
+pub table Screen | label: Str {
+  trail          | "Trail"
+  contradictions | "Contradictions"
+}
+
+pub var current = Screen.trail
+
+pub fn open(screen: Screen) { @current = screen }

@@ -1,0 +1,46 @@
+// The contradictions among her sources, each with its two sides.
+import icons { Icon }
+import ../contradictions { Contradiction }
+import ../link { hop_from }
+import ../notebook
+import ../wording { summary }
+import ./grounds { Grounds }
+import ./term { Term }
+
+pub view Disputes() {
+  <div class="stack" tabindex="-1">
+    if notebook.contradictions.is_empty() {
+      <div class="empty panel">
+        <Icon name={icons.scale}/>
+        <h2>"Your sources agree"</h2>
+        <p>"If you record links that can’t all be true, they will be set side by side here."</p>
+      </div>
+    }
+    for contradiction in notebook.contradictions key contradiction.link {
+      <Dispute contradiction={contradiction}/>
+    }
+  </div>
+}
+
+pub view Dispute(contradiction: Contradiction) {
+  against = contradiction.against
+  direct = hop_from(notebook.web.links, against.start, contradiction.link) else return
+
+  <section class="dispute panel">
+    <h2>"Sources disagree on " <Term id={against.start}/> " and " <Term id={against.end}/></h2>
+    <div class="sides">
+      <div>
+        <h3>"One link says: " <strong>{direct.relation.name}</strong></h3>
+        <Grounds hops={[direct]}/>
+      </div>
+      <div>
+        <h3>
+          if against.hops.size == 1 { "Another says: " } else { "These together say: " }
+          <strong>{summary(against.possible)}</strong>
+        </h3>
+        <Grounds hops={against.hops}/>
+      </div>
+    </div>
+    <p class="muted">"At least one of these links is wrong, or uses a term in another sense."</p>
+  </section>
+}
