@@ -5,6 +5,7 @@ import ../notebook
 import ../trail
 import ./disputes { Dispute }
 import ./map { WebMap }
+import ./note_draft { NoteDraft }
 import ./onward { Onward }
 import ./other_routes { OtherRoutes }
 import ./picker { Picker }
@@ -29,6 +30,7 @@ pub view Explorer(chain: Chain) {
         <WebMap chain={chain}/>
       </section>
       <Onward chain={chain}/>
+      if not chain.hops.is_empty() { <NoteDraft finding={@finding}/> }
     </div>
     <div class="column">
       if chain.hops.is_empty() {

@@ -1,0 +1,81 @@
+// Drafting a translator's note from what has been found.
+import ./countries { country_named }
+import ./finding { Finding }
+import ./link { LinkId }
+import ./note_phrases { Language, Stance, defines, link_phrase, opening }
+import ./relation { Possible }
+import ./web { Meaning, Web }
+
+// The basis has a line for each recorded link that the note rests on.
+pub data Note { language: Language, opening: Text, details: Text, basis: List<Text> }
+
+pub fn stance_on(finding: Finding) -> Stance {
+  // A note never vouches for a relation while the trail is disputed, or another is still possible.
+  claim if result is :established(relation) {
+    finding.disputes.is_empty() and finding.possible() == Possible.only(relation)
+  }
+
+  if not finding.disputes.is_empty() { return :disputed }
+  if finding.possible().settled() is some(relation) { return :established(relation) }
+  if finding.possible().has(:distinct) { :unknown } else { :related }
+}
+
+pub fn draft_note(web: Web, finding: Finding, language: Language) -> Note {
+  (first, last) = (web.meaning(finding.trail.start), web.meaning(finding.trail.end))
+  stance = stance_on(finding)
+  cited = cited_links(finding)
+
+  var details: List<Text> = [definition(first, language), definition(last, language)]
+  if stance is :established(_) {
+    remarks = cited.map(id => web.link(id).remark).filter(remark => not remark.is_blank())
+    details.extend(remarks.map(remark => with_full_stop(remark)))
+  }
+
+  Note {
+    language,
+    opening: opening(language, stance, quoted(first, language), quoted(last, language)),
+    details: details.join(" "),
+    basis: cited.map(id => citation(web, id, language)),
+  }
+}
+
+pub fn Note.text(self) -> Text {
+  var text = "{@language.heading} {@opening} {@details}\n\n{@language.basis}"
+  for i, line in @basis { text.add("\n{i + 1}. {line}") }
+  text
+}
+
+fn cited_links(finding: Finding) -> List<LinkId> {
+  grounds = finding.grounds().flat_map(route => route.link_ids())
+  var cited = List<LinkId>()
+  for id in grounds + finding.disputes.flat_map(dispute => dispute.link_ids()) {
+    if not cited.has(id) { cited.push(id) }
+  }
+
+  cited
+}
+
+fn quoted(meaning: Meaning, language: Language) -> Text {
+  country = country_named(meaning.country)
+  match language {
+    :english => "“{meaning.term}” ({country?.english else meaning.country})"
+    :spanish => "«{meaning.term}» ({country?.spanish else meaning.country})"
+  }
+}
+
+fn definition(meaning: Meaning, language: Language) -> Text {
+  sentence = defines(language, quoted(meaning, language), meaning.source)
+  with_full_stop(
+    if meaning.definition.is_blank() { sentence } else { "{sentence}: {meaning.definition}" }
+  )
+}
+
+fn citation(web: Web, id: LinkId, language: Language) -> Text {
+  link = web.link(id)
+  (from, to) = (quoted(web.meaning(link.from), language), quoted(web.meaning(link.to), language))
+  "{from} {link_phrase(language, link.relation)} {to} [{link.source}]."
+}
+
+fn with_full_stop(sentence: Str) -> Text {
+  if [".", "?", "!"].any(stop => sentence.ends_with(stop)) { sentence } else { "{sentence}." }
+}

@@ -1,0 +1,69 @@
+// The fixed words of a translator's note, in each language.
+import json { Json }
+import ./relation { Relation }
+
+pub table Language | label: Str | code: Literal | heading: Str         | basis: Str {
+  english          | "English"  | "en"          | "Translator’s note:" | "Basis:"
+  spanish          | "Español"  | "es"          | "N. de la T.:"       | "Fundamento:"
+}
+
+pub Language is Json
+
+// What the note asserts. Related meanings share some cases, but their relation isn't established.
+pub type Stance = established(Relation) | related | unknown | disputed
+
+pub fn opening(language: Language, stance: Stance, first: Str, last: Str) -> Text {
+  match language {
+    :english => english_opening(stance, first, last)
+    :spanish => spanish_opening(stance, first, last)
+  }
+}
+
+fn english_opening(stance: Stance, first: Str, last: Str) -> Text {
+  match stance {
+    :established(:equal) => "{first} and {last} are equivalent: they cover the same cases."
+    :established(:broader) => "{first} is broader than {last}, which covers only some of its cases."
+    :established(:narrower) => "{first} is narrower than {last}, which also covers other cases."
+    :established(:overlapping) =>
+      "{first} and {last} match only in part: each covers cases that the other does not."
+    :established(:distinct) =>
+      "{first} must not be confused with {last}: they have no case in common."
+    :related => "{first} and {last} share some cases, but the sources cited do not establish that they are equivalent."
+    :unknown => "The sources cited do not establish any correspondence between {first} and {last}."
+    :disputed =>
+      "The sources that connect {first} with {last} conflict, so no correspondence is asserted."
+  }
+}
+
+fn spanish_opening(stance: Stance, first: Str, last: Str) -> Text {
+  match stance {
+    :established(:equal) => "{first} y {last} son equivalentes: abarcan los mismos supuestos."
+    :established(:broader) =>
+      "{first} es un concepto más amplio que {last}, que solo abarca algunos de sus supuestos."
+    :established(:narrower) =>
+      "{first} es un concepto más restringido que {last}, que abarca además otros supuestos."
+    :established(:overlapping) =>
+      "{first} y {last} solo coinciden en parte: cada término abarca supuestos ajenos al otro."
+    :established(:distinct) =>
+      "{first} no debe confundirse con {last}: no comparten ningún supuesto."
+    :related => "{first} y {last} comparten algunos supuestos, pero las fuentes citadas no acreditan su equivalencia."
+    :unknown => "Las fuentes citadas no acreditan correspondencia alguna entre {first} y {last}."
+    :disputed => "Las fuentes que relacionan {first} con {last} se contradicen, por lo que no se afirma correspondencia alguna."
+  }
+}
+
+pub fn defines(language: Language, term: Str, source: Str) -> Text {
+  match language {
+    :english => "The term {term} is taken in the sense of {source}"
+    :spanish => "El término {term} se entiende según {source}"
+  }
+}
+
+pub table link_phrase(language: Language, relation: Relation) -> Str {
+  :english | _            => relation.phrase
+  :spanish | :equal       => "equivale a"
+  :spanish | :broader     => "es más amplio que"
+  :spanish | :narrower    => "es más restringido que"
+  :spanish | :overlapping => "coincide en parte con"
+  :spanish | :distinct    => "es distinto de"
+}

@@ -1,0 +1,40 @@
+import test_tabs { css, open_tab }
+import ../page_helpers { compare, hop_to, text_of }
+
+with test_tabs
+
+test "the copied note gives the difference, both senses and every link" {
+  tab = open_tab("/")
+  tab.click("Go back to vol (France)")
+  tab.click("Copy note")
+  expect tab.copied()
+    == [
+      "Translator’s note: “hurto” (Spain) is narrower than “vol” (France), which also covers other ",
+      "cases. The term “hurto” (Spain) is taken in the sense of Código Penal, art. 234: taking ",
+      "another’s movable property for gain, without force or violence. The term “vol” (France) is ",
+      "taken in the sense of Code pénal, art. 311-1: fraudulently taking a thing that belongs to ",
+      "another. Mexican robo covers takings both with and without force.\n\nBasis:\n",
+      "1. “hurto” (Spain) is narrower than “robo” (Mexico) [Sample handbook].\n",
+      "2. “robo” (Mexico) is equal to “vol” (France) [Sample dictionary].",
+    ].join("")
+}
+
+test "the note cites the route that settles the matter, in the language that she last chose" {
+  tab = open_tab("/")
+  tab.click("Español")
+  tab.reload()
+  hop_to(tab, "robbery (England and Wales)")
+  expect tab.has_text(css(".opening"), "«hurto» (España) no debe confundirse con «robbery»")
+  expect tab.texts(css(".basis li")) == [
+    "«hurto» (España) es distinto de «robo» (España) [Sample handbook].",
+    "«robo» (España) es más amplio que «robo con violencia» (España) [Sample handbook].",
+    "«robo con violencia» (España) equivale a «robbery» (Inglaterra y Gales) [Sample dictionary].",
+  ]
+}
+
+test "the note on a disputed trail asserts nothing, and cites both sides" {
+  tab = open_tab("/")
+  compare(tab, "notario", "notary")
+  expect tab.has_text(css(".opening"), "conflict, so no correspondence is asserted")
+  expect tab.count(css(".basis li")) == 3
+}
