@@ -53,3 +53,5 @@ cite { color: var(--muted-foreground); font-style: normal }
   font-size: 0.75rem;
   font-weight: 600;
 }
+
+.pair { display: grid; grid-template-columns: repeat(auto-fit, minmax(13rem, 1fr)); gap: 0.5rem 1rem }

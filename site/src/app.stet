@@ -1,10 +1,13 @@
 import widgets/tabs
 import widgets/toasts
+import ./editing
 import ./notebook
 import ./screens { Screen }
 import ./trail
 import ./views/disputes { Disputes }
 import ./views/explorer { Explorer }
+import ./views/meaning_form { MeaningForm }
+import ./views/toolbar { Toolbar }
 import ./views/venn { Venn }
 
 view Page() {
@@ -12,6 +15,7 @@ view Page() {
     <header class="masthead">
       <h1><Venn relation={:overlapping}/>"Almost the Same Term"</h1>
       <ScreenTabs/>
+      <Toolbar/>
     </header>
     <main>
       <tabs.Panel id="screens">
@@ -21,6 +25,7 @@ view Page() {
         }
       </tabs.Panel>
     </main>
+    <OpenForm/>
     <toasts.ToastList/>
   </div>
 }
@@ -41,4 +46,15 @@ view ScreenTabs() {
       }
     }
   </tabs.Tabs>
+}
+
+view OpenForm() {
+  match editing.open_form {
+    some(:meaning(id)) => <MeaningForm
+      id={id}
+      on.add={trail.start_at(value)}
+      on.close={editing.close()}
+    />
+    none => {}
+  }
 }

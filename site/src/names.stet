@@ -28,6 +28,12 @@ pub fn names_in(web: Web) -> Names {
   names
 }
 
+// The meanings that are spelled like this term, ignoring case and accents.
+pub fn spelled_like(names: Names, term: Str) -> List<MeaningId> {
+  spelling = text_search.fold(term.trim())
+  names.keys().filter(id => text_search.fold(names[id].term) == spelling)
+}
+
 // The meanings whose names have every word that was typed, ignoring case and accents. Those whose
 // terms begin that way come first.
 pub fn search(names: Names, typed: Str) -> List<MeaningId> {

@@ -1,13 +1,18 @@
 // The translator's web as the browser keeps it, and what's worked out from it.
 import storage
+import extra/undo { History }
 import ./contradictions { disputed_links, find_contradictions }
 import ./link { MeaningId }
 import ./names { Name, names_in }
 import ./routes { Network }
 import ./sample { sample_web }
+import ./web { Web }
 
-// The area :unsent outlasts a crash of the browser.
-live store = storage.slot("web", sample_web(), area: :unsent)
+var history = History<Web>.new(max_steps: 100)
+
+// The area :unsent outlasts a crash of the browser. Undo is forgotten when another tab saves,
+// since it would erase that tab's work.
+live store = storage.slot("web", sample_web(), area: :unsent, on.outside_change: @history.clear())
 
 pub live web = @store.value
 pub live is_sample = @store.found is none
@@ -15,5 +20,30 @@ pub live names = names_in(@web)
 pub live network = Network(@web.links)
 pub live contradictions = find_contradictions(@network)
 pub live disputed = disputed_links(@contradictions)
+pub live can_undo = @history.can_undo()
+pub live can_redo = @history.can_redo()
 
 pub fn name(id: MeaningId) -> Name { @names[id] }
+
+// Saves a change, as one step for Undo. A change that fails saves nothing.
+pub fn change<R: Owned, E>(make_change: fn(edit Web) -> R fails E) -> R fails E {
+  @store.read_again()
+  var changed = copy @web
+  outcome = make_change(edit changed)
+  if changed != @web {
+    @history.record(@web)
+    @store.set(changed)
+  }
+
+  outcome
+}
+
+pub fn undo_change() {
+  var earlier = copy @web
+  if @history.undo(edit earlier) { @store.set(earlier) }
+}
+
+pub fn redo_change() {
+  var later = copy @web
+  if @history.redo(edit later) { @store.set(later) }
+}

@@ -17,3 +17,10 @@ pub fn compare(tab: BrowserTab, first: Str, last: Str) {
 }
 
 pub fn open_contradictions(tab: BrowserTab) { tab.click(css("[role=tab]:last-child")) }
+
+pub fn save_meaning(tab: BrowserTab, term: Str, country: Str) {
+  tab.type("Term", term)
+  tab.type("Country", country)
+  tab.type("Source", "A code")
+  tab.click("Save")
+}

@@ -32,6 +32,12 @@ pub fn show(chain: Chain) {
   @store.set(Walk { start: chain.start, links: chain.link_ids() })
 }
 
+// Keeps just what's showing. Otherwise a link that was undone could lend its id to a new one, which
+// would then turn up on the trail.
+pub fn pin() {
+  if @walked is some(chain) { show(chain) }
+}
+
 pub fn step(hop: Hop) {
   if @walked is some(chain) and chain.end == hop.from { show(chain.then(hop)) }
 }

@@ -19,7 +19,7 @@ pub view Explorer(chain: Chain) {
   <div class="explorer">
     <div class="column">
       <section class="panel" aria-label="Term web">
-        <div class="ends">
+        <div class="pair">
           <Picker label="First term" chosen={chain.start} on.pick={trail.start_at(value)}/>
           <Picker
             label="Last term"

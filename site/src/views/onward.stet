@@ -1,5 +1,7 @@
 // The meaning that the trail has reached, and where each of its links would lead.
+import icons { Icon }
 import ../chain { Chain }
+import ../editing
 import ../link { Hop }
 import ../notebook
 import ../support { judge }
@@ -20,6 +22,11 @@ pub view Onward(chain: Chain) {
           <cite>{meaning.source}</cite>
         </p>
       </hgroup>
+      <div class="row">
+        <button class="ghost small" on.click={editing.open(:meaning(chain.end))}>
+          <Icon name={icons.pencil}/>"Edit"
+        </button>
+      </div>
     </header>
     if @hops.is_empty() {
       <p class="muted">"No recorded link leads on from here."</p>

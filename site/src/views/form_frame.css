@@ -1,0 +1,2 @@
+.frame { width: min(40rem, 100vw - 1rem); max-width: none }
+.delete { margin-inline-end: auto }

@@ -1,0 +1,89 @@
+import unicode
+import ../countries { Country }
+import ../editing
+import ../link { Filled, MeaningId }
+import ../names { spelled_like }
+import ../notebook
+import ../web { Meaning }
+import ../wording { listed }
+import ./form_frame { FormFrame }
+import ./suggesting { Suggesting }
+
+data Entered { term: Text = "", country: Text = "", source: Text = "", definition: Text = "" }
+
+fn entered_for(id: MeaningId?) -> Entered? {
+  Meaning { term, country, source, definition } = try notebook.web.meanings.get(try id)
+  Entered { term, country, source, definition }
+}
+
+fn Entered.meaning(self) -> Meaning? {
+  Meaning {
+    term: try Filled.of(unicode.trim(@term)),
+    country: try Filled.of(unicode.trim(@country)),
+    source: try Filled.of(unicode.trim(@source)),
+    definition: unicode.trim(@definition),
+  }
+}
+
+pub view MeaningForm(id: MeaningId?, on.add: MeaningId, on.close) {
+  var entered = entered_for(id) else Entered {}
+  var problem: Text? = none
+  live recorded = notebook.web.meanings.values()
+  live countries = @recorded.map(it => "{it.country}") + Country.all.map(it => "{it.english}")
+  live sources = @recorded.reversed().map(it => "{it.source}")
+
+  fn save() {
+    meaning = @entered.meaning() else {
+      @problem = "A meaning needs a term, a country and a source."
+      return
+    }
+
+    if id is some(existing) {
+      editing.change_meaning(existing, meaning) catch refusal {
+        @problem = editing.explain(refusal)
+        return
+      }
+    } else {
+      on.add(editing.add_meaning(meaning))
+    }
+
+    on.close()
+  }
+
+  <FormFrame
+    title={if id is none { "Record a meaning" } else { "Edit this meaning" }}
+    problem={@problem}
+    can_delete={id is not none}
+    on.save={save()}
+    on.delete={editing.remove_meaning(id else return)}
+    on.close={on.close()}
+  >
+    <div class="pair">
+      <label>
+        "Term" <input autofocus placeholder="e.g. usufructo" value={edit @entered.term}/>
+      </label>
+      <Suggesting label="Country" text={edit @entered.country} known={@countries} example="Spain"/>
+    </div>
+    <Suggesting
+      label="Source"
+      text={edit @entered.source}
+      known={@sources}
+      example="Código Civil, art. 467"
+    />
+    <label>
+      "What it covers (optional)" <textarea value={edit @entered.definition}></textarea>
+    </label>
+    <SameSpelling term={@entered.term} id={id}/>
+  </FormFrame>
+}
+
+view SameSpelling(term: Str, id: MeaningId?) {
+  others = spelled_like(notebook.names, term).filter(other => other != id)
+
+  if not others.is_empty() {
+    <p class="same-spelling muted">
+      "Spelled like {listed(others.map(other => notebook.name(other).text()), "and")}. "
+      "This is a separate meaning, and only a link can relate them."
+    </p>
+  }
+}

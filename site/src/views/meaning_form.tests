@@ -1,0 +1,74 @@
+import test_tabs { css, open_tab }
+import ../page_helpers { compare, save_meaning, stops, text_of }
+
+with test_tabs
+
+test "a new meaning is kept, and stays apart from those that are spelled like it" {
+  tab = open_tab("/")
+  tab.click("New meaning")
+  tab.type("Term", "Hurto")
+  expect tab.has_text(css(".same-spelling"), "Spelled like hurto (Spain).")
+  save_meaning(tab, " hurto ", "Chile")
+  tab.reload()
+  expect tab.is_visible("The trail starts at hurto (Chile)")
+  expect tab.is_visible("No recorded link leads on from here.")
+  compare(tab, "hurto chile", "hurto spain")
+  expect tab.count(css(".verdict")) == 0
+}
+
+test "a form that's half filled saves nothing, and starts afresh after Cancel" {
+  tab = open_tab("/")
+  tab.click("New meaning")
+  save_meaning(tab, "dolo", "\u{a0} ")
+  expect tab.is_visible("A meaning needs a term, a country and a source.")
+  expect tab.value("Term") == "dolo"
+  tab.click("Cancel")
+  expect tab.is_disabled("Undo")
+  tab.click("New meaning")
+  expect tab.value("Term") == ""
+}
+
+test "an edit shows at once, and leaves the trail where it was" {
+  tab = open_tab("/")
+  tab.click("Edit")
+  expect tab.value("Source") == "Theft Act 1968, s. 1"
+  tab.type("Term", "stealing")
+  tab.click("Save")
+  expect text_of(tab, ".conclusion")
+    == "hurto (Spain) is narrower than stealing (England and Wales)"
+}
+
+test "deleting a meaning cuts the trail, and Undo brings back both it and its links" {
+  tab = open_tab("/")
+  tab.click("Edit")
+  tab.click("Delete")
+  expect tab.is_visible("Deleted theft (England and Wales) and 3 links. You can undo this.")
+  expect stops(tab).size == 3
+  tab.click("Undo")
+  expect stops(tab).size == 4 and tab.count(css(".choice")) == 2
+  tab.click("Redo")
+  expect stops(tab).size == 3
+}
+
+test "one tab can't revive or undo what another has deleted" {
+  (tab, other) = (open_tab("/"), open_tab("/"))
+  tab.click("Edit")
+  other.click("Edit")
+  save_meaning(tab, "stealing", "Ireland")
+  tab.click("Edit")
+  other.click("Delete")
+
+  tab.click("Save")
+  expect tab.is_visible("That meaning has been deleted in another tab.")
+  tab.click("Cancel")
+  expect tab.is_disabled("Undo")
+}
+
+test "two tabs that record at the same time keep both meanings" {
+  (tab, other) = (open_tab("/"), open_tab("/"))
+  tab.click("New meaning")
+  other.click("New meaning")
+  save_meaning(tab, "dolo", "Spain")
+  save_meaning(other, "dol", "France")
+  expect tab.value("First term") == "dolo (Spain)" and other.value("First term") == "dol (France)"
+}

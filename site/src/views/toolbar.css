@@ -1,0 +1,1 @@
+.tools { margin-inline-start: auto; --gap: 0.3rem }
