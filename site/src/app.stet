@@ -6,6 +6,7 @@ import ./screens { Screen }
 import ./trail
 import ./views/disputes { Disputes }
 import ./views/explorer { Explorer }
+import ./views/link_form { LinkForm }
 import ./views/meaning_form { MeaningForm }
 import ./views/toolbar { Toolbar }
 import ./views/venn { Venn }
@@ -55,6 +56,8 @@ view OpenForm() {
       on.add={trail.start_at(value)}
       on.close={editing.close()}
     />
+    some(:new_link(from, to)) => <LinkForm from={from} to={to} on.close={editing.close()}/>
+    some(:link(id)) => <LinkForm id={id} on.close={editing.close()}/>
     none => {}
   }
 }

@@ -1,12 +1,14 @@
 // The form that's open, and the changes that she can make to her web.
 import widgets/toasts
-import ./link { MeaningId }
+import ./link { Link, LinkId, MeaningId }
 import ./notebook
 import ./trail
 import ./web { Meaning, Refusal }
 
-// A form with no id records something new.
-pub type Form = meaning(MeaningId?)
+pub type Form =
+  | meaning(MeaningId?)  // With no id, it records a new one.
+  | new_link(from: MeaningId?, to: MeaningId?)
+  | link(LinkId)
 
 pub var open_form: Form? = none
 
@@ -38,4 +40,24 @@ pub fn remove_meaning(id: MeaningId) {
   link_count = notebook.network.hops_from(id).size
   notebook.change(it => it.remove_meaning(id))
   toasts.show("Deleted {name} and {link_count.with_noun("link", "links")}. You can undo this.")
+}
+
+pub fn add_link(link: Link) { report_on(notebook.change(it => it.add_link(link))) }
+
+pub fn change_link(id: LinkId, link: Link) {
+  notebook.change(it => it.change_link(id, link))
+  report_on(id)
+}
+
+pub fn remove_link(id: LinkId) {
+  notebook.change(it => it.remove_link(id))
+  toasts.show("Deleted the link. You can undo this.")
+}
+
+fn report_on(saved: LinkId) {
+  if notebook.disputed.has(saved) {
+    toasts.show("Saved the link, but it conflicts with others. See Contradictions.", kind: :warning)
+  } else {
+    toasts.show("Saved the link.", kind: :success)
+  }
 }

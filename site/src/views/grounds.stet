@@ -1,5 +1,8 @@
+import icons { Icon }
+import ../editing
 import ../link { Hop }
 import ../notebook
+import ../wording { statement }
 import ./term { Term }
 
 // The recorded links that a chain rests on.
@@ -11,7 +14,19 @@ pub view Grounds(hops: [Hop]) {
           <Term id={hop.from}/>" {hop.relation.phrase} "<Term id={hop.to}/>" "
           <cite>{notebook.web.link(hop.link).source}</cite>
         </p>
+        <EditLink hop={hop}/>
       </li>
     }
   </ol>
+}
+
+pub view EditLink(hop: Hop) {
+  <button
+    class="ghost icon small"
+    aria-label="Edit: {statement(notebook.names, hop)}"
+    data-tip="Edit this link"
+    on.click={editing.open(:link(hop.link))}
+  >
+    <Icon name={icons.pencil}/>
+  </button>
 }

@@ -26,6 +26,9 @@ pub view Onward(chain: Chain) {
         <button class="ghost small" on.click={editing.open(:meaning(chain.end))}>
           <Icon name={icons.pencil}/>"Edit"
         </button>
+        <button class="small" on.click={editing.open(:new_link(chain.end, none))}>
+          <Icon name={icons.link}/>"Link this term"
+        </button>
       </div>
     </header>
     if @hops.is_empty() {

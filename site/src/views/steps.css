@@ -31,6 +31,7 @@
   font-size: 0.85rem;
 }
 
+.edit { float: inline-end; margin-block: -0.25rem }
 .hop p { margin: 0 }
 
 .hop .break {

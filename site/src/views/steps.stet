@@ -5,6 +5,7 @@ import ../notebook
 import ../support { breaking_hop, judge }
 import ../trail
 import ../wording
+import ./grounds { EditLink }
 import ./term { Term }
 
 pub view Steps(chain: Chain) {
@@ -19,6 +20,7 @@ pub view Steps(chain: Chain) {
       for i, stage in chain.stages() key stage.end {
         <li data-tone={judge(stage, notebook.disputed).tone}>
           <div class="hop">
+            <div class="edit"><EditLink hop={chain.hops[i]}/></div>
             <HopDetails hop={chain.hops[i]}/>
             if @break_at == i and wording.reason_for_break(chain) is some(reason) {
               <p class="break"><strong>"Support ends here. "</strong>{reason}</p>

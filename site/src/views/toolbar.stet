@@ -23,6 +23,9 @@ pub view Toolbar() {
     >
       <Icon name={icons.redo_2}/>
     </button>
+    <button on.click={editing.open(:new_link(none, none))}>
+      <Icon name={icons.link}/>"New link"
+    </button>
     <button class="primary" on.click={editing.open(:meaning(none))}>
       <Icon name={icons.plus}/>"New meaning"
     </button>

@@ -1,0 +1,123 @@
+import icons { Icon }
+import unicode
+import ../editing
+import ../link { Filled, Link, LinkId, MeaningId }
+import ../notebook
+import ../relation { Relation }
+import ./form_frame { FormFrame }
+import ./meaning_form { MeaningForm }
+import ./picker { Picker }
+import ./suggesting { Suggesting }
+import ./venn { Venn }
+
+// No relation is chosen for her, so that none can be recorded by oversight.
+data Entered {
+  from: MeaningId?,
+  to: MeaningId?,
+  relation: Relation? = none,
+  source: Text = "",
+  remark: Text = "",
+}
+
+fn entered_for(id: LinkId?) -> Entered? {
+  Link { from, relation, to, source, remark } = try notebook.web.links.get(try id)
+  Entered { from, to, relation, source, remark }
+}
+
+fn Entered.link(self) -> Link? {
+  Link {
+    from: try @from,
+    relation: try @relation,
+    to: try @to,
+    source: try Filled.of(unicode.trim(@source)),
+    remark: unicode.trim(@remark),
+  }
+}
+
+fn Entered.reading(self) -> Text? {
+  (from, to) = (try notebook.names.get(try @from), try notebook.names.get(try @to))
+  "{from.text()} {(try @relation).phrase} {to.text()}."
+}
+
+pub view LinkForm(id: LinkId? = none, from: MeaningId? = none, to: MeaningId? = none, on.close) {
+  var entered = entered_for(id) else Entered { from, to }
+  var problem: Text? = none
+  var is_adding_meaning = false
+  live sources = notebook.web.links.values().reversed().map(it => "{it.source}")
+
+  fn save() {
+    link = @entered.link() else {
+      @problem = "A link needs two meanings, a relation and a source."
+      return
+    }
+
+    (if id is some(existing) {
+      editing.change_link(existing, link)
+    } else {
+      editing.add_link(link)
+    }) catch refusal {
+      @problem = editing.explain(refusal)
+      return
+    }
+
+    on.close()
+  }
+
+  <FormFrame
+    title={if id is none { "Link two meanings" } else { "Edit this link" }}
+    problem={@problem}
+    can_delete={id is not none}
+    on.save={save()}
+    on.delete={editing.remove_link(id else return)}
+    on.close={on.close()}
+  >
+    <div class="pair">
+      <Picker label="This meaning" chosen={@entered.from} on.pick={@entered.from = value}/>
+      <Picker label="Compared with" chosen={@entered.to} on.pick={@entered.to = value}/>
+    </div>
+    <button type="button" class="link unrecorded" on.click={@is_adding_meaning = true}>
+      <Icon name={icons.plus}/>"Use a meaning that isn’t recorded yet"
+    </button>
+    <RelationChoice chosen={edit @entered.relation}/>
+    <p class="reading" role="status">
+      {@entered.reading() else "The link will be spelled out here."}
+    </p>
+    <Suggesting
+      label="Who says so"
+      text={edit @entered.source}
+      known={@sources}
+      example="a dictionary and page, or a judgment"
+    />
+    <label>
+      "Where they differ (optional, quoted in notes)"
+      <textarea value={edit @entered.remark}></textarea>
+    </label>
+  </FormFrame>
+  if @is_adding_meaning {
+    <MeaningForm
+      id={none}
+      on.add={if @entered.from is none { @entered.from = value } else { @entered.to = value }}
+      on.close={@is_adding_meaning = false}
+    />
+  }
+}
+
+view RelationChoice(edit chosen: Relation?) {
+  <fieldset>
+    <legend>"Compared with the other (dashed), this meaning (solid) is"</legend>
+    <div class="relations">
+      for relation in Relation.all {
+        <label>
+          <Venn relation={relation}/>
+          {relation.name}
+          <input
+            type="radio"
+            name="relation"
+            checked={@chosen == relation}
+            on.change={@chosen = relation}
+          />
+        </label>
+      }
+    </div>
+  </fieldset>
+}

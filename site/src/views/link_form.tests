@@ -1,0 +1,91 @@
+import test_tabs { BrowserTab, css, open_tab }
+import ../page_helpers { compare, hop_to, open_contradictions, pick, save_meaning, stops, text_of }
+
+with test_tabs
+
+fn link(tab: BrowserTab, from: Str, relation: Str, to: Str) {
+  tab.click("New link")
+  pick(tab, "This meaning", from)
+  pick(tab, "Compared with", to)
+  tab.click(relation)
+  tab.type("Who says so", "My reading")
+  tab.click("Save")
+}
+
+test "identical spellings are related once she links them" {
+  tab = open_tab("/")
+  link(tab, "robo argentina", "narrower", "robo spain")
+  expect tab.is_visible("Saved the link.")
+  compare(tab, "robo mexico", "robo argentina")
+  expect text_of(tab, ".conclusion") == "robo (Mexico) is broader than robo (Argentina)"
+  expect text_of(tab, ".effect cite") == "Sample handbook | My reading"
+}
+
+test "a link isn't saved without a relation, or from a meaning to itself" {
+  tab = open_tab("/")
+  tab.click("Link this term")
+  pick(tab, "Compared with", "theft")
+  tab.type("Who says so", "My reading")
+  tab.click("Save")
+  expect tab.is_visible("A link needs two meanings, a relation and a source.")
+  tab.click("equal")
+  tab.click("Save")
+  expect tab.is_visible("Choose two different meanings.")
+  tab.click("Cancel")
+  expect tab.is_disabled("Undo")
+}
+
+test "recording a meaning in the middle of a link loses nothing that's been typed" {
+  tab = open_tab("/")
+  tab.click("Link this term")
+  tab.type("Who says so", "My reading")
+  tab.click("broader")
+  tab.click("Use a meaning that isn’t recorded yet")
+  save_meaning(tab, "furto", "Italy")
+  expect text_of(tab, ".reading") == "theft (England and Wales) is broader than furto (Italy)."
+  tab.click("Save")
+  hop_to(tab, "furto (Italy)")
+  expect tab.texts(css(".effect")).last() == "narrows the meaning · My reading"
+}
+
+test "a link that conflicts with a chain is flagged as it's saved" {
+  tab = open_tab("/")
+  link(tab, "hurto", "equal", "theft")
+  expect tab.is_visible("Saved the link, but it conflicts with others. See Contradictions.")
+  expect text_of(tab, ".headline") == "This chain rests on a disputed link"
+}
+
+test "correcting or deleting a link settles a contradiction" {
+  tab = open_tab("/")
+  open_contradictions(tab)
+  tab.click("Edit: notario (Spain) is equal to notary public (United States)")
+  expect tab.is_checked("equal")
+  if each(true, false) {
+    tab.click("overlapping")
+    tab.click("Save")
+  } else {
+    tab.click("Delete")
+  }
+
+  expect tab.is_visible("Your sources agree")
+}
+
+test "the verdict follows a change to a link on the trail" {
+  tab = open_tab("/")
+  compare(tab, "abus", "apropiacion")
+  expect text_of(tab, ".headline") == "This chain supports a direct translation"
+  tab.click(css(".steps .edit button"))
+  tab.click("broader")
+  tab.click("Save")
+  expect text_of(tab, ".conclusion")
+    == "abus de confiance (France) is narrower than apropiación indebida (Spain)"
+}
+
+test "a new link doesn't take an undone link's place on the trail" {
+  tab = open_tab("/")
+  link(tab, "theft", "broader", "robo argentina")
+  hop_to(tab, "robo (Argentina)")
+  tab.click("Undo")
+  link(tab, "theft", "overlapping", "burglary")
+  expect stops(tab).last() == "theft (England and Wales)"
+}
