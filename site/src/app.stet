@@ -7,7 +7,9 @@ import ./trail
 import ./views/disputes { Disputes }
 import ./views/explorer { Explorer }
 import ./views/link_form { LinkForm }
+import ./views/link_table { LinkTable }
 import ./views/meaning_form { MeaningForm }
+import ./views/meaning_table { MeaningTable }
 import ./views/toolbar { Toolbar }
 import ./views/venn { Venn }
 
@@ -22,6 +24,8 @@ view Page() {
       <tabs.Panel id="screens">
         match screens.current {
           :trail => if trail.walked is some(chain) { <Explorer chain={chain}/> }
+          :meanings => <div class="panel"><MeaningTable/></div>
+          :links => <div class="panel"><LinkTable/></div>
           :contradictions => <Disputes/>
         }
       </tabs.Panel>

@@ -1,5 +1,7 @@
 pub table Screen | label: Str {
   trail          | "Trail"
+  meanings       | "Meanings"
+  links          | "Links"
   contradictions | "Contradictions"
 }
 

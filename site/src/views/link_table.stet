@@ -1,0 +1,47 @@
+import fields
+import extra/data_table { DataTable, column }
+import ../link { LinkId, hop_from }
+import ../notebook
+import ./grounds { EditLink }
+import ./term { Term }
+
+data Row { id: Int, from: Text, relation: Text, to: Text, source: Text, remark: Text }
+Row is fields.Fields
+
+live rows = notebook.web.links.map((id, link) => Row {
+  id: Int(id),
+  from: notebook.name(link.from).text(),
+  relation: link.relation.phrase,
+  to: notebook.name(link.to).text(),
+  source: link.source,
+  remark: link.remark,
+})
+
+live columns = [
+  column("from", "Meaning"),
+  column("relation", "Relation", filter: true),
+  column("to", "Other meaning"),
+  column("source", "Source", filter: true),
+  column("remark", "Where they differ", sortable: false),
+  data_table.actions_column("Edit"),
+]
+
+pub view LinkTable() {
+  live table = data_table.table(@rows, row => "{row.id}", @columns, default_sort: "from")
+
+  <DataTable table={@table} label="Links">
+    view cell(row, field) {
+      id = LinkId(row.id)
+      hop = hop_from(notebook.web.links, notebook.web.link(id).from, id) else return
+      match field {
+        "from" => <Term id={hop.from}/>
+        "to" => <Term id={hop.to}/>
+        "relation" if notebook.disputed.has(id) => <span>
+          "{row.relation} " <span class="tag" data-tone="danger">"disputed"</span>
+        </span>
+        "actions" => <EditLink hop={hop}/>
+        else => "{@table.cell_text(row, field)}"
+      }
+    }
+  </DataTable>
+}
