@@ -1,3 +1,4 @@
+import widgets/dialog
 import widgets/tabs
 import widgets/toasts
 import ./editing
@@ -10,6 +11,7 @@ import ./views/link_form { LinkForm }
 import ./views/link_table { LinkTable }
 import ./views/meaning_form { MeaningForm }
 import ./views/meaning_table { MeaningTable }
+import ./views/notices { EmptyWeb, Notices }
 import ./views/toolbar { Toolbar }
 import ./views/venn { Venn }
 
@@ -20,10 +22,15 @@ view Page() {
       <ScreenTabs/>
       <Toolbar/>
     </header>
+    <Notices/>
     <main>
       <tabs.Panel id="screens">
         match screens.current {
-          :trail => if trail.walked is some(chain) { <Explorer chain={chain}/> }
+          :trail => if trail.walked is some(chain) {
+            <Explorer chain={chain}/>
+          } else {
+            <EmptyWeb/>
+          }
           :meanings => <div class="panel"><MeaningTable/></div>
           :links => <div class="panel"><LinkTable/></div>
           :contradictions => <Disputes/>
@@ -31,6 +38,7 @@ view Page() {
       </tabs.Panel>
     </main>
     <OpenForm/>
+    <dialog.ConfirmDialog/>
     <toasts.ToastList/>
   </div>
 }

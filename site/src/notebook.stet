@@ -12,10 +12,18 @@ var history = History<Web>.new(max_steps: 100)
 
 // The area :unsent outlasts a crash of the browser. Undo is forgotten when another tab saves,
 // since it would erase that tab's work.
-live store = storage.slot("web", sample_web(), area: :unsent, on.outside_change: @history.clear())
+live store = storage.slot(
+  "web",
+  sample_web(),
+  area: :unsent,
+  shows_notice: false,
+  on.outside_change: @history.clear(),
+)
 
 pub live web = @store.value
-pub live is_sample = @store.found is none
+pub live is_sample = @web == sample_web()
+pub live is_unreadable = @store.is_unreadable
+pub live has_save_failed = @store.has_failed
 pub live names = names_in(@web)
 pub live network = Network(@web.links)
 pub live contradictions = find_contradictions(@network)

@@ -110,3 +110,9 @@ pub fn sample_web() -> Web {
 
   web
 }
+
+pub fn has_sample_links(web: Web) -> Bool {
+  web.links.any(
+    (_, link) => link.source == handbook or link.source == dictionary or link.source == glossary
+  )
+}

@@ -26,6 +26,8 @@ fn current_chain() -> Chain? {
   follow(web.links, try web.meanings.keys().first(), opening)
 }
 
+pub fn forget() { @store.set(none) }
+
 pub fn start_at(meaning: MeaningId) { @store.set(Walk { start: meaning }) }
 
 pub fn show(chain: Chain) {

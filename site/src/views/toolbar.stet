@@ -2,6 +2,7 @@ import icons { Icon }
 import widgets/tooltips { Tooltips }
 import ../editing
 import ../notebook
+import ./file_menu { FileMenu }
 
 pub view Toolbar() {
   <div class="row tools">
@@ -23,6 +24,7 @@ pub view Toolbar() {
     >
       <Icon name={icons.redo_2}/>
     </button>
+    <FileMenu/>
     <button on.click={editing.open(:new_link(none, none))}>
       <Icon name={icons.link}/>"New link"
     </button>

@@ -1,0 +1,57 @@
+// Taking the whole web out of the browser, and putting another in its place.
+import browser
+import json
+import time
+import widgets/dialog
+import widgets/toasts
+import ./notebook
+import ./sample { sample_web }
+import ./screens
+import ./trail
+import ./web { Web }
+
+pub fn download() {
+  name = "term-web-{time.date(Clock.now())}.json"
+  Files.download(File([json.encode(notebook.web)], name))
+}
+
+pub action open_file(file: File) {
+  queue if running
+
+  if json.try_decode<Web>(await Files.read_text(file) else "") is some(opened) {
+    await ask_and_replace(opened, "Replace your web with this backup?")
+  } else {
+    toasts.show(
+      "That file isn’t a backup of a term web, or is damaged. Nothing was changed.",
+      kind: :error,
+    )
+  }
+}
+
+pub action start_empty() {
+  skip if running
+
+  await ask_and_replace(Web(), "Replace your web with an empty one?")
+}
+
+pub action load_sample() {
+  skip if running
+
+  await ask_and_replace(sample_web(), "Replace your web with the sample?")
+}
+
+fn ask_and_replace(replacement: Web, question: Text) {
+  if not notebook.is_sample and not notebook.web.meanings.is_empty() {
+    meanings = notebook.web.meanings.size.with_noun("meaning", "meanings")
+    links = notebook.web.links.size.with_noun("link", "links")
+    detail =
+      "This removes {meanings} and {links}. Download a backup first if you may want them again."
+    if not await dialog.confirm(question, detail: detail, accept: "Replace", is_destructive: true) {
+      return
+    }
+  }
+
+  notebook.change(it => it = copy replacement)
+  trail.forget()
+  screens.open(:trail)
+}

@@ -1,0 +1,73 @@
+import test_tabs { BrowserTab, css, open_tab }
+import ./page_helpers { pick, save_meaning, stops }
+
+with test_tabs
+
+fn record(tab: BrowserTab, term: Str) {
+  tab.click("New meaning")
+  save_meaning(tab, term, "Spain")
+}
+
+fn downloaded(tab: BrowserTab) -> Text {
+  tab.click("File")
+  tab.click("Download a backup")
+  tab.downloads().last()?.text() else panic("nothing was downloaded")
+}
+
+fn open_backup(tab: BrowserTab, contents: Str) {
+  tab.add_file("web.json", "application/json", contents.bytes)
+  tab.click("File")
+  tab.type(css("input[type=file]"), "web.json")
+}
+
+test "the untouched sample is cleared without a question, and can be loaded again" {
+  tab = open_tab("/")
+  tab.click("Start my own web")
+  tab.reload()
+  expect tab.is_visible("Your web is empty") and not tab.is_visible("Start my own web")
+  tab.click("Load the sample")
+  expect stops(tab).size == 4
+}
+
+test "her own work is replaced only if she agrees, and a backup brings all of it back" {
+  tab = open_tab("/")
+  record(tab, "dolo")
+  saved = downloaded(tab)
+  tab.click("Start my own web")
+  expect tab.has_text(css("dialog"), "This removes 16 meanings and 15 links.")
+  tab.click("Cancel")
+  expect downloaded(tab) == saved
+
+  tab.click("Start my own web")
+  tab.click("Replace")
+  expect tab.is_visible("Your web is empty")
+  open_backup(tab, saved)
+  expect downloaded(tab) == saved
+  pick(tab, "First term", "dolo")
+  expect tab.is_visible("The trail starts at dolo (Spain)")
+}
+
+test "a damaged backup changes nothing" {
+  tab = open_tab("/")
+  saved = downloaded(tab)
+  open_backup(tab, each("", "\{}", saved.replace(`"to":6`, `"to":99`)))
+  expect tab.has_text(css(".toast"), "Nothing was changed.")
+  expect downloaded(tab) == saved
+}
+
+test "when the browser can't save she's told, and a backup still has every change" {
+  tab = open_tab("/")
+  record(tab, "arras")
+  tab.set_storage_full(true)
+  record(tab, "dolo")
+  record(tab, "fianza")
+  expect tab.has_text(css(".alert"), "couldn’t save")
+  saved = downloaded(tab)
+  expect saved.contains("dolo") and saved.contains("fianza")
+}
+
+test "she's told if what was saved can't be read" {
+  tab = open_tab("/")
+  tab.store(:unsent, "web", "[1,")
+  expect tab.has_text(css(".alert"), "couldn’t be read")
+}

@@ -1,0 +1,2 @@
+p { margin: 0 }
+.sample { font-size: 0.85rem }
