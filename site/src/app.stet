@@ -31,8 +31,8 @@ view Page() {
           } else {
             <EmptyWeb/>
           }
-          :meanings => <div class="panel"><MeaningTable/></div>
-          :links => <div class="panel"><LinkTable/></div>
+          :meanings => <div class="panel listing"><MeaningTable/></div>
+          :links => <div class="panel listing"><LinkTable/></div>
           :contradictions => <Disputes/>
         }
       </tabs.Panel>
@@ -46,7 +46,6 @@ view Page() {
 view ScreenTabs() {
   <tabs.Tabs
     id="screens"
-    class="screens"
     aria-label="Screens"
     items={Screen.all}
     selected={screens.current}

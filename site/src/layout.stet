@@ -2,12 +2,11 @@
 // overlap, and then trade places for as long as that untangles their links.
 import random
 
-pub const map_width = 920.0
 pub const card_width = 148.0
 pub const card_height = 48.0
 
 const columns = 5
-const column_width = map_width / 5.0
+const column_width = 190.0
 const row_height = 102.0
 
 pub data Point { x: F64, y: F64 }
@@ -31,8 +30,10 @@ pub fn arrange(count: Size, ties: [Tie]) -> List<Point> {
     if clutter(cells[..count], ties, a, b) > before + tolerance { cells.swap(a, b) }
   }
 
-  centered(cells[..count])
+  cropped(cells[..count])
 }
+
+pub fn map_width(points: [Point]) -> F64 { extent(points, point => point.x).1 + column_width / 2.0 }
 
 pub fn map_height(points: [Point]) -> F64 { extent(points, point => point.y).1 + card_height }
 
@@ -52,11 +53,12 @@ fn honeycomb(count: Int) -> List<Point> {
   cells
 }
 
-fn centered(points: [Point]) -> List<Point> {
-  (left, right) = extent(points, point => point.x)
+// Moves the cards to the top left corner, less a margin.
+fn cropped(points: [Point]) -> List<Point> {
+  (left, _) = extent(points, point => point.x)
   (top, _) = extent(points, point => point.y)
   points.map(point => Point {
-    x: point.x + (map_width - left - right) / 2.0,
+    x: point.x - left + column_width / 2.0,
     y: point.y - top + card_height,
   })
 }

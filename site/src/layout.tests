@@ -7,7 +7,7 @@ test "cards stay on the map, and clear of each other" {
   cards = arrange(count, tree(count))
   expect cards.size == count
   for i, card in cards {
-    expect card_width / 2.0 <= card.x <= map_width - card_width / 2.0
+    expect card_width / 2.0 <= card.x <= map_width(cards) - card_width / 2.0
     expect card_height / 2.0 <= card.y <= map_height(cards) - card_height / 2.0
     expect cards[..i].all(
       other => (other.x - card.x).abs() > card_width or (other.y - card.y).abs() > card_height

@@ -1,11 +1,13 @@
 // The contradictions among her sources, each with its two sides.
 import icons { Icon }
 import ../contradictions { Contradiction }
-import ../link { hop_from }
+import ../link { Hop, hop_from }
 import ../notebook
+import ../relation { Possible }
 import ../wording { summary }
 import ./grounds { Grounds }
 import ./term { Term }
+import ./venn { Venn }
 
 pub view Disputes() {
   <div class="stack" tabindex="-1">
@@ -29,18 +31,23 @@ pub view Dispute(contradiction: Contradiction) {
   <section class="dispute panel">
     <h2>"Sources disagree on " <Term id={against.start}/> " and " <Term id={against.end}/></h2>
     <div class="sides">
-      <div>
-        <h3>"One link says: " <strong>{direct.relation.name}</strong></h3>
-        <Grounds hops={[direct]}/>
-      </div>
-      <div>
-        <h3>
-          if against.hops.size == 1 { "Another says: " } else { "These together say: " }
-          <strong>{summary(against.possible)}</strong>
-        </h3>
-        <Grounds hops={against.hops}/>
-      </div>
+      <Side title="One link says" possible={Possible.only(direct.relation)} hops={[direct]}/>
+      <Side
+        title={if against.hops.size == 1 { "Another says" } else { "These together say" }}
+        possible={against.possible}
+        hops={against.hops}
+      />
     </div>
     <p class="muted">"At least one of these links is wrong, or uses a term in another sense."</p>
   </section>
+}
+
+view Side(title: Str, possible: Possible, hops: [Hop]) {
+  <div class="account">
+    <header>
+      <h3>"{title}: " <strong>{summary(possible)}</strong></h3>
+      for relation in possible.list() { <Venn relation={relation}/> }
+    </header>
+    <Grounds hops={hops}/>
+  </div>
 }

@@ -18,15 +18,8 @@ pub view Explorer(chain: Chain) {
 
   <div class="explorer">
     <div class="column">
-      <section class="panel" aria-label="Term web">
-        <div class="pair">
-          <Picker label="First term" chosen={chain.start} on.pick={trail.start_at(value)}/>
-          <Picker
-            label="Last term"
-            chosen={chain.hops.last()?.to}
-            on.pick={trail.find_way_to(value)}
-          />
-        </div>
+      <section class="panel term-web" aria-label="Term web">
+        <Ends chain={chain}/>
         <WebMap chain={chain}/>
       </section>
       <Onward chain={chain}/>
@@ -34,12 +27,7 @@ pub view Explorer(chain: Chain) {
     </div>
     <div class="column">
       if chain.hops.is_empty() {
-        <section class="panel">
-          <h2>"The trail starts at " <Term id={chain.start}/></h2>
-          <p class="muted">
-            "Hop to a linked term. After each hop, you’ll see what can still be said about the first term and the last."
-          </p>
-        </section>
+        <Trailhead chain={chain}/>
       } else {
         <Verdict chain={chain}/>
         <Steps chain={chain}/>
@@ -48,4 +36,21 @@ pub view Explorer(chain: Chain) {
       }
     </div>
   </div>
+}
+
+view Ends(chain: Chain) {
+  <div class="pair">
+    <Picker label="First term" chosen={chain.start} on.pick={trail.start_at(value)}/>
+    <Picker label="Last term" chosen={chain.hops.last()?.to} on.pick={trail.find_way_to(value)}/>
+  </div>
+}
+
+view Trailhead(chain: Chain) {
+  <section class="panel">
+    <h2>"The trail starts at " <Term id={chain.start}/></h2>
+    <p class="muted">
+      "Hop to a linked term. After each hop, you’ll see what can still be said about the first "
+      "term and the last."
+    </p>
+  </section>
 }

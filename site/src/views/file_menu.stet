@@ -6,7 +6,7 @@ import ../backup
 pub view FileMenu() {
   <menus.Popover popup_label="Your web" class="ghost">
     view label() { "File" <Icon name={icons.chevron_down}/> }
-    <div class="stack">
+    <div class="actions">
       <p class="muted">"Your web is kept only in this browser, so back it up now and then."</p>
       <button
         on.click={

@@ -1,5 +1,11 @@
 .web, .legend { --ink: light-dark(#8c8373, #948c7d) }
 .web { display: block; width: 100% }
+
+/* The zoom buttons need a strip of their own, unless there's room beside the cards. */
+@media (width < 85rem) {
+  .web { box-sizing: content-box; padding-bottom: 2.75rem }
+}
+
 .walked { --ink: var(--foreground) }
 .disputed { --ink: var(--broken); color: var(--broken) }
 

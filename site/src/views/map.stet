@@ -14,8 +14,11 @@ pub view WebMap(chain: Chain) {
   live connected = notebook.network.reach(chain.end).size
   live drawing = chart_of(notebook.web.links, @shown)
 
-  <Zoomable label="Map of the web" most={4.0} class="map">
-    <svg viewBox="0 0 {map_width} {map_height(@drawing.cards.values())}" class="web">
+  (width, height) = (map_width(@drawing.cards.values()), map_height(@drawing.cards.values()))
+
+  // The key resets the zoom when other meanings are shown.
+  <Zoomable label="Map of the web" most={4.0} key={@shown}>
+    <svg viewBox="0 0 {width} {height}" class="web" style.max-height="{height * 1.05}px">
       for line in @drawing.lines {
         <g
           class="line"

@@ -26,11 +26,12 @@ pub view Verdict(chain: Chain) {
       />
       {headline(support)}
     </p>
+    if support == :disputed { <p class="muted">"Taken alone, it would say that"</p> }
     <Conclusion chain={chain}/>
     <Possibilities possible={chain.possible}/>
     <p class="advice">
       if support == :disputed {
-        "That is what this chain says, but it uses a disputed link. Don’t rely on it until the contradiction below is settled."
+        "Don’t rely on that until the contradiction below is settled."
       } else {
         {wording.advice(notebook.names, chain)}
       }
