@@ -86,3 +86,10 @@ test "a search that's abandoned leaves the chosen term showing" {
   tab.focus("Last term")
   expect tab.value("First term") == "hurto (Spain)"
 }
+
+test "typing in a picker replaces the term that it showed" {
+  tab = open_tab("/")
+  tab.click("First term")
+  for key in ["v", "o", "l", "enter"] { tab.press(key) }
+  expect tab.is_visible("The trail starts at vol (France)")
+}

@@ -1,3 +1,4 @@
+import browser
 import widgets/combobox { Combobox }
 import ../link { MeaningId }
 import ../names { search }
@@ -5,6 +6,10 @@ import ../notebook
 import ./term { Term }
 
 const most_options = 50
+
+fn select_focused_text() {
+  if document.active_element?.as<HTMLInputElement>() is some(field) { field.select() }
+}
 
 // A field for choosing a meaning. If she types and leaves without picking, it shows the chosen
 // meaning again, so that it never seems to hold one that it doesn't.
@@ -22,6 +27,7 @@ pub view Picker(label: Str, chosen: MeaningId?, on.pick: MeaningId) {
       placeholder="Type a term or a country"
       no_options="No recorded meaning matches."
       on.input={@typed = value}
+      on.focus={select_focused_text()}
       on.blur={@typed = none}
       on.pick={
         @typed = none
