@@ -89,3 +89,15 @@ test "a new link doesn't take an undone link's place on the trail" {
   link(tab, "theft", "overlapping", "burglary")
   expect stops(tab).last() == "theft (England and Wales)"
 }
+
+test "a lookalike is pointed out until she links it" {
+  tab = open_tab("/")
+  tab.click("Go back to robo (Mexico)")
+  expect text_of(tab, ".lookalike .term") == "robo (Argentina)"
+  tab.click("Link them: robo (Argentina)")
+  tab.click("broader")
+  expect text_of(tab, ".reading") == "robo (Mexico) is broader than robo (Argentina)."
+  tab.type("Who says so", "My reading")
+  tab.click("Save")
+  expect tab.count(css(".lookalike")) == 0
+}

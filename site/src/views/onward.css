@@ -14,3 +14,4 @@
 
 .choice:hover { border-color: var(--primary-text); background: var(--paper) }
 .choice small { color: var(--muted-foreground) }
+.lookalike { --gap: 0.1rem 0.5rem; font-size: 0.85rem }

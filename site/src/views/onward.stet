@@ -2,7 +2,8 @@
 import icons { Icon }
 import ../chain { Chain }
 import ../editing
-import ../link { Hop }
+import ../link { Hop, MeaningId }
+import ../names { spelled_like }
 import ../notebook
 import ../support { judge }
 import ../trail
@@ -38,6 +39,7 @@ pub view Onward(chain: Chain) {
         for hop in @hops key hop.link { <Choice chain={chain} hop={hop}/> }
       </div>
     }
+    <Lookalikes id={chain.end}/>
   </section>
 }
 
@@ -51,4 +53,24 @@ view Choice(chain: Chain, hop: Hop) {
     </small>
     <span class="tag" data-tone={support.tone}>"Trail would be: {support.label}"</span>
   </button>
+}
+
+// The meanings that are spelled like this one, and that she hasn't linked to it.
+view Lookalikes(id: MeaningId) {
+  live linked = notebook.network.hops_from(id).map(hop => hop.to)
+  live alike = spelled_like(notebook.names, notebook.name(id).term)
+
+  for other in @alike {
+    if other == id or @linked.has(other) { continue }
+    <p class="lookalike row">
+      <span><Term id={other}/>" is spelled alike, but no link joins the two directly."</span>
+      <button
+        class="link"
+        aria-label="Link them: {notebook.name(other).text()}"
+        on.click={editing.open(:new_link(id, other))}
+      >
+        "Link them"
+      </button>
+    </p>
+  }
 }
