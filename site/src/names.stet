@@ -28,6 +28,17 @@ pub fn names_in(web: Web) -> Names {
   names
 }
 
+// The number in one meaning's name, if it has one.
+pub fn sense_number(web: Web, id: MeaningId) -> Int? {
+  meaning = web.meaning(id)
+  var senses = List<MeaningId>()
+  for other_id, other in web.meanings {
+    if other.term == meaning.term and other.country == meaning.country { senses.push(other_id) }
+  }
+
+  if senses.size == 1 { none } else { (try senses.find(id)) + 1 }
+}
+
 // The meanings that are spelled like this term, ignoring case and accents.
 pub fn spelled_like(names: Names, term: Str) -> List<MeaningId> {
   spelling = text_search.fold(term.trim())

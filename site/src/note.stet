@@ -1,10 +1,11 @@
 // Drafting a translator's note from what has been found.
 import ./countries { country_named }
 import ./finding { Finding }
-import ./link { LinkId }
+import ./link { LinkId, MeaningId }
+import ./names { sense_number }
 import ./note_phrases { Language, Stance, defines, link_phrase, opening }
 import ./relation { Possible }
-import ./web { Meaning, Web }
+import ./web { Web }
 
 // The basis has a line for each recorded link that the note rests on.
 pub data Note { language: Language, opening: Text, details: Text, basis: List<Text> }
@@ -21,11 +22,11 @@ pub fn stance_on(finding: Finding) -> Stance {
 }
 
 pub fn draft_note(web: Web, finding: Finding, language: Language) -> Note {
-  (first, last) = (web.meaning(finding.trail.start), web.meaning(finding.trail.end))
+  (first, last) = (finding.trail.start, finding.trail.end)
   stance = stance_on(finding)
   cited = cited_links(finding)
 
-  var details: List<Text> = [definition(first, language), definition(last, language)]
+  var details: List<Text> = [definition(web, first, language), definition(web, last, language)]
   if stance is :established(_) {
     remarks = cited.map(id => web.link(id).remark).filter(remark => not remark.is_blank())
     details.extend(remarks.map(remark => with_full_stop(remark)))
@@ -33,7 +34,7 @@ pub fn draft_note(web: Web, finding: Finding, language: Language) -> Note {
 
   Note {
     language,
-    opening: opening(language, stance, quoted(first, language), quoted(last, language)),
+    opening: opening(language, stance, quoted(web, first, language), quoted(web, last, language)),
     details: details.join(" "),
     basis: cited.map(id => citation(web, id, language)),
   }
@@ -55,24 +56,26 @@ fn cited_links(finding: Finding) -> List<LinkId> {
   cited
 }
 
-fn quoted(meaning: Meaning, language: Language) -> Text {
+fn quoted(web: Web, id: MeaningId, language: Language) -> Text {
+  meaning = web.meaning(id)
   country = country_named(meaning.country)
+  sense = sense_number(web, id).map(number => ", {language.sense} {number}") else ""
   match language {
-    :english => "“{meaning.term}” ({country?.english else meaning.country})"
-    :spanish => "«{meaning.term}» ({country?.spanish else meaning.country})"
+    :english => "“{meaning.term}” ({country?.english else meaning.country}{sense})"
+    :spanish => "«{meaning.term}» ({country?.spanish else meaning.country}{sense})"
   }
 }
 
-fn definition(meaning: Meaning, language: Language) -> Text {
-  sentence = defines(language, quoted(meaning, language), meaning.source)
-  with_full_stop(
-    if meaning.definition.is_blank() { sentence } else { "{sentence}: {meaning.definition}" }
-  )
+fn definition(web: Web, id: MeaningId, language: Language) -> Text {
+  meaning = web.meaning(id)
+  var sentence = defines(language, quoted(web, id, language), meaning.source)
+  if not meaning.definition.is_blank() { sentence.add(": {meaning.definition}") }
+  with_full_stop(sentence)
 }
 
 fn citation(web: Web, id: LinkId, language: Language) -> Text {
   link = web.link(id)
-  (from, to) = (quoted(web.meaning(link.from), language), quoted(web.meaning(link.to), language))
+  (from, to) = (quoted(web, link.from, language), quoted(web, link.to, language))
   "{from} {link_phrase(language, link.relation)} {to} [{link.source}]."
 }
 

@@ -2,6 +2,7 @@ import ./chain { follow }
 import ./link { Link, MeaningId }
 import ./relation { Relation }
 import ./routes { Network }
+import ./web { Meaning }
 
 // The note on a trail through the terms t0, t1 and so on.
 fn note_after(steps: [Relation], language: Language) -> Note {

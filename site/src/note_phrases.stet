@@ -2,9 +2,9 @@
 import json { Json }
 import ./relation { Relation }
 
-pub table Language | label: Str | code: Literal | heading: Str         | basis: Str {
-  english          | "English"  | "en"          | "Translator’s note:" | "Basis:"
-  spanish          | "Español"  | "es"          | "N. de la T.:"       | "Fundamento:"
+pub table Language | label: Str | code: Literal | heading: Str         | basis: Str    | sense: Str {
+  english          | "English"  | "en"          | "Translator’s note:" | "Basis:"      | "sense"
+  spanish          | "Español"  | "es"          | "N. de la T.:"       | "Fundamento:" | "acepción"
 }
 
 pub Language is Json

@@ -1,5 +1,5 @@
 import test_tabs { css, open_tab }
-import ../page_helpers { compare, hop_to, text_of }
+import ../page_helpers { compare, hop_to, save_meaning, text_of }
 
 with test_tabs
 
@@ -37,4 +37,13 @@ test "the note on a disputed trail asserts nothing, and cites both sides" {
   compare(tab, "notario", "notary")
   expect tab.has_text(css(".opening"), "conflict, so no correspondence is asserted")
   expect tab.count(css(".basis li")) == 3
+}
+
+test "the note tells two senses of one term apart, as the page does" {
+  tab = open_tab("/")
+  tab.click("Edit")
+  save_meaning(tab, "hurto", "Spain")
+  expect text_of(tab, ".conclusion")
+    == "hurto (Spain, sense 1) is narrower than hurto (Spain, sense 2)"
+  expect tab.has_text(css(".opening"), "(Spain, sense 1) is narrower than “hurto” (Spain, sense 2)")
 }
