@@ -1,4 +1,9 @@
+import json
 import test_tabs { css, open_tab }
+import ./link { Link }
+import ./page_helpers { compare, open_contradictions, text_of }
+import ./relation { Relation }
+import ./web { Meaning, Web }
 
 with test_tabs
 
@@ -10,4 +15,49 @@ test "every screen fits a phone, where the verdict comes before the next hops" {
     tab.click(css("[role=tab]:nth-child({position})"))
     expect not tab.overflows_horizontally(css("html"))
   }
+}
+
+test "random use never breaks the page" {
+  set_time_limit(5m)
+  tab = open_tab("/")
+  simulate(only: [], () => tab.run_random_steps(20))
+}
+
+// One connected web, whose links are all true of these ranges of numbers.
+fn large_web(size: Int) -> Web {
+  var web = Web(), ranges = List<(Int, Int)>()
+  for i in 0..size {
+    to = web.add_meaning(Meaning {
+      term: "term {i.zero_pad(4)}",
+      country: "Spain",
+      source: "A code",
+    })
+
+    ranges.push((i / 3, i / 3 + 1 + i * i % 7))
+    for earlier in [i - 1, i - 5] {
+      if earlier < 0 { continue }
+      relation = relation_between(ranges[earlier], ranges[i])
+      _ = web.add_link(Link { from: web.meanings.keys()[earlier], relation, to, source: "A book" })
+    }
+  }
+
+  web
+}
+
+fn relation_between(a: (Int, Int), b: (Int, Int)) -> Relation {
+  if a == b { return :equal }
+  if a.0 <= b.0 and b.1 <= a.1 { return :broader }
+  if b.0 <= a.0 and a.1 <= b.1 { return :narrower }
+  if a.1 <= b.0 or b.1 <= a.0 { :distinct } else { :overlapping }
+}
+
+test "a web of a thousand meanings works, and its true links raise no false alarm" {
+  set_time_limit(2m)
+  tab = open_tab("/")
+  tab.store(:unsent, "web", json.encode(large_web(1000)))
+  compare(tab, "0003", "0007")
+  expect text_of(tab, ".conclusion") == "term 0003 (Spain) is broader than term 0007 (Spain)"
+  expect tab.is_visible("The map shows the nearest 20 of 1,000 connected meanings.")
+  open_contradictions(tab)
+  expect tab.is_visible("Your sources agree")
 }
