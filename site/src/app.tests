@@ -57,7 +57,7 @@ test "a web of a thousand meanings works, and its true links raise no false alar
   tab.store(:unsent, "web", json.encode(large_web(1000)))
   compare(tab, "0003", "0007")
   expect text_of(tab, ".conclusion") == "term 0003 (Spain) is broader than term 0007 (Spain)"
-  expect tab.is_visible("The map shows the nearest 20 of 1,000 connected meanings.")
+  expect tab.is_visible("The map shows the nearest 14 of 1,000 connected meanings.")
   open_contradictions(tab)
   expect tab.is_visible("Your sources agree")
 }

@@ -5,7 +5,7 @@ import ./link { Link, LinkId, Links, MeaningId }
 import ./relation { Relation }
 import ./routes { Network }
 
-const most_cards = 20
+const most_cards = 14
 const line_gap = 16.0
 
 // A line between a broader and a narrower meaning always starts at the broader.

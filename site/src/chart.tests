@@ -18,5 +18,5 @@ test "two links between the same meanings don't hide each other" {
 test "a crowded map keeps the trail on it" {
   links = links_of(List.filled_by(40, i => (0, Relation.broader, i + 1)))
   shown = meanings_around(Network(links), follow(links, MeaningId(40), [LinkId(39)]))
-  expect shown.size == 20 and shown.has(MeaningId(40)) and shown.has(MeaningId(0))
+  expect shown.size == 14 and shown.has(MeaningId(40)) and shown.has(MeaningId(0))
 }

@@ -1,9 +1,11 @@
 .web, .legend { --ink: light-dark(#8c8373, #948c7d) }
-.web { display: block; width: 100% }
+.web { display: block; box-sizing: content-box; width: 100% }
 
 /* The zoom buttons need a strip of their own, unless there's room beside the cards. */
+.web.broad { padding-bottom: 2.75rem }
+
 @media (width < 85rem) {
-  .web { box-sizing: content-box; padding-bottom: 2.75rem }
+  .web { padding-bottom: 2.75rem }
 }
 
 .walked { --ink: var(--foreground) }

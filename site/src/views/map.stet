@@ -18,7 +18,12 @@ pub view WebMap(chain: Chain) {
 
   // The key resets the zoom when other meanings are shown.
   <Zoomable label="Map of the web" most={4.0} key={@shown}>
-    <svg viewBox="0 0 {width} {height}" class="web" style.max-height="{height * 1.05}px">
+    <svg
+      viewBox="0 0 {width} {height}"
+      class="web"
+      class.broad={width > 800.0}
+      style.max-height="{height * 1.05}px"
+    >
       for line in @drawing.lines {
         <g
           class="line"
