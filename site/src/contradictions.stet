@@ -16,15 +16,32 @@ spec fn is_real(found: Contradiction, links: Links) -> Bool {
     and not found.against.possible.has(link.relation)
 }
 
-// Every link in an impossible loop is contradicted by the rest of it. The loop is reported once,
-// from the side of its newest link.
+// One impossible loop can hide another from the search, so the links that aren't yet disputed are
+// searched again until they agree.
 pub fn find_contradictions(network: Network) -> List<Contradiction> {
+  claim every found in result { is_real(found, network.links) }
+
+  var contradictions = List<Contradiction>()
+  loop {
+    more = shortest_loops(network, disputed_links(contradictions))
+    if more.is_empty() { return contradictions }
+    contradictions.append(more)
+  }
+}
+
+// Every link in an impossible loop is contradicted by the rest of it. The loop is reported once,
+// from the side of the newest link that finds it.
+fn shortest_loops(network: Network, take avoided: Set<LinkId>) -> List<Contradiction> {
   claim every found in result { is_real(found, network.links) }
 
   var contradictions = List<Contradiction>(), loops = Set<List<Int>>()
   for id in reverse network.links.keys() {
+    if avoided.has(id) { continue }
     link = network.links[id]
-    routes = network.routes(link.from, link.to, Set.of([id]))
+    avoided.add(id)
+    routes = network.routes(link.from, link.to, avoided)
+    avoided.swap_remove(id)
+
     against = routes.first_where(route => not route.possible.has(link.relation)) else continue
     contradiction = Contradiction { link: id, against }
     members = contradiction.link_ids().map(member => Int(member)).sorted()
