@@ -88,11 +88,16 @@ pub proof fn broader_and_narrower_never_cancel(chain: Chain, at: Int) {
 }
 
 // Once a hop isn't equal, some relation other than equal stays possible for good.
-proof fn doubt_remains(hops: [Hop]) {
+pub proof fn doubt_remains(hops: [Hop]) {
   claim if hops.all(hop => hop.relation == :equal) {
     conclusion(hops) == Possible.only(:equal)
   } else {
     any other: Relation { other != :equal and conclusion(hops).has(other) }
+  }
+
+  // If such a chain still allows equal, it allows overlapping too.
+  claim if conclusion(hops).has(:equal) and not conclusion(hops).has(:overlapping) {
+    hops.all(hop => hop.relation == :equal)
   }
 
   if not hops.is_empty() { doubt_remains(hops[..hops.size - 1]) }

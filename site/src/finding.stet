@@ -1,5 +1,5 @@
 // All that the web has to say about a trail's first and last meanings.
-import ./chain { Chain }
+import ./chain { Chain, doubt_remains }
 import ./contradictions { Contradiction, disputed_links }
 import ./relation { Possible }
 import ./routes { Network, allowed_by }
@@ -14,6 +14,7 @@ pub type Finding {
   claim every route in @other_routes { route.start == @trail.start and route.end == @trail.end }
 
 pub fn Finding.new(trail: Chain, network: Network, contradictions: [Contradiction]) -> Finding {
+  claim result.trail == trail
   claim every route in result.other_routes { route.rests_on(network.links) }
 
   walked = trail.link_ids()
@@ -40,3 +41,19 @@ pub fn Finding.grounds(self) -> List<Chain> {
 
   [@trail] + @other_routes
 }
+
+// Several routes can't add up to equivalence either, unless one of them is equal all the way.
+pub proof fn routes_never_add_up_to_equivalence(finding: Finding) {
+  require finding.possible() == Possible.only(:equal)
+  claim is_equal_throughout(finding.trail)
+    or finding.other_routes.any(route => is_equal_throughout(route))
+
+  doubt_remains(finding.trail.hops)
+  prove every route in finding.other_routes {
+    route.possible.has(:overlapping) or is_equal_throughout(route)
+  } by {
+    doubt_remains(route.hops)
+  }
+}
+
+spec fn is_equal_throughout(route: Chain) -> Bool { route.hops.all(hop => hop.relation == :equal) }

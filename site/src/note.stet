@@ -47,13 +47,12 @@ pub fn Note.text(self) -> Text {
 }
 
 fn cited_links(finding: Finding) -> List<LinkId> {
-  grounds = finding.grounds().flat_map(route => route.link_ids())
-  var cited = List<LinkId>()
-  for id in grounds + finding.disputes.flat_map(dispute => dispute.link_ids()) {
-    if not cited.has(id) { cited.push(id) }
+  claim every route in finding.grounds() {
+    every hop in route.hops { result.has(hop.link) }
   }
 
-  cited
+  grounds = finding.grounds().flat_map(route => route.link_ids())
+  Set.of(grounds + finding.disputes.flat_map(dispute => dispute.link_ids())).keys()
 }
 
 fn quoted(web: Web, id: MeaningId, language: Language) -> Text {

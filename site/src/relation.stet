@@ -2,12 +2,12 @@
 
 // A relation reads from one meaning to another, as in "hurto is narrower than theft". Its `effect`
 // is what a step in that direction does, so going from hurto to theft widens the meaning.
-pub table Relation | phrase: Str        | effect: Str | sign: Str {
-  equal            | "is equal to"      | "keeps"     | "="
-  broader          | "is broader than"  | "narrows"   | "⊃"
-  narrower         | "is narrower than" | "widens"    | "⊂"
-  overlapping      | "overlaps"         | "shifts"    | "∩"
-  distinct         | "is distinct from" | "leaves"    | "≠"
+pub table Relation | phrase: Str        | effect: Str {
+  equal            | "is equal to"      | "keeps"
+  broader          | "is broader than"  | "narrows"
+  narrower         | "is narrower than" | "widens"
+  overlapping      | "overlaps"         | "shifts"
+  distinct         | "is distinct from" | "leaves"
 }
 
 // The same fact, read from the other end.
