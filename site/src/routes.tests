@@ -23,3 +23,9 @@ test "routes that settle nothing alone can settle it together, unless one is avo
   expect allowed_by(better + [trail]).settled() == :overlapping
   expect Network(links).better_routes(trail, Set.of([LinkId(3)])).is_empty()
 }
+
+test "the best route goes the long way round a disputed link" {
+  network = Network(links_of([(0, :equal, 2), (0, :equal, 1), (1, :equal, 2)]))
+  expect network.best_route(MeaningId(0), MeaningId(2), Set())?.hops.size == 1
+  expect network.best_route(MeaningId(0), MeaningId(2), Set.of([LinkId(0)]))?.hops.size == 2
+}

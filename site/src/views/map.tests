@@ -22,3 +22,11 @@ test "picking a card hops on, goes back or finds a new way" {
   tab.click("Go to robo con fuerza (Spain)")
   expect stops(tab) == ["hurto (Spain)", "robo (Spain)", "robo con fuerza (Spain)"]
 }
+
+test "a wedge comes to its point at the narrower meaning" {
+  tab = open_tab("/")
+  tab.click("Go back to robo (Mexico)")
+  position = tab.attribute("Go to hurto (Spain)", "transform") else panic("a card has a position")
+  tip = position.replace("translate(", "L ").replace(")", " Z")
+  expect tab.attribute(css(".walked .wedge"), "d")?.ends_with(tip) == true
+}
