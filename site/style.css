@@ -37,6 +37,7 @@ cite { color: var(--muted-foreground); font-style: normal }
   overflow-wrap: anywhere;
 }
 
+.panel.empty { padding-block: 4rem }
 :where(.panel) h2 { margin: 0; font-size: 1.15rem }
 :where(.panel) p { margin: 0 }
 .panel > header { display: flex; flex-wrap: wrap; gap: 0.5rem 1rem; align-items: start; justify-content: space-between }
