@@ -55,6 +55,7 @@ pub proof fn the_listed_links_are_enough(chain: Chain, links: Links, world: Worl
   claim chain.possible.has(true_relation(world[chain.start], world[chain.end]))
 
   prove every hop in chain.hops { is_true(world, hop.from, hop.relation, hop.to) } by {
+    // A hop may follow its link backward.
     reversing_is_right(world[hop.to], world[hop.from])
   }
 

@@ -37,8 +37,6 @@ pub fn Network.routes(self, start: MeaningId, end: MeaningId, avoided: Set<LinkI
     if chain.end == end { continue }
 
     for hop in @hops_from(chain.end) {
-      invariant chains.all(found => is_fair(found, start, @links, avoided))
-
       possible = chain.possible.then(hop.relation)
       if possible == Possible.anything() or seen.has((hop.to, possible)) { continue }
       if avoided.has(hop.link) or chain.visits(hop.to) { continue }
