@@ -56,7 +56,11 @@ pub fn Possible.those(is_possible: fn(Relation) -> Bool) -> Possible {
 
 pub fn Possible.anything() -> Possible { Possible.those(_ => true) }
 
-pub fn Possible.only(relation: Relation) -> Possible { Possible.those(other => other == relation) }
+pub fn Possible.only(relation: Relation) -> Possible {
+  claim every other: Relation { result.has(other) == (other == relation) }
+
+  Possible.those(other => other == relation)
+}
 
 pub fn Possible.has(self, relation: Relation) -> Bool {
   match relation {
