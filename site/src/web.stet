@@ -32,7 +32,10 @@ pub fn Web.link(self, id: LinkId) -> read Link { @links.get(id) else panic("no l
 // However it's spelled, a new meaning replaces no other, and is linked to none.
 pub fn Web.add_meaning(edit self, meaning: Meaning) -> MeaningId {
   claim not (old @meanings).has(result) and @meanings.get(result) == meaning
-  claim every id, other in old @meanings { @meanings.get(id) == other }
+  claim every other: MeaningId {
+    other == result or @meanings.get(other) == (old @meanings).get(other)
+  }
+
   claim identical(@links, old @links)
   claim every _, link in @links { link.from != result and link.to != result }
 
@@ -45,9 +48,9 @@ pub fn Web.add_meaning(edit self, meaning: Meaning) -> MeaningId {
 // Respelling a meaning doesn't merge it with another or link it, either.
 pub fn Web.change_meaning(edit self, id: MeaningId, meaning: Meaning) {
   claim succeeds == (old @meanings).has(id)
-  claim if succeeds { @meanings.get(id) == meaning }
-  claim every other_id, other in old @meanings {
-    other_id == id or @meanings.get(other_id) == other
+  claim if fails { identical(self, old self) } else { @meanings.get(id) == meaning }
+  claim every other: MeaningId {
+    other == id or @meanings.get(other) == (old @meanings).get(other)
   }
 
   claim identical(@links, old @links)
@@ -59,10 +62,11 @@ pub fn Web.change_meaning(edit self, id: MeaningId, meaning: Meaning) {
 // The meaning's own links go with it, and nothing else does.
 pub fn Web.remove_meaning(edit self, id: MeaningId) {
   claim not @meanings.has(id)
-  claim every other_id, other in old @meanings {
-    other_id == id or @meanings.get(other_id) == other
+  claim every other: MeaningId {
+    other == id or @meanings.get(other) == (old @meanings).get(other)
   }
 
+  claim every link_id, link in @links { (old @links).get(link_id) == link }
   claim every link_id, link in old @links {
     link.from == id or link.to == id or @links.get(link_id) == link
   }
@@ -76,11 +80,24 @@ fn Web.check_ends(self, link: Link) {
   if not @meanings.has(link.from) or not @meanings.has(link.to) { fail Refusal.meaning_is_gone }
 }
 
+spec fn joins_two_meanings(link: Link, web: Web) -> Bool {
+  link.from != link.to and web.meanings.has(link.from) and web.meanings.has(link.to)
+}
+
+// Whether the two webs have the same meanings, and the same links apart from this one.
+spec fn differ_only_in(web: Web, earlier: Web, id: LinkId) -> Bool {
+  identical(web.meanings, earlier.meanings) and every other: LinkId {
+    other == id or web.links.get(other) == earlier.links.get(other)
+  }
+}
+
 // A link is accepted even if it contradicts others, since real sources do.
 pub fn Web.add_link(edit self, link: Link) -> LinkId {
-  claim succeeds == (link.from != link.to and @meanings.has(link.from) and @meanings.has(link.to))
-  claim if succeeds { @links.get(result) == link }
-  claim every id, other in old @links { @links.get(id) == other }
+  claim succeeds == joins_two_meanings(link, self)
+  claim if fails { identical(self, old self) } else { @links.get(result) == link }
+  claim if succeeds {
+    not (old @links).has(result) and differ_only_in(self, old self, result)
+  }
 
   @check_ends(link)
   id = LinkId(@next_id)
@@ -90,9 +107,22 @@ pub fn Web.add_link(edit self, link: Link) -> LinkId {
 }
 
 pub fn Web.change_link(edit self, id: LinkId, link: Link) {
+  claim succeeds == ((old @links).has(id) and joins_two_meanings(link, self))
+  claim if fails { identical(self, old self) } else { @links.get(id) == link }
+  claim differ_only_in(self, old self, id) and @next_id == old @next_id
+
+  // The links' order says which is newest, and so from which side a contradiction is shown.
+  claim @links.keys() == (old @links).keys()
+
   if not @links.has(id) { fail Refusal.link_is_gone }
   @check_ends(link)
   @links[id] = link
 }
 
-pub fn Web.remove_link(edit self, id: LinkId) { @links.retain((other_id, _) => other_id != id) }
+pub fn Web.remove_link(edit self, id: LinkId) {
+  claim not @links.has(id)
+  claim differ_only_in(self, old self, id) and @next_id == old @next_id
+  claim @links.keys() == (old @links).keys().filter(other => other != id)
+
+  @links.retain((other_id, _) => other_id != id)
+}

@@ -1,9 +1,16 @@
-import test_tabs { css, open_tab }
+import test_tabs { BrowserTab, css, open_tab }
 import ../page_helpers { text_of }
 
-test "links are listed as they were recorded, and the disputed ones are marked" with test_tabs {
+with test_tabs
+
+fn open_links() -> BrowserTab {
   tab = open_tab("/")
   tab.click(css("[role=tab]", text: "Links"))
+  tab
+}
+
+test "links are listed as they were recorded, and the disputed ones are marked" {
+  tab = open_links()
   expect tab.count(css("tbody button")) == 15 and tab.count(css("tbody .tag")) == 3
   tab.click("Edit: notario (Spain) is equal to notary public (United States)")
   tab.click("Delete")
@@ -12,4 +19,29 @@ test "links are listed as they were recorded, and the disputed ones are marked" 
   tab.type(css("input[type=search]"), "lawfully")
   expect text_of(tab, "tbody td:nth-child(-n+4)")
     == "theft (England and Wales) | is broader than | vol (France) | Sample handbook"
+}
+
+test "two tabs that change and delete links at the same time touch only those links" {
+  (tab, other) = (open_links(), open_links())
+  before = tab.texts(css("tbody tr"))
+  tab.click("Edit: notario (Spain) is equal to notary public (United States)")
+  other.click("Edit: robo con fuerza (Spain) overlaps burglary (England and Wales)")
+  other.click("Delete")
+  tab.type("Who says so", "My reading")
+  tab.click("Save")
+
+  kept = before.filter(row => not row.contains("burglary"))
+  expected = kept.map(row => row.replace("Sample agency glossary", "My reading"))
+  expect expected.size == 14 and expected != kept
+  expect tab.texts(css("tbody tr")) == expected and other.texts(css("tbody tr")) == expected
+}
+
+test "saving a link that another tab has deleted doesn't revive it" {
+  (tab, other) = (open_links(), open_links())
+  tab.click("Edit: notario (Spain) is equal to notary public (United States)")
+  other.click("Edit: notario (Spain) is equal to notary public (United States)")
+  other.click("Delete")
+  tab.click("Save")
+  expect tab.is_visible("That link has been deleted in another tab.")
+  expect other.count(css("tbody button")) == 14
 }
