@@ -102,3 +102,11 @@ pub proof fn doubt_remains(hops: [Hop]) {
 
   if not hops.is_empty() { doubt_remains(hops[..hops.size - 1]) }
 }
+
+pub proof fn one_direction_settles(hops: [Hop], direction: Relation) {
+  require direction is :broader | :narrower
+  require every hop in hops { hop.relation == :equal or hop.relation == direction }
+  claim conclusion(hops) == Possible.only(:equal) or conclusion(hops) == Possible.only(direction)
+
+  if not hops.is_empty() { one_direction_settles(hops[..hops.size - 1], direction) }
+}

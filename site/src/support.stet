@@ -1,7 +1,7 @@
 // Whether what's known about two meanings supports translating one by the other.
-import ./chain { Chain }
+import ./chain { Chain, one_direction_settles }
 import ./link { LinkId }
-import ./relation { Possible }
+import ./relation { Possible, Relation }
 
 pub table Support | allows_translation: Bool | label: Str        | tone: Literal {
   equivalent      | true                     | "equivalent"      | "success"
@@ -17,6 +17,9 @@ pub table Support | allows_translation: Bool | label: Str        | tone: Literal
 pub fn support_of(possible: Possible) -> Support {
   claim (result == :equivalent) == (possible == Possible.only(:equal))
   claim result.allows_translation == (possible.settled() is some(known) and known != :distinct)
+  claim (result == :distinct) == (possible == Possible.only(:distinct))
+  claim (result == :unsettled) == (possible.settled() is none and not possible.has(:distinct))
+  claim result != :disputed
 
   // She's never told that a term will do while it might have nothing in common with the original.
   claim if result.allows_translation { not possible.has(:distinct) }
@@ -31,11 +34,27 @@ pub fn support_of(possible: Possible) -> Support {
 
 // Whatever a chain seems to show, it's no support while one of its links is disputed.
 pub fn judge(chain: Chain, disputed: Set<LinkId>) -> Support {
-  claim if result.allows_translation {
-    result == support_of(chain.possible) and every hop in chain.hops { not disputed.has(hop.link) }
-  }
+  spec is_undisputed = every hop in chain.hops { not disputed.has(hop.link) }
+  claim if is_undisputed { result == support_of(chain.possible) } else { result == :disputed }
+  claim result.allows_translation
+    == (is_undisputed and chain.possible.settled() is some(known) and known != :distinct)
 
   if chain.hops.any(hop => disputed.has(hop.link)) { :disputed } else { support_of(chain.possible) }
+}
+
+// She isn't warned off a sound chain: one whose hops only keep or widen the meaning, or only keep
+// or narrow it, supports a translation unless one of its own links is disputed.
+pub proof fn a_chain_in_one_direction_is_accepted(
+  chain: Chain,
+  direction: Relation,
+  disputed: Set<LinkId>,
+) {
+  require direction is :broader | :narrower
+  require every hop in chain.hops { hop.relation == :equal or hop.relation == direction }
+  require every hop in chain.hops { not disputed.has(hop.link) }
+  claim judge(chain, disputed).allows_translation
+
+  one_direction_settles(chain.hops, direction)
 }
 
 // The position of the hop at which the chain stopped supporting a translation.

@@ -15,3 +15,10 @@ expect breaking_hop(chain_of([:narrower, :equal, :broader, :equal])) == 2
 test "a chain that has broken never supports a translation again" (steps: List<Relation>) {
   expect (breaking_hop(chain_of(steps)) is none) == support_after(steps).allows_translation
 }
+
+test "the break is marked at the first hop that loses support" (steps: List<Relation>) {
+  at = breaking_hop(chain_of(steps)) else steps.size
+  for count in 0..=steps.size {
+    expect support_after(steps[..count]).allows_translation == (count <= at)
+  }
+}
