@@ -6,7 +6,22 @@ import ./routes { Network }
 // A link, and a chain of other links between the same two meanings that rules out what it says.
 pub type Contradiction { pub readonly link: LinkId, pub readonly against: Chain }
 
-pub fn Contradiction.link_ids(self) -> List<LinkId> { [@link] + @against.link_ids() }
+// Whether the link is on either side.
+pub spec fn Contradiction.involves(self, id: LinkId) -> Bool { @link == id or @against.goes_by(id) }
+
+pub spec fn is_disputed(id: LinkId, contradictions: [Contradiction]) -> Bool {
+  any found in contradictions { found.involves(id) }
+}
+
+pub spec fn is_undisputed(route: Chain, contradictions: [Contradiction]) -> Bool {
+  every hop in route.hops { not is_disputed(hop.link, contradictions) }
+}
+
+pub fn Contradiction.link_ids(self) -> List<LinkId> {
+  claim every id: LinkId { result.has(id) == @involves(id) }
+
+  [@link] + @against.link_ids()
+}
 
 spec fn is_real(found: Contradiction, links: Links) -> Bool {
   link = links.get(found.link) else return false
@@ -53,5 +68,7 @@ fn shortest_loops(network: Network, take avoided: Set<LinkId>) -> List<Contradic
 }
 
 pub fn disputed_links(contradictions: [Contradiction]) -> Set<LinkId> {
+  claim every id: LinkId { result.has(id) == is_disputed(id, contradictions) }
+
   Set.of(contradictions.flat_map(contradiction => contradiction.link_ids()))
 }

@@ -1,6 +1,6 @@
 // All that the web has to say about a trail's first and last meanings.
 import ./chain { Chain, doubt_remains }
-import ./contradictions { Contradiction, disputed_links }
+import ./contradictions { Contradiction, disputed_links, is_undisputed }
 import ./relation { Possible }
 import ./routes { Network, allowed_by }
 
@@ -12,10 +12,20 @@ pub type Finding {
   pub readonly other_routes: List<Chain>,
 }
   claim every route in @other_routes { route.start == @trail.start and route.end == @trail.end }
+  claim @disputes.is_empty() or @other_routes.is_empty()
 
 pub fn Finding.new(trail: Chain, network: Network, contradictions: [Contradiction]) -> Finding {
   claim result.trail == trail
-  claim every route in result.other_routes { route.rests_on(network.links) }
+  claim every route in result.other_routes {
+    route.rests_on(network.links) and is_undisputed(route, contradictions)
+  }
+
+  claim every found: Contradiction {
+    result.disputes.has(found)
+      == (contradictions.has(found) and any hop in trail.hops { found.involves(hop.link) })
+  }
+
+  claim result.disputes.is_empty() == is_undisputed(trail, contradictions)
 
   walked = trail.link_ids()
   disputes = contradictions.filter(found => found.link_ids().any(id => walked.has(id)))
@@ -34,6 +44,7 @@ pub fn Finding.possible(self) -> Possible { @trail.possible.intersect(allowed_by
 // The routes to cite for what's possible. The trail is left out if it adds nothing to the others.
 pub fn Finding.grounds(self) -> List<Chain> {
   claim allowed_by(result) == @possible()
+  claim every route in result { route == @trail or @other_routes.has(route) }
 
   if not @other_routes.is_empty() and allowed_by(@other_routes) == @possible() {
     return @other_routes

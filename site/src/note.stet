@@ -1,10 +1,13 @@
 // Drafting a translator's note from what has been found.
+import ./chain { Chain }
+import ./contradictions { Contradiction, is_undisputed }
 import ./countries { country_named }
 import ./finding { Finding }
 import ./link { LinkId, MeaningId }
 import ./names { sense_number }
 import ./note_phrases { Language, Stance, defines, link_phrase, opening }
-import ./relation { Possible }
+import ./relation { Possible, Relation }
+import ./routes { Network }
 import ./web { Web }
 
 // The basis has a line for each recorded link that the note rests on.
@@ -16,9 +19,52 @@ pub fn stance_on(finding: Finding) -> Stance {
     finding.disputes.is_empty() and finding.possible() == Possible.only(relation)
   }
 
+  claim if result == :related { not finding.possible().has(:distinct) }
+
+  // Nor does it hold back what's known.
+  claim (result == :disputed) == not finding.disputes.is_empty()
+  claim if finding.disputes.is_empty() and finding.possible().settled() is some(relation) {
+    result == :established(relation)
+  }
+
+  claim if result == :unknown { finding.possible().has(:distinct) }
+
   if not finding.disputes.is_empty() { return :disputed }
   if finding.possible().settled() is some(relation) { return :established(relation) }
   if finding.possible().has(:distinct) { :unknown } else { :related }
+}
+
+// Whenever a note asserts anything, even just some shared cases, that follows from routes between
+// its two terms whose every hop is recorded, and is on neither side of any contradiction.
+pub proof fn a_note_never_vouches_through_a_disputed_link(
+  trail: Chain,
+  network: Network,
+  contradictions: [Contradiction],
+) {
+  require trail.rests_on(network.links)
+  claim if Finding(trail, network, contradictions) returns finding {
+    if stance_on(finding) != :disputed and finding.grounds() returns grounds {
+      follows_from(stance_on(finding), grounds) and every route in grounds {
+        route.start == trail.start and route.end == trail.end
+          and route.rests_on(network.links) and is_undisputed(route, contradictions)
+      }
+    }
+  }
+}
+
+// Whether a note that takes this stance would be true of two meanings that are really so related.
+spec fn is_true_of(stance: Stance, truth: Relation) -> Bool {
+  match stance {
+    :established(relation) => truth == relation
+    :related => truth != :distinct
+    :unknown | :disputed => true
+  }
+}
+
+spec fn follows_from(stance: Stance, routes: [Chain]) -> Bool {
+  every truth: Relation {
+    is_true_of(stance, truth) or any route in routes { not route.possible.has(truth) }
+  }
 }
 
 pub fn draft_note(web: Web, finding: Finding, language: Language) -> Note {

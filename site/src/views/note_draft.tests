@@ -1,5 +1,5 @@
 import test_tabs { css, open_tab }
-import ../page_helpers { compare, hop_to, save_meaning, text_of }
+import ../page_helpers { compare, hop_to, save_meaning, stops, text_of }
 
 with test_tabs
 
@@ -46,4 +46,17 @@ test "the note tells two senses of one term apart, as the page does" {
   expect text_of(tab, ".conclusion")
     == "hurto (Spain, sense 1) is narrower than hurto (Spain, sense 2)"
   expect tab.has_text(css(".opening"), "(Spain, sense 1) is narrower than “hurto” (Spain, sense 2)")
+}
+
+test "the note asserts nothing when just the far side of a contradiction is on the trail" {
+  tab = open_tab("/")
+  compare(tab, "notario", "notaire")
+  expect stops(tab) == ["notario (Spain)", "notaire (France)"]
+  tab.click("Español")
+  expect tab.has_text(css(".opening"), "se contradicen, por lo que no se afirma correspondencia")
+  expect tab.texts(css(".basis li")) == [
+    "«notario» (España) equivale a «notaire» (Francia) [Sample handbook].",
+    "«notario» (España) equivale a «notary public» (Estados Unidos) [Sample agency glossary].",
+    "«notaire» (Francia) coincide en parte con «notary public» (Estados Unidos) [Sample dictionary].",
+  ]
 }
