@@ -31,13 +31,13 @@ pub proof fn table_allows_the_truth(a: Set<Int>, b: Set<Int>, c: Set<Int>) {
 }
 
 // One way that the law could really be, which gives the cases that each meaning covers.
-type World = Map<MeaningId, Set<Int>>
+pub type World = Map<MeaningId, Set<Int>>
 
-spec fn covers_something(world: World, meaning: MeaningId) -> Bool {
+pub spec fn covers_something(world: World, meaning: MeaningId) -> Bool {
   world.has(meaning) and share_a_case(world[meaning], world[meaning])
 }
 
-spec fn is_true(world: World, from: MeaningId, relation: Relation, to: MeaningId) -> Bool {
+pub spec fn is_true(world: World, from: MeaningId, relation: Relation, to: MeaningId) -> Bool {
   covers_something(world, from)
     and covers_something(world, to)
     and true_relation(world[from], world[to]) == relation

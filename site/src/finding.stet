@@ -12,6 +12,7 @@ pub type Finding {
   pub readonly other_routes: List<Chain>,
 }
   claim every route in @other_routes { route.start == @trail.start and route.end == @trail.end }
+  claim every route in @other_routes { @trail.possible.intersect(route.possible) != @trail.possible }
   claim @disputes.is_empty() or @other_routes.is_empty()
 
 pub fn Finding.new(trail: Chain, network: Network, contradictions: [Contradiction]) -> Finding {
@@ -44,7 +45,11 @@ pub fn Finding.possible(self) -> Possible { @trail.possible.intersect(allowed_by
 // The routes to cite for what's possible. The trail is left out if it adds nothing to the others.
 pub fn Finding.grounds(self) -> List<Chain> {
   claim allowed_by(result) == @possible()
-  claim every route in result { route == @trail or @other_routes.has(route) }
+  claim if @other_routes.is_empty() or allowed_by(@other_routes) != @possible() {
+    result == [@trail] + @other_routes
+  } else {
+    result == @other_routes
+  }
 
   if not @other_routes.is_empty() and allowed_by(@other_routes) == @possible() {
     return @other_routes

@@ -1,14 +1,17 @@
 // Drafting a translator's note from what has been found.
 import ./chain { Chain }
-import ./contradictions { Contradiction, is_undisputed }
+import ./contradictions { Contradiction, disputed_links, is_disputed, is_undisputed }
 import ./countries { country_named }
+import ./coverage { World, covers_something, is_true, the_listed_links_are_enough, true_relation }
 import ./finding { Finding }
-import ./link { LinkId, MeaningId }
+import ./link { LinkId, Links, MeaningId }
 import ./names { sense_number }
 import ./note_phrases { Language, Stance, defines, link_phrase, opening }
 import ./relation { Possible, Relation }
 import ./routes { Network }
 import ./web { Web }
+
+part proofs/note
 
 // The basis has a line for each recorded link that the note rests on.
 pub data Note { language: Language, opening: Text, details: Text, basis: List<Text> }
@@ -34,40 +37,15 @@ pub fn stance_on(finding: Finding) -> Stance {
   if finding.possible().has(:distinct) { :unknown } else { :related }
 }
 
-// Whenever a note asserts anything, even just some shared cases, that follows from routes between
-// its two terms whose every hop is recorded, and is on neither side of any contradiction.
-pub proof fn a_note_never_vouches_through_a_disputed_link(
-  trail: Chain,
-  network: Network,
-  contradictions: [Contradiction],
-) {
-  require trail.rests_on(network.links)
-  claim if Finding(trail, network, contradictions) returns finding {
-    if stance_on(finding) != :disputed and finding.grounds() returns grounds {
-      follows_from(stance_on(finding), grounds) and every route in grounds {
-        route.start == trail.start and route.end == trail.end
-          and route.rests_on(network.links) and is_undisputed(route, contradictions)
-      }
-    }
-  }
-}
-
-// Whether a note that takes this stance would be true of two meanings that are really so related.
-spec fn is_true_of(stance: Stance, truth: Relation) -> Bool {
-  match stance {
-    :established(relation) => truth == relation
-    :related => truth != :distinct
-    :unknown | :disputed => true
-  }
-}
-
-spec fn follows_from(stance: Stance, routes: [Chain]) -> Bool {
-  every truth: Relation {
-    is_true_of(stance, truth) or any route in routes { not route.possible.has(truth) }
-  }
-}
-
 pub fn draft_note(web: Web, finding: Finding, language: Language) -> Note {
+  claim result.opening == opening(
+    language,
+    stance_on(finding),
+    quoted(web, finding.trail.start, language),
+    quoted(web, finding.trail.end, language),
+  )
+  claim result.basis == cited_links(finding).map(id => citation(web, id, language))
+
   (first, last) = (finding.trail.start, finding.trail.end)
   stance = stance_on(finding)
   cited = cited_links(finding)
@@ -92,13 +70,29 @@ pub fn Note.text(self) -> Text {
   text
 }
 
+// The hops of the routes that the note relies on and both sides of each dispute, once each.
 fn cited_links(finding: Finding) -> List<LinkId> {
-  claim every route in finding.grounds() {
-    every hop in route.hops { result.has(hop.link) }
+  claim every id: LinkId {
+    result.has(id) == is_called_for(id, finding.grounds(), finding.disputes)
   }
 
-  grounds = finding.grounds().flat_map(route => route.link_ids())
-  Set.of(grounds + finding.disputes.flat_map(dispute => dispute.link_ids())).keys()
+  claim every later in 0..result.size {
+    every earlier in 0..later { result[earlier] != result[later] }
+  }
+
+  Set.of(links_along(finding.grounds()) + disputed_links(finding.disputes).keys()).keys()
+}
+
+fn links_along(routes: [Chain]) -> List<LinkId> {
+  claim every id: LinkId {
+    result.has(id) == any route in routes { route.goes_by(id) }
+  }
+
+  routes.flat_map(route => route.link_ids())
+}
+
+spec fn is_called_for(id: LinkId, grounds: [Chain], disputes: [Contradiction]) -> Bool {
+  is_disputed(id, disputes) or any route in grounds { route.goes_by(id) }
 }
 
 fn quoted(web: Web, id: MeaningId, language: Language) -> Text {

@@ -69,11 +69,16 @@ pub fn Network.better_routes(self, trail: Chain, avoided: Set<LinkId>) -> List<C
     route.end == trail.end and is_fair(route, trail.start, @links, avoided)
   }
 
+  claim every route in result { trail.possible.intersect(route.possible) != trail.possible }
+
   var candidates = @routes(trail.start, trail.end, avoided)
   candidates.sort_by(route => route.possible.list().size)
 
   var better = List<Chain>(), possible = trail.possible
   for route in candidates {
+    invariant trail.possible.intersect(possible) == possible
+    invariant better.all(found => trail.possible.intersect(found.possible) != trail.possible)
+
     narrowed = possible.intersect(route.possible)
     if narrowed != possible { better.push(route) }
     possible = narrowed

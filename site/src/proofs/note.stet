@@ -1,0 +1,60 @@
+// What she can rely on when she signs a note.
+part of note
+
+// Whenever a note asserts anything, even just some shared cases, that follows from routes between
+// its two terms whose every hop is recorded, and is on neither side of any contradiction.
+pub proof fn a_note_never_vouches_through_a_disputed_link(
+  trail: Chain,
+  network: Network,
+  contradictions: [Contradiction],
+) {
+  require trail.rests_on(network.links)
+  claim if Finding(trail, network, contradictions) returns finding {
+    if stance_on(finding) != :disputed and finding.grounds() returns grounds {
+      follows_from(stance_on(finding), grounds) and every route in grounds {
+        route.start == trail.start
+          and route.end == trail.end
+          and route.rests_on(network.links)
+          and is_undisputed(route, contradictions)
+      }
+    }
+  }
+}
+
+// Whether a note that takes this stance would be true of two meanings that are really so related.
+spec fn is_true_of(stance: Stance, truth: Relation) -> Bool {
+  match stance {
+    :established(relation) => truth == relation
+    :related => truth != :distinct
+    :unknown | :disputed => true
+  }
+}
+
+spec fn follows_from(stance: Stance, routes: [Chain]) -> Bool {
+  every truth: Relation {
+    is_true_of(stance, truth) or any route in routes { not route.possible.has(truth) }
+  }
+}
+
+// If just the links that a note cites are true, whatever else in the web is wrong, then so is what
+// the note asserts.
+pub proof fn a_note_is_as_true_as_its_sources(finding: Finding, links: Links, world: World) {
+  require finding.trail.rests_on(links) and covers_something(world, finding.trail.start)
+  require every route in finding.other_routes { route.rests_on(links) }
+  require finding.grounds() returns _ and cited_links(finding) returns _
+  require every id in cited_links(finding) {
+    links.get(id) is some(link) and is_true(world, link.from, link.relation, link.to)
+  }
+
+  claim world.has(finding.trail.end)
+  claim is_true_of(
+    stance_on(finding),
+    true_relation(world[finding.trail.start], world[finding.trail.end]),
+  )
+
+  prove every route in finding.grounds() {
+    world.has(route.end) and route.possible.has(true_relation(world[route.start], world[route.end]))
+  } by {
+    the_listed_links_are_enough(route, links, world)
+  }
+}
