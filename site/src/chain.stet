@@ -49,6 +49,12 @@ pub fn Chain.visits(self, meaning: MeaningId) -> Bool {
   @start == meaning or @hops.any(hop => hop.to == meaning)
 }
 
+pub spec fn Chain.never_doubles_back(self) -> Bool {
+  every later in 0..@hops.size {
+    @hops[later].to != @start and every earlier in 0..later { @hops[earlier].to != @hops[later].to }
+  }
+}
+
 // The chain as it stood after each of its hops.
 pub fn Chain.stages(self) -> List<Chain> {
   var stages = List<Chain>(), so_far = Chain(@start)
@@ -63,7 +69,7 @@ pub fn Chain.stages(self) -> List<Chain> {
 // Follows the links in order. It stops at one that has been deleted, no longer joins on, or leads
 // back to a meaning that has been visited.
 pub fn follow(links: Links, start: MeaningId, ids: [LinkId]) -> Chain {
-  claim result.start == start and result.rests_on(links)
+  claim result.start == start and result.rests_on(links) and result.never_doubles_back()
 
   var chain = Chain(start)
   for id in ids {

@@ -1,6 +1,7 @@
 // Finding the links that can't all be true.
 import ./chain { Chain }
-import ./link { LinkId, Links }
+import ./link { Hop, LinkId, Links }
+import ./rebuttal { might_rebut, quick_rebuttal, rebuttal }
 import ./routes { Network }
 
 // A link, and a chain of other links between the same two meanings that rules out what it says.
@@ -26,39 +27,61 @@ pub fn Contradiction.link_ids(self) -> List<LinkId> {
 spec fn is_real(found: Contradiction, links: Links) -> Bool {
   link = links.get(found.link) else return false
   found.against.rests_on(links)
+    and found.against.never_doubles_back()
+    and not found.against.goes_by(found.link)
     and found.against.start == link.from
     and found.against.end == link.to
     and not found.against.possible.has(link.relation)
 }
 
-// One impossible loop can hide another from the search, so the links that aren't yet disputed are
-// searched again until they agree.
+// Every link in an impossible loop is contradicted by the rest of it. A loop is reported once, from
+// the side of the newest link that finds it.
 pub fn find_contradictions(network: Network) -> List<Contradiction> {
   claim every found in result { is_real(found, network.links) }
 
-  var contradictions = List<Contradiction>()
-  loop {
-    more = shortest_loops(network, disputed_links(contradictions))
-    if more.is_empty() { return contradictions }
-    contradictions.append(more)
+  suspects = suspects_in(network)
+  var contradictions = shortest_loops(network, suspects)
+
+  // One loop can hide another from the quick search, so the suspects that are left get a full one.
+  var disputed = disputed_links(contradictions)
+  for suspect in suspects {
+    if disputed.has(suspect.link) { continue }
+    against = rebuttal(network, Chain(suspect.from), suspect) else continue
+    contradictions.push(Contradiction { link: suspect.link, against })
+    disputed = disputed_links(contradictions)
   }
+
+  contradictions
 }
 
-// Every link in an impossible loop is contradicted by the rest of it. The loop is reported once,
-// from the side of the newest link that finds it.
-fn shortest_loops(network: Network, take avoided: Set<LinkId>) -> List<Contradiction> {
+// Whether the hop follows its link in the direction that she recorded it.
+spec fn is_as_recorded(hop: Hop, links: Links) -> Bool {
+  link = links.get(hop.link) else return false
+  link.from == hop.from and link.relation == hop.relation and link.to == hop.to
+}
+
+// The links that might be in an impossible loop, newest first.
+fn suspects_in(network: Network) -> List<Hop> {
+  claim every hop in result { is_as_recorded(hop, network.links) }
+
+  hops = network.links.map((id, link) => Hop {
+    link: id,
+    from: link.from,
+    relation: link.relation,
+    to: link.to,
+  })
+
+  hops.reversed().filter(hop => might_rebut(network, Chain(hop.from), hop))
+}
+
+fn shortest_loops(network: Network, suspects: [Hop]) -> List<Contradiction> {
+  proved require every hop in suspects { is_as_recorded(hop, network.links) }
   claim every found in result { is_real(found, network.links) }
 
   var contradictions = List<Contradiction>(), loops = Set<List<Int>>()
-  for id in reverse network.links.keys() {
-    if avoided.has(id) { continue }
-    link = network.links[id]
-    avoided.add(id)
-    routes = network.routes(link.from, link.to, avoided)
-    avoided.swap_remove(id)
-
-    against = routes.first_where(route => not route.possible.has(link.relation)) else continue
-    contradiction = Contradiction { link: id, against }
+  for suspect in suspects {
+    against = quick_rebuttal(network, Chain(suspect.from), suspect) else continue
+    contradiction = Contradiction { link: suspect.link, against }
     members = contradiction.link_ids().map(member => Int(member)).sorted()
     if not loops.has(members) { contradictions.push(contradiction) }
     loops.add(members)

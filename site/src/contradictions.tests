@@ -1,4 +1,5 @@
 import ./helpers { links_of, numbers }
+import ./path_model { Drawn, facts_at, is_in_an_impossible_loop, tangle }
 import ./relation { Relation }
 import ./venn_model { Fact, Number, can_all_be_true, consistent_part, facts_from }
 
@@ -37,4 +38,36 @@ test "the links that aren't disputed can all be true" (drawn: List<(Number, Rela
   }
 
   expect can_all_be_true(rest)
+}
+
+test "a link is disputed just when it's in an impossible loop" (drawn: Drawn, seed: u64) {
+  facts = each(facts_from(drawn), tangle(seed))
+  loops = loops_in(facts)
+  expect loops.all(ids => not can_all_be_true(facts_at(facts, ids)))
+  for id, fact in facts {
+    expect loops.any(ids => ids.has(id)) == is_in_an_impossible_loop(facts, fact)
+  }
+}
+
+// The quick search alone would leave the last of these links undisputed, for a note to vouch for.
+test "a loop is found though the shortest way round it would visit a meaning twice" {
+  facts: List<Fact> = [
+    (1, :equal, 2), (1, :distinct, 2), (1, :equal, 0), (2, :equal, 3), (4, :equal, 3),
+    (4, :equal, 2), (3, :equal, 0), (3, :equal, 4),
+  ]
+  expect disputed_links(find_contradictions(Network(links_of(facts)))).size == 8
+}
+
+// Trying every path through these meanings would take years.
+test "twenty equal meanings aren't disputed for the contradictions that hang off them" {
+  var facts = List<Fact>()
+  for meaning in 0..20 {
+    facts.extend([(meaning, :equal, meaning + 20), (meaning, :narrower, meaning + 20)])
+  }
+
+  for later in 0..20 {
+    for earlier in 0..later { facts.push((earlier, :equal, later)) }
+  }
+
+  expect loops_in(facts).flat_map(ids => ids).sorted() == List.filled_by(40, id => Int(id))
 }

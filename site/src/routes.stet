@@ -28,9 +28,24 @@ pub fn Network.hops_from(self, meaning: MeaningId) -> List<Hop> {
 pub fn Network.routes(self, start: MeaningId, end: MeaningId, avoided: Set<LinkId>) -> List<Chain> {
   claim every route in result { route.end == end and is_fair(route, start, @links, avoided) }
 
-  var chains: List<Chain> = [Chain(start)], seen = Set<(MeaningId, Possible)>(), next = 0
+  @routes_beyond(Chain(start), end, avoided)
+}
+
+// The same, for chains that begin with `so_far`.
+pub fn Network.routes_beyond(
+  self,
+  so_far: Chain,
+  end: MeaningId,
+  avoided: Set<LinkId>,
+) -> List<Chain> {
+  proved require is_fair(so_far, so_far.start, @links, avoided)
+  claim every route in result {
+    route.end == end and is_fair(route, so_far.start, @links, avoided)
+  }
+
+  var chains: List<Chain> = [so_far], seen = Set<(MeaningId, Possible)>(), next = 0
   while next < chains.size {
-    invariant chains.all(found => is_fair(found, start, @links, avoided))
+    invariant chains.all(found => is_fair(found, so_far.start, @links, avoided))
 
     chain = copy chains[next]
     next += 1
@@ -51,6 +66,7 @@ pub fn Network.routes(self, start: MeaningId, end: MeaningId, avoided: Set<LinkI
 spec fn is_fair(route: Chain, start: MeaningId, links: Links, avoided: Set<LinkId>) -> Bool {
   route.start == start
     and route.rests_on(links)
+    and route.never_doubles_back()
     and route.hops.all(hop => not avoided.has(hop.link))
 }
 

@@ -1,0 +1,90 @@
+// Searching for a chain that rules a link out, without missing one.
+//
+// `routes` keeps one way to each meaning for each conclusion. Where contradictions are tangled,
+// that way may use up a meaning that the rest of the loop needs, when another would have left it
+// free. This search tries the other ways, but only those that might still lead somewhere.
+import ./chain { Chain }
+import ./link { Hop, Links, MeaningId }
+import ./relation { Possible }
+import ./routes { Network }
+
+// Whether the chain leaves from where the doubted hop does, by other recorded links.
+pub spec fn sets_out(chain: Chain, doubted: Hop, links: Links) -> Bool {
+  chain.start == doubted.from
+    and chain.rests_on(links)
+    and chain.never_doubles_back()
+    and not chain.goes_by(doubted.link)
+}
+
+// Whether the chain and the doubted hop make an impossible loop.
+pub spec fn rebuts(chain: Chain, doubted: Hop, links: Links) -> Bool {
+  sets_out(chain, doubted, links)
+    and chain.end == doubted.to
+    and not chain.possible.has(doubted.relation)
+}
+
+// A chain that begins with `so_far` and rules out what the hop says, if the quick search finds one.
+pub fn quick_rebuttal(network: Network, so_far: Chain, doubted: Hop) -> Chain? {
+  proved require sets_out(so_far, doubted, network.links)
+  claim if result is some(found) { rebuts(found, doubted, network.links) }
+
+  routes = network.routes_beyond(so_far, doubted.to, Set.of([doubted.link]))
+  routes.first_where(route => not route.possible.has(doubted.relation))
+}
+
+// The same, if there's one at all.
+pub fn rebuttal(network: Network, so_far: Chain, doubted: Hop) -> Chain? {
+  proved require sets_out(so_far, doubted, network.links)
+  claim if result is some(found) { rebuts(found, doubted, network.links) }
+
+  if not might_rebut(network, so_far, doubted) { return none }
+  if quick_rebuttal(network, so_far, doubted) is some(found) { return found }
+
+  for hop in network.hops_from(so_far.end) {
+    if hop.link == doubted.link or so_far.visits(hop.to) { continue }
+    if rebuttal(network, (copy so_far).then(hop), doubted) is some(found) { return found }
+  }
+
+  none
+}
+
+// Where a chain has got to, and what it allows there.
+data Place { meaning: MeaningId, possible: Possible }
+
+// The places that have been reached, each with the meanings that every way there has visited.
+type Survey { visited: Map<Place, List<MeaningId>>, queue: Deque<Place> }
+
+// This is false only if there's no rebuttal that begins with `so_far`.
+pub fn might_rebut(network: Network, so_far: Chain, doubted: Hop) -> Bool {
+  var survey = Survey { visited: Map(), queue: Deque() }
+  survey.arrive(Place { meaning: so_far.end, possible: so_far.possible }, so_far.stops())
+  while survey.queue.pop_front() is some(place) {
+    if place.meaning == doubted.to {
+      if not place.possible.has(doubted.relation) { return true }
+      continue
+    }
+
+    visited = copy survey.visited[place]
+    for hop in network.hops_from(place.meaning) {
+      if visited.has(hop.to) { continue }
+      possible = place.possible.then(hop.relation)
+      if possible != Possible.anything() {
+        survey.arrive(Place { meaning: hop.to, possible }, visited)
+      }
+    }
+  }
+
+  false
+}
+
+// A place is looked at again whenever a way to it does without a meaning that the others needed.
+fn Survey.arrive(edit self, place: Place, earlier: [MeaningId]) {
+  if edit @visited.get(place) is some(known) {
+    if known.all(stop => stop == place.meaning or earlier.has(stop)) { return }
+    known.retain(stop => stop == place.meaning or earlier.has(stop))
+  } else {
+    @visited[place] = earlier + [place.meaning]
+  }
+
+  @queue.push_back(place)
+}
