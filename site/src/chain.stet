@@ -35,7 +35,9 @@ pub fn Chain.then(take self, hop: Hop) -> Chain {
 
 pub fn Chain.rests_on(self, links: Links) -> Bool { @hops.all(hop => hop.is_recorded_in(links)) }
 
-pub spec fn Chain.goes_by(self, id: LinkId) -> Bool { any hop in @hops { hop.link == id } }
+pub spec fn Chain.goes_by(self, id: LinkId) -> Bool {
+  any hop in @hops { hop.link == id }
+}
 
 pub fn Chain.link_ids(self) -> List<LinkId> {
   claim every id: LinkId { result.has(id) == @goes_by(id) }

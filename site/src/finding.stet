@@ -12,7 +12,9 @@ pub type Finding {
   pub readonly other_routes: List<Chain>,
 }
   claim every route in @other_routes { route.start == @trail.start and route.end == @trail.end }
-  claim every route in @other_routes { @trail.possible.intersect(route.possible) != @trail.possible }
+  claim every route in @other_routes {
+    @trail.possible.intersect(route.possible) != @trail.possible
+  }
   claim @disputes.is_empty() or @other_routes.is_empty()
 
 pub fn Finding.new(trail: Chain, network: Network, contradictions: [Contradiction]) -> Finding {

@@ -87,6 +87,7 @@ pub fn Possible.then(self, step: Relation) -> Possible {
     result.has(outcome) == any so_far: Relation { @has(so_far) and can_give(so_far, step, outcome) }
   }
 
+  if step == :equal { return self }  // This saves the searches much of their time.
   Possible.those(
     outcome => Relation.all.any(so_far => @has(so_far) and can_give(so_far, step, outcome))
   )

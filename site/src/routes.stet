@@ -1,26 +1,47 @@
 // Searching the whole web for what can be said about two meanings.
 import ./chain { Chain }
-import ./link { Hop, LinkId, Links, MeaningId, hop_from }
+import ./link { Hop, LinkId, Links, MeaningId }
 import ./relation { Possible, Relation }
 
-// The links, with an index of those that touch each meaning.
-pub type Network { pub readonly links: Links, exits: Map<MeaningId, List<LinkId>> }
+// The links, with an index of the hops that leave each meaning.
+pub type Network { pub readonly links: Links, exits: Map<MeaningId, List<Hop>> }
+  claim every meaning: MeaningId {
+    every hop: Hop {
+      lists(@exits, meaning, hop) == (hop.from == meaning and hop.is_recorded_in(@links))
+    }
+  }
+
+spec fn lists(exits: Map<MeaningId, List<Hop>>, meaning: MeaningId, hop: Hop) -> Bool {
+  exits.get(meaning) is some(hops) and hops.has(hop)
+}
 
 pub fn Network.new(links: Links) -> Network {
-  var exits = Map<MeaningId, List<LinkId>>()
+  claim identical(result.links, links)
+
+  var exits = Map<MeaningId, List<Hop>>()
   for id, link in links {
-    exits.get_or_insert(link.from, []).push(id)
-    exits.get_or_insert(link.to, []).push(id)
+    invariant every meaning: MeaningId {
+      every hop: Hop {
+        lists(exits, meaning, hop)
+          == (hop.from == meaning and hop.is_recorded_in(links) and not _rest.has(hop.link))
+      }
+    }
+
+    (from, relation, to) = (link.from, link.relation, link.to)
+    exits.get_or_insert(from, []).push(Hop { link: id, from, relation, to })
+    exits.get_or_insert(to, [])
+      .push(Hop { link: id, from: to, relation: relation.reversed(), to: from })
   }
 
   Network { links, exits }
 }
 
-pub fn Network.hops_from(self, meaning: MeaningId) -> List<Hop> {
-  claim every hop in result { hop.from == meaning and hop.is_recorded_in(@links) }
+pub fn Network.hops_from(self, meaning: MeaningId) -> [Hop] {
+  claim every hop: Hop {
+    result.has(hop) == (hop.from == meaning and hop.is_recorded_in(@links))
+  }
 
-  ids = @exits.get(meaning) else return []
-  ids.filter_map(id => hop_from(@links, meaning, id))
+  @exits.get(meaning) else return []
 }
 
 // A shortest chain from start to end for each conclusion that can be reached, shortest first. A
