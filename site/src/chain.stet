@@ -57,6 +57,17 @@ pub spec fn Chain.never_doubles_back(self) -> Bool {
   }
 }
 
+pub spec fn Chain.begins_with(self, beginning: Chain) -> Bool {
+  @start == beginning.start
+    and @hops.size >= beginning.hops.size
+    and @hops[..beginning.hops.size] == beginning.hops
+}
+
+// The meaning that the first `count` hops lead to.
+pub spec fn stop_after(hops: [Hop], start: MeaningId, count: Int) -> MeaningId {
+  if count == 0 { start } else { hops[count - 1].to }
+}
+
 // The chain as it stood after each of its hops.
 pub fn Chain.stages(self) -> List<Chain> {
   var stages = List<Chain>(), so_far = Chain(@start)
@@ -123,4 +134,12 @@ pub proof fn one_direction_settles(hops: [Hop], direction: Relation) {
   claim conclusion(hops) == Possible.only(:equal) or conclusion(hops) == Possible.only(direction)
 
   if not hops.is_empty() { one_direction_settles(hops[..hops.size - 1], direction) }
+}
+
+pub proof fn hops_join(hops: [Hop], start: MeaningId, end: MeaningId) {
+  require leads(hops, start, end)
+  claim end == stop_after(hops, start, hops.size)
+  claim every at in 0..hops.size { hops[at].from == stop_after(hops, start, at) }
+
+  if hops.last() is some(last) { hops_join(hops[..hops.size - 1], start, last.from) }
 }

@@ -1,7 +1,7 @@
 // Finding the links that can't all be true.
 import ./chain { Chain }
 import ./link { Hop, LinkId, Links }
-import ./rebuttal { might_rebut, quick_rebuttal, rebuttal }
+import ./rebuttal { might_rebut, quick_rebuttal, rebuts, rebuttal }
 import ./routes { Network }
 
 // A link, and a chain of other links between the same two meanings that rules out what it says.
@@ -38,13 +38,23 @@ spec fn is_real(found: Contradiction, links: Links) -> Bool {
 // the side of the newest link that finds it.
 pub fn find_contradictions(network: Network) -> List<Contradiction> {
   claim every found in result { is_real(found, network.links) }
+  claim every hop: Hop {
+    if is_as_recorded(hop, network.links) {
+      is_disputed(hop.link, result) or is_unrebutted(hop, network.links)
+    }
+  }
 
   suspects = suspects_in(network)
   var contradictions = shortest_loops(network, suspects)
 
   // One loop can hide another from the quick search, so the suspects that are left get a full one.
   var disputed = disputed_links(contradictions)
-  for suspect in suspects {
+  for at, suspect in suspects {
+    invariant every id: LinkId { disputed.has(id) == is_disputed(id, contradictions) }
+    invariant every hop in suspects[..at] {
+      disputed.has(hop.link) or is_unrebutted(hop, network.links)
+    }
+
     if disputed.has(suspect.link) { continue }
     against = rebuttal(network, Chain(suspect.from), suspect) else continue
     contradictions.push(Contradiction { link: suspect.link, against })
@@ -60,9 +70,16 @@ spec fn is_as_recorded(hop: Hop, links: Links) -> Bool {
   link.from == hop.from and link.relation == hop.relation and link.to == hop.to
 }
 
+spec fn is_unrebutted(hop: Hop, links: Links) -> Bool {
+  every chain: Chain { not rebuts(chain, hop, links) }
+}
+
 // The links that might be in an impossible loop, newest first.
 fn suspects_in(network: Network) -> List<Hop> {
   claim every hop in result { is_as_recorded(hop, network.links) }
+  claim every hop: Hop {
+    if is_as_recorded(hop, network.links) { result.has(hop) or is_unrebutted(hop, network.links) }
+  }
 
   hops = network.links.map((id, link) => Hop {
     link: id,

@@ -43,6 +43,8 @@ test "the links that aren't disputed can all be true" (drawn: List<(Number, Rela
 test "a link is disputed just when it's in an impossible loop" (drawn: Drawn, seed: u64) {
   facts = each(facts_from(drawn), tangle(seed))
   loops = loops_in(facts)
+  expect Set.of(loops.map(ids => ids[0])).size == loops.size  // The views use that link as a key.
+  expect Set.of(loops.map(ids => ids.sorted())).size == loops.size
   expect loops.all(ids => not can_all_be_true(facts_at(facts, ids)))
   for id, fact in facts {
     expect loops.any(ids => ids.has(id)) == is_in_an_impossible_loop(facts, fact)

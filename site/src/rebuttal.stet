@@ -3,10 +3,12 @@
 // `routes` keeps one way to each meaning for each conclusion. Where contradictions are tangled,
 // that way may use up a meaning that the rest of the loop needs, when another would have left it
 // free. This search tries the other ways, but only those that might still lead somewhere.
-import ./chain { Chain }
+import ./chain { Chain, conclusion, hops_join, stop_after }
 import ./link { Hop, Links, MeaningId }
 import ./relation { Possible }
 import ./routes { Network }
+
+part proofs/rebuttal
 
 // Whether the chain leaves from where the doubted hop does, by other recorded links.
 pub spec fn sets_out(chain: Chain, doubted: Hop, links: Links) -> Bool {
@@ -23,6 +25,12 @@ pub spec fn rebuts(chain: Chain, doubted: Hop, links: Links) -> Bool {
     and not chain.possible.has(doubted.relation)
 }
 
+pub spec fn is_hopeless(so_far: Chain, doubted: Hop, links: Links) -> Bool {
+  every chain: Chain {
+    not (chain.begins_with(so_far) and rebuts(chain, doubted, links))
+  }
+}
+
 // A chain that begins with `so_far` and rules out what the hop says, if the quick search finds one.
 pub fn quick_rebuttal(network: Network, so_far: Chain, doubted: Hop) -> Chain? {
   proved require sets_out(so_far, doubted, network.links)
@@ -36,15 +44,27 @@ pub fn quick_rebuttal(network: Network, so_far: Chain, doubted: Hop) -> Chain? {
 pub fn rebuttal(network: Network, so_far: Chain, doubted: Hop) -> Chain? {
   proved require sets_out(so_far, doubted, network.links)
   claim if result is some(found) { rebuts(found, doubted, network.links) }
+  claim if result is none { is_hopeless(so_far, doubted, network.links) }
 
   if not might_rebut(network, so_far, doubted) { return none }
+  if so_far.end == doubted.to and not so_far.possible.has(doubted.relation) { return so_far }
   if quick_rebuttal(network, so_far, doubted) is some(found) { return found }
 
-  for hop in network.hops_from(so_far.end) {
-    if hop.link == doubted.link or so_far.visits(hop.to) { continue }
-    if rebuttal(network, (copy so_far).then(hop), doubted) is some(found) { return found }
+  hops = network.hops_from(so_far.end)
+  for at, hop in hops {
+    invariant every tried in hops[..at] { is_dead_end(so_far, tried, doubted, network.links) }
+
+    if hop.link == doubted.link or so_far.visits(hop.to) {
+      proof doubling_back_is_a_dead_end(so_far, hop, doubted, network.links)
+      continue
+    }
+
+    longer = (copy so_far).then(hop)
+    if rebuttal(network, longer, doubted) is some(found) { return found }
+    proof a_hopeless_hop_is_a_dead_end(so_far, hop, longer, doubted, network.links)
   }
 
+  proof only_dead_ends_are_left(so_far, doubted, network.links)
   none
 }
 
@@ -52,33 +72,52 @@ pub fn rebuttal(network: Network, so_far: Chain, doubted: Hop) -> Chain? {
 data Place { meaning: MeaningId, possible: Possible }
 
 // The places that have been reached, each with the meanings that every way there has visited.
-type Survey { visited: Map<Place, List<MeaningId>>, queue: Deque<Place> }
+type Visited = Map<Place, List<MeaningId>>
+
+type Survey { visited: Visited, queue: Deque<Place> }
 
 // This is false only if there's no rebuttal that begins with `so_far`.
 pub fn might_rebut(network: Network, so_far: Chain, doubted: Hop) -> Bool {
+  claim result or is_hopeless(so_far, doubted, network.links)
+
   var survey = Survey { visited: Map(), queue: Deque() }
   survey.arrive(Place { meaning: so_far.end, possible: so_far.possible }, so_far.stops())
   while survey.queue.pop_front() is some(place) {
+    invariant has_begun(survey.visited, so_far)
+    invariant every other: Place {
+      survey.is_waiting(other) or is_explored(survey.visited, other, doubted, network.links)
+    }
+
     if place.meaning == doubted.to {
       if not place.possible.has(doubted.relation) { return true }
       continue
     }
 
     visited = copy survey.visited[place]
-    for hop in network.hops_from(place.meaning) {
+    hops = network.hops_from(place.meaning)
+    spec before = survey
+    for at, hop in hops {
+      invariant survey.builds_on(before)
+      invariant every done in hops[..at] { is_followed(survey.visited, place, visited, done) }
+
       if visited.has(hop.to) { continue }
       possible = place.possible.then(hop.relation)
       if possible != Possible.anything() {
         survey.arrive(Place { meaning: hop.to, possible }, visited)
       }
     }
+
+    proof exploring_lasts(survey, before, so_far, doubted, network.links)
   }
 
+  proof a_finished_survey_misses_nothing(survey.visited, so_far, doubted, network.links)
   false
 }
 
 // A place is looked at again whenever a way to it does without a meaning that the others needed.
 fn Survey.arrive(edit self, place: Place, earlier: [MeaningId]) {
+  claim has_reached(@visited, place, earlier) and @builds_on(old self)
+
   if edit @visited.get(place) is some(known) {
     if known.all(stop => stop == place.meaning or earlier.has(stop)) { return }
     known.retain(stop => stop == place.meaning or earlier.has(stop))

@@ -1,0 +1,182 @@
+// Why the search for a rebuttal misses none.
+part of rebuttal
+
+// Whether no rebuttal goes on from `so_far` by this hop.
+spec fn is_dead_end(so_far: Chain, hop: Hop, doubted: Hop, links: Links) -> Bool {
+  every chain: Chain {
+    if chain.begins_with(so_far) and rebuts(chain, doubted, links) {
+      chain.hops.get(so_far.hops.size) != hop
+    }
+  }
+}
+
+proof fn doubling_back_is_a_dead_end(so_far: Chain, hop: Hop, doubted: Hop, links: Links) {
+  require hop.link == doubted.link or so_far.visits(hop.to)
+  claim is_dead_end(so_far, hop, doubted, links)
+}
+
+proof fn a_hopeless_hop_is_a_dead_end(
+  so_far: Chain,
+  hop: Hop,
+  longer: Chain,
+  doubted: Hop,
+  links: Links,
+) {
+  require longer.start == so_far.start and longer.hops == so_far.hops + [hop]
+  require is_hopeless(longer, doubted, links)
+  claim is_dead_end(so_far, hop, doubted, links)
+}
+
+proof fn only_dead_ends_are_left(so_far: Chain, doubted: Hop, links: Links) {
+  require so_far.end != doubted.to or so_far.possible.has(doubted.relation)
+  require every hop: Hop {
+    if hop.from == so_far.end and hop.is_recorded_in(links) {
+      is_dead_end(so_far, hop, doubted, links)
+    }
+  }
+
+  claim is_hopeless(so_far, doubted, links)
+
+  hops_join(so_far.hops, so_far.start, so_far.end)
+  prove every chain: Chain {
+    if chain.begins_with(so_far) { not rebuts(chain, doubted, links) }
+  } by {
+    hops_join(chain.hops, chain.start, chain.end)
+  }
+}
+
+// Whether the survey allows for a way to this place through just these earlier meanings.
+spec fn has_reached(visited: Visited, place: Place, earlier: [MeaningId]) -> Bool {
+  visited.has(place) and every stop in visited[place] { stop == place.meaning or earlier.has(stop) }
+}
+
+spec fn has_begun(visited: Visited, so_far: Chain) -> Bool {
+  place = Place { meaning: so_far.end, possible: so_far.possible }
+  visited.has(place) and every stop in visited[place] { stop == so_far.end or so_far.visits(stop) }
+}
+
+spec fn is_followed(visited: Visited, from: Place, earlier: [MeaningId], hop: Hop) -> Bool {
+  possible = from.possible.then(hop.relation)
+  earlier.has(hop.to)
+    or possible == Possible.anything()
+    or has_reached(visited, Place { meaning: hop.to, possible }, earlier)
+}
+
+// Whether there's nothing left to do at this place.
+spec fn is_explored(visited: Visited, place: Place, doubted: Hop, links: Links) -> Bool {
+  if not visited.has(place) { return true }
+  if place.meaning == doubted.to { return place.possible.has(doubted.relation) }
+  every hop: Hop {
+    if hop.from == place.meaning and hop.is_recorded_in(links) {
+      is_followed(visited, place, visited[place], hop)
+    }
+  }
+}
+
+spec fn Survey.is_waiting(self, place: Place) -> Bool { @queue.has(place) }
+
+// A place's meanings only get fewer, and a place that changes is put in the queue.
+spec fn Survey.builds_on(self, before: Survey) -> Bool {
+  (every place: Place {
+    if before.visited.has(place) {
+      @visited.has(place) and every stop in @visited[place] { before.visited[place].has(stop) }
+    }
+  })
+    and every place: Place {
+      @is_waiting(place)
+        or (not before.is_waiting(place) and @visited.get(place) == before.visited.get(place))
+    }
+}
+
+proof fn exploring_lasts(
+  survey: Survey,
+  before: Survey,
+  so_far: Chain,
+  doubted: Hop,
+  links: Links,
+) {
+  require survey.builds_on(before) and has_begun(before.visited, so_far)
+  claim has_begun(survey.visited, so_far)
+  claim every place: Place {
+    if is_explored(before.visited, place, doubted, links) {
+      survey.is_waiting(place) or is_explored(survey.visited, place, doubted, links)
+    }
+  }
+}
+
+proof fn a_finished_survey_misses_nothing(
+  visited: Visited,
+  so_far: Chain,
+  doubted: Hop,
+  links: Links,
+) {
+  require has_begun(visited, so_far)
+  require every place: Place { is_explored(visited, place, doubted, links) }
+  claim is_hopeless(so_far, doubted, links)
+
+  prove every chain: Chain {
+    if chain.begins_with(so_far) and sets_out(chain, doubted, links) and chain.end == doubted.to {
+      chain.possible.has(doubted.relation)
+    }
+  } by {
+    hops_join(chain.hops, chain.start, chain.end)
+    the_survey_keeps_up(visited, so_far, doubted, links, chain, chain.hops.size)
+    prove is_explored(
+      visited,
+      Place { meaning: chain.end, possible: chain.possible },
+      doubted,
+      links,
+    )
+  }
+}
+
+spec fn place_after(chain: Chain, count: Int) -> Place {
+  Place {
+    meaning: stop_after(chain.hops, chain.start, count),
+    possible: conclusion(chain.hops[..count]),
+  }
+}
+
+// Whether the survey has come as far as the chain's first hops, and needs no meaning that they
+// don't.
+spec fn has_kept_up(visited: Visited, chain: Chain, count: Int) -> Bool {
+  place = place_after(chain, count)
+  if place.possible == Possible.anything() { return true }
+  visited.has(place) and every stop in visited[place] {
+    stop == chain.start or any at in 0..count { chain.hops[at].to == stop }
+  }
+}
+
+proof fn the_survey_keeps_up(
+  visited: Visited,
+  so_far: Chain,
+  doubted: Hop,
+  links: Links,
+  chain: Chain,
+  count: Int,
+) {
+  require has_begun(visited, so_far)
+  require every place: Place { is_explored(visited, place, doubted, links) }
+  require chain.begins_with(so_far) and sets_out(chain, doubted, links) and chain.end == doubted.to
+  require so_far.hops.size <= count <= chain.hops.size
+  claim has_kept_up(visited, chain, count)
+
+  if count == so_far.hops.size {
+    hops_join(so_far.hops, so_far.start, so_far.end)
+    prove place_after(chain, count) == Place { meaning: so_far.end, possible: so_far.possible }
+  } else {
+    hops_join(chain.hops, chain.start, chain.end)
+    the_survey_keeps_up(visited, so_far, doubted, links, chain, count - 1)
+    place = place_after(chain, count - 1)
+    hop = chain.hops[count - 1]
+    prove place.meaning != doubted.to and hop.from == place.meaning and hop.is_recorded_in(links)
+    prove place_after(chain, count)
+      == Place { meaning: hop.to, possible: place.possible.then(hop.relation) }
+    prove if place.possible == Possible.anything() {
+      place.possible.then(hop.relation) == Possible.anything()
+    }
+
+    prove is_explored(visited, place, doubted, links)
+    prove if visited.has(place) { is_followed(visited, place, visited[place], hop) }
+  }
+}
