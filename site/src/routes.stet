@@ -1,7 +1,9 @@
 // Searching the whole web for what can be said about two meanings.
-import ./chain { Chain }
+import ./chain { Chain, leads }
 import ./link { Hop, LinkId, Links, MeaningId }
 import ./relation { Possible, Relation }
+
+part proofs/routes
 
 // The links, with an index of the hops that leave each meaning.
 pub type Network { pub readonly links: Links, exits: Map<MeaningId, List<Hop>> }
@@ -85,10 +87,15 @@ pub fn Network.routes_beyond(
 }
 
 spec fn is_fair(route: Chain, start: MeaningId, links: Links, avoided: Set<LinkId>) -> Bool {
-  route.start == start
-    and route.rests_on(links)
-    and route.never_doubles_back()
-    and route.hops.all(hop => not avoided.has(hop.link))
+  leaves(route, start, links) and route.hops.all(hop => not avoided.has(hop.link))
+}
+
+spec fn leaves(route: Chain, start: MeaningId, links: Links) -> Bool {
+  route.start == start and route.rests_on(links) and route.never_doubles_back()
+}
+
+spec fn reaches(chains: [Chain], end: MeaningId) -> Bool {
+  any chain in chains { chain.end == end }
 }
 
 // What's left if all of the routes are believed.
@@ -126,14 +133,35 @@ pub fn Network.better_routes(self, trail: Chain, avoided: Set<LinkId>) -> List<C
 
 // A shortest chain to each meaning that's connected to this one, nearest first.
 pub fn Network.reach(self, start: MeaningId) -> List<Chain> {
+  claim every found in result { leaves(found, start, @links) }
+  claim every chain: Chain {
+    if chain.start == start and chain.rests_on(@links) { reaches(result, chain.end) }
+  }
+
   var chains: List<Chain> = [Chain(start)], seen = Set.of([start]), next = 0
   while next < chains.size {
-    for hop in @hops_from(chains[next].end) {
+    invariant is_spread_from(chains, seen, start, @links)
+    invariant every at in 0..next { has_neighbors_in(seen, chains[at].end, @links) }
+
+    hops = @hops_from(chains[next].end)
+    spec (earlier, seen_earlier) = (chains, seen)
+    for at, hop in hops {
+      invariant is_spread_from(chains, seen, start, @links)
+      invariant chains.size >= earlier.size and chains[..earlier.size] == earlier
+      invariant every meaning in seen_earlier { seen.has(meaning) }
+      invariant every done in hops[..at] { seen.has(done.to) }
+
       if not seen.has(hop.to) { chains.push(chains[next].then(hop)) }
       seen.add(hop.to)
     }
 
     next += 1
+  }
+
+  prove every chain: Chain {
+    if chain.start == start and chain.rests_on(@links) { seen.has(chain.end) }
+  } by {
+    no_hop_leads_out(seen, chain.hops, start, chain.end, @links)
   }
 
   chains
@@ -142,6 +170,11 @@ pub fn Network.reach(self, start: MeaningId) -> List<Chain> {
 // The route that rules out the most, keeping off disputed links if one that says anything can. It's
 // none if no links connect the two meanings.
 pub fn Network.best_route(self, start: MeaningId, end: MeaningId, disputed: Set<LinkId>) -> Chain? {
+  claim if result is some(route) { leaves(route, start, @links) and route.end == end }
+  claim every chain: Chain {
+    if chain.start == start and chain.end == end and chain.rests_on(@links) { result is not none }
+  }
+
   most_telling(@routes(start, end, disputed))
     else most_telling(@routes(start, end, Set()))
     else @reach(start).first_where(chain => chain.end == end)

@@ -1,5 +1,6 @@
 import ./chain { follow }
 import ./helpers { links_of, numbers }
+import ./path_model { Drawn, paths }
 import ./venn_model { Number, can_all_be_true, consistent_part, facts_from, meaning_count }
 
 test "the routes rule out just what the Venn model does" (drawn: List<(Number, Relation, Number)>) {
@@ -28,4 +29,22 @@ test "the best route goes the long way round a disputed link" {
   network = Network(links_of([(0, :equal, 2), (0, :equal, 1), (1, :equal, 2)]))
   expect network.best_route(MeaningId(0), MeaningId(2), Set())?.hops.size == 1
   expect network.best_route(MeaningId(0), MeaningId(2), Set.of([LinkId(0)]))?.hops.size == 2
+}
+
+// The page keeps only a route's links, and follows them again to show it.
+test "the best route can be followed to the term she chose, if any path leads there" (
+  drawn: Drawn,
+  start: Number,
+  end: Number,
+  disputed: List<Number>,
+) {
+  facts = facts_from(drawn)
+  links = links_of(facts)
+  best = Network(links)
+    .best_route(MeaningId(start), MeaningId(end), Set.of(disputed.map(id => LinkId(id))))
+  expect (best is none) == paths(facts, start, end).is_empty()
+  if best is some(route) {
+    expect route.end == MeaningId(end)
+    expect follow(links, MeaningId(start), route.link_ids()) == route
+  }
 }
