@@ -72,7 +72,12 @@ pub fn Possible.has(self, relation: Relation) -> Bool {
   }
 }
 
-pub fn Possible.list(self) -> List<Relation> { Relation.all.filter(relation => @has(relation)) }
+pub fn Possible.list(self) -> List<Relation> {
+  claim every relation: Relation { result.has(relation) == @has(relation) }
+  claim (result.size == 1) == (@settled() is not none)
+
+  Relation.all.filter(relation => @has(relation))
+}
 
 // The relation that's established, which it is once all the others are ruled out.
 pub fn Possible.settled(self) -> Relation? {

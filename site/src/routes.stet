@@ -1,5 +1,5 @@
 // Searching the whole web for what can be said about two meanings.
-import ./chain { Chain, leads }
+import ./chain { Chain, conclusion, doubt_remains, leads }
 import ./link { Hop, LinkId, Links, MeaningId }
 import ./relation { Possible, Relation }
 
@@ -51,6 +51,10 @@ pub fn Network.hops_from(self, meaning: MeaningId) -> [Hop] {
 pub fn Network.routes(self, start: MeaningId, end: MeaningId, avoided: Set<LinkId>) -> List<Chain> {
   claim every route in result { route.end == end and is_fair(route, start, @links, avoided) }
 
+  claim if has_support(start, end, @links, avoided) {
+    result.any(route => is_match(route.possible))
+  }
+
   @routes_beyond(Chain(start), end, avoided)
 }
 
@@ -66,21 +70,45 @@ pub fn Network.routes_beyond(
     route.end == end and is_fair(route, so_far.start, @links, avoided)
   }
 
+  claim if so_far.hops.is_empty() and has_support(so_far.start, end, @links, avoided) {
+    result.any(route => is_match(route.possible))
+  }
+
   var chains: List<Chain> = [so_far], seen = Set<(MeaningId, Possible)>(), next = 0
   while next < chains.size {
     invariant chains.all(found => is_fair(found, so_far.start, @links, avoided))
+    invariant if so_far.hops.is_empty() { is_orderly(chains, seen, so_far.start) }
+    invariant if so_far.hops.is_empty() {
+      every at in 0..next { is_extended(chains, chains[at], end, @links, avoided) }
+    }
 
     chain = copy chains[next]
     next += 1
     if chain.end == end { continue }
 
-    for hop in @hops_from(chain.end) {
+    hops = @hops_from(chain.end)
+    spec earlier = chains
+    for at, hop in hops {
+      invariant chains.all(found => is_fair(found, so_far.start, @links, avoided))
+      invariant chains.size >= earlier.size and chains[..earlier.size] == earlier
+      invariant if so_far.hops.is_empty() { is_orderly(chains, seen, so_far.start) }
+      invariant if so_far.hops.is_empty() {
+        every done in hops[..at] { is_tried(chains, chain, done, avoided) }
+      }
+
+      proof a_match_grows_from_a_match(chain.hops, hop.relation)
       possible = chain.possible.then(hop.relation)
       if possible == Possible.anything() or seen.has((hop.to, possible)) { continue }
       if avoided.has(hop.link) or chain.visits(hop.to) { continue }
       seen.add((hop.to, possible))
       chains.push(chain.then(hop))
     }
+  }
+
+  prove if so_far.hops.is_empty() and has_support(so_far.start, end, @links, avoided) {
+    has_match_at(chains, end)
+  } by {
+    a_finished_search_finds_support(chains, so_far.start, end, @links, avoided)
   }
 
   chains.filter(chain => chain.end == end)
@@ -96,6 +124,20 @@ spec fn leaves(route: Chain, start: MeaningId, links: Links) -> Bool {
 
 spec fn reaches(chains: [Chain], end: MeaningId) -> Bool {
   any chain in chains { chain.end == end }
+}
+
+// Whether just one relation is left, and it isn't distinct.
+spec fn is_match(possible: Possible) -> Bool {
+  any relation: Relation {
+    relation != :distinct and possible == Possible.only(relation)
+  }
+}
+
+// Whether some chain between the two meanings supports a translation, without the avoided links.
+spec fn has_support(start: MeaningId, end: MeaningId, links: Links, avoided: Set<LinkId>) -> Bool {
+  any chain: Chain {
+    is_fair(chain, start, links, avoided) and chain.end == end and is_match(chain.possible)
+  }
 }
 
 // What's left if all of the routes are believed.
@@ -175,9 +217,23 @@ pub fn Network.best_route(self, start: MeaningId, end: MeaningId, disputed: Set<
     if chain.start == start and chain.end == end and chain.rests_on(@links) { result is not none }
   }
 
+  claim if has_support(start, end, @links, disputed) {
+    result is some(route)
+      and is_fair(route, start, @links, disputed)
+      and route.possible.settled() is not none
+  }
+
   most_telling(@routes(start, end, disputed))
     else most_telling(@routes(start, end, Set()))
     else @reach(start).first_where(chain => chain.end == end)
 }
 
-fn most_telling(routes: [Chain]) -> Chain? { routes.min_by(route => route.possible.list().size) }
+fn most_telling(routes: [Chain]) -> Chain? {
+  claim if result is some(best) { routes.has(best) } else { routes.is_empty() }
+  claim if routes.any(route => is_match(route.possible)) {
+    result is some(best) and best.possible.settled() is not none
+  }
+
+  prove every route in routes { route.possible.list().size >= 1 } by { doubt_remains(route.hops) }
+  routes.min_by(route => route.possible.list().size)
+}

@@ -1,7 +1,11 @@
 import ./chain { follow }
+import ./contradictions { disputed_links, find_contradictions }
 import ./helpers { links_of, numbers }
-import ./path_model { Drawn, paths }
-import ./venn_model { Number, can_all_be_true, consistent_part, facts_from, meaning_count }
+import ./path_model { Drawn, facts_at, paths }
+import ./support { judge }
+import ./venn_model {
+  Number, can_all_be_true, consistent_part, facts_from, meaning_count, relations_left,
+}
 
 test "the routes rule out just what the Venn model does" (drawn: List<(Number, Relation, Number)>) {
   facts = consistent_part(facts_from(drawn))
@@ -46,5 +50,25 @@ test "the best route can be followed to the term she chose, if any path leads th
   if best is some(route) {
     expect route.end == MeaningId(end)
     expect follow(links, MeaningId(start), route.link_ids()) == route
+  }
+}
+
+test "no undisputed path says more than the best route, or gives support that it doesn't" (
+  drawn: Drawn,
+) {
+  facts = facts_from(drawn)
+  network = Network(links_of(facts))
+  disputed = disputed_links(find_contradictions(network))
+  for end in 1..meaning_count {
+    for path in paths(facts, 0, end) {
+      if path.any(id => disputed.has(LinkId(id))) { continue }
+      left = relations_left(facts_at(facts, path), 0, end)
+      best = network.best_route(MeaningId(0), MeaningId(end), disputed) else panic("no route")
+      expect best.possible.list().size <= left.size
+      if left.size < 5 { expect judge(best, disputed) != :disputed }
+      if left.size == 1 {
+        expect judge(best, disputed).allows_translation == (left[0] != :distinct)
+      }
+    }
   }
 }

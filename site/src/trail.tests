@@ -1,4 +1,6 @@
+import json
 import test_tabs { css, open_tab }
+import ./helpers { web_of }
 import ./page_helpers { compare, hop_to, stops, text_of }
 
 with test_tabs
@@ -59,6 +61,18 @@ test "choosing two terms finds the route that says most, though another is as sh
     == ["theft (England and Wales)", "vol (France)", "robo (Mexico)", "robo (Spain)"]
   expect text_of(tab, ".advice")
     == "Translate with a note: robo (Spain) leaves out cases that theft (England and Wales) covers."
+}
+
+test "choosing two terms goes the long way round a disputed link" {
+  web = web_of(5, [
+    (0, :narrower, 1), (1, :equal, 4), (1, :narrower, 4), (0, :equal, 2), (2, :equal, 3),
+    (3, :narrower, 4),
+  ])
+  tab = open_tab("/")
+  tab.store(:unsent, "web", json.encode(web))
+  compare(tab, "t0", "t4")
+  expect text_of(tab, ".effect cite") == "Book 3 | Book 4 | Book 5"
+  expect text_of(tab, ".headline") == "This chain supports a translation with a note"
 }
 
 test "a broader step and then a narrower one don't establish equivalence" {

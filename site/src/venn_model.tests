@@ -42,6 +42,10 @@ pub fn can_all_be_true(facts: [Fact]) -> Bool {
   true
 }
 
+pub fn relations_left(facts: [Fact], from: Int, to: Int) -> List<Relation> {
+  Relation.all.filter(relation => can_all_be_true(facts + [(from, relation, to)]))
+}
+
 // Keeps each fact that agrees with those before it.
 pub fn consistent_part(facts: [Fact]) -> List<Fact> {
   var kept = List<Fact>()
