@@ -1,23 +1,13 @@
 import ./chain { follow }
-import ./link { Link, MeaningId }
-import ./relation { Relation }
-import ./routes { Network }
-import ./web { Meaning }
+import ./contradictions { find_contradictions }
+import ./helpers { web_of }
+import ./path_model { Drawn, facts_at, is_in_an_impossible_loop, paths }
+import ./venn_model { can_all_be_true, facts_from, meaning_count, relations_left }
 
 // The note on a trail through the terms t0, t1 and so on.
 fn note_after(steps: [Relation], language: Language) -> Note {
-  var web = Web()
-  ids = List.filled_by(steps.size + 1, i => web.add_meaning(Meaning {
-    term: "t{i}",
-    country: "Quebec",
-    source: "Code",
-  }))
-
-  for i, relation in steps {
-    _ = web.add_link(Link { from: ids[i], relation, to: ids[i + 1], source: "Book" })
-  }
-
-  trail = follow(web.links, ids[0], web.links.keys())
+  web = web_of(steps.size + 1, List.filled_by(steps.size, i => (i, steps[i], i + 1)))
+  trail = follow(web.links, web.meanings.keys()[0], web.links.keys())
   draft_note(web, Finding(trail, Network(web.links), []), language)
 }
 
@@ -36,4 +26,64 @@ test "a note says what the trail shows, and cites a link for each hop" {
   expect note_after(steps, :english).opening.contains(english)
   expect note_after(steps, :spanish).opening.contains(spanish)
   expect note_after(steps, :english).basis.size == steps.size
+}
+
+fn stance_for(left: [Relation]) -> Stance {
+  if left is [only] { return :established(only) }
+  if left.has(:distinct) { :unknown } else { :related }
+}
+
+test "on any trail, a note says what the undisputed links show, and its sources bear it out" (
+  drawn: Drawn,
+) {
+  facts = facts_from(drawn)
+  undisputed = facts.filter(fact => not is_in_an_impossible_loop(facts, fact))
+  web = web_of(meaning_count, facts)
+  network = Network(web.links)
+  contradictions = find_contradictions(network)
+
+  for path in paths(facts, 0, 1) {
+    trail = follow(web.links, web.meanings.keys()[0], path.map(at => web.links.keys()[at]))
+    note = draft_note(web, Finding(trail, network, contradictions), :english)
+    books = List.filled_by(facts.size, at => Int(at))
+    cited = facts_at(facts, books.filter(at => note.text().contains("[Book {at}]")))
+
+    if path.all(at => undisputed.has(facts[at])) {
+      stance = stance_for(relations_left(undisputed, 0, 1))
+      expect note.opening == opening(:english, stance, "“t0” (Quebec)", "“t1” (Quebec)")
+      expect cited.all(fact => undisputed.has(fact))
+      expect stance_for(relations_left(cited, 0, 1)) == stance
+    } else {
+      expect note.opening.ends_with("conflict, so no correspondence is asserted.")
+      expect not can_all_be_true(cited)
+    }
+  }
+}
+
+test "a note cites both routes when it takes both, and no link beside them" {
+  web = web_of(5, [
+    (0, :broader, 1), (1, :overlapping, 3), (0, :overlapping, 2), (2, :narrower, 3),
+    (0, :broader, 4), (4, :distinct, 3),
+  ])
+  trail = follow(web.links, web.meanings.keys()[0], web.links.keys()[..2])
+  note = draft_note(web, Finding(trail, Network(web.links), []), :english)
+  expect note.opening.contains("match only in part")
+  expect note.basis == [
+    "“t0” (Quebec) is broader than “t1” (Quebec) [Book 0].",
+    "“t1” (Quebec) overlaps “t3” (Quebec) [Book 1].",
+    "“t0” (Quebec) overlaps “t2” (Quebec) [Book 2].",
+    "“t2” (Quebec) is narrower than “t3” (Quebec) [Book 3].",
+  ]
+}
+
+test "a Spanish citation names its link's relation" {
+  (relation, phrase) = each(
+    (Relation.equal, "equivale a"),
+    (Relation.broader, "es más amplio que"),
+    (Relation.narrower, "es más restringido que"),
+    (Relation.overlapping, "coincide en parte con"),
+    (Relation.distinct, "es distinto de"),
+  )
+  expect note_after([relation], :spanish).basis
+    == ["«t0» (Quebec) {phrase} «t1» (Quebec) [Book 0]."]
 }
