@@ -54,14 +54,8 @@ pub fn rebuttal(network: Network, so_far: Chain, doubted: Hop) -> Chain? {
   for at, hop in hops {
     invariant every tried in hops[..at] { is_dead_end(so_far, tried, doubted, network.links) }
 
-    if hop.link == doubted.link or so_far.visits(hop.to) {
-      proof doubling_back_is_a_dead_end(so_far, hop, doubted, network.links)
-      continue
-    }
-
-    longer = (copy so_far).then(hop)
-    if rebuttal(network, longer, doubted) is some(found) { return found }
-    proof a_hopeless_hop_is_a_dead_end(so_far, hop, longer, doubted, network.links)
+    if hop.link == doubted.link or so_far.visits(hop.to) { continue }
+    if rebuttal(network, (copy so_far).then(hop), doubted) is some(found) { return found }
   }
 
   proof only_dead_ends_are_left(so_far, doubted, network.links)
@@ -76,14 +70,14 @@ type Visited = Map<Place, List<MeaningId>>
 
 type Survey { visited: Visited, queue: Deque<Place> }
 
-// This is false only if there's no rebuttal that begins with `so_far`.
+// This is false only if there's no rebuttal that begins with `so_far`. It follows all the ways at
+// once, and refuses a hop only if every one of them has already visited where that leads.
 pub fn might_rebut(network: Network, so_far: Chain, doubted: Hop) -> Bool {
   claim result or is_hopeless(so_far, doubted, network.links)
 
   var survey = Survey { visited: Map(), queue: Deque() }
   survey.arrive(Place { meaning: so_far.end, possible: so_far.possible }, so_far.stops())
   while survey.queue.pop_front() is some(place) {
-    invariant has_begun(survey.visited, so_far)
     invariant every other: Place {
       survey.is_waiting(other) or is_explored(survey.visited, other, doubted, network.links)
     }

@@ -163,7 +163,6 @@ pub fn Network.better_routes(self, trail: Chain, avoided: Set<LinkId>) -> List<C
   var better = List<Chain>(), possible = trail.possible
   for route in candidates {
     invariant trail.possible.intersect(possible) == possible
-    invariant better.all(found => trail.possible.intersect(found.possible) != trail.possible)
 
     narrowed = possible.intersect(route.possible)
     if narrowed != possible { better.push(route) }

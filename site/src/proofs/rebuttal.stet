@@ -10,23 +10,6 @@ spec fn is_dead_end(so_far: Chain, hop: Hop, doubted: Hop, links: Links) -> Bool
   }
 }
 
-proof fn doubling_back_is_a_dead_end(so_far: Chain, hop: Hop, doubted: Hop, links: Links) {
-  require hop.link == doubted.link or so_far.visits(hop.to)
-  claim is_dead_end(so_far, hop, doubted, links)
-}
-
-proof fn a_hopeless_hop_is_a_dead_end(
-  so_far: Chain,
-  hop: Hop,
-  longer: Chain,
-  doubted: Hop,
-  links: Links,
-) {
-  require longer.start == so_far.start and longer.hops == so_far.hops + [hop]
-  require is_hopeless(longer, doubted, links)
-  claim is_dead_end(so_far, hop, doubted, links)
-}
-
 proof fn only_dead_ends_are_left(so_far: Chain, doubted: Hop, links: Links) {
   require so_far.end != doubted.to or so_far.possible.has(doubted.relation)
   require every hop: Hop {
@@ -119,14 +102,7 @@ proof fn a_finished_survey_misses_nothing(
       chain.possible.has(doubted.relation)
     }
   } by {
-    hops_join(chain.hops, chain.start, chain.end)
     the_survey_keeps_up(visited, so_far, doubted, links, chain, chain.hops.size)
-    prove is_explored(
-      visited,
-      Place { meaning: chain.end, possible: chain.possible },
-      doubted,
-      links,
-    )
   }
 }
 
@@ -161,22 +137,14 @@ proof fn the_survey_keeps_up(
   require so_far.hops.size <= count <= chain.hops.size
   claim has_kept_up(visited, chain, count)
 
-  if count == so_far.hops.size {
-    hops_join(so_far.hops, so_far.start, so_far.end)
-    prove place_after(chain, count) == Place { meaning: so_far.end, possible: so_far.possible }
-  } else {
+  if count > so_far.hops.size {
     hops_join(chain.hops, chain.start, chain.end)
     the_survey_keeps_up(visited, so_far, doubted, links, chain, count - 1)
     place = place_after(chain, count - 1)
     hop = chain.hops[count - 1]
-    prove place.meaning != doubted.to and hop.from == place.meaning and hop.is_recorded_in(links)
     prove place_after(chain, count)
       == Place { meaning: hop.to, possible: place.possible.then(hop.relation) }
-    prove if place.possible == Possible.anything() {
-      place.possible.then(hop.relation) == Possible.anything()
-    }
 
-    prove is_explored(visited, place, doubted, links)
     prove if visited.has(place) { is_followed(visited, place, visited[place], hop) }
   }
 }

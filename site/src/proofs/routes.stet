@@ -81,6 +81,7 @@ proof fn a_match_grows_from_a_match(hops: [Hop], step: Relation) {
   claim if is_match(after) { before == after or before == Possible.only(:equal) }
   claim if is_match(after) { step == :equal or after == Possible.only(step) }
 
+  // No chain allows just equal and narrower, which one more step could settle.
   doubt_remains(hops)
 }
 
@@ -124,8 +125,5 @@ proof fn the_search_keeps_up(
     a_match_grows_from_a_match(hops[..hops.size - 1], last.relation)
     the_search_keeps_up(chains, start, end, links, avoided, hops[..hops.size - 1], last.from)
     prove Possible.only(:equal).then(last.relation) == Possible.only(last.relation)
-    prove every chain in chains {
-      if chain.end == last.from and chain.end != end { is_tried(chains, chain, last, avoided) }
-    }
   }
 }
