@@ -18,24 +18,34 @@ The page opens on a sample. Try going on from *theft* to *robbery*, or compare *
 
 ## The rules, and what's proved
 
-A meaning is treated as the set of cases that it covers, which isn't empty. The files are in site/src.
+A meaning is treated as the set of cases that it covers, which isn't empty. The files are in site/src, and the longer proofs in site/src/proofs. The proofs cover the reasoning and the changes to a web. They stop short of the screen, and don't say how long a search takes, or that it ends.
 
 1. **A broader step followed by a narrower one never establishes equivalence,** in either order. It's proved that a chain establishes equivalence just when all its hops are equal (chain.stet), and that several routes can't add up to it unless one is equal throughout (finding.stet).
 2. **Identical spellings remain separate unless you link them.** It's proved that recording or respelling a meaning changes no other meaning and no link (web.stet). The reasoning is given only ids and links, so it never sees a term.
-3. **Every inferred relation lists the recorded links that it rests on.** It's proved that each hop of a trail or another route says just what a recorded link says (chain.stet, routes.stet), and that if those links are true, the chain never rules out the true relation between its ends (coverage.stet). The links that are chosen for a note to cite include every hop of the routes that it relies on (note.stet). Writing them out, on the page and in the note, is only tested.
-4. **A chain supports a translation only if it settles on one relation other than distinct, and uses no disputed link.** That's proved, given the disputed links (support.stet). Finding all of those is only tested.
-5. **A reported contradiction is real.** It's proved to be a recorded link, with a chain of recorded links between the same meanings that rules it out (contradictions.stet).
+3. **Every inferred relation lists the recorded links that it rests on.** It's proved that each hop of a trail or another route says just what a recorded link says (chain.stet, routes.stet), and that if those links are true, the chain never rules out the true relation between its ends (coverage.stet). Listing them on the page is only tested.
+4. **A chain supports a translation just when it settles on one relation other than distinct, and uses no disputed link.** That's proved in both directions, so an undisputed chain that only widens, or only narrows, is never refused (support.stet).
+5. **A reported contradiction is real.** It's proved to be a recorded link, with a chain of other recorded links between the same meanings that rules it out and visits no meaning twice (contradictions.stet).
+6. **Every link in an impossible loop is disputed.** It's proved that a link is disputed whenever any such chain rules it out (contradictions.stet, rebuttal.stet). That the rest of an impossible loop always does rule it out is only tested.
+7. **A note never vouches for anything through a disputed link.** It's proved that a note on a disputed trail asserts nothing, and that whatever another note asserts follows from undisputed routes between its two terms (finding.stet, note.stet). The words that it uses are only tested.
+8. **A note cites just the links that it rests on.** It's proved to have one line for each link of the routes that it relies on, and of both sides of each reported contradiction on the trail, and no other. If the links that it cites are true, so is what it asserts (note.stet). What a line says is only tested.
+9. **Choosing a first and a last term finds a route between just those,** whenever any links connect them. That's proved, and so is that if some undisputed route supports a translation, the one that's found is undisputed and settles on one relation (routes.stet). That it's then never distinct, and that no undisputed route says more, are only tested.
+10. **Recording, changing or deleting a link touches only that link.** It's proved that every meaning and every other link stays as it was, that a valid change is accepted, and that a refused one changes nothing (web.stet).
 
 ## What's only tested
 
-- That nothing is missed. The table of relations is compared with every Venn diagram of three meanings. On generated webs of six meanings, a separate model confirms that the routes rule out all that can be, and that the links left undisputed can all be true.
-- Everything that's drawn or worded, including the map and the note.
+- That the reasoning says all that can be said. The table of relations is compared with every Venn diagram of three meanings. On generated webs of six meanings, separate models of Venn diagrams and of paths confirm which links are disputed, that the rest can all be true, that the routes rule out all that can be, which route is best, and what a note asserts and cites.
+- That the page gives the reasoning its current web, contradictions and chosen terms.
+- Everything that's drawn or worded, including the map, the note and the hop that's marked as ending support.
 - The forms, Undo, saving, backups, two tabs at once, a phone's screen, and a web of 1,000 meanings.
+
+## What's checked as the page runs
+
+A web that's read from a backup or from the browser's storage is refused unless each link joins two different recorded meanings, no id could be given out again, and no term, country or source is blank.
 
 ## Decisions where the brief is silent
 
 - A chain that shows some shared cases, but can't say how the terms differ, doesn't support a translation.
-- A link that contradicts others is saved, since real sources do disagree. Every link in the loop is then disputed, and the page doesn't guess which is wrong. Where contradictions are tangled together, a longer one may show only once a shorter one is settled.
+- A link that contradicts others is saved, since real sources do disagree. Every link in the loop is then disputed, and the page doesn't guess which is wrong. Where contradictions are tangled together, the page lists enough of them to show every disputed link, so another loop through the same links may show only once one is settled.
 - A trail never visits a meaning twice, and each tab has its own.
 - The map shows up to 14 meanings: the trail's latest stops, and those nearest to its end.
 - Opening a backup replaces the web, and doesn't merge with it.

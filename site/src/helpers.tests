@@ -21,7 +21,12 @@ pub fn links_of(facts: [(Int, Relation, Int)]) -> Links {
 // A web of the terms t0, t1 and so on, whose links come from Book 0, Book 1 and so on.
 pub fn web_of(size: Int, facts: [(Int, Relation, Int)]) -> Web {
   var web = Web()
-  ids = List.filled_by(size, i => web.add_meaning(Meaning { term: "t{i}", country: "Quebec", source: "Code" }))
+  ids = List.filled_by(size, i => web.add_meaning(Meaning {
+    term: "t{i}",
+    country: "Quebec",
+    source: "Code",
+  }))
+
   for i, (from, relation, to) in facts {
     _ = web.add_link(Link { from: ids[from], relation, to: ids[to], source: "Book {i}" })
   }
