@@ -1,5 +1,5 @@
 import test_tabs { css, open_tab }
-import ../page_helpers { compare, hop_to, save_meaning, stops, text_of }
+import ../page_helpers { compare, hop_to, open_contradictions, save_meaning, stops, text_of }
 
 with test_tabs
 
@@ -59,4 +59,16 @@ test "the note asserts nothing when just the far side of a contradiction is on t
     "«notario» (España) equivale a «notary public» (Estados Unidos) [Sample agency glossary].",
     "«notaire» (Francia) coincide en parte con «notary public» (Estados Unidos) [Sample dictionary].",
   ]
+}
+
+test "a remark on two other terms isn't passed off as one on the note's own" {
+  tab = open_tab("/")
+  open_contradictions(tab)
+  tab.click("Edit: notario (Spain) is equal to notary public (United States)")
+  tab.click("Delete")
+  tab.click(css("[role=tab]", text: "Trail"))
+  compare(tab, "notario", "notary")
+  expect not tab.has_text(css("blockquote > p"), "Both are civil-law notaries.")
+  expect tab.texts(css(".basis li"))[0]
+    == "“notario” (Spain) is equal to “notaire” (France) [Sample handbook]. Both are civil-law notaries."
 }
