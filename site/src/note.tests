@@ -1,6 +1,7 @@
 import ./chain { follow }
 import ./contradictions { find_contradictions }
 import ./helpers { web_of }
+import ./link { Link }
 import ./path_model { Drawn, facts_at, is_in_an_impossible_loop, paths }
 import ./venn_model { can_all_be_true, facts_from, meaning_count, relations_left }
 
@@ -86,4 +87,27 @@ test "a Spanish citation names its link's relation" {
   )
   expect note_after([relation], :spanish).basis
     == ["«t0» (Quebec) {phrase} «t1» (Quebec) [Book 0]."]
+}
+
+// A remark may say "both" or "the former", so it's only true beside the link it was written for.
+test "a note quotes the remark of each link that it cites, and only right after that link" (
+  drawn: Drawn,
+  language: Language,
+) {
+  facts = facts_from(drawn)
+  var web = web_of(meaning_count, facts)
+  for at, id in web.links.keys() {
+    web.change_link(id, Link { ..web.link(id), remark: "Remark {at}." })
+  }
+
+  network = Network(web.links)
+  contradictions = find_contradictions(network)
+  for path in paths(facts, 0, 1) {
+    trail = follow(web.links, web.meanings.keys()[0], path.map(at => web.links.keys()[at]))
+    text = draft_note(web, Finding(trail, network, contradictions), language).text()
+    for at in 0..facts.size {
+      expect not text.replace("[Book {at}]. Remark {at}.", "").contains("Remark {at}.")
+      expect text.contains("Remark {at}.") == text.contains("[Book {at}]")
+    }
+  }
 }
