@@ -10,7 +10,7 @@ It runs in the browser, with no server. It's written in Stet, whose pages are ex
 ## Using it
 
 - **Walk a trail.** Pick terms on the map or under "Onward from", or choose a first and a last term and let the page find a route. Pick an earlier stop to go back. If other links say more than your trail does, they're shown beside it.
-- **Copy the translator's note,** which is drafted in English or Spanish. Your own definitions and remarks are quoted as you wrote them.
+- **Copy the translator's note,** which is drafted in English or Spanish. Your own definitions and remarks are quoted as you wrote them, each remark beside its link.
 - **Settle contradictions.** That screen sets a link against the chain of others that rules it out, and you can edit either side there.
 - **Build your own web** with "New meaning" and "New link". It's kept only in this browser, and File downloads or opens a backup. Undo lasts until you reload, or another tab makes a change.
 

@@ -14,7 +14,7 @@ import ./web { Web }
 part proofs/note
 
 // The basis has a line for each recorded link that the note rests on.
-pub data Note { language: Language, opening: Text, details: Text, basis: List<Text> }
+pub data Note { language: Language, opening: Text, definitions: Text, basis: List<Text> }
 
 pub fn stance_on(finding: Finding) -> Stance {
   // A note never vouches for a relation while the trail is disputed, or another is still possible.
@@ -48,24 +48,16 @@ pub fn draft_note(web: Web, finding: Finding, language: Language) -> Note {
 
   (first, last) = (finding.trail.start, finding.trail.end)
   stance = stance_on(finding)
-  cited = cited_links(finding)
-
-  var details: List<Text> = [definition(web, first, language), definition(web, last, language)]
-  if stance is :established(_) {
-    remarks = cited.map(id => web.link(id).remark).filter(remark => not remark.is_blank())
-    details.extend(remarks.map(remark => with_full_stop(remark)))
-  }
-
   Note {
     language,
     opening: opening(language, stance, quoted(web, first, language), quoted(web, last, language)),
-    details: details.join(" "),
-    basis: cited.map(id => citation(web, id, language)),
+    definitions: "{definition(web, first, language)} {definition(web, last, language)}",
+    basis: cited_links(finding).map(id => citation(web, id, language)),
   }
 }
 
 pub fn Note.text(self) -> Text {
-  var text = "{@language.heading} {@opening} {@details}\n\n{@language.basis}"
+  var text = "{@language.heading} {@opening} {@definitions}\n\n{@language.basis}"
   for i, line in @basis { text.add("\n{i + 1}. {line}") }
   text
 }
@@ -112,10 +104,13 @@ fn definition(web: Web, id: MeaningId, language: Language) -> Text {
   with_full_stop(sentence)
 }
 
+// A remark is about its own link's two meanings, which needn't be the note's, so it stays with
+// them.
 fn citation(web: Web, id: LinkId, language: Language) -> Text {
   link = web.link(id)
   (from, to) = (quoted(web, link.from, language), quoted(web, link.to, language))
-  "{from} {link_phrase(language, link.relation)} {to} [{link.source}]."
+  line = "{from} {link_phrase(language, link.relation)} {to} [{link.source}]."
+  if link.remark.is_blank() { line } else { "{line} {with_full_stop(link.remark)}" }
 }
 
 fn with_full_stop(sentence: Str) -> Text {

@@ -35,7 +35,7 @@ pub view NoteDraft(finding: Finding) {
     </header>
     <blockquote lang={@draft.language.code}>
       <p class="opening"><strong>{@draft.language.heading}</strong>" {@draft.opening}"</p>
-      <p>{@draft.details}</p>
+      <p>{@draft.definitions}</p>
       <div class="basis">
         <strong>{@draft.language.basis}</strong>
         <ol>

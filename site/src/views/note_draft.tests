@@ -13,8 +13,9 @@ test "the copied note gives the difference, both senses and every link" {
       "cases. The term “hurto” (Spain) is taken in the sense of Código Penal, art. 234: taking ",
       "another’s movable property for gain, without force or violence. The term “vol” (France) is ",
       "taken in the sense of Code pénal, art. 311-1: fraudulently taking a thing that belongs to ",
-      "another. Mexican robo covers takings both with and without force.\n\nBasis:\n",
-      "1. “hurto” (Spain) is narrower than “robo” (Mexico) [Sample handbook].\n",
+      "another.\n\nBasis:\n",
+      "1. “hurto” (Spain) is narrower than “robo” (Mexico) [Sample handbook]. ",
+      "Mexican robo covers takings both with and without force.\n",
       "2. “robo” (Mexico) is equal to “vol” (France) [Sample dictionary].",
     ].join("")
 }
@@ -26,7 +27,7 @@ test "the note cites the route that settles the matter, in the language that she
   hop_to(tab, "robbery (England and Wales)")
   expect tab.has_text(css(".opening"), "«hurto» (España) no debe confundirse con «robbery»")
   expect tab.texts(css(".basis li")) == [
-    "«hurto» (España) es distinto de «robo» (España) [Sample handbook].",
+    "«hurto» (España) es distinto de «robo» (España) [Sample handbook]. Force or violence turns a hurto into a robo.",
     "«robo» (España) es más amplio que «robo con violencia» (España) [Sample handbook].",
     "«robo con violencia» (España) equivale a «robbery» (Inglaterra y Gales) [Sample dictionary].",
   ]
@@ -55,9 +56,9 @@ test "the note asserts nothing when just the far side of a contradiction is on t
   tab.click("Español")
   expect tab.has_text(css(".opening"), "se contradicen, por lo que no se afirma correspondencia")
   expect tab.texts(css(".basis li")) == [
-    "«notario» (España) equivale a «notaire» (Francia) [Sample handbook].",
+    "«notario» (España) equivale a «notaire» (Francia) [Sample handbook]. Both are civil-law notaries.",
     "«notario» (España) equivale a «notary public» (Estados Unidos) [Sample agency glossary].",
-    "«notaire» (Francia) coincide en parte con «notary public» (Estados Unidos) [Sample dictionary].",
+    "«notaire» (Francia) coincide en parte con «notary public» (Estados Unidos) [Sample dictionary]. A notary public need not be a jurist.",
   ]
 }
 
