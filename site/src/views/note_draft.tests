@@ -73,3 +73,10 @@ test "a remark on two other terms isn't passed off as one on the note's own" {
   expect tab.texts(css(".basis li"))[0]
     == "“notario” (Spain) is equal to “notaire” (France) [Sample handbook]. Both are civil-law notaries."
 }
+
+test "the note tells two senses apart though she typed their country in two languages" {
+  tab = open_tab("/")
+  tab.click("Edit")
+  save_meaning(tab, "hurto", "España")
+  expect tab.has_text(css(".opening"), "(Spain, sense 1) is narrower than “hurto” (Spain, sense 2)")
+}
