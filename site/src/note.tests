@@ -1,9 +1,11 @@
 import ./chain { follow }
 import ./contradictions { find_contradictions }
 import ./helpers { web_of }
-import ./link { Link }
+import ./link { Filled, Link }
+import ./names { names_in }
 import ./path_model { Drawn, facts_at, is_in_an_impossible_loop, paths }
-import ./venn_model { can_all_be_true, facts_from, meaning_count, relations_left }
+import ./venn_model { Number, can_all_be_true, facts_from, meaning_count, relations_left }
+import ./web { Meaning }
 
 // The note on a trail through the terms t0, t1 and so on.
 fn note_after(steps: [Relation], language: Language) -> Note {
@@ -109,5 +111,47 @@ test "a note quotes the remark of each link that it cites, and only right after 
       expect not text.replace("[Book {at}]. Remark {at}.", "").contains("Remark {at}.")
       expect text.contains("Remark {at}.") == text.contains("[Book {at}]")
     }
+  }
+}
+
+// Text that's pasted from a statute may have split accents, soft hyphens and odd spaces.
+const terms: List<Filled> = [
+  "daño moral",
+  "dan\u{303}o moral",
+  "daño  moral",
+  "daño\u{a0}moral",
+  "daño mo\u{ad}ral",
+  "dano moral",
+]
+
+const places: List<Filled> = [
+  "United States",
+  "Estados Unidos",
+  "estados unidos",
+  "Estados  Unidos",
+  "Québec",
+  "Que\u{301}bec",
+]
+
+fn as_it_looks(text: Str) -> Text {
+  text
+    .replace("n\u{303}", "ñ")
+    .replace("e\u{301}", "é")
+    .replace("\u{ad}", "")
+    .replace("\u{a0}", " ")
+    .replace("  ", " ")
+}
+
+test "no two meanings look the same, on the page or in a note" (drawn: List<(Number, Number)>) {
+  var web = Web()
+  ids = drawn.map(((term, country)) => web.add_meaning(Meaning {
+    term: terms[term],
+    country: places[country],
+    source: "Code",
+  }))
+
+  expect Set.of(names_in(web).map((_, name) => as_it_looks(name.text()))).size == ids.size
+  for language in Language.all {
+    expect Set.of(ids.map(id => as_it_looks(quoted(web, id, language)))).size == ids.size
   }
 }
