@@ -26,13 +26,12 @@ pub table Country | english: Str        | spanish: Str {
   united_states   | "United States"     | "Estados Unidos"
 }
 
-pub fn country_named(name: Str) -> Country? {
-  folded = text_search.fold(name)
-  Country.all.first_where(
-    country => text_search.fold(country.english) == folded
-      or text_search.fold(country.spanish) == folded
-  )
-}
+const by_name = Map.of(
+  Country.all.flat_map(country => [(country.english, country), (country.spanish, country)]),
+  ((name, country)) => (text_search.fold(name), country),
+)
+
+pub fn country_named(name: Str) -> Country? { by_name.get(text_search.fold(name)) }
 
 expect country_named("espana") == :spain and country_named("SPAIN") == :spain
 expect country_named("Louisiana") is none

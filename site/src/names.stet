@@ -1,42 +1,46 @@
 // How meanings are told apart on the page. A term is always shown with its country, and if a
 // country has several senses of one term, they're numbered.
 import text_search
+import unicode
+import ./countries { country_named }
 import ./link { MeaningId }
-import ./web { Web }
+import ./web { Meaning, Web }
 
-pub data Name { term: Text, place: Text }
+pub data Name { term: Text, country: Text, sense: Int? = none }
 pub type Names = Map<MeaningId, Name>
 
-pub fn Name.text(self) -> Text { "{@term} ({@place})" }
+pub fn Name.place(self) -> Text {
+  if @sense is some(number) { "{@country}, sense {number}" } else { @country }
+}
+
+pub fn Name.text(self) -> Text { "{@term} ({@place()})" }
+
+// The text without what a reader can't see, such as a soft hyphen or how an accent was typed.
+fn as_read(text: Str) -> Text {
+  visible = unicode.split_where(text, unicode.is_default_ignorable).join("")
+  unicode.words(unicode.nfc(visible)).join(" ")
+}
+
+// Meanings with the same heading are senses of one term. A note translates a country's name, so
+// Spain and España have to count as one.
+fn heading_of(meaning: Meaning) -> (Text, Text) {
+  country = as_read(meaning.country)
+  (as_read(meaning.term), country_named(country)?.english else country)
+}
 
 pub fn names_in(web: Web) -> Names {
   var senses = Map<(Text, Text), List<MeaningId>>()
-  for id, meaning in web.meanings {
-    senses.get_or_insert((meaning.term, meaning.country), []).push(id)
-  }
+  for id, meaning in web.meanings { senses.get_or_insert(heading_of(meaning), []).push(id) }
 
   var names: Names = Map()
-  for (term, country), ids in senses {
+  for _, ids in senses {
     for i, id in ids {
-      names[id] = Name {
-        term,
-        place: if ids.size == 1 { country } else { "{country}, sense {i + 1}" },
-      }
+      Meaning { term, country, .. } = web.meaning(id)
+      names[id] = Name { term, country, sense: if ids.size == 1 { none } else { i + 1 } }
     }
   }
 
   names
-}
-
-// The number in one meaning's name, if it has one.
-pub fn sense_number(web: Web, id: MeaningId) -> Int? {
-  meaning = web.meaning(id)
-  var senses = List<MeaningId>()
-  for other_id, other in web.meanings {
-    if other.term == meaning.term and other.country == meaning.country { senses.push(other_id) }
-  }
-
-  if senses.size == 1 { none } else { (try senses.find(id)) + 1 }
 }
 
 // The meanings that are spelled like this term, ignoring case and accents.

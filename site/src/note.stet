@@ -4,12 +4,12 @@ import ./contradictions { Contradiction, disputed_links, is_disputed, is_undispu
 import ./countries { country_named }
 import ./coverage { World, covers_something, is_true, the_listed_links_are_enough, true_relation }
 import ./finding { Finding }
-import ./link { LinkId, Links, MeaningId }
-import ./names { sense_number }
+import ./link { LinkId, Links }
+import ./names { Name, Names }
 import ./note_phrases { Language, Stance, defines, link_phrase, opening }
 import ./relation { Possible, Relation }
 import ./routes { Network }
-import ./web { Web }
+import ./web { Meaning, Web }
 
 part proofs/note
 
@@ -37,22 +37,29 @@ pub fn stance_on(finding: Finding) -> Stance {
   if finding.possible().has(:distinct) { :unknown } else { :related }
 }
 
-pub fn draft_note(web: Web, finding: Finding, language: Language) -> Note {
+pub fn draft_note(web: Web, names: Names, finding: Finding, language: Language) -> Note {
   claim result.opening == opening(
     language,
     stance_on(finding),
-    quoted(web, finding.trail.start, language),
-    quoted(web, finding.trail.end, language),
+    quoted(names[finding.trail.start], language),
+    quoted(names[finding.trail.end], language),
   )
-  claim result.basis == cited_links(finding).map(id => citation(web, id, language))
+  claim result.basis == cited_links(finding).map(id => citation(web, names, id, language))
 
   (first, last) = (finding.trail.start, finding.trail.end)
   stance = stance_on(finding)
   Note {
     language,
-    opening: opening(language, stance, quoted(web, first, language), quoted(web, last, language)),
-    definitions: "{definition(web, first, language)} {definition(web, last, language)}",
-    basis: cited_links(finding).map(id => citation(web, id, language)),
+    opening: opening(
+      language,
+      stance,
+      quoted(names[first], language),
+      quoted(names[last], language),
+    ),
+    definitions: [first, last]
+      .map(id => definition(web.meaning(id), names[id], language))
+      .join(" "),
+    basis: cited_links(finding).map(id => citation(web, names, id, language)),
   }
 }
 
@@ -87,28 +94,26 @@ spec fn is_called_for(id: LinkId, grounds: [Chain], disputes: [Contradiction]) -
   is_disputed(id, disputes) or any route in grounds { route.goes_by(id) }
 }
 
-fn quoted(web: Web, id: MeaningId, language: Language) -> Text {
-  meaning = web.meaning(id)
-  country = country_named(meaning.country)
-  sense = sense_number(web, id).map(number => ", {language.sense} {number}") else ""
+fn quoted(name: Name, language: Language) -> Text {
+  country = country_named(name.country)
+  sense = name.sense.map(number => ", {language.sense} {number}") else ""
   match language {
-    :english => "“{meaning.term}” ({country?.english else meaning.country}{sense})"
-    :spanish => "«{meaning.term}» ({country?.spanish else meaning.country}{sense})"
+    :english => "“{name.term}” ({country?.english else name.country}{sense})"
+    :spanish => "«{name.term}» ({country?.spanish else name.country}{sense})"
   }
 }
 
-fn definition(web: Web, id: MeaningId, language: Language) -> Text {
-  meaning = web.meaning(id)
-  var sentence = defines(language, quoted(web, id, language), meaning.source)
+fn definition(meaning: Meaning, name: Name, language: Language) -> Text {
+  var sentence = defines(language, quoted(name, language), meaning.source)
   if not meaning.definition.is_blank() { sentence.add(": {meaning.definition}") }
   with_full_stop(sentence)
 }
 
 // A remark is about its own link's two meanings, which needn't be the note's, so it stays with
 // them.
-fn citation(web: Web, id: LinkId, language: Language) -> Text {
+fn citation(web: Web, names: Names, id: LinkId, language: Language) -> Text {
   link = web.link(id)
-  (from, to) = (quoted(web, link.from, language), quoted(web, link.to, language))
+  (from, to) = (quoted(names[link.from], language), quoted(names[link.to], language))
   line = "{from} {link_phrase(language, link.relation)} {to} [{link.source}]."
   if link.remark.is_blank() { line } else { "{line} {with_full_stop(link.remark)}" }
 }

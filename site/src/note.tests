@@ -5,13 +5,12 @@ import ./link { Filled, Link }
 import ./names { names_in }
 import ./path_model { Drawn, facts_at, is_in_an_impossible_loop, paths }
 import ./venn_model { Number, can_all_be_true, facts_from, meaning_count, relations_left }
-import ./web { Meaning }
 
 // The note on a trail through the terms t0, t1 and so on.
 fn note_after(steps: [Relation], language: Language) -> Note {
   web = web_of(steps.size + 1, List.filled_by(steps.size, i => (i, steps[i], i + 1)))
   trail = follow(web.links, web.meanings.keys()[0], web.links.keys())
-  draft_note(web, Finding(trail, Network(web.links), []), language)
+  draft_note(web, names_in(web), Finding(trail, Network(web.links), []), language)
 }
 
 const openings: List<(List<Relation>, Text, Text)> = [
@@ -47,7 +46,7 @@ test "on any trail, a note says what the undisputed links show, and its sources 
 
   for path in paths(facts, 0, 1) {
     trail = follow(web.links, web.meanings.keys()[0], path.map(at => web.links.keys()[at]))
-    note = draft_note(web, Finding(trail, network, contradictions), :english)
+    note = draft_note(web, names_in(web), Finding(trail, network, contradictions), :english)
     books = List.filled_by(facts.size, at => Int(at))
     cited = facts_at(facts, books.filter(at => note.text().contains("[Book {at}]")))
 
@@ -69,7 +68,7 @@ test "a note cites both routes when it takes both, and no link beside them" {
     (0, :broader, 4), (4, :distinct, 3),
   ])
   trail = follow(web.links, web.meanings.keys()[0], web.links.keys()[..2])
-  note = draft_note(web, Finding(trail, Network(web.links), []), :english)
+  note = draft_note(web, names_in(web), Finding(trail, Network(web.links), []), :english)
   expect note.opening.contains("match only in part")
   expect note.basis == [
     "“t0” (Quebec) is broader than “t1” (Quebec) [Book 0].",
@@ -106,7 +105,7 @@ test "a note quotes the remark of each link that it cites, and only right after 
   contradictions = find_contradictions(network)
   for path in paths(facts, 0, 1) {
     trail = follow(web.links, web.meanings.keys()[0], path.map(at => web.links.keys()[at]))
-    text = draft_note(web, Finding(trail, network, contradictions), language).text()
+    text = draft_note(web, names_in(web), Finding(trail, network, contradictions), language).text()
     for at in 0..facts.size {
       expect not text.replace("[Book {at}]. Remark {at}.", "").contains("Remark {at}.")
       expect text.contains("Remark {at}.") == text.contains("[Book {at}]")
@@ -150,8 +149,9 @@ test "no two meanings look the same, on the page or in a note" (drawn: List<(Num
     source: "Code",
   }))
 
-  expect Set.of(names_in(web).map((_, name) => as_it_looks(name.text()))).size == ids.size
+  names = names_in(web)
+  expect Set.of(names.map((_, name) => as_it_looks(name.text()))).size == ids.size
   for language in Language.all {
-    expect Set.of(ids.map(id => as_it_looks(quoted(web, id, language)))).size == ids.size
+    expect Set.of(ids.map(id => as_it_looks(quoted(names[id], language)))).size == ids.size
   }
 }

@@ -4,7 +4,7 @@ import ./relation { Relation }
 
 fn advice_after(steps: [Relation]) -> Text {
   chain = chain_of(steps)
-  advice(Map.of(chain.stops(), id => (id, Name { term: "t{Int(id)}", place: "Spain" })), chain)
+  advice(Map.of(chain.stops(), id => (id, Name { term: "t{Int(id)}", country: "Spain" })), chain)
 }
 
 expect advice_after([:equal]).contains("one term can stand for the other")

@@ -71,7 +71,7 @@ view Card(id: MeaningId, center: Point, chain: Chain) {
     <text class="word" class.long={name.term.char_count() > 15} y="-1">
       {unicode.truncate(name.term, 20)}
     </text>
-    <text class="country" y="15">{unicode.truncate(name.place, 26)}</text>
+    <text class="country" y="15">{unicode.truncate(name.place(), 26)}</text>
   </g>
 }
 

@@ -19,7 +19,7 @@ action copy_note(text: Text) {
 }
 
 pub view NoteDraft(finding: Finding) {
-  live draft = draft_note(notebook.web, finding, @language.value)
+  live draft = draft_note(notebook.web, notebook.names, finding, @language.value)
 
   <section class="note panel" aria-labelledby="note-title">
     <header>
