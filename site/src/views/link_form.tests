@@ -101,3 +101,14 @@ test "a lookalike is pointed out until she links it" {
   tab.click("Save")
   expect tab.count(css(".lookalike")) == 0
 }
+
+test "a link isn't saved with the meaning that she has just typed over" {
+  tab = open_tab("/")
+  tab.click("Link this term")
+  pick(tab, "Compared with", "robo argentina")
+  tab.click("equal")
+  tab.type("Who says so", "My reading")
+  pick(tab, "Compared with", "larceny")
+  expect tab.is_disabled("Undo")
+  expect tab.is_visible("A link needs two meanings, a relation and a source.")
+}
