@@ -112,3 +112,19 @@ test "a link isn't saved with the meaning that she has just typed over" {
   expect tab.is_disabled("Undo")
   expect tab.is_visible("A link needs two meanings, a relation and a source.")
 }
+
+test "whatever she types over either end of a link, it's saved only with what she then picks" {
+  field = each("This meaning", "Compared with")
+  tab = open_tab("/")
+  tab.click("Edit: hurto (Spain) is narrower than robo (Mexico)")
+  tab.type("Who says so", "My reading")
+  tab.type(field, each("", "larceny", "burglary", "burglary (England and Wales)"))
+  tab.focus("Who says so")
+  tab.press("enter")
+  expect tab.is_disabled("Undo") and tab.value(field) == ""
+
+  pick(tab, field, "robo argentina")
+  tab.click("Save")
+  tab.click(css("[role=tab]", text: "Links"))
+  expect tab.has_text(css("tbody tr", showing: "My reading"), "robo (Argentina)")
+}
