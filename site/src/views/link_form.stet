@@ -72,8 +72,18 @@ pub view LinkForm(id: LinkId? = none, from: MeaningId? = none, to: MeaningId? = 
     on.close={on.close()}
   >
     <div class="pair">
-      <Picker label="This meaning" chosen={@entered.from} on.pick={@entered.from = value}/>
-      <Picker label="Compared with" chosen={@entered.to} on.pick={@entered.to = value}/>
+      <Picker
+        label="This meaning"
+        chosen={@entered.from}
+        on.pick={@entered.from = value}
+        on.type={@entered.from = none}
+      />
+      <Picker
+        label="Compared with"
+        chosen={@entered.to}
+        on.pick={@entered.to = value}
+        on.type={@entered.to = none}
+      />
     </div>
     <button type="button" class="link unrecorded" on.click={@is_adding_meaning = true}>
       <Icon name={icons.plus}/>"Use a meaning that isn’t recorded yet"

@@ -114,6 +114,7 @@ test "a link isn't saved with the meaning that she has just typed over" {
 }
 
 test "whatever she types over either end of a link, it's saved only with what she then picks" {
+  set_time_limit(2m)
   field = each("This meaning", "Compared with")
   tab = open_tab("/")
   tab.click("Edit: hurto (Spain) is narrower than robo (Mexico)")

@@ -12,8 +12,9 @@ fn select_focused_text() {
 }
 
 // A field for choosing a meaning. If she types and leaves without picking, it shows the chosen
-// meaning again, so that it never seems to hold one that it doesn't.
-pub view Picker(label: Str, chosen: MeaningId?, on.pick: MeaningId) {
+// meaning again, so that it never seems to hold one that it doesn't. A form drops its choice at
+// `on.type`, or it would save one that she has typed over.
+pub view Picker(label: Str, chosen: MeaningId?, on.pick: MeaningId, on.type) {
   var typed: Text? = none
   live matches = search(notebook.names, @typed else "")
   live chosen_name = if chosen is some(id) { notebook.names.get(id)?.text() } else { none }
@@ -26,7 +27,10 @@ pub view Picker(label: Str, chosen: MeaningId?, on.pick: MeaningId) {
       mode={:auto_highlight}
       placeholder="Type a term or a country"
       no_options="No recorded meaning matches."
-      on.input={@typed = value}
+      on.input={
+        @typed = value
+        on.type()
+      }
       on.focus={select_focused_text()}
       on.blur={@typed = none}
       on.pick={
