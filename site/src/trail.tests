@@ -107,3 +107,14 @@ test "typing in a picker replaces the term that it showed" {
   for key in ["v", "o", "l", "enter"] { tab.press(key) }
   expect tab.is_visible("The trail starts at vol (France)")
 }
+
+test "support is marked as ending at a disputed hop, though a later one would end it too" {
+  tab = open_tab("/")
+  web = web_of(3, [(0, :narrower, 1), (1, :broader, 2), (0, :distinct, 1)])
+  tab.store(:unsent, "web", json.encode(web))
+  tab.click(css(".choice", showing: "Book 0"))
+  tab.click(css(".choice", showing: "Book 1"))
+  expect tab.count(css(".break")) == 1
+  expect tab.count(css(".steps > li:nth-child(2) .break")) == 1
+  expect tab.has_text(css(".break"), "Your sources disagree")
+}
