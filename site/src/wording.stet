@@ -1,6 +1,6 @@
 // The sentences in which the page reports what's known.
 import ./chain { Chain }
-import ./link { Hop }
+import ./link { Hop, LinkId }
 import ./names { Names }
 import ./relation { Possible }
 import ./support { breaking_hop, support_of }
@@ -37,8 +37,8 @@ pub fn advice(names: Names, chain: Chain) -> Text {
 }
 
 // Why the chain stopped supporting a translation, if it has.
-pub fn reason_for_break(chain: Chain) -> Str? {
-  at = try breaking_hop(chain)
+pub fn reason_for_break(chain: Chain, disputed: Set<LinkId>) -> Str? {
+  at = try breaking_hop(chain, disputed)
   before = if at == 0 { none } else { chain.stages()[at - 1].possible.settled() }
   match (before, chain.hops[at].relation) {
     (_, :distinct) => "This hop leaves the meaning altogether."

@@ -9,7 +9,7 @@ import ./grounds { EditLink }
 import ./term { Term }
 
 pub view Steps(chain: Chain) {
-  live break_at = breaking_hop(chain)
+  live break_at = breaking_hop(chain, notebook.disputed)
 
   <section class="panel" aria-labelledby="steps-title" tabindex="-1">
     <h2 id="steps-title">
@@ -22,7 +22,7 @@ pub view Steps(chain: Chain) {
           <div class="hop">
             <div class="edit"><EditLink hop={chain.hops[i]}/></div>
             <HopDetails hop={chain.hops[i]}/>
-            if @break_at == i and wording.reason_for_break(chain) is some(reason) {
+            if @break_at == i and wording.reason_for_break(chain, notebook.disputed) is some(reason) {
               <p class="break"><strong>"Support ends here. "</strong>{reason}</p>
             }
           </div>
