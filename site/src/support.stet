@@ -59,5 +59,5 @@ pub proof fn a_chain_in_one_direction_is_accepted(
 
 // The position of the hop at which the chain stopped supporting a translation.
 pub fn breaking_hop(chain: Chain, disputed: Set<LinkId>) -> Size? {
-  chain.stages().find_where(stage => not support_of(stage.possible).allows_translation)
+  chain.stages().find_where(stage => not judge(stage, disputed).allows_translation)
 }
