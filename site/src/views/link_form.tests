@@ -129,3 +129,27 @@ test "whatever she types over either end of a link, it's saved only with what sh
   tab.click(css("[role=tab]", text: "Links"))
   expect tab.has_text(css("tbody tr", showing: "My reading"), "robo (Argentina)")
 }
+
+test "a link isn't saved to a meaning that another tab has put in place of the one she chose" {
+  set_time_limit(2m)
+  (tab, other) = (open_tab("/"), open_tab("/"))
+  if each(true, false) {
+    tab.click("Link this term")
+    pick(tab, "Compared with", "vol")
+    tab.click("equal")
+  } else {
+    tab.click("Edit: vol (France) is narrower than theft (England and Wales)")
+  }
+
+  tab.type("Who says so", "My reading")
+  other.click("Edit")
+  save_meaning(other, "fianza", "Spain")
+  tab.click("Save")
+  expect tab.is_disabled("Undo")
+  expect tab.has_text(css("dialog .alert"), "Choose it again.")
+
+  pick(tab, "This meaning", "fianza")
+  pick(tab, "Compared with", "vol")
+  tab.click("Save")
+  expect tab.is_enabled("Undo")
+}

@@ -45,3 +45,15 @@ test "saving a link that another tab has deleted doesn't revive it" {
   expect tab.is_visible("That link has been deleted in another tab.")
   expect other.count(css("tbody button")) == 14
 }
+
+test "a link's form that was left open doesn't undo or delete another tab's correction" {
+  (tab, other) = (open_links(), open_links())
+  tab.click("Edit: notario (Spain) is equal to notary public (United States)")
+  other.click("Edit: notario (Spain) is equal to notary public (United States)")
+  other.click("overlapping")
+  other.click("Save")
+
+  tab.click(each("Save", "Delete"))
+  expect other.is_visible("Edit: notario (Spain) overlaps notary public (United States)")
+  expect tab.has_text(css("dialog .alert"), "has been changed in another tab")
+}

@@ -1,5 +1,5 @@
 import test_tabs { css, open_tab }
-import ../page_helpers { compare, save_meaning, stops, text_of }
+import ../page_helpers { compare, pick, save_meaning, stops, text_of }
 
 with test_tabs
 
@@ -71,4 +71,34 @@ test "two tabs that record at the same time keep both meanings" {
   save_meaning(tab, "dolo", "Spain")
   save_meaning(other, "dol", "France")
   expect tab.value("First term") == "dolo (Spain)" and other.value("First term") == "dol (France)"
+}
+
+test "a form that was left open doesn't erase what another tab has written since" {
+  (tab, other) = (open_tab("/"), open_tab("/"))
+  tab.click("Edit")
+  other.click("Edit")
+  other.type("What it covers (optional)", "an hour’s work")
+  other.click("Save")
+
+  tab.type("Source", "Theft Act 1968, s. 1(1)")
+  tab.click("Save")
+  expect other.has_text(css(".here"), "an hour’s work")
+  expect tab.has_text(css("dialog .alert"), "has been changed in another tab")
+  expect tab.value("Source") == "Theft Act 1968, s. 1(1)"
+}
+
+test "a form that was left open doesn't touch another meaning that has taken its id" {
+  set_time_limit(2m)
+  (tab, other) = (open_tab("/"), open_tab("/"))
+  other.click("New meaning")
+  save_meaning(other, "dolo", "Spain")
+  pick(tab, "First term", "dolo")
+  tab.click("Edit")
+  other.click("Undo")
+  other.click("New meaning")
+  save_meaning(other, "fianza", "Spain")
+
+  tab.click(each("Save", "Delete"))
+  expect other.value("First term") == "fianza (Spain)"
+  expect tab.has_text(css("dialog .alert"), "has been changed in another tab")
 }
