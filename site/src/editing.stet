@@ -3,7 +3,7 @@ import widgets/toasts
 import ./link { Link, LinkId, MeaningId }
 import ./notebook
 import ./trail
-import ./web { Meaning, Refusal }
+import ./web { Meaning, Refusal, SeenLink, SeenMeaning }
 
 pub type Form =
   | meaning(MeaningId?)  // With no id, it records a new one.
@@ -31,26 +31,26 @@ pub fn add_meaning(meaning: Meaning) -> MeaningId {
   id
 }
 
-pub fn change_meaning(id: MeaningId, meaning: Meaning) {
-  notebook.change(it => it.change_meaning(id, meaning))
+pub fn change_meaning(seen: SeenMeaning, meaning: Meaning) {
+  notebook.change(it => it.change_meaning(seen, meaning))
 }
 
-pub fn remove_meaning(id: MeaningId) {
-  name = notebook.names.get(id)?.text() else return
-  link_count = notebook.network.hops_from(id).size
-  notebook.change(it => it.remove_meaning(id))
+pub fn remove_meaning(seen: SeenMeaning) {
+  name = notebook.names.get(seen.id)?.text() else fail Refusal.meaning_is_gone
+  link_count = notebook.network.hops_from(seen.id).size
+  notebook.change(it => it.remove_meaning(seen))
   toasts.show("Deleted {name} and {link_count.with_noun("link", "links")}. You can undo this.")
 }
 
 pub fn add_link(link: Link) { report_on(notebook.change(it => it.add_link(link))) }
 
-pub fn change_link(id: LinkId, link: Link) {
-  notebook.change(it => it.change_link(id, link))
-  report_on(id)
+pub fn change_link(seen: SeenLink, link: Link) {
+  notebook.change(it => it.change_link(seen, link))
+  report_on(seen.id)
 }
 
-pub fn remove_link(id: LinkId) {
-  notebook.change(it => it.remove_link(id))
+pub fn remove_link(seen: SeenLink) {
+  notebook.change(it => it.remove_link(seen))
   toasts.show("Deleted the link. You can undo this.")
 }
 

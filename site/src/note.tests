@@ -5,6 +5,7 @@ import ./link { Filled, Link }
 import ./names { names_in }
 import ./path_model { Drawn, facts_at, is_in_an_impossible_loop, paths }
 import ./venn_model { Number, can_all_be_true, facts_from, meaning_count, relations_left }
+import ./web { SeenLink }
 
 // The note on a trail through the terms t0, t1 and so on.
 fn note_after(steps: [Relation], language: Language) -> Note {
@@ -98,7 +99,8 @@ test "a note quotes the remark of each link that it cites, and only right after 
   facts = facts_from(drawn)
   var web = web_of(meaning_count, facts)
   for at, id in web.links.keys() {
-    web.change_link(id, Link { ..web.link(id), remark: "Remark {at}." })
+    link = copy web.link(id)
+    web.change_link(SeenLink { id, link }, Link { ..link, remark: "Remark {at}." })
   }
 
   network = Network(web.links)

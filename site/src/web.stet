@@ -19,6 +19,11 @@ pub type Web {
 
 pub Web is Json
 
+// A record as she was shown it. An id alone won't do to ask for a change, since another tab may
+// have edited that record since, or given its id to another after an Undo or from a backup.
+pub data SeenMeaning { id: MeaningId, meaning: Meaning }
+pub data SeenLink { id: LinkId, link: Link }
+
 pub type Refusal = meaning_is_gone | link_is_gone | linked_to_itself
 
 pub fn Web.new() -> Web { Web { meanings: Map(), links: Map(), next_id: 1 } }
@@ -28,6 +33,12 @@ pub fn Web.meaning(self, id: MeaningId) -> read Meaning {
 }
 
 pub fn Web.link(self, id: LinkId) -> read Link { @links.get(id) else panic("no link has this id") }
+
+pub fn Web.look_at_meaning(self, id: MeaningId) -> SeenMeaning? {
+  SeenMeaning { id, meaning: try @meanings.get(id) }
+}
+
+pub fn Web.look_at_link(self, id: LinkId) -> SeenLink? { SeenLink { id, link: try @links.get(id) } }
 
 // However it's spelled, a new meaning replaces no other, and is linked to none.
 pub fn Web.add_meaning(edit self, meaning: Meaning) -> MeaningId {
@@ -46,33 +57,35 @@ pub fn Web.add_meaning(edit self, meaning: Meaning) -> MeaningId {
 }
 
 // Respelling a meaning doesn't merge it with another or link it, either.
-pub fn Web.change_meaning(edit self, id: MeaningId, meaning: Meaning) {
-  claim succeeds == (old @meanings).has(id)
-  claim if fails { identical(self, old self) } else { @meanings.get(id) == meaning }
+pub fn Web.change_meaning(edit self, seen: SeenMeaning, meaning: Meaning) {
+  claim succeeds == ((old @meanings).get(seen.id) == seen.meaning)
+  claim if fails { identical(self, old self) } else { @meanings.get(seen.id) == meaning }
   claim every other: MeaningId {
-    other == id or @meanings.get(other) == (old @meanings).get(other)
+    other == seen.id or @meanings.get(other) == (old @meanings).get(other)
   }
 
   claim identical(@links, old @links)
 
-  if not @meanings.has(id) { fail Refusal.meaning_is_gone }
-  @meanings[id] = meaning
+  if not @meanings.has(seen.id) { fail Refusal.meaning_is_gone }
+  @meanings[seen.id] = meaning
 }
 
 // The meaning's own links go with it, and nothing else does.
-pub fn Web.remove_meaning(edit self, id: MeaningId) {
-  claim not @meanings.has(id)
+pub fn Web.remove_meaning(edit self, seen: SeenMeaning) {
+  claim succeeds == ((old @meanings).get(seen.id) == seen.meaning)
+  claim if fails { identical(self, old self) } else { not @meanings.has(seen.id) }
   claim every other: MeaningId {
-    other == id or @meanings.get(other) == (old @meanings).get(other)
+    other == seen.id or @meanings.get(other) == (old @meanings).get(other)
   }
 
   claim every link_id, link in @links { (old @links).get(link_id) == link }
   claim every link_id, link in old @links {
-    link.from == id or link.to == id or @links.get(link_id) == link
+    link.from == seen.id or link.to == seen.id or @links.get(link_id) == link
   }
 
-  @links.retain((_, link) => not link.touches(id))
-  @meanings.retain((other_id, _) => other_id != id)
+  if not @meanings.has(seen.id) { fail Refusal.meaning_is_gone }
+  @links.retain((_, link) => not link.touches(seen.id))
+  @meanings.retain((id, _) => id != seen.id)
 }
 
 fn Web.check_ends(self, link: Link) {
@@ -106,23 +119,27 @@ pub fn Web.add_link(edit self, link: Link) -> LinkId {
   id
 }
 
-pub fn Web.change_link(edit self, id: LinkId, link: Link) {
-  claim succeeds == ((old @links).has(id) and joins_two_meanings(link, self))
-  claim if fails { identical(self, old self) } else { @links.get(id) == link }
-  claim differ_only_in(self, old self, id) and @next_id == old @next_id
+pub fn Web.change_link(edit self, seen: SeenLink, link: Link) {
+  claim succeeds == ((old @links).get(seen.id) == seen.link and joins_two_meanings(link, self))
+  claim if fails { identical(self, old self) } else { @links.get(seen.id) == link }
+  claim differ_only_in(self, old self, seen.id) and @next_id == old @next_id
 
   // The links' order says which is newest, and so from which side a contradiction is shown.
   claim @links.keys() == (old @links).keys()
 
-  if not @links.has(id) { fail Refusal.link_is_gone }
+  if not @links.has(seen.id) { fail Refusal.link_is_gone }
   @check_ends(link)
-  @links[id] = link
+  @links[seen.id] = link
 }
 
-pub fn Web.remove_link(edit self, id: LinkId) {
-  claim not @links.has(id)
-  claim differ_only_in(self, old self, id) and @next_id == old @next_id
-  claim @links.keys() == (old @links).keys().filter(other => other != id)
+pub fn Web.remove_link(edit self, seen: SeenLink) {
+  claim succeeds == ((old @links).get(seen.id) == seen.link)
+  claim if fails { identical(self, old self) } else { not @links.has(seen.id) }
+  claim differ_only_in(self, old self, seen.id) and @next_id == old @next_id
+  claim if succeeds {
+    @links.keys() == (old @links).keys().filter(other => other != seen.id)
+  }
 
-  @links.retain((other_id, _) => other_id != id)
+  if not @links.has(seen.id) { fail Refusal.link_is_gone }
+  @links.retain((id, _) => id != seen.id)
 }

@@ -12,14 +12,17 @@ test "a link needs two different meanings that are both recorded" {
   var web = two_robos()
   link = copy web.link(LinkId(3))
   expect web.add_link(Link { ..link, to: link.from }) fails :linked_to_itself
-  expect web.change_link(LinkId(3), Link { ..link, to: MeaningId(9) }) fails :meaning_is_gone
-  expect web.change_link(LinkId(9), link) fails :link_is_gone
+  expect web.change_link(
+    SeenLink { id: LinkId(3), link },
+    Link { ..link, to: MeaningId(9) },
+  ) fails :meaning_is_gone
+  expect web.change_link(SeenLink { id: LinkId(9), link }, link) fails :link_is_gone
   expect web == two_robos()
 }
 
 test "removing a meaning removes its links, and its id isn't used again" {
   var web = two_robos()
-  web.remove_meaning(MeaningId(2))
+  web.remove_meaning(SeenMeaning { id: MeaningId(2), meaning: robo("Mexico") })
   expect web.links.is_empty()
   expect web.add_meaning(robo("Mexico")) == MeaningId(4)
 }

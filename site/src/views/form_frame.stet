@@ -17,16 +17,7 @@ pub view FormFrame(
       if problem is some(message) { <p class="alert danger" role="alert">{message}</p> }
       <footer>
         if can_delete {
-          <button
-            type="button"
-            class="ghost danger delete"
-            on.click={
-              on.delete()
-              on.close()
-            }
-          >
-            "Delete"
-          </button>
+          <button type="button" class="ghost danger delete" on.click={on.delete()}>"Delete"</button>
         }
         <button type="button" on.click={on.close()}>"Cancel"</button>
         <button class="primary">"Save"</button>

@@ -19,8 +19,8 @@ data Entered {
   remark: Text = "",
 }
 
-fn entered_for(id: LinkId?) -> Entered? {
-  Link { from, relation, to, source, remark } = try notebook.web.links.get(try id)
+fn entered_for(link: Link) -> Entered {
+  Link { from, relation, to, source, remark } = link
   Entered { from, to, relation, source, remark }
 }
 
@@ -40,7 +40,8 @@ fn Entered.reading(self) -> Text? {
 }
 
 pub view LinkForm(id: LinkId? = none, from: MeaningId? = none, to: MeaningId? = none, on.close) {
-  var entered = entered_for(id) else Entered { from, to }
+  var original = if id is some(existing) { notebook.web.look_at_link(existing) } else { none }
+  var entered = @original.map(seen => entered_for(seen.link)) else Entered { from, to }
   var problem: Text? = none
   var is_adding_meaning = false
   live sources = notebook.web.links.values().reversed().map(it => "{it.source}")
@@ -51,11 +52,20 @@ pub view LinkForm(id: LinkId? = none, from: MeaningId? = none, to: MeaningId? = 
       return
     }
 
-    (if id is some(existing) {
-      editing.change_link(existing, link)
+    (if @original is some(seen) {
+      editing.change_link(seen, link)
     } else {
       editing.add_link(link)
     }) catch refusal {
+      @problem = editing.explain(refusal)
+      return
+    }
+
+    on.close()
+  }
+
+  fn delete() {
+    editing.remove_link(@original else return) catch refusal {
       @problem = editing.explain(refusal)
       return
     }
@@ -68,7 +78,7 @@ pub view LinkForm(id: LinkId? = none, from: MeaningId? = none, to: MeaningId? = 
     problem={@problem}
     can_delete={id is not none}
     on.save={save()}
-    on.delete={editing.remove_link(id else return)}
+    on.delete={delete()}
     on.close={on.close()}
   >
     <div class="pair">

@@ -11,8 +11,8 @@ import ./suggesting { Suggesting }
 
 data Entered { term: Text = "", country: Text = "", source: Text = "", definition: Text = "" }
 
-fn entered_for(id: MeaningId?) -> Entered? {
-  Meaning { term, country, source, definition } = try notebook.web.meanings.get(try id)
+fn entered_for(meaning: Meaning) -> Entered {
+  Meaning { term, country, source, definition } = meaning
   Entered { term, country, source, definition }
 }
 
@@ -26,7 +26,8 @@ fn Entered.meaning(self) -> Meaning? {
 }
 
 pub view MeaningForm(id: MeaningId?, on.add: MeaningId, on.close) {
-  var entered = entered_for(id) else Entered {}
+  var original = if id is some(existing) { notebook.web.look_at_meaning(existing) } else { none }
+  var entered = @original.map(seen => entered_for(seen.meaning)) else Entered {}
   var problem: Text? = none
   live recorded = notebook.web.meanings.values()
   live countries = @recorded.map(it => "{it.country}") + Country.all.map(it => "{it.english}")
@@ -38,8 +39,8 @@ pub view MeaningForm(id: MeaningId?, on.add: MeaningId, on.close) {
       return
     }
 
-    if id is some(existing) {
-      editing.change_meaning(existing, meaning) catch refusal {
+    if @original is some(seen) {
+      editing.change_meaning(seen, meaning) catch refusal {
         @problem = editing.explain(refusal)
         return
       }
@@ -50,12 +51,21 @@ pub view MeaningForm(id: MeaningId?, on.add: MeaningId, on.close) {
     on.close()
   }
 
+  fn delete() {
+    editing.remove_meaning(@original else return) catch refusal {
+      @problem = editing.explain(refusal)
+      return
+    }
+
+    on.close()
+  }
+
   <FormFrame
     title={if id is none { "Record a meaning" } else { "Edit this meaning" }}
     problem={@problem}
     can_delete={id is not none}
     on.save={save()}
-    on.delete={editing.remove_meaning(id else return)}
+    on.delete={delete()}
     on.close={on.close()}
   >
     <div class="pair">

@@ -22,7 +22,8 @@ pub view Steps(chain: Chain) {
           <div class="hop">
             <div class="edit"><EditLink hop={chain.hops[i]}/></div>
             <HopDetails hop={chain.hops[i]}/>
-            if @break_at == i and wording.reason_for_break(chain, notebook.disputed) is some(reason) {
+            if @break_at == i
+                and wording.reason_for_break(chain, notebook.disputed) is some(reason) {
               <p class="break"><strong>"Support ends here. "</strong>{reason}</p>
             }
           </div>
