@@ -47,6 +47,7 @@ A web that's read from a backup or from the browser's storage is refused unless 
 - A chain that shows some shared cases, but can't say how the terms differ, doesn't support a translation.
 - A link that contradicts others is saved, since real sources do disagree. Every link in the loop is then disputed, and the page doesn't guess which is wrong. Where contradictions are tangled together, the page lists enough of them to show every disputed link, so another loop through the same links may show only once one is settled.
 - Meanings whose term and country read the same are numbered as senses. A country that the page suggests counts as one in either language, so Spain is España.
+- A form is refused if another tab has changed its record, or either end of its link, since you opened or chose that. What you typed stays in the form, and isn't merged.
 - A trail never visits a meaning twice, and each tab has its own.
 - The map shows up to 14 meanings: the trail's latest stops, and those nearest to its end.
 - Opening a backup replaces the web, and doesn't merge with it.

@@ -20,9 +20,12 @@ pub fn open(form: Form) {
 pub fn close() { @open_form = none }
 
 pub table explain(refusal: Refusal) -> Str {
-  :meaning_is_gone  => "That meaning has been deleted in another tab."
-  :link_is_gone     => "That link has been deleted in another tab."
-  :linked_to_itself => "Choose two different meanings."
+  :meaning_is_gone     => "That meaning has been deleted in another tab."
+  :link_is_gone        => "That link has been deleted in another tab."
+  :meaning_has_changed => "That meaning has been changed in another tab. Cancel to see it as it is now."
+  :link_has_changed    => "That link has been changed in another tab. Cancel to see it as it is now."
+  :end_has_changed     => "One of these meanings has been changed in another tab. Choose it again."
+  :linked_to_itself    => "Choose two different meanings."
 }
 
 pub fn add_meaning(meaning: Meaning) -> MeaningId {
@@ -42,10 +45,21 @@ pub fn remove_meaning(seen: SeenMeaning) {
   toasts.show("Deleted {name} and {link_count.with_noun("link", "links")}. You can undo this.")
 }
 
-pub fn add_link(link: Link) { report_on(notebook.change(it => it.add_link(link))) }
+pub fn add_link(link: Link, ends: [SeenMeaning]) {
+  id = notebook.change(it => {
+    it.check_chosen(ends)
+    it.add_link(link)
+  })
 
-pub fn change_link(seen: SeenLink, link: Link) {
-  notebook.change(it => it.change_link(seen, link))
+  report_on(id)
+}
+
+pub fn change_link(seen: SeenLink, link: Link, ends: [SeenMeaning]) {
+  notebook.change(it => {
+    it.check_chosen(ends)
+    it.change_link(seen, link)
+  })
+
   report_on(seen.id)
 }
 

@@ -24,7 +24,13 @@ pub Web is Json
 pub data SeenMeaning { id: MeaningId, meaning: Meaning }
 pub data SeenLink { id: LinkId, link: Link }
 
-pub type Refusal = meaning_is_gone | link_is_gone | linked_to_itself
+pub type Refusal =
+  | meaning_is_gone
+  | link_is_gone
+  | meaning_has_changed
+  | link_has_changed
+  | end_has_changed
+  | linked_to_itself
 
 pub fn Web.new() -> Web { Web { meanings: Map(), links: Map(), next_id: 1 } }
 
@@ -39,6 +45,26 @@ pub fn Web.look_at_meaning(self, id: MeaningId) -> SeenMeaning? {
 }
 
 pub fn Web.look_at_link(self, id: LinkId) -> SeenLink? { SeenLink { id, link: try @links.get(id) } }
+
+fn Web.check_meaning(self, seen: SeenMeaning) {
+  recorded = @meanings.get(seen.id) else fail Refusal.meaning_is_gone
+  if recorded != seen.meaning { fail Refusal.meaning_has_changed }
+}
+
+fn Web.check_link(self, seen: SeenLink) {
+  recorded = @links.get(seen.id) else fail Refusal.link_is_gone
+  if recorded != seen.link { fail Refusal.link_has_changed }
+}
+
+// A link is about the meanings as she chose them, and says nothing of what has taken their place.
+pub fn Web.check_chosen(self, ends: [SeenMeaning]) {
+  claim succeeds == every end in ends { @meanings.get(end.id) == end.meaning }
+
+  for end in ends {
+    recorded = @meanings.get(end.id) else fail Refusal.meaning_is_gone
+    if recorded != end.meaning { fail Refusal.end_has_changed }
+  }
+}
 
 // However it's spelled, a new meaning replaces no other, and is linked to none.
 pub fn Web.add_meaning(edit self, meaning: Meaning) -> MeaningId {
@@ -66,7 +92,7 @@ pub fn Web.change_meaning(edit self, seen: SeenMeaning, meaning: Meaning) {
 
   claim identical(@links, old @links)
 
-  if not @meanings.has(seen.id) { fail Refusal.meaning_is_gone }
+  @check_meaning(seen)
   @meanings[seen.id] = meaning
 }
 
@@ -83,7 +109,7 @@ pub fn Web.remove_meaning(edit self, seen: SeenMeaning) {
     link.from == seen.id or link.to == seen.id or @links.get(link_id) == link
   }
 
-  if not @meanings.has(seen.id) { fail Refusal.meaning_is_gone }
+  @check_meaning(seen)
   @links.retain((_, link) => not link.touches(seen.id))
   @meanings.retain((id, _) => id != seen.id)
 }
@@ -127,7 +153,7 @@ pub fn Web.change_link(edit self, seen: SeenLink, link: Link) {
   // The links' order says which is newest, and so from which side a contradiction is shown.
   claim @links.keys() == (old @links).keys()
 
-  if not @links.has(seen.id) { fail Refusal.link_is_gone }
+  @check_link(seen)
   @check_ends(link)
   @links[seen.id] = link
 }
@@ -140,6 +166,6 @@ pub fn Web.remove_link(edit self, seen: SeenLink) {
     @links.keys() == (old @links).keys().filter(other => other != seen.id)
   }
 
-  if not @links.has(seen.id) { fail Refusal.link_is_gone }
+  @check_link(seen)
   @links.retain((id, _) => id != seen.id)
 }

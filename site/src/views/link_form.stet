@@ -4,6 +4,7 @@ import ../editing
 import ../link { Filled, Link, LinkId, MeaningId }
 import ../notebook
 import ../relation { Relation }
+import ../web { SeenMeaning }
 import ./form_frame { FormFrame }
 import ./meaning_form { MeaningForm }
 import ./picker { Picker }
@@ -12,36 +13,41 @@ import ./venn { Venn }
 
 // No relation is chosen for her, so that none can be recorded by oversight.
 data Entered {
-  from: MeaningId?,
-  to: MeaningId?,
+  from: SeenMeaning?,
+  to: SeenMeaning?,
   relation: Relation? = none,
   source: Text = "",
   remark: Text = "",
 }
 
+fn look_at(id: MeaningId?) -> SeenMeaning? { notebook.web.look_at_meaning(try id) }
+
 fn entered_for(link: Link) -> Entered {
   Link { from, relation, to, source, remark } = link
-  Entered { from, to, relation, source, remark }
+  Entered { from: look_at(from), to: look_at(to), relation, source, remark }
 }
 
 fn Entered.link(self) -> Link? {
   Link {
-    from: try @from,
+    from: try @from?.id,
     relation: try @relation,
-    to: try @to,
+    to: try @to?.id,
     source: try Filled.of(unicode.trim(@source)),
     remark: unicode.trim(@remark),
   }
 }
 
+fn Entered.ends(self) -> List<SeenMeaning> { [@from, @to].filter_map(end => end) }
+
 fn Entered.reading(self) -> Text? {
-  (from, to) = (try notebook.names.get(try @from), try notebook.names.get(try @to))
+  (from, to) = (try notebook.names.get(try @from?.id), try notebook.names.get(try @to?.id))
   "{from.text()} {(try @relation).phrase} {to.text()}."
 }
 
 pub view LinkForm(id: LinkId? = none, from: MeaningId? = none, to: MeaningId? = none, on.close) {
   var original = if id is some(existing) { notebook.web.look_at_link(existing) } else { none }
-  var entered = @original.map(seen => entered_for(seen.link)) else Entered { from, to }
+  var entered = @original.map(seen => entered_for(seen.link))
+    else Entered { from: look_at(from), to: look_at(to) }
   var problem: Text? = none
   var is_adding_meaning = false
   live sources = notebook.web.links.values().reversed().map(it => "{it.source}")
@@ -53,9 +59,9 @@ pub view LinkForm(id: LinkId? = none, from: MeaningId? = none, to: MeaningId? = 
     }
 
     (if @original is some(seen) {
-      editing.change_link(seen, link)
+      editing.change_link(seen, link, @entered.ends())
     } else {
-      editing.add_link(link)
+      editing.add_link(link, @entered.ends())
     }) catch refusal {
       @problem = editing.explain(refusal)
       return
@@ -84,14 +90,14 @@ pub view LinkForm(id: LinkId? = none, from: MeaningId? = none, to: MeaningId? = 
     <div class="pair">
       <Picker
         label="This meaning"
-        chosen={@entered.from}
-        on.pick={@entered.from = value}
+        chosen={@entered.from?.id}
+        on.pick={@entered.from = look_at(value)}
         on.type={@entered.from = none}
       />
       <Picker
         label="Compared with"
-        chosen={@entered.to}
-        on.pick={@entered.to = value}
+        chosen={@entered.to?.id}
+        on.pick={@entered.to = look_at(value)}
         on.type={@entered.to = none}
       />
     </div>
@@ -116,7 +122,13 @@ pub view LinkForm(id: LinkId? = none, from: MeaningId? = none, to: MeaningId? = 
   if @is_adding_meaning {
     <MeaningForm
       id={none}
-      on.add={if @entered.from is none { @entered.from = value } else { @entered.to = value }}
+      on.add={
+        if @entered.from is none {
+          @entered.from = look_at(value)
+        } else {
+          @entered.to = look_at(value)
+        }
+      }
       on.close={@is_adding_meaning = false}
     />
   }

@@ -56,6 +56,8 @@ test "one tab can't revive or undo what another has deleted" {
   other.click("Edit")
   save_meaning(tab, "stealing", "Ireland")
   tab.click("Edit")
+  other.click("Cancel")
+  other.click("Edit")
   other.click("Delete")
 
   tab.click("Save")
