@@ -1,4 +1,6 @@
+import json
 import test_tabs { BrowserTab, css, open_tab }
+import ./helpers { web_of }
 import ./page_helpers { pick, save_meaning, stops }
 
 with test_tabs
@@ -70,4 +72,32 @@ test "she's told if what was saved can't be read" {
   tab = open_tab("/")
   tab.store(:unsent, "web", "[1,")
   expect tab.has_text(css(".alert"), "couldn’t be read")
+}
+
+// A tab that the browser has frozen isn't told of what the others save.
+test "Undo doesn't erase work from another tab that this one hasn't heard of" {
+  tab = open_tab("/")
+  record(tab, "arras")
+  theirs = json.encode(web_of(3, []))
+  tab.store(:unsent, "web", theirs, is_heard: false)
+  tab.click("Undo")
+  expect tab.stored(:unsent, "web") == theirs
+}
+
+test "a tab that couldn't save warns that its next change will replace another tab's work" {
+  set_time_limit(2m)
+  (tab, other) = (open_tab("/"), open_tab("/"))
+  tab.set_storage_full(true)
+  record(tab, "dolo")
+  tab.set_storage_full(false)
+  expect not tab.has_text(css(".alert"), "Another tab has saved")
+  record(other, "fianza")
+  expect tab.has_text(css(".alert"), "Another tab has saved")
+  expect downloaded(tab).contains("dolo") and downloaded(other).contains("fianza")
+
+  record(tab, "arras")
+  expect tab.count(css(".alert")) == 0
+  tab.set_storage_full(true)
+  record(tab, "prenda")
+  expect not tab.has_text(css(".alert"), "Another tab has saved")
 }
