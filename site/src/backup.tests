@@ -101,3 +101,23 @@ test "a tab that couldn't save warns that its next change will replace another t
   record(tab, "prenda")
   expect not tab.has_text(css(".alert"), "Another tab has saved")
 }
+
+test "whatever she does first in a tab that has missed a save, it goes by the saved web" {
+  set_time_limit(2m)
+  tab = open_tab("/")
+  record(tab, "arras")
+  record(tab, "dolo")
+  tab.click("Undo")
+  tab.store(:unsent, "web", json.encode(web_of(3, [])), is_heard: false)
+  match each("Undo", "Redo", "New meaning", "Start my own web", "File") {
+    "New meaning" => record(tab, "fianza")
+    "File" => expect downloaded(tab).contains("Quebec")
+    "Start my own web" => {
+      tab.click("Start my own web")
+      expect tab.has_text(css("dialog"), "This removes 3 meanings")
+    }
+    button => tab.click(button)
+  }
+
+  expect tab.stored(:unsent, "web")?.contains("Quebec") == true
+}
