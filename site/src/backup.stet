@@ -11,6 +11,7 @@ import ./trail
 import ./web { Web }
 
 pub fn download() {
+  notebook.catch_up()
   name = "term-web-{time.date(Clock.now())}.json"
   Files.download(File([json.encode(notebook.web)], name))
 }
@@ -41,6 +42,7 @@ pub action load_sample() {
 }
 
 fn ask_and_replace(replacement: Web, question: Text) {
+  notebook.catch_up()
   if not notebook.is_sample and not notebook.web.meanings.is_empty() {
     meanings = notebook.web.meanings.size.with_noun("meaning", "meanings")
     links = notebook.web.links.size.with_noun("link", "links")

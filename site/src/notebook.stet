@@ -20,6 +20,10 @@ live store = storage.slot(
   on.outside_change: @history.clear(),
 )
 
+// A tab whose save has failed keeps its own web, whatever the others save after that.
+pub var is_overtaken = false
+live other_tabs = storage.watch("web", on.outside_change: @is_overtaken = @store.has_failed)
+
 pub live web = @store.value
 pub live is_sample = @web == sample_web()
 pub live is_unreadable = @store.is_unreadable
@@ -33,25 +37,36 @@ pub live can_redo = @history.can_redo()
 
 pub fn name(id: MeaningId) -> Name { @names[id] }
 
+// A tab that was frozen has missed what the others saved, so this comes before any use of the web
+// that replaces it or backs it up.
+pub fn catch_up() { @store.read_again() }
+
 // Saves a change, as one step for Undo. A change that fails saves nothing.
 pub fn change<R: Owned, E>(make_change: fn(edit Web) -> R fails E) -> R fails E {
-  @store.read_again()
+  catch_up()
   var changed = copy @web
   outcome = make_change(edit changed)
   if changed != @web {
     @history.record(@web)
-    @store.set(changed)
+    save(changed)
   }
 
   outcome
 }
 
 pub fn undo_change() {
+  catch_up()
   var earlier = copy @web
-  if @history.undo(edit earlier) { @store.set(earlier) }
+  if @history.undo(edit earlier) { save(earlier) }
 }
 
 pub fn redo_change() {
+  catch_up()
   var later = copy @web
-  if @history.redo(edit later) { @store.set(later) }
+  if @history.redo(edit later) { save(later) }
+}
+
+fn save(changed: Web) {
+  @store.set(changed)
+  if not @store.has_failed { @is_overtaken = false }
 }

@@ -9,6 +9,10 @@ pub view Notices() {
   if notebook.has_save_failed {
     <p class="alert danger" role="alert">
       "This browser couldn’t save your latest changes. Download a backup from File before you leave."
+      if notebook.is_overtaken {
+        " Another tab has saved since, and your next change here will replace its work. "
+        "Download a backup there too."
+      }
     </p>
   }
   if notebook.is_unreadable {
