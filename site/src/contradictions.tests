@@ -96,3 +96,12 @@ test "a large hierarchy of terms is checked in seconds" {
   set_time_limit(30s)
   expect loops_in(legal_codes(5000, 4, 4)).is_empty()
 }
+
+test "a wrong link is found in seconds, in a hierarchy that is deep, wide or of many countries" {
+  set_time_limit(30s)
+  (branches, countries) = each((2, 1), (30, 2), (3, 8))
+  facts = legal_codes(4000, branches, countries)
+  (from, _, to) = facts.last_where(fact => fact.1 == :broader) else panic("there's no hierarchy")
+  loops = loops_in(facts + [(from, :distinct, to)])
+  expect not loops.is_empty() and loops.all(ids => ids.has(facts.size))
+}
