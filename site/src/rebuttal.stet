@@ -3,10 +3,11 @@
 // `routes` keeps one way to each meaning for each conclusion. Where contradictions are tangled,
 // that way may use up a meaning that the rest of the loop needs, when another would have left it
 // free. This search tries the other ways, but only those that might still lead somewhere.
-import ./chain { Chain, conclusion, hops_join, stop_after }
+import ./chain { Chain, hops_join }
 import ./link { Hop, Links, MeaningId }
 import ./relation { Possible }
 import ./routes { Network }
+import ./sharing { Place, is_astray, meanings_sharing_a_case, place_after }
 
 part proofs/rebuttal
 
@@ -62,9 +63,6 @@ pub fn rebuttal(network: Network, so_far: Chain, doubted: Hop) -> Chain? {
   none
 }
 
-// Where a chain has got to, and what it allows there.
-data Place { meaning: MeaningId, possible: Possible }
-
 // The places that have been reached, each with the meanings that every way there has visited.
 type Visited = Map<Place, List<MeaningId>>
 
@@ -75,6 +73,7 @@ type Survey { visited: Visited, queue: Deque<Place> }
 pub fn might_rebut(network: Network, so_far: Chain, doubted: Hop) -> Bool {
   claim result or is_hopeless(so_far, doubted, network.links)
 
+  sharing = meanings_sharing_a_case(network, doubted)
   var survey = Survey { visited: Map(), queue: Deque() }
   survey.arrive(Place { meaning: so_far.end, possible: so_far.possible }, so_far.stops())
   while survey.queue.pop_front() is some(place) {
@@ -92,13 +91,14 @@ pub fn might_rebut(network: Network, so_far: Chain, doubted: Hop) -> Bool {
     spec before = survey
     for at, hop in hops {
       invariant survey.builds_on(before)
-      invariant every done in hops[..at] { is_followed(survey.visited, place, visited, done) }
+      invariant every done in hops[..at] {
+        is_followed(survey.visited, place, visited, done, doubted, network.links)
+      }
 
       if visited.has(hop.to) { continue }
-      possible = place.possible.then(hop.relation)
-      if possible != Possible.anything() {
-        survey.arrive(Place { meaning: hop.to, possible }, visited)
-      }
+      onward = place.after(hop)
+      if onward.possible.has(:distinct) and not sharing.has(hop.to) { continue }
+      if onward.possible != Possible.anything() { survey.arrive(onward, visited) }
     }
 
     proof exploring_lasts(survey, before, so_far, doubted, network.links)

@@ -38,11 +38,18 @@ spec fn has_begun(visited: Visited, so_far: Chain) -> Bool {
   visited.has(place) and every stop in visited[place] { stop == so_far.end or so_far.visits(stop) }
 }
 
-spec fn is_followed(visited: Visited, from: Place, earlier: [MeaningId], hop: Hop) -> Bool {
-  possible = from.possible.then(hop.relation)
+spec fn is_followed(
+  visited: Visited,
+  from: Place,
+  earlier: [MeaningId],
+  hop: Hop,
+  doubted: Hop,
+  links: Links,
+) -> Bool {
   earlier.has(hop.to)
-    or possible == Possible.anything()
-    or has_reached(visited, Place { meaning: hop.to, possible }, earlier)
+    or from.after(hop).possible == Possible.anything()
+    or is_astray(from.after(hop), doubted, links)
+    or has_reached(visited, from.after(hop), earlier)
 }
 
 // Whether there's nothing left to do at this place.
@@ -51,7 +58,7 @@ spec fn is_explored(visited: Visited, place: Place, doubted: Hop, links: Links) 
   if place.meaning == doubted.to { return place.possible.has(doubted.relation) }
   every hop: Hop {
     if hop.from == place.meaning and hop.is_recorded_in(links) {
-      is_followed(visited, place, visited[place], hop)
+      is_followed(visited, place, visited[place], hop, doubted, links)
     }
   }
 }
@@ -98,18 +105,11 @@ proof fn a_finished_survey_misses_nothing(
   claim is_hopeless(so_far, doubted, links)
 
   prove every chain: Chain {
-    if chain.begins_with(so_far) and sets_out(chain, doubted, links) and chain.end == doubted.to {
-      chain.possible.has(doubted.relation)
-    }
+    if chain.begins_with(so_far) { not rebuts(chain, doubted, links) }
   } by {
-    the_survey_keeps_up(visited, so_far, doubted, links, chain, chain.hops.size)
-  }
-}
-
-spec fn place_after(chain: Chain, count: Int) -> Place {
-  Place {
-    meaning: stop_after(chain.hops, chain.start, count),
-    possible: conclusion(chain.hops[..count]),
+    if chain.begins_with(so_far) and rebuts(chain, doubted, links) {
+      the_survey_keeps_up(visited, so_far, doubted, links, chain, chain.hops.size)
+    }
   }
 }
 
@@ -133,7 +133,7 @@ proof fn the_survey_keeps_up(
 ) {
   require has_begun(visited, so_far)
   require every place: Place { is_explored(visited, place, doubted, links) }
-  require chain.begins_with(so_far) and sets_out(chain, doubted, links) and chain.end == doubted.to
+  require chain.begins_with(so_far) and rebuts(chain, doubted, links)
   require so_far.hops.size <= count <= chain.hops.size
   claim has_kept_up(visited, chain, count)
 
@@ -142,9 +142,10 @@ proof fn the_survey_keeps_up(
     the_survey_keeps_up(visited, so_far, doubted, links, chain, count - 1)
     place = place_after(chain, count - 1)
     hop = chain.hops[count - 1]
-    prove place_after(chain, count)
-      == Place { meaning: hop.to, possible: place.possible.then(hop.relation) }
-
-    prove if visited.has(place) { is_followed(visited, place, visited[place], hop) }
+    prove place_after(chain, count) == place.after(hop)
+    prove not is_astray(place_after(chain, count), doubted, links)
+    prove if visited.has(place) {
+      is_followed(visited, place, visited[place], hop, doubted, links)
+    }
   }
 }

@@ -1,0 +1,72 @@
+// Narrowing the search for an impossible loop to the neighborhood of the doubted link.
+//
+// A loop is only impossible if, at each of its meanings, at least one of its two sides shows a case
+// in common with where it began. So a chain that allows distinct need only be followed through the
+// meanings for which the doubted link's side shows that, and those are usually few.
+import ./chain { Chain, conclusion, hops_join, stop_after }
+import ./link { Hop, Links, MeaningId }
+import ./relation { Possible, Relation }
+import ./routes { Network }
+
+part proofs/sharing
+
+// Where a chain has got to, and what it allows there.
+pub data Place { meaning: MeaningId, possible: Possible }
+
+pub fn Place.after(self, hop: Hop) -> Place {
+  Place { meaning: hop.to, possible: @possible.then(hop.relation) }
+}
+
+pub spec fn place_after(chain: Chain, count: Int) -> Place {
+  Place {
+    meaning: stop_after(chain.hops, chain.start, count),
+    possible: conclusion(chain.hops[..count]),
+  }
+}
+
+// Whether no chain that rules out the doubted hop passes through this place.
+pub spec fn is_astray(place: Place, doubted: Hop, links: Links) -> Bool {
+  every chain: Chain {
+    if chain.rests_on(links)
+        and chain.end == doubted.to
+        and not chain.possible.has(doubted.relation) {
+      every count in 0..=chain.hops.size { place_after(chain, count) != place }
+    }
+  }
+}
+
+// The meanings that share a case with the doubted hop's first, if that hop is believed.
+pub fn meanings_sharing_a_case(network: Network, doubted: Hop) -> Set<MeaningId> {
+  claim every place: Place {
+    if place.possible.has(:distinct) and not result.has(place.meaning) {
+      is_astray(place, doubted, network.links)
+    }
+  }
+
+  first = Place { meaning: doubted.to, possible: Possible.only(doubted.relation) }
+  var places: List<Place> = [first], seen = Set.of([first]), next = 0
+  while next < places.size {
+    invariant seen.has(first) and every other: Place { seen.has(other) == places.has(other) }
+    invariant every at in 0..next { is_spread(seen, places[at], network.links) }
+
+    place = copy places[next]
+    hops = network.hops_from(place.meaning)
+    spec (earlier, seen_earlier) = (places, seen)
+    for at, hop in hops {
+      invariant every other: Place { seen.has(other) == places.has(other) }
+      invariant places.size >= earlier.size and places[..earlier.size] == earlier
+      invariant every other in seen_earlier { seen.has(other) }
+      invariant every done in hops[..at] { is_covered(seen, place, done) }
+
+      onward = place.after(hop)
+      if onward.possible.has(:distinct) or seen.has(onward) { continue }
+      seen.add(onward)
+      places.push(onward)
+    }
+
+    next += 1
+  }
+
+  proof the_rest_are_astray(seen, doubted, network.links)
+  Set.of(places.map(place => place.meaning))
+}
