@@ -24,12 +24,14 @@ pub spec fn place_after(chain: Chain, count: Int) -> Place {
   }
 }
 
+spec fn rules_out(chain: Chain, doubted: Hop, links: Links) -> Bool {
+  chain.rests_on(links) and chain.end == doubted.to and not chain.possible.has(doubted.relation)
+}
+
 // Whether no chain that rules out the doubted hop passes through this place.
 pub spec fn is_astray(place: Place, doubted: Hop, links: Links) -> Bool {
   every chain: Chain {
-    if chain.rests_on(links)
-        and chain.end == doubted.to
-        and not chain.possible.has(doubted.relation) {
+    if rules_out(chain, doubted, links) {
       every count in 0..=chain.hops.size { place_after(chain, count) != place }
     }
   }

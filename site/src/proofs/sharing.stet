@@ -12,8 +12,8 @@ spec fn is_spread(seen: Set<Place>, place: Place, links: Links) -> Bool {
   }
 }
 
-// This goes round the loop backward. `from_behind` is what the other side of the loop allows at the
-// chain's end, and the two sides disagree there just as they do at every earlier stop.
+// This goes round the loop backward. `from_behind` is what its other side allows after `count`
+// hops, and the two sides disagree there just as they do at every earlier stop.
 proof fn one_side_shares_a_case(
   seen: Set<Place>,
   links: Links,
@@ -50,16 +50,11 @@ proof fn the_rest_are_astray(seen: Set<Place>, doubted: Hop, links: Links) {
   claim every place: Place { stays_among(seen, place) or is_astray(place, doubted, links) }
 
   prove every chain: Chain {
-    if chain.rests_on(links)
-        and chain.end == doubted.to
-        and not chain.possible.has(doubted.relation) {
+    if rules_out(chain, doubted, links) {
       every count in 0..=chain.hops.size { stays_among(seen, place_after(chain, count)) }
     }
   } by {
-    if chain.rests_on(links)
-        and chain.end == doubted.to
-        and not chain.possible.has(doubted.relation) {
-      hops_join(chain.hops, chain.start, chain.end)
+    if rules_out(chain, doubted, links) {
       prove every count in 0..=chain.hops.size { stays_among(seen, place_after(chain, count)) } by {
         one_side_shares_a_case(
           seen,
