@@ -7,6 +7,15 @@ It runs in the browser, with no server. It's written in Stet, whose pages are ex
     stet run        # serves it at http://127.0.0.1:8080, and needs Node 22.15 or later
     stet release    # writes the site to site/dist
 
+## Open questions for the owner
+
+- **Should Escape ask before it closes a form?** It acts as Cancel, so what's been typed is lost, unless a list of suggestions was open.
+- **Should deleting a meaning ask first?** Its links go with it. Undo brings them back, but only until a reload or another tab's change.
+- **Should the page offer a download of a saved web that it can't read?** It warns and shows the sample. The next change ends the warning, and moves the old text to the storage key `web.unread`, where the page can't reach it.
+- **Whose web should win when one tab couldn't save and another has saved since?** The first tab warns, and its next change replaces the other's work. The two could be merged instead.
+- **Should a note list the relations that are left, when there are several?** After an overlap and a widening it says that the sources "do not establish" equivalence, though they rule it out.
+- **Should the search for contradictions run in the background, or give up after a time?** The page waits for it at every load and every change to a link. That's about 1 second for a hierarchy of 1,000 meanings, and 6 with some 350 contradictions in it.
+
 ## Using it
 
 - **Walk a trail.** Pick terms on the map or under "Onward from", or choose a first and a last term and let the page find a route. Pick an earlier stop to go back. If other links say more than your trail does, they're shown beside it.
@@ -27,27 +36,28 @@ A meaning is treated as the set of cases that it covers, which isn't empty. The 
 5. **A reported contradiction is real.** It's proved to be a recorded link, with a chain of other recorded links between the same meanings that rules it out and visits no meaning twice (contradictions.stet).
 6. **Every link in an impossible loop is disputed.** It's proved that a link is disputed whenever any such chain rules it out (contradictions.stet, rebuttal.stet). That the rest of an impossible loop always does rule it out is only tested.
 7. **A note never vouches for anything through a disputed link.** It's proved that a note on a disputed trail asserts nothing, and that whatever another note asserts follows from undisputed routes between its two terms (finding.stet, note.stet). The words that it uses are only tested.
-8. **A note cites just the links that it rests on.** It's proved to have one line for each link of the routes that it relies on, and of both sides of each reported contradiction on the trail, and no other. If the links that it cites are true, so is what it asserts (note.stet). What a line says is only tested.
+8. **A note cites just the links that it rests on.** It's proved to have one line for each link of the routes that it relies on, and of both sides of each reported contradiction on the trail, and no other. If the links that it cites are true, so is the relation that it asserts (note.stet). What a line says is only tested, and so is where your definitions and remarks are quoted.
 9. **Choosing a first and a last term finds a route between just those,** whenever any links connect them. That's proved, and so is that if some undisputed route supports a translation, the one that's found is undisputed and settles on one relation (routes.stet). That it's then never distinct, and that no undisputed route says more, are only tested.
 10. **Recording, changing or deleting a link touches only that link.** It's proved that every meaning and every other link stays as it was, that a valid change is accepted, and that a refused one changes nothing (web.stet).
+11. **A form never overwrites what another tab has changed.** It's proved that a meaning or a link is changed or deleted only if it's still as the form found it (web.stet). That the forms remember what they found, and check both ends of a link too, is only tested.
 
 ## What's only tested
 
 - That the reasoning says all that can be said. The table of relations is compared with every Venn diagram of three meanings. On generated webs of six meanings, separate models of Venn diagrams and of paths confirm which links are disputed, that the rest can all be true, that the routes rule out all that can be, which route is best, and what a note asserts and cites.
 - That the page gives the reasoning its current web, contradictions and chosen terms.
-- Everything that's drawn or worded, including the map, the note and the hop that's marked as ending support.
-- The forms, Undo, saving, backups, two tabs at once, a phone's screen, and a web of 1,000 meanings.
+- Everything that's drawn or worded, including the map, the note, the numbering of senses and the hop that's marked as ending support.
+- The forms, Undo, saving, backups, two tabs at once, a phone's screen, a web of 1,000 meanings, and that hierarchies of 4,000 are searched for contradictions in seconds.
 
 ## What's checked as the page runs
 
-A web that's read from a backup or from the browser's storage is refused unless each link joins two different recorded meanings, no id could be given out again, and no term, country or source is blank.
+A web that's read from a backup or from the browser's storage is refused unless each link joins two different recorded meanings, a new record couldn't take an id that's in use, and no term, country or source is blank.
 
 ## Decisions where the brief is silent
 
 - A chain that shows some shared cases, but can't say how the terms differ, doesn't support a translation.
 - A link that contradicts others is saved, since real sources do disagree. Every link in the loop is then disputed, and the page doesn't guess which is wrong. Where contradictions are tangled together, the page lists enough of them to show every disputed link, so another loop through the same links may show only once one is settled.
 - Meanings whose term and country read the same are numbered as senses. A country that the page suggests counts as one in either language, so Spain is España.
-- A form is refused if another tab has changed its record, or either end of its link, since you opened or chose that. What you typed stays in the form, and isn't merged.
+- When a form is refused for another tab's change, what you typed stays in it, and isn't merged.
 - A trail never visits a meaning twice, and each tab has its own.
 - The map shows up to 14 meanings: the trail's latest stops, and those nearest to its end.
 - Opening a backup replaces the web, and doesn't merge with it.
