@@ -7,21 +7,14 @@ It runs in the browser, with no server. It's written in Stet, whose pages are ex
     stet run        # serves it at http://127.0.0.1:8080, and needs Node 22.15 or later
     stet release    # writes the site to site/dist
 
-## Open questions for the owner
-
-- **Should Escape ask before it closes a form?** It acts as Cancel, so what's been typed is lost, unless a list of suggestions was open.
-- **Should deleting a meaning ask first?** Its links go with it. Undo brings them back, but only until a reload or another tab's change.
-- **Should the page offer a download of a saved web that it can't read?** It warns and shows the sample. The next change ends the warning, and moves the old text to the storage key `web.unread`, where the page can't reach it.
-- **Whose web should win when one tab couldn't save and another has saved since?** The first tab warns, and its next change replaces the other's work. The two could be merged instead.
-- **Should a note list the relations that are left, when there are several?** After an overlap and a widening it says that the sources "do not establish" equivalence, though they rule it out.
-- **Should the search for contradictions run in the background, or give up after a time?** The page waits for it at every load and every change to a link. That's about 1 second for a hierarchy of 1,000 meanings, and 6 with some 350 contradictions in it.
-
 ## Using it
 
 - **Walk a trail.** Pick terms on the map or under "Onward from", or choose a first and a last term and let the page find a route. Pick an earlier stop to go back. If other links say more than your trail does, they're shown beside it.
-- **Copy the translator's note,** which is drafted in English or Spanish. Your own definitions and remarks are quoted as you wrote them, each remark beside its link.
+- **Copy the translator's note,** which is drafted in English or Spanish. Your own definitions and remarks are quoted as you wrote them, each remark beside its link. If several relations are left but equal isn't one of them, the note says that the terms aren't equivalent, which of them covers cases that the other doesn't, and whether they're known to share any.
 - **Settle contradictions.** That screen sets a link against the chain of others that rules it out, and you can edit either side there.
 - **Build your own web** with "New meaning" and "New link". It's kept only in this browser, and File downloads or opens a backup. Undo lasts until you reload, or another tab makes a change.
+- **A slip doesn't lose work.** Escape asks before it closes a form that you've changed, though Cancel doesn't. Deleting a meaning that has links asks first, and deletes nothing if another tab changes the meaning or its links meanwhile. Declining a question leaves your web and your form as they were.
+- **If the saved web can't be read,** the page warns you and offers a download of exactly the saved text. Both stay until you dismiss them.
 
 The page opens on a sample. Try going on from *theft* to *robbery*, or compare *notario* with *notary public*. Its law is simplified and the sources of its links are invented, so don't cite it.
 
@@ -51,6 +44,11 @@ A meaning is treated as the set of cases that it covers, which isn't empty. The 
 ## What's checked as the page runs
 
 A web that's read from a backup or from the browser's storage is refused unless each link joins two different recorded meanings, a new record couldn't take an id that's in use, and no term, country or source is blank.
+
+## The owner's decisions
+
+- **Two tabs' webs aren't merged after a failed save.** If one tab couldn't save and another has saved since, the first warns that its next change will replace the other's work.
+- **The search for contradictions neither runs in the background nor gives up.** That sets a limit on a web's size, since the page waits for the search at every load and every change to a link. The wait was measured at about 1 second for a hierarchy of 1,000 meanings, and 6 seconds with some 350 contradictions in it.
 
 ## Decisions where the brief is silent
 
