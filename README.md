@@ -28,8 +28,8 @@ A meaning is treated as the set of cases that it covers, which isn't empty. The 
 4. **A chain supports a translation just when it settles on one relation other than distinct, and uses no disputed link.** That's proved in both directions, so an undisputed chain that only widens, or only narrows, is never refused (support.stet).
 5. **A reported contradiction is real.** It's proved to be a recorded link, with a chain of other recorded links between the same meanings that rules it out and visits no meaning twice (contradictions.stet).
 6. **Every link in an impossible loop is disputed.** It's proved that a link is disputed whenever any such chain rules it out (contradictions.stet, rebuttal.stet). That the rest of an impossible loop always does rule it out is only tested.
-7. **A note never vouches for anything through a disputed link.** It's proved that a note on a disputed trail asserts nothing, and that whatever another note asserts follows from undisputed routes between its two terms (finding.stet, note.stet). The words that it uses are only tested.
-8. **A note cites just the links that it rests on.** It's proved to have one line for each link of the routes that it relies on, and of both sides of each reported contradiction on the trail, and no other. If the links that it cites are true, so is the relation that it asserts (note.stet). What a line says is only tested, and so is where your definitions and remarks are quoted.
+7. **A note never vouches for anything through a disputed link.** It's proved that a note on a disputed trail asserts nothing, and that whatever another note asserts follows from undisputed routes between its two terms (finding.stet, note.stet). That includes saying that they aren't equivalent, that one covers cases that the other doesn't, or that they share some. It's also proved that a note on an undisputed trail says that they aren't equivalent whenever several relations are left and equal isn't one. The words that it uses are only tested.
+8. **A note cites just the links that it rests on.** It's proved to have one line for each link of the routes that it relies on, and of both sides of each reported contradiction on the trail, and no other. If the links that it cites are true, so is all that it asserts: the relation, or else which term covers cases that the other doesn't, and that they share some (note.stet). What a line says is only tested, and so is where your definitions and remarks are quoted.
 9. **Choosing a first and a last term finds a route between just those,** whenever any links connect them. That's proved, and so is that if some undisputed route supports a translation, the one that's found is undisputed and settles on one relation (routes.stet). That it's then never distinct, and that no undisputed route says more, are only tested.
 10. **Recording, changing or deleting a link touches only that link.** It's proved that every meaning and every other link stays as it was, that a valid change is accepted, and that a refused one changes nothing (web.stet).
 11. **A form never overwrites what another tab has changed.** It's proved that a meaning or a link is changed or deleted only if it's still as the form found it (web.stet). That the forms remember what they found, and check both ends of a link too, is only tested.

@@ -128,6 +128,19 @@ pub proof fn doubt_remains(hops: [Hop]) {
   if not hops.is_empty() { doubt_remains(hops[..hops.size - 1]) }
 }
 
+// No chain leaves it open which term is the wider, without leaving it open that they're equal.
+pub proof fn either_direction_allows_equal(hops: [Hop]) {
+  claim if conclusion(hops).has(:broader) and conclusion(hops).has(:narrower) {
+    conclusion(hops).has(:equal)
+  }
+
+  // The induction also needs that overlapping is left whenever two relations are.
+  claim conclusion(hops).has(:overlapping)
+    or any relation: Relation { conclusion(hops) == Possible.only(relation) }
+
+  if not hops.is_empty() { either_direction_allows_equal(hops[..hops.size - 1]) }
+}
+
 pub proof fn one_direction_settles(hops: [Hop], direction: Relation) {
   require direction is :broader | :narrower
   require every hop in hops { hop.relation == :equal or hop.relation == direction }

@@ -1,5 +1,5 @@
 // All that the web has to say about a trail's first and last meanings.
-import ./chain { Chain, doubt_remains }
+import ./chain { Chain, doubt_remains, either_direction_allows_equal }
 import ./contradictions { Contradiction, disputed_links, is_undisputed }
 import ./relation { Possible }
 import ./routes { Network, allowed_by }
@@ -42,7 +42,19 @@ pub fn Finding.new(trail: Chain, network: Network, contradictions: [Contradictio
   }
 }
 
-pub fn Finding.possible(self) -> Possible { @trail.possible.intersect(allowed_by(@other_routes)) }
+pub fn Finding.possible(self) -> Possible {
+  // So once equal is ruled out, at least one term is known to cover cases that the other doesn't.
+  claim if result.has(:broader) and result.has(:narrower) { result.has(:equal) }
+
+  proof either_direction_allows_equal(@trail.hops)
+  prove every route in @other_routes {
+    if route.possible.has(:broader) and route.possible.has(:narrower) { route.possible.has(:equal) }
+  } by {
+    either_direction_allows_equal(route.hops)
+  }
+
+  @trail.possible.intersect(allowed_by(@other_routes))
+}
 
 // The routes to cite for what's possible. The trail is left out if it adds nothing to the others.
 pub fn Finding.grounds(self) -> List<Chain> {

@@ -2,11 +2,13 @@
 import ./chain { Chain }
 import ./contradictions { Contradiction, disputed_links, is_disputed, is_undisputed }
 import ./countries { country_named }
-import ./coverage { World, covers_something, is_true, the_listed_links_are_enough, true_relation }
+import ./coverage {
+  World, covers_something, is_true, share_a_case, the_listed_links_are_enough, true_relation,
+}
 import ./finding { Finding }
 import ./link { LinkId, Links }
 import ./names { Name, Names }
-import ./note_phrases { Language, Stance, defines, link_phrase, opening }
+import ./note_phrases { Excess, Language, Stance, defines, link_phrase, opening }
 import ./relation { Possible, Relation }
 import ./routes { Network }
 import ./web { Meaning, Web }
@@ -31,10 +33,30 @@ pub fn stance_on(finding: Finding) -> Stance {
   }
 
   claim if result == :unknown { finding.possible().has(:distinct) }
+  claim (result is :different(_, _))
+    == (finding.disputes.is_empty()
+      and finding.possible().list().size > 1
+      and not finding.possible().has(:equal))
+
+  claim if result is :different(excess, shares_cases) {
+    (excess == :last) == finding.possible().has(:narrower)
+      and (excess == :first) == finding.possible().has(:broader)
+      and shares_cases == not finding.possible().has(:distinct)
+  }
 
   if not finding.disputes.is_empty() { return :disputed }
-  if finding.possible().settled() is some(relation) { return :established(relation) }
-  if finding.possible().has(:distinct) { :unknown } else { :related }
+  possible = finding.possible()
+  if possible.settled() is some(relation) { return :established(relation) }
+  shares_cases = not possible.has(:distinct)
+  if possible.list().size > 1 and not possible.has(:equal) {
+    return :different(excess_in(possible), shares_cases)
+  }
+
+  if shares_cases { :related } else { :unknown }
+}
+
+fn excess_in(possible: Possible) -> Excess {
+  if possible.has(:narrower) { :last } else if possible.has(:broader) { :first } else { :each }
 }
 
 pub fn draft_note(web: Web, names: Names, finding: Finding, language: Language) -> Note {

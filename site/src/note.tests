@@ -20,7 +20,11 @@ const openings: List<(List<Relation>, Text, Text)> = [
   ([:narrower], "“t0” (Quebec) is narrower", "«t0» (Quebec) es un concepto más restringido"),
   ([:overlapping], "match only in part", "solo coinciden en parte"),
   ([:distinct], "no case in common", "ningún supuesto"),
-  ([:broader, :narrower], "do not establish that they are", "no acreditan su equivalencia"),
+  (
+    [:broader, :narrower],
+    "share some cases, but the sources cited do not establish that they are equivalent",
+    "no acreditan su equivalencia",
+  ),
   ([:narrower, :broader], "do not establish any", "no acreditan correspondencia"),
 ]
 
@@ -31,9 +35,77 @@ test "a note says what the trail shows, and cites a link for each hop" {
   expect note_after(steps, :english).basis.size == steps.size
 }
 
+const differences: List<(List<Relation>, Text, Text)> = [
+  (
+    [:overlapping, :narrower],
+    "B covers cases that A does not. They share some cases.",
+    "B abarca supuestos ajenos a A. Comparten algunos supuestos.",
+  ),
+  (
+    [:broader, :overlapping],
+    "A covers cases that B does not. They share some cases.",
+    "A abarca supuestos ajenos a B. Comparten algunos supuestos.",
+  ),
+  (
+    [:narrower, :overlapping],
+    "B covers cases that A does not. The sources cited do not establish that they share any case.",
+    "B abarca supuestos ajenos a A. Las fuentes citadas no acreditan que compartan supuesto alguno.",
+  ),
+  (
+    [:broader, :distinct],
+    "A covers cases that B does not. The sources cited do not establish that they share any case.",
+    "A abarca supuestos ajenos a B. Las fuentes citadas no acreditan que compartan supuesto alguno.",
+  ),
+]
+
+test "when equal is ruled out, a note says which term covers more, and whether they meet" {
+  (steps, english, spanish) = each(differences)
+  expect note_after(steps, :english).opening
+      .replace("“t0” (Quebec)", "A")
+      .replace("“t2” (Quebec)", "B")
+    == "A and B are not equivalent: {english}"
+  expect note_after(steps, :spanish).opening
+      .replace("«t0» (Quebec)", "A")
+      .replace("«t2» (Quebec)", "B")
+    == "A y B no son equivalentes: {spanish}"
+}
+
+test "two routes together can show that each term covers cases that the other doesn't" {
+  var web = Web()
+  named: List<(Filled, Filled)> = [("A", "Spain"), ("B", "France"), ("C", "Ireland"), ("D", "Peru")]
+  ids = named.map(((term, country)) => web.add_meaning(Meaning { term, country, source: "Code" }))
+  facts: List<(Int, Relation, Int)> = [
+    (0, :narrower, 1), (1, :overlapping, 2), (0, :overlapping, 3), (3, :distinct, 2),
+  ]
+  for (from, relation, to) in facts {
+    _ = web.add_link(Link { from: ids[from], relation, to: ids[to], source: "Book" })
+  }
+
+  network = Network(web.links)
+  trail = follow(web.links, ids[0], web.links.keys()[..2])
+  finding = Finding(trail, network, find_contradictions(network))
+  note = draft_note(web, names_in(web), finding, :english)
+  expect note.opening
+    == "“A” (Spain) and “C” (Ireland) are not equivalent: each covers cases "
+      + "that the other does not. The sources cited do not establish that they share any case."
+  expect note.basis.size == 4
+  expect draft_note(web, names_in(web), finding, :spanish).opening
+    == "«A» (España) y «C» (Irlanda) no son equivalentes: cada término abarca supuestos ajenos al "
+      + "otro. Las fuentes citadas no acreditan que compartan supuesto alguno."
+}
+
 fn stance_for(left: [Relation]) -> Stance {
   if left is [only] { return :established(only) }
-  if left.has(:distinct) { :unknown } else { :related }
+  if left.has(:equal) {
+    return if left.has(:distinct) { :unknown } else { :related }
+  }
+
+  match (left.has(:narrower), left.has(:broader)) {
+    (true, false) => :different(:last, not left.has(:distinct))
+    (false, true) => :different(:first, not left.has(:distinct))
+    (false, false) => :different(:each, not left.has(:distinct))
+    (true, true) => panic("the note has no words for this")
+  }
 }
 
 test "on any trail, a note says what the undisputed links show, and its sources bear it out" (

@@ -9,8 +9,16 @@ pub table Language | label: Str | code: Literal | heading: Str         | basis: 
 
 pub Language is Json
 
-// What the note asserts. Related meanings share some cases, but their relation isn't established.
-pub type Stance = established(Relation) | related | unknown | disputed
+// Which of a note's two terms is known to cover cases that the other doesn't.
+pub type Excess = first | last | each
+
+// What the note asserts.
+pub type Stance =
+  | established(Relation)
+  | different(excess: Excess, shares_cases: Bool)  // Several relations are left, but not equal.
+  | related                                        // They share some cases, and may be equal.
+  | unknown
+  | disputed
 
 pub fn opening(language: Language, stance: Stance, first: Str, last: Str) -> Text {
   match language {
@@ -28,6 +36,15 @@ fn english_opening(stance: Stance, first: Str, last: Str) -> Text {
       "{first} and {last} match only in part: each covers cases that the other does not."
     :established(:distinct) =>
       "{first} must not be confused with {last}: they have no case in common."
+    :different(excess, shares_cases) => {
+      difference = match excess {
+        :first => "{first} covers cases that {last} does not"
+        :last => "{last} covers cases that {first} does not"
+        :each => "each covers cases that the other does not"
+      }
+
+      "{first} and {last} are not equivalent: {difference}. {shared(:english, shares_cases)}."
+    }
     :related => "{first} and {last} share some cases, but the sources cited do not establish that they are equivalent."
     :unknown => "The sources cited do not establish any correspondence between {first} and {last}."
     :disputed =>
@@ -46,10 +63,26 @@ fn spanish_opening(stance: Stance, first: Str, last: Str) -> Text {
       "{first} y {last} solo coinciden en parte: cada término abarca supuestos ajenos al otro."
     :established(:distinct) =>
       "{first} no debe confundirse con {last}: no comparten ningún supuesto."
+    :different(excess, shares_cases) => {
+      difference = match excess {
+        :first => "{first} abarca supuestos ajenos a {last}"
+        :last => "{last} abarca supuestos ajenos a {first}"
+        :each => "cada término abarca supuestos ajenos al otro"
+      }
+
+      "{first} y {last} no son equivalentes: {difference}. {shared(:spanish, shares_cases)}."
+    }
     :related => "{first} y {last} comparten algunos supuestos, pero las fuentes citadas no acreditan su equivalencia."
     :unknown => "Las fuentes citadas no acreditan correspondencia alguna entre {first} y {last}."
     :disputed => "Las fuentes que relacionan {first} con {last} se contradicen, por lo que no se afirma correspondencia alguna."
   }
+}
+
+table shared(language: Language, shares_cases: Bool) -> Str {
+  :english | true  => "They share some cases"
+  :english | false => "The sources cited do not establish that they share any case"
+  :spanish | true  => "Comparten algunos supuestos"
+  :spanish | false => "Las fuentes citadas no acreditan que compartan supuesto alguno"
 }
 
 pub fn defines(language: Language, term: Str, source: Str) -> Text {

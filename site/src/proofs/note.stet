@@ -25,8 +25,34 @@ pub proof fn a_note_never_vouches_through_a_disputed_link(
 spec fn is_true_of(stance: Stance, truth: Relation) -> Bool {
   match stance {
     :established(relation) => truth == relation
+    :different(excess, shares_cases) => truth != :equal
+      and (excess == :last or truth != :narrower)
+      and (excess == :first or truth != :broader)
+      and (not shares_cases or truth != :distinct)
     :related => truth != :distinct
     :unknown | :disputed => true
+  }
+}
+
+// Being true in that sense bears out each thing that "are not equivalent" goes on to say of cases.
+pub proof fn a_stated_difference_is_real(
+  excess: Excess,
+  shares_cases: Bool,
+  first: Set<Int>,
+  last: Set<Int>,
+) {
+  require share_a_case(first, first) and share_a_case(last, last)
+  require is_true_of(:different(excess, shares_cases), true_relation(first, last))
+  claim if excess is :first | :each {
+    any case in first { not last.has(case) }
+  }
+
+  claim if excess is :last | :each {
+    any case in last { not first.has(case) }
+  }
+
+  claim if shares_cases {
+    any case in first { last.has(case) }
   }
 }
 

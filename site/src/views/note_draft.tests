@@ -80,3 +80,34 @@ test "the note tells two senses apart though she typed their country in two lang
   save_meaning(tab, "hurto", "España")
   expect tab.has_text(css(".opening"), "(Spain, sense 1) is narrower than “hurto” (Spain, sense 2)")
 }
+
+test "the note says that burglary and theft aren't equivalent, from either end" {
+  (burglary, theft) = ("“burglary” (England and Wales)", "“theft” (England and Wales)")
+  rest = "are not equivalent: {theft} covers cases that {burglary} does not. They share some cases."
+  tab = open_tab("/")
+  compare(tab, "burglary", "theft")
+  expect text_of(tab, ".opening") == "Translator’s note: {burglary} and {theft} {rest}"
+  expect tab.count(css(".basis li")) == 5
+  expect text_of(tab, ".headline") == "This chain no longer supports a translation"
+
+  compare(tab, "theft", "burglary")
+  expect text_of(tab, ".opening") == "Translator’s note: {theft} and {burglary} {rest}"
+}
+
+test "the note doesn't say that hurto and burglary share a case" {
+  (hurto, burglary) = ("«hurto» (España)", "«burglary» (Inglaterra y Gales)")
+  tab = open_tab("/")
+  compare(tab, "hurto", "burglary")
+  tab.click("Español")
+  expect text_of(tab, ".opening")
+    == "N. de la T.: {hurto} y {burglary} no son equivalentes: "
+      + "{burglary} abarca supuestos ajenos a {hurto}. "
+      + "Las fuentes citadas no acreditan que compartan supuesto alguno."
+  expect tab.count(css(".basis li")) == 3
+}
+
+test "the note doesn't say that two terms differ while they may be equal" {
+  tab = open_tab("/")
+  compare(tab, "robo con violencia", "robo con fuerza")
+  expect tab.has_text(css(".opening"), "do not establish any correspondence")
+}
