@@ -39,7 +39,7 @@ A meaning is treated as the set of cases that it covers, which isn't empty. The 
 - That the reasoning says all that can be said. The table of relations is compared with every Venn diagram of three meanings. On generated webs of six meanings, separate models of Venn diagrams and of paths confirm which links are disputed, that the rest can all be true, that the routes rule out all that can be, which route is best, and what a note asserts and cites.
 - That the page gives the reasoning its current web, contradictions and chosen terms.
 - Everything that's drawn or worded, including the map, the note, the numbering of senses and the hop that's marked as ending support.
-- The forms, Undo, saving, backups, two tabs at once, a phone's screen, a web of 1,000 meanings, and that hierarchies of 4,000 are searched for contradictions in seconds.
+- The forms, the question at Escape, Undo, saving, backups, two tabs at once, a phone's screen, a web of 1,000 meanings, and that hierarchies of 4,000 are searched for contradictions in seconds.
 
 ## What's checked as the page runs
 
@@ -55,9 +55,10 @@ A web that's read from a backup or from the browser's storage is refused unless 
 - A chain that shows some shared cases, but can't say how the terms differ, doesn't support a translation.
 - A link that contradicts others is saved, since real sources do disagree. Every link in the loop is then disputed, and the page doesn't guess which is wrong. Where contradictions are tangled together, the page lists enough of them to show every disputed link, so another loop through the same links may show only once one is settled.
 - Meanings whose term and country read the same are numbered as senses. A country that the page suggests counts as one in either language, so Spain is España.
+- A form counts as changed while any field differs from how it opened, even by a search for a meaning that you haven't picked yet.
 - When a form is refused for another tab's change, what you typed stays in it, and isn't merged.
 - A trail never visits a meaning twice, and each tab has its own.
 - The map shows up to 14 meanings: the trail's latest stops, and those nearest to its end.
 - Opening a backup replaces the web, and doesn't merge with it.
 
-The page uses Stet's look, data_table, zoomable, undo, uploads, icons, dialog, toasts, tabs, menus, tooltips and combobox. It leaves out tree_view, since a web has loops; panes, since the two columns scroll as one page and interleave on a phone; and shortcuts, since it has no keys of its own.
+The page uses Stet's look, data_table, zoomable, undo, uploads, icons, dialog, toasts, tabs, menus, tooltips and combobox. It leaves out tree_view, since a web has loops; panes, since the two columns scroll as one page and interleave on a phone; and shortcuts, since it has no keys of its own. "Discard your changes?" is an AlertDialog and not `dialog.confirm`, which repeated presses of Escape don't reliably close over a form.

@@ -39,9 +39,22 @@ pub view Explorer(chain: Chain) {
 }
 
 view Ends(chain: Chain) {
+  var typed_first: Text? = none
+  var typed_last: Text? = none
+
   <div class="pair">
-    <Picker label="First term" chosen={chain.start} on.pick={trail.start_at(value)}/>
-    <Picker label="Last term" chosen={chain.hops.last()?.to} on.pick={trail.find_way_to(value)}/>
+    <Picker
+      label="First term"
+      chosen={chain.start}
+      typed={edit @typed_first}
+      on.pick={trail.start_at(value)}
+    />
+    <Picker
+      label="Last term"
+      chosen={chain.hops.last()?.to}
+      typed={edit @typed_last}
+      on.pick={trail.find_way_to(value)}
+    />
   </div>
 }
 

@@ -1,16 +1,29 @@
 import widgets/dialog
 
 // The dialog around a form. A click outside doesn't close it, since that would lose what's typed.
+// `is_asking` is true while she's asked whether to discard her changes.
 pub view FormFrame(
   title: Str,
   problem: Text?,
+  is_changed: Bool,
+  edit is_asking: Bool,
   can_delete: Bool,
   children: view(),
   on.save,
   on.delete,
   on.close,
 ) {
-  <dialog.AlertDialog aria-label={title} class="frame" on.close={on.close()}>
+  fn escape() {
+    if is_changed { @is_asking = true } else { on.close() }
+  }
+
+  // Escape is kept from the browser, which after a few presses would close several dialogs at once.
+  <dialog.AlertDialog
+    aria-label={title}
+    class="frame"
+    on.keydown.escape.prevent={escape()}
+    on.close={escape()}
+  >
     <form on.submit={on.save()}>
       <h2>{title}</h2>
       children()
@@ -23,5 +36,23 @@ pub view FormFrame(
         <button class="primary">"Save"</button>
       </footer>
     </form>
+  </dialog.AlertDialog>
+  if @is_asking {
+    <DiscardQuestion on.discard={on.close()} on.decline={@is_asking = false}/>
+  }
+}
+
+// dialog.confirm won't do here, since it leaves Escape to the browser.
+view DiscardQuestion(on.discard, on.decline) {
+  <dialog.AlertDialog
+    aria-label="Discard your changes?"
+    on.keydown.escape.prevent={on.decline()}
+    on.close={on.decline()}
+  >
+    <h2>"Discard your changes?"</h2>
+    <footer>
+      <button autofocus on.click={on.decline()}>"Keep editing"</button>
+      <button class="danger" on.click={on.discard()}>"Discard"</button>
+    </footer>
   </dialog.AlertDialog>
 }

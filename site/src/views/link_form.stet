@@ -46,10 +46,15 @@ fn Entered.reading(self) -> Text? {
 
 pub view LinkForm(id: LinkId? = none, from: MeaningId? = none, to: MeaningId? = none, on.close) {
   var original = if id is some(existing) { notebook.web.look_at_link(existing) } else { none }
-  var entered = @original.map(seen => entered_for(seen.link))
+  var as_opened = @original.map(seen => entered_for(seen.link))
     else Entered { from: look_at(from), to: look_at(to) }
+  var entered = @as_opened
+  var typed_from: Text? = none
+  var typed_to: Text? = none
   var problem: Text? = none
+  var is_asking = false
   var is_adding_meaning = false
+  live is_searching = (@typed_from else "") != "" or (@typed_to else "") != ""
   live sources = notebook.web.links.values().reversed().map(it => "{it.source}")
 
   fn save() {
@@ -82,6 +87,8 @@ pub view LinkForm(id: LinkId? = none, from: MeaningId? = none, to: MeaningId? = 
   <FormFrame
     title={if id is none { "Link two meanings" } else { "Edit this link" }}
     problem={@problem}
+    is_changed={@entered != @as_opened or @is_searching}
+    is_asking={edit @is_asking}
     can_delete={id is not none}
     on.save={save()}
     on.delete={delete()}
@@ -91,12 +98,16 @@ pub view LinkForm(id: LinkId? = none, from: MeaningId? = none, to: MeaningId? = 
       <Picker
         label="This meaning"
         chosen={@entered.from?.id}
+        typed={edit @typed_from}
+        is_interrupted={@is_asking}
         on.pick={@entered.from = look_at(value)}
         on.type={@entered.from = none}
       />
       <Picker
         label="Compared with"
         chosen={@entered.to?.id}
+        typed={edit @typed_to}
+        is_interrupted={@is_asking}
         on.pick={@entered.to = look_at(value)}
         on.type={@entered.to = none}
       />

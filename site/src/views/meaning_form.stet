@@ -27,8 +27,10 @@ fn Entered.meaning(self) -> Meaning? {
 
 pub view MeaningForm(id: MeaningId?, on.add: MeaningId, on.close) {
   var original = if id is some(existing) { notebook.web.look_at_meaning(existing) } else { none }
-  var entered = @original.map(seen => entered_for(seen.meaning)) else Entered {}
+  var as_opened = @original.map(seen => entered_for(seen.meaning)) else Entered {}
+  var entered = @as_opened
   var problem: Text? = none
+  var is_asking = false
   live recorded = notebook.web.meanings.values()
   live countries = @recorded.map(it => "{it.country}") + Country.all.map(it => "{it.english}")
   live sources = @recorded.reversed().map(it => "{it.source}")
@@ -63,6 +65,8 @@ pub view MeaningForm(id: MeaningId?, on.add: MeaningId, on.close) {
   <FormFrame
     title={if id is none { "Record a meaning" } else { "Edit this meaning" }}
     problem={@problem}
+    is_changed={@entered != @as_opened}
+    is_asking={edit @is_asking}
     can_delete={id is not none}
     on.save={save()}
     on.delete={delete()}

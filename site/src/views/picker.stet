@@ -13,9 +13,16 @@ fn select_focused_text() {
 
 // A field for choosing a meaning. If she types and leaves without picking, it shows the chosen
 // meaning again, so that it never seems to hold one that it doesn't. A form drops its choice at
-// `on.type`, or it would save one that she has typed over.
-pub view Picker(label: Str, chosen: MeaningId?, on.pick: MeaningId, on.type) {
-  var typed: Text? = none
+// `on.type`, or it would save one that she has typed over. Losing the focus to a question, while
+// `is_interrupted`, doesn't count as leaving.
+pub view Picker(
+  label: Str,
+  chosen: MeaningId?,
+  edit typed: Text?,
+  is_interrupted: Bool = false,
+  on.pick: MeaningId,
+  on.type,
+) {
   live matches = search(notebook.names, @typed else "")
   live chosen_name = if chosen is some(id) { notebook.names.get(id)?.text() } else { none }
 
@@ -31,8 +38,8 @@ pub view Picker(label: Str, chosen: MeaningId?, on.pick: MeaningId, on.type) {
         @typed = value
         on.type()
       }
-      on.focus={select_focused_text()}
-      on.blur={@typed = none}
+      on.focus={if @typed is none { select_focused_text() }}
+      on.blur={if not is_interrupted { @typed = none }}
       on.pick={
         @typed = none
         on.pick(value)
