@@ -33,6 +33,7 @@ A meaning is treated as the set of cases that it covers, which isn't empty. The 
 9. **Choosing a first and a last term finds a route between just those,** whenever any links connect them. That's proved, and so is that if some undisputed route supports a translation, the one that's found is undisputed and settles on one relation (routes.stet). That it's then never distinct, and that no undisputed route says more, are only tested.
 10. **Recording, changing or deleting a link touches only that link.** It's proved that every meaning and every other link stays as it was, that a valid change is accepted, and that a refused one changes nothing (web.stet).
 11. **A form never overwrites what another tab has changed.** It's proved that a meaning or a link is changed or deleted only if it's still as the form found it (web.stet). That the forms remember what they found, and check both ends of a link too, is only tested.
+12. **A meaning takes with it only the links that you agreed to lose.** It's proved that a deletion goes ahead just when the meaning and its links are as it was told to expect, and otherwise changes nothing (web.stet), and that the page asks for one with links only after a yes (app.stet). That the question names that meaning and counts those links, and that declining leaves the form alone, are only tested.
 
 ## What's only tested
 

@@ -14,6 +14,10 @@ import ./views/meaning_table { MeaningTable }
 import ./views/notices { EmptyWeb, Notices }
 import ./views/toolbar { Toolbar }
 import ./views/venn { Venn }
+import ./web { Web }
+
+// Nothing on the page deletes a meaning along with its links, unless she has just agreed to it.
+claim before Web.remove_meaning(_, _, agreed) { agreed.is_empty() or dialog.confirm returned true }
 
 view Page() {
   <div class="page">

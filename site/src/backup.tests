@@ -1,19 +1,13 @@
 import json
 import test_tabs { BrowserTab, css, open_tab }
 import ./helpers { web_of }
-import ./page_helpers { pick, save_meaning, stops }
+import ./page_helpers { downloaded, pick, save_meaning, stops }
 
 with test_tabs
 
 fn record(tab: BrowserTab, term: Str) {
   tab.click("New meaning")
   save_meaning(tab, term, "Spain")
-}
-
-fn downloaded(tab: BrowserTab) -> Text {
-  tab.click("File")
-  tab.click("Download a backup")
-  tab.downloads().last()?.text() else panic("nothing was downloaded")
 }
 
 fn open_backup(tab: BrowserTab, contents: Str) {

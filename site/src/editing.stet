@@ -1,4 +1,5 @@
 // The form that's open, and the changes that she can make to her web.
+import widgets/dialog
 import widgets/toasts
 import ./link { Link, LinkId, MeaningId }
 import ./notebook
@@ -20,12 +21,13 @@ pub fn open(form: Form) {
 pub fn close() { @open_form = none }
 
 pub table explain(refusal: Refusal) -> Str {
-  :meaning_is_gone     => "That meaning has been deleted in another tab."
-  :link_is_gone        => "That link has been deleted in another tab."
-  :meaning_has_changed => "That meaning has been changed in another tab. Cancel to see it as it is now."
-  :link_has_changed    => "That link has been changed in another tab. Cancel to see it as it is now."
-  :end_has_changed     => "One of these meanings has been changed in another tab. Choose it again."
-  :linked_to_itself    => "Choose two different meanings."
+  :meaning_is_gone        => "That meaning has been deleted in another tab."
+  :link_is_gone           => "That link has been deleted in another tab."
+  :meaning_has_changed    => "That meaning has been changed in another tab. Cancel to see it as it is now."
+  :link_has_changed       => "That link has been changed in another tab. Cancel to see it as it is now."
+  :its_links_have_changed => "That meaning’s links have been changed in another tab."
+  :end_has_changed        => "One of these meanings has been changed in another tab. Choose it again."
+  :linked_to_itself       => "Choose two different meanings."
 }
 
 pub fn add_meaning(meaning: Meaning) -> MeaningId {
@@ -38,11 +40,27 @@ pub fn change_meaning(seen: SeenMeaning, meaning: Meaning) {
   notebook.change(it => it.change_meaning(seen, meaning))
 }
 
-pub fn remove_meaning(seen: SeenMeaning) {
-  name = notebook.names.get(seen.id)?.text() else fail Refusal.meaning_is_gone
-  link_count = notebook.network.hops_from(seen.id).size
-  notebook.change(it => it.remove_meaning(seen))
-  toasts.show("Deleted {name} and {link_count.with_noun("link", "links")}. You can undo this.")
+// Asks first if links would go too, and returns false if she declines.
+pub fn remove_meaning(seen: SeenMeaning) -> Bool {
+  notebook.catch_up()
+  notebook.web.check_meaning(seen)
+  name = notebook.name(seen.id).text()
+  links = notebook.web.links_of(seen.id)
+  count = links.size.with_noun("link", "links")
+  if not links.is_empty()
+      and not await dialog.confirm(
+        "Delete {name} and its {count}?",
+        detail: "Undo can bring them back, but not after a reload.",
+        accept: "Delete them",
+        decline: "Keep them",
+        is_destructive: true,
+      ) {
+    return false
+  }
+
+  notebook.change(it => it.remove_meaning(seen, links))
+  toasts.show("Deleted {name} and {count}. You can undo this.")
+  true
 }
 
 pub fn add_link(link: Link, ends: [SeenMeaning]) {

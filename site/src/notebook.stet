@@ -38,7 +38,7 @@ pub live can_redo = @history.can_redo()
 pub fn name(id: MeaningId) -> Name { @names[id] }
 
 // A tab that was frozen has missed what the others saved, so this comes before any use of the web
-// that replaces it or backs it up.
+// that replaces it, backs it up or asks her about it.
 pub fn catch_up() { @store.read_again() }
 
 // Saves a change, as one step for Undo. A change that fails saves nothing.

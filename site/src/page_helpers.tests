@@ -24,3 +24,18 @@ pub fn save_meaning(tab: BrowserTab, term: Str, country: Str) {
   tab.type("Source", "A code")
   tab.click("Save")
 }
+
+pub fn downloaded(tab: BrowserTab) -> Text {
+  tab.click("File")
+  tab.click("Download a backup")
+  tab.downloads().last()?.text() else panic("nothing was downloaded")
+}
+
+pub fn link(tab: BrowserTab, from: Str, relation: Str, to: Str) {
+  tab.click("New link")
+  pick(tab, "This meaning", from)
+  pick(tab, "Compared with", to)
+  tab.click(relation)
+  tab.type("Who says so", "My reading")
+  tab.click("Save")
+}

@@ -29,6 +29,7 @@ pub type Refusal =
   | link_is_gone
   | meaning_has_changed
   | link_has_changed
+  | its_links_have_changed
   | end_has_changed
   | linked_to_itself
 
@@ -46,7 +47,7 @@ pub fn Web.look_at_meaning(self, id: MeaningId) -> SeenMeaning? {
 
 pub fn Web.look_at_link(self, id: LinkId) -> SeenLink? { SeenLink { id, link: try @links.get(id) } }
 
-fn Web.check_meaning(self, seen: SeenMeaning) {
+pub fn Web.check_meaning(self, seen: SeenMeaning) {
   recorded = @meanings.get(seen.id) else fail Refusal.meaning_is_gone
   if recorded != seen.meaning { fail Refusal.meaning_has_changed }
 }
@@ -96,9 +97,29 @@ pub fn Web.change_meaning(edit self, seen: SeenMeaning, meaning: Meaning) {
   @meanings[seen.id] = meaning
 }
 
-// The meaning's own links go with it, and nothing else does.
-pub fn Web.remove_meaning(edit self, seen: SeenMeaning) {
-  claim succeeds == ((old @meanings).get(seen.id) == seen.meaning)
+pub fn Web.links_of(self, meaning: MeaningId) -> Links {
+  claim every id, link in result {
+    @links.get(id) == link and (link.from == meaning or link.to == meaning)
+  }
+
+  claim every id, link in @links {
+    if link.from == meaning or link.to == meaning { result.get(id) == link }
+  }
+
+  @links.filter((_, link) => link.touches(meaning))
+}
+
+// The meaning's own links go with it, and nothing else does. `agreed` has those that she was told
+// of.
+pub fn Web.remove_meaning(edit self, seen: SeenMeaning, agreed: Links) {
+  claim succeeds
+    == ((old @meanings).get(seen.id) == seen.meaning and (old self).links_of(seen.id) == agreed)
+
+  // She never loses a link that she wasn't told of, or that has been edited since.
+  claim every link_id, link in old @links {
+    @links.get(link_id) == link or agreed.get(link_id) == link
+  }
+
   claim if fails { identical(self, old self) } else { not @meanings.has(seen.id) }
   claim every other: MeaningId {
     other == seen.id or @meanings.get(other) == (old @meanings).get(other)
@@ -110,6 +131,7 @@ pub fn Web.remove_meaning(edit self, seen: SeenMeaning) {
   }
 
   @check_meaning(seen)
+  if @links_of(seen.id) != agreed { fail Refusal.its_links_have_changed }
   @links.retain((_, link) => not link.touches(seen.id))
   @meanings.retain((id, _) => id != seen.id)
 }

@@ -22,7 +22,9 @@ test "a link needs two different meanings that are both recorded" {
 
 test "removing a meaning removes its links, and its id isn't used again" {
   var web = two_robos()
-  web.remove_meaning(SeenMeaning { id: MeaningId(2), meaning: robo("Mexico") })
+  seen = SeenMeaning { id: MeaningId(2), meaning: robo("Mexico") }
+  expect web.remove_meaning(seen, Map()) fails :its_links_have_changed
+  web.remove_meaning(seen, two_robos().links)
   expect web.links.is_empty()
   expect web.add_meaning(robo("Mexico")) == MeaningId(4)
 }

@@ -1,16 +1,9 @@
-import test_tabs { BrowserTab, css, open_tab }
-import ../page_helpers { compare, hop_to, open_contradictions, pick, save_meaning, stops, text_of }
+import test_tabs { css, open_tab }
+import ../page_helpers {
+  compare, hop_to, link, open_contradictions, pick, save_meaning, stops, text_of,
+}
 
 with test_tabs
-
-fn link(tab: BrowserTab, from: Str, relation: Str, to: Str) {
-  tab.click("New link")
-  pick(tab, "This meaning", from)
-  pick(tab, "Compared with", to)
-  tab.click(relation)
-  tab.type("Who says so", "My reading")
-  tab.click("Save")
-}
 
 test "identical spellings are related once she links them" {
   tab = open_tab("/")

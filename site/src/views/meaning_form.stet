@@ -53,13 +53,16 @@ pub view MeaningForm(id: MeaningId?, on.add: MeaningId, on.close) {
     on.close()
   }
 
-  fn delete() {
-    editing.remove_meaning(@original else return) catch refusal {
-      @problem = editing.explain(refusal)
+  action delete() {
+    skip if running
+
+    seen = copy (@original else return)
+    is_deleted = await editing.remove_meaning(seen) catch refusal {
+      @problem = "Nothing was deleted here. {editing.explain(refusal)}"
       return
     }
 
-    on.close()
+    if is_deleted { await on.close() }
   }
 
   <FormFrame

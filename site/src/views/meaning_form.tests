@@ -1,5 +1,8 @@
-import test_tabs { css, open_tab }
-import ../page_helpers { compare, pick, save_meaning, stops, text_of }
+import json
+import test_tabs { BrowserTab, css, open_tab }
+import ../helpers { web_of }
+import ../page_helpers { compare, downloaded, link, pick, save_meaning, stops, text_of }
+import ../web { Web }
 
 with test_tabs
 
@@ -42,6 +45,7 @@ test "deleting a meaning cuts the trail, and Undo brings back both it and its li
   tab = open_tab("/")
   tab.click("Edit")
   tab.click("Delete")
+  tab.click("Delete them")
   expect tab.is_visible("Deleted theft (England and Wales) and 3 links. You can undo this.")
   expect stops(tab).size == 3
   tab.click("Undo")
@@ -59,6 +63,7 @@ test "one tab can't revive or undo what another has deleted" {
   other.click("Cancel")
   other.click("Edit")
   other.click("Delete")
+  other.click("Delete them")
 
   tab.click("Save")
   expect tab.is_visible("That meaning has been deleted in another tab.")
@@ -103,4 +108,85 @@ test "a form that was left open doesn't touch another meaning that has taken its
   tab.click(each("Save", "Delete"))
   expect other.value("First term") == "fianza (Spain)"
   expect tab.has_text(css("dialog .alert"), "has been changed in another tab")
+}
+
+// How many meanings and links a backup has.
+fn sizes(tab: BrowserTab) -> (Int, Int) {
+  web = json.try_decode<Web>(downloaded(tab)) else panic("the backup can't be read")
+  (web.meanings.size, web.links.size)
+}
+
+test "a meaning that has links goes only if she agrees, and declining leaves her form as it was" {
+  tab = open_tab("/")
+  tab.click("Edit")
+  tab.type("Term", "stealing")
+  tab.click("Delete")
+  expect tab.is_visible("Delete theft (England and Wales) and its 3 links?")
+  if each(true, false) { tab.click("Keep them") } else { tab.press("escape") }
+  expect tab.count(css("dialog[open]")) == 1 and tab.value("Term") == "stealing"
+  tab.click("Cancel")
+  expect sizes(tab) == (15, 15) and tab.is_disabled("Undo")
+
+  tab.click("Edit")
+  tab.click("Delete")
+  tab.click("Delete them")
+  expect sizes(tab) == (14, 12)
+  tab.click("Undo")
+  expect sizes(tab) == (15, 15)
+}
+
+test "a meaning with no links goes at once" {
+  tab = open_tab("/")
+  pick(tab, "First term", "robo argentina")
+  tab.click("Edit")
+  tab.click("Delete")
+  expect sizes(tab) == (14, 15)
+}
+
+test "nothing is deleted if another tab changes the meaning or its links while she's asked" {
+  set_time_limit(2m)
+  (tab, other) = (open_tab("/"), open_tab("/"))
+  tab.click("Edit")
+  tab.click("Delete")
+  change = each("add a link", "edit a link", "delete a link", "edit the meaning")
+  if change == "add a link" {
+    link(other, "theft", "overlapping", "burglary")
+  } else if change == "edit the meaning" {
+    other.click("Edit")
+    save_meaning(other, "stealing", "Ireland")
+  } else {
+    other.click("Edit: vol (France) is narrower than theft (England and Wales)")
+    other.type("Who says so", "My reading")
+    other.click(if change == "edit a link" { "Save" } else { "Delete" })
+  }
+
+  saved = other.stored(:unsent, "web")
+  tab.click("Delete them")
+  expect tab.stored(:unsent, "web") == saved
+  expect tab.has_text(css("dialog .alert"), "Nothing was deleted")
+  expect tab.has_text(css("dialog .alert"), "been changed in another tab")
+}
+
+test "another tab's change to other meanings doesn't stop a deletion, and is kept" {
+  set_time_limit(2m)
+  (tab, other) = (open_tab("/"), open_tab("/"))
+  tab.click("Edit")
+  tab.click("Delete")
+  link(other, "robo argentina", "narrower", "robo spain")
+  tab.click("Delete them")
+  expect sizes(tab) == (14, 13)
+}
+
+test "a tab that has missed a save asks about the links that are saved" {
+  tab = open_tab("/")
+  tab.store(:unsent, "web", json.encode(web_of(3, [])))
+  tab.click("Edit")
+  tab.store(:unsent, "web", json.encode(web_of(3, [(0, :equal, 1)])), is_heard: false)
+  tab.click("Delete")
+  expect tab.is_visible("Delete t0 (Quebec) and its 1 link?")
+
+  theirs = json.encode(web_of(3, [(0, :equal, 2)]))
+  tab.store(:unsent, "web", theirs, is_heard: false)
+  tab.click("Delete them")
+  expect tab.stored(:unsent, "web") == theirs
 }

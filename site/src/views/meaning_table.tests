@@ -11,6 +11,7 @@ test "meanings can be searched, deleted and set out from" with test_tabs {
 
   tab.click("Edit notaire (France)")
   tab.click("Delete")
+  tab.click("Delete them")
   expect text_of(tab, "tbody .term") == "abus de confiance | vol"
   tab.click("Start a trail at vol (France)")
   expect tab.is_visible("The trail starts at vol (France)")
