@@ -40,7 +40,7 @@ A meaning is treated as the set of cases that it covers, which isn't empty. The 
 - That the reasoning says all that can be said. The table of relations is compared with every Venn diagram of three meanings. On generated webs of six meanings, separate models of Venn diagrams and of paths confirm which links are disputed, that the rest can all be true, that the routes rule out all that can be, which route is best, and what a note asserts and cites.
 - That the page gives the reasoning its current web, contradictions and chosen terms.
 - Everything that's drawn or worded, including the map, the note, the numbering of senses and the hop that's marked as ending support.
-- The forms, the question at Escape, Undo, saving, backups, two tabs at once, a phone's screen, a web of 1,000 meanings, and that hierarchies of 4,000 are searched for contradictions in seconds.
+- The forms, the question at Escape, Undo, saving, backups, the offer of a web that can't be read, two tabs at once, a phone's screen, a web of 1,000 meanings, and that hierarchies of 4,000 are searched for contradictions in seconds.
 
 ## What's checked as the page runs
 
@@ -58,6 +58,8 @@ A web that's read from a backup or from the browser's storage is refused unless 
 - Meanings whose term and country read the same are numbered as senses. A country that the page suggests counts as one in either language, so Spain is España.
 - A form counts as changed while any field differs from how it opened, even by a search for a meaning that you haven't picked yet.
 - When a form is refused for another tab's change, what you typed stays in it, and isn't merged.
+- Each saved web that can't be read has a warning of its own, including one that an earlier version of the page set aside. If the browser has no room to set one aside, your changes aren't saved until you dismiss it, and the page says that it couldn't save.
+- Dismissing that warning doesn't ask. If there's room, the last text that you dismissed stays under the storage key `dismissed-web`, which the page doesn't offer.
 - A trail never visits a meaning twice, and each tab has its own.
 - The map shows up to 14 meanings: the trail's latest stops, and those nearest to its end.
 - Opening a backup replaces the web, and doesn't merge with it.

@@ -16,6 +16,10 @@ pub fn download() {
   Files.download(File([json.encode(notebook.web)], name))
 }
 
+pub fn download_unread(text: Text) {
+  Files.download(File([text], "unreadable-term-web-{time.date(Clock.now())}.json"))
+}
+
 pub action open_file(file: File) {
   queue if running
 

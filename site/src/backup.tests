@@ -1,20 +1,9 @@
 import json
-import test_tabs { BrowserTab, css, open_tab }
+import test_tabs { css, open_tab }
 import ./helpers { web_of }
-import ./page_helpers { downloaded, pick, save_meaning, stops }
+import ./page_helpers { downloaded, open_backup, pick, record, stops }
 
 with test_tabs
-
-fn record(tab: BrowserTab, term: Str) {
-  tab.click("New meaning")
-  save_meaning(tab, term, "Spain")
-}
-
-fn open_backup(tab: BrowserTab, contents: Str) {
-  tab.add_file("web.json", "application/json", contents.bytes)
-  tab.click("File")
-  tab.type(css("input[type=file]"), "web.json")
-}
 
 test "the untouched sample is cleared without a question, and can be loaded again" {
   tab = open_tab("/")

@@ -6,6 +6,7 @@ import ./link { MeaningId }
 import ./names { Name, names_in }
 import ./routes { Network }
 import ./sample { sample_web }
+import ./unread
 import ./web { Web }
 
 var history = History<Web>.new(max_steps: 100)
@@ -22,11 +23,14 @@ live store = storage.slot(
 
 // A tab whose save has failed keeps its own web, whatever the others save after that.
 pub var is_overtaken = false
-live other_tabs = storage.watch("web", on.outside_change: @is_overtaken = @store.has_failed)
+live other_tabs = storage.watch("web", on.outside_change: hear_of_save())
+
+// The exact text of each saved web that couldn't be read, until she dismisses it.
+pub var unread_texts = unread.find(@store.is_unreadable)
+live other_dismissals = storage.watch(unread.kept_prefix, on.outside_change: find_unread())
 
 pub live web = @store.value
 pub live is_sample = @web == sample_web()
-pub live is_unreadable = @store.is_unreadable
 pub live has_save_failed = @store.has_failed
 pub live names = names_in(@web)
 pub live network = Network(@web.links)
@@ -39,7 +43,10 @@ pub fn name(id: MeaningId) -> Name { @names[id] }
 
 // A tab that was frozen has missed what the others saved, so this comes before any use of the web
 // that replaces it, backs it up or asks her about it.
-pub fn catch_up() { @store.read_again() }
+pub fn catch_up() {
+  @store.read_again()
+  find_unread()
+}
 
 // Saves a change, as one step for Undo. A change that fails saves nothing.
 pub fn change<R: Owned, E>(make_change: fn(edit Web) -> R fails E) -> R fails E {
@@ -66,7 +73,27 @@ pub fn redo_change() {
   if @history.redo(edit later) { save(later) }
 }
 
+pub fn dismiss_unread(text: Text) {
+  catch_up()
+  showing = copy @web
+  if unread.dismiss(text) { save(showing) }
+  find_unread()
+}
+
 fn save(changed: Web) {
+  unread.keep_displaced()
   @store.set(changed)
+  unread.keep_displaced()
+  find_unread()
   if not @store.has_failed { @is_overtaken = false }
+}
+
+fn hear_of_save() {
+  @is_overtaken = @store.has_failed
+  find_unread()
+}
+
+// After a failed save the store stops reading, so it can't say whether what's saved is sound.
+fn find_unread() {
+  @unread_texts = unread.find(@store.is_unreadable or @store.has_failed)
 }

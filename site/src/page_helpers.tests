@@ -39,3 +39,14 @@ pub fn link(tab: BrowserTab, from: Str, relation: Str, to: Str) {
   tab.type("Who says so", "My reading")
   tab.click("Save")
 }
+
+pub fn record(tab: BrowserTab, term: Str) {
+  tab.click("New meaning")
+  save_meaning(tab, term, "Spain")
+}
+
+pub fn open_backup(tab: BrowserTab, contents: Str) {
+  tab.add_file("web.json", "application/json", contents.bytes)
+  tab.click("File")
+  tab.type(css("input[type=file]"), "web.json")
+}

@@ -15,11 +15,7 @@ pub view Notices() {
       }
     </p>
   }
-  if notebook.is_unreadable {
-    <p class="alert danger" role="alert">
-      "The web that was saved here couldn’t be read, so the sample is showing. If you have a backup, open it from File."
-    </p>
-  }
+  for i, text in notebook.unread_texts key i { <Unreadable text={text}/> }
   if has_sample_links(notebook.web) {
     <p class="sample muted">
       "Hop from term to term, and see whether a translation still holds. "
@@ -27,6 +23,21 @@ pub view Notices() {
       <button class="link" on.click={backup.start_empty()}>"Start my own web"</button>
     </p>
   }
+}
+
+view Unreadable(text: Text) {
+  <div class="alert danger unreadable" role="alert">
+    <p>
+      "A web that was saved here couldn’t be read"
+      if notebook.is_sample { ", so the sample is showing" }
+      ". If you have a backup, open it from File. The saved text may be your only copy, so download "
+      "it before you dismiss this."
+    </p>
+    <div class="row">
+      <button on.click={backup.download_unread(text)}>"Download the saved text"</button>
+      <button class="ghost" on.click={notebook.dismiss_unread(text)}>"Dismiss this warning"</button>
+    </div>
+  </div>
 }
 
 pub view EmptyWeb() {
