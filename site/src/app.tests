@@ -1,9 +1,11 @@
 import json
-import test_tabs { css, open_tab }
-import ./link { Link }
+import random
+import test_tabs { BrowserTab, css, open_tab }
+import ./link { Filled, Link }
+import ./sample { sample_web }
 import ./page_helpers { compare, open_contradictions, text_of }
 import ./relation { Relation }
-import ./web { Meaning, Web }
+import ./web { Meaning, SeenMeaning, Web }
 
 with test_tabs
 
@@ -15,6 +17,65 @@ test "every screen fits a phone, where the verdict comes before the next hops" {
     tab.click(css("[role=tab]:nth-child({position})"))
     expect not tab.overflows_horizontally(css("html"))
   }
+}
+
+// The sample, with drawn words after each term and country. Terms that were alike stay alike.
+fn wordy_sample(longest_word: Int) -> Web {
+  var rng = random.new(u64(longest_word)), web = sample_web()
+  words = List.filled_by(
+    2,
+    _ => List.filled_by(6, _ => "m".repeat(1 + rng.below(longest_word))).join(" "),
+  )
+  for id, meaning in sample_web().meanings {
+    web.change_meaning(
+      SeenMeaning { id, meaning },
+      Meaning {
+        ..meaning,
+        term: "{meaning.term} {words[0]}",
+        country: "{meaning.country} {words[1]}",
+      },
+    )
+  }
+
+  web
+}
+
+// The parts that hold something wider than themselves. A table may scroll inside its panel.
+fn spills(tab: BrowserTab) -> List<Text> {
+  parts: List<Text> = ["html", ".panel", ".stop", ".choice", "dialog", "[role=listbox]", ".toast"]
+  parts.filter(part => tab.is_visible(css(part)) and tab.overflows_horizontally(css(part)))
+}
+
+test "however long the terms and countries are, they stay inside whatever shows them" {
+  set_time_limit(2m)
+  tab = open_tab("/")
+  tab.resize(each(360, 1280), 740)
+  tab.store(:unsent, "web", json.encode(wordy_sample(each(8, 60))))
+  for (first, last) in [("hurto", "robo mexico"), ("burglary", "theft"), ("notario", "notary")] {
+    compare(tab, first, last)
+    expect spills(tab) == []
+  }
+
+  for position in [2, 3, 4, 1] {
+    tab.click(css("[role=tab]:nth-child({position})"))
+    expect spills(tab) == []
+  }
+
+  tab.click("Link this term")
+  tab.type("Compared with", "robo")
+  expect spills(tab) == []
+  tab.press("enter")
+  tab.click("equal")
+  expect spills(tab) == []
+  tab.click("Cancel")
+
+  compare(tab, "hurto", "robo mexico")
+  tab.click("Edit")
+  expect spills(tab) == []
+  tab.click("Delete")
+  expect spills(tab) == []
+  tab.click("Delete them")
+  expect tab.is_visible(css(".toast")) and spills(tab) == []
 }
 
 test "random use never breaks the page" {
