@@ -40,7 +40,7 @@ A meaning is treated as the set of cases that it covers, which isn't empty. The 
 - That the reasoning says all that can be said. The table of relations is compared with every Venn diagram of three meanings. On generated webs of six meanings, separate models of Venn diagrams and of paths confirm which links are disputed, that the rest can all be true, that the routes rule out all that can be, which route is best, and what a note asserts and cites.
 - That the page gives the reasoning its current web, contradictions and chosen terms.
 - Everything that's drawn or worded, including the map, the note, the numbering of senses and the hop that's marked as ending support.
-- The forms, the question at Escape, Undo, saving, backups, the offer of a web that can't be read, two tabs at once, a phone's screen, a web of 1,000 meanings, and that hierarchies of 4,000 are searched for contradictions in seconds.
+- The forms, the question at Escape, Undo, saving, backups, the offer of a web that can't be read, two tabs at once, a phone's screen, long terms, a web of 1,000 meanings, and that hierarchies of 4,000 are searched for contradictions in seconds.
 
 ## What's checked as the page runs
 

@@ -43,6 +43,9 @@ cite { color: var(--muted-foreground); font-style: normal }
 .panel > header { display: flex; flex-wrap: wrap; gap: 0.5rem 1rem; align-items: start; justify-content: space-between }
 .panel > header > :first-child { flex: 1 1 14rem }
 
+/* Terms wrap outside a panel too, or a long one would hide its country. */
+dialog :is(h2, p), [role="option"], .toast { white-space: normal; overflow-wrap: anywhere }
+
 h2 .term { display: inline-block }
 .term i { font-family: var(--font-heading); font-size: 1.12em; font-weight: 700 }
 .term .place { color: var(--muted-foreground); font-family: var(--font-sans); font-size: max(0.72em, 0.78rem); font-weight: 400 }

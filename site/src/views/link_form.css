@@ -21,5 +21,4 @@
   background: var(--paper);
   font: italic 1.1rem var(--font-heading);
   text-align: center;
-  overflow-wrap: anywhere;
 }

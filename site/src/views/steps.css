@@ -22,6 +22,7 @@
   background: var(--tone);
 }
 
+.stop button { max-width: 100% }
 .stop button:hover { text-decoration: underline }
 
 .hop {
