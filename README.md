@@ -20,7 +20,7 @@ The page opens on a sample. Try going on from *theft* to *robbery*, or compare *
 
 ## The rules, and what's proved
 
-A meaning is treated as the set of cases that it covers, which isn't empty. The files are in site/src, and the longer proofs in site/src/proofs. The proofs cover the reasoning and the changes to a web. They stop short of the screen, and don't say how long a search takes, or that it ends.
+A meaning is treated as the set of cases that it covers, which isn't empty. The files are in site/src, and the longer proofs in site/src/proofs. The proofs cover the reasoning and the changes to a web. Apart from rule 12's yes, they stop short of the screen, and don't say how long a search takes, or that it ends.
 
 1. **A broader step followed by a narrower one never establishes equivalence,** in either order. It's proved that a chain establishes equivalence just when all its hops are equal (chain.stet), and that several routes can't add up to it unless one is equal throughout (finding.stet).
 2. **Identical spellings remain separate unless you link them.** It's proved that recording or respelling a meaning changes no other meaning and no link (web.stet). The reasoning is given only ids and links, so it never sees a term.
@@ -33,7 +33,7 @@ A meaning is treated as the set of cases that it covers, which isn't empty. The 
 9. **Choosing a first and a last term finds a route between just those,** whenever any links connect them. That's proved, and so is that if some undisputed route supports a translation, the one that's found is undisputed and settles on one relation (routes.stet). That it's then never distinct, and that no undisputed route says more, are only tested.
 10. **Recording, changing or deleting a link touches only that link.** It's proved that every meaning and every other link stays as it was, that a valid change is accepted, and that a refused one changes nothing (web.stet).
 11. **A form never overwrites what another tab has changed.** It's proved that a meaning or a link is changed or deleted only if it's still as the form found it (web.stet). That the forms remember what they found, and check both ends of a link too, is only tested.
-12. **A meaning takes with it only the links that you agreed to lose.** It's proved that a deletion goes ahead just when the meaning and its links are as it was told to expect, and otherwise changes nothing (web.stet), and that the page asks for one with links only after a yes (app.stet). That the question names that meaning and counts those links, and that declining leaves the form alone, are only tested.
+12. **A meaning takes with it only the links that you agreed to lose.** It's proved that Delete takes links with it only after a yes (app.stet), and that it goes ahead just when the meaning and its links are still those that the page looked up, and otherwise changes nothing (web.stet). That the page looks them up before it asks, that the question names and counts them, and that declining leaves your web and your form alone, are only tested.
 
 ## What's only tested
 

@@ -16,7 +16,7 @@ import ./views/toolbar { Toolbar }
 import ./views/venn { Venn }
 import ./web { Web }
 
-// Nothing on the page deletes a meaning along with its links, unless she has just agreed to it.
+// Deleting a meaning takes links with it only after she has answered yes.
 claim before Web.remove_meaning(_, _, agreed) { agreed.is_empty() or dialog.confirm returned true }
 
 view Page() {
