@@ -48,7 +48,7 @@ A web that's read from a backup or from the browser's storage is refused unless 
 
 ## The owner's decisions
 
-- **Two tabs' webs aren't merged after a failed save.** If one tab couldn't save and another has saved since, the first warns that its next change will replace the other's work.
+- **Two tabs' webs aren't merged after a failed save.** If one tab couldn't save and another has saved since, the first warns that its next change will replace the other's work. Until then it goes by its own web, even when it deletes a meaning.
 - **The search for contradictions neither runs in the background nor gives up.** That sets a limit on a web's size, since the page waits for the search at every load and every change to a link. The wait was measured at about 1 second for a hierarchy of 1,000 meanings, and 6 seconds with some 350 contradictions in it.
 
 ## Decisions where the brief is silent

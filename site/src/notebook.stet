@@ -81,7 +81,7 @@ pub fn dismiss_unread(text: Text) {
 }
 
 fn save(changed: Web) {
-  unread.keep_displaced()
+  unread.keep_displaced()  // An earlier version of the page may have left a text there.
   @store.set(changed)
   unread.keep_displaced()
   find_unread()
