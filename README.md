@@ -11,7 +11,10 @@ It runs in the browser, with no server. It's written in Stet, whose pages are ex
 
 - **Walk a trail.** Pick terms on the map or under "Onward from", or choose a first and a last term and let the page find a route. Pick an earlier stop to go back. If other links say more than your trail does, they're shown beside it.
 - **Copy the translator's note,** which is drafted in English or Spanish. Your own definitions and remarks are quoted as you wrote them, each remark beside its link. If several relations are left but equal isn't one of them, the note says that the terms aren't equivalent, which of them covers cases that the other doesn't, and whether they're known to share any.
-- **Settle contradictions.** That screen sets a link against the chain of others that rules it out, and you can edit either side there.
+- **Settle contradictions.** That screen sets a link against the chain of others that rules it out, and you can edit either side there. It opens with the links that are in two or more of the contradictions listed: five at most, most contradictions first, with ties in the order recorded.
+- **Set a link aside,** with a reason, from its form or beside it in a contradiction. It keeps all that you recorded, but trails, routes, verdicts, contradictions, the map and a note's Basis treat it as deleted. The Links screen marks it, gives its reason and can show only such links. In its form you can change the reason or restore it, and editing it leaves it aside. The page never sets anything aside itself.
+- **Set aside or restore a whole source** from the form of any of its links. The page asks first, and counts the links that would change. Those already aside keep their own reasons, and links recorded later are in force.
+- **The note says what you overruled.** After the Basis, "Sources not followed" lists the set-aside links that it needed you to overrule, with your reasons, and the verdict counts them.
 - **Build your own web** with "New meaning" and "New link". It's kept only in this browser, and File downloads or opens a backup. Undo lasts until you reload, or another tab makes a change.
 - **A slip doesn't lose work.** Escape asks before it closes a form that you've changed, though Cancel doesn't. Deleting a meaning that has links asks first, and deletes nothing if another tab changes the meaning or its links meanwhile. Declining a question leaves your web and your form as they were.
 - **If the saved web can't be read,** the page warns you and offers a download of exactly the saved text. Both stay until you dismiss them.
@@ -34,6 +37,9 @@ A meaning is treated as the set of cases that it covers, which isn't empty. The 
 10. **Recording, changing or deleting a link touches only that link.** It's proved that every meaning and every other link stays as it was, that a valid change is accepted, and that a refused one changes nothing (web.stet).
 11. **A form never overwrites what another tab has changed.** It's proved that a meaning or a link is changed or deleted only if it's still as the form found it (web.stet). That the forms remember what they found, and check both ends of a link too, is only tested.
 12. **A meaning takes with it only the links that you agreed to lose.** It's proved that Delete takes links with it only after a yes (app.stet), and that it goes ahead just when the meaning and its links are still those that the page looked up, and otherwise changes nothing (web.stet). That the page looks them up before it asks, that the question names and counts them, and that declining leaves your web and your form alone, are only tested.
+13. **Nothing that the page concludes rests on a link that you've set aside.**
+14. **A note owns up to all that it needed you to overrule.** Restoring every set-aside link that it omits would dispute nothing in its Basis. Each link that it lists is in an impossible loop that has a link of the Basis, and whose other set-aside links are listed too.
+15. **Setting aside and restoring never change what a link says, or touch any other link.** Each is refused if another tab has changed the link, or the source's links, meanwhile.
 
 ## What's only tested
 
@@ -44,7 +50,7 @@ A meaning is treated as the set of cases that it covers, which isn't empty. The 
 
 ## What's checked as the page runs
 
-A web that's read from a backup or from the browser's storage is refused unless each link joins two different recorded meanings, a new record couldn't take an id that's in use, and no term, country or source is blank.
+A web that's read from a backup or from the browser's storage is refused unless each link joins two different recorded meanings, a new record couldn't take an id that's in use, and no term, country, source or reason is blank.
 
 ## The owner's decisions
 
@@ -61,7 +67,7 @@ A web that's read from a backup or from the browser's storage is refused unless 
 - Each saved web that can't be read has a warning of its own, including one that an earlier version of the page set aside. If the browser has no room to set one aside, your changes aren't saved until you dismiss it, and the page says that it couldn't save.
 - Dismissing that warning doesn't ask. If there's room, the last text that you dismissed stays under the storage key `dismissed-web`, which the page doesn't offer.
 - A trail never visits a meaning twice, and each tab has its own.
-- The map shows up to 14 meanings: the trail's latest stops, and those nearest to its end.
+- The map shows up to 14 meanings: the trail's latest stops, and those nearest to its end. A card shows up to 40 characters of its term, on two lines where needed.
 - Opening a backup replaces the web, and doesn't merge with it.
 
 The page uses Stet's look, data_table, zoomable, undo, uploads, icons, dialog, toasts, tabs, menus, tooltips and combobox. It leaves out tree_view, since a web has loops; panes, since the two columns scroll as one page and interleave on a phone; and shortcuts, since it has no keys of its own. "Discard your changes?" is an AlertDialog and not `dialog.confirm`, which repeated presses of Escape don't reliably close over a form.
