@@ -14,11 +14,15 @@ pub data Link {
   to: MeaningId,
   source: Filled,
   remark: Text = "",
+  // Why she has set the link aside. It's none while the link is in force.
+  reason: Filled? = none,
 }
 
 pub type Links = Map<LinkId, Link>
 
 pub fn Link.touches(self, meaning: MeaningId) -> Bool { @from == meaning or @to == meaning }
+
+pub fn Link.is_aside(self) -> Bool { @reason is not none }
 
 // A link, read in the direction that it's being followed.
 pub data Hop { link: LinkId, from: MeaningId, relation: Relation, to: MeaningId }

@@ -167,9 +167,15 @@ pub fn Web.add_link(edit self, link: Link) -> LinkId {
   id
 }
 
+// A link that's aside stays aside, for the same reason, and one that's in force stays in force.
 pub fn Web.change_link(edit self, seen: SeenLink, link: Link) {
   claim succeeds == ((old @links).get(seen.id) == seen.link and joins_two_meanings(link, self))
-  claim if fails { identical(self, old self) } else { @links.get(seen.id) == link }
+  claim if fails {
+    identical(self, old self)
+  } else {
+    @links.get(seen.id) == Link { ..link, reason: seen.link.reason }
+  }
+
   claim differ_only_in(self, old self, seen.id) and @next_id == old @next_id
 
   // The links' order says which is newest, and so from which side a contradiction is shown.
@@ -177,7 +183,27 @@ pub fn Web.change_link(edit self, seen: SeenLink, link: Link) {
 
   @check_link(seen)
   @check_ends(link)
-  @links[seen.id] = link
+  @links[seen.id] = Link { ..link, reason: seen.link.reason }
+}
+
+// Whether the two webs differ in nothing but which links are aside, and why.
+spec fn say_the_same(web: Web, earlier: Web) -> Bool {
+  identical(web.meanings, earlier.meanings)
+    and web.next_id == earlier.next_id
+    and web.links.keys() == earlier.links.keys()
+    and every id, link in earlier.links {
+      web.links.get(id) is some(now) and Link { ..now, reason: link.reason } == link
+    }
+}
+
+// Sets the link aside, or changes its reason. With no reason, it restores the link.
+pub fn Web.set_reason(edit self, seen: SeenLink, reason: Filled?) {
+  claim succeeds == ((old @links).get(seen.id) == seen.link)
+  claim if fails { identical(self, old self) } else { @links[seen.id].reason == reason }
+  claim say_the_same(self, old self) and differ_only_in(self, old self, seen.id)
+
+  @check_link(seen)
+  @links[seen.id] = Link { ..seen.link, reason }
 }
 
 pub fn Web.remove_link(edit self, seen: SeenLink) {

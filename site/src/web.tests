@@ -42,3 +42,33 @@ test "a web reads back from JSON, unless that was damaged" {
   )
   expect json.try_decode<Web>(saved.replace(good, bad)) is none
 }
+
+test "a link keeps its reason through an edit and a backup, and is as it was once it's restored" {
+  var web = two_robos()
+  (id, link) = (LinkId(3), copy web.link(LinkId(3)))
+  web.set_reason(SeenLink { id, link }, "Out of date")
+  aside = Link { ..link, reason: "Out of date" }
+  expect web.set_reason(SeenLink { id, link }, "Wrong") fails :link_has_changed
+
+  saved = json.encode(web)
+  expect json.try_decode<Web>(saved) == web
+  expect json.try_decode<Web>(saved.replace("Out of date", each("", "   ", "\u{a0}"))) is none
+
+  var edited = copy web
+  edited.change_link(SeenLink { id, link: aside }, Link { ..link, remark: "See p. 4." })
+  expect edited.link(id) == Link { ..aside, remark: "See p. 4." }
+
+  web.set_reason(SeenLink { id, link: aside }, none)
+  expect web == two_robos()
+}
+
+test "a web that was saved before links had reasons opens with every link in force" {
+  saved = [
+    `{"meanings":[[1,{"term":"robo","country":"Spain","source":"Código Penal","definition":""}],`,
+    `[2,{"term":"robo","country":"Mexico","source":"Código Penal","definition":""}]],`,
+    `"links":[[3,{"from":1,"relation":"narrower","to":2,"source":"A handbook","remark":""}]],`,
+    `"next_id":4}`,
+  ].join("")
+  expect json.try_decode<Web>(saved) == two_robos()
+  expect json.encode(two_robos()) == saved
+}

@@ -23,7 +23,7 @@ data Entered {
 fn look_at(id: MeaningId?) -> SeenMeaning? { notebook.web.look_at_meaning(try id) }
 
 fn entered_for(link: Link) -> Entered {
-  Link { from, relation, to, source, remark } = link
+  Link { from, relation, to, source, remark, reason: _ } = link
   Entered { from: look_at(from), to: look_at(to), relation, source, remark }
 }
 
