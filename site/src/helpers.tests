@@ -1,7 +1,7 @@
 import ./chain { Chain, follow }
 import ./link { Link, LinkId, Links, MeaningId }
 import ./relation { Relation }
-import ./web { Meaning, Web }
+import ./web { Meaning, SeenLink, Web }
 
 // Each link's id is its position.
 pub fn links_of(facts: [(Int, Relation, Int)]) -> Links {
@@ -41,3 +41,14 @@ pub fn chain_of(steps: [Relation]) -> Chain {
 }
 
 pub fn numbers(ids: [LinkId]) -> List<Int> { ids.map(id => Int(id)) }
+
+// The web with the links at these positions set aside, for Reason 0, Reason 1 and so on.
+pub fn with_aside(web: Web, positions: [Int]) -> Web {
+  var changed = copy web
+  ids = web.links.keys()
+  for at in positions {
+    changed.set_reason(SeenLink { id: ids[at], link: changed.link(ids[at]) }, "Reason {at}")
+  }
+
+  changed
+}

@@ -33,11 +33,14 @@ pub live web = @store.value
 pub live is_sample = @web == sample_web()
 pub live has_save_failed = @store.has_failed
 pub live names = names_in(@web)
-pub live network = Network(@web.links)
+pub live network = Network(@web.links_in_force())
 pub live contradictions = find_contradictions(@network)
 pub live disputed = disputed_links(@contradictions)
 pub live can_undo = @history.can_undo()
 pub live can_redo = @history.can_redo()
+
+// This has the links that are aside too, so no conclusion may be drawn from it.
+pub live whole_network = Network(@web.links)
 
 pub fn name(id: MeaningId) -> Name { @names[id] }
 

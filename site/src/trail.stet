@@ -1,5 +1,6 @@
 // The trail that she has walked. Only its links' ids are kept, and its chain is worked out from the
-// web as it stands, so it can't go on showing what a changed or deleted link used to say.
+// web as it stands, so it can't go on showing what a link said before it was changed, deleted or
+// set aside.
 import json { Json }
 import storage
 import widgets/toasts
@@ -17,13 +18,14 @@ pub live walked: Chain? = current_chain()
 
 fn current_chain() -> Chain? {
   web = notebook.web
+  links = notebook.network.links
   if @store.value is some(walk) and web.meanings.has(walk.start) {
-    return follow(web.links, walk.start, walk.links)
+    return follow(links, walk.start, walk.links)
   }
 
   // A first visit opens a few hops into the sample, so that there's something to see.
-  opening: List<LinkId> = if notebook.is_sample { web.links.keys()[..3] } else { [] }
-  follow(web.links, try web.meanings.keys().first(), opening)
+  opening: List<LinkId> = if notebook.is_sample { links.keys()[..3] } else { [] }
+  follow(links, try web.meanings.keys().first(), opening)
 }
 
 pub fn forget() { @store.set(none) }
@@ -55,8 +57,10 @@ pub fn find_way_to(meaning: MeaningId) {
     show(route)
   } else {
     (first, last) = (notebook.name(start).text(), notebook.name(meaning).text())
+    is_connected = notebook.whole_network.reach(start).any(chain => chain.end == meaning)
+    subject = if is_connected { "Only set-aside links" } else { "No links" }
     start_at(start)
-    toasts.show("No links connect {first} to {last}, so nothing can be said.", kind: :warning)
+    toasts.show("{subject} connect {first} to {last}, so nothing can be said.", kind: :warning)
   }
 }
 

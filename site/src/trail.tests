@@ -1,7 +1,10 @@
 import json
-import test_tabs { css, open_tab }
-import ./helpers { web_of }
-import ./page_helpers { compare, hop_to, stops, text_of }
+import test_tabs { BrowserTab, css, open_tab }
+import ./helpers { web_of, with_aside }
+import ./page_helpers { compare, hop_to, open_contradictions, pick, stops, text_of }
+import ./path_model { tangle }
+import ./sample { sample_web }
+import ./web { SeenLink, Web }
 
 with test_tabs
 
@@ -117,4 +120,58 @@ test "support is marked as ending at a disputed hop, though a later one would en
   expect tab.count(css(".break")) == 1
   expect tab.count(css(".steps > li:nth-child(2) .break")) == 1
   expect tab.has_text(css(".break"), "Your sources disagree")
+}
+
+fn open_web(web: Web, browser: Str = "tab") -> BrowserTab {
+  tab = open_tab("/", browser: browser)
+  tab.store(:unsent, "web", json.encode(web))
+  tab
+}
+
+fn conclusions(tab: BrowserTab) -> List<Text> {
+  compare(tab, "t0", "t1")
+  parts: List<Text> = [
+    ".headline", ".conclusion", ".advice", ".steps", ".choice", ".other-routes", ".dispute",
+    ".opening", ".basis li", ".meaning",
+  ]
+  on_trail = parts.map(part => text_of(tab, part))
+  lines = "{tab.count(css(".line"))} lines, {tab.count(css(".line.disputed"))} disputed"
+  open_contradictions(tab)
+  on_trail + [lines, text_of(tab, ".dispute")]
+}
+
+test "the page concludes the same whether links are set aside or deleted" {
+  set_time_limit(2m)
+  seed = each(0..8)
+  whole = web_of(6, tangle(u64(seed)))
+  positions = List.filled_by(12, at => Int(at)).filter(at => (at + seed) % 3 != 0)
+  var without = copy whole
+  for at in positions {
+    id = whole.links.keys()[at]
+    without.remove_link(SeenLink { id, link: whole.link(id) })
+  }
+
+  expect conclusions(open_web(with_aside(whole, positions)))
+    == conclusions(open_web(without, browser: "other"))
+}
+
+test "where only set-aside links join two meanings, the page doesn't say that none do" {
+  tab = open_web(with_aside(sample_web(), [0, 3, 4]))
+  compare(tab, "hurto", "vol france")
+  expect tab.is_visible(
+    "Only set-aside links connect hurto (Spain) to vol (France), so nothing can be said."
+  )
+  expect tab.is_visible("Only set-aside links lead on from here.")
+
+  compare(tab, "robo argentina", "hurto")
+  expect tab.is_visible(
+    "No links connect robo (Argentina) to hurto (Spain), so nothing can be said."
+  )
+  expect tab.is_visible("No recorded link leads on from here.")
+
+  pick(tab, "First term", "robo mexico")
+  expect tab.texts(css(".lookalike > span")) == [
+    "robo (Spain) is spelled alike, but only set-aside links join the two directly.",
+    "robo (Argentina) is spelled alike, but no link joins the two directly.",
+  ]
 }

@@ -41,6 +41,14 @@ pub fn Web.meaning(self, id: MeaningId) -> read Meaning {
 
 pub fn Web.link(self, id: LinkId) -> read Link { @links.get(id) else panic("no link has this id") }
 
+// The links that anything may be concluded from, in the order recorded.
+pub fn Web.links_in_force(self) -> Links {
+  claim every id, link in result { @links.get(id) == link and link.reason is none }
+  claim every id, link in @links { if link.reason is none { result.get(id) == link } }
+
+  @links.filter((_, link) => not link.is_aside())
+}
+
 pub fn Web.look_at_meaning(self, id: MeaningId) -> SeenMeaning? {
   SeenMeaning { id, meaning: try @meanings.get(id) }
 }

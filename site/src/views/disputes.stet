@@ -16,6 +16,9 @@ pub view Disputes() {
         <Icon name={icons.scale}/>
         <h2>"Your sources agree"</h2>
         <p>"If you record links that can’t all be true, they will be set side by side here."</p>
+        if notebook.web.links.any((_, link) => link.is_aside()) {
+          <p>"That leaves out what you’ve set aside, which the Links screen lists."</p>
+        }
       </div>
     }
     for contradiction in notebook.contradictions key contradiction.link {

@@ -5,7 +5,17 @@ import ../notebook
 import ./grounds { EditLink }
 import ./term { Term }
 
-data Row { id: Int, from: Text, relation: Text, to: Text, source: Text, remark: Text }
+data Row {
+  id: Int,
+  from: Text,
+  relation: Text,
+  to: Text,
+  source: Text,
+  remark: Text,
+  status: Text,
+  reason: Text,
+}
+
 Row is fields.Fields
 
 live rows = notebook.web.links.map((id, link) => Row {
@@ -15,6 +25,8 @@ live rows = notebook.web.links.map((id, link) => Row {
   to: notebook.name(link.to).text(),
   source: link.source,
   remark: link.remark,
+  status: if link.is_aside() { "set aside" } else { "in force" },
+  reason: link.reason else "",
 })
 
 live columns = [
@@ -23,6 +35,7 @@ live columns = [
   column("to", "Other meaning"),
   column("source", "Source", filter: true),
   column("remark", "Where they differ", sortable: false),
+  column("status", "Status", filter: true, searchable: false),
   data_table.actions_column("Edit"),
 ]
 
@@ -38,6 +51,9 @@ pub view LinkTable() {
         "to" => <Term id={hop.to}/>
         "relation" if notebook.disputed.has(id) => <span>
           "{row.relation} " <span class="tag" data-tone="danger">"disputed"</span>
+        </span>
+        "status" if not row.reason.is_empty() => <span>
+          <span class="tag" data-tone="warning">{row.status}</span> " {row.reason}"
         </span>
         "actions" => <EditLink hop={hop}/>
         else => "{@table.cell_text(row, field)}"

@@ -1,5 +1,8 @@
+import json
 import test_tabs { BrowserTab, css, open_tab }
+import ../helpers { with_aside }
 import ../page_helpers { text_of }
+import ../sample { sample_web }
 
 with test_tabs
 
@@ -56,4 +59,24 @@ test "a link's form that was left open doesn't undo or delete another tab's corr
   tab.click(each("Save", "Delete"))
   expect other.is_visible("Edit: notario (Spain) overlaps notary public (United States)")
   expect tab.has_text(css("dialog .alert"), "has been changed in another tab")
+}
+
+test "links that are aside are marked, with their reasons, and can be shown alone" {
+  tab = open_links()
+  tab.store(:unsent, "web", json.encode(with_aside(sample_web(), [2, 14])))
+  expect tab.count(css("tbody button")) == 15
+  expect text_of(tab, "tbody .tag") == "set aside | set aside"
+
+  tab.click(css("button[popovertarget]", showing: "Status"))
+  tab.click(css("label", showing: "set aside"))
+  expect text_of(tab, "tbody td:is(:nth-child(1), :nth-child(6))")
+    == "notario (Spain) | set aside Reason 14 | theft (England and Wales) | set aside Reason 2"
+}
+
+test "a meaning's links are counted with those that are aside" {
+  tab = open_links()
+  tab.store(:unsent, "web", json.encode(with_aside(sample_web(), [2])))
+  tab.click(css("[role=tab]", text: "Meanings"))
+  tab.type(css("input[type=search]"), "dishonestly")
+  expect text_of(tab, "tbody td:nth-child(5)") == "3"
 }

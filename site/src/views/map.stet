@@ -12,7 +12,7 @@ import ../trail
 pub view WebMap(chain: Chain) {
   live shown = meanings_around(notebook.network, chain)
   live connected = notebook.network.reach(chain.end).size
-  live drawing = chart_of(notebook.web.links, @shown)
+  live drawing = chart_of(notebook.network.links, @shown)
 
   (width, height) = (map_width(@drawing.cards.values()), map_height(@drawing.cards.values()))
 

@@ -16,7 +16,7 @@ live rows = notebook.web.meanings.map((id, meaning) => Row {
   country: meaning.country,
   definition: meaning.definition,
   source: meaning.source,
-  links: notebook.network.hops_from(id).size,
+  links: notebook.whole_network.hops_from(id).size,
 })
 
 live columns = [

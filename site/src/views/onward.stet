@@ -33,7 +33,13 @@ pub view Onward(chain: Chain) {
       </div>
     </header>
     if @hops.is_empty() {
-      <p class="muted">"No recorded link leads on from here."</p>
+      <p class="muted">
+        if notebook.whole_network.hops_from(chain.end).all(hop => chain.visits(hop.to)) {
+          "No recorded link leads on from here."
+        } else {
+          "Only set-aside links lead on from here."
+        }
+      </p>
     } else {
       <div class="choices">
         for hop in @hops key hop.link { <Choice chain={chain} hop={hop}/> }
@@ -55,7 +61,7 @@ view Choice(chain: Chain, hop: Hop) {
   </button>
 }
 
-// The meanings that are spelled like this one, and that she hasn't linked to it.
+// The meanings that are spelled like this one, and that no link in force joins to it.
 view Lookalikes(id: MeaningId) {
   live linked = notebook.network.hops_from(id).map(hop => hop.to)
   live alike = spelled_like(notebook.names, notebook.name(id).term)
@@ -63,7 +69,14 @@ view Lookalikes(id: MeaningId) {
   for other in @alike {
     if other == id or @linked.has(other) { continue }
     <p class="lookalike row">
-      <span><Term id={other}/>" is spelled alike, but no link joins the two directly."</span>
+      <span>
+        <Term id={other}/>
+        if notebook.whole_network.hops_from(id).any(hop => hop.to == other) {
+          " is spelled alike, but only set-aside links join the two directly."
+        } else {
+          " is spelled alike, but no link joins the two directly."
+        }
+      </span>
       <button
         class="link"
         aria-label="Link them: {notebook.name(other).text()}"
