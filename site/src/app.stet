@@ -12,6 +12,7 @@ import ./views/link_table { LinkTable }
 import ./views/meaning_form { MeaningForm }
 import ./views/meaning_table { MeaningTable }
 import ./views/notices { EmptyWeb, Notices }
+import ./views/reason_form { ReasonForm }
 import ./views/toolbar { Toolbar }
 import ./views/venn { Venn }
 import ./web { Web }
@@ -73,6 +74,7 @@ view OpenForm() {
     />
     some(:new_link(from, to)) => <LinkForm from={from} to={to} on.close={editing.close()}/>
     some(:link(id)) => <LinkForm id={id} on.close={editing.close()}/>
+    some(:reason(seen)) => <ReasonForm seen={seen} on.close={editing.close()}/>
     none => {}
   }
 }

@@ -1,7 +1,7 @@
 // The form that's open, and the changes that she can make to her web.
 import widgets/dialog
 import widgets/toasts
-import ./link { Link, LinkId, MeaningId }
+import ./link { Filled, Link, LinkId, MeaningId }
 import ./notebook
 import ./trail
 import ./web { Meaning, Refusal, SeenLink, SeenMeaning }
@@ -10,6 +10,7 @@ pub type Form =
   | meaning(MeaningId?)  // With no id, it records a new one.
   | new_link(from: MeaningId?, to: MeaningId?)
   | link(LinkId)
+  | reason(SeenLink)
 
 pub var open_form: Form? = none
 
@@ -69,7 +70,7 @@ pub fn add_link(link: Link, ends: [SeenMeaning]) {
     it.add_link(link)
   })
 
-  report_on(id)
+  report_on(id, "Saved the link")
 }
 
 pub fn change_link(seen: SeenLink, link: Link, ends: [SeenMeaning]) {
@@ -78,7 +79,7 @@ pub fn change_link(seen: SeenLink, link: Link, ends: [SeenMeaning]) {
     it.change_link(seen, link)
   })
 
-  report_on(seen.id)
+  report_on(seen.id, "Saved the link")
 }
 
 pub fn remove_link(seen: SeenLink) {
@@ -86,10 +87,20 @@ pub fn remove_link(seen: SeenLink) {
   toasts.show("Deleted the link. You can undo this.")
 }
 
-fn report_on(saved: LinkId) {
+pub fn set_aside(seen: SeenLink, reason: Filled) {
+  notebook.change(it => it.set_reason(seen, reason))
+  toasts.show(if seen.link.is_aside() { "Saved the reason." } else { "Set the link aside." })
+}
+
+pub fn restore(seen: SeenLink) {
+  notebook.change(it => it.set_reason(seen, none))
+  report_on(seen.id, "Restored the link")
+}
+
+fn report_on(saved: LinkId, done: Str) {
   if notebook.disputed.has(saved) {
-    toasts.show("Saved the link, but it conflicts with others. See Contradictions.", kind: :warning)
+    toasts.show("{done}, but it conflicts with others. See Contradictions.", kind: :warning)
   } else {
-    toasts.show("Saved the link.", kind: :success)
+    toasts.show("{done}.", kind: :success)
   }
 }

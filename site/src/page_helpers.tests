@@ -50,3 +50,28 @@ pub fn open_backup(tab: BrowserTab, contents: Str) {
   tab.click("File")
   tab.type(css("input[type=file]"), "web.json")
 }
+
+pub fn open_screen(tab: BrowserTab, label: Str) { tab.click(css("[role=tab]", text: label)) }
+
+// Opens a link's form from the Links screen.
+pub fn edit_link(tab: BrowserTab, statement: Str) {
+  open_screen(tab, "Links")
+  tab.click("Edit: {statement}")
+}
+
+pub fn give_reason(tab: BrowserTab, reason: Str) {
+  tab.type("Reason", reason)
+  tab.press("enter")
+}
+
+pub fn set_aside(tab: BrowserTab, statement: Str, reason: Str) {
+  edit_link(tab, statement)
+  tab.click("Set this link aside")
+  give_reason(tab, reason)
+}
+
+// What the Links screen says of each link that's aside.
+pub fn reasons(tab: BrowserTab) -> List<Text> {
+  open_screen(tab, "Links")
+  tab.texts(css("tbody td:nth-child(6)")).filter(status => status != "in force")
+}

@@ -51,6 +51,6 @@ view Side(title: Str, possible: Possible, hops: [Hop]) {
       <h3>"{title}: " <strong>{summary(possible)}</strong></h3>
       for relation in possible.list() { <Venn relation={relation}/> }
     </header>
-    <Grounds hops={hops}/>
+    <Grounds hops={hops} offers_aside={true}/>
   </div>
 }

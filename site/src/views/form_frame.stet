@@ -8,6 +8,7 @@ pub view FormFrame(
   is_changed: Bool,
   edit is_asking: Bool,
   can_delete: Bool,
+  save_label: Str = "Save",
   children: view(),
   on.save,
   on.delete,
@@ -33,7 +34,7 @@ pub view FormFrame(
           <button type="button" class="ghost danger delete" on.click={on.delete()}>"Delete"</button>
         }
         <button type="button" on.click={on.close()}>"Cancel"</button>
-        <button class="primary">"Save"</button>
+        <button class="primary">{save_label}</button>
       </footer>
     </form>
   </dialog.AlertDialog>

@@ -22,3 +22,5 @@
   font: italic 1.1rem var(--font-heading);
   text-align: center;
 }
+
+.standing { display: grid; gap: 0.5rem; --gap: 0.4rem }

@@ -4,10 +4,11 @@ import ../editing
 import ../link { Filled, Link, LinkId, MeaningId }
 import ../notebook
 import ../relation { Relation }
-import ../web { SeenMeaning }
+import ../web { SeenLink, SeenMeaning }
 import ./form_frame { FormFrame }
 import ./meaning_form { MeaningForm }
 import ./picker { Picker }
+import ./reason_form { ReasonForm }
 import ./suggesting { Suggesting }
 import ./venn { Venn }
 
@@ -54,7 +55,9 @@ pub view LinkForm(id: LinkId? = none, from: MeaningId? = none, to: MeaningId? = 
   var problem: Text? = none
   var is_asking = false
   var is_adding_meaning = false
+  var is_giving_reason = false
   live is_searching = (@typed_from else "") != "" or (@typed_to else "") != ""
+  live is_changed = @entered != @as_opened or @is_searching
   live sources = notebook.web.links.values().reversed().map(it => "{it.source}")
 
   fn save() {
@@ -84,10 +87,28 @@ pub view LinkForm(id: LinkId? = none, from: MeaningId? = none, to: MeaningId? = 
     on.close()
   }
 
+  fn restore() {
+    editing.restore(@original else return) catch refusal {
+      @problem = editing.explain(refusal)
+      return
+    }
+
+    note_new_reason()
+  }
+
+  // Setting aside or restoring saves nothing that she has typed here, so the form stays open if
+  // there's any. It takes up only the reason, so Save still notices another tab's edit.
+  fn note_new_reason() {
+    if not @is_changed { return on.close() }
+    seen = copy (@original else return)
+    now = notebook.web.links.get(seen.id) else return
+    @original = SeenLink { ..seen, link: Link { ..seen.link, reason: now.reason } }
+  }
+
   <FormFrame
     title={if id is none { "Link two meanings" } else { "Edit this link" }}
     problem={@problem}
-    is_changed={@entered != @as_opened or @is_searching}
+    is_changed={@is_changed}
     is_asking={edit @is_asking}
     can_delete={id is not none}
     on.save={save()}
@@ -129,7 +150,13 @@ pub view LinkForm(id: LinkId? = none, from: MeaningId? = none, to: MeaningId? = 
       "Where they differ (optional, quoted in notes)"
       <textarea value={edit @entered.remark}></textarea>
     </label>
+    if @original is some(seen) {
+      <Standing link={seen.link} on.give_reason={@is_giving_reason = true} on.restore={restore()}/>
+    }
   </FormFrame>
+  if @is_giving_reason and @original is some(seen) {
+    <ReasonForm seen={seen} on.save={note_new_reason()} on.close={@is_giving_reason = false}/>
+  }
   if @is_adding_meaning {
     <MeaningForm
       id={none}
@@ -143,6 +170,23 @@ pub view LinkForm(id: LinkId? = none, from: MeaningId? = none, to: MeaningId? = 
       on.close={@is_adding_meaning = false}
     />
   }
+}
+
+// Whether the link is in force, and the ways to change that.
+view Standing(link: Link, on.give_reason, on.restore) {
+  <div class="standing">
+    if link.reason is some(reason) {
+      <p><span class="tag" data-tone="warning">"set aside"</span> " {reason}"</p>
+    }
+    <div class="row">
+      <button type="button" class="small" on.click={on.give_reason()}>
+        if link.is_aside() { "Change the reason" } else { "Set this link aside" }
+      </button>
+      if link.is_aside() {
+        <button type="button" class="small" on.click={on.restore()}>"Restore this link"</button>
+      }
+    </div>
+  </div>
 }
 
 view RelationChoice(edit chosen: Relation?) {

@@ -1,0 +1,157 @@
+import test_tabs { css, open_tab }
+import ../page_helpers {
+  downloaded, edit_link, give_reason, open_backup, open_contradictions, open_screen, pick, reasons,
+  set_aside, stops, text_of,
+}
+
+with test_tabs
+
+const glossary_link = "notario (Spain) is equal to notary public (United States)"
+const confusion = "It confuses two professions"
+
+test "setting a link aside from a contradiction settles it, and keeps the link" {
+  tab = open_tab("/")
+  open_contradictions(tab)
+  expect tab.count(css(".dispute button", text: "Set aside")) == 3
+  tab.click("Set aside: {glossary_link}")
+  expect tab.is_visible("{glossary_link} [Sample agency glossary].")
+  give_reason(tab, " {confusion} ")
+  expect tab.count(css(".dispute")) == 0 and tab.count(css("dialog[open]")) == 0
+  expect tab.is_visible("That leaves out what you’ve set aside, which the Links screen lists.")
+  expect reasons(tab) == ["set aside {confusion}"] and tab.count(css("tbody button")) == 15
+}
+
+test "a blank reason is refused" {
+  tab = open_tab("/")
+  set_aside(tab, glossary_link, each("", "   ", "\u{a0}\u{200b}"))
+  expect tab.is_visible("Give a reason. It can’t be blank.") and tab.is_disabled("Undo")
+}
+
+test "setting aside, changing the reason and restoring are each one step for Undo" {
+  tab = open_tab("/")
+  before = downloaded(tab)
+  set_aside(tab, glossary_link, "Checking")
+  edit_link(tab, glossary_link)
+  tab.click("Change the reason")
+  expect tab.value("Reason") == "Checking"
+  give_reason(tab, confusion)
+  edit_link(tab, glossary_link)
+  expect text_of(tab, ".standing p") == "set aside {confusion}"
+  tab.click("Restore this link")
+  expect tab.is_visible("Restored the link, but it conflicts with others. See Contradictions.")
+  expect downloaded(tab) == before
+
+  tab.click("Undo")
+  expect reasons(tab) == ["set aside {confusion}"]
+  tab.click("Undo")
+  expect reasons(tab) == ["set aside Checking"]
+  tab.click("Undo")
+  expect reasons(tab) == [] and tab.is_disabled("Undo")
+}
+
+test "the trail ends before a link that's set aside, though nothing disputed it" {
+  tab = open_tab("/")
+  tab.click("Edit: robo (Mexico) is equal to vol (France)")
+  tab.click("Set this link aside")
+  give_reason(tab, "Too loose")
+  expect stops(tab) == ["hurto (Spain)", "robo (Mexico)"]
+  expect text_of(tab, ".choice .term") == "robo (Spain)"
+  expect tab.count(css(".web .equal")) == 2 and tab.count(css(".web .line")) == 11
+
+  pick(tab, "Last term", "theft")
+  (hurto, theft) = ("“hurto” (Spain)", "“theft” (England and Wales)")
+  expect text_of(tab, ".opening")
+    == "Translator’s note: {hurto} and {theft} are not equivalent: {theft} covers cases that "
+      + "{hurto} does not. The sources cited do not establish that they share any case."
+  expect tab.count(css("blockquote li")) == 4
+}
+
+test "a link stays aside through a reload, a backup and an edit" {
+  tab = open_tab("/")
+  set_aside(tab, glossary_link, confusion)
+  tab.reload()
+  expect reasons(tab) == ["set aside {confusion}"]
+
+  saved = downloaded(tab)
+  tab.click("Start my own web")
+  tab.click("Replace")
+  open_backup(tab, saved.replace(confusion, " "))
+  expect tab.has_text(css(".toast"), "Nothing was changed.") and tab.is_visible("Your web is empty")
+  open_backup(tab, saved)
+  expect reasons(tab) == ["set aside {confusion}"]
+
+  edit_link(tab, glossary_link)
+  tab.type("Where they differ (optional, quoted in notes)", "A false friend.")
+  tab.click("Save")
+  expect tab.has_text(css("tbody tr", showing: confusion), "A false friend.")
+}
+
+test "setting aside or restoring neither saves nor loses what she has typed in the link's form" {
+  tab = open_tab("/")
+  edit_link(tab, glossary_link)
+  tab.type("Who says so", "My reading")
+  tab.click("Set this link aside")
+  give_reason(tab, confusion)
+  expect text_of(tab, ".standing p") == "set aside {confusion}"
+  is_restored = each(true, false)
+  if is_restored { tab.click("Restore this link") }
+  expect tab.value("Who says so") == "My reading"
+  expect tab.stored(:unsent, "web")?.contains("My reading") == false
+
+  tab.click("Save")
+  expect tab.has_text(
+    css("tbody tr", showing: "My reading"),
+    if is_restored { "in force" } else { confusion },
+  )
+}
+
+test "Escape asks before it discards a reason" {
+  tab = open_tab("/")
+  edit_link(tab, glossary_link)
+  tab.click("Set this link aside")
+  tab.type("Reason", confusion)
+  tab.press("escape")
+  tab.click("Keep editing")
+  expect tab.value("Reason") == confusion
+  tab.press("escape")
+  tab.click("Discard")
+  expect tab.count(css("dialog[open]")) == 1 and tab.is_disabled("Undo")
+}
+
+test "a form that was open while another tab set its link aside changes nothing" {
+  (tab, other) = (open_tab("/"), open_tab("/"))
+  edit_link(tab, glossary_link)
+  set_aside(other, glossary_link, confusion)
+  button = each("Save", "Delete", "Set this link aside")
+  tab.click(button)
+  if button == "Set this link aside" { give_reason(tab, "Checking") }
+  expect tab.has_text(css("dialog .alert"), "has been changed in another tab")
+  expect reasons(other) == ["set aside {confusion}"]
+}
+
+test "a link isn't restored, or given another reason, once another tab has edited it" {
+  (tab, other) = (open_tab("/"), open_tab("/"))
+  set_aside(tab, glossary_link, confusion)
+  edit_link(tab, glossary_link)
+  edit_link(other, glossary_link)
+  other.click("overlapping")
+  other.click("Save")
+  button = each("Restore this link", "Change the reason")
+  tab.click(button)
+  if button == "Change the reason" { give_reason(tab, "Checking") }
+  expect tab.has_text(css("dialog .alert"), "has been changed in another tab")
+  expect reasons(other) == ["set aside {confusion}"]
+}
+
+test "a reason that she's typing outlasts the deletion of the link's meaning in another tab" {
+  (tab, other) = (open_tab("/"), open_tab("/"))
+  open_contradictions(tab)
+  tab.click("Set aside: {glossary_link}")
+  open_screen(other, "Meanings")
+  other.click("Edit notario (Spain)")
+  other.click("Delete")
+  other.click("Delete them")
+  give_reason(tab, confusion)
+  expect tab.is_visible("That link has been deleted in another tab.")
+  expect tab.value("Reason") == confusion
+}
