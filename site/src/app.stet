@@ -20,6 +20,9 @@ import ./web { Web }
 // Deleting a meaning takes links with it only after she has answered yes.
 claim before Web.remove_meaning(_, _, agreed) { agreed.is_empty() or dialog.confirm returned true }
 
+// Nor is a whole source set aside or restored without one.
+claim before Web.set_source_reason(_, _, _, _) { dialog.confirm returned true }
+
 view Page() {
   <div class="page">
     <header class="masthead">
@@ -74,7 +77,7 @@ view OpenForm() {
     />
     some(:new_link(from, to)) => <LinkForm from={from} to={to} on.close={editing.close()}/>
     some(:link(id)) => <LinkForm id={id} on.close={editing.close()}/>
-    some(:reason(seen)) => <ReasonForm seen={seen} on.close={editing.close()}/>
+    some(:reason(seen)) => <ReasonForm subject={:link(seen)} on.close={editing.close()}/>
     none => {}
   }
 }

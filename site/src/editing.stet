@@ -12,6 +12,9 @@ pub type Form =
   | link(LinkId)
   | reason(SeenLink)
 
+// What she's giving a reason to set aside.
+pub type Subject = link(SeenLink) | source(Text)
+
 pub var open_form: Form? = none
 
 pub fn open(form: Form) {
@@ -27,6 +30,7 @@ pub table explain(refusal: Refusal) -> Str {
   :meaning_has_changed    => "That meaning has been changed in another tab. Cancel to see it as it is now."
   :link_has_changed       => "That link has been changed in another tab. Cancel to see it as it is now."
   :its_links_have_changed => "That meaning’s links have been changed in another tab."
+  :source_has_changed => "That source’s links have been changed in another tab, so nothing was changed here."
   :end_has_changed        => "One of these meanings has been changed in another tab. Choose it again."
   :linked_to_itself       => "Choose two different meanings."
 }
@@ -95,6 +99,44 @@ pub fn set_aside(seen: SeenLink, reason: Filled) {
 pub fn restore(seen: SeenLink) {
   notebook.change(it => it.set_reason(seen, none))
   report_on(seen.id, "Restored the link")
+}
+
+// Asks first, and returns false if she declines.
+pub fn set_source_aside(source: Text, reason: Filled) -> Bool {
+  notebook.catch_up()
+  links = notebook.web.links_by(source)
+  count = links.count((_, link) => not link.is_aside()).with_noun("link", "links")
+  if not await dialog.confirm(
+    "Set aside {count} by “{source}”?",
+    detail: "Any that are already aside keep their own reasons, and links that you record later will be in force.",
+    accept: "Set them aside",
+    decline: "Leave them in force",
+  ) {
+    return false
+  }
+
+  notebook.change(it => it.set_source_reason(source, links, reason))
+  toasts.show("Set {count} aside.")
+  true
+}
+
+// Asks first, and returns false if she declines.
+pub fn restore_source(source: Text) -> Bool {
+  notebook.catch_up()
+  links = notebook.web.links_by(source)
+  count = links.count((_, link) => link.is_aside()).with_noun("link", "links")
+  if not await dialog.confirm(
+    "Restore {count} by “{source}”?",
+    detail: "Your reasons for setting them aside won’t be kept.",
+    accept: "Restore them",
+    decline: "Leave them aside",
+  ) {
+    return false
+  }
+
+  notebook.change(it => it.set_source_reason(source, links, none))
+  toasts.show("Restored {count}.")
+  true
 }
 
 fn report_on(saved: LinkId, done: Str) {

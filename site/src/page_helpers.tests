@@ -31,12 +31,12 @@ pub fn downloaded(tab: BrowserTab) -> Text {
   tab.downloads().last()?.text() else panic("nothing was downloaded")
 }
 
-pub fn link(tab: BrowserTab, from: Str, relation: Str, to: Str) {
+pub fn link(tab: BrowserTab, from: Str, relation: Str, to: Str, source: Str = "My reading") {
   tab.click("New link")
   pick(tab, "This meaning", from)
   pick(tab, "Compared with", to)
   tab.click(relation)
-  tab.type("Who says so", "My reading")
+  tab.type("Who says so", source)
   tab.click("Save")
 }
 
@@ -74,4 +74,11 @@ pub fn set_aside(tab: BrowserTab, statement: Str, reason: Str) {
 pub fn reasons(tab: BrowserTab) -> List<Text> {
   open_screen(tab, "Links")
   tab.texts(css("tbody td:nth-child(6)")).filter(status => status != "in force")
+}
+
+// Goes as far as the question.
+pub fn ask_to_set_source_aside(tab: BrowserTab, statement: Str, reason: Str) {
+  edit_link(tab, statement)
+  tab.click("Set its whole source aside")
+  give_reason(tab, reason)
 }

@@ -30,6 +30,7 @@ pub type Refusal =
   | meaning_has_changed
   | link_has_changed
   | its_links_have_changed
+  | source_has_changed
   | end_has_changed
   | linked_to_itself
 
@@ -212,6 +213,36 @@ pub fn Web.set_reason(edit self, seen: SeenLink, reason: Filled?) {
 
   @check_link(seen)
   @links[seen.id] = Link { ..seen.link, reason }
+}
+
+pub fn Web.links_by(self, source: Str) -> Links {
+  claim every id, link in result { @links.get(id) == link and link.source == source }
+  claim every id, link in @links { if link.source == source { result.get(id) == link } }
+
+  @links.filter((_, link) => link.source == source)
+}
+
+// Sets aside each of the source's links that's in force. With no reason, it restores them all.
+// `agreed` has the source's links as they were when she was asked.
+pub fn Web.set_source_reason(edit self, source: Str, agreed: Links, reason: Filled?) {
+  claim succeeds == ((old self).links_by(source) == agreed)
+  claim if fails { identical(self, old self) }
+  claim say_the_same(self, old self)
+  claim every id, link in old @links {
+    if succeeds and link.source == source and (link.reason is none or reason is none) {
+      @links[id].reason == reason
+    } else {
+      @links[id] == link
+    }
+  }
+
+  // No link changes that she wasn't asked about, or that has been edited since.
+  claim every id, link in old @links { @links.get(id) == link or agreed.get(id) == link }
+
+  if @links_by(source) != agreed { fail Refusal.source_has_changed }
+  for id, link in agreed {
+    if not link.is_aside() or reason is none { @links[id] = Link { ..link, reason } }
+  }
 }
 
 pub fn Web.remove_link(edit self, seen: SeenLink) {

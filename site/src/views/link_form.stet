@@ -1,6 +1,6 @@
 import icons { Icon }
 import unicode
-import ../editing
+import ../editing { Subject }
 import ../link { Filled, Link, LinkId, MeaningId }
 import ../notebook
 import ../relation { Relation }
@@ -55,7 +55,7 @@ pub view LinkForm(id: LinkId? = none, from: MeaningId? = none, to: MeaningId? = 
   var problem: Text? = none
   var is_asking = false
   var is_adding_meaning = false
-  var is_giving_reason = false
+  var setting_aside: Subject? = none
   live is_searching = (@typed_from else "") != "" or (@typed_to else "") != ""
   live is_changed = @entered != @as_opened or @is_searching
   live sources = notebook.web.links.values().reversed().map(it => "{it.source}")
@@ -94,6 +94,17 @@ pub view LinkForm(id: LinkId? = none, from: MeaningId? = none, to: MeaningId? = 
     }
 
     note_new_reason()
+  }
+
+  action restore_source(source: Text) {
+    skip if running
+
+    is_restored = await editing.restore_source(source) catch refusal {
+      @problem = editing.explain(refusal)
+      return
+    }
+
+    if is_restored { note_new_reason() }
   }
 
   // Setting aside or restoring saves nothing that she has typed here, so the form stays open if
@@ -151,11 +162,16 @@ pub view LinkForm(id: LinkId? = none, from: MeaningId? = none, to: MeaningId? = 
       <textarea value={edit @entered.remark}></textarea>
     </label>
     if @original is some(seen) {
-      <Standing link={seen.link} on.give_reason={@is_giving_reason = true} on.restore={restore()}/>
+      <Standing
+        seen={seen}
+        on.set_aside={@setting_aside = value}
+        on.restore={restore()}
+        on.restore_source={restore_source(seen.link.source)}
+      />
     }
   </FormFrame>
-  if @is_giving_reason and @original is some(seen) {
-    <ReasonForm seen={seen} on.save={note_new_reason()} on.close={@is_giving_reason = false}/>
+  if @setting_aside is some(subject) {
+    <ReasonForm subject={subject} on.save={note_new_reason()} on.close={@setting_aside = none}/>
   }
   if @is_adding_meaning {
     <MeaningForm
@@ -173,17 +189,31 @@ pub view LinkForm(id: LinkId? = none, from: MeaningId? = none, to: MeaningId? = 
 }
 
 // Whether the link is in force, and the ways to change that.
-view Standing(link: Link, on.give_reason, on.restore) {
+view Standing(seen: SeenLink, on.set_aside: Subject, on.restore, on.restore_source) {
+  live by_source = notebook.web.links_by(seen.link.source)
+
+  link = seen.link
+
   <div class="standing">
     if link.reason is some(reason) {
       <p><span class="tag" data-tone="warning">"set aside"</span> " {reason}"</p>
     }
     <div class="row">
-      <button type="button" class="small" on.click={on.give_reason()}>
+      <button type="button" class="small" on.click={on.set_aside(:link(seen))}>
         if link.is_aside() { "Change the reason" } else { "Set this link aside" }
       </button>
       if link.is_aside() {
         <button type="button" class="small" on.click={on.restore()}>"Restore this link"</button>
+      }
+      if @by_source.any((_, other) => not other.is_aside()) {
+        <button type="button" class="small" on.click={on.set_aside(:source(link.source))}>
+          "Set its whole source aside"
+        </button>
+      }
+      if @by_source.any((_, other) => other.is_aside()) {
+        <button type="button" class="small" on.click={on.restore_source()}>
+          "Restore its whole source"
+        </button>
       }
     </div>
   </div>

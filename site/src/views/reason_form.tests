@@ -1,7 +1,7 @@
 import test_tabs { css, open_tab }
 import ../page_helpers {
-  downloaded, edit_link, give_reason, open_backup, open_contradictions, open_screen, pick, reasons,
-  set_aside, stops, text_of,
+  ask_to_set_source_aside, downloaded, edit_link, give_reason, link, open_backup,
+  open_contradictions, open_screen, pick, reasons, set_aside, stops, text_of,
 }
 
 with test_tabs
@@ -154,4 +154,92 @@ test "a reason that she's typing outlasts the deletion of the link's meaning in 
   give_reason(tab, confusion)
   expect tab.is_visible("That link has been deleted in another tab.")
   expect tab.value("Reason") == confusion
+}
+
+const theft_link = "theft (England and Wales) is broader than vol (France)"
+
+test "a whole source is set aside and restored in one step each, and earlier reasons stay" {
+  tab = open_tab("/")
+  before = downloaded(tab)
+  set_aside(tab, theft_link, "Checking")
+  open_screen(tab, "Meanings")
+  tab.click("Edit theft (England and Wales)")
+  tab.click("Delete")
+  expect tab.is_visible("Delete theft (England and Wales) and its 3 links?")
+  tab.click("Keep them")
+  tab.click("Cancel")
+
+  ask_to_set_source_aside(tab, theft_link, "Old edition")
+  expect tab.is_visible("Set aside 7 links by “Sample handbook”?")
+  tab.click("Set them aside")
+  expect reasons(tab).sorted()
+    == ["set aside Checking"] + List<Text>.filled(7, "set aside Old edition")
+  expect tab.has_text(css("tbody tr", showing: "lawfully"), "Checking")
+
+  edit_link(tab, theft_link)
+  expect not tab.is_visible("Set its whole source aside")
+  tab.click("Restore its whole source")
+  expect tab.is_visible("Restore 8 links by “Sample handbook”?")
+  tab.click("Restore them")
+  expect tab.count(css("dialog[open]")) == 0 and downloaded(tab) == before
+
+  tab.click("Undo")
+  expect reasons(tab).size == 8
+  tab.click("Undo")
+  expect reasons(tab) == ["set aside Checking"]
+}
+
+test "declining the question about a source changes nothing, and keeps her reason" {
+  tab = open_tab("/")
+  ask_to_set_source_aside(tab, theft_link, "Old edition")
+  tab.click("Leave them in force")
+  expect tab.value("Reason") == "Old edition" and tab.is_disabled("Undo")
+
+  tab.click("Set aside")
+  tab.click("Set them aside")
+  edit_link(tab, theft_link)
+  tab.click("Restore its whole source")
+  tab.click("Leave them aside")
+  tab.click("Cancel")
+  expect reasons(tab).size == 8
+}
+
+test "nothing changes if another tab changes the source's links while she's asked" {
+  set_time_limit(2m)
+  (tab, other) = (open_tab("/"), open_tab("/"))
+  is_restoring = each(false, true)
+  if is_restoring {
+    set_aside(tab, theft_link, "Checking")
+    edit_link(tab, theft_link)
+    tab.click("Restore its whole source")
+  } else {
+    ask_to_set_source_aside(tab, theft_link, "Old edition")
+  }
+
+  hurto_link = "hurto (Spain) is distinct from robo (Spain)"
+  match each("record", "edit", "delete", "set aside") {
+    "record" => link(other, "robo argentina", "equal", "robo spain", source: "Sample handbook")
+    "set aside" => set_aside(other, hurto_link, "Doubtful")
+    change => {
+      edit_link(other, hurto_link)
+      other.type("Where they differ (optional, quoted in notes)", "Force.")
+      other.click(if change == "edit" { "Save" } else { "Delete" })
+    }
+  }
+
+  theirs = other.stored(:unsent, "web")
+  tab.click(if is_restoring { "Restore them" } else { "Set them aside" })
+  expect tab.is_visible(
+    "That source’s links have been changed in another tab, so nothing was changed here."
+  )
+  expect other.stored(:unsent, "web") == theirs
+}
+
+test "a source is set aside though another tab records a link by one that reads almost the same" {
+  (tab, other) = (open_tab("/"), open_tab("/"))
+  ask_to_set_source_aside(tab, theft_link, "Old edition")
+  source = each("sample handbook", "Sample handbook, p. 4")
+  link(other, "robo argentina", "equal", "robo spain", source: source)
+  tab.click("Set them aside")
+  expect reasons(other).size == 8 and other.count(css("tbody button")) == 16
 }
