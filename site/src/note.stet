@@ -8,7 +8,10 @@ import ./coverage {
 import ./finding { Finding }
 import ./link { LinkId, Links }
 import ./names { Name, Names }
-import ./note_phrases { Excess, Language, Stance, defines, link_phrase, opening }
+import ./note_phrases {
+  Excess, Language, Stance, defines, link_phrase, not_followed_heading, opening, reason_label,
+}
+import ./overruled { overruled_by }
 import ./relation { Possible, Relation }
 import ./routes { Network }
 import ./web { Meaning, Web }
@@ -16,7 +19,13 @@ import ./web { Meaning, Web }
 part proofs/note
 
 // The basis has a line for each recorded link that the note rests on.
-pub data Note { language: Language, opening: Text, definitions: Text, basis: List<Text> }
+pub data Note {
+  language: Language,
+  opening: Text,
+  definitions: Text,
+  basis: List<Text>,
+  not_followed: List<Text>,
+}
 
 pub fn stance_on(finding: Finding) -> Stance {
   // A note never vouches for a relation while the trail is disputed, or another is still possible.
@@ -59,7 +68,19 @@ fn excess_in(possible: Possible) -> Excess {
   if possible.has(:narrower) { :last } else if possible.has(:broader) { :first } else { :each }
 }
 
-pub fn draft_note(web: Web, names: Names, finding: Finding, language: Language) -> Note {
+// The set-aside links that the note owns up to. One on a disputed trail asserts nothing, so it has
+// overruled nothing.
+pub fn links_not_followed(finding: Finding, whole: Network) -> List<LinkId> {
+  if finding.disputes.is_empty() { overruled_by(cited_links(finding), whole) } else { [] }
+}
+
+pub fn draft_note(
+  web: Web,
+  names: Names,
+  finding: Finding,
+  overruled: [LinkId],
+  language: Language,
+) -> Note {
   claim result.opening == opening(
     language,
     stance_on(finding),
@@ -67,6 +88,7 @@ pub fn draft_note(web: Web, names: Names, finding: Finding, language: Language) 
     quoted(names[finding.trail.end], language),
   )
   claim result.basis == cited_links(finding).map(id => citation(web, names, id, language))
+  claim result.not_followed == overruled.map(id => overruling(web, names, id, language))
 
   (first, last) = (finding.trail.start, finding.trail.end)
   stance = stance_on(finding)
@@ -82,12 +104,15 @@ pub fn draft_note(web: Web, names: Names, finding: Finding, language: Language) 
       .map(id => definition(web.meaning(id), names[id], language))
       .join(" "),
     basis: cited_links(finding).map(id => citation(web, names, id, language)),
+    not_followed: overruled.map(id => overruling(web, names, id, language)),
   }
 }
 
 pub fn Note.text(self) -> Text {
   var text = "{@language.heading} {@opening} {@definitions}\n\n{@language.basis}"
   for i, line in @basis { text.add("\n{i + 1}. {line}") }
+  if not @not_followed.is_empty() { text.add("\n\n{not_followed_heading(@language)}") }
+  for i, line in @not_followed { text.add("\n{i + 1}. {line}") }
   text
 }
 
@@ -138,6 +163,11 @@ fn citation(web: Web, names: Names, id: LinkId, language: Language) -> Text {
   (from, to) = (quoted(names[link.from], language), quoted(names[link.to], language))
   line = "{from} {link_phrase(language, link.relation)} {to} [{link.source}]."
   if link.remark.is_blank() { line } else { "{line} {with_full_stop(link.remark)}" }
+}
+
+fn overruling(web: Web, names: Names, id: LinkId, language: Language) -> Text {
+  reason = web.link(id).reason else panic("a link that's in force was overruled")
+  "{citation(web, names, id, language)} {reason_label(language)} {with_full_stop(reason)}"
 }
 
 fn with_full_stop(sentence: Str) -> Text {

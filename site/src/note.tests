@@ -11,7 +11,7 @@ import ./web { SeenLink }
 fn note_after(steps: [Relation], language: Language) -> Note {
   web = web_of(steps.size + 1, List.filled_by(steps.size, i => (i, steps[i], i + 1)))
   trail = follow(web.links, web.meanings.keys()[0], web.links.keys())
-  draft_note(web, names_in(web), Finding(trail, Network(web.links), []), language)
+  draft_note(web, names_in(web), Finding(trail, Network(web.links), []), [], language)
 }
 
 const openings: List<(List<Relation>, Text, Text)> = [
@@ -84,12 +84,12 @@ test "two routes together can show that each term covers cases that the other do
   network = Network(web.links)
   trail = follow(web.links, ids[0], web.links.keys()[..2])
   finding = Finding(trail, network, find_contradictions(network))
-  note = draft_note(web, names_in(web), finding, :english)
+  note = draft_note(web, names_in(web), finding, [], :english)
   expect note.opening
     == "“A” (Spain) and “C” (Ireland) are not equivalent: each covers cases "
       + "that the other does not. The sources cited do not establish that they share any case."
   expect note.basis.size == 4
-  expect draft_note(web, names_in(web), finding, :spanish).opening
+  expect draft_note(web, names_in(web), finding, [], :spanish).opening
     == "«A» (España) y «C» (Irlanda) no son equivalentes: cada término abarca supuestos ajenos al "
       + "otro. Las fuentes citadas no acreditan que compartan supuesto alguno."
 }
@@ -119,7 +119,7 @@ test "on any trail, a note says what the undisputed links show, and its sources 
 
   for path in paths(facts, 0, 1) {
     trail = follow(web.links, web.meanings.keys()[0], path.map(at => web.links.keys()[at]))
-    note = draft_note(web, names_in(web), Finding(trail, network, contradictions), :english)
+    note = draft_note(web, names_in(web), Finding(trail, network, contradictions), [], :english)
     books = List.filled_by(facts.size, at => Int(at))
     cited = facts_at(facts, books.filter(at => note.text().contains("[Book {at}]")))
 
@@ -141,7 +141,7 @@ test "a note cites both routes when it takes both, and no link beside them" {
     (0, :broader, 4), (4, :distinct, 3),
   ])
   trail = follow(web.links, web.meanings.keys()[0], web.links.keys()[..2])
-  note = draft_note(web, names_in(web), Finding(trail, Network(web.links), []), :english)
+  note = draft_note(web, names_in(web), Finding(trail, Network(web.links), []), [], :english)
   expect note.opening.contains("match only in part")
   expect note.basis == [
     "“t0” (Quebec) is broader than “t1” (Quebec) [Book 0].",
@@ -179,7 +179,8 @@ test "a note quotes the remark of each link that it cites, and only right after 
   contradictions = find_contradictions(network)
   for path in paths(facts, 0, 1) {
     trail = follow(web.links, web.meanings.keys()[0], path.map(at => web.links.keys()[at]))
-    text = draft_note(web, names_in(web), Finding(trail, network, contradictions), language).text()
+    text =
+      draft_note(web, names_in(web), Finding(trail, network, contradictions), [], language).text()
     for at in 0..facts.size {
       expect not text.replace("[Book {at}]. Remark {at}.", "").contains("Remark {at}.")
       expect text.contains("Remark {at}.") == text.contains("[Book {at}]")

@@ -100,3 +100,13 @@ pub table link_phrase(language: Language, relation: Relation) -> Str {
   :spanish | :overlapping => "coincide en parte con"
   :spanish | :distinct    => "es distinto de"
 }
+
+pub table not_followed_heading(language: Language) -> Str {
+  :english => "Sources not followed:"
+  :spanish => "Fuentes no seguidas:"
+}
+
+pub table reason_label(language: Language) -> Str {
+  :english => "Reason:"
+  :spanish => "Motivo:"
+}

@@ -38,6 +38,17 @@ pub fn Network.new(links: Links) -> Network {
   Network { links, exits }
 }
 
+// The links that are left may change their order.
+pub fn Network.remove(edit self, id: LinkId) {
+  claim every other: LinkId {
+    @links.get(other) == if other == id { none } else { (old @links).get(other) }
+  }
+
+  link = @links.swap_remove(id) else return
+  if edit @exits.get(link.from) is some(hops) { hops.retain(hop => hop.link != id) }
+  if edit @exits.get(link.to) is some(hops) { hops.retain(hop => hop.link != id) }
+}
+
 pub fn Network.hops_from(self, meaning: MeaningId) -> [Hop] {
   claim every hop: Hop {
     result.has(hop) == (hop.from == meaning and hop.is_recorded_in(@links))

@@ -1,6 +1,7 @@
 // The main screen, where she moves from term to term.
 import ../chain { Chain }
 import ../finding { Finding }
+import ../note { links_not_followed }
 import ../notebook
 import ../trail
 import ./disputes { Dispute }
@@ -15,6 +16,7 @@ import ./verdict { Verdict }
 
 pub view Explorer(chain: Chain) {
   live finding = Finding(chain, notebook.network, notebook.contradictions)
+  live overruled = links_not_followed(@finding, notebook.whole_network)
 
   <div class="explorer">
     <div class="column">
@@ -23,13 +25,13 @@ pub view Explorer(chain: Chain) {
         <WebMap chain={chain}/>
       </section>
       <Onward chain={chain}/>
-      if not chain.hops.is_empty() { <NoteDraft finding={@finding}/> }
+      if not chain.hops.is_empty() { <NoteDraft finding={@finding} overruled={@overruled}/> }
     </div>
     <div class="column">
       if chain.hops.is_empty() {
         <Trailhead chain={chain}/>
       } else {
-        <Verdict chain={chain}/>
+        <Verdict chain={chain} overruled_count={@overruled.size}/>
         <Steps chain={chain}/>
         for dispute in @finding.disputes key dispute.link { <Dispute contradiction={dispute}/> }
         if not @finding.other_routes.is_empty() { <OtherRoutes finding={@finding}/> }

@@ -10,5 +10,5 @@ blockquote {
   font: 1.05rem / 1.5 var(--font-heading);
 }
 
-.basis { font-size: 0.92rem }
-.basis ol, .basis li { margin: 0 }
+.basis, .not-followed { font-size: 0.92rem }
+ol, li { margin: 0 }

@@ -2,8 +2,9 @@ import icons { Icon }
 import storage
 import widgets/toasts
 import ../finding { Finding }
+import ../link { LinkId }
 import ../note { draft_note }
-import ../note_phrases { Language }
+import ../note_phrases { Language, not_followed_heading }
 import ../notebook
 
 live language = storage.slot("note-language", Language.english)
@@ -18,8 +19,8 @@ action copy_note(text: Text) {
   }
 }
 
-pub view NoteDraft(finding: Finding) {
-  live draft = draft_note(notebook.web, notebook.names, finding, @language.value)
+pub view NoteDraft(finding: Finding, overruled: [LinkId]) {
+  live draft = draft_note(notebook.web, notebook.names, finding, overruled, @language.value)
 
   <section class="note panel" aria-labelledby="note-title">
     <header>
@@ -42,6 +43,14 @@ pub view NoteDraft(finding: Finding) {
           for i, line in @draft.basis key i { <li>{line}</li> }
         </ol>
       </div>
+      if not @draft.not_followed.is_empty() {
+        <div class="not-followed">
+          <strong>{not_followed_heading(@draft.language)}</strong>
+          <ol>
+            for i, line in @draft.not_followed key i { <li>{line}</li> }
+          </ol>
+        </div>
+      }
     </blockquote>
   </section>
 }

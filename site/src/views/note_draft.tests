@@ -1,5 +1,8 @@
 import test_tabs { css, open_tab }
-import ../page_helpers { compare, hop_to, open_contradictions, save_meaning, stops, text_of }
+import ../page_helpers {
+  ask_to_set_source_aside, compare, edit_link, hop_to, link, open_contradictions, open_screen,
+  reasons, save_meaning, set_aside, stops, text_of,
+}
 
 with test_tabs
 
@@ -110,4 +113,103 @@ test "the note doesn't say that two terms differ while they may be equal" {
   tab = open_tab("/")
   compare(tab, "robo con violencia", "robo con fuerza")
   expect tab.has_text(css(".opening"), "do not establish any correspondence")
+}
+
+const glossary_link = "notario (Spain) is equal to notary public (United States)"
+const dictionary_link = "notaire (France) overlaps notary public (United States)"
+
+test "the note and the verdict own up to the link that she overruled, where it matters" {
+  tab = open_tab("/")
+  set_aside(tab, glossary_link, "It confuses two professions")
+  open_screen(tab, "Trail")
+  expect text_of(tab, ".conclusion") == "hurto (Spain) is narrower than theft (England and Wales)"
+  tab.click("Copy note")
+  expect tab.copied()?.contains("not followed") == false
+  expect tab.count(css(".not-followed, .overruled")) == 0
+
+  line = "“notario” (Spain) is equal to “notary public” (United States) [Sample agency glossary]. "
+    + "Reason: It confuses two professions."
+  compare(tab, "notario", "notaire")
+  expect text_of(tab, ".not-followed li") == line
+
+  compare(tab, "notario", "notary")
+  expect text_of(tab, ".headline") == "This chain supports a translation with a note"
+  expect tab.has_text(css(".opening"), "match only in part") and tab.count(css(".basis li")) == 2
+  expect text_of(tab, ".overruled")
+    == "1 link wasn’t followed. The note says what you set aside, and why."
+  expect text_of(tab, ".not-followed :is(strong, li)") == "Sources not followed: | {line}"
+  tab.click("Copy note")
+  expect tab.copied()?.ends_with("be a jurist.\n\nSources not followed:\n1. {line}") == true
+
+  spanish = "«notario» (España) equivale a «notary public» (Estados Unidos) "
+    + "[Sample agency glossary]. Motivo: It confuses two professions."
+  tab.click("Español")
+  expect text_of(tab, ".not-followed :is(strong, li)") == "Fuentes no seguidas: | {spanish}"
+  tab.click("Copy note")
+  expect tab.copied()?.ends_with("\n\nFuentes no seguidas:\n1. {spanish}") == true
+}
+
+test "a link that wasn't followed is quoted with its remark, until she restores it" {
+  tab = open_tab("/")
+  set_aside(tab, dictionary_link, each("Out of date", "Out of date."))
+  open_screen(tab, "Trail")
+  compare(tab, "notario", "notary")
+  expect text_of(tab, ".headline") == "This chain supports a direct translation"
+  expect tab.count(css(".basis li")) == 1
+  expect text_of(tab, ".not-followed li")
+    == "“notaire” (France) overlaps “notary public” (United States) [Sample dictionary]. "
+      + "A notary public need not be a jurist. Reason: Out of date."
+
+  edit_link(tab, dictionary_link)
+  tab.click("Restore this link")
+  open_screen(tab, "Trail")
+  expect tab.count(css(".dispute")) == 1 and tab.has_text(css(".opening"), "conflict")
+  expect tab.count(css(".not-followed, .overruled")) == 0
+}
+
+test "the note on a disputed trail lists nothing, though a set-aside link contradicts it too" {
+  tab = open_tab("/")
+  link(tab, "notario", "distinct", "notary")
+  set_aside(tab, "notario (Spain) is distinct from notary public (United States)", "A slip")
+  open_screen(tab, "Trail")
+  compare(tab, "notario", "notary")
+  expect tab.has_text(css(".opening"), "conflict")
+  expect tab.count(css(".not-followed, .overruled")) == 0
+}
+
+test "the note lists links that contradict its Basis only together, and none that's idle" {
+  set_time_limit(2m)
+  tab = open_tab("/")
+  tab.click("Start my own web")
+  for (term, country) in [("A", "Spain"), ("B", "France"), ("C", "Ireland"), ("D", "Peru")] {
+    tab.click("New meaning")
+    save_meaning(tab, term, country)
+  }
+
+  link(tab, "spain", "overlapping", "ireland", source: "Treatise")
+  link(tab, "spain", "equal", "france", source: "Glossary")
+  link(tab, "france", "equal", "ireland", source: "Glossary")
+  link(tab, "ireland", "narrower", "peru", source: "Glossary")
+  ask_to_set_source_aside(tab, "A (Spain) is equal to B (France)", "Unreliable")
+  expect tab.is_visible("Set aside 3 links by “Glossary”?")
+  tab.click("Set them aside")
+
+  open_screen(tab, "Trail")
+  compare(tab, "spain", "ireland")
+  expect text_of(tab, ".basis li") == "“A” (Spain) overlaps “C” (Ireland) [Treatise]."
+  expect tab.texts(css(".not-followed li")) == [
+    "“A” (Spain) is equal to “B” (France) [Glossary]. Reason: Unreliable.",
+    "“B” (France) is equal to “C” (Ireland) [Glossary]. Reason: Unreliable.",
+  ]
+  expect tab.has_text(css(".overruled"), "2 links weren’t followed.")
+  compare(tab, "spain", "france")
+  expect tab.is_visible(
+    "Only set-aside links connect A (Spain) to B (France), so nothing can be said."
+  )
+
+  tab.click("Undo")
+  expect reasons(tab) == []
+  tab.click("Redo")
+  link(tab, "france", "distinct", "peru", source: "Glossary")
+  expect reasons(tab).size == 3 and tab.has_text(css("tbody tr", showing: "distinct"), "in force")
 }

@@ -16,7 +16,7 @@ table headline(support: Support) -> Str {
   :disputed                  => "This chain rests on a disputed link"
 }
 
-pub view Verdict(chain: Chain) {
+pub view Verdict(chain: Chain, overruled_count: Int) {
   support = judge(chain, notebook.disputed)
 
   <section class="verdict panel" aria-label="Verdict" data-tone={support.tone}>
@@ -36,6 +36,12 @@ pub view Verdict(chain: Chain) {
         {wording.advice(notebook.names, chain)}
       }
     </p>
+    if overruled_count > 0 {
+      <p class="overruled muted">
+        "{overruled_count.with_noun("link wasn’t", "links weren’t")} followed. "
+        "The note says what you set aside, and why."
+      </p>
+    }
   </section>
 }
 

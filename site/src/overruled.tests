@@ -1,0 +1,45 @@
+import random
+import ./helpers { web_of, with_aside }
+import ./path_model { Drawn, facts_at, is_in_an_impossible_loop, paths, tangle }
+import ./venn_model { Fact, can_all_be_true, facts_from, meaning_count }
+
+// Links are given by their positions among the facts.
+fn listed_for(size: Int, facts: [Fact], aside: [Int], basis: [Int]) -> List<Int> {
+  links = with_aside(web_of(size, facts), aside).links
+  ids = links.keys()
+  overruled_by(basis.map(at => ids[at]), Network(links)).map(id => Int(id) - Int(ids[0]))
+}
+
+test "the list has enough, nothing idle, and each link once in the order recorded" (
+  drawn: Drawn,
+  seed: u64,
+) {
+  facts = each(facts_from(drawn), tangle(seed))
+  var rng = random.new(seed)
+  all = List.filled_by(facts.size, at => Int(at))
+  aside = all.filter(at => rng.below(4) < if facts[at].1 == :equal { 1 } else { 3 })
+  in_force = all.filter(at => not aside.has(at))
+  undisputed =
+    in_force.filter(at => not is_in_an_impossible_loop(facts_at(facts, in_force), facts[at]))
+  basis = undisputed.filter(_ => rng.below(2) == 0)
+
+  listed = listed_for(meaning_count, facts, aside, basis)
+  expect listed == aside.filter(at => listed.has(at))
+
+  restored = facts_at(facts, all.filter(at => not listed.has(at)))
+  expect basis.all(at => not is_in_an_impossible_loop(restored, facts[at]))
+
+  loops = basis.flat_map(at => paths(facts, facts[at].0, facts[at].2).map(path => path + [at]))
+  owned = loops
+    .filter(members => members.all(at => in_force.has(at) or listed.has(at)))
+    .filter(members => not can_all_be_true(facts_at(facts, members)))
+  expect listed.all(at => owned.any(members => members.has(at)))
+}
+
+// The way round from 0 to 1 would have to pass through 2 twice.
+test "a contradiction that only hangs off the basis's loop isn't listed" {
+  facts: List<Fact> = [
+    (0, :equal, 1), (0, :equal, 2), (2, :equal, 1), (2, :equal, 3), (2, :distinct, 3),
+  ]
+  expect listed_for(4, facts, [1, 4], [0]) == []
+}
