@@ -1,4 +1,4 @@
-import ./helpers { links_of, numbers }
+import ./helpers { legal_codes, links_of, numbers }
 import ./path_model { Drawn, facts_at, is_in_an_impossible_loop, tangle }
 import ./relation { Relation }
 import ./venn_model { Fact, Number, can_all_be_true, consistent_part, facts_from }
@@ -72,23 +72,6 @@ test "twenty equal meanings aren't disputed for the contradictions that hang off
   }
 
   expect loops_in(facts).flat_map(ids => ids).sorted() == List.filled_by(40, id => Int(id))
-}
-
-// A code's headings, each with `branches` under it that are distinct from one another. Every
-// country has them all, and links each to the first country's.
-fn legal_codes(size: Int, branches: Int, countries: Int) -> List<Fact> {
-  var facts = List<Fact>()
-  for meaning in 0..size {
-    (heading, country) = (meaning / countries, meaning % countries)
-    if country > 0 { facts.push((meaning - country, :equal, meaning)) }
-    if heading == 0 { continue }
-    facts.push(((heading - 1) / branches * countries + country, :broader, meaning))
-    if country == 0 and (heading - 1) % branches > 0 {
-      facts.push((meaning - countries, :distinct, meaning))
-    }
-  }
-
-  facts
 }
 
 // Searching the whole web from each link would take minutes.

@@ -1,6 +1,7 @@
 import ./chain { Chain, follow }
 import ./link { Link, LinkId, Links, MeaningId }
 import ./relation { Relation }
+import ./venn_model { Fact }
 import ./web { Meaning, SeenLink, Web }
 
 // Each link's id is its position.
@@ -51,4 +52,21 @@ pub fn with_aside(web: Web, positions: [Int]) -> Web {
   }
 
   changed
+}
+
+// A code's headings, each with `branches` under it that are distinct from one another. Every
+// country has them all, and links each to the first country's.
+pub fn legal_codes(size: Int, branches: Int, countries: Int) -> List<Fact> {
+  var facts = List<Fact>()
+  for meaning in 0..size {
+    (heading, country) = (meaning / countries, meaning % countries)
+    if country > 0 { facts.push((meaning - country, :equal, meaning)) }
+    if heading == 0 { continue }
+    facts.push(((heading - 1) / branches * countries + country, :broader, meaning))
+    if country == 0 and (heading - 1) % branches > 0 {
+      facts.push((meaning - countries, :distinct, meaning))
+    }
+  }
+
+  facts
 }

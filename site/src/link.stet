@@ -27,6 +27,10 @@ pub fn Link.is_aside(self) -> Bool { @reason is not none }
 // A link, read in the direction that it's being followed.
 pub data Hop { link: LinkId, from: MeaningId, relation: Relation, to: MeaningId }
 
+pub fn Hop.reversed(self) -> Hop {
+  Hop { link: @link, from: @to, relation: @relation.reversed(), to: @from }
+}
+
 // Whether the hop says just what the link that it names says.
 pub fn Hop.is_recorded_in(self, links: Links) -> Bool {
   link = links.get(@link) else return false

@@ -1,6 +1,7 @@
 import random
-import ./helpers { web_of, with_aside }
+import ./helpers { legal_codes, web_of, with_aside }
 import ./path_model { Drawn, facts_at, is_in_an_impossible_loop, paths, tangle }
+import ./relation { Relation }
 import ./venn_model { Fact, can_all_be_true, facts_from, meaning_count }
 
 // Links are given by their positions among the facts.
@@ -42,4 +43,33 @@ test "a contradiction that only hangs off the basis's loop isn't listed" {
     (0, :equal, 1), (0, :equal, 2), (2, :equal, 1), (2, :equal, 3), (2, :distinct, 3),
   ]
   expect listed_for(4, facts, [1, 4], [0]) == []
+}
+
+test "one wrong link is listed alone, though links that are aside make other loops with it" {
+  facts: List<Fact> = [
+    (0, :equal, 1), (0, :distinct, 2), (2, :equal, 1), (2, :equal, 3), (3, :equal, 1),
+  ]
+  expect listed_for(4, facts, [1, 3, 4], [0]) == [1]
+}
+
+// A search for each loop would take minutes. Where the wrong links share a few meanings, so would
+// two searches that kept meeting there.
+test "among 3,000 meanings, hundreds of wrong links that are aside are listed in seconds" {
+  set_time_limit(30s)
+  spread = each(3000, 3)
+  var facts = legal_codes(3000, 4, 8), rng = random.new(1), aside = List<Int>()
+  basis = List.filled_by(10, i => Int(i) * 600)
+  for _ in 0..500 {
+    aside.push(facts.size)
+    from = rng.below(spread)
+    facts.push((from, Relation.all[rng.below(5)], (from + 1 + rng.below(2999)) % 3000))
+  }
+
+  listed = listed_for(3000, facts, aside, basis)
+  expect listed.size > 100
+  expect listed_for(3000, facts_without(facts, listed), aside[..500 - listed.size], basis) == []
+}
+
+fn facts_without(facts: [Fact], positions: [Int]) -> List<Fact> {
+  facts_at(facts, List.filled_by(facts.size, at => Int(at)).filter(at => not positions.has(at)))
 }
