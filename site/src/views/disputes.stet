@@ -1,16 +1,29 @@
 // The contradictions among her sources, each with its two sides.
 import icons { Icon }
 import ../contradictions { Contradiction }
+import ../doubts { doubts_among }
 import ../link { Hop, hop_from }
 import ../notebook
 import ../relation { Possible }
 import ../wording { summary }
-import ./grounds { Grounds }
+import ./grounds { DoubtedLinks, Grounds }
 import ./term { Term }
 import ./venn { Venn }
 
 pub view Disputes() {
+  live doubts = doubts_among(notebook.contradictions, notebook.network.links)
+
   <div class="stack" tabindex="-1">
+    if not @doubts.is_empty() {
+      <section class="doubts panel">
+        <h2>"Links to doubt first"</h2>
+        <p class="muted">
+          "One wrong link can dispute many others. These are in the most contradictions below, "
+          "which doesn’t prove them wrong."
+        </p>
+        <DoubtedLinks doubts={@doubts}/>
+      </section>
+    }
     if notebook.contradictions.is_empty() {
       <div class="empty panel">
         <Icon name={icons.scale}/>

@@ -1,6 +1,7 @@
 import icons { Icon }
+import ../doubts { Doubt }
 import ../editing
-import ../link { Hop }
+import ../link { Hop, hop_from }
 import ../notebook
 import ../wording { statement }
 import ./term { Term }
@@ -8,17 +9,33 @@ import ./term { Term }
 // The recorded links that a chain rests on.
 pub view Grounds(hops: [Hop], offers_aside: Bool = false) {
   <ol class="grounds">
-    for hop in hops key hop.link {
-      <li>
-        <p class="statement">
-          <Term id={hop.from}/>" {hop.relation.phrase} "<Term id={hop.to}/>" "
-          <cite>{notebook.web.link(hop.link).source}</cite>
-        </p>
-        if offers_aside { <SetAside hop={hop}/> }
-        <EditLink hop={hop}/>
-      </li>
+    for hop in hops key hop.link { <Ground hop={hop} offers_aside={offers_aside}/> }
+  </ol>
+}
+
+// The links that are in several contradictions.
+pub view DoubtedLinks(doubts: [Doubt]) {
+  <ol class="grounds">
+    for doubt in doubts {
+      links = notebook.network.links
+      hop = hop_from(links, links[doubt.link].from, doubt.link) else continue
+      <Ground hop={hop} offers_aside={true}>
+        <span class="tag" data-tone="danger">"in {doubt.count.with_commas()} contradictions"</span>
+      </Ground>
     }
   </ol>
+}
+
+view Ground(hop: Hop, offers_aside: Bool, children: view()) {
+  <li>
+    <p class="statement">
+      <Term id={hop.from}/>" {hop.relation.phrase} "<Term id={hop.to}/>" "
+      <cite>{notebook.web.link(hop.link).source}</cite>
+      children()
+    </p>
+    if offers_aside { <SetAside hop={hop}/> }
+    <EditLink hop={hop}/>
+  </li>
 }
 
 pub view EditLink(hop: Hop) {
