@@ -3,7 +3,7 @@
 import random
 
 pub const card_width = 148.0
-pub const card_height = 48.0
+pub const card_height = 56.0
 
 const columns = 5
 const column_width = 190.0

@@ -36,9 +36,8 @@ path { fill: none; stroke: var(--ink) }
 .meaning:hover rect { stroke: var(--foreground) }
 .meaning:focus-visible rect { stroke: var(--foreground); stroke-width: 4 }
 
-.word { fill: var(--foreground); font: italic 700 17px var(--font-heading) }
-.word.long { font-size: 14px }
-.country { fill: var(--muted-foreground); font-size: 11px }
+.word { fill: var(--foreground); font-family: var(--font-heading); font-style: italic; font-weight: 700 }
+.country { fill: var(--muted-foreground) }
 
 .legend { display: flex; flex-wrap: wrap; gap: 0.2rem 1.3rem; margin: 0; padding: 0; color: var(--muted-foreground); font-size: 0.8rem }
 .legend li { display: flex; gap: 0.35rem; align-items: center; margin: 0 }

@@ -4,6 +4,7 @@ import extra/zoomable { Zoomable }
 import ../chain { Chain }
 import ../chart { chart_of, meanings_around }
 import ../layout { Point, card_height, card_width, map_height, map_width }
+import ../lettering { lettering_of, size_to_fit }
 import ../link { MeaningId }
 import ../notebook
 import ../relation { Relation }
@@ -47,6 +48,9 @@ pub view WebMap(chain: Chain) {
 
 view Card(id: MeaningId, center: Point, chain: Chain) {
   name = notebook.name(id)
+  lettering = lettering_of(name.term)
+  place = unicode.truncate(name.place(), 26)
+  (term_y, place_y) = if lettering.lines.size == 1 { (-1, 15) } else { (-10, 20) }
 
   <g
     class="meaning"
@@ -68,10 +72,10 @@ view Card(id: MeaningId, center: Point, chain: Chain) {
       height={card_height}
       rx="8"
     />
-    <text class="word" class.long={name.term.char_count() > 15} y="-1">
-      {unicode.truncate(name.term, 20)}
+    <text class="word" font-size={lettering.size}>
+      for i, line in lettering.lines key i { <tspan x="0" y={term_y + 15 * i}>{line}</tspan> }
     </text>
-    <text class="country" y="15">{unicode.truncate(name.place(), 26)}</text>
+    <text class="country" font-size={size_to_fit(place, 11.0)} y={place_y}>{place}</text>
   </g>
 }
 

@@ -1,5 +1,8 @@
-import test_tabs { css, open_tab }
+import json
+import test_tabs { BoundingBox, css, open_tab }
+import ../link { Filled, Link }
 import ../page_helpers { stops, text_of }
+import ../web { Meaning, Web }
 
 with test_tabs
 
@@ -29,4 +32,44 @@ test "a wedge comes to its point at the narrower meaning" {
   position = tab.attribute("Go to hurto (Spain)", "transform") else panic("a card has a position")
   tip = position.replace("translate(", "L ").replace(")", " Z")
   expect tab.attribute(css(".walked .wedge"), "d")?.ends_with(tip) == true
+}
+
+const long_names: List<(Filled, Filled)> = [
+  ("sociedad de responsabilidad limitada", "Spain"),
+  ("sociedad de responsabilidad ilimitada", "Spain"),
+  ("Rechtsschutzversicherungsgesellschaften", "Germany"),
+  ("SOCIEDAD COMANDITARIA POR ACCIONES (SCA)", "UNITED MEXICAN STATES, CDMX"),
+  ("WWWWWWWWWWWWWWWWWWWWWWWWWWWWWWWWWWWWWWWW", "WWWWWWWWWWWWWWWWWWWWWWWWWW"),
+  ("общество с ограниченной ответственностью", "Russia"),
+  ("mmmmmmmmmmmmmmm", "Peru"),
+]
+
+fn is_inside(inner: BoundingBox, outer: BoundingBox) -> Bool {
+  outer.x <= inner.x
+    and outer.y <= inner.y
+    and inner.x + inner.width <= outer.x + outer.width
+    and inner.y + inner.height <= outer.y + outer.height
+}
+
+test "a card shows a long term whole, inside it and above its country" {
+  var web = Web()
+  ids = long_names.map(((term, country)) => web.add_meaning(Meaning {
+    term,
+    country,
+    source: "Code",
+  }))
+
+  for to in ids[1..] {
+    _ = web.add_link(Link { from: ids[0], relation: :distinct, to, source: "Book" })
+  }
+
+  tab = open_tab("/")
+  tab.resize(each(1280, 360), 740)
+  tab.store(:unsent, "web", json.encode(web))
+  expect tab.texts(css(".word")) == long_names.map(name => "{name.0}")
+  (words, countries) = (tab.bounding_boxes(css(".word")), tab.bounding_boxes(css(".country")))
+  for i, card in tab.bounding_boxes(css(".meaning rect")) {
+    expect is_inside(words[i], card) and is_inside(countries[i], card)
+    expect words[i].y + words[i].height < countries[i].y + countries[i].height / 4.0
+  }
 }
