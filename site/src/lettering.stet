@@ -9,7 +9,7 @@ const room = card_width - 10.0
 const large = 17.0
 const medium = 14.0
 const smallest_for_one_line = 12.5
-const smallest_for_whole_words = 9.0
+const smallest_for_whole_words = 8.0
 
 // One line or two, which join up to give the term.
 pub data Lettering { lines: List<Text>, size: F64 }
@@ -55,6 +55,7 @@ fn width_of(letter: Char) -> F64 {
     'M' | 'W' => 1.1
     'a'..='z' | '0'..='9' => 0.62
     'A'..='Z' => 0.8
-    else => F64(min(unicode.char_width(letter), 1)) * 1.1
+    _ if unicode.is_upper(letter) or unicode.char_width(letter) == 2 => 1.1
+    else => 0.7 * F64(unicode.char_width(letter))
   }
 }
