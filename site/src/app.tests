@@ -3,7 +3,7 @@ import random
 import test_tabs { BrowserTab, css, open_tab }
 import ./link { Filled, Link }
 import ./sample { sample_web }
-import ./page_helpers { compare, open_contradictions, text_of }
+import ./page_helpers { compare, edit_link, open_contradictions, open_screen, set_aside, text_of }
 import ./relation { Relation }
 import ./web { Meaning, SeenMeaning, Web }
 
@@ -76,6 +76,22 @@ test "however long the terms and countries are, they stay inside whatever shows 
   expect spills(tab) == []
   tab.click("Delete them")
   expect tab.is_visible(css(".toast")) and spills(tab) == []
+}
+
+test "a long reason stays inside whatever shows it, and the sample's table still fits" {
+  set_time_limit(2m)
+  tab = open_tab("/")
+  tab.resize(each(360, 1280), 740)
+  statement = "notario (Spain) is equal to notary public (United States)"
+  set_aside(tab, statement, each("It confuses two professions. ".repeat(6), "m".repeat(120)))
+  expect spills(tab) == []
+  expect tab.bounding_box(css("table")).width <= tab.bounding_box(css(".listing")).width
+  edit_link(tab, statement)
+  expect spills(tab) == []
+  tab.press("escape")
+  open_screen(tab, "Trail")
+  compare(tab, "notario", "notary")
+  expect tab.is_visible(css(".not-followed")) and spills(tab) == []
 }
 
 test "random use never breaks the page" {

@@ -30,7 +30,7 @@ pub table explain(refusal: Refusal) -> Str {
   :meaning_has_changed    => "That meaning has been changed in another tab. Cancel to see it as it is now."
   :link_has_changed       => "That link has been changed in another tab. Cancel to see it as it is now."
   :its_links_have_changed => "That meaning’s links have been changed in another tab."
-  :source_has_changed => "That source’s links have been changed in another tab, so nothing was changed here."
+  :source_has_changed     => "That source’s links have been changed in another tab, so nothing was changed here."
   :end_has_changed        => "One of these meanings has been changed in another tab. Choose it again."
   :linked_to_itself       => "Choose two different meanings."
 }

@@ -45,7 +45,9 @@ pub fn Web.link(self, id: LinkId) -> read Link { @links.get(id) else panic("no l
 // The links that anything may be concluded from, in the order recorded.
 pub fn Web.links_in_force(self) -> Links {
   claim every id, link in result { @links.get(id) == link and link.reason is none }
-  claim every id, link in @links { if link.reason is none { result.get(id) == link } }
+  claim every id, link in @links {
+    if link.reason is none { result.get(id) == link }
+  }
 
   @links.filter((_, link) => not link.is_aside())
 }
@@ -217,7 +219,9 @@ pub fn Web.set_reason(edit self, seen: SeenLink, reason: Filled?) {
 
 pub fn Web.links_by(self, source: Str) -> Links {
   claim every id, link in result { @links.get(id) == link and link.source == source }
-  claim every id, link in @links { if link.source == source { result.get(id) == link } }
+  claim every id, link in @links {
+    if link.source == source { result.get(id) == link }
+  }
 
   @links.filter((_, link) => link.source == source)
 }

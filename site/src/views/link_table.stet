@@ -34,8 +34,8 @@ live columns = [
   column("relation", "Relation", filter: true),
   column("to", "Other meaning"),
   column("source", "Source", filter: true),
-  column("remark", "Where they differ", sortable: false),
-  column("status", "Status", filter: true, searchable: false),
+  column("remark", "Where they differ", sortable: false, cell_class: "wrap"),
+  column("status", "Status", filter: true, cell_class: "wrap", searchable: false),
   data_table.actions_column("Edit"),
 ]
 
@@ -52,7 +52,7 @@ pub view LinkTable() {
         "relation" if notebook.disputed.has(id) => <span>
           "{row.relation} " <span class="tag" data-tone="danger">"disputed"</span>
         </span>
-        "status" if not row.reason.is_empty() => <span>
+        "status" if not row.reason.is_empty() => <span class="aside">
           <span class="tag" data-tone="warning">{row.status}</span> " {row.reason}"
         </span>
         "actions" => <EditLink hop={hop}/>

@@ -1,0 +1,2 @@
+.aside { overflow-wrap: anywhere }
+.tag { white-space: nowrap }
