@@ -1,6 +1,8 @@
 // Drafting a translator's note from what has been found.
 import ./chain { Chain }
-import ./contradictions { Contradiction, disputed_links, is_disputed, is_undisputed }
+import ./contradictions {
+  Contradiction, disputed_links, find_contradictions, is_disputed, is_undisputed,
+}
 import ./countries { country_named }
 import ./coverage {
   World, covers_something, is_true, share_a_case, the_listed_links_are_enough, true_relation,
@@ -11,7 +13,7 @@ import ./names { Name, Names }
 import ./note_phrases {
   Excess, Language, Stance, defines, link_phrase, not_followed_heading, opening, reason_label,
 }
-import ./overruled { overruled_by }
+import ./overruled { has_nothing_idle, is_enough, overruled_by }
 import ./relation { Possible, Relation }
 import ./routes { Network }
 import ./web { Meaning, Web }
@@ -71,6 +73,13 @@ fn excess_in(possible: Possible) -> Excess {
 // The set-aside links that the note owns up to. One on a disputed trail asserts nothing, so it has
 // overruled nothing.
 pub fn links_not_followed(finding: Finding, whole: Network) -> List<LinkId> {
+  claim if finding.disputes.is_empty() {
+    is_enough(result, cited_links(finding), whole.links)
+      and has_nothing_idle(result, cited_links(finding), whole.links)
+  } else {
+    result.is_empty()
+  }
+
   if finding.disputes.is_empty() { overruled_by(cited_links(finding), whole) } else { [] }
 }
 

@@ -1,32 +1,150 @@
 // Finding the set-aside links that a note has to own up to.
 import ./chain { Chain }
-import ./link { Hop, LinkId }
-import ./rebuttal { rebuttal }
+import ./link { Hop, LinkId, Links }
+import ./rebuttal { rebuts, rebuttal }
 import ./routes { Network }
 import ./variations { variations }
 
-// `whole` has the set-aside links too, and the links in force mustn't dispute the basis. Each
-// impossible loop through the basis gives up all of its set-aside links, until no loop is left.
+// Whether the chain and this link make an impossible loop, which visits no meaning twice.
+spec fn rules_out(chain: Chain, id: LinkId, links: Links) -> Bool {
+  link = links.get(id) else return false
+  rebuts(chain, Hop { link: id, from: link.from, relation: link.relation, to: link.to }, links)
+}
+
+spec fn is_aside(id: LinkId, links: Links) -> Bool {
+  links.get(id) is some(link) and link.reason is not none
+}
+
+// Restoring all the set-aside links that aren't listed would close no loop through the basis.
+pub spec fn is_enough(listed: [LinkId], basis: [LinkId], links: Links) -> Bool {
+  every id in basis {
+    every chain: Chain {
+      if rules_out(chain, id, links) and chain.hops.any(hop => is_aside(hop.link, links)) {
+        any hop in chain.hops { listed.has(hop.link) }
+      }
+    }
+  }
+}
+
+// Each listed link is aside, and in a loop through the basis whose set-aside links are all listed.
+pub spec fn has_nothing_idle(listed: [LinkId], basis: [LinkId], links: Links) -> Bool {
+  every member in listed {
+    is_aside(member, links) and any chain: Chain {
+      chain.goes_by(member)
+        and (any id in basis { rules_out(chain, id, links) })
+        and every hop in chain.hops {
+          if is_aside(hop.link, links) { listed.has(hop.link) }
+        }
+    }
+  }
+}
+
+// `whole` has the set-aside links too, and the links in force mustn't dispute the basis.
 pub fn overruled_by(basis: [LinkId], whole: Network) -> List<LinkId> {
-  aside = whole.links.filter((_, link) => link.is_aside()).keys()
+  claim is_enough(result, basis, whole.links) and has_nothing_idle(result, basis, whole.links)
+
+  aside = whole.links.keys().filter(id => whole.links[id].is_aside())
   if aside.is_empty() { return [] }
 
-  var rest = copy whole
-  for id in basis {
+  loops = impossible_loops(basis, whole, aside)
+  listed = given_up_by(loops, whole.links)
+  proof what_is_given_up_will_do(listed, loops, basis, whole.links)
+  listed
+}
+
+// Once each, in the order recorded.
+fn given_up_by(loops: [Chain], links: Links) -> List<LinkId> {
+  claim result == links.keys().filter(id => is_given_up(id, loops, links))
+  claim every id: LinkId { result.has(id) == is_given_up(id, loops, links) }
+
+  in_a_loop = Set.of(loops.flat_map(chain => chain.link_ids()))
+  prove every id: LinkId {
+    in_a_loop.has(id) == any chain in loops { chain.goes_by(id) }
+  }
+
+  links.keys().filter(id => in_a_loop.has(id) and links[id].is_aside())
+}
+
+proof fn what_is_given_up_will_do(listed: [LinkId], loops: [Chain], basis: [LinkId], links: Links) {
+  require every id: LinkId { listed.has(id) == is_given_up(id, loops, links) }
+  require every chain in loops {
+    any id in basis { rules_out(chain, id, links) }
+  }
+
+  require every id in basis { is_cleared(id, loops, links) }
+  claim is_enough(listed, basis, links) and has_nothing_idle(listed, basis, links)
+}
+
+spec fn is_given_up(id: LinkId, loops: [Chain], links: Links) -> Bool {
+  is_aside(id, links) and any chain in loops { chain.goes_by(id) }
+}
+
+// Each loop that's found gives up all of its set-aside links, until no loop is left.
+fn impossible_loops(basis: [LinkId], whole: Network, aside: [LinkId]) -> List<Chain> {
+  claim every chain in result {
+    any id in basis { rules_out(chain, id, whole.links) }
+  }
+
+  claim every id in basis { is_cleared(id, result, whole.links) }
+
+  var loops = List<Chain>(), rest = copy whole
+  for at, id in basis {
+    invariant is_what_is_left(rest.links, loops, whole.links)
+    invariant every chain in loops {
+      any other in basis { rules_out(chain, other, whole.links) }
+    }
+
+    invariant every done in basis[..at] { is_cleared(done, loops, whole.links) }
+
     link = whole.links[id]
     doubted = Hop { link: id, from: link.from, relation: link.relation, to: link.to }
     while rebuttal(rest, Chain(doubted.from), doubted) is some(against) {
+      invariant is_what_is_left(rest.links, loops, whole.links)
+      invariant every chain in loops {
+        any other in basis { rules_out(chain, other, whole.links) }
+      }
+
+      invariant every done in basis[..at] { is_cleared(done, loops, whole.links) }
+
       if not against.hops.any(hop => aside.has(hop.link)) { panic("the basis is disputed") }
-      give_up(edit rest, against)
-      for other in variations(rest, doubted, against, aside) { give_up(edit rest, other) }
+      give_up(edit rest, [against])
+      others = variations(rest, doubted, against, aside)
+      give_up(edit rest, others)
+      loops += [against] + others
     }
   }
 
-  aside.filter(id => not rest.links.has(id))
+  loops
 }
 
-fn give_up(edit rest: Network, against: Chain) {
-  for hop in against.hops {
-    if rest.links.get(hop.link) is some(link) and link.is_aside() { rest.remove(hop.link) }
+spec fn is_cleared(id: LinkId, loops: [Chain], links: Links) -> Bool {
+  every chain: Chain {
+    if rules_out(chain, id, links) {
+      any hop in chain.hops { is_given_up(hop.link, loops, links) }
+    }
+  }
+}
+
+spec fn is_what_is_left(rest: Links, loops: [Chain], links: Links) -> Bool {
+  every id: LinkId {
+    rest.get(id) == if is_given_up(id, loops, links) { none } else { links.get(id) }
+  }
+}
+
+fn give_up(edit rest: Network, loops: [Chain]) {
+  claim is_what_is_left(rest.links, loops, (old rest).links)
+
+  ids = loops.flat_map(chain => chain.link_ids())
+  for at, id in ids {
+    invariant every other: LinkId {
+      rest.links.get(other)
+        == if ids[..at].has(other) and is_aside(other, (old rest).links) {
+          none
+        } else {
+          (old rest).links.get(other)
+        }
+    }
+
+    if rest.links.get(id) is some(link) and link.is_aside() { rest.remove(id) }
   }
 }

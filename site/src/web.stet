@@ -245,6 +245,16 @@ pub fn Web.set_source_reason(edit self, source: Str, agreed: Links, reason: Fill
 
   if @links_by(source) != agreed { fail Refusal.source_has_changed }
   for id, link in agreed {
+    invariant every other, was in old @links {
+      is_done = agreed.has(other) and not _rest.has(other)
+      @links.get(other)
+        == if is_done and (was.reason is none or reason is none) {
+          Link { ..was, reason }
+        } else {
+          was
+        }
+    }
+
     if not link.is_aside() or reason is none { @links[id] = Link { ..link, reason } }
   }
 }

@@ -84,3 +84,26 @@ pub proof fn a_note_is_as_true_as_its_sources(finding: Finding, links: Links, wo
     the_listed_links_are_enough(route, links, world)
   }
 }
+
+// Given just the links in force, a note cites no link that's aside, on either side of a dispute or
+// in any route that it relies on.
+pub proof fn a_note_rests_on_no_link_that_is_aside(
+  web: Web,
+  network: Network,
+  trail: Chain,
+  finding: Finding,
+) {
+  require web.links_in_force() returns _ and network.links == web.links_in_force()
+  require trail.rests_on(network.links) and find_contradictions(network) returns _
+  require Finding(trail, network, find_contradictions(network)) returns _
+  require finding == Finding(trail, network, find_contradictions(network))
+  require finding.grounds() returns _ and cited_links(finding) returns _
+  claim every id in cited_links(finding) { web.links.get(id) is some(link) and link.reason is none }
+
+  prove every route in finding.grounds() { route.rests_on(network.links) }
+  prove every found in finding.disputes {
+    network.links.has(found.link) and found.against.rests_on(network.links)
+  }
+
+  prove every id in cited_links(finding) { network.links.has(id) }
+}
