@@ -1,7 +1,7 @@
 import test_tabs { css, open_tab }
 import ../page_helpers {
-  ask_to_set_source_aside, compare, edit_link, hop_to, link, open_contradictions, open_screen,
-  reasons, save_meaning, set_aside, stops, text_of,
+  ask_to_set_source_aside, compare, edit_link, give_reason, hop_to, link, open_contradictions,
+  open_screen, reasons, save_meaning, set_aside, stops, text_of,
 }
 
 with test_tabs
@@ -212,4 +212,22 @@ test "the note lists links that contradict its Basis only together, and none tha
   tab.click("Redo")
   link(tab, "france", "distinct", "peru", source: "Glossary")
   expect reasons(tab).size == 3 and tab.has_text(css("tbody tr", showing: "distinct"), "in force")
+}
+
+test "the note that's showing follows each change to what's aside, in this tab or another" {
+  (tab, other) = (open_tab("/"), open_tab("/"))
+  compare(tab, "notario", "notaire")
+  tab.click("Set aside: {dictionary_link}")
+  give_reason(tab, "Out of date")
+  expect tab.has_text(css(".not-followed"), "Reason: Out of date.")
+  tab.click("Undo")
+  expect tab.has_text(css(".opening"), "conflict") and tab.count(css(".not-followed")) == 0
+  tab.click("Redo")
+
+  edit_link(other, dictionary_link)
+  other.click("Change the reason")
+  give_reason(other, "Repealed")
+  expect tab.has_text(css(".not-followed"), "Reason: Repealed.")
+  set_aside(other, "notario (Spain) is equal to notaire (France)", "Too loose")
+  expect tab.is_visible("The trail starts at notario (Spain)")
 }
