@@ -23,7 +23,7 @@ The page opens on a sample. Try going on from *theft* to *robbery*, or compare *
 
 ## The rules, and what's proved
 
-A meaning is treated as the set of cases that it covers, which isn't empty. The files are in site/src, and the longer proofs in site/src/proofs. The proofs cover the reasoning and the changes to a web. Apart from rule 12's yes, they stop short of the screen, and don't say how long a search takes, or that it ends.
+A meaning is treated as the set of cases that it covers, which isn't empty. The files are in site/src, and the longer proofs in site/src/proofs. The proofs cover the reasoning and the changes to a web. Apart from the yes in rules 12 and 15, they stop short of the screen, and don't say how long a search takes, or that it ends.
 
 1. **A broader step followed by a narrower one never establishes equivalence,** in either order. It's proved that a chain establishes equivalence just when all its hops are equal (chain.stet), and that several routes can't add up to it unless one is equal throughout (finding.stet).
 2. **Identical spellings remain separate unless you link them.** It's proved that recording or respelling a meaning changes no other meaning and no link (web.stet). The reasoning is given only ids and links, so it never sees a term.
@@ -32,25 +32,37 @@ A meaning is treated as the set of cases that it covers, which isn't empty. The 
 5. **A reported contradiction is real.** It's proved to be a recorded link, with a chain of other recorded links between the same meanings that rules it out and visits no meaning twice (contradictions.stet).
 6. **Every link in an impossible loop is disputed.** It's proved that a link is disputed whenever any such chain rules it out (contradictions.stet, rebuttal.stet). That the rest of an impossible loop always does rule it out is only tested.
 7. **A note never vouches for anything through a disputed link.** It's proved that a note on a disputed trail asserts nothing, and that whatever another note asserts follows from undisputed routes between its two terms (finding.stet, note.stet). That includes saying that they aren't equivalent, that one covers cases that the other doesn't, or that they share some. It's also proved that a note on an undisputed trail says that they aren't equivalent whenever several relations are left and equal isn't one. The words that it uses are only tested.
-8. **A note cites just the links that it rests on.** It's proved to have one line for each link of the routes that it relies on, and of both sides of each reported contradiction on the trail, and no other. If the links that it cites are true, so is all that it asserts: the relation, or else which term covers cases that the other doesn't, and that they share some (note.stet). What a line says is only tested, and so is where your definitions and remarks are quoted.
-9. **Choosing a first and a last term finds a route between just those,** whenever any links connect them. That's proved, and so is that if some undisputed route supports a translation, the one that's found is undisputed and settles on one relation (routes.stet). That it's then never distinct, and that no undisputed route says more, are only tested.
+8. **A note's Basis cites just the links that it rests on.** Its Basis is proved to have one line for each link of the routes that it relies on, and of both sides of each reported contradiction on the trail, and no other. If the links that it cites are true, so is all that it asserts: the relation, or else which term covers cases that the other doesn't, and that they share some (note.stet). What a line says is only tested, and so is where your definitions and remarks are quoted.
+9. **Choosing a first and a last term finds a route between just those,** whenever any links in force connect them. That's proved, and so is that if some undisputed route supports a translation, the one that's found is undisputed and settles on one relation (routes.stet). That it's then never distinct, and that no undisputed route says more, are only tested.
 10. **Recording, changing or deleting a link touches only that link.** It's proved that every meaning and every other link stays as it was, that a valid change is accepted, and that a refused one changes nothing (web.stet).
 11. **A form never overwrites what another tab has changed.** It's proved that a meaning or a link is changed or deleted only if it's still as the form found it (web.stet). That the forms remember what they found, and check both ends of a link too, is only tested.
-12. **A meaning takes with it only the links that you agreed to lose.** It's proved that Delete takes links with it only after a yes (app.stet), and that it goes ahead just when the meaning and its links are still those that the page looked up, and otherwise changes nothing (web.stet). That the page looks them up before it asks, that the question names and counts them, and that declining leaves your web and your form alone, are only tested.
-13. **Nothing that the page concludes rests on a link that you've set aside.**
-14. **A note owns up to all that it needed you to overrule.** Restoring every set-aside link that it omits would dispute nothing in its Basis. Each link that it lists is in an impossible loop that has a link of the Basis, and whose other set-aside links are listed too.
-15. **Setting aside and restoring never change what a link says, or touch any other link.** Each is refused if another tab has changed the link, or the source's links, meanwhile.
+12. **A meaning takes with it only the links that you agreed to lose.** It's proved that Delete takes links with it only after a yes (app.stet), and that it goes ahead just when the meaning and its links are still those that the page looked up, and otherwise changes nothing (web.stet). That the page looks them up before it asks, that the question names and counts them, and that declining leaves your web and your form alone, are only tested.13. **Nothing that the page concludes rests on a link that you've set aside.** It's proved that the links in force are just those with no reason (web.stet), and that a note drafted from them has no set-aside link in its Basis (note.stet). By rules 3 and 5, trails, routes and contradictions use only the links that they're given. That the page gives them, and the map, just the links in force is only tested.
+14. **A note owns up to all that it needed you to overrule.** It's proved that restoring every set-aside link that it omits would close no loop that rules out a link of its Basis. It's also proved that each link that it lists is aside, and is in an impossible loop that has a link of the Basis, visits no meaning twice, and whose other set-aside links are listed too, and that a note on a disputed trail lists none (overruled.stet, note.stet). That no link of the Basis would be disputed from another side of a loop is only tested, as in rule 6. So are the list's order and words, the verdict's count, and that the page shows this list.
+15. **Setting aside and restoring never change what a link says, or touch any other link.** It's proved that only the reasons of the chosen link or source change, that a source's links that are already aside keep theirs, and that editing a link keeps its reason. It's proved that each action goes ahead just when the link, or the source's links, are still those that the page looked up (web.stet), and for a source only after a yes (app.stet). That the page looks them up before it asks, and the question's count, are only tested.
 
 ## What's only tested
 
-- That the reasoning says all that can be said. The table of relations is compared with every Venn diagram of three meanings. On generated webs of six meanings, separate models of Venn diagrams and of paths confirm which links are disputed, that the rest can all be true, that the routes rule out all that can be, which route is best, and what a note asserts and cites.
+- That the reasoning says all that can be said. The table of relations is compared with every Venn diagram of three meanings. On generated webs of six meanings, separate models of Venn diagrams and of paths confirm which links are disputed, that the rest can all be true, that the routes rule out all that can be, which route is best, and what a note asserts, cites and lists as not followed.
 - That the page gives the reasoning its current web, contradictions and chosen terms.
-- Everything that's drawn or worded, including the map, the note, the numbering of senses and the hop that's marked as ending support.
-- The forms, the question at Escape, Undo, saving, backups, the offer of a web that can't be read, two tabs at once, a phone's screen, long terms, a web of 1,000 meanings, and that hierarchies of 4,000 are searched for contradictions in seconds.
+- Everything that's drawn or worded, including the map, the note, the numbering of senses, the links to doubt first and the hop that's marked as ending support.
+- The forms, the question at Escape, Undo, saving, backups, the offer of a web that can't be read, two tabs at once, a phone's screen, long terms, a web of 1,000 meanings, and that hierarchies of 4,000 are searched for contradictions in seconds, and one of 3,000 for the links that a note didn't follow.
 
 ## What's checked as the page runs
 
 A web that's read from a backup or from the browser's storage is refused unless each link joins two different recorded meanings, a new record couldn't take an id that's in use, and no term, country, source or reason is blank.
+
+## How long a hop takes
+
+These were measured in Chromium, from the click to the next frame, on webs of 3,000 meanings and up to 6,000 links, most of them hierarchies. Choosing a last term takes about as long.
+
+| Set aside | A usual hop | The slowest |
+|-|-|-|
+| Nothing | 0.05 s | 0.1 s |
+| 500 links that agree with the rest | 0.07 s | 0.1 s |
+| 500 wrong links, between meanings drawn at random | 0.2 s | 0.4 s |
+| 500 wrong links, all from the top heading | 0.3 s | 0.8 s |
+
+The search for links not followed doesn't give up, so a web that's more tangled than these may take longer. Setting aside or restoring is a change to a link, so it waits for the search for contradictions, which took up to 3 seconds on these webs.
 
 ## The owner's decisions
 
@@ -62,12 +74,16 @@ A web that's read from a backup or from the browser's storage is refused unless 
 - A chain that shows some shared cases, but can't say how the terms differ, doesn't support a translation.
 - A link that contradicts others is saved, since real sources do disagree. Every link in the loop is then disputed, and the page doesn't guess which is wrong. Where contradictions are tangled together, the page lists enough of them to show every disputed link, so another loop through the same links may show only once one is settled.
 - Meanings whose term and country read the same are numbered as senses. A country that the page suggests counts as one in either language, so Spain is España.
+- Links have the same source only if its text is identical, so capitals and page numbers tell sources apart.
+- Setting aside or restoring from a link's form doesn't save what you've typed there. The form stays open if you've changed anything, and otherwise closes.
+- A note's list isn't always the shortest that would do. It has all the set-aside links of each impossible loop that the search finds.
+- The Meanings screen counts a meaning's set-aside links with its others.
 - A form counts as changed while any field differs from how it opened, even by a search for a meaning that you haven't picked yet.
 - When a form is refused for another tab's change, what you typed stays in it, and isn't merged.
 - Each saved web that can't be read has a warning of its own, including one that an earlier version of the page set aside. If the browser has no room to set one aside, your changes aren't saved until you dismiss it, and the page says that it couldn't save.
 - Dismissing that warning doesn't ask. If there's room, the last text that you dismissed stays under the storage key `dismissed-web`, which the page doesn't offer.
 - A trail never visits a meaning twice, and each tab has its own.
-- The map shows up to 14 meanings: the trail's latest stops, and those nearest to its end. A card shows up to 40 characters of its term, on two lines where needed.
+- The map shows up to 14 meanings: the trail's latest stops, and those nearest to its end. A card shows up to 40 characters of its term, on two lines where needed, and in smaller letters if it still wouldn't fit.
 - Opening a backup replaces the web, and doesn't merge with it.
 
 The page uses Stet's look, data_table, zoomable, undo, uploads, icons, dialog, toasts, tabs, menus, tooltips and combobox. It leaves out tree_view, since a web has loops; panes, since the two columns scroll as one page and interleave on a phone; and shortcuts, since it has no keys of its own. "Discard your changes?" is an AlertDialog and not `dialog.confirm`, which repeated presses of Escape don't reliably close over a form.
