@@ -62,7 +62,7 @@ These were measured in Chromium, from the click to the next frame, on webs of 3,
 | 500 wrong links, between meanings drawn at random | 0.2 s | 0.4 s |
 | 500 wrong links, all from the top heading | 0.3 s | 0.8 s |
 
-The search for links not followed doesn't give up, so a web that's more tangled than these may take longer. Setting aside or restoring is a change to a link, so it waits for the search for contradictions, which took up to 3 seconds on these webs.
+The search for links not followed doesn't give up, so a web that's more tangled than these may take longer. Setting aside or restoring is a change to a link, so it waits for the search for contradictions, which took up to 4 seconds on these webs.
 
 ## The owner's decisions
 

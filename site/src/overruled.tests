@@ -52,8 +52,8 @@ test "one wrong link is listed alone, though links that are aside make other loo
   expect listed_for(4, facts, [1, 3, 4], [0]) == [1]
 }
 
-// A search for each loop would take minutes. Where the wrong links share a few meanings, so would
-// two searches that kept meeting there.
+// Wrong links that all leave from a few meanings are the hardest, since the searches from a link's
+// two ends keep meeting there.
 test "among 3,000 meanings, hundreds of wrong links that are aside are listed in seconds" {
   set_time_limit(30s)
   spread = each(3000, 3)
