@@ -11,7 +11,8 @@ It runs in the browser, with no server. It's written in Stet, whose pages are ex
 
 - **Walk a trail.** Pick terms on the map or under "Onward from", or choose a first and a last term and let the page find a route. Pick an earlier stop to go back. If other links say more than your trail does, they're shown beside it.
 - **Copy the translator's note,** which is drafted in English or Spanish. Your own definitions and remarks are quoted as you wrote them, each remark beside its link. If several relations are left but equal isn't one of them, the note says that the terms aren't equivalent, which of them covers cases that the other doesn't, and whether they're known to share any.
-- **Settle contradictions.** That screen sets a link against the chain of others that rules it out, and you can edit either side there. It opens with the links that are in two or more of the contradictions listed: five at most, most contradictions first, with ties in the order recorded.
+- **Choose Full or Short,** beside the language. The choice is remembered, "Copy note" copies what's showing, and it never changes your web or your trail, or counts as a step for Undo. A short note is one paragraph for a footnote. It asserts what the full note does and cites the same links, followed and not, with your sources and reasons but no definitions or remarks. It gives a term's country only at its first mention, unless the note has two meanings that are spelled alike, such as *robo* in Spain and in Mexico. Those keep their brackets every time, since the term alone wouldn't say which is meant.
+- **Settle contradictions.** That screen sets a link against the chain of others that rules it out, and you can edit either side there. It opens with the links that are in two or more of the contradictions listed: five at most, most contradictions first, with ties in the order recorded. With none to settle, it's headed "Your sources agree", or "The links in force agree" while any link is aside.
 - **Set a link aside,** with a reason, from its form or beside it in a contradiction. It keeps all that you recorded, but trails, routes, verdicts, contradictions, the map and a note's Basis treat it as deleted. The Links screen marks it, gives its reason and can show only such links. In its form you can change the reason or restore it, and editing it leaves it aside. The page never sets anything aside itself.
 - **Set aside or restore a whole source** from the form of any of its links. The page asks first, and counts the links that would change. Those already aside keep their own reasons, and links recorded later are in force.
 - **The note says what you overruled.** After the Basis, "Sources not followed" lists the set-aside links that it needed you to overrule, with your reasons, and the verdict counts them.
@@ -36,7 +37,8 @@ A meaning is treated as the set of cases that it covers, which isn't empty. The 
 9. **Choosing a first and a last term finds a route between just those,** whenever any links in force connect them. That's proved, and so is that if some undisputed route supports a translation, the one that's found is undisputed and settles on one relation (routes.stet). That it's then never distinct, and that no undisputed route says more, are only tested.
 10. **Recording, changing or deleting a link touches only that link.** It's proved that every meaning and every other link stays as it was, that a valid change is accepted, and that a refused one changes nothing (web.stet).
 11. **A form never overwrites what another tab has changed.** It's proved that a meaning or a link is changed or deleted only if it's still as the form found it (web.stet). That the forms remember what they found, and check both ends of a link too, is only tested.
-12. **A meaning takes with it only the links that you agreed to lose.** It's proved that Delete takes links with it only after a yes (app.stet), and that it goes ahead just when the meaning and its links are still those that the page looked up, and otherwise changes nothing (web.stet). That the page looks them up before it asks, that the question names and counts them, and that declining leaves your web and your form alone, are only tested.13. **Nothing that the page concludes rests on a link that you've set aside.** It's proved that the links in force are just those with no reason (web.stet), and that a note drafted from them has no set-aside link in its Basis (note.stet). By rules 3 and 5, trails, routes and contradictions use only the links that they're given. That the page gives them, and the map, just the links in force is only tested.
+12. **A meaning takes with it only the links that you agreed to lose.** It's proved that Delete takes links with it only after a yes (app.stet), and that it goes ahead just when the meaning and its links are still those that the page looked up, and otherwise changes nothing (web.stet). That the page looks them up before it asks, that the question names and counts them, and that declining leaves your web and your form alone, are only tested.
+13. **Nothing that the page concludes rests on a link that you've set aside.** It's proved that the links in force are just those with no reason (web.stet), and that a note drafted from them has no set-aside link in its Basis (note.stet). By rules 3 and 5, trails, routes and contradictions use only the links that they're given. That the page gives them, and the map, just the links in force is only tested.
 14. **A note owns up to all that it needed you to overrule.** It's proved that restoring every set-aside link that it omits would close no loop that rules out a link of its Basis. It's also proved that each link that it lists is aside, and is in an impossible loop that has a link of the Basis, visits no meaning twice, and whose other set-aside links are listed too, and that a note on a disputed trail lists none (overruled.stet, note.stet). That no link of the Basis would be disputed from another side of a loop is only tested, as in rule 6. So are the list's order and words, the verdict's count, and that the page shows this list.
 15. **Setting aside and restoring never change what a link says, or touch any other link.** It's proved that only the reasons of the chosen link or source change, that a source's links that are already aside keep theirs, and that editing a link keeps its reason. It's proved that each action goes ahead just when the link, or the source's links, are still those that the page looked up (web.stet), and for a source only after a yes (app.stet). That the page looks them up before it asks, and the question's count, are only tested.
 
@@ -77,6 +79,8 @@ The search for links not followed doesn't give up, so a web that's more tangled 
 - Links have the same source only if its text is identical, so capitals and page numbers tell sources apart.
 - Setting aside or restoring from a link's form doesn't save what you've typed there. The form stays open if you've changed anything, and otherwise closes.
 - A note's list isn't always the shortest that would do. It has all the set-aside links of each impossible loop that the search finds.
+- In a short note, two meanings are spelled alike if their terms read the same, as for senses, so a capital or an accent tells them apart. Only the meanings in that note count, and a term inside your source or reason isn't a mention.
+- A line break in a term, country, source or reason, as from a backup that was edited by hand, becomes a space in a short note, so that it stays one paragraph.
 - The Meanings screen counts a meaning's set-aside links with its others.
 - A form counts as changed while any field differs from how it opened, even by a search for a meaning that you haven't picked yet.
 - When a form is refused for another tab's change, what you typed stays in it, and isn't merged.
