@@ -25,11 +25,14 @@ pub view Disputes() {
       </section>
     }
     if notebook.contradictions.is_empty() {
+      is_any_aside = notebook.web.links.any((_, link) => link.is_aside())
       <div class="empty panel">
         <Icon name={icons.scale}/>
-        <h2>"Your sources agree"</h2>
+        <h2>
+          if is_any_aside { "The links in force agree" } else { "Your sources agree" }
+        </h2>
         <p>"If you record links that can’t all be true, they will be set side by side here."</p>
-        if notebook.web.links.any((_, link) => link.is_aside()) {
+        if is_any_aside {
           <p>"That leaves out what you’ve set aside, which the Links screen lists."</p>
         }
       </div>

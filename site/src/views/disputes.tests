@@ -2,7 +2,9 @@ import json
 import test_tabs { css, open_tab }
 import ../helpers { web_of }
 import ../link { Link }
-import ../page_helpers { compare, give_reason, open_contradictions, open_screen, text_of }
+import ../page_helpers {
+  compare, edit_link, give_reason, open_contradictions, open_screen, set_aside, text_of,
+}
 import ../web { Meaning, Web }
 
 with test_tabs
@@ -42,6 +44,23 @@ test "the screen opens with the links that are in several contradictions, and th
     == "t0 (Quebec) | t1 (Quebec) | Book 3 | in 3 contradictions | "
       + "t2 (Quebec) | t3 (Quebec) | Book 0 | in 2 contradictions"
   expect tab.count(css(".doubts button", text: "Set aside")) == 2 and tab.is_disabled("Undo")
+}
+
+test "the screen doesn't say that her sources agree while any link is aside" {
+  overruled = "notaire (France) overlaps notary public (United States)"
+  tab = open_tab("/")
+  set_aside(tab, overruled, "Out of date on “notario” (Spain).")
+  open_contradictions(tab)
+  expect text_of(tab, ".empty h2") == "The links in force agree"
+
+  edit_link(tab, overruled)
+  tab.click("Delete")
+  open_contradictions(tab)
+  expect text_of(tab, ".empty h2") == "Your sources agree"
+
+  set_aside(tab, "robo (Mexico) is equal to vol (France)", "It contradicts nothing")
+  open_contradictions(tab)
+  expect text_of(tab, ".empty h2") == "The links in force agree"
 }
 
 fn one_term_in_27_countries() -> Web {
