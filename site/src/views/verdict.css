@@ -18,8 +18,12 @@
 
 .possibilities { display: grid; grid-template-columns: repeat(5, 1fr); gap: 0.2rem; margin: 0; padding: 0 }
 
+/* On a phone a long label widens its column, and so makes its picture taller than the others. */
 .possibilities li {
   position: relative;
+  display: grid;
+  grid-template-rows: 1fr auto;
+  align-items: center;
   padding: 0.4rem 0.15rem;
   border-radius: var(--radius);
   color: var(--muted-foreground);

@@ -62,9 +62,9 @@ view Possibilities(possible: Possible) {
       <li class.possible={is_possible}>
         <Venn relation={relation}/>
         if is_possible {
-          {relation.name}
+          <span class="label">{relation.name}</span>
         } else {
-          <s>{relation.name}</s><span class="sr-only">" is ruled out"</span>
+          <s class="label">{relation.name}</s><span class="sr-only">" is ruled out"</span>
         }
       </li>
     }
