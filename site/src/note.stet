@@ -8,10 +8,11 @@ import ./coverage {
   World, covers_something, is_true, share_a_case, the_listed_links_are_enough, true_relation,
 }
 import ./finding { Finding }
-import ./link { LinkId, Links }
+import ./link { Link, LinkId, Links }
 import ./names { Name, Names }
 import ./note_phrases {
-  Excess, Language, Stance, defines, link_phrase, not_followed_heading, opening, reason_label,
+  Excess, Language, Stance, defines, in_quotes, link_phrase, not_followed_heading, opening,
+  reason_label,
 }
 import ./overruled { has_nothing_idle, is_enough, overruled_by }
 import ./relation { Possible, Relation }
@@ -126,7 +127,7 @@ pub fn Note.text(self) -> Text {
 }
 
 // The hops of the routes that the note relies on and both sides of each dispute, once each.
-fn cited_links(finding: Finding) -> List<LinkId> {
+pub fn cited_links(finding: Finding) -> List<LinkId> {
   claim every id: LinkId {
     result.has(id) == is_called_for(id, finding.grounds(), finding.disputes)
   }
@@ -150,12 +151,13 @@ spec fn is_called_for(id: LinkId, grounds: [Chain], disputes: [Contradiction]) -
   is_disputed(id, disputes) or any route in grounds { route.goes_by(id) }
 }
 
-fn quoted(name: Name, language: Language) -> Text {
+pub fn quoted(name: Name, language: Language) -> Text {
   country = country_named(name.country)
   sense = name.sense.map(number => ", {language.sense} {number}") else ""
+  term = in_quotes(language, name.term)
   match language {
-    :english => "“{name.term}” ({country?.english else name.country}{sense})"
-    :spanish => "«{name.term}» ({country?.spanish else name.country}{sense})"
+    :english => "{term} ({country?.english else name.country}{sense})"
+    :spanish => "{term} ({country?.spanish else name.country}{sense})"
   }
 }
 
@@ -170,13 +172,22 @@ fn definition(meaning: Meaning, name: Name, language: Language) -> Text {
 fn citation(web: Web, names: Names, id: LinkId, language: Language) -> Text {
   link = web.link(id)
   (from, to) = (quoted(names[link.from], language), quoted(names[link.to], language))
-  line = "{from} {link_phrase(language, link.relation)} {to} [{link.source}]."
+  line = "{sourced(link, from, to, language)}."
   if link.remark.is_blank() { line } else { "{line} {with_full_stop(link.remark)}" }
 }
 
 fn overruling(web: Web, names: Names, id: LinkId, language: Language) -> Text {
-  reason = web.link(id).reason else panic("a link that's in force was overruled")
-  "{citation(web, names, id, language)} {reason_label(language)} {with_full_stop(reason)}"
+  "{citation(web, names, id, language)} {stated_reason(web.link(id), language)}"
+}
+
+// What a link says of its two terms, and who says so.
+pub fn sourced(link: Link, from: Str, to: Str, language: Language) -> Text {
+  "{from} {link_phrase(language, link.relation)} {to} [{link.source}]"
+}
+
+pub fn stated_reason(link: Link, language: Language) -> Text {
+  reason = link.reason else panic("a link that's in force was overruled")
+  "{reason_label(language)} {with_full_stop(reason)}"
 }
 
 fn with_full_stop(sentence: Str) -> Text {

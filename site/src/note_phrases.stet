@@ -20,14 +20,15 @@ pub type Stance =
   | unknown
   | disputed
 
-pub fn opening(language: Language, stance: Stance, first: Str, last: Str) -> Text {
+// Some openings mention their terms twice. `again` has them for the second time, if they differ.
+pub fn opening(language: Language, stance: Stance, first: Str, last: Str, again: (Str, Str)? = none) -> Text {
   match language {
-    :english => english_opening(stance, first, last)
-    :spanish => spanish_opening(stance, first, last)
+    :english => english_opening(stance, first, last, again else (first, last))
+    :spanish => spanish_opening(stance, first, last, again else (first, last))
   }
 }
 
-fn english_opening(stance: Stance, first: Str, last: Str) -> Text {
+fn english_opening(stance: Stance, first: Str, last: Str, again: (Str, Str)) -> Text {
   match stance {
     :established(:equal) => "{first} and {last} are equivalent: they cover the same cases."
     :established(:broader) => "{first} is broader than {last}, which covers only some of its cases."
@@ -38,8 +39,8 @@ fn english_opening(stance: Stance, first: Str, last: Str) -> Text {
       "{first} must not be confused with {last}: they have no case in common."
     :different(excess, shares_cases) => {
       difference = match excess {
-        :first => "{first} covers cases that {last} does not"
-        :last => "{last} covers cases that {first} does not"
+        :first => "{again.0} covers cases that {again.1} does not"
+        :last => "{again.1} covers cases that {again.0} does not"
         :each => "each covers cases that the other does not"
       }
 
@@ -52,7 +53,7 @@ fn english_opening(stance: Stance, first: Str, last: Str) -> Text {
   }
 }
 
-fn spanish_opening(stance: Stance, first: Str, last: Str) -> Text {
+fn spanish_opening(stance: Stance, first: Str, last: Str, again: (Str, Str)) -> Text {
   match stance {
     :established(:equal) => "{first} y {last} son equivalentes: abarcan los mismos supuestos."
     :established(:broader) =>
@@ -65,8 +66,8 @@ fn spanish_opening(stance: Stance, first: Str, last: Str) -> Text {
       "{first} no debe confundirse con {last}: no comparten ningún supuesto."
     :different(excess, shares_cases) => {
       difference = match excess {
-        :first => "{first} abarca supuestos ajenos a {last}"
-        :last => "{last} abarca supuestos ajenos a {first}"
+        :first => "{again.0} abarca supuestos ajenos a {again.1}"
+        :last => "{again.1} abarca supuestos ajenos a {again.0}"
         :each => "cada término abarca supuestos ajenos al otro"
       }
 
@@ -83,6 +84,13 @@ table shared(language: Language, shares_cases: Bool) -> Str {
   :english | false => "The sources cited do not establish that they share any case"
   :spanish | true  => "Comparten algunos supuestos"
   :spanish | false => "Las fuentes citadas no acreditan que compartan supuesto alguno"
+}
+
+pub fn in_quotes(language: Language, term: Str) -> Text {
+  match language {
+    :english => "“{term}”"
+    :spanish => "«{term}»"
+  }
 }
 
 pub fn defines(language: Language, term: Str, source: Str) -> Text {

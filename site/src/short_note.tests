@@ -1,0 +1,96 @@
+import ./chain { follow }
+import ./contradictions { find_contradictions }
+import ./helpers { web_of, with_aside }
+import ./link { Filled, Link }
+import ./names { names_in }
+import ./note { Note, draft_note, links_not_followed }
+import ./path_model { Drawn, paths, tangle }
+import ./relation { Relation }
+import ./routes { Network }
+import ./venn_model { Fact, facts_from, meaning_count }
+import ./web { Meaning, SeenLink }
+
+// The full note and the short one, on the trail that leaves the first meaning by these links.
+fn notes_on(web: Web, path: [Int], language: Language) -> (Note, Text) {
+  network = Network(web.links_in_force())
+  trail = follow(network.links, web.meanings.keys()[0], path.map(at => network.links.keys()[at]))
+  finding = Finding(trail, network, find_contradictions(network))
+  overruled = links_not_followed(finding, Network(web.links))
+  (
+    draft_note(web, names_in(web), finding, overruled, language),
+    draft_short_note(web, names_in(web), finding, overruled, language).text(),
+  )
+}
+
+test "an opening that mentions its terms twice gives their countries once" {
+  (steps, language, difference) = each(
+    (
+      [Relation.overlapping, :narrower],
+      Language.english,
+      ": “t2” covers cases that “t0” does not.",
+    ),
+    ([Relation.broader, :overlapping], Language.english, ": “t0” covers cases that “t2” does not."),
+    ([Relation.overlapping, :narrower], Language.spanish, ": «t2» abarca supuestos ajenos a «t0»."),
+    ([Relation.broader, :overlapping], Language.spanish, ": «t0» abarca supuestos ajenos a «t2»."),
+  )
+  (_, short) = notes_on(web_of(3, [(0, steps[0], 1), (1, steps[1], 2)]), [0, 1], language)
+  expect short.contains(difference)
+}
+
+// A slow model, which cuts the full note down as she would by hand. The web has no remarks.
+fn cut_down(full: Note) -> Text {
+  basis = full.basis.join(" ").replace("]. ", "]; ")
+  var text = "{full.language.heading} {full.opening} {full.language.basis} {basis}"
+  for i, line in full.not_followed {
+    if i == 0 { text.add(" {not_followed_heading(full.language)}") }
+    text.add(" {line}")
+  }
+
+  for i in 0..meaning_count {
+    for term in ["“t{i}”", "«t{i}»"] {
+      (before, some(after)) = text.cut_text("{term} (Quebec)") else continue
+      text = "{before}{term} (Quebec){after.replace("{term} (Quebec)", term)}"
+    }
+  }
+
+  text
+}
+
+test "on any trail, the short note is the full one cut down" (
+  drawn: Drawn,
+  seed: u64,
+  language: Language,
+) {
+  facts = each(facts_from(drawn), tangle(seed))
+  aside_count = facts.size / 3
+  web = with_aside(web_of(meaning_count, facts), List.filled_by(aside_count, at => Int(at)))
+  for path in paths(facts[aside_count..], 0, 1) {
+    (full, short) = notes_on(web, path, language)
+    expect short == cut_down(full)
+  }
+}
+
+// The short note on t0 being equal to t1, which overrules a link that says that they're distinct.
+fn note_quoting(source: Filled, reason: Filled) -> Text {
+  var web = web_of(2, [])
+  [from, to] = web.meanings.keys() else panic("the web has two meanings")
+  _ = web.add_link(Link { from, relation: :equal, to, source, remark: "A remark." })
+  _ = web.add_link(Link { from, relation: :distinct, to, source, remark: "Another.", reason })
+  notes_on(web, [0], :english).1
+}
+
+fn expected_quoting(source: Str, reason: Str) -> Text {
+  "Translator’s note: “t0” (Quebec) and “t1” (Quebec) are equivalent: they cover the same cases. "
+    + "Basis: “t0” is equal to “t1” [{source}]. "
+    + "Sources not followed: “t0” is distinct from “t1” [{source}]. Reason: {reason}"
+}
+
+test "her sources and reasons are quoted as she wrote them, though they look like the note" {
+  words: Filled = each("On “t0” (Quebec) and “t1” (Quebec).", "1. See [a]. Basis:  b; c?")
+  expect note_quoting(words, words) == expected_quoting(words, words)
+}
+
+test "a line break in her own words doesn't break the paragraph" {
+  words: Filled = each("Old\nlaw", "Old \r\n\r\n law", "Old\u{2028}law", "Old\u{b}law")
+  expect note_quoting(words, words) == expected_quoting("Old law", "Old law.")
+}
