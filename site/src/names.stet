@@ -21,6 +21,8 @@ fn as_read(text: Str) -> Text {
   unicode.words(unicode.nfc(visible)).join(" ")
 }
 
+pub fn Name.spelling(self) -> Text { as_read(@term) }
+
 // Meanings with the same heading are senses of one term. A note translates a country's name, so
 // Spain and España have to count as one.
 fn heading_of(meaning: Meaning) -> (Text, Text) {

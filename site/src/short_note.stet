@@ -28,7 +28,7 @@ pub fn draft_short_note(
 
   // The opening is statement 0, and the links follow it.
   statements: List<Ends> = [(first, last)] + links.map(link => (link.from, link.to))
-  introduced = introductions(statements)
+  introduced = introductions(statements, names)
   lines = List.filled_by(
     links.size,
     i => sourced(

@@ -8,7 +8,7 @@ import ./path_model { Drawn, paths, tangle }
 import ./relation { Relation }
 import ./routes { Network }
 import ./venn_model { Fact, facts_from, meaning_count }
-import ./web { Meaning, SeenLink }
+import ./web { Meaning }
 
 // The full note and the short one, on the trail that leaves the first meaning by these links.
 fn notes_on(web: Web, path: [Int], language: Language) -> (Note, Text) {
@@ -68,6 +68,54 @@ test "on any trail, the short note is the full one cut down" (
     (full, short) = notes_on(web, path, language)
     expect short == cut_down(full)
   }
+}
+
+fn web_named(named: [(Filled, Filled)], facts: [Fact]) -> Web {
+  var web = Web()
+  ids = named.map(((term, country)) => web.add_meaning(Meaning { term, country, source: "Code" }))
+  for (from, relation, to) in facts {
+    _ = web.add_link(Link { from: ids[from], relation, to: ids[to], source: "Book" })
+  }
+
+  web
+}
+
+test "two meanings that read the same keep their brackets, and the others don't" {
+  twin: Filled = each("daño", "dan\u{303}o", "da\u{ad}ño")
+  web = web_named(
+    [("daño", "Spain"), (twin, "Peru"), ("harm", "Ireland")],
+    [(0, :narrower, 1), (1, :equal, 2)],
+  )
+  expect notes_on(web, [0, 1], :english).1
+    == "Translator’s note: “daño” (Spain) is narrower than “harm” (Ireland), which also covers "
+      + "other cases. Basis: “daño” (Spain) is narrower than “{twin}” (Peru) [Book]; "
+      + "“{twin}” (Peru) is equal to “harm” [Book]."
+}
+
+test "a sense keeps its number only while another of that spelling is in the note" {
+  web = web_named(
+    [("robo", "Spain"), ("robo", "España"), ("vol", "France")],
+    [(0, :equal, 2), (2, :broader, 1)],
+  )
+  expect notes_on(web, [0], :spanish).1
+    == "N. de la T.: «robo» (España, acepción 1) y «vol» (Francia) son equivalentes: abarcan los "
+      + "mismos supuestos. Fundamento: «robo» equivale a «vol» [Book]."
+  expect notes_on(web, [0, 1], :spanish).1.ends_with(
+    "Fundamento: «robo» (España, acepción 1) equivale a «vol» (Francia) [Book]; "
+      + "«vol» es más amplio que «robo» (España, acepción 2) [Book]."
+  )
+}
+
+test "a namesake counts though it's only in a link that wasn't followed" {
+  web = web_named(
+    [("robo", "Spain"), ("vol", "France"), ("robo", "Mexico")],
+    [(0, :narrower, 1), (0, :equal, 2), (2, :equal, 1)],
+  )
+  expect notes_on(with_aside(web, [1, 2]), [0], :english).1.ends_with(
+    "Basis: “robo” (Spain) is narrower than “vol” [Book]. Sources not followed: "
+      + "“robo” (Spain) is equal to “robo” (Mexico) [Book]. Reason: Reason 1. "
+      + "“robo” (Mexico) is equal to “vol” [Book]. Reason: Reason 2."
+  )
 }
 
 // The short note on t0 being equal to t1, which overrules a link that says that they're distinct.
