@@ -92,6 +92,8 @@ test "a long reason stays inside whatever shows it, and the sample's table still
   open_screen(tab, "Trail")
   compare(tab, "notario", "notary")
   expect tab.is_visible(css(".not-followed")) and spills(tab) == []
+  tab.click("Short")
+  expect tab.has_text(css(".short"), "Reason:") and spills(tab) == []
 }
 
 test "random use never breaks the page" {

@@ -10,5 +10,6 @@ blockquote {
   font: 1.05rem / 1.5 var(--font-heading);
 }
 
+.short { white-space: pre-wrap }
 .basis, .not-followed { font-size: 0.92rem }
 ol, li { margin: 0 }

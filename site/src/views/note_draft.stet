@@ -1,13 +1,23 @@
 import icons { Icon }
+import json { Json }
 import storage
 import widgets/toasts
 import ../finding { Finding }
 import ../link { LinkId }
-import ../note { draft_note }
+import ../note { Note, draft_note }
 import ../note_phrases { Language, not_followed_heading }
 import ../notebook
+import ../short_note { draft_short_note }
+
+table Length | label: Str {
+  full       | "Full"
+  short      | "Short"
+}
+
+Length is Json
 
 live language = storage.slot("note-language", Language.english)
+live length = storage.slot("note-length", Length.full)
 
 action copy_note(text: Text) {
   skip if running
@@ -20,37 +30,58 @@ action copy_note(text: Text) {
 }
 
 pub view NoteDraft(finding: Finding, overruled: [LinkId]) {
-  live draft = draft_note(notebook.web, notebook.names, finding, overruled, @language.value)
+  live full = draft_note(notebook.web, notebook.names, finding, overruled, @language.value)
+  live short = draft_short_note(notebook.web, notebook.names, finding, overruled, @language.value)
+  live text = match @length.value {
+    :full => @full.text()
+    :short => @short.text()
+  }
 
   <section class="note panel" aria-labelledby="note-title">
     <header>
       <h2 id="note-title">"Draft of a translator’s note"</h2>
-      <div class="segmented" role="group" aria-label="Language of the note">
-        for choice in Language.all {
-          <button aria-pressed={choice == @draft.language} on.click={@language.set(choice)}>
-            {choice.label}
-          </button>
-        }
-      </div>
-      <button on.click={copy_note(@draft.text())}><Icon name={icons.clipboard}/>"Copy note"</button>
-    </header>
-    <blockquote lang={@draft.language.code}>
-      <p class="opening"><strong>{@draft.language.heading}</strong>" {@draft.opening}"</p>
-      <p>{@draft.definitions}</p>
-      <div class="basis">
-        <strong>{@draft.language.basis}</strong>
-        <ol>
-          for i, line in @draft.basis key i { <li>{line}</li> }
-        </ol>
-      </div>
-      if not @draft.not_followed.is_empty() {
-        <div class="not-followed">
-          <strong>{not_followed_heading(@draft.language)}</strong>
-          <ol>
-            for i, line in @draft.not_followed key i { <li>{line}</li> }
-          </ol>
+      <div class="row">
+        <div class="segmented" role="group" aria-label="Language of the note">
+          for choice in Language.all {
+            <button aria-pressed={choice == @language.value} on.click={@language.set(choice)}>
+              {choice.label}
+            </button>
+          }
         </div>
+        <div class="segmented" role="group" aria-label="Length of the note">
+          for choice in Length.all {
+            <button aria-pressed={choice == @length.value} on.click={@length.set(choice)}>
+              {choice.label}
+            </button>
+          }
+        </div>
+        <button on.click={copy_note(@text)}><Icon name={icons.clipboard}/>"Copy note"</button>
+      </div>
+    </header>
+    <blockquote lang={@language.value.code}>
+      match @length.value {
+        :full => <FullNote note={@full}/>
+        :short => <p class="short"><strong>{@short.language.heading}</strong>" {@short.body()}"</p>
       }
     </blockquote>
   </section>
+}
+
+view FullNote(note: Note) {
+  <p class="opening"><strong>{note.language.heading}</strong>" {note.opening}"</p>
+  <p>{note.definitions}</p>
+  <div class="basis">
+    <strong>{note.language.basis}</strong>
+    <ol>
+      for i, line in note.basis key i { <li>{line}</li> }
+    </ol>
+  </div>
+  if not note.not_followed.is_empty() {
+    <div class="not-followed">
+      <strong>{not_followed_heading(note.language)}</strong>
+      <ol>
+        for i, line in note.not_followed key i { <li>{line}</li> }
+      </ol>
+    </div>
+  }
 }

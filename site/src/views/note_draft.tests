@@ -1,4 +1,4 @@
-import test_tabs { css, open_tab }
+import test_tabs { BrowserTab, css, open_tab }
 import ../page_helpers {
   ask_to_set_source_aside, compare, edit_link, give_reason, hop_to, link, open_contradictions,
   open_screen, reasons, save_meaning, set_aside, stops, text_of,
@@ -230,4 +230,157 @@ test "the note that's showing follows each change to what's aside, in this tab o
   expect tab.has_text(css(".not-followed"), "Reason: Repealed.")
   set_aside(other, "notario (Spain) is equal to notaire (France)", "Too loose")
   expect tab.is_visible("The trail starts at notario (Spain)")
+}
+
+fn expect_short_note(tab: BrowserTab, expected: Str) {
+  expect text_of(tab, "blockquote > *") == expected
+  tab.click("Copy note")
+  expect tab.copied() == expected
+}
+
+fn choices(tab: BrowserTab) -> Text { text_of(tab, ".note [aria-pressed=true]") }
+
+test "the note is full until she chooses Short, which is remembered and changes nothing else" {
+  tab = open_tab("/")
+  (trail, full) = (stops(tab), text_of(tab, "blockquote"))
+  expect choices(tab) == "English | Full" and tab.count(css(".basis li")) == 3
+  tab.click("Short")
+  expect_short_note(
+    tab,
+    "Translator’s note: “hurto” (Spain) is narrower than “theft” (England and Wales), which also "
+      + "covers other cases. Basis: “hurto” is narrower than “robo” (Mexico) [Sample handbook]; "
+      + "“robo” is equal to “vol” (France) [Sample dictionary]; "
+      + "“theft” is broader than “vol” [Sample handbook].",
+  )
+  expect tab.is_disabled("Undo")
+
+  tab.click("Español")
+  tab.reload()
+  expect choices(tab) == "Español | Short"
+  expect_short_note(
+    tab,
+    "N. de la T.: «hurto» (España) es un concepto más restringido que «theft» (Inglaterra y "
+      + "Gales), que abarca además otros supuestos. Fundamento: «hurto» es más restringido que "
+      + "«robo» (México) [Sample handbook]; «robo» equivale a «vol» (Francia) [Sample dictionary]; "
+      + "«theft» es más amplio que «vol» [Sample handbook].",
+  )
+
+  tab.click("Full")
+  tab.click("Copy note")
+  expect tab.copied()?.contains("\n2. «robo» (México) equivale a «vol» (Francia) [") == true
+  tab.click("English")
+  expect text_of(tab, "blockquote") == full and stops(tab) == trail and tab.is_disabled("Undo")
+  expect tab.stored(:unsent, "web") is none and tab.stored(:session, "trail") is none
+}
+
+test "choosing Short, here or in another tab, leaves her web, her trail and Undo as they were" {
+  (tab, other) = (open_tab("/"), open_tab("/"))
+  set_aside(tab, dictionary_link, "Out of date")
+  open_screen(tab, "Trail")
+  compare(tab, "notario", "notary")
+  compare(other, "hurto", "theft")
+  (web, trail) = (tab.stored(:unsent, "web"), tab.stored(:session, "trail"))
+  expect web is not none and trail is not none
+
+  if each(true, false) { tab.click("Short") } else { other.click("Short") }
+  expect choices(tab) == "English | Short" and choices(other) == "English | Short"
+  expect tab.stored(:unsent, "web") == web and tab.stored(:session, "trail") == trail
+  tab.click("Undo")
+  expect tab.has_text(css(".short"), "conflict") and tab.is_disabled("Undo")
+  tab.click("Full")
+  expect not tab.is_disabled("Redo")
+}
+
+test "a short note drops the country of a term whose namesakes are only elsewhere in the web" {
+  tab = open_tab("/")
+  tab.click("Short")
+  set_aside(tab, "robo (Mexico) is equal to vol (France)", "Too loose")
+  open_screen(tab, "Trail")
+  compare(tab, "hurto", "theft")
+  expect_short_note(
+    tab,
+    "Translator’s note: “hurto” (Spain) and “theft” (England and Wales) are not equivalent: "
+      + "“theft” covers cases that “hurto” does not. The sources cited do not establish that they "
+      + "share any case. Basis: “hurto” is distinct from “robo” (Spain) [Sample handbook]; "
+      + "“robo” is broader than “robo con violencia” (Spain) [Sample handbook]; "
+      + "“robo con violencia” is equal to “robbery” (England and Wales) [Sample dictionary]; "
+      + "“theft” is broader than “robbery” [Sample handbook].",
+  )
+}
+
+test "a short note tells robo in Spain from robo in Mexico at every mention" {
+  tab = open_tab("/")
+  tab.click("Short")
+  compare(tab, "robo spain", "vol france")
+  expect_short_note(
+    tab,
+    "Translator’s note: “robo” (Spain) is narrower than “vol” (France), which also covers other "
+      + "cases. Basis: “robo” (Spain) is narrower than “robo” (Mexico) [Sample handbook]; "
+      + "“robo” (Mexico) is equal to “vol” [Sample dictionary].",
+  )
+}
+
+test "a short note cites both sides of a dispute, and then owns up to the one that she overrules" {
+  tab = open_tab("/")
+  tab.click("Short")
+  compare(tab, "notario", "notary")
+  expect_short_note(
+    tab,
+    "Translator’s note: The sources that connect “notario” (Spain) with “notary public” (United "
+      + "States) conflict, so no correspondence is asserted. Basis: “notario” is equal to “notary "
+      + "public” [Sample agency glossary]; “notario” is equal to “notaire” (France) [Sample "
+      + "handbook]; “notaire” overlaps “notary public” [Sample dictionary].",
+  )
+
+  tab.click("Set aside: {dictionary_link}")
+  give_reason(tab, "Out of date on “notario” (Spain).")
+  expect_short_note(
+    tab,
+    "Translator’s note: “notario” (Spain) and “notary public” (United States) are equivalent: they "
+      + "cover the same cases. Basis: “notario” is equal to “notary public” [Sample agency "
+      + "glossary]. Sources not followed: “notaire” (France) overlaps “notary public” [Sample "
+      + "dictionary]. Reason: Out of date on “notario” (Spain).",
+  )
+}
+
+test "a short note in Spanish gives the reason for each link that wasn't followed" {
+  set_time_limit(2m)
+  tab = open_tab("/")
+  tab.click("Start my own web")
+  for (term, country) in [("A", "Spain"), ("B", "France"), ("C", "Ireland")] {
+    tab.click("New meaning")
+    save_meaning(tab, term, country)
+  }
+
+  link(tab, "spain", "overlapping", "ireland", source: "Treatise")
+  link(tab, "spain", "equal", "france", source: "Glossary")
+  link(tab, "france", "equal", "ireland", source: "Glossary")
+  ask_to_set_source_aside(tab, "A (Spain) is equal to B (France)", "Unreliable")
+  tab.click("Set them aside")
+  open_screen(tab, "Trail")
+  compare(tab, "spain", "ireland")
+  tab.click("Español")
+  tab.click("Short")
+  expect_short_note(
+    tab,
+    "N. de la T.: «A» (España) y «C» (Irlanda) solo coinciden en parte: cada término abarca "
+      + "supuestos ajenos al otro. Fundamento: «A» coincide en parte con «C» [Treatise]. "
+      + "Fuentes no seguidas: «A» equivale a «B» (Francia) [Glossary]. Motivo: Unreliable. "
+      + "«B» equivale a «C» [Glossary]. Motivo: Unreliable.",
+  )
+}
+
+test "on a phone, both choices and Copy note are inside the note's panel" {
+  set_time_limit(2m)
+  tab = open_tab("/")
+  tab.resize(360, 740)
+  tab.click(each("Full", "Short"))
+  panel = tab.bounding_box(css(".note"))
+  expect text_of(tab, ".note button") == "English | Español | Full | Short | Copy note"
+  for box in tab.bounding_boxes(css(".note button")) {
+    expect panel.x <= box.x and box.x + box.width <= panel.x + panel.width
+    expect panel.y <= box.y and box.y + box.height <= panel.y + panel.height
+  }
+
+  expect not tab.overflows_horizontally(css("html, .note"))
 }
