@@ -21,7 +21,13 @@ pub type Stance =
   | disputed
 
 // Some openings mention their terms twice. `again` has them for the second time, if they differ.
-pub fn opening(language: Language, stance: Stance, first: Str, last: Str, again: (Str, Str)? = none) -> Text {
+pub fn opening(
+  language: Language,
+  stance: Stance,
+  first: Str,
+  last: Str,
+  again: (Str, Str)? = none,
+) -> Text {
   match language {
     :english => english_opening(stance, first, last, again else (first, last))
     :spanish => spanish_opening(stance, first, last, again else (first, last))

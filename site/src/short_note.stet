@@ -1,9 +1,9 @@
 // A translator's note as one paragraph, for the foot of a page.
 import unicode
 import ./finding { Finding }
-import ./link { LinkId, MeaningId }
-import ./mentions { Ends, introductions }
-import ./names { Names }
+import ./link { Link, LinkId, MeaningId }
+import ./mentions { Ends, can_stand_alone, introductions }
+import ./names { Name, Names }
 import ./note { cited_links, quoted, sourced, stance_on, stated_reason }
 import ./note_phrases { Language, in_quotes, not_followed_heading, opening }
 import ./web { Web }
@@ -22,24 +22,43 @@ pub fn draft_short_note(
   overruled: [LinkId],
   language: Language,
 ) -> ShortNote {
-  (first, last) = (finding.trail.start, finding.trail.end)
-  cited = cited_links(finding)
-  links = (cited + overruled).map(id => web.link(id))
-
-  // The opening is statement 0, and the links follow it.
-  statements: List<Ends> = [(first, last)] + links.map(link => (link.from, link.to))
-  introduced = introductions(statements, names)
-  lines = List.filled_by(
-    links.size,
-    i => sourced(
-      links[i],
-      mention(links[i].from, i + 1, introduced, names, language),
-      mention(links[i].to, i + 1, introduced, names, language),
-      language,
+  // It takes the full note's stance and cites its links, in the same order.
+  spec all = statements_of(web, finding, overruled)
+  spec basis = cited_links(finding)
+  claim result.opening == opening(
+    language,
+    stance_on(finding),
+    quoted(names[finding.trail.start], language),
+    quoted(names[finding.trail.end], language),
+    again: (
+      written(
+        names[finding.trail.start],
+        can_stand_alone(finding.trail.start, all, 1, names),
+        language,
+      ),
+      written(
+        names[finding.trail.end],
+        can_stand_alone(finding.trail.end, all, 1, names),
+        language,
+      ),
     ),
   )
+  claim result.basis.size == basis.size and result.not_followed.size == overruled.size
+  claim every i, id in basis {
+    result.basis[i] == due_line(web.link(id), all, 1 + i, names, language)
+  }
 
-  again = [first, last].map(id => mention(id, 1, introduced, names, language))
+  claim every i, id in overruled {
+    result.not_followed[i] == with_reason(
+      due_line(web.link(id), all, 1 + basis.size + i, names, language),
+      web.link(id),
+      language,
+    )
+  }
+
+  (first, last) = (finding.trail.start, finding.trail.end)
+  cited = cited_links(finding)
+  introduced = introductions(statements_of(web, finding, overruled), names)
   ShortNote {
     language,
     opening: opening(
@@ -47,14 +66,54 @@ pub fn draft_short_note(
       stance_on(finding),
       quoted(names[first], language),
       quoted(names[last], language),
-      again: (again[0], again[1]),
+      again: (
+        mention(first, 1, introduced, names, language),
+        mention(last, 1, introduced, names, language),
+      ),
     ),
-    basis: lines[..cited.size],
-    not_followed: List.filled_by(
-      overruled.size,
-      i => "{lines[cited.size + i]}. {stated_reason(web.link(overruled[i]), language)}",
+    basis: List.filled_by(
+      cited.size,
+      i => line(web.link(cited[i]), 1 + i, introduced, names, language),
     ),
+    not_followed: List.filled_by(overruled.size, i => {
+      link = web.link(overruled[i])
+      with_reason(line(link, 1 + cited.size + i, introduced, names, language), link, language)
+    }),
   }
+}
+
+// The opening is the first statement, and each link is another.
+fn statements_of(web: Web, finding: Finding, overruled: [LinkId]) -> List<Ends> {
+  links = (cited_links(finding) + overruled).map(id => (web.link(id).from, web.link(id).to))
+  [(finding.trail.start, finding.trail.end)] + links
+}
+
+spec fn due_line(
+  link: Link,
+  statements: [Ends],
+  made: Int,
+  names: Names,
+  language: Language,
+) -> Text {
+  from = written(names[link.from], can_stand_alone(link.from, statements, made, names), language)
+  to = written(names[link.to], can_stand_alone(link.to, statements, made, names), language)
+  sourced(link, from, to, language)
+}
+
+fn line(
+  link: Link,
+  made: Int,
+  introduced: Map<MeaningId, Int>,
+  names: Names,
+  language: Language,
+) -> Text {
+  from = mention(link.from, made, introduced, names, language)
+  to = mention(link.to, made, introduced, names, language)
+  sourced(link, from, to, language)
+}
+
+fn with_reason(statement: Str, link: Link, language: Language) -> Text {
+  "{statement}. {stated_reason(link, language)}"
 }
 
 // A term as it's written once this many statements have been made.
@@ -65,8 +124,11 @@ fn mention(
   names: Names,
   language: Language,
 ) -> Text {
-  if introduced.get(id) is some(at) and at < made { return in_quotes(language, names[id].term) }
-  quoted(names[id], language)
+  written(names[id], introduced.get(id) is some(at) and at < made, language)
+}
+
+fn written(name: Name, is_alone: Bool, language: Language) -> Text {
+  if is_alone { in_quotes(language, name.term) } else { quoted(name, language) }
 }
 
 // All that follows the heading.
@@ -84,5 +146,5 @@ pub fn ShortNote.text(self) -> Text { "{@language.heading} {@body()}" }
 // Her own words may have line breaks, if they were pasted or came from a backup.
 fn on_one_line(text: Str) -> Text {
   lines = unicode.split_where(text, c => c is '\n'..='\r' | '\u{85}' | '\u{2028}' | '\u{2029}')
-  lines.map(line => line.trim()).filter(line => not line.is_empty()).join(" ")
+  lines.map(piece => piece.trim()).filter(piece => not piece.is_empty()).join(" ")
 }
