@@ -84,10 +84,19 @@ pub fn draft_short_note(
 
 // The opening is the first statement, and each link is another.
 fn statements_of(web: Web, finding: Finding, overruled: [LinkId]) -> List<Ends> {
+  spec basis = cited_links(finding)
+  claim result.size == 1 + basis.size + overruled.size
+  claim result[0] == (finding.trail.start, finding.trail.end)
+  claim every i, id in basis { result[1 + i] == (web.link(id).from, web.link(id).to) }
+  claim every i, id in overruled {
+    result[1 + basis.size + i] == (web.link(id).from, web.link(id).to)
+  }
+
   links = (cited_links(finding) + overruled).map(id => (web.link(id).from, web.link(id).to))
   [(finding.trail.start, finding.trail.end)] + links
 }
 
+// A link's line as it ought to read, once this many of the statements have been made.
 spec fn due_line(
   link: Link,
   statements: [Ends],
