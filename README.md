@@ -41,11 +41,13 @@ A meaning is treated as the set of cases that it covers, which isn't empty. The 
 13. **Nothing that the page concludes rests on a link that you've set aside.** It's proved that the links in force are just those with no reason (web.stet), and that a note drafted from them has no set-aside link in its Basis (note.stet). By rules 3 and 5, trails, routes and contradictions use only the links that they're given. That the page gives them, and the map, just the links in force is only tested.
 14. **A note owns up to all that it needed you to overrule.** It's proved that restoring every set-aside link that it omits would close no loop that rules out a link of its Basis. It's also proved that each link that it lists is aside, and is in an impossible loop that has a link of the Basis, visits no meaning twice, and whose other set-aside links are listed too, and that a note on a disputed trail lists none (overruled.stet, note.stet). That no link of the Basis would be disputed from another side of a loop is only tested, as in rule 6. So are the list's order and words, the verdict's count, and that the page shows this list.
 15. **Setting aside and restoring never change what a link says, or touch any other link.** It's proved that only the reasons of the chosen link or source change, that a source's links that are already aside keep theirs, and that editing a link keeps its reason. It's proved that each action goes ahead just when the link, or the source's links, are still those that the page looked up (web.stet), and for a source only after a yes (app.stet). That the page looks them up before it asks, and the question's count, are only tested.
+16. **A short note asserts just what the full note does, and cites the same links.** It's proved that its opening takes the same stance, and that it has one statement for each link of the Basis and each that wasn't followed, in the same order, and no other (short_note.stet). It's also proved that a term goes without its brackets just when its meaning has been mentioned earlier, and no other meaning in the note is spelled alike (mentions.stet). Which terms read the same is only tested. So are the words, joining them into one paragraph, and that the page shows and copies the note that you chose.
 
 ## What's only tested
 
 - That the reasoning says all that can be said. The table of relations is compared with every Venn diagram of three meanings. On generated webs of six meanings, separate models of Venn diagrams and of paths confirm which links are disputed, that the rest can all be true, that the routes rule out all that can be, which route is best, and what a note asserts, cites and lists as not followed.
 - That the page gives the reasoning its current web, contradictions and chosen terms.
+- That choosing Full or Short is remembered, and leaves your web, your trail and Undo alone.
 - Everything that's drawn or worded, including the map, the note, the numbering of senses, the links to doubt first and the hop that's marked as ending support.
 - The forms, the question at Escape, Undo, saving, backups, the offer of a web that can't be read, two tabs at once, a phone's screen, long terms, a web of 1,000 meanings, and that hierarchies of 4,000 are searched for contradictions in seconds, and one of 3,000 for the links that a note didn't follow.
 
