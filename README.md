@@ -16,7 +16,7 @@ It runs in the browser, with no server. It's written in Stet, whose pages are ex
 - **Set a link aside,** with a reason, from its form or beside it in a contradiction. It keeps all that you recorded, but trails, routes, verdicts, contradictions, the map and a note's Basis treat it as deleted. The Links screen marks it, gives its reason and can show only such links. In its form you can change the reason or restore it, and editing it leaves it aside. The page never sets anything aside itself.
 - **Set aside or restore a whole source** from the form of any of its links. The page asks first, and counts the links that would change. Those already aside keep their own reasons, and links recorded later are in force.
 - **The note says what you overruled.** After the Basis, "Sources not followed" lists the set-aside links that it needed you to overrule, with your reasons, and the verdict counts them.
-- **Build your own web** with "New meaning" and "New link". It's kept only in this browser, and File downloads or opens a backup. Undo lasts until you reload, or another tab makes a change.
+- **Build your own web** with "New meaning" and "New link". It's kept only in this browser, and File downloads or opens a backup. Undo reaches back 100 changes, and lasts until you reload or another tab makes a change.
 - **A slip doesn't lose work.** Escape asks before it closes a form that you've changed, though Cancel doesn't. Deleting a meaning that has links asks first, and deletes nothing if another tab changes the meaning or its links meanwhile. Declining a question leaves your web and your form as they were.
 - **If the saved web can't be read,** the page warns you and offers a download of exactly the saved text. Both stay until you dismiss them.
 
@@ -24,24 +24,30 @@ The page opens on a sample. Try going on from *theft* to *robbery*, or compare *
 
 ## The rules, and what's proved
 
-A meaning is treated as the set of cases that it covers, which isn't empty. The files are in site/src, and the longer proofs in site/src/proofs. The proofs cover the reasoning and the changes to a web. Apart from the yes in rules 12 and 15, they stop short of the screen, and don't say how long a search takes, or that it ends.
+A meaning is treated as the set of cases that it covers, which isn't empty. A *chain* is a run of links, such as your trail or a route that the page finds. An *impossible loop* is a ring of links that can't all be true, and a link is *disputed* if it's in a contradiction that the page reports. The files are in site/src, and the longer proofs in site/src/proofs.
+
+The proofs cover the reasoning and the changes to a web. All the rules share three gaps:
+
+- **What you see and copy is only tested.** That includes every word of a note, and that the page gives the reasoning your current web and the terms that you chose.
+- **Saving is only tested,** and so is reading what other tabs have saved before a change. A tab whose save has failed stops reading, so it can overwrite their work despite rules 11, 12 and 15. It warns you first.
+- **Nothing is proved about how long a search takes, or that it ends.** Even a small web can freeze the page for minutes, as REVIEWS.md shows.
 
 1. **A broader step followed by a narrower one never establishes equivalence,** in either order. It's proved that a chain establishes equivalence just when all its hops are equal (chain.stet), and that several routes can't add up to it unless one is equal throughout (finding.stet).
 2. **Identical spellings remain separate unless you link them.** It's proved that recording or respelling a meaning changes no other meaning and no link (web.stet). The reasoning is given only ids and links, so it never sees a term.
-3. **Every inferred relation lists the recorded links that it rests on.** It's proved that each hop of a trail or another route says just what a recorded link says (chain.stet, routes.stet), and that if those links are true, the chain never rules out the true relation between its ends (coverage.stet). Listing them on the page is only tested.
+3. **Every inferred relation lists the recorded links that it rests on.** It's proved that each hop of a trail or another route says just what a recorded link says (chain.stet, routes.stet), and that if those links are true, the chain never rules out the true relation between its ends (coverage.stet).
 4. **A chain supports a translation just when it settles on one relation other than distinct, and uses no disputed link.** That's proved in both directions, so an undisputed chain that only widens, or only narrows, is never refused (support.stet).
 5. **A reported contradiction is real.** It's proved to be a recorded link, with a chain of other recorded links between the same meanings that rules it out and visits no meaning twice (contradictions.stet).
 6. **Every link in an impossible loop is disputed.** It's proved that a link is disputed whenever any such chain rules it out (contradictions.stet, rebuttal.stet). That the rest of an impossible loop always does rule it out is only tested.
-7. **A note never vouches for anything through a disputed link.** It's proved that a note on a disputed trail asserts nothing, and that whatever another note asserts follows from undisputed routes between its two terms (finding.stet, note.stet). That includes saying that they aren't equivalent, that one covers cases that the other doesn't, or that they share some. It's also proved that a note on an undisputed trail says that they aren't equivalent whenever several relations are left and equal isn't one. The words that it uses are only tested.
-8. **A note's Basis cites just the links that it rests on.** Its Basis is proved to have one line for each link of the routes that it relies on, and of both sides of each reported contradiction on the trail, and no other. If the links that it cites are true, so is all that it asserts: the relation, or else which term covers cases that the other doesn't, and that they share some (note.stet). What a line says is only tested, and so is where your definitions and remarks are quoted.
+7. **A note never vouches for anything through a disputed link.** It's proved that a note on a disputed trail asserts nothing, and that all that any other note asserts follows from undisputed routes between its two terms. It's also proved that such a note says that they aren't equivalent whenever several relations are left and equal isn't one (finding.stet, note.stet).
+8. **A note's Basis cites just the links that it rests on.** It's proved to have one line for each link of the routes that the note relies on, and of both sides of each reported contradiction on the trail, and no other. It's also proved that if those links are true, so is all that the note asserts (note.stet).
 9. **Choosing a first and a last term finds a route between just those,** whenever any links in force connect them. That's proved, and so is that if some undisputed route supports a translation, the one that's found is undisputed and settles on one relation (routes.stet). That it's then never distinct, and that no undisputed route says more, are only tested.
 10. **Recording, changing or deleting a link touches only that link.** It's proved that every meaning and every other link stays as it was, that a valid change is accepted, and that a refused one changes nothing (web.stet).
-11. **A form never overwrites what another tab has changed.** It's proved that a meaning or a link is changed or deleted only if it's still as the form found it (web.stet). That the forms remember what they found, and check both ends of a link too, is only tested.
-12. **A meaning takes with it only the links that you agreed to lose.** It's proved that Delete takes links with it only after a yes (app.stet), and that it goes ahead just when the meaning and its links are still those that the page looked up, and otherwise changes nothing (web.stet). That the page looks them up before it asks, that the question names and counts them, and that declining leaves your web and your form alone, are only tested.
+11. **A form doesn't overwrite what another tab has changed,** unless a save has failed. It's proved that a meaning or a link is changed or deleted only if it's still as the form found it (web.stet). That the forms remember what they found, and check both ends of a link too, is only tested.
+12. **A meaning takes with it only the links that you agreed to lose.** It's proved that Delete takes links with it only after you answer yes (app.stet). It's also proved that it goes ahead just when the meaning and its links are still those that the page looked up, and otherwise changes nothing (web.stet). That the page looks them up before it asks, and that declining leaves your web and your form alone, are only tested.
 13. **Nothing that the page concludes rests on a link that you've set aside.** It's proved that the links in force are just those with no reason (web.stet), and that a note drafted from them has no set-aside link in its Basis (note.stet). By rules 3 and 5, trails, routes and contradictions use only the links that they're given. That the page gives them, and the map, just the links in force is only tested.
-14. **A note owns up to all that it needed you to overrule.** It's proved that restoring every set-aside link that it omits would close no loop that rules out a link of its Basis. It's also proved that each link that it lists is aside, and is in an impossible loop that has a link of the Basis, visits no meaning twice, and whose other set-aside links are listed too, and that a note on a disputed trail lists none (overruled.stet, note.stet). That no link of the Basis would be disputed from another side of a loop is only tested, as in rule 6. So are the list's order and words, the verdict's count, and that the page shows this list.
-15. **Setting aside and restoring never change what a link says, or touch any other link.** It's proved that only the reasons of the chosen link or source change, that a source's links that are already aside keep theirs, and that editing a link keeps its reason. It's proved that each action goes ahead just when the link, or the source's links, are still those that the page looked up (web.stet), and for a source only after a yes (app.stet). That the page looks them up before it asks, and the question's count, are only tested.
-16. **A short note asserts just what the full note does, and cites the same links.** It's proved that its opening takes the same stance, and that it has one statement for each link of the Basis and each that wasn't followed, in the same order, and no other (short_note.stet). It's also proved that a term goes without its brackets just when its meaning has been mentioned earlier, and no other meaning in the note is spelled alike (mentions.stet). Which terms read the same is only tested. So are the words, joining them into one paragraph, and that the page shows and copies the note that you chose.
+14. **A note owns up to all that it needed you to overrule.** A note on a disputed trail is proved to list nothing, since it asserts nothing. For any other, it's proved that the list is enough: if you restored all the set-aside links that it omits, no chain through them would rule out a link of the Basis. It's also proved that each listed link is aside, and is in an impossible loop with a link of the Basis, whose other set-aside links are listed too (overruled.stet, note.stet). That restoring the omitted links would leave the Basis wholly undisputed is only tested, as in rule 6.
+15. **Setting aside and restoring never change what a link says, or touch any other link.** It's proved that only the reasons of the chosen link or source change, that a source's links that are already aside keep theirs, and that editing a link keeps its reason. It's proved that each action goes ahead just when the link, or the source's links, are still those that the page looked up (web.stet), and for a source only after you answer yes (app.stet). That the page looks them up before it asks is only tested.
+16. **A short note asserts just what the full note does, and cites the same links.** It's proved that it draws the same conclusion, and has one statement for each link of the Basis and each that wasn't followed, in the same order, and no other (short_note.stet). It's also proved to pick the right mentions to shorten: those of a meaning that was mentioned earlier, if no other in the note is spelled alike (mentions.stet). Telling which terms are spelled alike is only tested, and so is writing each one with or without its country.
 
 ## What's only tested
 
