@@ -1,4 +1,4 @@
-import ./helpers { legal_codes, links_of, numbers }
+import ./helpers { all_equal, knot, legal_codes, links_of, numbers }
 import ./path_model { Drawn, facts_at, is_in_an_impossible_loop, tangle }
 import ./relation { Relation }
 import ./venn_model { Fact, Number, can_all_be_true, consistent_part, facts_from }
@@ -72,6 +72,13 @@ test "twenty equal meanings aren't disputed for the contradictions that hang off
   }
 
   expect loops_in(facts).flat_map(ids => ids).sorted() == List.filled_by(40, id => Int(id))
+}
+
+test "one wrong link beside many equal meanings is found in seconds, and disputes none of theirs" {
+  set_time_limit(10s)
+  countries = each(11, 20)
+  expect loops_in(knot(0, 1, countries) + all_equal(countries)).map(ids => ids.sorted()).sorted()
+    == [[2, 3, 4, 5, 8], [6, 7, 8]]
 }
 
 // Searching the whole web from each link would take minutes.

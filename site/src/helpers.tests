@@ -70,3 +70,25 @@ pub fn legal_codes(size: Int, branches: Int, countries: Int) -> List<Fact> {
 
   facts
 }
+
+// Six more meanings, numbered from `next`, that hang off two meanings which are equal. The last of
+// these links is wrong. Every way through them from the rest of the web would rule a link out if it
+// could visit a meaning twice, though it's not always the same one.
+pub fn knot(first: Int, second: Int, next: Int) -> List<Fact> {
+  (p, a, b, c, d, e) = (next, next + 1, next + 2, next + 3, next + 4, next + 5)
+  [
+    (p, :narrower, second), (p, :narrower, a), (first, :narrower, a), (a, :narrower, b),
+    (c, :narrower, d), (first, :overlapping, d), (e, :equal, c), (e, :distinct, b),
+    (b, :narrower, c),
+  ]
+}
+
+// Each meaning is linked to each later one.
+pub fn all_equal(size: Int) -> List<Fact> {
+  var facts = List<Fact>()
+  for earlier in 0..size {
+    for later in earlier + 1..size { facts.push((earlier, :equal, later)) }
+  }
+
+  facts
+}

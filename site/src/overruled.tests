@@ -1,5 +1,5 @@
 import random
-import ./helpers { legal_codes, web_of, with_aside }
+import ./helpers { all_equal, knot, legal_codes, web_of, with_aside }
 import ./path_model { Drawn, facts_at, is_in_an_impossible_loop, paths, tangle }
 import ./relation { Relation }
 import ./venn_model { Fact, can_all_be_true, facts_from, meaning_count }
@@ -50,6 +50,14 @@ test "one wrong link is listed alone, though links that are aside make other loo
     (0, :equal, 1), (0, :distinct, 2), (2, :equal, 1), (2, :equal, 3), (3, :equal, 1),
   ]
   expect listed_for(4, facts, [1, 3, 4], [0]) == [1]
+}
+
+test "a wrong link that's aside beside many equal meanings is ruled out in seconds" {
+  set_time_limit(10s)
+  countries = each(11, 20)
+  facts = knot(0, 1, countries) + all_equal(countries)
+  basis = facts.find((2, :equal, 3)) else panic("every two are linked")
+  expect listed_for(countries + 6, facts, [8], [basis]) == []
 }
 
 // Wrong links that all leave from a few meanings are the hardest, since the searches from a link's
