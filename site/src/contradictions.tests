@@ -1,3 +1,4 @@
+import random
 import ./helpers { all_equal, knot, legal_codes, links_of, numbers }
 import ./path_model { Drawn, facts_at, is_in_an_impossible_loop, tangle }
 import ./relation { Relation }
@@ -78,6 +79,28 @@ test "one wrong link beside many equal meanings is found in seconds, and dispute
   set_time_limit(10s)
   countries = each(11, 20)
   expect loops_in(knot(0, 1, countries) + all_equal(countries)).map(ids => ids.sorted()).sorted()
+    == [[2, 3, 4, 5, 8], [6, 7, 8]]
+}
+
+// Equal links between drawn pairs, among which are enough to connect all the meanings.
+fn drawn_equals(size: Int, seed: u64) -> List<Fact> {
+  var rng = random.new(seed), facts = List<Fact>()
+  for later in 1..size {
+    for _ in 0..=rng.below(3) { facts.push((rng.below(later), :equal, later)) }
+  }
+
+  facts
+}
+
+test "however a few dozen equal meanings are joined, the search doesn't try every way through" (
+  seed: u64,
+) {
+  set_time_limit(2m)
+  size = 12 + Int(seed % 19)
+  first = Int(seed / 19 % 11)
+  expect loops_in(knot(first, size - 1, size) + drawn_equals(size, seed))
+      .map(ids => ids.sorted())
+      .sorted()
     == [[2, 3, 4, 5, 8], [6, 7, 8]]
 }
 
