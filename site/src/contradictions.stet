@@ -3,6 +3,7 @@ import ./chain { Chain }
 import ./link { Hop, LinkId, Links }
 import ./rebuttal { might_rebut, quick_rebuttal, rebuts, rebuttal }
 import ./routes { Network }
+import ./sharing { Inquiry }
 
 // A link, and a chain of other links between the same two meanings that rules out what it says.
 pub type Contradiction { pub readonly link: LinkId, pub readonly against: Chain }
@@ -56,7 +57,7 @@ pub fn find_contradictions(network: Network) -> List<Contradiction> {
     }
 
     if disputed.has(suspect.link) { continue }
-    against = rebuttal(network, Chain(suspect.from), suspect) else continue
+    against = rebuttal(network, Chain(suspect.from), Inquiry(network, suspect)) else continue
     contradictions.push(Contradiction { link: suspect.link, against })
     disputed = disputed_links(contradictions)
   }
@@ -88,7 +89,7 @@ fn suspects_in(network: Network) -> List<Hop> {
     to: link.to,
   })
 
-  hops.reversed().filter(hop => might_rebut(network, Chain(hop.from), hop))
+  hops.reversed().filter(hop => might_rebut(network, Chain(hop.from), Inquiry(network, hop)))
 }
 
 fn shortest_loops(network: Network, suspects: [Hop]) -> List<Contradiction> {
@@ -97,7 +98,7 @@ fn shortest_loops(network: Network, suspects: [Hop]) -> List<Contradiction> {
 
   var contradictions = List<Contradiction>(), loops = Set<List<Int>>()
   for suspect in suspects {
-    against = quick_rebuttal(network, Chain(suspect.from), suspect) else continue
+    against = quick_rebuttal(network, Chain(suspect.from), Inquiry(network, suspect)) else continue
     contradiction = Contradiction { link: suspect.link, against }
     members = contradiction.link_ids().map(member => Int(member)).sorted()
     if not loops.has(members) { contradictions.push(contradiction) }

@@ -3,6 +3,7 @@ import ./chain { Chain }
 import ./link { Hop, LinkId, Links }
 import ./rebuttal { rebuts, rebuttal }
 import ./routes { Network }
+import ./sharing { Inquiry }
 import ./variations { variations }
 
 // Whether the chain and this link make an impossible loop, which visits no meaning twice.
@@ -98,7 +99,7 @@ fn impossible_loops(basis: [LinkId], whole: Network, aside: [LinkId]) -> List<Ch
 
     link = whole.links[id]
     doubted = Hop { link: id, from: link.from, relation: link.relation, to: link.to }
-    while rebuttal(rest, Chain(doubted.from), doubted) is some(against) {
+    while rebuttal(rest, Chain(doubted.from), Inquiry(rest, doubted)) is some(against) {
       invariant is_what_is_left(rest.links, loops, whole.links)
       invariant every chain in loops {
         any other in basis { rules_out(chain, other, whole.links) }

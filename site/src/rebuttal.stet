@@ -1,13 +1,13 @@
 // Searching for a chain that rules a link out, without missing one.
 //
-// `routes` keeps one way to each meaning for each conclusion. Where contradictions are tangled,
-// that way may use up a meaning that the rest of the loop needs, when another would have left it
-// free. This search tries the other ways, but only those that might still lead somewhere.
+// The quick search keeps one way to each meaning for each conclusion. Where contradictions are
+// tangled, that way may use up a meaning that the rest of the loop needs, when another would have
+// left it free. The full search tries the other ways, but only those that might lead somewhere.
 import ./chain { Chain, hops_join }
 import ./link { Hop, Links, MeaningId }
 import ./relation { Possible }
 import ./routes { Network }
-import ./sharing { Place, is_astray, meanings_sharing_a_case, place_after }
+import ./sharing { Inquiry, Place, is_astray, place_after }
 
 part proofs/rebuttal
 
@@ -32,31 +32,57 @@ pub spec fn is_hopeless(so_far: Chain, doubted: Hop, links: Links) -> Bool {
   }
 }
 
-// A chain that begins with `so_far` and rules out what the hop says, if the quick search finds one.
-pub fn quick_rebuttal(network: Network, so_far: Chain, doubted: Hop) -> Chain? {
-  proved require sets_out(so_far, doubted, network.links)
-  claim if result is some(found) { rebuts(found, doubted, network.links) }
+// A chain that begins with `so_far` and rules out the doubted link, if the quick search finds one.
+pub fn quick_rebuttal(network: Network, so_far: Chain, inquiry: Inquiry) -> Chain? {
+  proved require sets_out(so_far, inquiry.doubted, network.links)
+  claim if result is some(found) { rebuts(found, inquiry.doubted, network.links) }
+  claim if rebuts(so_far, inquiry.doubted, network.links) { result is not none }
 
-  routes = network.routes_beyond(so_far, doubted.to, Set.of([doubted.link]))
-  routes.first_where(route => not route.possible.has(doubted.relation))
+  doubted = inquiry.doubted
+  if so_far.end == doubted.to {
+    return if so_far.possible.has(doubted.relation) { none } else { so_far }
+  }
+
+  var chains: List<Chain> = [so_far], seen = Set<Place>(), next = 0
+  while next < chains.size {
+    invariant chains.all(found => sets_out(found, doubted, network.links))
+
+    chain = copy chains[next]
+    next += 1
+    for hop in network.hops_from(chain.end) {
+      invariant chains.all(found => sets_out(found, doubted, network.links))
+
+      onward = Place { meaning: hop.to, possible: chain.possible.then(hop.relation) }
+      if not inquiry.is_worth_following(onward) or seen.has(onward) { continue }
+      if hop.link == doubted.link or chain.visits(hop.to) { continue }
+      seen.add(onward)
+      if hop.to != doubted.to {
+        chains.push(chain.then(hop))
+      } else if not onward.possible.has(doubted.relation) {
+        return chain.then(hop)
+      }
+    }
+  }
+
+  none
 }
 
 // The same, if there's one at all.
-pub fn rebuttal(network: Network, so_far: Chain, doubted: Hop) -> Chain? {
-  proved require sets_out(so_far, doubted, network.links)
+pub fn rebuttal(network: Network, so_far: Chain, inquiry: Inquiry) -> Chain? {
+  spec doubted = inquiry.doubted
+  proved require sets_out(so_far, doubted, network.links) and inquiry.misses_nothing(network.links)
   claim if result is some(found) { rebuts(found, doubted, network.links) }
   claim if result is none { is_hopeless(so_far, doubted, network.links) }
 
-  if not might_rebut(network, so_far, doubted) { return none }
-  if so_far.end == doubted.to and not so_far.possible.has(doubted.relation) { return so_far }
-  if quick_rebuttal(network, so_far, doubted) is some(found) { return found }
+  if not might_rebut(network, so_far, inquiry) { return none }
+  if quick_rebuttal(network, so_far, inquiry) is some(found) { return found }
 
   hops = network.hops_from(so_far.end)
   for at, hop in hops {
     invariant every tried in hops[..at] { is_dead_end(so_far, tried, doubted, network.links) }
 
-    if hop.link == doubted.link or so_far.visits(hop.to) { continue }
-    if rebuttal(network, (copy so_far).then(hop), doubted) is some(found) { return found }
+    if hop.link == inquiry.doubted.link or so_far.visits(hop.to) { continue }
+    if rebuttal(network, (copy so_far).then(hop), inquiry) is some(found) { return found }
   }
 
   proof only_dead_ends_are_left(so_far, doubted, network.links)
@@ -70,10 +96,11 @@ type Survey { visited: Visited, queue: Deque<Place> }
 
 // This is false only if there's no rebuttal that begins with `so_far`. It follows all the ways at
 // once, and refuses a hop only if every one of them has already visited where that leads.
-pub fn might_rebut(network: Network, so_far: Chain, doubted: Hop) -> Bool {
-  claim result or is_hopeless(so_far, doubted, network.links)
+pub fn might_rebut(network: Network, so_far: Chain, inquiry: Inquiry) -> Bool {
+  proved require inquiry.misses_nothing(network.links)
+  claim result or is_hopeless(so_far, inquiry.doubted, network.links)
 
-  sharing = meanings_sharing_a_case(network, doubted)
+  doubted = inquiry.doubted
   var survey = Survey { visited: Map(), queue: Deque() }
   survey.arrive(Place { meaning: so_far.end, possible: so_far.possible }, so_far.stops())
   while survey.queue.pop_front() is some(place) {
@@ -95,10 +122,10 @@ pub fn might_rebut(network: Network, so_far: Chain, doubted: Hop) -> Bool {
         is_followed(survey.visited, place, visited, done, doubted, network.links)
       }
 
-      if visited.has(hop.to) { continue }
       onward = place.after(hop)
-      if onward.possible.has(:distinct) and not sharing.has(hop.to) { continue }
-      if onward.possible != Possible.anything() { survey.arrive(onward, visited) }
+      if inquiry.is_worth_following(onward) and not visited.has(hop.to) {
+        survey.arrive(onward, visited)
+      }
     }
 
     proof exploring_lasts(survey, before, so_far, doubted, network.links)

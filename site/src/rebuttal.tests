@@ -9,7 +9,7 @@ test "a link is rebutted just when it's in an impossible loop" (drawn: Drawn, se
   network = Network(links_of(facts))
   for id, (from, relation, to) in facts {
     doubted = Hop { link: LinkId(id), from: MeaningId(from), relation, to: MeaningId(to) }
-    found = rebuttal(network, Chain(doubted.from), doubted)
+    found = rebuttal(network, Chain(doubted.from), Inquiry(network, doubted))
     expect (found is not none) == is_in_an_impossible_loop(facts, facts[id])
   }
 }

@@ -41,20 +41,31 @@ pub table can_give(first: Relation, second: Relation, outcome: Relation) -> Bool
   _            | _                         | _                                      => false
 }
 
-// The relations that two meanings may still have. The fewer are left, the more is known.
-pub type Possible { equal: Bool, broader: Bool, narrower: Bool, overlapping: Bool, distinct: Bool }
+// One bit for each relation, since the searches compare and look up millions of these.
+type Bits = u8 where it < 32
 
-pub fn Possible.those(is_possible: fn(Relation) -> Bool) -> Possible {
-  Possible {
-    equal: is_possible(:equal),
-    broader: is_possible(:broader),
-    narrower: is_possible(:narrower),
-    overlapping: is_possible(:overlapping),
-    distinct: is_possible(:distinct),
-  }
+table bit_of(relation: Relation) -> Bits {
+  :equal       => 1
+  :broader     => 2
+  :narrower    => 4
+  :overlapping => 8
+  :distinct    => 16
 }
 
-pub fn Possible.anything() -> Possible { Possible.those(_ => true) }
+// The relations that two meanings may still have. The fewer are left, the more is known.
+pub type Possible { bits: Bits }
+
+pub fn Possible.those(is_possible: fn(Relation) -> Bool) -> Possible {
+  var bits: Bits = 0
+  if is_possible(:equal) { bits |= bit_of(:equal) }
+  if is_possible(:broader) { bits |= bit_of(:broader) }
+  if is_possible(:narrower) { bits |= bit_of(:narrower) }
+  if is_possible(:overlapping) { bits |= bit_of(:overlapping) }
+  if is_possible(:distinct) { bits |= bit_of(:distinct) }
+  Possible { bits }
+}
+
+pub fn Possible.anything() -> Possible { Possible { bits: 31 } }
 
 pub fn Possible.only(relation: Relation) -> Possible {
   claim every other: Relation { result.has(other) == (other == relation) }
@@ -62,15 +73,7 @@ pub fn Possible.only(relation: Relation) -> Possible {
   Possible.those(other => other == relation)
 }
 
-pub fn Possible.has(self, relation: Relation) -> Bool {
-  match relation {
-    :equal => @equal
-    :broader => @broader
-    :narrower => @narrower
-    :overlapping => @overlapping
-    :distinct => @distinct
-  }
-}
+pub fn Possible.has(self, relation: Relation) -> Bool { (@bits & bit_of(relation)) != 0 }
 
 pub fn Possible.list(self) -> List<Relation> {
   claim every relation: Relation { result.has(relation) == @has(relation) }
@@ -92,11 +95,16 @@ pub fn Possible.then(self, step: Relation) -> Possible {
     result.has(outcome) == any so_far: Relation { @has(so_far) and can_give(so_far, step, outcome) }
   }
 
-  if step == :equal { return self }  // This saves the searches much of their time.
-  Possible.those(
-    outcome => Relation.all.any(so_far => @has(so_far) and can_give(so_far, step, outcome))
-  )
+  Possible { bits: after_a_step[Int(@bits) * 5 + Int(step)] }
 }
+
+// The answers of `then`, worked out when the page is built.
+const after_a_step: List<Bits> = List.filled_by(32 * 5, at => {
+  (before, step) = (Possible { bits: u8(at / 5) }, Relation.all[at % 5])
+  Possible.those(
+    outcome => Relation.all.any(so_far => before.has(so_far) and can_give(so_far, step, outcome))
+  ).bits
+})
 
 // What's left when two lines of reasoning about the same two meanings are both believed.
 pub fn Possible.intersect(self, other: Possible) -> Possible {

@@ -66,32 +66,11 @@ pub fn Network.routes(self, start: MeaningId, end: MeaningId, avoided: Set<LinkI
     result.any(route => is_match(route.possible))
   }
 
-  @routes_beyond(Chain(start), end, avoided)
-}
-
-// The same, for chains that begin with `so_far`.
-pub fn Network.routes_beyond(
-  self,
-  so_far: Chain,
-  end: MeaningId,
-  avoided: Set<LinkId>,
-) -> List<Chain> {
-  proved require is_fair(so_far, so_far.start, @links, avoided)
-  claim every route in result {
-    route.end == end and is_fair(route, so_far.start, @links, avoided)
-  }
-
-  claim if so_far.hops.is_empty() and has_support(so_far.start, end, @links, avoided) {
-    result.any(route => is_match(route.possible))
-  }
-
-  var chains: List<Chain> = [so_far], seen = Set<(MeaningId, Possible)>(), next = 0
+  var chains: List<Chain> = [Chain(start)], seen = Set<(MeaningId, Possible)>(), next = 0
   while next < chains.size {
-    invariant chains.all(found => is_fair(found, so_far.start, @links, avoided))
-    invariant if so_far.hops.is_empty() { is_orderly(chains, seen, so_far.start) }
-    invariant if so_far.hops.is_empty() {
-      every at in 0..next { is_extended(chains, chains[at], end, @links, avoided) }
-    }
+    invariant chains.all(found => is_fair(found, start, @links, avoided))
+    invariant is_orderly(chains, seen, start)
+    invariant every at in 0..next { is_extended(chains, chains[at], end, @links, avoided) }
 
     chain = copy chains[next]
     next += 1
@@ -100,12 +79,10 @@ pub fn Network.routes_beyond(
     hops = @hops_from(chain.end)
     spec earlier = chains
     for at, hop in hops {
-      invariant chains.all(found => is_fair(found, so_far.start, @links, avoided))
+      invariant chains.all(found => is_fair(found, start, @links, avoided))
       invariant chains.size >= earlier.size and chains[..earlier.size] == earlier
-      invariant if so_far.hops.is_empty() { is_orderly(chains, seen, so_far.start) }
-      invariant if so_far.hops.is_empty() {
-        every done in hops[..at] { is_tried(chains, chain, done, avoided) }
-      }
+      invariant is_orderly(chains, seen, start)
+      invariant every done in hops[..at] { is_tried(chains, chain, done, avoided) }
 
       proof a_match_grows_from_a_match(chain.hops, hop.relation)
       possible = chain.possible.then(hop.relation)
@@ -116,10 +93,8 @@ pub fn Network.routes_beyond(
     }
   }
 
-  prove if so_far.hops.is_empty() and has_support(so_far.start, end, @links, avoided) {
-    has_match_at(chains, end)
-  } by {
-    a_finished_search_finds_support(chains, so_far.start, end, @links, avoided)
+  prove if has_support(start, end, @links, avoided) { has_match_at(chains, end) } by {
+    a_finished_search_finds_support(chains, start, end, @links, avoided)
   }
 
   chains.filter(chain => chain.end == end)

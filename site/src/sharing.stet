@@ -37,13 +37,25 @@ pub spec fn is_astray(place: Place, doubted: Hop, links: Links) -> Bool {
   }
 }
 
-// The meanings that share a case with the doubted hop's first, if that hop is believed.
-pub fn meanings_sharing_a_case(network: Network, doubted: Hop) -> Set<MeaningId> {
-  claim every place: Place {
-    if place.possible.has(:distinct) and not result.has(place.meaning) {
-      is_astray(place, doubted, network.links)
-    }
+// A link that's doubted, with the meanings that share a case with its first if it's believed.
+pub type Inquiry { pub readonly doubted: Hop, sharing: Set<MeaningId> }
+
+// Whether a chain that has got to this place might still go on to rule the link out.
+pub fn Inquiry.is_worth_following(self, place: Place) -> Bool {
+  place.possible != Possible.anything()
+    and (not place.possible.has(:distinct) or @sharing.has(place.meaning))
+}
+
+pub spec fn Inquiry.misses_nothing(self, links: Links) -> Bool {
+  every place: Place {
+    @is_worth_following(place)
+      or place.possible == Possible.anything()
+      or is_astray(place, @doubted, links)
   }
+}
+
+pub fn Inquiry.new(network: Network, doubted: Hop) -> Inquiry {
+  claim result.doubted == doubted and result.misses_nothing(network.links)
 
   first = Place { meaning: doubted.to, possible: Possible.only(doubted.relation) }
   var places: List<Place> = [first], seen = Set.of([first]), next = 0
@@ -70,5 +82,5 @@ pub fn meanings_sharing_a_case(network: Network, doubted: Hop) -> Set<MeaningId>
   }
 
   proof the_rest_are_astray(seen, doubted, network.links)
-  Set.of(places.map(place => place.meaning))
+  Inquiry { doubted, sharing: Set.of(places.map(place => place.meaning)) }
 }

@@ -8,7 +8,7 @@ import ./link { Hop, LinkId, MeaningId, hop_from }
 import ./rebuttal { rebuts }
 import ./relation { Possible }
 import ./routes { Network }
-import ./sharing { meanings_sharing_a_case }
+import ./sharing { Inquiry, Place }
 
 // For each meaning that a search has reached, one way there for each conclusion.
 type Ways = Map<MeaningId, List<Chain>>
@@ -66,16 +66,15 @@ fn meet(one: Chain, other: Chain) -> Bool {
 // The ways from the doubted hop's first meaning that might lead on to rule it out. Those by links
 // in force come first, so that a loop gives up few links.
 fn ways_round(network: Network, doubted: Hop, avoided: Set<MeaningId>) -> Ways {
-  sharing = meanings_sharing_a_case(network, doubted)
+  inquiry = Inquiry(network, doubted)
   var ways: Ways = Map(), sooner = Deque<Chain>(), later = Deque<Chain>()
   sooner.push_back(Chain(doubted.from))
   while (sooner.pop_front() else later.pop_front()) is some(chain) {
     if has_way(ways, chain.end, chain.possible) { continue }
     for hop in network.hops_from(chain.end) {
       possible = chain.possible.then(hop.relation)
-      if possible == Possible.anything() or avoided.has(hop.to) { continue }
-      if possible.has(:distinct) and not sharing.has(hop.to) { continue }
-      if has_way(ways, hop.to, possible) or chain.visits(hop.to) { continue }
+      if not inquiry.is_worth_following(Place { meaning: hop.to, possible }) { continue }
+      if avoided.has(hop.to) or has_way(ways, hop.to, possible) or chain.visits(hop.to) { continue }
       edit queue = if network.links[hop.link].is_aside() { later } else { sooner }
       queue.push_back(chain.then(hop))
     }
