@@ -89,7 +89,7 @@ fn suspects_in(network: Network) -> List<Hop> {
     to: link.to,
   })
 
-  hops.reversed().filter(hop => might_rebut(network, Chain(hop.from), Inquiry(network, hop)))
+  hops.reversed().filter(hop => might_rebut(network, Chain(hop.from), Inquiry(network, hop), [], 0))
 }
 
 fn shortest_loops(network: Network, suspects: [Hop]) -> List<Contradiction> {

@@ -11,6 +11,9 @@ import ./sharing { Inquiry, Place, is_astray, place_after }
 
 part proofs/rebuttal
 
+// Each split may double the number of surveys.
+const most_splits = 8
+
 // Whether the chain leaves from where the doubted hop does, by other recorded links.
 pub spec fn sets_out(chain: Chain, doubted: Hop, links: Links) -> Bool {
   chain.start == doubted.from
@@ -29,6 +32,13 @@ pub spec fn rebuts(chain: Chain, doubted: Hop, links: Links) -> Bool {
 pub spec fn is_hopeless(so_far: Chain, doubted: Hop, links: Links) -> Bool {
   every chain: Chain {
     not (chain.begins_with(so_far) and rebuts(chain, doubted, links))
+  }
+}
+
+// Whether every rebuttal that begins with `so_far` passes through one of the places.
+pub spec fn is_cut_off(so_far: Chain, places: [Place], doubted: Hop, links: Links) -> Bool {
+  every chain: Chain {
+    if chain.begins_with(so_far) and rebuts(chain, doubted, links) { not keeps_off(chain, places) }
   }
 }
 
@@ -74,7 +84,7 @@ pub fn rebuttal(network: Network, so_far: Chain, inquiry: Inquiry) -> Chain? {
   claim if result is some(found) { rebuts(found, doubted, network.links) }
   claim if result is none { is_hopeless(so_far, doubted, network.links) }
 
-  if not might_rebut(network, so_far, inquiry) { return none }
+  if not might_rebut(network, so_far, inquiry, [], most_splits) { return none }
   if quick_rebuttal(network, so_far, inquiry) is some(found) { return found }
 
   hops = network.hops_from(so_far.end)
@@ -89,27 +99,70 @@ pub fn rebuttal(network: Network, so_far: Chain, inquiry: Inquiry) -> Chain? {
   none
 }
 
+// This is false only if there's no rebuttal that begins with `so_far` and keeps off the barred
+// places. If the survey's way visits a meaning twice, a rebuttal has to do without one of those
+// two places, so it bars each in turn, up to `splits` deep.
+pub fn might_rebut(
+  network: Network,
+  so_far: Chain,
+  inquiry: Inquiry,
+  barred: [Place],
+  splits: Size,
+) -> Bool {
+  proved require inquiry.misses_nothing(network.links)
+  claim result or is_cut_off(so_far, barred, inquiry.doubted, network.links)
+
+  way = way_to_rebut(network, so_far, inquiry, barred) else return false
+  if splits == 0 { return true }
+  (first, second) = first_return(way) else return true
+  if might_rebut(network, so_far, inquiry, barred + [first], splits - 1)
+      or might_rebut(network, so_far, inquiry, barred + [second], splits - 1) {
+    return true
+  }
+
+  proof no_chain_visits_both(so_far, barred, first, second, inquiry.doubted, network.links)
+  false
+}
+
+// The way's first return to a meaning, which is the likeliest to be what its other returns are for.
+fn first_return(way: [Place]) -> (Place, Place)? {
+  claim if result is some((first, second)) { first.meaning == second.meaning and first != second }
+
+  for at, second in way {
+    first = way[..at].first_where(it => it.meaning == second.meaning and it != second) else continue
+    return (first, second)
+  }
+
+  none
+}
+
 // The places that have been reached, each with the meanings that every way there has visited.
 type Visited = Map<Place, List<MeaningId>>
 
 type Survey { visited: Visited, queue: Deque<Place> }
 
-// This is false only if there's no rebuttal that begins with `so_far`. It follows all the ways at
-// once, and refuses a hop only if every one of them has already visited where that leads.
-pub fn might_rebut(network: Network, so_far: Chain, inquiry: Inquiry) -> Bool {
+// A way that would rule the link out, but may visit a meaning twice. The survey follows all the
+// ways at once, and refuses a hop only if every one of them has already visited where that leads.
+fn way_to_rebut(
+  network: Network,
+  so_far: Chain,
+  inquiry: Inquiry,
+  barred: [Place],
+) -> List<Place>? {
   proved require inquiry.misses_nothing(network.links)
-  claim result or is_hopeless(so_far, inquiry.doubted, network.links)
+  claim if result is none { is_cut_off(so_far, barred, inquiry.doubted, network.links) }
 
   doubted = inquiry.doubted
-  var survey = Survey { visited: Map(), queue: Deque() }
-  survey.arrive(Place { meaning: so_far.end, possible: so_far.possible }, so_far.stops())
+  var survey = Survey { visited: Map(), queue: Deque() }, came_from = Map<Place, Place>()
+  _ = survey.arrive(Place { meaning: so_far.end, possible: so_far.possible }, so_far.stops())
   while survey.queue.pop_front() is some(place) {
     invariant every other: Place {
-      survey.is_waiting(other) or is_explored(survey.visited, other, doubted, network.links)
+      survey.is_waiting(other) or is_explored(survey.visited, other, barred, doubted, network.links)
     }
 
+    if barred.has(place) { continue }
     if place.meaning == doubted.to {
-      if not place.possible.has(doubted.relation) { return true }
+      if not place.possible.has(doubted.relation) { return way_to(place, came_from) }
       continue
     }
 
@@ -123,28 +176,36 @@ pub fn might_rebut(network: Network, so_far: Chain, inquiry: Inquiry) -> Bool {
       }
 
       onward = place.after(hop)
-      if inquiry.is_worth_following(onward) and not visited.has(hop.to) {
-        survey.arrive(onward, visited)
-      }
+      if not inquiry.is_worth_following(onward) or visited.has(hop.to) { continue }
+      if survey.arrive(onward, visited) { came_from[onward] = place }
     }
 
-    proof exploring_lasts(survey, before, so_far, doubted, network.links)
+    proof exploring_lasts(survey, before, so_far, barred, doubted, network.links)
   }
 
-  proof a_finished_survey_misses_nothing(survey.visited, so_far, doubted, network.links)
-  false
+  proof a_finished_survey_misses_nothing(survey.visited, so_far, barred, doubted, network.links)
+  none
+}
+
+fn way_to(end: Place, came_from: Map<Place, Place>) -> List<Place> {
+  var way: List<Place> = [end]
+  while came_from.get(way[way.size - 1]) is some(earlier) { way.push(earlier) }
+  way.reversed()
 }
 
 // A place is looked at again whenever a way to it does without a meaning that the others needed.
-fn Survey.arrive(edit self, place: Place, earlier: [MeaningId]) {
+// Returns whether this is the first way there.
+fn Survey.arrive(edit self, place: Place, earlier: [MeaningId]) -> Bool {
   claim has_reached(@visited, place, earlier) and @builds_on(old self)
 
   if edit @visited.get(place) is some(known) {
-    if known.all(stop => stop == place.meaning or earlier.has(stop)) { return }
+    if known.all(stop => stop == place.meaning or earlier.has(stop)) { return false }
     known.retain(stop => stop == place.meaning or earlier.has(stop))
-  } else {
-    @visited[place] = earlier + [place.meaning]
+    @queue.push_back(place)
+    return false
   }
 
+  @visited[place] = earlier + [place.meaning]
   @queue.push_back(place)
+  true
 }

@@ -28,6 +28,24 @@ proof fn only_dead_ends_are_left(so_far: Chain, doubted: Hop, links: Links) {
   }
 }
 
+spec fn keeps_off(chain: Chain, places: [Place]) -> Bool {
+  every count in 0..=chain.hops.size { not places.has(place_after(chain, count)) }
+}
+
+proof fn no_chain_visits_both(
+  so_far: Chain,
+  barred: [Place],
+  first: Place,
+  second: Place,
+  doubted: Hop,
+  links: Links,
+) {
+  require first.meaning == second.meaning and first != second
+  require is_cut_off(so_far, barred + [first], doubted, links)
+  require is_cut_off(so_far, barred + [second], doubted, links)
+  claim is_cut_off(so_far, barred, doubted, links)
+}
+
 // Whether the survey allows for a way to this place through just these earlier meanings.
 spec fn has_reached(visited: Visited, place: Place, earlier: [MeaningId]) -> Bool {
   visited.has(place) and every stop in visited[place] { stop == place.meaning or earlier.has(stop) }
@@ -53,8 +71,14 @@ spec fn is_followed(
 }
 
 // Whether there's nothing left to do at this place.
-spec fn is_explored(visited: Visited, place: Place, doubted: Hop, links: Links) -> Bool {
-  if not visited.has(place) { return true }
+spec fn is_explored(
+  visited: Visited,
+  place: Place,
+  barred: [Place],
+  doubted: Hop,
+  links: Links,
+) -> Bool {
+  if not visited.has(place) or barred.has(place) { return true }
   if place.meaning == doubted.to { return place.possible.has(doubted.relation) }
   every hop: Hop {
     if hop.from == place.meaning and hop.is_recorded_in(links) {
@@ -82,14 +106,15 @@ proof fn exploring_lasts(
   survey: Survey,
   before: Survey,
   so_far: Chain,
+  barred: [Place],
   doubted: Hop,
   links: Links,
 ) {
   require survey.builds_on(before) and has_begun(before.visited, so_far)
   claim has_begun(survey.visited, so_far)
   claim every place: Place {
-    if is_explored(before.visited, place, doubted, links) {
-      survey.is_waiting(place) or is_explored(survey.visited, place, doubted, links)
+    if is_explored(before.visited, place, barred, doubted, links) {
+      survey.is_waiting(place) or is_explored(survey.visited, place, barred, doubted, links)
     }
   }
 }
@@ -97,18 +122,19 @@ proof fn exploring_lasts(
 proof fn a_finished_survey_misses_nothing(
   visited: Visited,
   so_far: Chain,
+  barred: [Place],
   doubted: Hop,
   links: Links,
 ) {
   require has_begun(visited, so_far)
-  require every place: Place { is_explored(visited, place, doubted, links) }
-  claim is_hopeless(so_far, doubted, links)
+  require every place: Place { is_explored(visited, place, barred, doubted, links) }
+  claim is_cut_off(so_far, barred, doubted, links)
 
   prove every chain: Chain {
-    if chain.begins_with(so_far) { not rebuts(chain, doubted, links) }
+    if chain.begins_with(so_far) and rebuts(chain, doubted, links) { not keeps_off(chain, barred) }
   } by {
-    if chain.begins_with(so_far) and rebuts(chain, doubted, links) {
-      the_survey_keeps_up(visited, so_far, doubted, links, chain, chain.hops.size)
+    if chain.begins_with(so_far) and rebuts(chain, doubted, links) and keeps_off(chain, barred) {
+      the_survey_keeps_up(visited, so_far, barred, doubted, links, chain, chain.hops.size)
     }
   }
 }
@@ -126,20 +152,21 @@ spec fn has_kept_up(visited: Visited, chain: Chain, count: Int) -> Bool {
 proof fn the_survey_keeps_up(
   visited: Visited,
   so_far: Chain,
+  barred: [Place],
   doubted: Hop,
   links: Links,
   chain: Chain,
   count: Int,
 ) {
   require has_begun(visited, so_far)
-  require every place: Place { is_explored(visited, place, doubted, links) }
-  require chain.begins_with(so_far) and rebuts(chain, doubted, links)
+  require every place: Place { is_explored(visited, place, barred, doubted, links) }
+  require chain.begins_with(so_far) and rebuts(chain, doubted, links) and keeps_off(chain, barred)
   require so_far.hops.size <= count <= chain.hops.size
   claim has_kept_up(visited, chain, count)
 
   if count > so_far.hops.size {
     hops_join(chain.hops, chain.start, chain.end)
-    the_survey_keeps_up(visited, so_far, doubted, links, chain, count - 1)
+    the_survey_keeps_up(visited, so_far, barred, doubted, links, chain, count - 1)
     place = place_after(chain, count - 1)
     hop = chain.hops[count - 1]
     prove place_after(chain, count) == place.after(hop)
