@@ -13,9 +13,10 @@ It runs in the browser, with no server. It's written in Stet, whose pages are ex
 - **Copy the translator's note,** which is drafted in English or Spanish. Your own definitions and remarks are quoted as you wrote them, each remark beside its link. If several relations are left but equal isn't one of them, the note says that the terms aren't equivalent, which of them covers cases that the other doesn't, and whether they're known to share any.
 - **Choose Full or Short,** beside the language. The choice is remembered, "Copy note" copies what's showing, and it never changes your web or your trail, or counts as a step for Undo. A short note is one paragraph for a footnote. It asserts what the full note does and cites the same links, followed and not, with your sources and reasons but no definitions or remarks. It gives a term's country only at its first mention, unless the note has two meanings that are spelled alike, such as *robo* in Spain and in Mexico. Those keep their brackets every time, since the term alone wouldn't say which is meant.
 - **Settle contradictions.** That screen sets a link against the chain of others that rules it out, and you can edit either side there. It opens with the links that are in two or more of the contradictions listed: five at most, most contradictions first, with ties in the order recorded. With none to settle, it's headed "Your sources agree", or "The links in force agree" while any link is aside.
+- **If the search for contradictions stops at its limit,** every screen says so, and the links that it hadn't checked are marked "unchecked". A trail through one supports no translation, its note asserts nothing, and other routes keep off it. The limit is under "How long a search takes".
 - **Set a link aside,** with a reason, from its form or beside it in a contradiction. It keeps all that you recorded, but trails, routes, verdicts, contradictions, the map and a note's Basis treat it as deleted. The Links screen marks it, gives its reason and can show only such links. In its form you can change the reason or restore it, and editing it leaves it aside. The page never sets anything aside itself.
 - **Set aside or restore a whole source** from the form of any of its links. The page asks first, and counts the links that would change. Those already aside keep their own reasons, and links recorded later are in force.
-- **The note says what you overruled.** After the Basis, "Sources not followed" lists the set-aside links that it needed you to overrule, with your reasons, and the verdict counts them.
+- **The note says what you overruled.** After the Basis, "Sources not followed" lists the set-aside links that it needed you to overrule, with your reasons, and the verdict counts them. If the search for those stops at its limit, the note lists every link that's aside, and both it and the verdict say why.
 - **Build your own web** with "New meaning" and "New link". It's kept only in this browser, and File downloads or opens a backup. Undo reaches back 100 changes, and lasts until you reload or another tab makes a change.
 - **A slip doesn't lose work.** Escape asks before it closes a form that you've changed, though Cancel doesn't. Deleting a meaning that has links asks first, and deletes nothing if another tab changes the meaning or its links meanwhile. Declining a question leaves your web and your form as they were.
 - **If the saved web can't be read,** the page warns you and offers a download of exactly the saved text. Both stay until you dismiss them.
@@ -24,28 +25,28 @@ The page opens on a sample. Try going on from *theft* to *robbery*, or compare *
 
 ## The rules, and what's proved
 
-A meaning is treated as the set of cases that it covers, which isn't empty. A *chain* is a run of links, such as your trail or a route that the page finds. An *impossible loop* is a ring of links that can't all be true, and a link is *disputed* if it's in a contradiction that the page reports. The files are in site/src, and the longer proofs in site/src/proofs.
+A meaning is treated as the set of cases that it covers, which isn't empty. A *chain* is a run of links, such as your trail or a route that the page finds. An *impossible loop* is a ring of links that can't all be true, and a link is *disputed* if it's in a contradiction that the page reports. One is *unchecked* if the search stopped short of it, and a chain is *cleared* if none of its links is either. The files are in site/src, and the longer proofs in site/src/proofs.
 
 The proofs cover the reasoning and the changes to a web. All the rules share three gaps:
 
 - **What you see and copy is only tested.** That includes every word of a note, and that the page gives the reasoning your current web and the terms that you chose.
 - **Saving is only tested,** and so is reading what other tabs have saved before a change. A tab whose save has failed stops reading, so it can overwrite their work despite rules 11, 12 and 15. It warns you first.
-- **Nothing is proved about how long a search takes, or that it ends.** Even a small web can freeze the page for minutes, as REVIEWS.md shows.
+- **Nothing is proved about how long a search takes, or when it stops.** That it stops in seconds, and only at its limit, is only tested. The rules hold wherever it stops.
 
 1. **A broader step followed by a narrower one never establishes equivalence,** in either order. It's proved that a chain establishes equivalence just when all its hops are equal (chain.stet), and that several routes can't add up to it unless one is equal throughout (finding.stet).
 2. **Identical spellings remain separate unless you link them.** It's proved that recording or respelling a meaning changes no other meaning and no link (web.stet). The reasoning is given only ids and links, so it never sees a term.
 3. **Every inferred relation lists the recorded links that it rests on.** It's proved that each hop of a trail or another route says just what a recorded link says (chain.stet, routes.stet), and that if those links are true, the chain never rules out the true relation between its ends (coverage.stet).
-4. **A chain supports a translation just when it settles on one relation other than distinct, and uses no disputed link.** That's proved in both directions, so an undisputed chain that only widens, or only narrows, is never refused (support.stet).
+4. **A chain supports a translation just when it settles on one relation other than distinct, and is cleared.** That's proved in both directions, so a cleared chain that only widens, or only narrows, is never refused (support.stet).
 5. **A reported contradiction is real.** It's proved to be a recorded link, with a chain of other recorded links between the same meanings that rules it out and visits no meaning twice (contradictions.stet).
-6. **Every link in an impossible loop is disputed.** It's proved that a link is disputed whenever any such chain rules it out (contradictions.stet, rebuttal.stet). That the rest of an impossible loop always does rule it out is only tested.
-7. **A note never vouches for anything through a disputed link.** It's proved that a note on a disputed trail asserts nothing, and that all that any other note asserts follows from undisputed routes between its two terms. It's also proved that such a note says that they aren't equivalent whenever several relations are left and equal isn't one (finding.stet, note.stet).
+6. **Every link in an impossible loop is disputed, unless it's marked as unchecked.** It's proved that a link is one or the other whenever any such chain rules it out (contradictions.stet, rebuttal.stet). That the rest of an impossible loop always does rule it out is only tested.
+7. **A note never vouches for anything through a link in an impossible loop.** It's proved that a note on a trail that isn't cleared asserts nothing, that all that any other note asserts follows from cleared routes between its two terms, and that no chain rules out a link of those routes. It's also proved that such a note says that they aren't equivalent whenever several relations are left and equal isn't one (finding.stet, note.stet).
 8. **A note's Basis cites just the links that it rests on.** It's proved to have one line for each link of the routes that the note relies on, and of both sides of each reported contradiction on the trail, and no other. It's also proved that if those links are true, so is all that the note asserts (note.stet).
-9. **Choosing a first and a last term finds a route between just those,** whenever any links in force connect them. That's proved, and so is that if some undisputed route supports a translation, the one that's found is undisputed and settles on one relation (routes.stet). That it's then never distinct, and that no undisputed route says more, are only tested.
+9. **Choosing a first and a last term finds a route between just those,** whenever any links in force connect them. That's proved, and so is that if some cleared route supports a translation, the one that's found is cleared and settles on one relation (routes.stet). That it's then never distinct, and that no cleared route says more, are only tested.
 10. **Recording, changing or deleting a link touches only that link.** It's proved that every meaning and every other link stays as it was, that a valid change is accepted, and that a refused one changes nothing (web.stet).
 11. **A form doesn't overwrite what another tab has changed,** unless a save has failed. It's proved that a meaning or a link is changed or deleted only if it's still as the form found it (web.stet). That the forms remember what they found, and check both ends of a link too, is only tested.
 12. **A meaning takes with it only the links that you agreed to lose.** It's proved that Delete takes links with it only after you answer yes (app.stet). It's also proved that it goes ahead just when the meaning and its links are still those that the page looked up, and otherwise changes nothing (web.stet). That the page looks them up before it asks, and that declining leaves your web and your form alone, are only tested.
 13. **Nothing that the page concludes rests on a link that you've set aside.** It's proved that the links in force are just those with no reason (web.stet), and that a note drafted from them has no set-aside link in its Basis (note.stet). By rules 3 and 5, trails, routes and contradictions use only the links that they're given. That the page gives them, and the map, just the links in force is only tested.
-14. **A note owns up to all that it needed you to overrule.** A note on a disputed trail is proved to list nothing, since it asserts nothing. For any other, it's proved that the list is enough: if you restored all the set-aside links that it omits, no chain through them would rule out a link of the Basis. It's also proved that each listed link is aside, and is in an impossible loop with a link of the Basis, whose other set-aside links are listed too (overruled.stet, note.stet). That restoring the omitted links would leave the Basis wholly undisputed is only tested, as in rule 6.
+14. **A note owns up to all that it needed you to overrule.** A note on a trail that isn't cleared is proved to list nothing, since it asserts nothing. For any other, it's proved that the list is enough: if you restored all the set-aside links that it omits, no chain through them would rule out a link of the Basis. It's also proved that each listed link is aside and, unless the note says that the search stopped, is in an impossible loop with a link of the Basis, whose other set-aside links are listed too (overruled.stet, note.stet). That restoring the omitted links would leave the Basis wholly undisputed is only tested, as in rule 6.
 15. **Setting aside and restoring never change what a link says, or touch any other link.** It's proved that only the reasons of the chosen link or source change, that a source's links that are already aside keep theirs, and that editing a link keeps its reason. It's proved that each action goes ahead just when the link, or the source's links, are still those that the page looked up (web.stet), and for a source only after you answer yes (app.stet). That the page looks them up before it asks is only tested.
 16. **A short note asserts just what the full note does, and cites the same links.** It's proved that it draws the same conclusion, and has one statement for each link of the Basis and each that wasn't followed, in the same order, and no other (short_note.stet). It's also proved to pick the right mentions to shorten: those of a meaning that was mentioned earlier, if no other in the note is spelled alike (mentions.stet). Telling which terms are spelled alike is only tested, and so is writing each one with or without its country.
 
@@ -61,9 +62,24 @@ The proofs cover the reasoning and the changes to a web. All the rules share thr
 
 A web that's read from a backup or from the browser's storage is refused unless each link joins two different recorded meanings, a new record couldn't take an id that's in use, and no term, country, source or reason is blank.
 
-## How long a hop takes
+## How long a search takes
 
-These were measured in Chromium, from the click to the next frame, on webs of 3,000 meanings and up to 6,000 links, most of them hierarchies. Choosing a last term takes about as long.
+The page waits for the search for contradictions at every load and every change to a link. Its limit is counted in *steps*, so a web gets the same answers on every device. Looking along one link is a step, and coming to a meaning is five.
+
+- **A quick search of every link may take 50 million steps.** That's enough for 60 meanings with every pair linked at random, or a hierarchy of 5,000.
+- **A full search of the links that are still in doubt may take 30 million more.** Only tangled contradictions need it.
+- **Each hop's search for links not followed may take 30 million.**
+
+Each takes about 5 seconds to reach its limit in Chromium, and longer on a slow device or where chains run to hundreds of links.
+
+| Web | A load |
+|-|-|
+| 20 equal meanings, with one wrong link in a tangle beside them | 1 s |
+| 48 meanings with every pair linked at random, and 1,074 contradictions | 3 s |
+| A hierarchy of 1,000, with 1,098 contradictions | 4 s |
+| 36 meanings that were tangled on purpose until the search stopped | 5 s |
+
+Hops were measured in Chromium, from the click to the next frame, on webs of 3,000 meanings and up to 6,000 links, most of them hierarchies. Choosing a last term takes about as long.
 
 | Set aside | A usual hop | The slowest |
 |-|-|-|
@@ -72,12 +88,12 @@ These were measured in Chromium, from the click to the next frame, on webs of 3,
 | 500 wrong links, between meanings drawn at random | 0.2 s | 0.4 s |
 | 500 wrong links, all from the top heading | 0.3 s | 0.8 s |
 
-The search for links not followed doesn't give up, so a web that's more tangled than these may take longer. Setting aside or restoring is a change to a link, so it waits for the search for contradictions, which took up to 4 seconds on these webs.
+Setting aside or restoring is a change to a link, so it waits for the search for contradictions.
 
 ## The owner's decisions
 
 - **Two tabs' webs aren't merged after a failed save.** If one tab couldn't save and another has saved since, the first warns that its next change will replace the other's work. Until then it goes by its own web, even when it deletes a meaning.
-- **The search for contradictions neither runs in the background nor gives up.** That sets a limit on a web's size, since the page waits for the search at every load and every change to a link. The wait was measured at about 1 second for a hierarchy of 1,000 meanings, and 6 seconds with some 350 contradictions in it.
+- **The search for contradictions doesn't run in the background.** On a web that can't be searched in seconds, it may stop and say so.
 
 ## Decisions where the brief is silent
 

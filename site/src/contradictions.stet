@@ -1,9 +1,9 @@
 // Finding the links that can't all be true.
+import ./budget { Budget, Limits, OutOfSteps }
 import ./chain { Chain }
 import ./link { Hop, LinkId, Links }
-import ./rebuttal { might_rebut, quick_rebuttal, rebuts, rebuttal }
+import ./rebuttal { is_suspect, is_unrebutted, quick_rebuttal, rebuttal }
 import ./routes { Network }
-import ./sharing { Inquiry }
 
 // A link, and a chain of other links between the same two meanings that rules out what it says.
 pub type Contradiction { pub readonly link: LinkId, pub readonly against: Chain }
@@ -35,70 +35,99 @@ spec fn is_real(found: Contradiction, links: Links) -> Bool {
     and not found.against.possible.has(link.relation)
 }
 
+// What the search has made of a web's links. The unchecked are those that it stopped short of,
+// which may be in an impossible loop for all that's known.
+pub data Audit { contradictions: List<Contradiction> = [], unchecked: Set<LinkId> = Set() }
+
+// Whether the search has passed every link of the route.
+pub spec fn Audit.clears(self, route: Chain) -> Bool {
+  is_undisputed(route, @contradictions) and every hop in route.hops { not @unchecked.has(hop.link) }
+}
+
+// The links that nothing may be vouched for through.
+pub fn Audit.uncleared(self) -> Set<LinkId> {
+  claim every id: LinkId {
+    result.has(id) == (is_disputed(id, @contradictions) or @unchecked.has(id))
+  }
+
+  Set.of(disputed_links(@contradictions).keys() + @unchecked.keys())
+}
+
 // Every link in an impossible loop is contradicted by the rest of it. A loop is reported once, from
 // the side of the newest link that finds it.
-pub fn find_contradictions(network: Network) -> List<Contradiction> {
-  claim every found in result { is_real(found, network.links) }
+pub fn find_contradictions(network: Network, limits: Limits = Limits {}) -> Audit {
+  claim every found in result.contradictions { is_real(found, network.links) }
   claim every hop: Hop {
     if is_as_recorded(hop, network.links) {
-      is_disputed(hop.link, result) or is_unrebutted(hop, network.links)
+      is_disputed(hop.link, result.contradictions)
+        or result.unchecked.has(hop.link)
+        or is_unrebutted(hop, network.links)
     }
   }
 
-  suspects = suspects_in(network)
-  var contradictions = shortest_loops(network, suspects)
+  var quick = Budget(limits.quick), full = Budget(limits.full)
+  suspects = suspects_in(network, edit quick)
+  var contradictions = shortest_loops(network, suspects, edit quick)
 
   // One loop can hide another from the quick search, so the suspects that are left get a full one.
-  var disputed = disputed_links(contradictions)
+  var disputed = disputed_links(contradictions), unchecked = Set<LinkId>()
   for at, suspect in suspects {
     invariant every id: LinkId { disputed.has(id) == is_disputed(id, contradictions) }
     invariant every hop in suspects[..at] {
-      disputed.has(hop.link) or is_unrebutted(hop, network.links)
+      disputed.has(hop.link) or unchecked.has(hop.link) or is_unrebutted(hop, network.links)
     }
 
     if disputed.has(suspect.link) { continue }
-    against = rebuttal(network, Chain(suspect.from), Inquiry(network, suspect)) else continue
+    found = rebuttal(network, suspect, edit full) catch OutOfSteps(_) {
+      unchecked.add(suspect.link)
+      continue
+    }
+
+    against = found else continue
     contradictions.push(Contradiction { link: suspect.link, against })
     disputed = disputed_links(contradictions)
   }
 
-  contradictions
+  Audit { contradictions, unchecked }
 }
 
 // Whether the hop follows its link in the direction that she recorded it.
-spec fn is_as_recorded(hop: Hop, links: Links) -> Bool {
+pub spec fn is_as_recorded(hop: Hop, links: Links) -> Bool {
   link = links.get(hop.link) else return false
   link.from == hop.from and link.relation == hop.relation and link.to == hop.to
 }
 
-spec fn is_unrebutted(hop: Hop, links: Links) -> Bool {
-  every chain: Chain { not rebuts(chain, hop, links) }
-}
-
 // The links that might be in an impossible loop, newest first.
-fn suspects_in(network: Network) -> List<Hop> {
+fn suspects_in(network: Network, edit budget: Budget) -> List<Hop> {
   claim every hop in result { is_as_recorded(hop, network.links) }
   claim every hop: Hop {
     if is_as_recorded(hop, network.links) { result.has(hop) or is_unrebutted(hop, network.links) }
   }
 
-  hops = network.links.map((id, link) => Hop {
-    link: id,
-    from: link.from,
-    relation: link.relation,
-    to: link.to,
-  })
+  newest_first = network.links
+    .map((id, link) => Hop { link: id, from: link.from, relation: link.relation, to: link.to })
+    .reversed()
 
-  hops.reversed().filter(hop => might_rebut(network, Chain(hop.from), Inquiry(network, hop), [], 0))
+  var suspects = List<Hop>()
+  for at, hop in newest_first {
+    invariant every done in newest_first[..at] {
+      suspects.has(done) or is_unrebutted(done, network.links)
+    }
+
+    if (is_suspect(network, hop, edit budget) catch OutOfSteps(_) { true }) { suspects.push(hop) }
+  }
+
+  suspects
 }
 
-fn shortest_loops(network: Network, suspects: [Hop]) -> List<Contradiction> {
+fn shortest_loops(network: Network, suspects: [Hop], edit budget: Budget) -> List<Contradiction> {
   proved require every hop in suspects { is_as_recorded(hop, network.links) }
   claim every found in result { is_real(found, network.links) }
 
   var contradictions = List<Contradiction>(), loops = Set<List<Int>>()
   for suspect in suspects {
-    against = quick_rebuttal(network, Chain(suspect.from), Inquiry(network, suspect)) else continue
+    found = quick_rebuttal(network, suspect, edit budget) catch OutOfSteps(_) { break }
+    against = found else continue
     contradiction = Contradiction { link: suspect.link, against }
     members = contradiction.link_ids().map(member => Int(member)).sorted()
     if not loops.has(members) { contradictions.push(contradiction) }

@@ -5,7 +5,9 @@ import ./relation { Relation }
 import ./venn_model { Fact, Number, can_all_be_true, consistent_part, facts_from }
 
 fn loops_in(facts: [Fact]) -> List<List<Int>> {
-  find_contradictions(Network(links_of(facts))).map(found => numbers(found.link_ids()))
+  audit = find_contradictions(Network(links_of(facts)))
+  expect audit.unchecked.is_empty()
+  audit.contradictions.map(found => numbers(found.link_ids()))
 }
 
 test "two sources that agree, from opposite ends, are no contradiction" {
@@ -32,7 +34,7 @@ test "one more link is contradicted just when the Venn model has no room for it"
 
 test "the links that aren't disputed can all be true" (drawn: List<(Number, Relation, Number)>) {
   facts = facts_from(drawn)
-  disputed = disputed_links(find_contradictions(Network(links_of(facts))))
+  disputed = disputed_links(find_contradictions(Network(links_of(facts))).contradictions)
   var rest = List<Fact>()
   for id, fact in facts {
     if not disputed.has(LinkId(id)) { rest.push(fact) }
@@ -58,7 +60,7 @@ test "a loop is found though the shortest way round it would visit a meaning twi
     (1, :equal, 2), (1, :distinct, 2), (1, :equal, 0), (2, :equal, 3), (4, :equal, 3),
     (4, :equal, 2), (3, :equal, 0), (3, :equal, 4),
   ]
-  expect disputed_links(find_contradictions(Network(links_of(facts)))).size == 8
+  expect disputed_links(find_contradictions(Network(links_of(facts))).contradictions).size == 8
 }
 
 // Trying every path through these meanings would take years.
@@ -102,6 +104,50 @@ test "however a few dozen equal meanings are joined, the search doesn't try ever
       .map(ids => ids.sorted())
       .sorted()
     == [[2, 3, 4, 5, 8], [6, 7, 8]]
+}
+
+// Links were added to four knots at random, and kept whenever they made the search longer.
+const hardest_found: List<Fact> = [
+  (12, :narrower, 13), (13, :narrower, 14), (0, :overlapping, 16), (17, :equal, 15),
+  (17, :distinct, 14), (14, :narrower, 15), (18, :narrower, 3), (19, :narrower, 20),
+  (23, :equal, 21), (23, :distinct, 20), (24, :narrower, 5), (4, :narrower, 25),
+  (27, :narrower, 28), (4, :overlapping, 28), (29, :equal, 27), (29, :distinct, 26),
+  (30, :narrower, 7), (30, :narrower, 31), (6, :narrower, 31), (31, :narrower, 32),
+  (33, :narrower, 34), (6, :overlapping, 34), (35, :equal, 33), (35, :distinct, 32),
+  (32, :narrower, 33), (20, :broader, 35), (16, :equal, 0), (22, :broader, 2), (25, :equal, 26),
+  (26, :equal, 28), (26, :equal, 27), (31, :overlapping, 25), (32, :overlapping, 29),
+  (27, :broader, 28), (20, :equal, 21), (34, :narrower, 22), (16, :narrower, 14),
+  (14, :overlapping, 16), (28, :overlapping, 22), (30, :distinct, 24), (15, :narrower, 17),
+  (18, :narrower, 6), (24, :overlapping, 5), (29, :narrower, 28), (22, :overlapping, 2),
+  (24, :broader, 12), (31, :overlapping, 33), (24, :narrower, 34), (16, :broader, 15),
+  (30, :overlapping, 18), (21, :narrower, 19), (22, :narrower, 20), (29, :distinct, 26),
+  (19, :broader, 24), (21, :narrower, 31), (12, :equal, 13), (13, :narrower, 26),
+  (24, :narrower, 25), (21, :distinct, 20), (14, :narrower, 15), (33, :narrower, 31),
+  (22, :overlapping, 23), (30, :distinct, 13), (27, :distinct, 28), (18, :narrower, 13),
+  (20, :broader, 24), (32, :broader, 21), (20, :broader, 6),
+]
+
+test "a web of 36 meanings that defeats the search stops it in seconds" {
+  set_time_limit(1m)
+  audit = find_contradictions(Network(links_of(all_equal(12) + hardest_found)))
+  expect not audit.contradictions.is_empty() and not audit.unchecked.is_empty()
+}
+
+test "wherever the search stops, it has passed no link that's in an impossible loop" (
+  drawn: Drawn,
+  seed: u64,
+) {
+  facts = each(facts_from(drawn), tangle(seed))
+  limits = Limits { quick: Int(seed % 3000), full: Int(seed / 3000 % 1000) }
+  audit = find_contradictions(Network(links_of(facts)), limits: limits)
+  disputed = disputed_links(audit.contradictions)
+  for id, fact in facts {
+    if audit.unchecked.has(LinkId(id)) {
+      expect not disputed.has(LinkId(id))
+    } else {
+      expect disputed.has(LinkId(id)) == is_in_an_impossible_loop(facts, fact)
+    }
+  }
 }
 
 // Searching the whole web from each link would take minutes.

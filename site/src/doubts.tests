@@ -9,7 +9,7 @@ test "the doubts are the first five links when they're read out by falling count
   seed: u64,
 ) {
   links = links_of(each(facts_from(drawn), tangle(seed)))
-  contradictions = find_contradictions(Network(links))
+  contradictions = find_contradictions(Network(links)).contradictions
   var expected = List<Doubt>()
   for count in reverse 2..contradictions.size + 2 {
     for link, _ in links {

@@ -142,6 +142,8 @@ pub fn restore_source(source: Text) -> Bool {
 fn report_on(saved: LinkId, done: Str) {
   if notebook.disputed.has(saved) {
     toasts.show("{done}, but it conflicts with others. See Contradictions.", kind: :warning)
+  } else if notebook.unchecked.has(saved) {
+    toasts.show("{done}, but couldn’t check it against the others.", kind: :warning)
   } else {
     toasts.show("{done}.", kind: :success)
   }

@@ -1,6 +1,6 @@
 // All that the web has to say about a trail's first and last meanings.
 import ./chain { Chain, doubt_remains, either_direction_allows_equal }
-import ./contradictions { Contradiction, disputed_links, is_undisputed }
+import ./contradictions { Audit, Contradiction, is_undisputed }
 import ./relation { Possible }
 import ./routes { Network, allowed_by }
 
@@ -8,39 +8,41 @@ pub type Finding {
   pub readonly trail: Chain,
   // The contradictions that the trail's links are part of.
   pub readonly disputes: List<Contradiction>,
-  // Undisputed routes that rule out more than the trail does.
+  // Whether the search for contradictions stopped short of any of them.
+  pub readonly is_unchecked: Bool,
+  // Checked and undisputed routes that rule out more than the trail does.
   pub readonly other_routes: List<Chain>,
 }
   claim every route in @other_routes { route.start == @trail.start and route.end == @trail.end }
   claim every route in @other_routes {
     @trail.possible.intersect(route.possible) != @trail.possible
   }
-  claim @disputes.is_empty() or @other_routes.is_empty()
+  claim (@disputes.is_empty() and not @is_unchecked) or @other_routes.is_empty()
 
-pub fn Finding.new(trail: Chain, network: Network, contradictions: [Contradiction]) -> Finding {
+pub fn Finding.new(trail: Chain, network: Network, audit: Audit) -> Finding {
   claim result.trail == trail
-  claim every route in result.other_routes {
-    route.rests_on(network.links) and is_undisputed(route, contradictions)
-  }
+  claim every route in result.other_routes { route.rests_on(network.links) and audit.clears(route) }
 
   claim every found: Contradiction {
     result.disputes.has(found)
-      == (contradictions.has(found) and any hop in trail.hops { found.involves(hop.link) })
+      == (audit.contradictions.has(found) and any hop in trail.hops { found.involves(hop.link) })
   }
 
-  claim result.disputes.is_empty() == is_undisputed(trail, contradictions)
+  claim result.disputes.is_empty() == is_undisputed(trail, audit.contradictions)
+  claim result.is_unchecked == any hop in trail.hops { audit.unchecked.has(hop.link) }
 
   walked = trail.link_ids()
-  disputes = contradictions.filter(found => found.link_ids().any(id => walked.has(id)))
+  disputes = audit.contradictions.filter(found => found.link_ids().any(id => walked.has(id)))
+  is_unchecked = trail.hops.any(hop => audit.unchecked.has(hop.link))
 
-  // Anything at all would follow from a contradiction, so nothing is built on a disputed trail.
-  if not disputes.is_empty() { return Finding { trail, disputes, other_routes: [] } }
-  Finding {
-    trail,
-    disputes,
-    other_routes: network.better_routes(trail, disputed_links(contradictions)),
-  }
+  // Anything at all would follow from a contradiction, so nothing is built on a trail that may be
+  // in one.
+  alone = Finding { trail, disputes, is_unchecked, other_routes: [] }
+  if not alone.is_cleared() { return alone }
+  Finding { ..alone, other_routes: network.better_routes(trail, audit.uncleared()) }
 }
+
+pub fn Finding.is_cleared(self) -> Bool { @disputes.is_empty() and not @is_unchecked }
 
 pub fn Finding.possible(self) -> Possible {
   // So once equal is ruled out, at least one term is known to cover cases that the other doesn't.

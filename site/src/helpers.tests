@@ -92,3 +92,10 @@ pub fn all_equal(size: Int) -> List<Fact> {
 
   facts
 }
+
+// Equal meanings with a knot on every two, which is `count * 8` meanings in all. The links of the
+// knots come first.
+pub fn knots(count: Int) -> List<Fact> {
+  List.filled_by(count, i => knot(2 * i, 2 * i + 1, 2 * count + 6 * i)).flat_map(facts => facts)
+    + all_equal(2 * count)
+}

@@ -1,20 +1,22 @@
 // Drafting a translator's note from what has been found.
+import ./budget { Limits }
 import ./chain { Chain }
 import ./contradictions {
-  Contradiction, disputed_links, find_contradictions, is_disputed, is_undisputed,
+  Audit, Contradiction, disputed_links, find_contradictions, is_as_recorded, is_disputed,
 }
 import ./countries { country_named }
 import ./coverage {
   World, covers_something, is_true, share_a_case, the_listed_links_are_enough, true_relation,
 }
 import ./finding { Finding }
-import ./link { Link, LinkId, Links }
+import ./link { Hop, Link, LinkId, Links }
 import ./names { Name, Names }
 import ./note_phrases {
   Excess, Language, Stance, defines, in_quotes, link_phrase, not_followed_heading, opening,
   reason_label,
 }
-import ./overruled { has_nothing_idle, is_enough, overruled_by }
+import ./overruled { Overruled, has_nothing_idle, is_enough, overruled_by }
+import ./rebuttal { is_unrebutted }
 import ./relation { Possible, Relation }
 import ./routes { Network }
 import ./web { Meaning, Web }
@@ -27,26 +29,28 @@ pub data Note {
   opening: Text,
   definitions: Text,
   basis: List<Text>,
+  not_followed_heading: Text,
   not_followed: List<Text>,
 }
 
 pub fn stance_on(finding: Finding) -> Stance {
-  // A note never vouches for a relation while the trail is disputed, or another is still possible.
+  // A note never vouches for a relation while the trail is in doubt, or another is still possible.
   claim if result is :established(relation) {
-    finding.disputes.is_empty() and finding.possible() == Possible.only(relation)
+    finding.is_cleared() and finding.possible() == Possible.only(relation)
   }
 
   claim if result == :related { not finding.possible().has(:distinct) }
 
   // Nor does it hold back what's known.
   claim (result == :disputed) == not finding.disputes.is_empty()
-  claim if finding.disputes.is_empty() and finding.possible().settled() is some(relation) {
+  claim (result == :unchecked) == (finding.disputes.is_empty() and finding.is_unchecked)
+  claim if finding.is_cleared() and finding.possible().settled() is some(relation) {
     result == :established(relation)
   }
 
   claim if result == :unknown { finding.possible().has(:distinct) }
   claim (result is :different(_, _))
-    == (finding.disputes.is_empty()
+    == (finding.is_cleared()
       and finding.possible().list().size > 1
       and not finding.possible().has(:equal))
 
@@ -57,6 +61,7 @@ pub fn stance_on(finding: Finding) -> Stance {
   }
 
   if not finding.disputes.is_empty() { return :disputed }
+  if finding.is_unchecked { return :unchecked }
   possible = finding.possible()
   if possible.settled() is some(relation) { return :established(relation) }
   shares_cases = not possible.has(:distinct)
@@ -71,24 +76,24 @@ fn excess_in(possible: Possible) -> Excess {
   if possible.has(:narrower) { :last } else if possible.has(:broader) { :first } else { :each }
 }
 
-// The set-aside links that the note owns up to. One on a disputed trail asserts nothing, so it has
-// overruled nothing.
-pub fn links_not_followed(finding: Finding, whole: Network) -> List<LinkId> {
-  claim if finding.disputes.is_empty() {
-    is_enough(result, cited_links(finding), whole.links)
-      and has_nothing_idle(result, cited_links(finding), whole.links)
+// The set-aside links that the note owns up to. One on a disputed or unchecked trail asserts
+// nothing, so it has overruled nothing.
+pub fn links_not_followed(finding: Finding, whole: Network) -> Overruled {
+  claim if finding.is_cleared() {
+    is_enough(result.links, cited_links(finding), whole.links)
+      and (result.has_stopped or has_nothing_idle(result.links, cited_links(finding), whole.links))
   } else {
-    result.is_empty()
+    result.links.is_empty()
   }
 
-  if finding.disputes.is_empty() { overruled_by(cited_links(finding), whole) } else { [] }
+  if finding.is_cleared() { overruled_by(cited_links(finding), whole) } else { Overruled {} }
 }
 
 pub fn draft_note(
   web: Web,
   names: Names,
   finding: Finding,
-  overruled: [LinkId],
+  overruled: Overruled,
   language: Language,
 ) -> Note {
   claim result.opening == opening(
@@ -98,7 +103,7 @@ pub fn draft_note(
     quoted(names[finding.trail.end], language),
   )
   claim result.basis == cited_links(finding).map(id => citation(web, names, id, language))
-  claim result.not_followed == overruled.map(id => overruling(web, names, id, language))
+  claim result.not_followed == overruled.links.map(id => overruling(web, names, id, language))
 
   (first, last) = (finding.trail.start, finding.trail.end)
   stance = stance_on(finding)
@@ -114,14 +119,15 @@ pub fn draft_note(
       .map(id => definition(web.meaning(id), names[id], language))
       .join(" "),
     basis: cited_links(finding).map(id => citation(web, names, id, language)),
-    not_followed: overruled.map(id => overruling(web, names, id, language)),
+    not_followed_heading: not_followed_heading(language, overruled.has_stopped),
+    not_followed: overruled.links.map(id => overruling(web, names, id, language)),
   }
 }
 
 pub fn Note.text(self) -> Text {
   var text = "{@language.heading} {@opening} {@definitions}\n\n{@language.basis}"
   for i, line in @basis { text.add("\n{i + 1}. {line}") }
-  if not @not_followed.is_empty() { text.add("\n\n{not_followed_heading(@language)}") }
+  if not @not_followed.is_empty() { text.add("\n\n{@not_followed_heading}") }
   for i, line in @not_followed { text.add("\n{i + 1}. {line}") }
   text
 }

@@ -1,9 +1,10 @@
+import ./budget { Limits }
 import ./chain { follow }
 import ./contradictions { find_contradictions }
 import ./helpers { web_of }
 import ./link { Filled, Link }
 import ./names { names_in }
-import ./path_model { Drawn, facts_at, is_in_an_impossible_loop, paths }
+import ./path_model { Drawn, facts_at, is_in_an_impossible_loop, paths, tangle }
 import ./venn_model { Number, can_all_be_true, facts_from, meaning_count, relations_left }
 import ./web { SeenLink }
 
@@ -11,7 +12,13 @@ import ./web { SeenLink }
 fn note_after(steps: [Relation], language: Language) -> Note {
   web = web_of(steps.size + 1, List.filled_by(steps.size, i => (i, steps[i], i + 1)))
   trail = follow(web.links, web.meanings.keys()[0], web.links.keys())
-  draft_note(web, names_in(web), Finding(trail, Network(web.links), []), [], language)
+  draft_note(
+    web,
+    names_in(web),
+    Finding(trail, Network(web.links), Audit {}),
+    Overruled {},
+    language,
+  )
 }
 
 const openings: List<(List<Relation>, Text, Text)> = [
@@ -84,12 +91,12 @@ test "two routes together can show that each term covers cases that the other do
   network = Network(web.links)
   trail = follow(web.links, ids[0], web.links.keys()[..2])
   finding = Finding(trail, network, find_contradictions(network))
-  note = draft_note(web, names_in(web), finding, [], :english)
+  note = draft_note(web, names_in(web), finding, Overruled {}, :english)
   expect note.opening
     == "“A” (Spain) and “C” (Ireland) are not equivalent: each covers cases "
       + "that the other does not. The sources cited do not establish that they share any case."
   expect note.basis.size == 4
-  expect draft_note(web, names_in(web), finding, [], :spanish).opening
+  expect draft_note(web, names_in(web), finding, Overruled {}, :spanish).opening
     == "«A» (España) y «C» (Irlanda) no son equivalentes: cada término abarca supuestos ajenos al "
       + "otro. Las fuentes citadas no acreditan que compartan supuesto alguno."
 }
@@ -115,11 +122,11 @@ test "on any trail, a note says what the undisputed links show, and its sources 
   undisputed = facts.filter(fact => not is_in_an_impossible_loop(facts, fact))
   web = web_of(meaning_count, facts)
   network = Network(web.links)
-  contradictions = find_contradictions(network)
+  audit = find_contradictions(network)
 
   for path in paths(facts, 0, 1) {
     trail = follow(web.links, web.meanings.keys()[0], path.map(at => web.links.keys()[at]))
-    note = draft_note(web, names_in(web), Finding(trail, network, contradictions), [], :english)
+    note = draft_note(web, names_in(web), Finding(trail, network, audit), Overruled {}, :english)
     books = List.filled_by(facts.size, at => Int(at))
     cited = facts_at(facts, books.filter(at => note.text().contains("[Book {at}]")))
 
@@ -135,13 +142,39 @@ test "on any trail, a note says what the undisputed links show, and its sources 
   }
 }
 
+test "wherever the search stops, a note vouches for nothing through an impossible loop" (
+  drawn: Drawn,
+  seed: u64,
+) {
+  facts = each(facts_from(drawn), tangle(seed))
+  web = web_of(meaning_count, facts)
+  network = Network(web.links)
+  limits = Limits { quick: Int(seed % 1500), full: Int(seed / 1500 % 200) }
+  audit = find_contradictions(network, limits: limits)
+
+  for path in paths(facts, 0, 1) {
+    trail = follow(web.links, web.meanings.keys()[0], path.map(at => web.links.keys()[at]))
+    note = draft_note(web, names_in(web), Finding(trail, network, audit), Overruled {}, :english)
+    if note.opening.ends_with("so no correspondence is asserted.") { continue }
+    for at, fact in facts {
+      expect not (note.text().contains("[Book {at}]") and is_in_an_impossible_loop(facts, fact))
+    }
+  }
+}
+
 test "a note cites both routes when it takes both, and no link beside them" {
   web = web_of(5, [
     (0, :broader, 1), (1, :overlapping, 3), (0, :overlapping, 2), (2, :narrower, 3),
     (0, :broader, 4), (4, :distinct, 3),
   ])
   trail = follow(web.links, web.meanings.keys()[0], web.links.keys()[..2])
-  note = draft_note(web, names_in(web), Finding(trail, Network(web.links), []), [], :english)
+  note = draft_note(
+    web,
+    names_in(web),
+    Finding(trail, Network(web.links), Audit {}),
+    Overruled {},
+    :english,
+  )
   expect note.opening.contains("match only in part")
   expect note.basis == [
     "“t0” (Quebec) is broader than “t1” (Quebec) [Book 0].",
@@ -176,11 +209,11 @@ test "a note quotes the remark of each link that it cites, and only right after 
   }
 
   network = Network(web.links)
-  contradictions = find_contradictions(network)
+  audit = find_contradictions(network)
   for path in paths(facts, 0, 1) {
     trail = follow(web.links, web.meanings.keys()[0], path.map(at => web.links.keys()[at]))
     text =
-      draft_note(web, names_in(web), Finding(trail, network, contradictions), [], language).text()
+      draft_note(web, names_in(web), Finding(trail, network, audit), Overruled {}, language).text()
     for at in 0..facts.size {
       expect not text.replace("[Book {at}]. Remark {at}.", "").contains("Remark {at}.")
       expect text.contains("Remark {at}.") == text.contains("[Book {at}]")

@@ -19,6 +19,7 @@ pub type Stance =
   | related                                        // They share some cases, and may be equal.
   | unknown
   | disputed
+  | unchecked  // The search for contradictions stopped short.
 
 // Some openings mention their terms twice. `again` has them for the second time, if they differ.
 pub fn opening(
@@ -56,6 +57,7 @@ fn english_opening(stance: Stance, first: Str, last: Str, again: (Str, Str)) -> 
     :unknown => "The sources cited do not establish any correspondence between {first} and {last}."
     :disputed =>
       "The sources that connect {first} with {last} conflict, so no correspondence is asserted."
+    :unchecked => "The sources that connect {first} with {last} could not all be checked against the others, so no correspondence is asserted."
   }
 }
 
@@ -82,6 +84,7 @@ fn spanish_opening(stance: Stance, first: Str, last: Str, again: (Str, Str)) -> 
     :related => "{first} y {last} comparten algunos supuestos, pero las fuentes citadas no acreditan su equivalencia."
     :unknown => "Las fuentes citadas no acreditan correspondencia alguna entre {first} y {last}."
     :disputed => "Las fuentes que relacionan {first} con {last} se contradicen, por lo que no se afirma correspondencia alguna."
+    :unchecked => "No todas las fuentes que relacionan {first} con {last} han podido cotejarse con las demás, por lo que no se afirma correspondencia alguna."
   }
 }
 
@@ -115,9 +118,11 @@ pub table link_phrase(language: Language, relation: Relation) -> Str {
   :spanish | :distinct    => "es distinto de"
 }
 
-pub table not_followed_heading(language: Language) -> Str {
-  :english => "Sources not followed:"
-  :spanish => "Fuentes no seguidas:"
+pub table not_followed_heading(language: Language, has_stopped: Bool) -> Str {
+  :english | false => "Sources not followed:"
+  :english | true  => "Sources not followed (all that were set aside, since the search for those that conflict was not completed):"
+  :spanish | false => "Fuentes no seguidas:"
+  :spanish | true  => "Fuentes no seguidas (todas las descartadas, pues no se completó la búsqueda de las discordantes):"
 }
 
 pub table reason_label(language: Language) -> Str {

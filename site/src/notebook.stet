@@ -34,8 +34,10 @@ pub live is_sample = @web == sample_web()
 pub live has_save_failed = @store.has_failed
 pub live names = names_in(@web)
 pub live network = Network(@web.links_in_force())
-pub live contradictions = find_contradictions(@network)
+pub live audit = find_contradictions(@network)
+pub live contradictions = @audit.contradictions
 pub live disputed = disputed_links(@contradictions)
+pub live unchecked = @audit.unchecked
 pub live can_undo = @history.can_undo()
 pub live can_redo = @history.can_redo()
 

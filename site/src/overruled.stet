@@ -1,9 +1,9 @@
 // Finding the set-aside links that a note has to own up to.
+import ./budget { Budget, Limits, OutOfSteps }
 import ./chain { Chain }
 import ./link { Hop, LinkId, Links }
 import ./rebuttal { rebuts, rebuttal }
 import ./routes { Network }
-import ./sharing { Inquiry }
 import ./variations { variations }
 
 // Whether the chain and this link make an impossible loop, which visits no meaning twice.
@@ -40,17 +40,26 @@ pub spec fn has_nothing_idle(listed: [LinkId], basis: [LinkId], links: Links) ->
   }
 }
 
+// If the search stopped at its limit, any link that's aside might be owed, so they're all listed.
+pub data Overruled { links: List<LinkId> = [], has_stopped: Bool = false }
+
 // `whole` has the set-aside links too, and the links in force mustn't dispute the basis.
-pub fn overruled_by(basis: [LinkId], whole: Network) -> List<LinkId> {
-  claim is_enough(result, basis, whole.links) and has_nothing_idle(result, basis, whole.links)
+pub fn overruled_by(basis: [LinkId], whole: Network, limits: Limits = Limits {}) -> Overruled {
+  claim is_enough(result.links, basis, whole.links)
+  claim result.has_stopped or has_nothing_idle(result.links, basis, whole.links)
+  claim every id in result.links { is_aside(id, whole.links) }
 
   aside = whole.links.keys().filter(id => whole.links[id].is_aside())
-  if aside.is_empty() { return [] }
+  if aside.is_empty() { return Overruled {} }
 
-  loops = impossible_loops(basis, whole, aside)
+  var budget = Budget(limits.full)
+  loops = impossible_loops(basis, whole, aside, edit budget) catch OutOfSteps(_) {
+    return Overruled { links: aside, has_stopped: true }
+  }
+
   listed = given_up_by(loops, whole.links)
   proof what_is_given_up_will_do(listed, loops, basis, whole.links)
-  listed
+  Overruled { links: listed }
 }
 
 // Once each, in the order recorded.
@@ -81,12 +90,21 @@ spec fn is_given_up(id: LinkId, loops: [Chain], links: Links) -> Bool {
 }
 
 // Each loop that's found gives up all of its set-aside links, until no loop is left.
-fn impossible_loops(basis: [LinkId], whole: Network, aside: [LinkId]) -> List<Chain> {
-  claim every chain in result {
-    any id in basis { rules_out(chain, id, whole.links) }
+fn impossible_loops(
+  basis: [LinkId],
+  whole: Network,
+  aside: [LinkId],
+  edit budget: Budget,
+) -> List<Chain> {
+  claim if succeeds {
+    every chain in result {
+      any id in basis { rules_out(chain, id, whole.links) }
+    }
   }
 
-  claim every id in basis { is_cleared(id, result, whole.links) }
+  claim if succeeds {
+    every id in basis { is_cleared(id, result, whole.links) }
+  }
 
   var loops = List<Chain>(), rest = copy whole
   for at, id in basis {
@@ -99,7 +117,7 @@ fn impossible_loops(basis: [LinkId], whole: Network, aside: [LinkId]) -> List<Ch
 
     link = whole.links[id]
     doubted = Hop { link: id, from: link.from, relation: link.relation, to: link.to }
-    while rebuttal(rest, Chain(doubted.from), Inquiry(rest, doubted)) is some(against) {
+    while rebuttal(rest, doubted, edit budget) is some(against) {
       invariant is_what_is_left(rest.links, loops, whole.links)
       invariant every chain in loops {
         any other in basis { rules_out(chain, other, whole.links) }
@@ -109,7 +127,7 @@ fn impossible_loops(basis: [LinkId], whole: Network, aside: [LinkId]) -> List<Ch
 
       if not against.hops.any(hop => aside.has(hop.link)) { panic("the basis is disputed") }
       give_up(edit rest, [against])
-      others = variations(rest, doubted, against, aside)
+      others = variations(rest, doubted, against, aside, edit budget)
       give_up(edit rest, others)
       loops += [against] + others
     }

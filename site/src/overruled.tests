@@ -8,7 +8,9 @@ import ./venn_model { Fact, can_all_be_true, facts_from, meaning_count }
 fn listed_for(size: Int, facts: [Fact], aside: [Int], basis: [Int]) -> List<Int> {
   links = with_aside(web_of(size, facts), aside).links
   ids = links.keys()
-  overruled_by(basis.map(at => ids[at]), Network(links)).map(id => Int(id) - Int(ids[0]))
+  overruled = overruled_by(basis.map(at => ids[at]), Network(links))
+  expect not overruled.has_stopped
+  overruled.links.map(id => Int(id) - Int(ids[0]))
 }
 
 test "the list has enough, nothing idle, and each link once in the order recorded" (
@@ -58,6 +60,15 @@ test "a wrong link that's aside beside many equal meanings is ruled out in secon
   facts = knot(0, 1, countries) + all_equal(countries)
   basis = facts.find((2, :equal, 3)) else panic("every two are linked")
   expect listed_for(countries + 6, facts, [8], [basis]) == []
+}
+
+test "a search that stops lists every link that's aside, and says so" {
+  facts: List<Fact> = [(0, :equal, 1), (0, :distinct, 1), (2, :equal, 3), (2, :equal, 1)]
+  links = with_aside(web_of(4, facts), [1, 2]).links
+  ids = links.keys()
+  expect overruled_by([ids[0]], Network(links)) == Overruled { links: [ids[1]] }
+  expect overruled_by([ids[0]], Network(links), limits: Limits { full: each(0, 10, 40) })
+    == Overruled { links: [ids[1], ids[2]], has_stopped: true }
 }
 
 // Wrong links that all leave from a few meanings are the hardest, since the searches from a link's

@@ -3,6 +3,8 @@
 // The quick search keeps one way to each meaning for each conclusion. Where contradictions are
 // tangled, that way may use up a meaning that the rest of the loop needs, when another would have
 // left it free. The full search tries the other ways, but only those that might lead somewhere.
+// That can still be too many, so each search fails once it has spent its budget.
+import ./budget { Budget }
 import ./chain { Chain, hops_join }
 import ./link { Hop, Links, MeaningId }
 import ./relation { Possible }
@@ -29,24 +31,58 @@ pub spec fn rebuts(chain: Chain, doubted: Hop, links: Links) -> Bool {
     and not chain.possible.has(doubted.relation)
 }
 
-pub spec fn is_hopeless(so_far: Chain, doubted: Hop, links: Links) -> Bool {
+pub spec fn is_unrebutted(doubted: Hop, links: Links) -> Bool {
+  every chain: Chain { not rebuts(chain, doubted, links) }
+}
+
+// This is false only if nothing rules out what the hop says.
+pub fn is_suspect(network: Network, doubted: Hop, edit budget: Budget) -> Bool {
+  claim if succeeds and not result { is_unrebutted(doubted, network.links) }
+
+  inquiry = Inquiry(network, doubted, edit budget)
+  way_to_rebut(network, Chain(doubted.from), inquiry, [], edit budget) is not none
+}
+
+// A chain that rules out what the hop says, if the quick search finds one.
+pub fn quick_rebuttal(network: Network, doubted: Hop, edit budget: Budget) -> Chain? {
+  claim if succeeds and result is some(found) { rebuts(found, doubted, network.links) }
+
+  inquiry = Inquiry(network, doubted, edit budget)
+  search_quickly(network, Chain(doubted.from), inquiry, edit budget)
+}
+
+// The same, if there's one at all.
+pub fn rebuttal(network: Network, doubted: Hop, edit budget: Budget) -> Chain? {
+  claim if succeeds and result is some(found) { rebuts(found, doubted, network.links) }
+  claim if succeeds and result is none { is_unrebutted(doubted, network.links) }
+
+  inquiry = Inquiry(network, doubted, edit budget)
+  search_fully(network, Chain(doubted.from), inquiry, edit budget)
+}
+
+spec fn is_hopeless(so_far: Chain, doubted: Hop, links: Links) -> Bool {
   every chain: Chain {
     not (chain.begins_with(so_far) and rebuts(chain, doubted, links))
   }
 }
 
 // Whether every rebuttal that begins with `so_far` passes through one of the places.
-pub spec fn is_cut_off(so_far: Chain, places: [Place], doubted: Hop, links: Links) -> Bool {
+spec fn is_cut_off(so_far: Chain, places: [Place], doubted: Hop, links: Links) -> Bool {
   every chain: Chain {
     if chain.begins_with(so_far) and rebuts(chain, doubted, links) { not keeps_off(chain, places) }
   }
 }
 
-// A chain that begins with `so_far` and rules out the doubted link, if the quick search finds one.
-pub fn quick_rebuttal(network: Network, so_far: Chain, inquiry: Inquiry) -> Chain? {
+// The two searches look for a rebuttal that begins with `so_far`.
+fn search_quickly(
+  network: Network,
+  so_far: Chain,
+  inquiry: Inquiry,
+  edit budget: Budget,
+) -> Chain? {
   proved require sets_out(so_far, inquiry.doubted, network.links)
-  claim if result is some(found) { rebuts(found, inquiry.doubted, network.links) }
-  claim if rebuts(so_far, inquiry.doubted, network.links) { result is not none }
+  claim if succeeds and result is some(found) { rebuts(found, inquiry.doubted, network.links) }
+  claim if succeeds and rebuts(so_far, inquiry.doubted, network.links) { result is not none }
 
   doubted = inquiry.doubted
   if so_far.end == doubted.to {
@@ -59,7 +95,9 @@ pub fn quick_rebuttal(network: Network, so_far: Chain, inquiry: Inquiry) -> Chai
 
     chain = copy chains[next]
     next += 1
-    for hop in network.hops_from(chain.end) {
+    hops = network.hops_from(chain.end)
+    budget.spend(hops.size)
+    for hop in hops {
       invariant chains.all(found => sets_out(found, doubted, network.links))
 
       onward = Place { meaning: hop.to, possible: chain.possible.then(hop.relation) }
@@ -77,22 +115,23 @@ pub fn quick_rebuttal(network: Network, so_far: Chain, inquiry: Inquiry) -> Chai
   none
 }
 
-// The same, if there's one at all.
-pub fn rebuttal(network: Network, so_far: Chain, inquiry: Inquiry) -> Chain? {
+fn search_fully(network: Network, so_far: Chain, inquiry: Inquiry, edit budget: Budget) -> Chain? {
   spec doubted = inquiry.doubted
   proved require sets_out(so_far, doubted, network.links) and inquiry.misses_nothing(network.links)
-  claim if result is some(found) { rebuts(found, doubted, network.links) }
-  claim if result is none { is_hopeless(so_far, doubted, network.links) }
+  claim if succeeds and result is some(found) { rebuts(found, doubted, network.links) }
+  claim if succeeds and result is none { is_hopeless(so_far, doubted, network.links) }
 
-  if not might_rebut(network, so_far, inquiry, [], most_splits) { return none }
-  if quick_rebuttal(network, so_far, inquiry) is some(found) { return found }
+  if not might_rebut(network, so_far, inquiry, [], most_splits, edit budget) { return none }
+  if search_quickly(network, so_far, inquiry, edit budget) is some(found) { return found }
 
   hops = network.hops_from(so_far.end)
   for at, hop in hops {
     invariant every tried in hops[..at] { is_dead_end(so_far, tried, doubted, network.links) }
 
     if hop.link == inquiry.doubted.link or so_far.visits(hop.to) { continue }
-    if rebuttal(network, (copy so_far).then(hop), inquiry) is some(found) { return found }
+    if search_fully(network, (copy so_far).then(hop), inquiry, edit budget) is some(found) {
+      return found
+    }
   }
 
   proof only_dead_ends_are_left(so_far, doubted, network.links)
@@ -102,21 +141,24 @@ pub fn rebuttal(network: Network, so_far: Chain, inquiry: Inquiry) -> Chain? {
 // This is false only if there's no rebuttal that begins with `so_far` and keeps off the barred
 // places. If the survey's way visits a meaning twice, a rebuttal has to do without one of those
 // two places, so it bars each in turn, up to `splits` deep.
-pub fn might_rebut(
+fn might_rebut(
   network: Network,
   so_far: Chain,
   inquiry: Inquiry,
   barred: [Place],
   splits: Size,
+  edit budget: Budget,
 ) -> Bool {
   proved require inquiry.misses_nothing(network.links)
-  claim result or is_cut_off(so_far, barred, inquiry.doubted, network.links)
+  claim if succeeds and not result { is_cut_off(so_far, barred, inquiry.doubted, network.links) }
 
-  way = way_to_rebut(network, so_far, inquiry, barred) else return false
-  if splits == 0 { return true }
+  way = way_to_rebut(network, so_far, inquiry, barred, edit budget) else return false
+
+  // Splitting doesn't pay on every web, so most of the steps are kept for a search without it.
+  if splits == 0 or not budget.is_in_first_third() { return true }
   (first, second) = first_return(way) else return true
-  if might_rebut(network, so_far, inquiry, barred + [first], splits - 1)
-      or might_rebut(network, so_far, inquiry, barred + [second], splits - 1) {
+  if might_rebut(network, so_far, inquiry, barred + [first], splits - 1, edit budget)
+      or might_rebut(network, so_far, inquiry, barred + [second], splits - 1, edit budget) {
     return true
   }
 
@@ -148,9 +190,12 @@ fn way_to_rebut(
   so_far: Chain,
   inquiry: Inquiry,
   barred: [Place],
+  edit budget: Budget,
 ) -> List<Place>? {
   proved require inquiry.misses_nothing(network.links)
-  claim if result is none { is_cut_off(so_far, barred, inquiry.doubted, network.links) }
+  claim if succeeds and result is none {
+    is_cut_off(so_far, barred, inquiry.doubted, network.links)
+  }
 
   doubted = inquiry.doubted
   var survey = Survey { visited: Map(), queue: Deque() }, came_from = Map<Place, Place>()
@@ -168,6 +213,7 @@ fn way_to_rebut(
 
     visited = copy survey.visited[place]
     hops = network.hops_from(place.meaning)
+    budget.spend(hops.size)
     spec before = survey
     for at, hop in hops {
       invariant survey.builds_on(before)

@@ -1,3 +1,4 @@
+import ./budget { Limits }
 import ./helpers { links_of }
 import ./link { LinkId }
 import ./path_model { Drawn, is_in_an_impossible_loop, tangle }
@@ -9,7 +10,8 @@ test "a link is rebutted just when it's in an impossible loop" (drawn: Drawn, se
   network = Network(links_of(facts))
   for id, (from, relation, to) in facts {
     doubted = Hop { link: LinkId(id), from: MeaningId(from), relation, to: MeaningId(to) }
-    found = rebuttal(network, Chain(doubted.from), Inquiry(network, doubted))
+    var budget = Budget(Limits {}.full)
+    found = rebuttal(network, doubted, edit budget)
     expect (found is not none) == is_in_an_impossible_loop(facts, facts[id])
   }
 }

@@ -194,21 +194,21 @@ pub fn Network.reach(self, start: MeaningId) -> List<Chain> {
   chains
 }
 
-// The route that rules out the most, keeping off disputed links if one that says anything can. It's
-// none if no links connect the two meanings.
-pub fn Network.best_route(self, start: MeaningId, end: MeaningId, disputed: Set<LinkId>) -> Chain? {
+// The route that rules out the most, keeping off the avoided links if one that says anything can.
+// It's none if no links connect the two meanings.
+pub fn Network.best_route(self, start: MeaningId, end: MeaningId, avoided: Set<LinkId>) -> Chain? {
   claim if result is some(route) { leaves(route, start, @links) and route.end == end }
   claim every chain: Chain {
     if chain.start == start and chain.end == end and chain.rests_on(@links) { result is not none }
   }
 
-  claim if has_support(start, end, @links, disputed) {
+  claim if has_support(start, end, @links, avoided) {
     result is some(route)
-      and is_fair(route, start, @links, disputed)
+      and is_fair(route, start, @links, avoided)
       and route.possible.settled() is not none
   }
 
-  most_telling(@routes(start, end, disputed))
+  most_telling(@routes(start, end, avoided))
     else most_telling(@routes(start, end, Set()))
     else @reach(start).first_where(chain => chain.end == end)
 }

@@ -3,6 +3,7 @@
 // A loop is only impossible if, at each of its meanings, at least one of its two sides shows a case
 // in common with where it began. So a chain that allows distinct need only be followed through the
 // meanings for which the doubted link's side shows that, and those are usually few.
+import ./budget { Budget }
 import ./chain { Chain, conclusion, hops_join, stop_after }
 import ./link { Hop, Links, MeaningId }
 import ./relation { Possible, Relation }
@@ -54,8 +55,10 @@ pub spec fn Inquiry.misses_nothing(self, links: Links) -> Bool {
   }
 }
 
-pub fn Inquiry.new(network: Network, doubted: Hop) -> Inquiry {
-  claim result.doubted == doubted and result.misses_nothing(network.links)
+pub fn Inquiry.new(network: Network, doubted: Hop, edit budget: Budget) -> Inquiry {
+  claim if succeeds {
+    result.doubted == doubted and result.misses_nothing(network.links)
+  }
 
   first = Place { meaning: doubted.to, possible: Possible.only(doubted.relation) }
   var places: List<Place> = [first], seen = Set.of([first]), next = 0
@@ -65,6 +68,7 @@ pub fn Inquiry.new(network: Network, doubted: Hop) -> Inquiry {
 
     place = copy places[next]
     hops = network.hops_from(place.meaning)
+    budget.spend(hops.size)
     spec (earlier, seen_earlier) = (places, seen)
     for at, hop in hops {
       invariant every other: Place { seen.has(other) == places.has(other) }

@@ -6,12 +6,14 @@ import ./mentions { Ends, can_stand_alone, introductions }
 import ./names { Name, Names }
 import ./note { cited_links, quoted, sourced, stance_on, stated_reason }
 import ./note_phrases { Language, in_quotes, not_followed_heading, opening }
+import ./overruled { Overruled }
 import ./web { Web }
 
 pub data ShortNote {
   language: Language,
   opening: Text,
   basis: List<Text>,
+  not_followed_heading: Text,
   not_followed: List<Text>,
 }
 
@@ -19,11 +21,11 @@ pub fn draft_short_note(
   web: Web,
   names: Names,
   finding: Finding,
-  overruled: [LinkId],
+  overruled: Overruled,
   language: Language,
 ) -> ShortNote {
   // It takes the full note's stance and cites its links, in the same order.
-  spec all = statements_of(web, finding, overruled)
+  spec all = statements_of(web, finding, overruled.links)
   spec basis = cited_links(finding)
   claim result.opening == opening(
     language,
@@ -43,12 +45,12 @@ pub fn draft_short_note(
       ),
     ),
   )
-  claim result.basis.size == basis.size and result.not_followed.size == overruled.size
+  claim result.basis.size == basis.size and result.not_followed.size == overruled.links.size
   claim every i, id in basis {
     result.basis[i] == due_line(web.link(id), all, 1 + i, names, language)
   }
 
-  claim every i, id in overruled {
+  claim every i, id in overruled.links {
     result.not_followed[i] == with_reason(
       due_line(web.link(id), all, 1 + basis.size + i, names, language),
       web.link(id),
@@ -58,7 +60,7 @@ pub fn draft_short_note(
 
   (first, last) = (finding.trail.start, finding.trail.end)
   cited = cited_links(finding)
-  introduced = introductions(statements_of(web, finding, overruled), names)
+  introduced = introductions(statements_of(web, finding, overruled.links), names)
   ShortNote {
     language,
     opening: opening(
@@ -75,8 +77,9 @@ pub fn draft_short_note(
       cited.size,
       i => line(web.link(cited[i]), 1 + i, introduced, names, language),
     ),
-    not_followed: List.filled_by(overruled.size, i => {
-      link = web.link(overruled[i])
+    not_followed_heading: not_followed_heading(language, overruled.has_stopped),
+    not_followed: List.filled_by(overruled.links.size, i => {
+      link = web.link(overruled.links[i])
       with_reason(line(link, 1 + cited.size + i, introduced, names, language), link, language)
     }),
   }
@@ -144,7 +147,7 @@ fn written(name: Name, is_alone: Bool, language: Language) -> Text {
 pub fn ShortNote.body(self) -> Text {
   var body = "{@opening} {@language.basis} {@basis.join("; ")}."
   if not @not_followed.is_empty() {
-    body.add(" {not_followed_heading(@language)} {@not_followed.join(" ")}")
+    body.add(" {@not_followed_heading} {@not_followed.join(" ")}")
   }
 
   on_one_line(body)

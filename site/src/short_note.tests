@@ -42,7 +42,7 @@ fn cut_down(full: Note) -> Text {
   basis = full.basis.join(" ").replace("]. ", "]; ")
   var text = "{full.language.heading} {full.opening} {full.language.basis} {basis}"
   for i, line in full.not_followed {
-    if i == 0 { text.add(" {not_followed_heading(full.language)}") }
+    if i == 0 { text.add(" {full.not_followed_heading}") }
     text.add(" {line}")
   }
 

@@ -11,10 +11,11 @@ expect support_after([:broader, :narrower]) == :unsettled
 expect support_after([:narrower, :broader]) == :unsupported
 expect support_after([:overlapping, :overlapping]) == :unsupported
 expect support_after([:narrower, :distinct]) == :distinct
-expect breaking_hop(chain_of([:narrower, :equal, :broader, :equal]), Set()) == 2
+expect breaking_hop(chain_of([:narrower, :equal, :broader, :equal]), Set(), Set()) == 2
 
 test "a chain that has broken never supports a translation again" (steps: List<Relation>) {
-  expect (breaking_hop(chain_of(steps), Set()) is none) == support_after(steps).allows_translation
+  expect (breaking_hop(chain_of(steps), Set(), Set()) is none)
+    == support_after(steps).allows_translation
 }
 
 test "the break is marked at the first hop where the verdict stops giving support" (
@@ -22,8 +23,8 @@ test "the break is marked at the first hop where the verdict stops giving suppor
   drawn: List<Number>,
 ) {
   disputed = Set.of(drawn.map(id => LinkId(id)))
-  at = breaking_hop(chain_of(steps), disputed) else steps.size
+  at = breaking_hop(chain_of(steps), disputed, Set()) else steps.size
   for count in 0..=steps.size {
-    expect judge(chain_of(steps[..count]), disputed).allows_translation == (count <= at)
+    expect judge(chain_of(steps[..count]), disputed, Set()).allows_translation == (count <= at)
   }
 }

@@ -53,7 +53,7 @@ pub fn go_back_to(meaning: MeaningId) {
 
 pub fn find_way_to(meaning: MeaningId) {
   start = @walked?.start else return
-  if notebook.network.best_route(start, meaning, notebook.disputed) is some(route) {
+  if notebook.network.best_route(start, meaning, notebook.audit.uncleared()) is some(route) {
     show(route)
   } else {
     (first, last) = (notebook.name(start).text(), notebook.name(meaning).text())

@@ -3,6 +3,7 @@
 // A link may be in hundreds of loops with links that are aside, and a search for each would take
 // seconds. This searches once from each end of the link, and tries every set-aside link as a bridge
 // between the two. It may miss some loops, which `rebuttal` then finds.
+import ./budget { Budget }
 import ./chain { Chain, follow }
 import ./link { Hop, LinkId, MeaningId, hop_from }
 import ./rebuttal { rebuts }
@@ -13,15 +14,23 @@ import ./sharing { Inquiry, Place }
 // For each meaning that a search has reached, one way there for each conclusion.
 type Ways = Map<MeaningId, List<Chain>>
 
-pub fn variations(network: Network, doubted: Hop, known: Chain, aside: [LinkId]) -> List<Chain> {
-  claim every chain in result { rebuts(chain, doubted, network.links) }
+pub fn variations(
+  network: Network,
+  doubted: Hop,
+  known: Chain,
+  aside: [LinkId],
+  edit budget: Budget,
+) -> List<Chain> {
+  claim if succeeds {
+    every chain in result { rebuts(chain, doubted, network.links) }
+  }
 
   // Each search leaves the other's end of the known loop free, or their ways would often meet.
   stops = known.stops()
   first = known.hops.find_where(hop => aside.has(hop.link)) else return []
   last = known.hops.find_last_where(hop => aside.has(hop.link)) else return []
-  outward = ways_round(network, doubted, Set.of(stops[last + 1..]))
-  homeward = ways_round(network, doubted.reversed(), Set.of(stops[..first + 1]))
+  outward = ways_round(network, doubted, Set.of(stops[last + 1..]), edit budget)
+  homeward = ways_round(network, doubted.reversed(), Set.of(stops[..first + 1]), edit budget)
 
   var found = List<Chain>(), used = Set<LinkId>()
   for id in aside {
@@ -65,13 +74,20 @@ fn meet(one: Chain, other: Chain) -> Bool {
 
 // The ways from the doubted hop's first meaning that might lead on to rule it out. Those by links
 // in force come first, so that a loop gives up few links.
-fn ways_round(network: Network, doubted: Hop, avoided: Set<MeaningId>) -> Ways {
-  inquiry = Inquiry(network, doubted)
+fn ways_round(
+  network: Network,
+  doubted: Hop,
+  avoided: Set<MeaningId>,
+  edit budget: Budget,
+) -> Ways {
+  inquiry = Inquiry(network, doubted, edit budget)
   var ways: Ways = Map(), sooner = Deque<Chain>(), later = Deque<Chain>()
   sooner.push_back(Chain(doubted.from))
   while (sooner.pop_front() else later.pop_front()) is some(chain) {
     if has_way(ways, chain.end, chain.possible) { continue }
-    for hop in network.hops_from(chain.end) {
+    hops = network.hops_from(chain.end)
+    budget.spend(hops.size)
+    for hop in hops {
       possible = chain.possible.then(hop.relation)
       if not inquiry.is_worth_following(Place { meaning: hop.to, possible }) { continue }
       if avoided.has(hop.to) or has_way(ways, hop.to, possible) or chain.visits(hop.to) { continue }

@@ -37,9 +37,13 @@ pub fn advice(names: Names, chain: Chain) -> Text {
 }
 
 // Why the chain stopped supporting a translation, if it has.
-pub fn reason_for_break(chain: Chain, disputed: Set<LinkId>) -> Str? {
-  at = try breaking_hop(chain, disputed)
+pub fn reason_for_break(chain: Chain, disputed: Set<LinkId>, unchecked: Set<LinkId>) -> Str? {
+  at = try breaking_hop(chain, disputed, unchecked)
   if disputed.has(chain.hops[at].link) { return "Your sources disagree about this hop." }
+  if unchecked.has(chain.hops[at].link) {
+    return "This hop hasn’t been checked against your other sources."
+  }
+
   before = if at == 0 { none } else { chain.stages()[at - 1].possible.settled() }
   match (before, chain.hops[at].relation) {
     (_, :distinct) => "This hop leaves the meaning altogether."

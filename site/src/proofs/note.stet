@@ -2,20 +2,41 @@
 part of note
 
 // Whenever a note asserts anything, even just some shared cases, that follows from routes between
-// its two terms whose every hop is recorded, and is on neither side of any contradiction.
+// its two terms whose every hop is recorded and checked, and is on neither side of any
+// contradiction.
 pub proof fn a_note_never_vouches_through_a_disputed_link(
   trail: Chain,
   network: Network,
-  contradictions: [Contradiction],
+  audit: Audit,
 ) {
   require trail.rests_on(network.links)
-  claim if Finding(trail, network, contradictions) returns finding {
-    if stance_on(finding) != :disputed and finding.grounds() returns grounds {
+  claim if Finding(trail, network, audit) returns finding {
+    if stance_on(finding) is not (:disputed | :unchecked) and finding.grounds() returns grounds {
       follows_from(stance_on(finding), grounds) and every route in grounds {
         route.start == trail.start
           and route.end == trail.end
           and route.rests_on(network.links)
-          and is_undisputed(route, contradictions)
+          and audit.clears(route)
+      }
+    }
+  }
+}
+
+// So wherever the search stopped, no chain rules out a link that such a note relies on.
+pub proof fn a_note_never_vouches_through_an_impossible_loop(
+  trail: Chain,
+  network: Network,
+  limits: Limits,
+  finding: Finding,
+) {
+  require find_contradictions(network, limits: limits) returns _
+  require Finding(trail, network, find_contradictions(network, limits: limits)) returns _
+  require finding == Finding(trail, network, find_contradictions(network, limits: limits))
+  require finding.grounds() returns _ and stance_on(finding) is not (:disputed | :unchecked)
+  claim every route in finding.grounds() {
+    every hop: Hop {
+      if is_as_recorded(hop, network.links) and route.goes_by(hop.link) {
+        is_unrebutted(hop, network.links)
       }
     }
   }
@@ -30,7 +51,7 @@ spec fn is_true_of(stance: Stance, truth: Relation) -> Bool {
       and (excess == :first or truth != :broader)
       and (not shares_cases or truth != :distinct)
     :related => truth != :distinct
-    :unknown | :disputed => true
+    :unknown | :disputed | :unchecked => true
   }
 }
 

@@ -24,7 +24,7 @@ pub view Disputes() {
         <DoubtedLinks doubts={@doubts}/>
       </section>
     }
-    if notebook.contradictions.is_empty() {
+    if notebook.contradictions.is_empty() and notebook.unchecked.is_empty() {
       is_any_aside = notebook.web.links.any((_, link) => link.is_aside())
       <div class="empty panel">
         <Icon name={icons.scale}/>

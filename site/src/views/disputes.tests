@@ -1,6 +1,6 @@
 import json
 import test_tabs { css, open_tab }
-import ../helpers { web_of }
+import ../helpers { all_equal, knot, knots, web_of, with_aside }
 import ../link { Link }
 import ../page_helpers {
   compare, edit_link, give_reason, open_contradictions, open_screen, set_aside, text_of,
@@ -100,5 +100,71 @@ test "one wrong link among 351 comes first, and is all that a note lists once it
     expect tab.has_text(css(".opening"), "(Land {from}) and “aval” (Land {to}) are equivalent")
     expect text_of(tab, ".not-followed li")
       == "“aval” (Land 01) is narrower than “aval” (Land 02) [Leaflet]. Reason: A misprint."
+  }
+}
+
+test "one wrong link beside 20 equal meanings gives two contradictions, and none once it's aside" {
+  set_time_limit(2m)
+  tab = open_tab("/")
+  tab.store(:unsent, "web", json.encode(web_of(26, all_equal(20) + knot(0, 1, 20)[..8])))
+  page_helpers.link(tab, "t22", "narrower", "t23", source: "Leaflet")
+  tab.reload()
+  open_contradictions(tab)
+  expect tab.texts(css(".dispute cite")) == [
+    "Leaflet", "Book 197", "Book 196", "Book 195", "Book 192", "Book 193", "Leaflet", "Book 194",
+  ]
+
+  tab.click(css(".doubts li:first-child button", text: "Set aside"))
+  give_reason(tab, "A misprint")
+  open_screen(tab, "Trail")
+  compare(tab, "t12", "t13")
+  expect tab.has_text(css(".opening"), "are equivalent") and tab.count(css(".basis li")) == 1
+  expect tab.count(css(".not-followed, .overruled, .unchecked")) == 0
+}
+
+test "when the search stops, the page says so, and vouches only through the links that it checked" {
+  set_time_limit(5m)
+  tab = open_tab("/")
+  tab.store(:unsent, "web", json.encode(web_of(82, knots(10) + [(80, :equal, 81)])))
+  expect tab.has_text(css(".unchecked"), "The search for contradictions stopped at its limit")
+  compare(tab, "t10", "t11")
+  expect text_of(tab, ".headline") == "This chain rests on a link that hasn’t been checked"
+  expect text_of(tab, ".effect .tag") == "unchecked"
+  expect text_of(tab, ".break")
+    == "Support ends here. This hop hasn’t been checked against your other sources."
+  expect tab.texts(css(".choice .tag"))
+    .all(tag => tag.ends_with("unchecked") or tag.ends_with("disputed"))
+  expect text_of(tab, ".opening")
+    == "Translator’s note: The sources that connect “t10” (Quebec) with “t11” (Quebec) could not "
+      + "all be checked against the others, so no correspondence is asserted."
+  tab.click("Español")
+  tab.click("Short")
+  expect tab.has_text(css(".short"), "han podido cotejarse con las demás, por lo que no se afirma")
+
+  compare(tab, "t80", "t81")
+  expect text_of(tab, ".headline") == "This chain supports a direct translation"
+  open_screen(tab, "Links")
+  expect tab.is_visible(css("td .tag", text: "unchecked"))
+
+  page_helpers.link(tab, "t10", "equal", "t11")
+  expect text_of(tab, ".toast") == "Saved the link, but couldn’t check it against the others. ×"
+}
+
+test "when the search for links not followed stops, the note lists all that are aside" {
+  set_time_limit(5m)
+  tab = open_tab("/")
+  wrong = List.filled_by(15, i => 9 * Int(i) + 8)
+  tab.store(:unsent, "web", json.encode(with_aside(web_of(120, knots(15)), wrong)))
+  compare(tab, "t28", "t29")
+  expect tab.has_text(css(".opening"), "are equivalent")
+  expect tab.has_text(css(".overruled"), "stopped at its limit")
+  expect tab.count(css(".not-followed li")) == 15
+  heading = "Sources not followed (all that were set aside, since the search for those that "
+    + "conflict was not completed):"
+  expect tab.has_text(css(".not-followed"), heading)
+  for length in ["Full", "Short"] {
+    tab.click(length)
+    tab.click("Copy note")
+    expect tab.copied()?.contains(heading) == true
   }
 }

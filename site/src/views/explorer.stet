@@ -15,7 +15,7 @@ import ./term { Term }
 import ./verdict { Verdict }
 
 pub view Explorer(chain: Chain) {
-  live finding = Finding(chain, notebook.network, notebook.contradictions)
+  live finding = Finding(chain, notebook.network, notebook.audit)
   live overruled = links_not_followed(@finding, notebook.whole_network)
 
   <div class="explorer">
@@ -31,7 +31,7 @@ pub view Explorer(chain: Chain) {
       if chain.hops.is_empty() {
         <Trailhead chain={chain}/>
       } else {
-        <Verdict chain={chain} overruled_count={@overruled.size}/>
+        <Verdict chain={chain} overruled={@overruled}/>
         <Steps chain={chain}/>
         for dispute in @finding.disputes key dispute.link { <Dispute contradiction={dispute}/> }
         if not @finding.other_routes.is_empty() { <OtherRoutes finding={@finding}/> }

@@ -52,6 +52,9 @@ pub view LinkTable() {
         "relation" if notebook.disputed.has(id) => <span>
           "{row.relation} " <span class="tag" data-tone="danger">"disputed"</span>
         </span>
+        "relation" if notebook.unchecked.has(id) => <span>
+          "{row.relation} " <span class="tag" data-tone="warning">"unchecked"</span>
+        </span>
         "status" if not row.reason.is_empty() => <span class="aside">
           <span class="tag" data-tone="warning">{row.status}</span> " {row.reason}"
         </span>

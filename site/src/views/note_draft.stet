@@ -3,10 +3,10 @@ import json { Json }
 import storage
 import widgets/toasts
 import ../finding { Finding }
-import ../link { LinkId }
 import ../note { Note, draft_note }
-import ../note_phrases { Language, not_followed_heading }
+import ../note_phrases { Language }
 import ../notebook
+import ../overruled { Overruled }
 import ../short_note { draft_short_note }
 
 table Length | label: Str {
@@ -29,7 +29,7 @@ action copy_note(text: Text) {
   }
 }
 
-pub view NoteDraft(finding: Finding, overruled: [LinkId]) {
+pub view NoteDraft(finding: Finding, overruled: Overruled) {
   live full = draft_note(notebook.web, notebook.names, finding, overruled, @language.value)
   live short = draft_short_note(notebook.web, notebook.names, finding, overruled, @language.value)
   live text = match @length.value {
@@ -78,7 +78,7 @@ view FullNote(note: Note) {
   </div>
   if not note.not_followed.is_empty() {
     <div class="not-followed">
-      <strong>{not_followed_heading(note.language)}</strong>
+      <strong>{note.not_followed_heading}</strong>
       <ol>
         for i, line in note.not_followed key i { <li>{line}</li> }
       </ol>

@@ -16,6 +16,14 @@ pub view Notices() {
     </p>
   }
   for i, text in notebook.unread_texts key i { <Unreadable text={text}/> }
+  if not notebook.unchecked.is_empty() {
+    <p class="alert warning unchecked" role="status">
+      "The search for contradictions stopped at its limit, with "
+      "{notebook.unchecked.size.with_noun("link", "links")} unchecked. Nothing is vouched for "
+      "through an unchecked link, and the Links screen marks each. Settling the contradictions that "
+      "were found may let it finish."
+    </p>
+  }
   if has_sample_links(notebook.web) {
     <p class="sample muted">
       "Hop from term to term, and see whether a translation still holds. "

@@ -50,7 +50,7 @@ pub view Onward(chain: Chain) {
 }
 
 view Choice(chain: Chain, hop: Hop) {
-  support = judge(chain.then(hop), notebook.disputed)
+  support = judge(chain.then(hop), notebook.disputed, notebook.unchecked)
 
   <button class="plain choice" on.click={trail.step(hop)}>
     <Term id={hop.to}/>

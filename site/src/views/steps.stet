@@ -9,7 +9,7 @@ import ./grounds { EditLink }
 import ./term { Term }
 
 pub view Steps(chain: Chain) {
-  live break_at = breaking_hop(chain, notebook.disputed)
+  live break_at = breaking_hop(chain, notebook.disputed, notebook.unchecked)
 
   <section class="panel" aria-labelledby="steps-title" tabindex="-1">
     <h2 id="steps-title">
@@ -18,12 +18,13 @@ pub view Steps(chain: Chain) {
     <ol class="steps">
       <li><Stop id={chain.start} is_last={false}/></li>
       for i, stage in chain.stages() key stage.end {
-        <li data-tone={judge(stage, notebook.disputed).tone}>
+        <li data-tone={judge(stage, notebook.disputed, notebook.unchecked).tone}>
           <div class="hop">
             <div class="edit"><EditLink hop={chain.hops[i]}/></div>
             <HopDetails hop={chain.hops[i]}/>
             if @break_at == i
-                and wording.reason_for_break(chain, notebook.disputed) is some(reason) {
+                and wording.reason_for_break(chain, notebook.disputed, notebook.unchecked)
+                  is some(reason) {
               <p class="break"><strong>"Support ends here. "</strong>{reason}</p>
             }
           </div>
@@ -59,6 +60,7 @@ view HopDetails(hop: Hop) {
   <p class="effect">
     <strong>"{hop.relation.effect} the meaning"</strong>" · "<cite>{link.source}</cite>
     if notebook.disputed.has(hop.link) { " " <span class="tag">"disputed"</span> }
+    if notebook.unchecked.has(hop.link) { " " <span class="tag">"unchecked"</span> }
   </p>
   if not link.remark.is_empty() { <p class="muted">{link.remark}</p> }
 }

@@ -2,6 +2,7 @@
 import icons { Icon }
 import ../chain { Chain }
 import ../notebook
+import ../overruled { Overruled }
 import ../relation { Possible, Relation }
 import ../support { Support, judge }
 import ../wording
@@ -14,10 +15,11 @@ table headline(support: Support) -> Str {
   :distinct                  => "This chain rules out a translation"
   :unsettled or :unsupported => "This chain no longer supports a translation"
   :disputed                  => "This chain rests on a disputed link"
+  :unchecked                 => "This chain rests on a link that hasn’t been checked"
 }
 
-pub view Verdict(chain: Chain, overruled_count: Int) {
-  support = judge(chain, notebook.disputed)
+pub view Verdict(chain: Chain, overruled: Overruled) {
+  support = judge(chain, notebook.disputed, notebook.unchecked)
 
   <section class="verdict panel" aria-label="Verdict" data-tone={support.tone}>
     <p class="headline" role="status">
@@ -26,19 +28,26 @@ pub view Verdict(chain: Chain, overruled_count: Int) {
       />
       {headline(support)}
     </p>
-    if support == :disputed { <p class="muted">"Taken alone, it would say that"</p> }
+    if support is :disputed | :unchecked { <p class="muted">"Taken alone, it would say that"</p> }
     <Conclusion chain={chain}/>
     <Possibilities possible={chain.possible}/>
     <p class="advice">
       if support == :disputed {
         "Don’t rely on that until the contradiction below is settled."
+      } else if support == :unchecked {
+        "Don’t rely on that, since your other sources may contradict it."
       } else {
         {wording.advice(notebook.names, chain)}
       }
     </p>
-    if overruled_count > 0 {
+    if overruled.has_stopped {
       <p class="overruled muted">
-        "{overruled_count.with_noun("link wasn’t", "links weren’t")} followed. "
+        "The search for links that weren’t followed stopped at its limit, so the note lists all "
+        "that you set aside."
+      </p>
+    } else if not overruled.links.is_empty() {
+      <p class="overruled muted">
+        "{overruled.links.size.with_noun("link wasn’t", "links weren’t")} followed. "
         "The note says what you set aside, and why."
       </p>
     }
