@@ -1,7 +1,7 @@
 import json
-import test_tabs { BrowserTab, css, open_tab }
+import test_tabs { BrowserTab, css, open_tab, wait }
 import ../helpers { web_of }
-import ../page_helpers { downloaded, open_backup, record }
+import ../page_helpers { downloaded, open_backup, pick, record }
 
 with test_tabs
 
@@ -123,4 +123,37 @@ test "a tab that couldn't save still hears of a web that can't be read" {
   tab.set_storage_full(false)
   tab.store(:unsent, "web", broken)
   expect offered(tab) == [broken]
+}
+
+// Whether all of a warning is inside the window, and nothing is drawn over its middle.
+fn is_in_view(tab: BrowserTab, height: Int, within: Str, words: Str) -> Bool {
+  warning = css("{within} > .alert", showing: words)
+  box = tab.bounding_box(warning)
+  if box.y < 0.0 or box.y + box.height > F64(height) { return false }
+  tab.point_at(warning, box.width / 2.0, box.height / 2.0)
+  true
+}
+
+test "a link that couldn't be saved isn't called saved, and both warnings show where she is" {
+  set_time_limit(3m)
+  (width, height) = each((1366, 768), (360, 640))
+  (tab, other) = (open_tab("/"), open_tab("/"))
+  tab.resize(width, height)
+  tab.set_storage_full(true)
+  tab.scroll_by(css("h1"), 0.0, 400.0)
+  tab.click("Link this term")
+  pick(tab, "Compared with", "abus de confiance")
+  tab.click("broader")
+  tab.type("Who says so", "My dictionary")
+  tab.click("Save")
+  expect not tab.has_text(css("body"), "Saved the link")
+  wait(1m)
+  expect tab.bounding_box(css("h1")).y < -300.0
+  expect is_in_view(tab, height, ".page", "couldn’t save")
+
+  tab.set_storage_full(false)
+  record(other, "usufructo")
+  expect is_in_view(tab, height, ".page", "will replace its work")
+  tab.click("Link this term")
+  expect is_in_view(tab, height, "dialog", "will replace its work")
 }
