@@ -1,7 +1,10 @@
 import json
 import test_tabs { BrowserTab, css, open_tab, wait }
 import ../helpers { web_of }
-import ../page_helpers { downloaded, open_backup, pick, record }
+import ../page_helpers {
+  ask_to_set_source_aside, downloaded, edit_link, give_reason, link, open_backup, open_screen, pick,
+  record, save_meaning, set_aside,
+}
 
 with test_tabs
 
@@ -156,4 +159,125 @@ test "a link that couldn't be saved isn't called saved, and both warnings show w
   expect is_in_view(tab, height, ".page", "will replace its work")
   tab.click("Link this term")
   expect is_in_view(tab, height, "dialog", "will replace its work")
+}
+
+const in_force = "robo (Mexico) is equal to vol (France)"
+const aside = "notario (Spain) is equal to notary public (United States)"
+
+type Change =
+  | new_meaning
+  | edit_meaning
+  | delete_meaning
+  | new_link
+  | conflicting_link
+  | edit_link
+  | delete_link
+  | set_aside
+  | change_reason
+  | restore
+  | set_source_aside
+  | restore_source
+  | undo
+  | replace
+
+fn make(tab: BrowserTab, change: Change) {
+  match change {
+    :new_meaning => record(tab, "dolo")
+    :edit_meaning => {
+      tab.click("Edit theft (England and Wales)")
+      save_meaning(tab, "larceny", "Ireland")
+    }
+    :delete_meaning =>
+      click_through(tab, ["Edit theft (England and Wales)", "Delete", "Delete them"])
+    :new_link => link(tab, "notaire", "distinct", "theft")
+    :conflicting_link => link(tab, "hurto", "equal", "theft")
+    :edit_link => {
+      edit_link(tab, in_force)
+      tab.type("Who says so", "My dictionary")
+      tab.click("Save")
+    }
+    :delete_link => click_through(tab, ["Links", "Edit: {in_force}", "Delete"])
+    :set_aside => set_aside(tab, in_force, "Out of date")
+    :change_reason => {
+      click_through(tab, ["Links", "Edit: {aside}", "Change the reason"])
+      give_reason(tab, "Out of date")
+    }
+    :restore => click_through(tab, ["Links", "Edit: {aside}", "Restore this link"])
+    :set_source_aside => {
+      ask_to_set_source_aside(tab, in_force, "Out of date")
+      tab.click("Set them aside")
+    }
+    :restore_source =>
+      click_through(tab, ["Links", "Edit: {aside}", "Restore its whole source", "Restore them"])
+    :undo => tab.click("Undo")
+    :replace => click_through(tab, ["Start my own web", "Replace"])
+  }
+}
+
+fn click_through(tab: BrowserTab, targets: [Str]) {
+  for target in targets { tab.click(target) }
+}
+
+test "whatever she changes, all that she's told of it says that it wasn't saved, just if it wasn't" {
+  set_time_limit(5m)
+  tab = open_tab("/")
+  set_aside(tab, aside, "A mistake")
+  open_screen(tab, "Meanings")
+  wait(1m)
+  saved = tab.stored(:unsent, "web")
+  is_full = each(true, false)
+  tab.set_storage_full(is_full)
+  make(tab, each(Change.all))
+  expect (tab.stored(:unsent, "web") == saved) == is_full
+  expect tab.has_text(css("body"), "couldn’t save") == is_full
+  for message in tab.texts(css(".toast")) {
+    expect message.contains("couldn’t save") == is_full
+    expect not (is_full and message.contains("Saved"))
+  }
+}
+
+test "both warnings stay in view on every screen and in every form, however far she scrolls" {
+  set_time_limit(5m)
+  (width, height) = each((1366, 768), (360, 640))
+  (tab, other) = (open_tab("/"), open_tab("/"))
+  tab.resize(width, height)
+  tab.set_storage_full(true)
+  record(tab, "dolo")
+  tab.set_storage_full(false)
+  record(other, "fianza")
+  wait(1m)
+  for position in [1, 2, 4, 3] {
+    tab.click(css("[role=tab]:nth-child({position})"))
+    tab.scroll_by(css("h1"), 0.0, 5000.0)
+    expect is_in_view(tab, height, ".page", "couldn’t save")
+    expect is_in_view(tab, height, ".page", "will replace its work")
+  }
+
+  forms: List<List<Text>> = [
+    ["New meaning"],
+    ["Edit: {in_force}"],
+    ["Edit: {in_force}", "Set this link aside"],
+    ["New link", "Use a meaning that isn’t recorded yet"],
+  ]
+  for steps in forms {
+    for step in steps { tab.click(step) }
+    topmost = "dialog:nth-last-child(1 of dialog)"
+    expect is_in_view(tab, height, topmost, "couldn’t save")
+    tab.scroll_by(css("{topmost} h2"), 0.0, 5000.0)
+    expect is_in_view(tab, height, topmost, "will replace its work")
+    for _ in steps { tab.press("escape") }
+  }
+}
+
+// A tab that the browser has frozen isn't told of what the others save.
+test "a tab that couldn't save warns of another's work, though it missed hearing of it" {
+  tab = open_tab("/")
+  tab.set_storage_full(true)
+  record(tab, "dolo")
+  tab.set_storage_full(false)
+  wait(1s)
+  expect not tab.has_text(css(".alert"), "will replace its work")
+  tab.store(:unsent, "web", json.encode(web_of(3, [])), is_heard: false)
+  wait(500ms)
+  expect tab.has_text(css(".alert"), "will replace its work")
 }
