@@ -19,6 +19,7 @@ It runs in the browser, with no server. It's written in Stet, whose pages are ex
 - **The note says what you overruled.** After the Basis, "Sources not followed" lists the set-aside links that it needed you to overrule, with your reasons, and the verdict counts them. If the search for those stops at its limit, the note lists every link that's aside, and both it and the verdict say why.
 - **Build your own web** with "New meaning" and "New link". It's kept only in this browser, and File downloads or opens a backup. Undo reaches back 100 changes, and lasts until you reload or another tab makes a change.
 - **A slip doesn't lose work.** Escape asks before it closes a form that you've changed, though Cancel doesn't. Deleting a meaning that has links asks first, and deletes nothing if another tab changes the meaning or its links meanwhile. Declining a question leaves your web and your form as they were.
+- **If the browser can't save a change,** the page says so in place of announcing it. A warning then stays at the top of the window, and of any form, until a save works. It adds that your next change will replace another tab's work, if one has saved since.
 - **If the saved web can't be read,** the page warns you and offers a download of exactly the saved text. Both stay until you dismiss them.
 
 The page opens on a sample. Try going on from *theft* to *robbery*, or compare *notario* with *notary public*. Its law is simplified and the sources of its links are invented, so don't cite it.

@@ -1,6 +1,6 @@
 .page {
-  display: grid;
-  grid-template-columns: minmax(0, 1fr);
+  display: flex;
+  flex-direction: column;
   gap: 0.9rem;
   max-width: 92rem;
   margin-inline: auto;

@@ -11,7 +11,7 @@ import ./views/link_form { LinkForm }
 import ./views/link_table { LinkTable }
 import ./views/meaning_form { MeaningForm }
 import ./views/meaning_table { MeaningTable }
-import ./views/notices { EmptyWeb, Notices }
+import ./views/notices { EmptyWeb, Notices, SaveWarning }
 import ./views/reason_form { ReasonForm }
 import ./views/toolbar { Toolbar }
 import ./views/venn { Venn }
@@ -25,6 +25,7 @@ claim before Web.set_source_reason(_, _, _, _) { dialog.confirm returned true }
 
 view Page() {
   <div class="page">
+    <SaveWarning/>
     <header class="masthead">
       <h1><Venn relation={:overlapping}/>"Almost the Same Term"</h1>
       <ScreenTabs/>

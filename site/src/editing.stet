@@ -37,7 +37,7 @@ pub table explain(refusal: Refusal) -> Str {
 
 pub fn add_meaning(meaning: Meaning) -> MeaningId {
   id = notebook.change(it => it.add_meaning(meaning))
-  toasts.show("Recorded {notebook.name(id).text()}.", kind: :success)
+  announce("Recorded {notebook.name(id).text()}", kind: :success)
   id
 }
 
@@ -64,7 +64,7 @@ pub fn remove_meaning(seen: SeenMeaning) -> Bool {
   }
 
   notebook.change(it => it.remove_meaning(seen, links))
-  toasts.show("Deleted {name} and {count}. You can undo this.")
+  announce("Deleted {name} and {count}. You can undo this")
   true
 }
 
@@ -88,12 +88,12 @@ pub fn change_link(seen: SeenLink, link: Link, ends: [SeenMeaning]) {
 
 pub fn remove_link(seen: SeenLink) {
   notebook.change(it => it.remove_link(seen))
-  toasts.show("Deleted the link. You can undo this.")
+  announce("Deleted the link. You can undo this")
 }
 
 pub fn set_aside(seen: SeenLink, reason: Filled) {
   notebook.change(it => it.set_reason(seen, reason))
-  toasts.show(if seen.link.is_aside() { "Saved the reason." } else { "Set the link aside." })
+  announce(if seen.link.is_aside() { "Saved the reason" } else { "Set the link aside" })
 }
 
 pub fn restore(seen: SeenLink) {
@@ -116,7 +116,7 @@ pub fn set_source_aside(source: Text, reason: Filled) -> Bool {
   }
 
   notebook.change(it => it.set_source_reason(source, links, reason))
-  toasts.show("Set {count} aside.")
+  announce("Set {count} aside")
   true
 }
 
@@ -135,16 +135,31 @@ pub fn restore_source(source: Text) -> Bool {
   }
 
   notebook.change(it => it.set_source_reason(source, links, none))
-  toasts.show("Restored {count}.")
+  announce("Restored {count}")
   true
 }
 
-fn report_on(saved: LinkId, done: Str) {
-  if notebook.disputed.has(saved) {
-    toasts.show("{done}, but it conflicts with others. See Contradictions.", kind: :warning)
-  } else if notebook.unchecked.has(saved) {
-    toasts.show("{done}, but couldn’t check it against the others.", kind: :warning)
+fn report_on(link: LinkId, done: Str) {
+  if notebook.disputed.has(link) {
+    announce(done, caveat: "it conflicts with others. See Contradictions")
+  } else if notebook.unchecked.has(link) {
+    announce(done, caveat: "it couldn’t be checked against the others")
   } else {
-    toasts.show("{done}.", kind: :success)
+    announce(done, kind: :success)
+  }
+}
+
+// Every change is announced through this, so that none is called done if it wasn't saved.
+fn announce(done: Str, kind: toasts.Kind = :info, caveat: Str? = none) {
+  if notebook.has_save_failed {
+    also = caveat.map(it => " Also, {it}.") else ""
+    toasts.show(
+      "This browser couldn’t save that change, so a reload would lose it.{also}",
+      kind: :error,
+    )
+  } else if caveat is some(it) {
+    toasts.show("{done}, but {it}.", kind: :warning)
+  } else {
+    toasts.show("{done}.", kind: kind)
   }
 }

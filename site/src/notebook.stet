@@ -23,6 +23,7 @@ live store = storage.slot(
 
 // A tab whose save has failed keeps its own web, whatever the others save after that.
 pub var is_overtaken = false
+var stored_at_failure: Text? = none
 live other_tabs = storage.watch("web", on.outside_change: hear_of_save())
 
 // The exact text of each saved web that couldn't be read, until she dismisses it.
@@ -87,15 +88,33 @@ pub fn dismiss_unread(text: Text) {
 
 fn save(changed: Web) {
   unread.keep_displaced()  // An earlier version of the page may have left a text there.
+  had_failed = @store.has_failed
   @store.set(changed)
+  if @store.has_failed and not had_failed { @stored_at_failure = unread.stored_web() }
   unread.keep_displaced()
   find_unread()
   if not @store.has_failed { @is_overtaken = false }
 }
 
 fn hear_of_save() {
-  @is_overtaken = @store.has_failed
+  look_for_overtaking()
   find_unread()
+}
+
+// A tab that's frozen hears nothing, and must still warn before she can make a change.
+task keep_looking {
+  run while @store.has_failed and not @is_overtaken
+
+  loop {
+    await sleep(200ms)
+    look_for_overtaking()
+  }
+}
+
+fn look_for_overtaking() {
+  if @store.has_failed and unread.stored_web() is some(text) and text != @stored_at_failure {
+    @is_overtaken = true
+  }
 }
 
 // After a failed save the store stops reading, so it can't say whether what's saved is sound.

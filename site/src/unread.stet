@@ -11,6 +11,8 @@ const dismissed_key = "dismissed-web"
 
 fn stored(key: Str) -> Text? { Storage.get(:unsent, key) }
 
+pub fn stored_web() -> Text? { stored(web_key) }
+
 fn aside_keys() -> List<Text> {
   Storage.keys(:unsent).filter(key => key.starts_with(kept_prefix) or key == displaced_key)
 }
@@ -18,7 +20,7 @@ fn aside_keys() -> List<Text> {
 // `doubts_web` saves reading a large web twice, when it's known to be sound.
 pub fn find(doubts_web: Bool) -> List<Text> {
   var texts = aside_keys().filter_map(key => stored(key))
-  if doubts_web and stored(web_key) is some(text) and json.try_decode<Web>(text) is none {
+  if doubts_web and stored_web() is some(text) and json.try_decode<Web>(text) is none {
     texts.push(text)
   }
 

@@ -1,4 +1,5 @@
 import widgets/dialog
+import ./notices { SaveWarning }
 
 // The dialog around a form. A click outside doesn't close it, since that would lose what's typed.
 // `is_asking` is true while she's asked whether to discard her changes.
@@ -25,6 +26,7 @@ pub view FormFrame(
     on.keydown.escape.prevent={escape()}
     on.close={escape()}
   >
+    <SaveWarning/>
     <form on.submit={on.save()}>
       <h2>{title}</h2>
       children()

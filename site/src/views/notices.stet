@@ -6,15 +6,6 @@ import ../sample { has_sample_links }
 import ./venn { Venn }
 
 pub view Notices() {
-  if notebook.has_save_failed {
-    <p class="alert danger" role="alert">
-      "This browser couldn’t save your latest changes. Download a backup from File before you leave."
-      if notebook.is_overtaken {
-        " Another tab has saved since, and your next change here will replace its work. "
-        "Download a backup there too."
-      }
-    </p>
-  }
   for i, text in notebook.unread_texts key i { <Unreadable text={text}/> }
   if not notebook.unchecked.is_empty() {
     <p class="alert warning unchecked" role="status">
@@ -29,6 +20,19 @@ pub view Notices() {
       "Hop from term to term, and see whether a translation still holds. "
       "The sample’s law is simplified and its link sources are invented, so don’t cite it. "
       <button class="link" on.click={backup.start_empty()}>"Start my own web"</button>
+    </p>
+  }
+}
+
+// This stays in view as she scrolls. A form covers the page, so it draws one of its own.
+pub view SaveWarning() {
+  if notebook.has_save_failed {
+    <p class="alert danger unsaved" role="alert">
+      "This browser couldn’t save your latest changes. Download a backup from File before you leave."
+      if notebook.is_overtaken {
+        " Another tab has saved since, and your next change here will replace its work. "
+        "Download a backup there too."
+      }
     </p>
   }
 }

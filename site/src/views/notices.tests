@@ -196,22 +196,26 @@ fn make(tab: BrowserTab, change: Change) {
       tab.type("Who says so", "My dictionary")
       tab.click("Save")
     }
-    :delete_link => click_through(tab, ["Links", "Edit: {in_force}", "Delete"])
+    :delete_link => in_link_form(tab, in_force, ["Delete"])
     :set_aside => set_aside(tab, in_force, "Out of date")
     :change_reason => {
-      click_through(tab, ["Links", "Edit: {aside}", "Change the reason"])
+      in_link_form(tab, aside, ["Change the reason"])
       give_reason(tab, "Out of date")
     }
-    :restore => click_through(tab, ["Links", "Edit: {aside}", "Restore this link"])
+    :restore => in_link_form(tab, aside, ["Restore this link"])
     :set_source_aside => {
       ask_to_set_source_aside(tab, in_force, "Out of date")
       tab.click("Set them aside")
     }
-    :restore_source =>
-      click_through(tab, ["Links", "Edit: {aside}", "Restore its whole source", "Restore them"])
+    :restore_source => in_link_form(tab, aside, ["Restore its whole source", "Restore them"])
     :undo => tab.click("Undo")
     :replace => click_through(tab, ["Start my own web", "Replace"])
   }
+}
+
+fn in_link_form(tab: BrowserTab, statement: Str, targets: [Str]) {
+  edit_link(tab, statement)
+  click_through(tab, targets)
 }
 
 fn click_through(tab: BrowserTab, targets: [Str]) {
@@ -267,6 +271,13 @@ test "both warnings stay in view on every screen and in every form, however far 
     expect is_in_view(tab, height, topmost, "will replace its work")
     for _ in steps { tab.press("escape") }
   }
+
+  tab.click("Start my own web")
+  expect not tab.bounding_box(css(".page > .alert")).overlaps(tab.bounding_box(css("dialog")))
+  tab.click("Cancel")
+  ask_to_set_source_aside(tab, in_force, "Out of date")
+  [.., warning] = tab.bounding_boxes(css("dialog > .alert")) else panic("the form has no warning")
+  expect not warning.overlaps(tab.bounding_box(css("dialog", showing: "Set them aside")))
 }
 
 // A tab that the browser has frozen isn't told of what the others save.
