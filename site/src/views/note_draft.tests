@@ -1,4 +1,5 @@
 import test_tabs { BrowserTab, css, open_tab }
+import ../bidi_model { as_displayed }
 import ../page_helpers {
   ask_to_set_source_aside, compare, edit_link, give_reason, hop_to, link, open_contradictions,
   open_screen, reasons, save_meaning, set_aside, stops, text_of,
@@ -383,4 +384,27 @@ test "on a phone, both choices and Copy note are inside the note's panel" {
   }
 
   expect not tab.overflows_horizontally(css("html, .note"))
+}
+
+test "a short note shows Arabic terms and sources in their own places, and is copied so" {
+  set_time_limit(2m)
+  (theft, fraud, source) = ("سرقة", "نصب", "القاموس القانوني")
+  tab = open_tab("/")
+  tab.click("Start my own web")
+  for (term, country) in [("hurto", "Spain"), (theft, "Morocco"), (fraud, "Morocco")] {
+    tab.click("New meaning")
+    save_meaning(tab, term, country)
+  }
+
+  link(tab, "hurto", "narrower", theft, source: source)
+  link(tab, fraud, "distinct", "hurto", source: source)
+  compare(tab, theft, fraud)
+  tab.click("Español")
+  tab.click("Short")
+  tab.click("Copy note")
+  basis =
+    "«hurto» (España) es más restringido que «{as_displayed(theft)}» [{as_displayed(source)}]; "
+      + "«{as_displayed(fraud)}» es distinto de «hurto» [{as_displayed(source)}]."
+  expect as_displayed(text_of(tab, ".short")).ends_with(basis)
+  expect as_displayed(tab.copied() else "").ends_with(basis)
 }
