@@ -1,3 +1,5 @@
+import random
+import ./bidi_model { as_displayed }
 import ./chain { follow }
 import ./contradictions { find_contradictions }
 import ./helpers { web_of, with_aside }
@@ -141,4 +143,41 @@ test "her sources and reasons are quoted as she wrote them, though they look lik
 test "a line break in her own words doesn't break the paragraph" {
   words: Filled = each("Old\nlaw", "Old \r\n\r\n law", "Old\u{2028}law", "Old\u{b}law")
   expect note_quoting(words, words) == expected_quoting("Old law", "Old law.")
+}
+
+const writings: List<Text> = ["law", "3 law", "דין", "قانون 3", "قانون law", "٣٤"]
+
+// A web in which all her words are drawn from the writings, and then put through `write`.
+fn web_in_any_script(facts: [Fact], seed: u64, write: fn(Str) -> Text) -> Web {
+  var rng = random.new(seed), web = Web()
+  ids = List.filled_by(meaning_count, _ => {
+    [term, country, source, definition] =
+      List.filled_by(4, _ => write(writings[rng.below(writings.size)])) else panic("there are four")
+    web.add_meaning(Meaning { term, country, source, definition })
+  })
+
+  for at, (from, relation, to) in facts {
+    [source, remark, reason] = List.filled_by(3, _ => write(writings[rng.below(writings.size)]))
+      else panic("there are three")
+    link = Link { from: ids[from], relation, to: ids[to], source, remark }
+    _ = web.add_link(if at < facts.size / 3 { Link { ..link, reason } } else { link })
+  }
+
+  web
+}
+
+test "in any script, a note shows each of her texts as it would look alone, in its own place" (
+  drawn: Drawn,
+  seed: u64,
+  language: Language,
+) {
+  facts = each(facts_from(drawn), tangle(seed))
+  typed = web_in_any_script(facts, seed, words => words)
+  turned = web_in_any_script(facts, seed, as_displayed)
+  for path in paths(facts[facts.size / 3..], 0, 1) {
+    (full, short) = notes_on(typed, path, language)
+    (turned_full, turned_short) = notes_on(turned, path, language)
+    expect as_displayed(short) == turned_short.replace("\u{200e}", "")
+    expect as_displayed(full.text()) == turned_full.text().replace("\u{200e}", "")
+  }
 }
