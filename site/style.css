@@ -46,6 +46,9 @@ cite { color: var(--muted-foreground); font-style: normal }
 /* Terms wrap outside a panel too, or a long one would hide its country. */
 dialog :is(h2, p), [role="option"], .toast { white-space: normal; overflow-wrap: anywhere }
 
+/* Otherwise a term, a country and a source that are written from right to left change places. */
+.term > *, cite { unicode-bidi: isolate }
+
 h2 .term { display: inline-block }
 .term i { font-family: var(--font-heading); font-size: 1.12em; font-weight: 700 }
 .term .place { color: var(--muted-foreground); font-family: var(--font-sans); font-size: max(0.72em, 0.78rem); font-weight: 400 }

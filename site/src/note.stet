@@ -8,6 +8,7 @@ import ./countries { country_named }
 import ./coverage {
   World, covers_something, is_true, share_a_case, the_listed_links_are_enough, true_relation,
 }
+import ./direction { kept_in_place }
 import ./finding { Finding }
 import ./link { Hop, Link, LinkId, Links }
 import ./names { Name, Names }
@@ -162,15 +163,19 @@ pub fn quoted(name: Name, language: Language) -> Text {
   sense = name.sense.map(number => ", {language.sense} {number}") else ""
   term = in_quotes(language, name.term)
   match language {
-    :english => "{term} ({country?.english else name.country}{sense})"
-    :spanish => "{term} ({country?.spanish else name.country}{sense})"
+    :english => "{term} ({country?.english else kept_in_place(name.country)}{sense})"
+    :spanish => "{term} ({country?.spanish else kept_in_place(name.country)}{sense})"
   }
 }
 
 fn definition(meaning: Meaning, name: Name, language: Language) -> Text {
-  var sentence = defines(language, quoted(name, language), meaning.source)
-  if not meaning.definition.is_blank() { sentence.add(": {meaning.definition}") }
-  with_full_stop(sentence)
+  account = if meaning.definition.is_blank() {
+    with_full_stop(meaning.source)
+  } else {
+    "{kept_in_place(meaning.source)}: {with_full_stop(meaning.definition)}"
+  }
+
+  defines(language, quoted(name, language), account)
 }
 
 // A remark is about its own link's two meanings, which needn't be the note's, so it stays with
@@ -188,7 +193,7 @@ fn overruling(web: Web, names: Names, id: LinkId, language: Language) -> Text {
 
 // What a link says of its two terms, and who says so.
 pub fn sourced(link: Link, from: Str, to: Str, language: Language) -> Text {
-  "{from} {link_phrase(language, link.relation)} {to} [{link.source}]"
+  "{from} {link_phrase(language, link.relation)} {to} [{kept_in_place(link.source)}]"
 }
 
 pub fn stated_reason(link: Link, language: Language) -> Text {
@@ -196,6 +201,8 @@ pub fn stated_reason(link: Link, language: Language) -> Text {
   "{reason_label(language)} {with_full_stop(reason)}"
 }
 
-fn with_full_stop(sentence: Str) -> Text {
-  if [".", "?", "!"].any(stop => sentence.ends_with(stop)) { sentence } else { "{sentence}." }
+// Her own words, as the end of a sentence.
+fn with_full_stop(words: Str) -> Text {
+  has_one = [".", "?", "!"].any(stop => words.ends_with(stop))
+  if has_one { kept_in_place(words) } else { "{kept_in_place(words)}." }
 }

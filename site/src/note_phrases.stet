@@ -1,5 +1,6 @@
 // The fixed words of a translator's note, in each language.
 import json { Json }
+import ./direction { kept_in_place }
 import ./relation { Relation }
 
 pub table Language | label: Str | code: Literal | heading: Str         | basis: Str    | sense: Str {
@@ -97,8 +98,8 @@ table shared(language: Language, shares_cases: Bool) -> Str {
 
 pub fn in_quotes(language: Language, term: Str) -> Text {
   match language {
-    :english => "“{term}”"
-    :spanish => "«{term}»"
+    :english => "“{kept_in_place(term)}”"
+    :spanish => "«{kept_in_place(term)}»"
   }
 }
 

@@ -1,5 +1,6 @@
 // Asking why a link or a whole source is set aside.
 import unicode
+import ../direction { kept_in_place }
 import ../editing { Subject }
 import ../link { Filled }
 import ../notebook
@@ -62,7 +63,7 @@ fn describe(subject: Subject) -> Text? {
   match subject {
     :link(seen) => {
       (from, to) = (try notebook.names.get(seen.link.from), try notebook.names.get(seen.link.to))
-      "{from.text()} {seen.link.relation.phrase} {to.text()} [{seen.link.source}]."
+      "{from.text()} {seen.link.relation.phrase} {to.text()} [{kept_in_place(seen.link.source)}]."
     }
     :source(source) => "Every link by “{source}” that’s in force."
   }
