@@ -108,6 +108,7 @@ Setting aside or restoring is a change to a link, so it waits for the search for
 - In a note, each of your texts that has right-to-left writing gets an invisible left-to-right mark on each side, which is copied with it and keeps it in its place. Other texts get none. That was tried in Chromium's text fields, and not in a word processor.
 - A line break in a term, country, source or reason, as from a backup that was edited by hand, becomes a space in a short note, so that it stays one paragraph.
 - The Meanings screen counts a meaning's set-aside links with its others.
+- Enter in a filled picker's list only closes the list, unless you've typed or moved to a meaning in it.
 - A form counts as changed while any field differs from how it opened, even by a search for a meaning that you haven't picked yet.
 - When a form is refused for another tab's change, what you typed stays in it, and isn't merged.
 - Each saved web that can't be read has a warning of its own, including one that an earlier version of the page set aside. If the browser has no room to set one aside, your changes aren't saved until you dismiss it, and the page says that it couldn't save.
