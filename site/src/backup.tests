@@ -1,7 +1,7 @@
 import json
-import test_tabs { css, open_tab }
+import test_tabs { BrowserTab, css, open_tab }
 import ./helpers { web_of }
-import ./page_helpers { downloaded, open_backup, pick, record, stops }
+import ./page_helpers { downloaded, open_backup, pick, record, stops, text_of }
 
 with test_tabs
 
@@ -103,4 +103,29 @@ test "whatever she does first in a tab that has missed a save, it goes by the sa
   }
 
   expect tab.stored(:unsent, "web")?.contains("Quebec") == true
+}
+
+test "Replace removes nothing if another tab has saved since it asked, and says why" {
+  set_time_limit(2m)
+  (tab, other) = (open_tab("/"), open_tab("/"))
+  tab.store(:unsent, "web", json.encode(web_of(4, [])))
+  other.reload()
+  is_backup = each(false, true)
+  ask_to_replace(tab, is_backup)
+  record(other, "fianza")
+  tab.click("Replace")
+  expect tab.stored(:unsent, "web")?.contains("fianza") == true
+  expect text_of(tab, ".toast")
+    == "Nothing was replaced. Your web has been changed in another tab. ×"
+
+  ask_to_replace(tab, is_backup)
+  expect tab.has_text(css("dialog"), "This removes 5 meanings and 0 links.")
+  tab.click("Replace")
+  expect downloaded(tab) == json.encode(if is_backup { web_of(2, []) } else { Web() })
+}
+
+fn ask_to_replace(tab: BrowserTab, is_backup: Bool) {
+  if is_backup { return open_backup(tab, json.encode(web_of(2, []))) }
+  tab.click("File")
+  tab.click("Start an empty web")
 }
