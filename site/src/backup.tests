@@ -1,7 +1,9 @@
 import json
 import test_tabs { BrowserTab, css, open_tab }
-import ./helpers { web_of }
-import ./page_helpers { downloaded, open_backup, pick, record, stops, text_of }
+import ./helpers { web_of, with_aside }
+import ./page_helpers {
+  ask_to_set_source_aside, downloaded, edit_link, open_backup, pick, record, stops, text_of,
+}
 
 with test_tabs
 
@@ -128,4 +130,46 @@ fn ask_to_replace(tab: BrowserTab, is_backup: Bool) {
   if is_backup { return open_backup(tab, json.encode(web_of(2, []))) }
   tab.click("File")
   tab.click("Start an empty web")
+}
+
+// Every question whose yes changes the web.
+type Question = empty_web | backup | delete_meaning | set_source_aside | restore_source
+
+// Returns the button that says yes.
+fn ask(tab: BrowserTab, question: Question) -> Text {
+  statement = "t0 (Quebec) is equal to t1 (Quebec)"
+  match question {
+    :empty_web | :backup => {
+      ask_to_replace(tab, question == :backup)
+      "Replace"
+    }
+    :delete_meaning => {
+      tab.click("Edit")
+      tab.click("Delete")
+      "Delete them"
+    }
+    :set_source_aside => {
+      ask_to_set_source_aside(tab, statement, "Out of date")
+      "Set them aside"
+    }
+    :restore_source => {
+      edit_link(tab, statement)
+      tab.click("Restore its whole source")
+      "Restore them"
+    }
+  }
+}
+
+test "no yes undoes what another tab saved while the question showed, though no count changed" {
+  set_time_limit(5m)
+  asked_about = json.encode(with_aside(web_of(3, [(0, :equal, 1), (0, :broader, 2)]), [1]))
+    .replace("Book 1", "Book 0")
+  tab = open_tab("/")
+  tab.store(:unsent, "web", asked_about)
+  yes = ask(tab, each(Question.all))
+  theirs = asked_about.replace("Reason 1", "Their reason")
+  tab.store(:unsent, "web", theirs, is_heard: each(true, false))
+  tab.click(yes)
+  expect tab.stored(:unsent, "web") == theirs
+  expect tab.has_text(css("body"), "changed in another tab")
 }
