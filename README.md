@@ -18,7 +18,7 @@ It runs in the browser, with no server. It's written in Stet, whose pages are ex
 - **Set aside or restore a whole source** from the form of any of its links. The page asks first, and counts the links that would change. Those already aside keep their own reasons, and links recorded later are in force.
 - **The note says what you overruled.** After the Basis, "Sources not followed" lists the set-aside links that it needed you to overrule, with your reasons, and the verdict counts them. If the search for those stops at its limit, the note lists every link that's aside, and both it and the verdict say why.
 - **Build your own web** with "New meaning" and "New link". It's kept only in this browser, and File downloads or opens a backup. Undo reaches back 100 changes, and lasts until you reload or another tab makes a change.
-- **A slip doesn't lose work.** Escape asks before it closes a form that you've changed, though Cancel doesn't. Deleting a meaning that has links asks first, and deletes nothing if another tab changes the meaning or its links meanwhile. Declining a question leaves your web and your form as they were.
+- **A slip doesn't lose work.** Escape asks before it closes a form that you've changed, though Cancel doesn't. Deleting a meaning that has links asks first, and deletes nothing if another tab changes the meaning or its links meanwhile. Replacing your web likewise replaces nothing if another tab changes it while the page asks. Declining a question leaves your web and your form as they were.
 - **If the browser can't save a change,** the page says so in place of announcing it. A warning then stays at the top of the window, and of any form, until a save works. It adds that your next change will replace another tab's work, if one has saved since.
 - **If the saved web can't be read,** the page warns you and offers a download of exactly the saved text. Both stay until you dismiss them.
 
@@ -31,7 +31,7 @@ A meaning is treated as the set of cases that it covers, which isn't empty. A *c
 The proofs cover the reasoning and the changes to a web. All the rules share three gaps:
 
 - **What you see and copy is only tested.** That includes every word of a note, and that the page gives the reasoning your current web and the terms that you chose.
-- **Saving is only tested,** and so is reading what other tabs have saved before a change. A tab whose save has failed stops reading, so it can overwrite their work despite rules 11, 12 and 15. It warns you first.
+- **Saving is only tested,** and so is reading what other tabs have saved before a change. A tab whose save has failed stops reading, so it can overwrite their work despite rules 11, 12, 15 and 17. It warns you first.
 - **Nothing is proved about how long a search takes, or when it stops.** That it stops in seconds, and only at its limit, is only tested. The rules hold wherever it stops.
 
 1. **A broader step followed by a narrower one never establishes equivalence,** in either order. It's proved that a chain establishes equivalence just when all its hops are equal (chain.stet), and that several routes can't add up to it unless one is equal throughout (finding.stet).
@@ -50,6 +50,7 @@ The proofs cover the reasoning and the changes to a web. All the rules share thr
 14. **A note owns up to all that it needed you to overrule.** A note on a trail that isn't cleared is proved to list nothing, since it asserts nothing. For any other, it's proved that the list is enough: if you restored all the set-aside links that it omits, no chain through them would rule out a link of the Basis. It's also proved that each listed link is aside and, unless the note says that the search stopped, is in an impossible loop with a link of the Basis, whose other set-aside links are listed too (overruled.stet, note.stet). That restoring the omitted links would leave the Basis wholly undisputed is only tested, as in rule 6.
 15. **Setting aside and restoring never change what a link says, or touch any other link.** It's proved that only the reasons of the chosen link or source change, that a source's links that are already aside keep theirs, and that editing a link keeps its reason. It's proved that each action goes ahead just when the link, or the source's links, are still those that the page looked up (web.stet), and for a source only after you answer yes (app.stet). That the page looks them up before it asks is only tested.
 16. **A short note asserts just what the full note does, and cites the same links.** It's proved that it draws the same conclusion, and has one statement for each link of the Basis and each that wasn't followed, in the same order, and no other (short_note.stet). It's also proved to pick the right mentions to shorten: those of a meaning that was mentioned earlier, if no other in the note is spelled alike (mentions.stet). Telling which terms are spelled alike is only tested, and so is writing each one with or without its country.
+17. **Replace removes only the web that it asked about.** It's proved that it goes ahead just when the web is still the one that the page looked up, and otherwise changes nothing (web.stet). That the page looks it up before it asks is only tested.
 
 ## What's only tested
 

@@ -4,6 +4,7 @@ import json
 import time
 import widgets/dialog
 import widgets/toasts
+import ./editing
 import ./notebook
 import ./sample { sample_web }
 import ./screens
@@ -47,9 +48,10 @@ pub action load_sample() {
 
 fn ask_and_replace(replacement: Web, question: Text) {
   notebook.catch_up()
-  if not notebook.is_sample and not notebook.web.meanings.is_empty() {
-    meanings = notebook.web.meanings.size.with_noun("meaning", "meanings")
-    links = notebook.web.links.size.with_noun("link", "links")
+  agreed = copy notebook.web
+  if not notebook.is_sample and not agreed.meanings.is_empty() {
+    meanings = agreed.meanings.size.with_noun("meaning", "meanings")
+    links = agreed.links.size.with_noun("link", "links")
     detail =
       "This removes {meanings} and {links}. Download a backup first if you may want them again."
     if not await dialog.confirm(question, detail: detail, accept: "Replace", is_destructive: true) {
@@ -57,7 +59,10 @@ fn ask_and_replace(replacement: Web, question: Text) {
     }
   }
 
-  notebook.change(it => it = copy replacement)
+  notebook.change(it => it.replace(agreed, replacement)) catch refusal {
+    return toasts.show("Nothing was replaced. {editing.explain(refusal)}", kind: :error)
+  }
+
   trail.forget()
   screens.open(:trail)
 }

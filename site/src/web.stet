@@ -32,9 +32,19 @@ pub type Refusal =
   | its_links_have_changed
   | source_has_changed
   | end_has_changed
+  | web_has_changed
   | linked_to_itself
 
 pub fn Web.new() -> Web { Web { meanings: Map(), links: Map(), next_id: 1 } }
+
+// `agreed` is the web as it was when she was asked.
+pub fn Web.replace(edit self, agreed: Web, replacement: Web) {
+  claim succeeds == (old self == agreed)
+  claim identical(self, if fails { old self } else { replacement })
+
+  if self != agreed { fail Refusal.web_has_changed }
+  self = copy replacement
+}
 
 pub fn Web.meaning(self, id: MeaningId) -> read Meaning {
   @meanings.get(id) else panic("no meaning has this id")
