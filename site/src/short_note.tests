@@ -94,6 +94,18 @@ test "two meanings that read the same keep their brackets, and the others don't"
       + "“{twin}” (Peru) is equal to “harm” [Book]."
 }
 
+test "terms that differ only in a capital or an apostrophe keep their brackets" {
+  (first, second): (Filled, Filled) = each(("Robo", "robo"), ("droit d'auteur", "droit d’auteur"))
+  web = web_named(
+    [(first, "Spain"), (second, "Mexico"), ("vol", "France")],
+    [(0, :narrower, 1), (1, :equal, 2)],
+  )
+  expect notes_on(web, [0, 1], :english).1
+    == "Translator’s note: “{first}” (Spain) is narrower than “vol” (France), which also covers "
+      + "other cases. Basis: “{first}” (Spain) is narrower than “{second}” (Mexico) [Book]; "
+      + "“{second}” (Mexico) is equal to “vol” [Book]."
+}
+
 test "a sense keeps its number only while another of that spelling is in the note" {
   web = web_named(
     [("robo", "Spain"), ("robo", "España"), ("vol", "France")],
