@@ -1,3 +1,4 @@
+import ./link { Filled }
 import ./sample { sample_web }
 import ./web { Meaning }
 
@@ -14,4 +15,14 @@ test "two senses of a term in one country are numbered" {
   var web = sample_web()
   _ = web.add_meaning(Meaning { term: "vol", country: "France", source: "Code des transports" })
   expect found(web, "vol") == ["vol (France, sense 1)", "vol (France, sense 2)"]
+}
+
+test "a capital or an apostrophe doesn't make two terms senses of one" {
+  var web = Web()
+  terms: List<Filled> = ["droit d'auteur", "Droit d'auteur", "droit d’auteur"]
+  for term in terms {
+    _ = web.add_meaning(Meaning { term, country: "France", source: "Code" })
+  }
+
+  expect names_in(web).all((_, name) => name.sense is none)
 }

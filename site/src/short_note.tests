@@ -106,6 +106,33 @@ test "terms that differ only in a capital or an apostrophe keep their brackets" 
       + "“{second}” (Mexico) is equal to “vol” [Book]."
 }
 
+// A reader would take the spellings in one row for the same term, and those in two for different.
+const spellings: List<List<Filled>> = [
+  ["délit d'initié", "Délit d’initié", "DÉLIT D‘INITIÉ", "de\u{301}lit  dʼinitie\u{301}"],
+  ["delit d'initie", "DELIT D’INITIE"],
+  ["Straßenraub", "STRASSENRAUB"],
+  ["κλέφτης", "ΚΛΈΦΤΗΣ"],
+  ["кража", "Кража"],
+  ["icra", "İcra"],
+  ["hırsızlık", "HIRSIZLIK"],
+]
+
+test "two terms keep their brackets just when a reader would take them for one" {
+  (row, other_row) = (each(spellings), each(spellings))
+  for first in row {
+    for second in other_row {
+      web = web_named([(first, "Spain"), (second, "Peru")], [(0, :equal, 1)])
+      basis = if row == other_row {
+        "Basis: “{first}” (Spain) is equal to “{second}” (Peru) [Book]."
+      } else {
+        "Basis: “{first}” is equal to “{second}” [Book]."
+      }
+
+      expect notes_on(web, [0], :english).1.ends_with(basis)
+    }
+  }
+}
+
 test "a sense keeps its number only while another of that spelling is in the note" {
   web = web_named(
     [("robo", "Spain"), ("robo", "España"), ("vol", "France")],
