@@ -105,7 +105,7 @@ Setting aside or restoring is a change to a link, so it waits for the search for
 - Links have the same source only if its text is identical, so capitals and page numbers tell sources apart.
 - Setting aside or restoring from a link's form doesn't save what you've typed there. The form stays open if you've changed anything, and otherwise closes.
 - A note's list isn't always the shortest that would do. It has all the set-aside links of each impossible loop that the search finds.
-- In a short note, two meanings are spelled alike if their terms read the same, as for senses, so a capital or an accent tells them apart. Only the meanings in that note count, and a term inside your source or reason isn't a mention.
+- In a short note, two meanings are spelled alike if their terms read the same but for capitals, or a straight or curly apostrophe. An accent tells them apart. Senses are numbered only where the capitals and apostrophes match too. Only the meanings in that note count, and a term inside your source or reason isn't a mention.
 - In a note, each of your texts that has right-to-left writing gets an invisible left-to-right mark on each side, which is copied with it and keeps it in its place. Other texts get none. That was tried in Chromium's text fields, and not in a word processor.
 - A line break in a term, country, source or reason, as from a backup that was edited by hand, becomes a space in a short note, so that it stays one paragraph.
 - The Meanings screen counts a meaning's set-aside links with its others.

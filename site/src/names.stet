@@ -21,7 +21,12 @@ fn as_read(text: Str) -> Text {
   unicode.words(unicode.nfc(visible)).join(" ")
 }
 
-pub fn Name.spelling(self) -> Text { as_read(@term) }
+// The term as a reader would tell it from another, which isn't by its capitals or the shape of an
+// apostrophe. Turkish pairs i with İ and ı with I, so all four count as one letter.
+pub fn Name.spelling(self) -> Text {
+  folded = unicode.nfc(unicode.fold_full(as_read(@term))).replace("i\u{307}", "i").replace("ı", "i")
+  unicode.split_where(folded, c => c is '’' | '‘' | 'ʼ').join("'")
+}
 
 // Meanings with the same heading are senses of one term. A note translates a country's name, so
 // Spain and España have to count as one.
