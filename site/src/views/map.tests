@@ -73,3 +73,26 @@ test "a card shows a long term whole, inside it and above its country" {
     expect words[i].y + words[i].height < countries[i].y + countries[i].height / 4.0
   }
 }
+
+// Senses of charge in one country, each of which is linked to carga.
+fn senses_in(country: Filled, count: Int) -> Web {
+  var web = Web()
+  to = web.add_meaning(Meaning { term: "carga", country: "España", source: "Code" })
+  for _ in 0..count {
+    from = web.add_meaning(Meaning { term: "charge", country, source: "Code" })
+    _ = web.add_link(Link { from, relation: :overlapping, to, source: "Book" })
+  }
+
+  web
+}
+
+test "a card cuts its country to show its sense's number" {
+  (country, shown): (Filled, Text) = each(
+    ("Inglaterra y Gales", "Inglaterra y Gal…"),
+    ("United Kingdom of Great Britain and Northern Ireland", "United Kingdom o…"),
+    ("England and Wales", "England and Wales"),
+  )
+  tab = open_tab("/")
+  tab.store(:unsent, "web", json.encode(senses_in(country, 2)))
+  expect tab.texts(css(".country")) == ["España", "{shown}, sense 1", "{shown}, sense 2"]
+}
