@@ -96,3 +96,15 @@ test "a card cuts its country to show its sense's number" {
   tab.store(:unsent, "web", json.encode(senses_in(country, 2)))
   expect tab.texts(css(".country")) == ["España", "{shown}, sense 1", "{shown}, sense 2"]
 }
+
+test "whatever the country, each card shows its own sense's number, inside it" {
+  set_time_limit(2m)
+  country = each("W", "法", "e\u{301}").repeat(each(8, 17, 60))
+  tab = open_tab("/")
+  tab.store(:unsent, "web", json.encode(senses_in(country, 12)))
+  (places, boxes) = (tab.texts(css(".country")), tab.bounding_boxes(css(".country")))
+  cards = tab.bounding_boxes(css(".meaning rect"))
+  for sense in 1..=12 {
+    expect places[sense].ends_with(", sense {sense}") and is_inside(boxes[sense], cards[sense])
+  }
+}
