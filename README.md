@@ -115,7 +115,7 @@ Setting aside or restoring is a change to a link, so it waits for the search for
 - Each saved web that can't be read has a warning of its own, including one that an earlier version of the page set aside. If the browser has no room to set one aside, your changes aren't saved until you dismiss it, and the page says that it couldn't save.
 - Dismissing that warning doesn't ask. If there's room, the last text that you dismissed stays under the storage key `dismissed-web`, which the page doesn't offer.
 - A trail never visits a meaning twice, and each tab has its own.
-- The map shows up to 14 meanings: the trail's latest stops, and those nearest to its end. A card shows up to 40 characters of its term, on two lines where needed, and in smaller letters if it still wouldn't fit.
+- The map shows up to 14 meanings: the trail's latest stops, and those nearest to its end. A card shows up to 40 characters of its term, on two lines where needed, and in smaller letters if it still wouldn't fit. A long country is cut, but never a sense's number.
 - Opening a backup replaces the web, and doesn't merge with it.
 
 The page uses Stet's look, data_table, zoomable, undo, uploads, icons, dialog, toasts, tabs, menus, tooltips and combobox. It leaves out tree_view, since a web has loops; panes, since the two columns scroll as one page and interleave on a phone; and shortcuts, since it has no keys of its own. "Discard your changes?" is an AlertDialog and not `dialog.confirm`, which repeated presses of Escape don't reliably close over a form.

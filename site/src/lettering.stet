@@ -1,8 +1,10 @@
 // Fitting words on a card of the map, which can't wrap or shrink them by itself.
 import unicode
 import ./layout { card_width }
+import ./names { Name }
 
 const most_characters = 40
+const most_columns_for_a_place = 26
 const room = card_width - 10.0
 
 // Font sizes, in the map's units.
@@ -37,6 +39,12 @@ pub fn lettering_of(term: Str) -> Lettering {
 fn shortened(term: Str) -> Text {
   if unicode.grapheme_count(term) <= most_characters { return term }
   "{unicode.first_graphemes(term, most_characters - 1)}…"
+}
+
+// Only the country is cut, since the number may be all that tells two cards apart.
+pub fn place_on_card(name: Name) -> Text {
+  sense = name.sense_suffix()
+  "{unicode.truncate(name.country, most_columns_for_a_place - sense.size)}{sense}"
 }
 
 pub fn size_to_fit(line: Str, largest: F64) -> F64 {

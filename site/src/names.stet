@@ -9,9 +9,9 @@ import ./web { Meaning, Web }
 pub data Name { term: Text, country: Text, sense: Int? = none }
 pub type Names = Map<MeaningId, Name>
 
-pub fn Name.place(self) -> Text {
-  if @sense is some(number) { "{@country}, sense {number}" } else { @country }
-}
+pub fn Name.sense_suffix(self) -> Text { @sense.map(number => ", sense {number}") else "" }
+
+pub fn Name.place(self) -> Text { "{@country}{@sense_suffix()}" }
 
 pub fn Name.text(self) -> Text { "{@term} ({@place()})" }
 

@@ -1,10 +1,9 @@
 // The web around the trail, as cards that are joined by their links.
-import unicode
 import extra/zoomable { Zoomable }
 import ../chain { Chain }
 import ../chart { chart_of, meanings_around }
 import ../layout { Point, card_height, card_width, map_height, map_width }
-import ../lettering { lettering_of, size_to_fit }
+import ../lettering { lettering_of, place_on_card, size_to_fit }
 import ../link { MeaningId }
 import ../notebook
 import ../relation { Relation }
@@ -49,7 +48,7 @@ pub view WebMap(chain: Chain) {
 view Card(id: MeaningId, center: Point, chain: Chain) {
   name = notebook.name(id)
   lettering = lettering_of(name.term)
-  place = unicode.truncate(name.place(), 26)
+  place = place_on_card(name)
   (term_y, place_y) = if lettering.lines.size == 1 { (-1, 15) } else { (-10, 20) }
 
   <g
