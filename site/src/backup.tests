@@ -42,6 +42,20 @@ test "a damaged backup changes nothing" {
   expect downloaded(tab) == saved
 }
 
+fn with_next_id(next_id: Int) -> Text {
+  json.encode(web_of(2, [])).replace(`"next_id":3`, "\"next_id\":{next_id}")
+}
+
+test "a backup whose next id is about to overflow is refused as damaged" {
+  tab = open_tab("/")
+  saved = downloaded(tab)
+  open_backup(tab, with_next_id(each(9223372036854775807, 9223372036854775806)))
+  expect tab.has_text(css("body"), "isn’t a backup of a term web, or is damaged")
+  expect downloaded(tab) == saved
+  open_backup(tab, with_next_id(3))
+  expect downloaded(tab) == with_next_id(3)
+}
+
 test "when the browser can't save she's told, and a backup still has every change" {
   tab = open_tab("/")
   record(tab, "arras")
