@@ -56,6 +56,17 @@ test "a backup whose next id is about to overflow is refused as damaged" {
   expect downloaded(tab) == with_next_id(3)
 }
 
+test "a backup is refused, or else takes new records and can be backed up and opened again" {
+  set_time_limit(2m)
+  tab = open_tab("/")
+  open_backup(tab, with_next_id(each(1 << 31, 1 << 53, Int.max_value() - 1) + each(-1, 0, 1)))
+  if tab.has_text(css("body"), "is damaged") { return }
+  record(tab, "dolo")
+  record(tab, "fianza")
+  open_backup(tab, downloaded(tab))
+  expect tab.has_text(css("dialog"), "This removes 4 meanings")
+}
+
 test "when the browser can't save she's told, and a backup still has every change" {
   tab = open_tab("/")
   record(tab, "arras")

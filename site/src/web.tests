@@ -72,3 +72,18 @@ test "a web that was saved before links had reasons opens with every link in for
   expect json.try_decode<Web>(saved) == two_robos()
   expect json.encode(two_robos()) == saved
 }
+
+test "whatever next id a web was saved with, it takes new records, each under an id of its own" (
+  drawn: Int,
+) {
+  next_id = each(max(drawn, 4), Int.max_value(), Int.max_value() - 1, 1 << 53, (1 << 53) - 1)
+  saved = json.encode(two_robos()).replace(`"next_id":4`, "\"next_id\":{next_id}")
+  var web = json.try_decode<Web>(saved) else panic("a web that used to open doesn't")
+  for _ in 0..3 {
+    to = web.add_meaning(robo("Peru"))
+    _ = web.add_link(Link { from: MeaningId(1), relation: :equal, to, source: "A book" })
+  }
+
+  expect web.meanings.size == 5 and web.links.size == 4
+  expect json.try_decode<Web>(json.encode(web)) == web
+}
