@@ -62,7 +62,7 @@ The proofs cover the reasoning and the changes to a web. All the rules share thr
 
 ## What's checked as the page runs
 
-A web that's read from a backup or from the browser's storage is refused unless each link joins two different recorded meanings, a new record couldn't take an id that's in use, and no term, country, source or reason is blank.
+A web that's read from a backup or from the browser's storage is refused unless each link joins two different recorded meanings, a new record couldn't take an id that's in use, and no term, country, source or reason is blank. A backup is also refused as damaged if its next id is above 2^53.
 
 ## How long a search takes
 

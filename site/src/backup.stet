@@ -24,7 +24,8 @@ pub fn download_unread(text: Text) {
 pub action open_file(file: File) {
   queue if running
 
-  if json.try_decode<Web>(await Files.read_text(file) else "") is some(opened) {
+  if json.try_decode<Web>(await Files.read_text(file) else "") is some(opened)
+      and opened.has_sound_ids() {
     await ask_and_replace(opened, "Replace your web with this backup?")
   } else {
     toasts.show(

@@ -88,6 +88,26 @@ pub fn Web.check_chosen(self, ends: [SeenMeaning]) {
   }
 }
 
+// No one records this many, so a backup whose next id is higher has been damaged.
+const highest_next_id = 1 << 53
+
+pub fn Web.has_sound_ids(self) -> Bool { @next_id <= highest_next_id }
+
+// The count stops at its highest, and goes on with the ids below that aren't in use. So it can't
+// overflow, and a web whose backup opens never grows into one whose backup doesn't.
+fn Web.take_id(edit self) -> Int {
+  claim result < @next_id
+    and not @meanings.has(MeaningId(result))
+    and not @links.has(LinkId(result))
+  claim identical(@meanings, old @meanings) and identical(@links, old @links)
+  claim @next_id <= max(old @next_id, highest_next_id)
+
+  if @next_id < highest_next_id { @next_id += 1 }
+  var id = @next_id - 1
+  while @meanings.has(MeaningId(id)) or @links.has(LinkId(id)) { id -= 1 }
+  id
+}
+
 // However it's spelled, a new meaning replaces no other, and is linked to none.
 pub fn Web.add_meaning(edit self, meaning: Meaning) -> MeaningId {
   claim not (old @meanings).has(result) and @meanings.get(result) == meaning
@@ -98,8 +118,7 @@ pub fn Web.add_meaning(edit self, meaning: Meaning) -> MeaningId {
   claim identical(@links, old @links)
   claim every _, link in @links { link.from != result and link.to != result }
 
-  id = MeaningId(@next_id)
-  @next_id += 1
+  id = MeaningId(@take_id())
   @meanings[id] = meaning
   id
 }
@@ -182,8 +201,7 @@ pub fn Web.add_link(edit self, link: Link) -> LinkId {
   }
 
   @check_ends(link)
-  id = LinkId(@next_id)
-  @next_id += 1
+  id = LinkId(@take_id())
   @links[id] = link
   id
 }
