@@ -40,7 +40,7 @@ The proofs cover the reasoning and the changes to a web. All the rules share thr
 4. **A chain supports a translation just when it settles on one relation other than distinct, and is cleared.** That's proved in both directions, so a cleared chain that only widens, or only narrows, is never refused (support.stet).
 5. **A reported contradiction is real.** It's proved to be a recorded link, with a chain of other recorded links between the same meanings that rules it out and visits no meaning twice (contradictions.stet).
 6. **Every link in an impossible loop is disputed, unless it's marked as unchecked.** It's proved that a link is one or the other whenever any such chain rules it out (contradictions.stet, rebuttal.stet). That the rest of an impossible loop always does rule it out is only tested.
-7. **A note never vouches for anything through a link in an impossible loop.** It's proved that a note on a trail that isn't cleared asserts nothing, that all that any other note asserts follows from cleared routes between its two terms, and that no chain rules out a link of those routes. It's also proved that such a note says that they aren't equivalent whenever several relations are left and equal isn't one (finding.stet, note.stet).
+7. **A note never vouches for anything through a link in an impossible loop.** It's proved that a note on a trail that isn't cleared asserts nothing, that all that any other note asserts follows from cleared routes between its two terms, and that no chain rules out a link of those routes. It's also proved that a note on a cleared trail says that they aren't equivalent whenever several relations are left and equal isn't one (finding.stet, note.stet).
 8. **A note's Basis cites just the links that it rests on.** It's proved to have one line for each link of the routes that the note relies on, and of both sides of each reported contradiction on the trail, and no other. It's also proved that if those links are true, so is all that the note asserts (note.stet).
 9. **Choosing a first and a last term finds a route between just those,** whenever any links in force connect them. That's proved, and so is that if some cleared route supports a translation, the one that's found is cleared and settles on one relation (routes.stet). That it's then never distinct, and that no cleared route says more, are only tested.
 10. **Recording, changing or deleting a link touches only that link.** It's proved that every meaning and every other link stays as it was, that a valid change is accepted, and that a refused one changes nothing (web.stet).
@@ -55,10 +55,11 @@ The proofs cover the reasoning and the changes to a web. All the rules share thr
 ## What's only tested
 
 - That the reasoning says all that can be said. The table of relations is compared with every Venn diagram of three meanings. On generated webs of six meanings, separate models of Venn diagrams and of paths confirm which links are disputed, that the rest can all be true, that the routes rule out all that can be, which route is best, and what a note asserts, cites and lists as not followed.
-- That the page gives the reasoning its current web, contradictions and chosen terms.
+- That the page gives the reasoning its current web, contradictions, unchecked links and chosen terms.
+- That the search finishes on webs of a few dozen equal meanings with a wrong link beside them, however they're joined, and stops on one that was built to defeat it.
 - That choosing Full or Short is remembered, and leaves your web, your trail and Undo alone.
-- Everything that's drawn or worded, including the map, the note, the numbering of senses, the links to doubt first and the hop that's marked as ending support.
-- The forms, the question at Escape, Undo, saving, backups, the offer of a web that can't be read, two tabs at once, a phone's screen, long terms, a web of 1,000 meanings, and that hierarchies of 4,000 are searched for contradictions in seconds, and one of 3,000 for the links that a note didn't follow.
+- Everything that's drawn or worded, including the map, the note, the order of right-to-left writing, the numbering of senses, the links to doubt first and the hop that's marked as ending support.
+- The forms, the pickers, the question at Escape, Undo, saving and the warnings when it fails, backups, the offer of a web that can't be read, two tabs at once, a phone's screen, long terms, a web of 1,000 meanings, and that hierarchies of 4,000 are searched for contradictions in seconds, and one of 3,000 for the links that a note didn't follow.
 
 ## What's checked as the page runs
 
@@ -66,20 +67,21 @@ A web that's read from a backup or from the browser's storage is refused unless 
 
 ## How long a search takes
 
-The page waits for the search for contradictions at every load and every change to a link. Its limit is counted in *steps*, so a web gets the same answers on every device. Looking along one link is a step, and coming to a meaning is five.
+The page waits for the search for contradictions at every load and every change to a link. Its limit is counted in *steps*, so a web gets the same answers on every device. Looking along one link is a step, and coming to a meaning is five. The limits are in site/src/budget.stet.
 
 - **A quick search of every link may take 50 million steps.** That's enough for 60 meanings with every pair linked at random, or a hierarchy of 5,000.
 - **A full search of the links that are still in doubt may take 30 million more.** Only tangled contradictions need it.
 - **Each hop's search for links not followed may take 30 million.**
 
-Each takes about 5 seconds to reach its limit in Chromium, and longer on a slow device or where chains run to hundreds of links.
+In Chromium, each reaches its limit in 3 to 5 seconds, and later on a slow device or where chains run to hundreds of links.
 
 | Web | A load |
 |-|-|
 | 20 equal meanings, with one wrong link in a tangle beside them | 1 s |
-| 48 meanings with every pair linked at random, and 1,074 contradictions | 3 s |
-| A hierarchy of 1,000, with 1,098 contradictions | 4 s |
-| 36 meanings that were tangled on purpose until the search stopped | 5 s |
+| 48 meanings with every pair linked at random, and 1,074 contradictions | 2 s |
+| A hierarchy of 1,000, with 1,098 contradictions | 3 s |
+| 36 meanings that were tangled on purpose, where the search stops | 3 s |
+| 48 meanings with every pair linked ten times, where it stops too | 5 s |
 
 Hops were measured in Chromium, from the click to the next frame, on webs of 3,000 meanings and up to 6,000 links, most of them hierarchies. Choosing a last term takes about as long.
 

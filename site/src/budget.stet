@@ -9,7 +9,7 @@ const steps_to_arrive = 5
 
 pub type OutOfSteps {}
 
-pub type Budget { limit: Int, pub readonly spent: Int = 0 }
+pub type Budget { limit: Int, spent: Int = 0 }
 
 pub fn Budget.new(limit: Int) -> Budget { Budget { limit } }
 

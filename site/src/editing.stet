@@ -32,7 +32,7 @@ pub table explain(refusal: Refusal) -> Str {
   :its_links_have_changed => "That meaning’s links have been changed in another tab."
   :source_has_changed     => "That source’s links have been changed in another tab, so nothing was changed here."
   :end_has_changed        => "One of these meanings has been changed in another tab. Choose it again."
-  :web_has_changed => "Your web has been changed in another tab."
+  :web_has_changed        => "Your web has been changed in another tab."
   :linked_to_itself       => "Choose two different meanings."
 }
 

@@ -147,7 +147,8 @@ test "when the search stops, the page says so, and vouches only through the link
   expect tab.is_visible(css("td .tag", text: "unchecked"))
 
   page_helpers.link(tab, "t10", "equal", "t11")
-  expect text_of(tab, ".toast") == "Saved the link, but it couldn’t be checked against the others. ×"
+  expect text_of(tab, ".toast")
+    == "Saved the link, but it couldn’t be checked against the others. ×"
 }
 
 test "when the search for links not followed stops, the note lists all that are aside" {
