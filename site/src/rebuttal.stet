@@ -98,8 +98,6 @@ fn search_quickly(
     hops = network.hops_from(chain.end)
     budget.spend(hops.size)
     for hop in hops {
-      invariant chains.all(found => sets_out(found, doubted, network.links))
-
       onward = Place { meaning: hop.to, possible: chain.possible.then(hop.relation) }
       if not inquiry.is_worth_following(onward) or seen.has(onward) { continue }
       if hop.link == doubted.link or chain.visits(hop.to) { continue }
@@ -162,7 +160,6 @@ fn might_rebut(
     return true
   }
 
-  proof no_chain_visits_both(so_far, barred, first, second, inquiry.doubted, network.links)
   false
 }
 

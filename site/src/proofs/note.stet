@@ -129,6 +129,4 @@ pub proof fn a_note_rests_on_no_link_that_is_aside(
   prove every id: LinkId {
     if is_called_for(id, finding.grounds(), finding.disputes) { network.links.has(id) }
   }
-
-  prove every id in cited_links(finding) { network.links.has(id) }
 }

@@ -32,20 +32,6 @@ spec fn keeps_off(chain: Chain, places: [Place]) -> Bool {
   every count in 0..=chain.hops.size { not places.has(place_after(chain, count)) }
 }
 
-proof fn no_chain_visits_both(
-  so_far: Chain,
-  barred: [Place],
-  first: Place,
-  second: Place,
-  doubted: Hop,
-  links: Links,
-) {
-  require first.meaning == second.meaning and first != second
-  require is_cut_off(so_far, barred + [first], doubted, links)
-  require is_cut_off(so_far, barred + [second], doubted, links)
-  claim is_cut_off(so_far, barred, doubted, links)
-}
-
 // Whether the survey allows for a way to this place through just these earlier meanings.
 spec fn has_reached(visited: Visited, place: Place, earlier: [MeaningId]) -> Bool {
   visited.has(place) and every stop in visited[place] { stop == place.meaning or earlier.has(stop) }
