@@ -12,7 +12,7 @@ It runs in the browser, with no server. It's written in Stet, whose pages are ex
 - **Walk a trail.** Pick terms on the map or under "Onward from", or choose a first and a last term and let the page find a route. Pick an earlier stop to go back. If other links say more than your trail does, they're shown beside it.
 - **Copy the translator's note,** which is drafted in English or Spanish. Your own definitions and remarks are quoted as you wrote them, each remark beside its link. If several relations are left but equal isn't one of them, the note says that the terms aren't equivalent, which of them covers cases that the other doesn't, and whether they're known to share any.
 - **Choose Full or Short,** beside the language. The choice is remembered, "Copy note" copies what's showing, and it never changes your web or your trail, or counts as a step for Undo. A short note is one paragraph for a footnote. It asserts what the full note does and cites the same links, followed and not, with your sources and reasons but no definitions or remarks. It gives a term's country only at its first mention, unless the note has two meanings that are spelled alike, such as *robo* in Spain and in Mexico. Those keep their brackets every time, since the term alone wouldn't say which is meant.
-- **Settle contradictions.** That screen sets a link against the chain of others that rules it out, and you can edit either side there. It opens with the links that are in two or more of the contradictions listed: five at most, most contradictions first, with ties in the order recorded. With none to settle, it's headed "Your sources agree", or "The links in force agree" while any link is aside.
+- **Settle contradictions.** That screen sets a link against the chain of others that rules it out, and you can edit either side there. It opens with the links that are in two or more of the contradictions listed: five at most, most contradictions first, with ties in the order recorded. With none to settle and no link unchecked, it's headed "Your sources agree", or "The links in force agree" while any link is aside.
 - **If the search for contradictions stops at its limit,** every screen says so, and the links that it hadn't checked are marked "unchecked". A trail through one supports no translation, its note asserts nothing, and other routes keep off it. The limit is under "How long a search takes".
 - **Set a link aside,** with a reason, from its form or beside it in a contradiction. It keeps all that you recorded, but trails, routes, verdicts, contradictions, the map and a note's Basis treat it as deleted. The Links screen marks it, gives its reason and can show only such links. In its form you can change the reason or restore it, and editing it leaves it aside. The page never sets anything aside itself.
 - **Set aside or restore a whole source** from the form of any of its links. The page asks first, and counts the links that would change. Those already aside keep their own reasons, and links recorded later are in force.
@@ -69,7 +69,7 @@ A web that's read from a backup or from the browser's storage is refused unless 
 
 The page waits for the search for contradictions at every load and every change to a link. Its limit is counted in *steps*, so a web gets the same answers on every device. Looking along one link is a step, and coming to a meaning is five. The limits are in site/src/budget.stet.
 
-- **A quick search of every link may take 50 million steps.** That's enough for 60 meanings with every pair linked at random, or a hierarchy of 5,000.
+- **A quick search of every link may take 50 million steps.** That's enough for about 60 meanings with every pair linked at random, or a hierarchy of 5,000.
 - **A full search of the links that are still in doubt may take 30 million more.** Only tangled contradictions need it.
 - **Each hop's search for links not followed may take 30 million.**
 
