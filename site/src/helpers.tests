@@ -1,11 +1,11 @@
 import ./chain { Chain, follow }
-import ./link { Link, LinkId, Links, MeaningId }
+import ./link { Filled, Link, LinkId, Links, MeaningId }
 import ./relation { Relation }
 import ./venn_model { Fact }
 import ./web { Meaning, SeenLink, Web }
 
 // Each link's id is its position.
-pub fn links_of(facts: [(Int, Relation, Int)]) -> Links {
+pub fn links_of(facts: [Fact]) -> Links {
   var links: Links = Map()
   for id, (from, relation, to) in facts {
     links[LinkId(id)] = Link {
@@ -19,25 +19,35 @@ pub fn links_of(facts: [(Int, Relation, Int)]) -> Links {
   links
 }
 
-// A web of the terms t0, t1 and so on, whose links come from Book 0, Book 1 and so on.
-pub fn web_of(size: Int, facts: [(Int, Relation, Int)]) -> Web {
+// A web of these terms and countries. `source_of` is given each link's position.
+pub fn web_sourced(named: [(Filled, Filled)], facts: [Fact], source_of: fn(Int) -> Filled) -> Web {
   var web = Web()
-  ids = List.filled_by(size, i => web.add_meaning(Meaning {
-    term: "t{i}",
-    country: "Quebec",
-    source: "Code",
-  }))
-
-  for i, (from, relation, to) in facts {
-    _ = web.add_link(Link { from: ids[from], relation, to: ids[to], source: "Book {i}" })
+  ids = named.map(((term, country)) => web.add_meaning(Meaning { term, country, source: "Code" }))
+  for at, (from, relation, to) in facts {
+    _ = web.add_link(Link { from: ids[from], relation, to: ids[to], source: source_of(at) })
   }
 
   web
 }
 
+// The same, with every link from one Book.
+pub fn web_named(named: [(Filled, Filled)], facts: [Fact]) -> Web {
+  web_sourced(named, facts, _ => "Book")
+}
+
+// A web of the terms t0, t1 and so on, whose links come from Book 0, Book 1 and so on.
+pub fn web_of(size: Int, facts: [Fact]) -> Web {
+  web_sourced(List.filled_by(size, i => ("t{i}", "Quebec")), facts, at => "Book {at}")
+}
+
+// Links from meaning 0 to 1, from 1 to 2 and so on.
+pub fn in_a_row(steps: [Relation]) -> List<Fact> {
+  List.filled_by(steps.size, i => (i, steps[i], i + 1))
+}
+
 // A chain through the meanings 0, 1, 2 and so on.
 pub fn chain_of(steps: [Relation]) -> Chain {
-  links = links_of(List.filled_by(steps.size, i => (i, steps[i], i + 1)))
+  links = links_of(in_a_row(steps))
   follow(links, MeaningId(0), links.keys())
 }
 

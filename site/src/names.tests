@@ -1,3 +1,4 @@
+import ./helpers { web_named }
 import ./link { Filled }
 import ./sample { sample_web }
 import ./web { Meaning }
@@ -18,11 +19,7 @@ test "two senses of a term in one country are numbered" {
 }
 
 test "a capital or an apostrophe doesn't make two terms senses of one" {
-  var web = Web()
   terms: List<Filled> = ["droit d'auteur", "Droit d'auteur", "droit d’auteur"]
-  for term in terms {
-    _ = web.add_meaning(Meaning { term, country: "France", source: "Code" })
-  }
-
+  web = web_named(terms.map(term => (term, "France")), [])
   expect names_in(web).all((_, name) => name.sense is none)
 }

@@ -1,24 +1,16 @@
 import ./budget { Limits }
-import ./chain { follow }
-import ./contradictions { find_contradictions }
-import ./helpers { web_of }
+import ./helpers { in_a_row, web_named, web_of }
 import ./link { Filled, Link }
 import ./names { names_in }
+import ./note_helpers { full_note_on }
 import ./path_model { Drawn, facts_at, is_in_an_impossible_loop, paths, tangle }
 import ./venn_model { Number, can_all_be_true, facts_from, meaning_count, relations_left }
 import ./web { SeenLink }
 
 // The note on a trail through the terms t0, t1 and so on.
 fn note_after(steps: [Relation], language: Language) -> Note {
-  web = web_of(steps.size + 1, List.filled_by(steps.size, i => (i, steps[i], i + 1)))
-  trail = follow(web.links, web.meanings.keys()[0], web.links.keys())
-  draft_note(
-    web,
-    names_in(web),
-    Finding(trail, Network(web.links), Audit {}),
-    Overruled {},
-    language,
-  )
+  web = web_of(steps.size + 1, in_a_row(steps))
+  full_note_on(web, List.filled_by(steps.size, at => Int(at)), language)
 }
 
 const openings: List<(List<Relation>, Text, Text)> = [
@@ -78,25 +70,16 @@ test "when equal is ruled out, a note says which term covers more, and whether t
 }
 
 test "two routes together can show that each term covers cases that the other doesn't" {
-  var web = Web()
-  named: List<(Filled, Filled)> = [("A", "Spain"), ("B", "France"), ("C", "Ireland"), ("D", "Peru")]
-  ids = named.map(((term, country)) => web.add_meaning(Meaning { term, country, source: "Code" }))
-  facts: List<(Int, Relation, Int)> = [
-    (0, :narrower, 1), (1, :overlapping, 2), (0, :overlapping, 3), (3, :distinct, 2),
-  ]
-  for (from, relation, to) in facts {
-    _ = web.add_link(Link { from: ids[from], relation, to: ids[to], source: "Book" })
-  }
-
-  network = Network(web.links)
-  trail = follow(web.links, ids[0], web.links.keys()[..2])
-  finding = Finding(trail, network, find_contradictions(network))
-  note = draft_note(web, names_in(web), finding, Overruled {}, :english)
+  web = web_named(
+    [("A", "Spain"), ("B", "France"), ("C", "Ireland"), ("D", "Peru")],
+    [(0, :narrower, 1), (1, :overlapping, 2), (0, :overlapping, 3), (3, :distinct, 2)],
+  )
+  note = full_note_on(web, [0, 1], :english)
   expect note.opening
     == "“A” (Spain) and “C” (Ireland) are not equivalent: each covers cases "
       + "that the other does not. The sources cited do not establish that they share any case."
   expect note.basis.size == 4
-  expect draft_note(web, names_in(web), finding, Overruled {}, :spanish).opening
+  expect full_note_on(web, [0, 1], :spanish).opening
     == "«A» (España) y «C» (Irlanda) no son equivalentes: cada término abarca supuestos ajenos al "
       + "otro. Las fuentes citadas no acreditan que compartan supuesto alguno."
 }
@@ -121,12 +104,9 @@ test "on any trail, a note says what the undisputed links show, and its sources 
   facts = facts_from(drawn)
   undisputed = facts.filter(fact => not is_in_an_impossible_loop(facts, fact))
   web = web_of(meaning_count, facts)
-  network = Network(web.links)
-  audit = find_contradictions(network)
 
   for path in paths(facts, 0, 1) {
-    trail = follow(web.links, web.meanings.keys()[0], path.map(at => web.links.keys()[at]))
-    note = draft_note(web, names_in(web), Finding(trail, network, audit), Overruled {}, :english)
+    note = full_note_on(web, path, :english)
     books = List.filled_by(facts.size, at => Int(at))
     cited = facts_at(facts, books.filter(at => note.text().contains("[Book {at}]")))
 
@@ -148,13 +128,10 @@ test "wherever the search stops, a note vouches for nothing through an impossibl
 ) {
   facts = each(facts_from(drawn), tangle(seed))
   web = web_of(meaning_count, facts)
-  network = Network(web.links)
   limits = Limits { quick: Int(seed % 1500), full: Int(seed / 1500 % 200) }
-  audit = find_contradictions(network, limits: limits)
 
   for path in paths(facts, 0, 1) {
-    trail = follow(web.links, web.meanings.keys()[0], path.map(at => web.links.keys()[at]))
-    note = draft_note(web, names_in(web), Finding(trail, network, audit), Overruled {}, :english)
+    note = full_note_on(web, path, :english, limits: limits)
     if note.opening.ends_with("so no correspondence is asserted.") { continue }
     for at, fact in facts {
       expect not (note.text().contains("[Book {at}]") and is_in_an_impossible_loop(facts, fact))
@@ -167,14 +144,7 @@ test "a note cites both routes when it takes both, and no link beside them" {
     (0, :broader, 1), (1, :overlapping, 3), (0, :overlapping, 2), (2, :narrower, 3),
     (0, :broader, 4), (4, :distinct, 3),
   ])
-  trail = follow(web.links, web.meanings.keys()[0], web.links.keys()[..2])
-  note = draft_note(
-    web,
-    names_in(web),
-    Finding(trail, Network(web.links), Audit {}),
-    Overruled {},
-    :english,
-  )
+  note = full_note_on(web, [0, 1], :english)
   expect note.opening.contains("match only in part")
   expect note.basis == [
     "“t0” (Quebec) is broader than “t1” (Quebec) [Book 0].",
@@ -208,12 +178,8 @@ test "a note quotes the remark of each link that it cites, and only right after 
     web.change_link(SeenLink { id, link }, Link { ..link, remark: "Remark {at}." })
   }
 
-  network = Network(web.links)
-  audit = find_contradictions(network)
   for path in paths(facts, 0, 1) {
-    trail = follow(web.links, web.meanings.keys()[0], path.map(at => web.links.keys()[at]))
-    text =
-      draft_note(web, names_in(web), Finding(trail, network, audit), Overruled {}, language).text()
+    text = full_note_on(web, path, language).text()
     for at in 0..facts.size {
       expect not text.replace("[Book {at}]. Remark {at}.", "").contains("Remark {at}.")
       expect text.contains("Remark {at}.") == text.contains("[Book {at}]")
@@ -250,13 +216,8 @@ fn as_it_looks(text: Str) -> Text {
 }
 
 test "no two meanings look the same, on the page or in a note" (drawn: List<(Number, Number)>) {
-  var web = Web()
-  ids = drawn.map(((term, country)) => web.add_meaning(Meaning {
-    term: terms[term],
-    country: places[country],
-    source: "Code",
-  }))
-
+  web = web_named(drawn.map(((term, country)) => (terms[term], places[country])), [])
+  ids = web.meanings.keys()
   names = names_in(web)
   expect Set.of(names.map((_, name) => as_it_looks(name.text()))).size == ids.size
   for language in Language.all {

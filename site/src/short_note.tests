@@ -1,28 +1,13 @@
 import random
 import ./bidi_model { as_displayed }
-import ./chain { follow }
-import ./contradictions { find_contradictions }
-import ./helpers { web_of, with_aside }
+import ./helpers { in_a_row, web_named, web_of, with_aside }
 import ./link { Filled, Link }
-import ./names { names_in }
-import ./note { Note, draft_note, links_not_followed }
+import ./note { Note }
+import ./note_helpers { full_note_on, short_note_on }
 import ./path_model { Drawn, paths, tangle }
 import ./relation { Relation }
-import ./routes { Network }
 import ./venn_model { Fact, facts_from, meaning_count }
 import ./web { Meaning }
-
-// The full note and the short one, on the trail that leaves the first meaning by these links.
-fn notes_on(web: Web, path: [Int], language: Language) -> (Note, Text) {
-  network = Network(web.links_in_force())
-  trail = follow(network.links, web.meanings.keys()[0], path.map(at => network.links.keys()[at]))
-  finding = Finding(trail, network, find_contradictions(network))
-  overruled = links_not_followed(finding, Network(web.links))
-  (
-    draft_note(web, names_in(web), finding, overruled, language),
-    draft_short_note(web, names_in(web), finding, overruled, language).text(),
-  )
-}
 
 test "an opening that mentions its terms twice gives their countries once" {
   (steps, language, difference) = each(
@@ -35,8 +20,7 @@ test "an opening that mentions its terms twice gives their countries once" {
     ([Relation.overlapping, :narrower], Language.spanish, ": «t2» abarca supuestos ajenos a «t0»."),
     ([Relation.broader, :overlapping], Language.spanish, ": «t0» abarca supuestos ajenos a «t2»."),
   )
-  (_, short) = notes_on(web_of(3, [(0, steps[0], 1), (1, steps[1], 2)]), [0, 1], language)
-  expect short.contains(difference)
+  expect short_note_on(web_of(3, in_a_row(steps)), [0, 1], language).contains(difference)
 }
 
 // A slow model, which cuts the full note down as she would by hand. The web has no remarks.
@@ -67,19 +51,8 @@ test "on any trail, the short note is the full one cut down" (
   aside_count = facts.size / 3
   web = with_aside(web_of(meaning_count, facts), List.filled_by(aside_count, at => Int(at)))
   for path in paths(facts[aside_count..], 0, 1) {
-    (full, short) = notes_on(web, path, language)
-    expect short == cut_down(full)
+    expect short_note_on(web, path, language) == cut_down(full_note_on(web, path, language))
   }
-}
-
-fn web_named(named: [(Filled, Filled)], facts: [Fact]) -> Web {
-  var web = Web()
-  ids = named.map(((term, country)) => web.add_meaning(Meaning { term, country, source: "Code" }))
-  for (from, relation, to) in facts {
-    _ = web.add_link(Link { from: ids[from], relation, to: ids[to], source: "Book" })
-  }
-
-  web
 }
 
 test "two meanings that read the same keep their brackets, and the others don't" {
@@ -88,7 +61,7 @@ test "two meanings that read the same keep their brackets, and the others don't"
     [("daño", "Spain"), (twin, "Peru"), ("harm", "Ireland")],
     [(0, :narrower, 1), (1, :equal, 2)],
   )
-  expect notes_on(web, [0, 1], :english).1
+  expect short_note_on(web, [0, 1], :english)
     == "Translator’s note: “daño” (Spain) is narrower than “harm” (Ireland), which also covers "
       + "other cases. Basis: “daño” (Spain) is narrower than “{twin}” (Peru) [Book]; "
       + "“{twin}” (Peru) is equal to “harm” [Book]."
@@ -100,7 +73,7 @@ test "terms that differ only in a capital or an apostrophe keep their brackets" 
     [(first, "Spain"), (second, "Mexico"), ("vol", "France")],
     [(0, :narrower, 1), (1, :equal, 2)],
   )
-  expect notes_on(web, [0, 1], :english).1
+  expect short_note_on(web, [0, 1], :english)
     == "Translator’s note: “{first}” (Spain) is narrower than “vol” (France), which also covers "
       + "other cases. Basis: “{first}” (Spain) is narrower than “{second}” (Mexico) [Book]; "
       + "“{second}” (Mexico) is equal to “vol” [Book]."
@@ -128,7 +101,7 @@ test "two terms keep their brackets just when a reader would take them for one" 
         "Basis: “{first}” is equal to “{second}” [Book]."
       }
 
-      expect notes_on(web, [0], :english).1.ends_with(basis)
+      expect short_note_on(web, [0], :english).ends_with(basis)
     }
   }
 }
@@ -138,10 +111,10 @@ test "a sense keeps its number only while another of that spelling is in the not
     [("robo", "Spain"), ("robo", "España"), ("vol", "France")],
     [(0, :equal, 2), (2, :broader, 1)],
   )
-  expect notes_on(web, [0], :spanish).1
+  expect short_note_on(web, [0], :spanish)
     == "N. de la T.: «robo» (España, acepción 1) y «vol» (Francia) son equivalentes: abarcan los "
       + "mismos supuestos. Fundamento: «robo» equivale a «vol» [Book]."
-  expect notes_on(web, [0, 1], :spanish).1.ends_with(
+  expect short_note_on(web, [0, 1], :spanish).ends_with(
     "Fundamento: «robo» (España, acepción 1) equivale a «vol» (Francia) [Book]; "
       + "«vol» es más amplio que «robo» (España, acepción 2) [Book]."
   )
@@ -152,7 +125,7 @@ test "a namesake counts though it's only in a link that wasn't followed" {
     [("robo", "Spain"), ("vol", "France"), ("robo", "Mexico")],
     [(0, :narrower, 1), (0, :equal, 2), (2, :equal, 1)],
   )
-  expect notes_on(with_aside(web, [1, 2]), [0], :english).1.ends_with(
+  expect short_note_on(with_aside(web, [1, 2]), [0], :english).ends_with(
     "Basis: “robo” (Spain) is narrower than “vol” [Book]. Sources not followed: "
       + "“robo” (Spain) is equal to “robo” (Mexico) [Book]. Reason: Reason 1. "
       + "“robo” (Mexico) is equal to “vol” [Book]. Reason: Reason 2."
@@ -165,7 +138,7 @@ fn note_quoting(source: Filled, reason: Filled) -> Text {
   [from, to] = web.meanings.keys() else panic("the web has two meanings")
   _ = web.add_link(Link { from, relation: :equal, to, source, remark: "A remark." })
   _ = web.add_link(Link { from, relation: :distinct, to, source, remark: "Another.", reason })
-  notes_on(web, [0], :english).1
+  short_note_on(web, [0], :english)
 }
 
 fn expected_quoting(source: Str, reason: Str) -> Text {
@@ -214,9 +187,9 @@ test "in any script, a note shows each of her texts as it would look alone, in i
   typed = web_in_any_script(facts, seed, words => words)
   turned = web_in_any_script(facts, seed, as_displayed)
   for path in paths(facts[facts.size / 3..], 0, 1) {
-    (full, short) = notes_on(typed, path, language)
-    (turned_full, turned_short) = notes_on(turned, path, language)
-    expect as_displayed(short) == turned_short.replace("\u{200e}", "")
-    expect as_displayed(full.text()) == turned_full.text().replace("\u{200e}", "")
+    expect as_displayed(short_note_on(typed, path, language))
+      == short_note_on(turned, path, language).replace("\u{200e}", "")
+    expect as_displayed(full_note_on(typed, path, language).text())
+      == full_note_on(turned, path, language).text().replace("\u{200e}", "")
   }
 }

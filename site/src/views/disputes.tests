@@ -1,11 +1,10 @@
 import json
 import test_tabs { css, open_tab }
-import ../helpers { all_equal, knot, knots, web_of, with_aside }
-import ../link { Link }
+import ../helpers { all_equal, knot, knots, web_of, web_sourced, with_aside }
 import ../page_helpers {
   compare, edit_link, give_reason, open_contradictions, open_screen, set_aside, text_of,
 }
-import ../web { Meaning, Web }
+import ../web { Web }
 
 with test_tabs
 
@@ -64,21 +63,12 @@ test "the screen doesn't say that her sources agree while any link is aside" {
 }
 
 fn one_term_in_27_countries() -> Web {
-  var web = Web()
-  ids = List.filled_by(27, i => web.add_meaning(Meaning {
-    term: "aval",
-    country: "Land {(i + 1).zero_pad(2)}",
-    source: "Code",
-  }))
-
-  for at, from in ids {
-    for to in ids[at + 1..] {
-      _ = web.add_link(Link { from, relation: :equal, to, source: "Atlas" })
-    }
-  }
-
-  _ = web.add_link(Link { from: ids[0], relation: :narrower, to: ids[1], source: "Leaflet" })
-  web
+  agreed = all_equal(27)
+  web_sourced(
+    List.filled_by(27, i => ("aval", "Land {(i + 1).zero_pad(2)}")),
+    agreed + [(0, :narrower, 1)],
+    at => if at < agreed.size { "Atlas" } else { "Leaflet" },
+  )
 }
 
 test "one wrong link among 351 comes first, and is all that a note lists once it's aside" {

@@ -1,8 +1,9 @@
 import json
 import test_tabs { BoundingBox, css, open_tab }
-import ../link { Filled, Link }
+import ../helpers { web_named }
+import ../link { Filled }
 import ../page_helpers { stops, text_of }
-import ../web { Meaning, Web }
+import ../web { Web }
 
 with test_tabs
 
@@ -52,17 +53,7 @@ fn is_inside(inner: BoundingBox, outer: BoundingBox) -> Bool {
 }
 
 test "a card shows a long term whole, inside it and above its country" {
-  var web = Web()
-  ids = long_names.map(((term, country)) => web.add_meaning(Meaning {
-    term,
-    country,
-    source: "Code",
-  }))
-
-  for to in ids[1..] {
-    _ = web.add_link(Link { from: ids[0], relation: :distinct, to, source: "Book" })
-  }
-
+  web = web_named(long_names, List.filled_by(long_names.size - 1, i => (0, :distinct, i + 1)))
   tab = open_tab("/")
   tab.resize(each(1280, 360), 740)
   tab.store(:unsent, "web", json.encode(web))
@@ -76,14 +67,11 @@ test "a card shows a long term whole, inside it and above its country" {
 
 // Senses of charge in one country, each of which is linked to carga.
 fn senses_in(country: Filled, count: Int) -> Web {
-  var web = Web()
-  to = web.add_meaning(Meaning { term: "carga", country: "España", source: "Code" })
-  for _ in 0..count {
-    from = web.add_meaning(Meaning { term: "charge", country, source: "Code" })
-    _ = web.add_link(Link { from, relation: :overlapping, to, source: "Book" })
-  }
-
-  web
+  named: List<(Filled, Filled)> = [("carga", "España")]
+  web_named(
+    named + List.filled(count, ("charge", country)),
+    List.filled_by(count, i => (i + 1, :overlapping, 0)),
+  )
 }
 
 test "a card cuts its country to show its sense's number" {

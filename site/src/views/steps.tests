@@ -1,20 +1,17 @@
 import json
 import test_tabs { css, open_tab }
-import ../link { Filled, Link }
+import ../helpers { web_named }
+import ../link { Filled }
 import ../page_helpers { compare, stops }
-import ../web { Meaning, Web }
+import ../web { Web }
 
 fn companies(first: Filled) -> Web {
-  var web = Web()
   named: List<(Filled, Filled)> = [
     (first, "Spain"),
     ("private company limited by shares", "England and Wales"),
     ("company", "England and Wales"),
   ]
-  ids = named.map(((term, country)) => web.add_meaning(Meaning { term, country, source: "Act" }))
-  _ = web.add_link(Link { from: ids[0], relation: :equal, to: ids[1], source: "A book" })
-  _ = web.add_link(Link { from: ids[1], relation: :narrower, to: ids[2], source: "A book" })
-  web
+  web_named(named, [(0, :equal, 1), (1, :narrower, 2)])
 }
 
 test "a long term wraps inside the list of hops, whole and with its country" with test_tabs {
