@@ -1,20 +1,24 @@
-import json
 import random
 import test_tabs { BrowserTab, css, open_tab }
 import ./link { Filled, Link }
 import ./sample { sample_web }
-import ./page_helpers { compare, edit_link, open_contradictions, open_screen, set_aside, text_of }
+import ./page_helpers { compare, edit_link, open_screen, open_web, set_aside, store_web, text_of }
 import ./relation { Relation }
 import ./web { Meaning, SeenMeaning, Web }
 
 with test_tabs
 
+test "the screens are offered in order, with a count of the contradictions" {
+  expect open_tab("/").texts(css("[role=tab]"))
+    == ["Trail", "Meanings", "Links", "Contradictions 1"]
+}
+
 test "every screen fits a phone, where the verdict comes before the next hops" {
   tab = open_tab("/")
   tab.resize(360, 740)
   expect tab.bounding_box(css(".verdict")).y < tab.bounding_box(css(".onward")).y
-  for position in 1..=4 {
-    tab.click(css("[role=tab]:nth-child({position})"))
+  for screen in ["Trail", "Meanings", "Links", "Contradictions"] {
+    open_screen(tab, screen)
     expect not tab.overflows_horizontally(css("html"))
   }
 }
@@ -50,14 +54,14 @@ test "however long the terms and countries are, they stay inside whatever shows 
   set_time_limit(2m)
   tab = open_tab("/")
   tab.resize(each(360, 1280), 740)
-  tab.store(:unsent, "web", json.encode(wordy_sample(each(8, 60))))
+  store_web(tab, wordy_sample(each(8, 60)))
   for (first, last) in [("hurto", "robo mexico"), ("burglary", "theft"), ("notario", "notary")] {
     compare(tab, first, last)
     expect spills(tab) == []
   }
 
-  for position in [2, 3, 4, 1] {
-    tab.click(css("[role=tab]:nth-child({position})"))
+  for screen in ["Meanings", "Links", "Contradictions", "Trail"] {
+    open_screen(tab, screen)
     expect spills(tab) == []
   }
 
@@ -132,11 +136,10 @@ fn relation_between(a: (Int, Int), b: (Int, Int)) -> Relation {
 
 test "a web of a thousand meanings works, and its true links raise no false alarm" {
   set_time_limit(2m)
-  tab = open_tab("/")
-  tab.store(:unsent, "web", json.encode(large_web(1000)))
+  tab = open_web(large_web(1000))
   compare(tab, "0003", "0007")
   expect text_of(tab, ".conclusion") == "term 0003 (Spain) is broader than term 0007 (Spain)"
   expect tab.is_visible("The map shows the nearest 14 of 1,000 connected meanings.")
-  open_contradictions(tab)
+  open_screen(tab, "Contradictions")
   expect tab.is_visible("Your sources agree")
 }

@@ -2,7 +2,8 @@ import json
 import test_tabs { BrowserTab, css, open_tab }
 import ./helpers { web_of, with_aside }
 import ./page_helpers {
-  ask_to_set_source_aside, downloaded, edit_link, open_backup, pick, record, stops, text_of,
+  ask_to_set_source_aside, downloaded, edit_link, open_backup, open_text, pick, record, stops,
+  store_text, store_web, stored_text, text_of,
 }
 
 with test_tabs
@@ -80,7 +81,7 @@ test "when the browser can't save she's told, and a backup still has every chang
 
 test "she's told if what was saved can't be read" {
   tab = open_tab("/")
-  tab.store(:unsent, "web", "[1,")
+  store_text(tab, "[1,")
   expect tab.has_text(css(".alert"), "couldn’t be read")
 }
 
@@ -89,9 +90,9 @@ test "Undo doesn't erase work from another tab that this one hasn't heard of" {
   tab = open_tab("/")
   record(tab, "arras")
   theirs = json.encode(web_of(3, []))
-  tab.store(:unsent, "web", theirs, is_heard: false)
+  store_text(tab, theirs, is_heard: false)
   tab.click("Undo")
-  expect tab.stored(:unsent, "web") == theirs
+  expect stored_text(tab) == theirs
 }
 
 test "a tab that couldn't save warns that its next change will replace another tab's work" {
@@ -118,7 +119,7 @@ test "whatever she does first in a tab that has missed a save, it goes by the sa
   record(tab, "arras")
   record(tab, "dolo")
   tab.click("Undo")
-  tab.store(:unsent, "web", json.encode(web_of(3, [])), is_heard: false)
+  store_web(tab, web_of(3, []), is_heard: false)
   match each("Undo", "Redo", "New meaning", "Start my own web", "File") {
     "New meaning" => record(tab, "fianza")
     "File" => expect downloaded(tab).contains("Quebec")
@@ -129,19 +130,19 @@ test "whatever she does first in a tab that has missed a save, it goes by the sa
     button => tab.click(button)
   }
 
-  expect tab.stored(:unsent, "web")?.contains("Quebec") == true
+  expect stored_text(tab)?.contains("Quebec") == true
 }
 
 test "Replace removes nothing if another tab has saved since it asked, and says why" {
   set_time_limit(2m)
   (tab, other) = (open_tab("/"), open_tab("/"))
-  tab.store(:unsent, "web", json.encode(web_of(4, [])))
+  store_web(tab, web_of(4, []))
   other.reload()
   is_backup = each(false, true)
   ask_to_replace(tab, is_backup)
   record(other, "fianza")
   tab.click("Replace")
-  expect tab.stored(:unsent, "web")?.contains("fianza") == true
+  expect stored_text(tab)?.contains("fianza") == true
   expect text_of(tab, ".toast")
     == "Nothing was replaced. Your web has been changed in another tab. ×"
 
@@ -189,12 +190,11 @@ test "no yes undoes what another tab saved while the question showed, though no 
   set_time_limit(5m)
   asked_about = json.encode(with_aside(web_of(3, [(0, :equal, 1), (0, :broader, 2)]), [1]))
     .replace("Book 1", "Book 0")
-  tab = open_tab("/")
-  tab.store(:unsent, "web", asked_about)
+  tab = open_text(asked_about)
   yes = ask(tab, each(Question.all))
   theirs = asked_about.replace("Reason 1", "Their reason")
-  tab.store(:unsent, "web", theirs, is_heard: each(true, false))
+  store_text(tab, theirs, is_heard: each(true, false))
   tab.click(yes)
-  expect tab.stored(:unsent, "web") == theirs
+  expect stored_text(tab) == theirs
   expect tab.has_text(css("body"), "changed in another tab")
 }

@@ -1,4 +1,36 @@
-import test_tabs { BrowserTab, css }
+import json
+import test_tabs { BrowserTab, css, open_tab }
+import ./web { Web }
+
+// This isn't taken from the page, since a change there would lose every web that has been saved.
+const web_key = "web"
+
+// Saves as another tab would. A tab that the browser has frozen doesn't hear of that.
+pub fn store_text(tab: BrowserTab, text: Str, is_heard: Bool = true) {
+  tab.store(:unsent, web_key, text, is_heard: is_heard)
+}
+
+pub fn store_web(tab: BrowserTab, web: Web, is_heard: Bool = true) {
+  store_text(tab, json.encode(web), is_heard: is_heard)
+}
+
+pub fn stored_text(tab: BrowserTab) -> Text? { tab.stored(:unsent, web_key) }
+
+pub fn open_web(web: Web, browser: Str = "tab") -> BrowserTab {
+  tab = open_tab("/", browser: browser)
+  store_web(tab, web)
+  tab
+}
+
+// A tab that has found this text saved as it loaded, and has no other web to fall back on.
+pub fn open_text(text: Str) -> BrowserTab {
+  tab = open_tab("/")
+  store_text(tab, text)
+  tab.reload()
+  tab
+}
+
+pub fn open_screen(tab: BrowserTab, label: Str) { tab.click(css("[role=tab]", showing: label)) }
 
 pub fn hop_to(tab: BrowserTab, name: Str) { tab.click(css(".choice .term", text: name)) }
 
@@ -15,8 +47,6 @@ pub fn compare(tab: BrowserTab, first: Str, last: Str) {
   pick(tab, "First term", first)
   pick(tab, "Last term", last)
 }
-
-pub fn open_contradictions(tab: BrowserTab) { tab.click(css("[role=tab]:last-child")) }
 
 pub fn save_meaning(tab: BrowserTab, term: Str, country: Str) {
   tab.type("Term", term)
@@ -50,8 +80,6 @@ pub fn open_backup(tab: BrowserTab, contents: Str) {
   tab.click("File")
   tab.type(css("input[type=file]"), "web.json")
 }
-
-pub fn open_screen(tab: BrowserTab, label: Str) { tab.click(css("[role=tab]", text: label)) }
 
 // Opens a link's form from the Links screen.
 pub fn edit_link(tab: BrowserTab, statement: Str) {

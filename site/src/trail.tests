@@ -1,7 +1,6 @@
-import json
 import test_tabs { BrowserTab, css, open_tab }
 import ./helpers { web_of, with_aside }
-import ./page_helpers { compare, hop_to, open_contradictions, pick, stops, text_of }
+import ./page_helpers { compare, hop_to, open_screen, open_web, pick, stops, text_of }
 import ./path_model { tangle }
 import ./sample { sample_web }
 import ./web { SeenLink, Web }
@@ -71,8 +70,7 @@ test "choosing two terms goes the long way round a disputed link" {
     (0, :narrower, 1), (1, :equal, 4), (1, :narrower, 4), (0, :equal, 2), (2, :equal, 3),
     (3, :narrower, 4),
   ])
-  tab = open_tab("/")
-  tab.store(:unsent, "web", json.encode(web))
+  tab = open_web(web)
   compare(tab, "t0", "t4")
   expect text_of(tab, ".effect cite") == "Book 3 | Book 4 | Book 5"
   expect text_of(tab, ".headline") == "This chain supports a translation with a note"
@@ -112,20 +110,12 @@ test "typing in a picker replaces the term that it showed" {
 }
 
 test "support is marked as ending at a disputed hop, though a later one would end it too" {
-  tab = open_tab("/")
-  web = web_of(3, [(0, :narrower, 1), (1, :broader, 2), (0, :distinct, 1)])
-  tab.store(:unsent, "web", json.encode(web))
+  tab = open_web(web_of(3, [(0, :narrower, 1), (1, :broader, 2), (0, :distinct, 1)]))
   tab.click(css(".choice", showing: "Book 0"))
   tab.click(css(".choice", showing: "Book 1"))
   expect tab.count(css(".break")) == 1
   expect tab.count(css(".steps > li:nth-child(2) .break")) == 1
   expect tab.has_text(css(".break"), "Your sources disagree")
-}
-
-fn open_web(web: Web, browser: Str = "tab") -> BrowserTab {
-  tab = open_tab("/", browser: browser)
-  tab.store(:unsent, "web", json.encode(web))
-  tab
 }
 
 fn conclusions(tab: BrowserTab) -> List<Text> {
@@ -136,7 +126,7 @@ fn conclusions(tab: BrowserTab) -> List<Text> {
   ]
   on_trail = parts.map(part => text_of(tab, part))
   lines = "{tab.count(css(".line"))} lines, {tab.count(css(".line.disputed"))} disputed"
-  open_contradictions(tab)
+  open_screen(tab, "Contradictions")
   on_trail + [lines, text_of(tab, ".dispute")]
 }
 

@@ -1,8 +1,7 @@
-import json
 import test_tabs { css, open_tab }
 import ../helpers { all_equal, knot, knots, web_of, web_sourced, with_aside }
 import ../page_helpers {
-  compare, edit_link, give_reason, open_contradictions, open_screen, set_aside, text_of,
+  compare, edit_link, give_reason, link, open_screen, open_web, set_aside, store_web, text_of,
 }
 import ../web { Web }
 
@@ -10,7 +9,7 @@ with test_tabs
 
 test "the sample's contradiction is shown with the links and sources on each side" {
   tab = open_tab("/")
-  open_contradictions(tab)
+  open_screen(tab, "Contradictions")
   expect text_of(tab, "[role=tab] .tag") == "1" and tab.count(css(".doubts")) == 0
   expect text_of(tab, ".dispute h3") == "One link says: equal | These together say: overlapping"
   expect tab.texts(css(".statement")) == [
@@ -35,9 +34,8 @@ test "the screen opens with the links that are in several contradictions, and th
     (2, :equal, 3), (2, :distinct, 3), (2, :distinct, 3), (0, :equal, 1), (0, :distinct, 1),
     (0, :distinct, 1), (1, :distinct, 0),
   ])
-  tab = open_tab("/")
-  tab.store(:unsent, "web", json.encode(web))
-  open_contradictions(tab)
+  tab = open_web(web)
+  open_screen(tab, "Contradictions")
   expect tab.count(css(".dispute")) == 5
   expect text_of(tab, ".doubts:first-child :is(.term, cite, .tag)")
     == "t0 (Quebec) | t1 (Quebec) | Book 3 | in 3 contradictions | "
@@ -49,16 +47,16 @@ test "the screen doesn't say that her sources agree while any link is aside" {
   overruled = "notaire (France) overlaps notary public (United States)"
   tab = open_tab("/")
   set_aside(tab, overruled, "Out of date on “notario” (Spain).")
-  open_contradictions(tab)
+  open_screen(tab, "Contradictions")
   expect text_of(tab, ".empty h2") == "The links in force agree"
 
   edit_link(tab, overruled)
   tab.click("Delete")
-  open_contradictions(tab)
+  open_screen(tab, "Contradictions")
   expect text_of(tab, ".empty h2") == "Your sources agree"
 
   set_aside(tab, "robo (Mexico) is equal to vol (France)", "It contradicts nothing")
-  open_contradictions(tab)
+  open_screen(tab, "Contradictions")
   expect text_of(tab, ".empty h2") == "The links in force agree"
 }
 
@@ -73,9 +71,8 @@ fn one_term_in_27_countries() -> Web {
 
 test "one wrong link among 351 comes first, and is all that a note lists once it's aside" {
   set_time_limit(2m)
-  tab = open_tab("/")
-  tab.store(:unsent, "web", json.encode(one_term_in_27_countries()))
-  open_contradictions(tab)
+  tab = open_web(one_term_in_27_countries())
+  open_screen(tab, "Contradictions")
   first = ".doubts li:first-child"
   expect tab.count(css(".doubts li")) <= 5
   expect text_of(tab, "{first} :is(cite, .tag)")
@@ -95,11 +92,10 @@ test "one wrong link among 351 comes first, and is all that a note lists once it
 
 test "one wrong link beside 20 equal meanings gives two contradictions, and none once it's aside" {
   set_time_limit(2m)
-  tab = open_tab("/")
-  tab.store(:unsent, "web", json.encode(web_of(26, all_equal(20) + knot(0, 1, 20)[..8])))
-  page_helpers.link(tab, "t22", "narrower", "t23", source: "Leaflet")
+  tab = open_web(web_of(26, all_equal(20) + knot(0, 1, 20)[..8]))
+  link(tab, "t22", "narrower", "t23", source: "Leaflet")
   tab.reload()
-  open_contradictions(tab)
+  open_screen(tab, "Contradictions")
   expect tab.texts(css(".dispute cite")) == [
     "Leaflet", "Book 197", "Book 196", "Book 195", "Book 192", "Book 193", "Leaflet", "Book 194",
   ]
@@ -114,8 +110,7 @@ test "one wrong link beside 20 equal meanings gives two contradictions, and none
 
 test "when the search stops, the page says so, and vouches only through the links that it checked" {
   set_time_limit(5m)
-  tab = open_tab("/")
-  tab.store(:unsent, "web", json.encode(web_of(82, knots(10) + [(80, :equal, 81)])))
+  tab = open_web(web_of(82, knots(10) + [(80, :equal, 81)]))
   expect tab.has_text(css(".unchecked"), "The search for contradictions stopped at its limit")
   compare(tab, "t10", "t11")
   expect text_of(tab, ".headline") == "This chain rests on a link that hasn’t been checked"
@@ -136,7 +131,7 @@ test "when the search stops, the page says so, and vouches only through the link
   open_screen(tab, "Links")
   expect tab.is_visible(css("td .tag", text: "unchecked"))
 
-  page_helpers.link(tab, "t10", "equal", "t11")
+  link(tab, "t10", "equal", "t11")
   expect text_of(tab, ".toast")
     == "Saved the link, but it couldn’t be checked against the others. ×"
 }
@@ -145,7 +140,7 @@ test "when the search for links not followed stops, the note lists all that are 
   set_time_limit(5m)
   tab = open_tab("/")
   wrong = List.filled_by(15, i => 9 * Int(i) + 8)
-  tab.store(:unsent, "web", json.encode(with_aside(web_of(120, knots(15)), wrong)))
+  store_web(tab, with_aside(web_of(120, knots(15)), wrong))
   compare(tab, "t28", "t29")
   expect tab.has_text(css(".opening"), "are equivalent")
   expect tab.has_text(css(".overruled"), "stopped at its limit")

@@ -1,7 +1,5 @@
 import test_tabs { css, open_tab }
-import ../page_helpers {
-  compare, hop_to, link, open_contradictions, pick, save_meaning, stops, text_of,
-}
+import ../page_helpers { compare, hop_to, link, open_screen, pick, save_meaning, stops, text_of }
 
 with test_tabs
 
@@ -50,7 +48,7 @@ test "a link that conflicts with a chain is flagged as it's saved" {
 
 test "correcting or deleting a link settles a contradiction" {
   tab = open_tab("/")
-  open_contradictions(tab)
+  open_screen(tab, "Contradictions")
   tab.click("Edit: notario (Spain) is equal to notary public (United States)")
   expect tab.is_checked("equal")
   if each(true, false) {
@@ -119,7 +117,7 @@ test "whatever she types over either end of a link, it's saved only with what sh
 
   pick(tab, field, "robo argentina")
   tab.click("Save")
-  tab.click(css("[role=tab]", text: "Links"))
+  open_screen(tab, "Links")
   expect tab.has_text(css("tbody tr", showing: "My reading"), "robo (Argentina)")
 }
 

@@ -1,19 +1,13 @@
-import json
-import test_tabs { BrowserTab, css, open_tab }
+import test_tabs { css, open_tab }
 import ../helpers { with_aside }
-import ../page_helpers { text_of }
+import ../page_helpers { open_screen, open_web, store_web, text_of }
 import ../sample { sample_web }
 
 with test_tabs
 
-fn open_links() -> BrowserTab {
-  tab = open_tab("/")
-  tab.click(css("[role=tab]", text: "Links"))
-  tab
-}
-
 test "links are listed as they were recorded, and the disputed ones are marked" {
-  tab = open_links()
+  tab = open_tab("/")
+  open_screen(tab, "Links")
   expect tab.count(css("tbody button")) == 15 and tab.count(css("tbody .tag")) == 3
   tab.click("Edit: notario (Spain) is equal to notary public (United States)")
   tab.click("Delete")
@@ -25,7 +19,9 @@ test "links are listed as they were recorded, and the disputed ones are marked" 
 }
 
 test "two tabs that change and delete links at the same time touch only those links" {
-  (tab, other) = (open_links(), open_links())
+  (tab, other) = (open_tab("/"), open_tab("/"))
+  open_screen(tab, "Links")
+  open_screen(other, "Links")
   before = tab.texts(css("tbody tr"))
   tab.click("Edit: notario (Spain) is equal to notary public (United States)")
   other.click("Edit: robo con fuerza (Spain) overlaps burglary (England and Wales)")
@@ -40,7 +36,9 @@ test "two tabs that change and delete links at the same time touch only those li
 }
 
 test "saving a link that another tab has deleted doesn't revive it" {
-  (tab, other) = (open_links(), open_links())
+  (tab, other) = (open_tab("/"), open_tab("/"))
+  open_screen(tab, "Links")
+  open_screen(other, "Links")
   tab.click("Edit: notario (Spain) is equal to notary public (United States)")
   other.click("Edit: notario (Spain) is equal to notary public (United States)")
   other.click("Delete")
@@ -50,7 +48,9 @@ test "saving a link that another tab has deleted doesn't revive it" {
 }
 
 test "a link's form that was left open doesn't undo or delete another tab's correction" {
-  (tab, other) = (open_links(), open_links())
+  (tab, other) = (open_tab("/"), open_tab("/"))
+  open_screen(tab, "Links")
+  open_screen(other, "Links")
   tab.click("Edit: notario (Spain) is equal to notary public (United States)")
   other.click("Edit: notario (Spain) is equal to notary public (United States)")
   other.click("overlapping")
@@ -62,8 +62,9 @@ test "a link's form that was left open doesn't undo or delete another tab's corr
 }
 
 test "links that are aside are marked, with their reasons, and can be shown alone" {
-  tab = open_links()
-  tab.store(:unsent, "web", json.encode(with_aside(sample_web(), [2, 14])))
+  tab = open_tab("/")
+  open_screen(tab, "Links")
+  store_web(tab, with_aside(sample_web(), [2, 14]))
   expect tab.count(css("tbody button")) == 15
   expect text_of(tab, "tbody .tag") == "set aside | set aside"
 
@@ -74,9 +75,8 @@ test "links that are aside are marked, with their reasons, and can be shown alon
 }
 
 test "a meaning's links are counted with those that are aside" {
-  tab = open_links()
-  tab.store(:unsent, "web", json.encode(with_aside(sample_web(), [2])))
-  tab.click(css("[role=tab]", text: "Meanings"))
+  tab = open_web(with_aside(sample_web(), [2]))
+  open_screen(tab, "Meanings")
   tab.type(css("input[type=search]"), "dishonestly")
   expect text_of(tab, "tbody td:nth-child(5)") == "3"
 }

@@ -1,8 +1,7 @@
-import json
 import test_tabs { BoundingBox, css, open_tab }
 import ../helpers { web_named }
 import ../link { Filled }
-import ../page_helpers { stops, text_of }
+import ../page_helpers { open_web, stops, store_web, text_of }
 import ../web { Web }
 
 with test_tabs
@@ -56,7 +55,7 @@ test "a card shows a long term whole, inside it and above its country" {
   web = web_named(long_names, List.filled_by(long_names.size - 1, i => (0, :distinct, i + 1)))
   tab = open_tab("/")
   tab.resize(each(1280, 360), 740)
-  tab.store(:unsent, "web", json.encode(web))
+  store_web(tab, web)
   expect tab.texts(css(".word")) == long_names.map(name => "{name.0}")
   (words, countries) = (tab.bounding_boxes(css(".word")), tab.bounding_boxes(css(".country")))
   for i, card in tab.bounding_boxes(css(".meaning rect")) {
@@ -80,16 +79,14 @@ test "a card cuts its country to show its sense's number" {
     ("United Kingdom of Great Britain and Northern Ireland", "United Kingdom o…"),
     ("England and Wales", "England and Wales"),
   )
-  tab = open_tab("/")
-  tab.store(:unsent, "web", json.encode(senses_in(country, 2)))
+  tab = open_web(senses_in(country, 2))
   expect tab.texts(css(".country")) == ["España", "{shown}, sense 1", "{shown}, sense 2"]
 }
 
 test "whatever the country, each card shows its own sense's number, inside it" {
   set_time_limit(2m)
   country = each("W", "法", "e\u{301}").repeat(each(8, 17, 60))
-  tab = open_tab("/")
-  tab.store(:unsent, "web", json.encode(senses_in(country, 12)))
+  tab = open_web(senses_in(country, 12))
   (places, boxes) = (tab.texts(css(".country")), tab.bounding_boxes(css(".country")))
   cards = tab.bounding_boxes(css(".meaning rect"))
   for sense in 1..=12 {

@@ -1,7 +1,10 @@
 import json
 import test_tabs { BrowserTab, css, open_tab }
 import ../helpers { web_of }
-import ../page_helpers { compare, downloaded, link, pick, save_meaning, stops, text_of }
+import ../page_helpers {
+  compare, downloaded, link, open_web, pick, save_meaning, stops, store_text, store_web,
+  stored_text, text_of,
+}
 import ../web { Web }
 
 with test_tabs
@@ -160,9 +163,9 @@ test "nothing is deleted if another tab changes the meaning or its links while s
     other.click(if change == "edit a link" { "Save" } else { "Delete" })
   }
 
-  saved = other.stored(:unsent, "web")
+  saved = stored_text(other)
   tab.click("Delete them")
-  expect tab.stored(:unsent, "web") == saved
+  expect stored_text(tab) == saved
   expect tab.has_text(css("dialog .alert"), "Nothing was deleted")
   expect tab.has_text(css("dialog .alert"), "been changed in another tab")
 }
@@ -178,15 +181,14 @@ test "another tab's change to other meanings doesn't stop a deletion, and is kep
 }
 
 test "a tab that has missed a save asks about the links that are saved" {
-  tab = open_tab("/")
-  tab.store(:unsent, "web", json.encode(web_of(3, [])))
+  tab = open_web(web_of(3, []))
   tab.click("Edit")
-  tab.store(:unsent, "web", json.encode(web_of(3, [(0, :equal, 1)])), is_heard: false)
+  store_web(tab, web_of(3, [(0, :equal, 1)]), is_heard: false)
   tab.click("Delete")
   expect tab.is_visible("Delete t0 (Quebec) and its 1 link?")
 
   theirs = json.encode(web_of(3, [(0, :equal, 2)]))
-  tab.store(:unsent, "web", theirs, is_heard: false)
+  store_text(tab, theirs, is_heard: false)
   tab.click("Delete them")
-  expect tab.stored(:unsent, "web") == theirs
+  expect stored_text(tab) == theirs
 }

@@ -1,9 +1,9 @@
 import test_tabs { css, open_tab }
-import ../page_helpers { text_of }
+import ../page_helpers { open_screen, text_of }
 
 test "meanings can be searched, deleted and set out from" with test_tabs {
   tab = open_tab("/")
-  tab.click(css("[role=tab]", text: "Meanings"))
+  open_screen(tab, "Meanings")
   expect tab.count(css("tbody .term")) == 15
   tab.type(css("input[type=search]"), "france")
   expect text_of(tab, "tbody .term") == "abus de confiance | notaire | vol"

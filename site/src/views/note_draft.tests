@@ -1,8 +1,8 @@
 import test_tabs { BrowserTab, css, open_tab }
 import ../bidi_model { as_displayed }
 import ../page_helpers {
-  ask_to_set_source_aside, compare, edit_link, give_reason, hop_to, link, open_contradictions,
-  open_screen, reasons, save_meaning, set_aside, stops, text_of,
+  ask_to_set_source_aside, compare, edit_link, give_reason, hop_to, link, open_screen, reasons,
+  save_meaning, set_aside, stops, stored_text, text_of,
 }
 
 with test_tabs
@@ -68,10 +68,10 @@ test "the note asserts nothing when just the far side of a contradiction is on t
 
 test "a remark on two other terms isn't passed off as one on the note's own" {
   tab = open_tab("/")
-  open_contradictions(tab)
+  open_screen(tab, "Contradictions")
   tab.click("Edit: notario (Spain) is equal to notary public (United States)")
   tab.click("Delete")
-  tab.click(css("[role=tab]", text: "Trail"))
+  open_screen(tab, "Trail")
   compare(tab, "notario", "notary")
   expect not tab.has_text(css("blockquote > p"), "Both are civil-law notaries.")
   expect tab.texts(css(".basis li"))[0]
@@ -271,7 +271,7 @@ test "the note is full until she chooses Short, which is remembered and changes 
   expect tab.copied()?.contains("\n2. «robo» (México) equivale a «vol» (Francia) [") == true
   tab.click("English")
   expect text_of(tab, "blockquote") == full and stops(tab) == trail and tab.is_disabled("Undo")
-  expect tab.stored(:unsent, "web") is none and tab.stored(:session, "trail") is none
+  expect stored_text(tab) is none and tab.stored(:session, "trail") is none
 }
 
 test "choosing Short, here or in another tab, leaves her web, her trail and Undo as they were" {
@@ -280,12 +280,12 @@ test "choosing Short, here or in another tab, leaves her web, her trail and Undo
   open_screen(tab, "Trail")
   compare(tab, "notario", "notary")
   compare(other, "hurto", "theft")
-  (web, trail) = (tab.stored(:unsent, "web"), tab.stored(:session, "trail"))
+  (web, trail) = (stored_text(tab), tab.stored(:session, "trail"))
   expect web is not none and trail is not none
 
   if each(true, false) { tab.click("Short") } else { other.click("Short") }
   expect choices(tab) == "English | Short" and choices(other) == "English | Short"
-  expect tab.stored(:unsent, "web") == web and tab.stored(:session, "trail") == trail
+  expect stored_text(tab) == web and tab.stored(:session, "trail") == trail
   tab.click("Undo")
   expect tab.has_text(css(".short"), "conflict") and tab.is_disabled("Undo")
   tab.click("Full")

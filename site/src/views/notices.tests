@@ -2,20 +2,13 @@ import json
 import test_tabs { BrowserTab, css, open_tab, wait }
 import ../helpers { web_of }
 import ../page_helpers {
-  ask_to_set_source_aside, downloaded, edit_link, give_reason, link, open_backup, open_screen, pick,
-  record, save_meaning, set_aside,
+  ask_to_set_source_aside, downloaded, edit_link, give_reason, link, open_backup, open_screen,
+  open_text, pick, record, save_meaning, set_aside, store_text, store_web, stored_text,
 }
 
 with test_tabs
 
 const broken = `{broken`
-
-fn open_with(saved: Str) -> BrowserTab {
-  tab = open_tab("/")
-  tab.store(:unsent, "web", saved)
-  tab.reload()
-  tab
-}
 
 // What each warning's download holds.
 fn offered(tab: BrowserTab) -> List<Text> {
@@ -33,7 +26,7 @@ fn mentions_sample(tab: BrowserTab) -> Bool { tab.has_text(css(".alert"), "the s
 test "a web that can't be read stays on offer, exactly as it was saved, until she dismisses it" {
   set_time_limit(2m)
   saved = each(broken, "", "\u{feff} [\"daño\",\r\n")
-  tab = open_with(saved)
+  tab = open_text(saved)
   expect offered(tab) == [saved] and mentions_sample(tab)
   record(tab, "dolo")
   expect offered(tab) == [saved] and not mentions_sample(tab)
@@ -52,7 +45,7 @@ test "a web that can't be read stays on offer, exactly as it was saved, until sh
 }
 
 test "the warning mentions the sample again when Undo brings that back" {
-  tab = open_with(broken)
+  tab = open_text(broken)
   record(tab, "dolo")
   tab.click("Undo")
   expect offered(tab) == [broken] and mentions_sample(tab)
@@ -60,7 +53,7 @@ test "the warning mentions the sample again when Undo brings that back" {
 
 test "a warning is dismissed in every tab, before or after a change, but the same harm warns anew" {
   set_time_limit(2m)
-  (tab, other) = (open_with(broken), open_tab("/"))
+  (tab, other) = (open_text(broken), open_tab("/"))
   if each(true, false) { record(tab, "dolo") }
   expect offered(other) == [broken]
   tab.click("Dismiss this warning")
@@ -69,7 +62,7 @@ test "a warning is dismissed in every tab, before or after a change, but the sam
   tab.reload()
   expect offered(tab) == []
 
-  tab.store(:unsent, "web", broken)
+  store_text(tab, broken)
   expect offered(tab) == [broken]
 }
 
@@ -77,11 +70,11 @@ test "a second web that can't be read doesn't push out one that an earlier visit
   set_time_limit(2m)
   tab = open_tab("/")
   tab.store(:unsent, "web.unread", "first")
-  tab.store(:unsent, "web", "second")
+  store_text(tab, "second")
   tab.reload()
   expect offered(tab) == ["first", "second"]
   record(tab, "dolo")
-  tab.store(:unsent, "web", "third", is_heard: false)
+  store_text(tab, "third", is_heard: false)
   record(tab, "fianza")
   tab.reload()
   expect offered(tab) == ["first", "second", "third"]
@@ -92,7 +85,7 @@ test "a second web that can't be read doesn't push out one that an earlier visit
 test "a tab that still has her web keeps it when she dismisses the warning" {
   tab = open_tab("/")
   record(tab, "dolo")
-  tab.store(:unsent, "web", broken)
+  store_text(tab, broken)
   expect offered(tab) == [broken] and not mentions_sample(tab)
   tab.click("Dismiss this warning")
   tab.reload()
@@ -101,7 +94,7 @@ test "a tab that still has her web keeps it when she dismisses the warning" {
 
 test "a full browser loses neither the text nor the offer" {
   set_time_limit(2m)
-  tab = open_with(broken)
+  tab = open_text(broken)
   tab.store(:unsent, "web.unread", "earlier")
   tab.set_storage_full(true)
   record(tab, "dolo")
@@ -111,12 +104,12 @@ test "a full browser loses neither the text nor the offer" {
 }
 
 test "dismissing a warning in a tab that has missed a save doesn't erase that save" {
-  tab = open_with(broken)
+  tab = open_text(broken)
   theirs = json.encode(web_of(3, []))
   tab.store(:unsent, "unread/1", broken, is_heard: false)
-  tab.store(:unsent, "web", theirs, is_heard: false)
+  store_text(tab, theirs, is_heard: false)
   tab.click("Dismiss this warning")
-  expect offered(tab) == [] and tab.stored(:unsent, "web") == theirs
+  expect offered(tab) == [] and stored_text(tab) == theirs
 }
 
 test "a tab that couldn't save still hears of a web that can't be read" {
@@ -124,7 +117,7 @@ test "a tab that couldn't save still hears of a web that can't be read" {
   tab.set_storage_full(true)
   record(tab, "dolo")
   tab.set_storage_full(false)
-  tab.store(:unsent, "web", broken)
+  store_text(tab, broken)
   expect offered(tab) == [broken]
 }
 
@@ -228,11 +221,11 @@ test "whatever she changes, all that she's told of it says that it wasn't saved,
   set_aside(tab, aside, "A mistake")
   open_screen(tab, "Meanings")
   wait(1m)
-  saved = tab.stored(:unsent, "web")
+  saved = stored_text(tab)
   is_full = each(true, false)
   tab.set_storage_full(is_full)
   make(tab, each(Change.all))
-  expect (tab.stored(:unsent, "web") == saved) == is_full
+  expect (stored_text(tab) == saved) == is_full
   expect tab.has_text(css("body"), "couldn’t save") == is_full
   for message in tab.texts(css(".toast")) {
     expect message.contains("couldn’t save") == is_full
@@ -250,8 +243,8 @@ test "both warnings stay in view on every screen and in every form, however far 
   tab.set_storage_full(false)
   record(other, "fianza")
   wait(1m)
-  for position in [1, 2, 4, 3] {
-    tab.click(css("[role=tab]:nth-child({position})"))
+  for screen in ["Trail", "Meanings", "Contradictions", "Links"] {
+    open_screen(tab, screen)
     tab.scroll_by(css("h1"), 0.0, 5000.0)
     expect is_in_view(tab, height, ".page", "couldn’t save")
     expect is_in_view(tab, height, ".page", "will replace its work")
@@ -288,7 +281,7 @@ test "a tab that couldn't save warns of another's work, though it missed hearing
   tab.set_storage_full(false)
   wait(1s)
   expect not tab.has_text(css(".alert"), "will replace its work")
-  tab.store(:unsent, "web", json.encode(web_of(3, [])), is_heard: false)
+  store_web(tab, web_of(3, []), is_heard: false)
   wait(500ms)
   expect tab.has_text(css(".alert"), "will replace its work")
 }

@@ -1,7 +1,7 @@
 import test_tabs { css, open_tab }
 import ../page_helpers {
-  ask_to_set_source_aside, downloaded, edit_link, give_reason, link, open_backup,
-  open_contradictions, open_screen, pick, reasons, set_aside, stops, text_of,
+  ask_to_set_source_aside, downloaded, edit_link, give_reason, link, open_backup, open_screen, pick,
+  reasons, set_aside, stops, stored_text, text_of,
 }
 
 with test_tabs
@@ -11,7 +11,7 @@ const confusion = "It confuses two professions"
 
 test "setting a link aside from a contradiction settles it, and keeps the link" {
   tab = open_tab("/")
-  open_contradictions(tab)
+  open_screen(tab, "Contradictions")
   expect tab.count(css(".dispute button", text: "Set aside")) == 3
   tab.click("Set aside: {glossary_link}")
   expect tab.is_visible("{glossary_link} [Sample agency glossary].")
@@ -96,7 +96,7 @@ test "setting aside or restoring neither saves nor loses what she has typed in t
   is_restored = each(true, false)
   if is_restored { tab.click("Restore this link") }
   expect tab.value("Who says so") == "My reading"
-  expect tab.stored(:unsent, "web")?.contains("My reading") == false
+  expect stored_text(tab)?.contains("My reading") == false
 
   tab.click("Save")
   expect tab.has_text(
@@ -145,7 +145,7 @@ test "a link isn't restored, or given another reason, once another tab has edite
 
 test "a reason that she's typing outlasts the deletion of the link's meaning in another tab" {
   (tab, other) = (open_tab("/"), open_tab("/"))
-  open_contradictions(tab)
+  open_screen(tab, "Contradictions")
   tab.click("Set aside: {glossary_link}")
   open_screen(other, "Meanings")
   other.click("Edit notario (Spain)")
@@ -227,12 +227,12 @@ test "nothing changes if another tab changes the source's links while she's aske
     }
   }
 
-  theirs = other.stored(:unsent, "web")
+  theirs = stored_text(other)
   tab.click(if is_restoring { "Restore them" } else { "Set them aside" })
   expect tab.is_visible(
     "That source’s links have been changed in another tab, so nothing was changed here."
   )
-  expect other.stored(:unsent, "web") == theirs
+  expect stored_text(other) == theirs
 }
 
 test "a source is set aside though another tab records a link by one that reads almost the same" {

@@ -1,8 +1,7 @@
-import json
 import test_tabs { css, open_tab }
 import ../helpers { web_named }
 import ../link { Filled }
-import ../page_helpers { compare, stops }
+import ../page_helpers { compare, stops, store_web }
 import ../web { Web }
 
 fn companies(first: Filled) -> Web {
@@ -22,7 +21,7 @@ test "a long term wraps inside the list of hops, whole and with its country" wit
   )
   tab = open_tab("/")
   tab.resize(each(360, 1280), 740)
-  tab.store(:unsent, "web", json.encode(companies(first)))
+  store_web(tab, companies(first))
   compare(tab, "sociedad", "company")
   expect stops(tab) == [
     "{first} (Spain)",
