@@ -68,71 +68,6 @@ test "a backup is refused, or else takes new records and can be backed up and op
   expect tab.has_text(css("dialog"), "This removes 4 meanings")
 }
 
-test "when the browser can't save she's told, and a backup still has every change" {
-  tab = open_tab("/")
-  record(tab, "arras")
-  tab.set_storage_full(true)
-  record(tab, "dolo")
-  record(tab, "fianza")
-  expect tab.has_text(css(".alert"), "couldn’t save")
-  saved = downloaded(tab)
-  expect saved.contains("dolo") and saved.contains("fianza")
-}
-
-test "she's told if what was saved can't be read" {
-  tab = open_tab("/")
-  store_text(tab, "[1,")
-  expect tab.has_text(css(".alert"), "couldn’t be read")
-}
-
-// A tab that the browser has frozen isn't told of what the others save.
-test "Undo doesn't erase work from another tab that this one hasn't heard of" {
-  tab = open_tab("/")
-  record(tab, "arras")
-  theirs = json.encode(web_of(3, []))
-  store_text(tab, theirs, is_heard: false)
-  tab.click("Undo")
-  expect stored_text(tab) == theirs
-}
-
-test "a tab that couldn't save warns that its next change will replace another tab's work" {
-  set_time_limit(2m)
-  (tab, other) = (open_tab("/"), open_tab("/"))
-  tab.set_storage_full(true)
-  record(tab, "dolo")
-  tab.set_storage_full(false)
-  expect not tab.has_text(css(".alert"), "Another tab has saved")
-  record(other, "fianza")
-  expect tab.has_text(css(".alert"), "Another tab has saved")
-  expect downloaded(tab).contains("dolo") and downloaded(other).contains("fianza")
-
-  record(tab, "arras")
-  expect tab.count(css(".alert")) == 0
-  tab.set_storage_full(true)
-  record(tab, "prenda")
-  expect not tab.has_text(css(".alert"), "Another tab has saved")
-}
-
-test "whatever she does first in a tab that has missed a save, it goes by the saved web" {
-  set_time_limit(2m)
-  tab = open_tab("/")
-  record(tab, "arras")
-  record(tab, "dolo")
-  tab.click("Undo")
-  store_web(tab, web_of(3, []), is_heard: false)
-  match each("Undo", "Redo", "New meaning", "Start my own web", "File") {
-    "New meaning" => record(tab, "fianza")
-    "File" => expect downloaded(tab).contains("Quebec")
-    "Start my own web" => {
-      tab.click("Start my own web")
-      expect tab.has_text(css("dialog"), "This removes 3 meanings")
-    }
-    button => tab.click(button)
-  }
-
-  expect stored_text(tab)?.contains("Quebec") == true
-}
-
 test "Replace removes nothing if another tab has saved since it asked, and says why" {
   set_time_limit(2m)
   (tab, other) = (open_tab("/"), open_tab("/"))

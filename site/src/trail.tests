@@ -95,20 +95,6 @@ test "nothing is said of identical spellings that she hasn't linked" {
   expect tab.count(css(".verdict")) == 0 and tab.value("Last term") == ""
 }
 
-test "a search that's abandoned leaves the chosen term showing" {
-  tab = open_tab("/")
-  tab.type("First term", "not a term")
-  tab.focus("Last term")
-  expect tab.value("First term") == "hurto (Spain)"
-}
-
-test "typing in a picker replaces the term that it showed" {
-  tab = open_tab("/")
-  tab.click("First term")
-  for key in ["v", "o", "l", "enter"] { tab.press(key) }
-  expect tab.is_visible("The trail starts at vol (France)")
-}
-
 test "support is marked as ending at a disputed hop, though a later one would end it too" {
   tab = open_web(web_of(3, [(0, :narrower, 1), (1, :broader, 2), (0, :distinct, 1)]))
   tab.click(css(".choice", showing: "Book 0"))

@@ -68,3 +68,17 @@ test "she can still pick another meaning with the arrows, or any with the pointe
   tab.press("enter")
   expect name != "hurto (Spain)" and tab.is_visible("The trail starts at {name}")
 }
+
+test "a search that's abandoned leaves the chosen term showing" {
+  tab = open_tab("/")
+  tab.type("First term", "not a term")
+  tab.focus("Last term")
+  expect tab.value("First term") == "hurto (Spain)"
+}
+
+test "typing in a picker replaces the term that it showed" {
+  tab = open_tab("/")
+  tab.click("First term")
+  for key in ["v", "o", "l", "enter"] { tab.press(key) }
+  expect tab.is_visible("The trail starts at vol (France)")
+}
