@@ -1,9 +1,9 @@
 // What she's told when the browser can't save, and when another tab saves after that.
 import test_tabs { BrowserTab, css, open_tab, wait }
-import ./helpers { web_of }
+import ./helpers { web_named, web_of }
 import ./page_helpers {
-  ask_to_set_source_aside, downloaded, edit_link, give_reason, link, open_screen, pick, record,
-  save_meaning, set_aside, store_web, stored_text,
+  ask_to_set_source_aside, downloaded, edit_link, give_reason, link, open_screen, open_web, pick,
+  record, save_meaning, set_aside, store_web, stored_text, text_of,
 }
 
 with test_tabs
@@ -17,6 +17,19 @@ test "when the browser can't save she's told, and a backup still has every chang
   expect tab.has_text(css(".alert"), "couldn’t save")
   saved = downloaded(tab)
   expect saved.contains("dolo") and saved.contains("fianza")
+}
+
+test "a link that couldn't be saved is still said to conflict, and is set against the other" {
+  tab = open_web(web_named([("A", "Spain"), ("B", "France")], [(0, :equal, 1)]))
+  tab.set_storage_full(true)
+  link(tab, "spain", "distinct", "france")
+  expect tab.is_visible(
+    "This browser couldn’t save that change, so a reload would lose it. "
+      + "Also, it conflicts with others. See Contradictions."
+  )
+  open_screen(tab, "Contradictions")
+  expect tab.count(css(".dispute")) == 1
+  expect text_of(tab, ".dispute h3") == "One link says: distinct | Another says: equal"
 }
 
 test "a tab that couldn't save warns that its next change will replace another tab's work" {

@@ -38,6 +38,14 @@ pub fn stops(tab: BrowserTab) -> List<Text> { tab.texts(css(".stop .term")) }
 
 pub fn text_of(tab: BrowserTab, selector: Str) -> Text { tab.texts(css(selector)).join(" | ") }
 
+// What each hop of the trail says of support ending there, which is empty where it doesn't.
+pub fn breaks(tab: BrowserTab) -> List<Text> {
+  List.filled_by(
+    tab.count(css(".hop")),
+    at => text_of(tab, ".steps > li:nth-child({at + 2}) .break"),
+  )
+}
+
 pub fn pick(tab: BrowserTab, field: Str, typed: Str) {
   tab.type(field, typed)
   tab.press("enter")
@@ -48,10 +56,10 @@ pub fn compare(tab: BrowserTab, first: Str, last: Str) {
   pick(tab, "Last term", last)
 }
 
-pub fn save_meaning(tab: BrowserTab, term: Str, country: Str) {
+pub fn save_meaning(tab: BrowserTab, term: Str, country: Str, source: Str = "A code") {
   tab.type("Term", term)
   tab.type("Country", country)
-  tab.type("Source", "A code")
+  tab.type("Source", source)
   tab.click("Save")
 }
 
@@ -61,12 +69,23 @@ pub fn downloaded(tab: BrowserTab) -> Text {
   tab.downloads().last()?.text() else panic("nothing was downloaded")
 }
 
-pub fn link(tab: BrowserTab, from: Str, relation: Str, to: Str, source: Str = "My reading") {
+pub fn link(
+  tab: BrowserTab,
+  from: Str,
+  relation: Str,
+  to: Str,
+  source: Str = "My reading",
+  remark: Str? = none,
+) {
   tab.click("New link")
   pick(tab, "This meaning", from)
   pick(tab, "Compared with", to)
   tab.click(relation)
   tab.type("Who says so", source)
+  if remark is some(text) {
+    tab.type("Where they differ (optional, quoted in notes)", text)
+  }
+
   tab.click("Save")
 }
 
@@ -109,4 +128,16 @@ pub fn ask_to_set_source_aside(tab: BrowserTab, statement: Str, reason: Str) {
   edit_link(tab, statement)
   tab.click("Set its whole source aside")
   give_reason(tab, reason)
+}
+
+// A tab in which she has cleared the sample, and recorded these terms and countries.
+pub fn open_own_web(named: [(Str, Str)]) -> BrowserTab {
+  tab = open_tab("/")
+  tab.click("Start my own web")
+  for (term, country) in named {
+    tab.click("New meaning")
+    save_meaning(tab, term, country)
+  }
+
+  tab
 }

@@ -1,7 +1,8 @@
 import test_tabs { css, open_tab }
 import ../helpers { all_equal, knot, knots, web_of, web_sourced, with_aside }
 import ../page_helpers {
-  compare, edit_link, give_reason, link, open_screen, open_web, set_aside, store_web, text_of,
+  breaks, compare, edit_link, give_reason, hop_to, link, open_screen, open_web, pick, set_aside,
+  stops, store_web, text_of,
 }
 import ../web { Web }
 
@@ -136,6 +137,26 @@ test "when the search stops, the page says so, and vouches only through the link
     == "Saved the link, but it couldn’t be checked against the others. ×"
 }
 
+test "the search stops at the same link each time, and a dispute outranks an unchecked hop" {
+  set_time_limit(5m)
+  tab = open_web(web_of(80, knots(10)))
+  expect text_of(tab, "[role=tab] .tag") == "20"
+  expect text_of(tab, ".unchecked")
+    .starts_with("The search for contradictions stopped at its limit, with 190 links unchecked.")
+
+  pick(tab, "First term", "t1 quebec")
+  hop_to(tab, "t0 (Quebec)")
+  hop_to(tab, "t21 (Quebec)")
+  expect stops(tab) == ["t1 (Quebec)", "t0 (Quebec)", "t21 (Quebec)"]
+  expect tab.texts(css(".effect .tag")) == ["unchecked", "disputed"]
+  expect text_of(tab, ".headline") == "This chain rests on a disputed link"
+  expect text_of(tab, ".opening")
+    == "Translator’s note: The sources that connect “t1” (Quebec) with “t21” (Quebec) conflict, "
+      + "so no correspondence is asserted."
+  expect breaks(tab)
+    == ["Support ends here. This hop hasn’t been checked against your other sources.", ""]
+}
+
 test "when the search for links not followed stops, the note lists all that are aside" {
   set_time_limit(5m)
   tab = open_tab("/")
@@ -152,5 +173,16 @@ test "when the search for links not followed stops, the note lists all that are 
     tab.click(length)
     tab.click("Copy note")
     expect tab.copied()?.contains(heading) == true
+  }
+
+  tab.click("Español")
+  spanish = "Fuentes no seguidas (todas las descartadas, pues no se completó la búsqueda de las "
+    + "discordantes):"
+  for length in ["Full", "Short"] {
+    tab.click(length)
+    tab.click("Copy note")
+    (before, some(listed)) = (tab.copied() else "").cut_text(spanish) else panic("there's no list")
+    expect before.contains("«t28» (Quebec) y «t29» (Quebec) son equivalentes")
+    expect wrong.all(at => listed.contains("[Book {at}]. Motivo: Reason {at}."))
   }
 }

@@ -1,8 +1,8 @@
 import test_tabs { BrowserTab, css, open_tab }
 import ../bidi_model { as_displayed }
 import ../page_helpers {
-  ask_to_set_source_aside, compare, edit_link, give_reason, hop_to, link, open_screen, reasons,
-  save_meaning, set_aside, stops, stored_text, text_of,
+  ask_to_set_source_aside, compare, edit_link, give_reason, hop_to, link, open_own_web, open_screen,
+  pick, reasons, save_meaning, set_aside, stops, stored_text, text_of,
 }
 
 with test_tabs
@@ -22,6 +22,38 @@ test "the copied note gives the difference, both senses and every link" {
       "Mexican robo covers takings both with and without force.\n",
       "2. “robo” (Mexico) is equal to “vol” (France) [Sample dictionary].",
     ].join("")
+}
+
+test "a Spanish note quotes a definition and a remark, and doubles no full stop" {
+  set_time_limit(2m)
+  tab = open_own_web([])
+  for (term, country, source, definition) in [
+    ("albacea", "Spain", "Código Civil, art. 892", "quien ejecuta un testamento"),
+    ("executor", "England and Wales", "Wills Act 1837.", ""),
+  ] {
+    tab.click("New meaning")
+    tab.type("What it covers (optional)", definition)
+    save_meaning(tab, term, country, source: source)
+  }
+
+  link(
+    tab,
+    "albacea",
+    "overlapping",
+    "executor",
+    source: "Tratado",
+    remark: "¿Administra la herencia?",
+  )
+  compare(tab, "albacea", "executor")
+  tab.click("Español")
+  tab.click("Copy note")
+  expect tab.copied()
+    == "N. de la T.: «albacea» (España) y «executor» (Inglaterra y Gales) solo coinciden en parte: "
+      + "cada término abarca supuestos ajenos al otro. El término «albacea» (España) se entiende "
+      + "según Código Civil, art. 892: quien ejecuta un testamento. El término «executor» "
+      + "(Inglaterra y Gales) se entiende según Wills Act 1837.\n\nFundamento:\n"
+      + "1. «albacea» (España) coincide en parte con «executor» (Inglaterra y Gales) [Tratado]. "
+      + "¿Administra la herencia?"
 }
 
 test "the note cites the route that settles the matter, in the language that she last chose" {
@@ -180,13 +212,7 @@ test "the note on a disputed trail lists nothing, though a set-aside link contra
 
 test "the note lists links that contradict its Basis only together, and none that's idle" {
   set_time_limit(2m)
-  tab = open_tab("/")
-  tab.click("Start my own web")
-  for (term, country) in [("A", "Spain"), ("B", "France"), ("C", "Ireland"), ("D", "Peru")] {
-    tab.click("New meaning")
-    save_meaning(tab, term, country)
-  }
-
+  tab = open_own_web([("A", "Spain"), ("B", "France"), ("C", "Ireland"), ("D", "Peru")])
   link(tab, "spain", "overlapping", "ireland", source: "Treatise")
   link(tab, "spain", "equal", "france", source: "Glossary")
   link(tab, "france", "equal", "ireland", source: "Glossary")
@@ -321,6 +347,27 @@ test "a short note tells robo in Spain from robo in Mexico at every mention" {
   )
 }
 
+test "an accent doesn't hide a lookalike, but does tell two terms apart in a short note" {
+  set_time_limit(2m)
+  tab = open_own_web([("daño", "Spain"), ("Daño", "Peru"), ("dano", "Portugal")])
+  pick(tab, "First term", "spain")
+  expect tab.texts(css(".lookalike > span")) == [
+    "Daño (Peru) is spelled alike, but no link joins the two directly.",
+    "dano (Portugal) is spelled alike, but no link joins the two directly.",
+  ]
+
+  link(tab, "spain", "equal", "peru", source: "Book")
+  link(tab, "peru", "narrower", "portugal", source: "Book")
+  compare(tab, "spain", "portugal")
+  tab.click("Short")
+  expect_short_note(
+    tab,
+    "Translator’s note: “daño” (Spain) is narrower than “dano” (Portugal), which also covers other "
+      + "cases. Basis: “daño” (Spain) is equal to “Daño” (Peru) [Book]; "
+      + "“Daño” (Peru) is narrower than “dano” [Book].",
+  )
+}
+
 test "a short note cites both sides of a dispute, and then owns up to the one that she overrules" {
   tab = open_tab("/")
   tab.click("Short")
@@ -346,13 +393,7 @@ test "a short note cites both sides of a dispute, and then owns up to the one th
 
 test "a short note in Spanish gives the reason for each link that wasn't followed" {
   set_time_limit(2m)
-  tab = open_tab("/")
-  tab.click("Start my own web")
-  for (term, country) in [("A", "Spain"), ("B", "France"), ("C", "Ireland")] {
-    tab.click("New meaning")
-    save_meaning(tab, term, country)
-  }
-
+  tab = open_own_web([("A", "Spain"), ("B", "France"), ("C", "Ireland")])
   link(tab, "spain", "overlapping", "ireland", source: "Treatise")
   link(tab, "spain", "equal", "france", source: "Glossary")
   link(tab, "france", "equal", "ireland", source: "Glossary")
@@ -389,13 +430,7 @@ test "on a phone, both choices and Copy note are inside the note's panel" {
 test "a short note shows Arabic terms and sources in their own places, and is copied so" {
   set_time_limit(2m)
   (theft, fraud, source) = ("سرقة", "نصب", "القاموس القانوني")
-  tab = open_tab("/")
-  tab.click("Start my own web")
-  for (term, country) in [("hurto", "Spain"), (theft, "Morocco"), (fraud, "Morocco")] {
-    tab.click("New meaning")
-    save_meaning(tab, term, country)
-  }
-
+  tab = open_own_web([("hurto", "Spain"), (theft, "Morocco"), (fraud, "Morocco")])
   link(tab, "hurto", "narrower", theft, source: source)
   link(tab, fraud, "distinct", "hurto", source: source)
   compare(tab, theft, fraud)

@@ -1,4 +1,4 @@
-import test_tabs { css, open_tab }
+import test_tabs { css, open_tab, wait }
 import ../page_helpers {
   ask_to_set_source_aside, downloaded, edit_link, give_reason, link, open_backup, open_screen, pick,
   reasons, set_aside, stops, stored_text, text_of,
@@ -47,6 +47,21 @@ test "setting aside, changing the reason and restoring are each one step for Und
   expect reasons(tab) == ["set aside Checking"]
   tab.click("Undo")
   expect reasons(tab) == [] and tab.is_disabled("Undo")
+}
+
+test "setting a link aside, changing its reason and deleting it are each announced" {
+  tab = open_tab("/")
+  set_aside(tab, glossary_link, "Checking")
+  expect text_of(tab, ".toast") == "Set the link aside. ×"
+  wait(1m)
+  edit_link(tab, glossary_link)
+  tab.click("Change the reason")
+  give_reason(tab, confusion)
+  expect text_of(tab, ".toast") == "Saved the reason. ×"
+  wait(1m)
+  edit_link(tab, glossary_link)
+  tab.click("Delete")
+  expect text_of(tab, ".toast") == "Deleted the link. You can undo this. ×"
 }
 
 test "the trail ends before a link that's set aside, though nothing disputed it" {
@@ -171,7 +186,9 @@ test "a whole source is set aside and restored in one step each, and earlier rea
 
   ask_to_set_source_aside(tab, theft_link, "Old edition")
   expect tab.is_visible("Set aside 7 links by “Sample handbook”?")
+  expect tab.has_text(css("body"), "Any that are already aside keep their own reasons")
   tab.click("Set them aside")
+  expect tab.is_visible("Set 7 links aside.")
   expect reasons(tab).sorted()
     == ["set aside Checking"] + List<Text>.filled(7, "set aside Old edition")
   expect tab.has_text(css("tbody tr", showing: "lawfully"), "Checking")
@@ -180,7 +197,9 @@ test "a whole source is set aside and restored in one step each, and earlier rea
   expect not tab.is_visible("Set its whole source aside")
   tab.click("Restore its whole source")
   expect tab.is_visible("Restore 8 links by “Sample handbook”?")
+  expect tab.is_visible("Your reasons for setting them aside won’t be kept.")
   tab.click("Restore them")
+  expect tab.is_visible("Restored 8 links.")
   expect tab.count(css("dialog[open]")) == 0 and downloaded(tab) == before
 
   tab.click("Undo")
