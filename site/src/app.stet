@@ -62,8 +62,8 @@ view ScreenTabs() {
   >
     view label(screen) {
       {screen.label}
-      if screen == :contradictions and not notebook.contradictions.is_empty() {
-        " " <span class="tag" data-tone="danger">{notebook.contradictions.size}</span>
+      if screen == :contradictions and not notebook.audit.contradictions.is_empty() {
+        " " <span class="tag" data-tone="danger">{notebook.audit.contradictions.size}</span>
       }
     }
   </tabs.Tabs>

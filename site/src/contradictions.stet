@@ -35,13 +35,41 @@ spec fn is_real(found: Contradiction, links: Links) -> Bool {
     and not found.against.possible.has(link.relation)
 }
 
-// What the search has made of a web's links. The unchecked are those that it stopped short of,
-// which may be in an impossible loop for all that's known.
-pub data Audit { contradictions: List<Contradiction> = [], unchecked: Set<LinkId> = Set() }
+// Whether anything may be vouched for through a link, or through a chain. An unchecked link is one
+// that the search stopped short of, which may be in an impossible loop for all that's known.
+pub table Standing | tone: Literal {
+  cleared          | "success"
+  disputed         | "danger"
+  unchecked        | "warning"
+}
+
+// What the search has made of a web's links.
+pub type Audit {
+  pub readonly contradictions: List<Contradiction>,
+  disputed: Set<LinkId>,
+  pub readonly unchecked: Set<LinkId>,
+}
+  claim every id: LinkId { @disputed.has(id) == is_disputed(id, @contradictions) }
 
 // Whether the search has passed every link of the route.
 pub spec fn Audit.clears(self, route: Chain) -> Bool {
   is_undisputed(route, @contradictions) and every hop in route.hops { not @unchecked.has(hop.link) }
+}
+
+pub fn Audit.standing_of(self, id: LinkId) -> Standing {
+  claim (result == :disputed) == is_disputed(id, @contradictions)
+  claim (result == :cleared) == not (is_disputed(id, @contradictions) or @unchecked.has(id))
+
+  if @disputed.has(id) { :disputed } else if @unchecked.has(id) { :unchecked } else { :cleared }
+}
+
+// A chain stands as its worst link does, and a dispute is worse than an unchecked link.
+pub fn Audit.standing_along(self, chain: Chain) -> Standing {
+  claim (result == :disputed) == not is_undisputed(chain, @contradictions)
+  claim (result == :cleared) == @clears(chain)
+
+  if chain.hops.any(hop => @disputed.has(hop.link)) { return :disputed }
+  if chain.hops.any(hop => @unchecked.has(hop.link)) { :unchecked } else { :cleared }
 }
 
 // The links that nothing may be vouched for through.
@@ -50,7 +78,7 @@ pub fn Audit.uncleared(self) -> Set<LinkId> {
     result.has(id) == (is_disputed(id, @contradictions) or @unchecked.has(id))
   }
 
-  Set.of(disputed_links(@contradictions).keys() + @unchecked.keys())
+  Set.of(@disputed.keys() + @unchecked.keys())
 }
 
 // Every link in an impossible loop is contradicted by the rest of it. A loop is reported once, from
@@ -88,7 +116,7 @@ pub fn find_contradictions(network: Network, limits: Limits = Limits {}) -> Audi
     disputed = disputed_links(contradictions)
   }
 
-  Audit { contradictions, unchecked }
+  Audit { contradictions, disputed, unchecked }
 }
 
 // Whether the hop follows its link in the direction that she recorded it.

@@ -141,12 +141,10 @@ pub fn restore_source(source: Text) -> Bool {
 }
 
 fn report_on(link: LinkId, done: Str) {
-  if notebook.disputed.has(link) {
-    announce(done, caveat: "it conflicts with others. See Contradictions")
-  } else if notebook.unchecked.has(link) {
-    announce(done, caveat: "it couldn’t be checked against the others")
-  } else {
-    announce(done, kind: :success)
+  match notebook.audit.standing_of(link) {
+    :cleared => announce(done, kind: :success)
+    :disputed => announce(done, caveat: "it conflicts with others. See Contradictions")
+    :unchecked => announce(done, caveat: "it couldn’t be checked against the others")
   }
 }
 

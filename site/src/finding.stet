@@ -1,15 +1,14 @@
 // All that the web has to say about a trail's first and last meanings.
 import ./chain { Chain, doubt_remains, either_direction_allows_equal }
-import ./contradictions { Audit, Contradiction, is_undisputed }
+import ./contradictions { Audit, Contradiction, Standing, is_undisputed }
 import ./relation { Possible }
 import ./routes { Network, allowed_by }
 
 pub type Finding {
   pub readonly trail: Chain,
+  pub readonly standing: Standing,
   // The contradictions that the trail's links are part of.
   pub readonly disputes: List<Contradiction>,
-  // Whether the search for contradictions stopped short of any of them.
-  pub readonly is_unchecked: Bool,
   // Checked and undisputed routes that rule out more than the trail does.
   pub readonly other_routes: List<Chain>,
 }
@@ -17,7 +16,8 @@ pub type Finding {
   claim every route in @other_routes {
     @trail.possible.intersect(route.possible) != @trail.possible
   }
-  claim (@disputes.is_empty() and not @is_unchecked) or @other_routes.is_empty()
+  claim (@standing == :disputed) == not @disputes.is_empty()
+  claim @standing == :cleared or @other_routes.is_empty()
 
 pub fn Finding.new(trail: Chain, network: Network, audit: Audit) -> Finding {
   claim result.trail == trail
@@ -29,20 +29,19 @@ pub fn Finding.new(trail: Chain, network: Network, audit: Audit) -> Finding {
   }
 
   claim result.disputes.is_empty() == is_undisputed(trail, audit.contradictions)
-  claim result.is_unchecked == any hop in trail.hops { audit.unchecked.has(hop.link) }
+  claim (result.standing == :cleared) == audit.clears(trail)
 
   walked = trail.link_ids()
   disputes = audit.contradictions.filter(found => found.link_ids().any(id => walked.has(id)))
-  is_unchecked = trail.hops.any(hop => audit.unchecked.has(hop.link))
 
   // Anything at all would follow from a contradiction, so nothing is built on a trail that may be
   // in one.
-  alone = Finding { trail, disputes, is_unchecked, other_routes: [] }
+  alone = Finding { trail, standing: audit.standing_along(trail), disputes, other_routes: [] }
   if not alone.is_cleared() { return alone }
   Finding { ..alone, other_routes: network.better_routes(trail, audit.uncleared()) }
 }
 
-pub fn Finding.is_cleared(self) -> Bool { @disputes.is_empty() and not @is_unchecked }
+pub fn Finding.is_cleared(self) -> Bool { @standing == :cleared }
 
 pub fn Finding.possible(self) -> Possible {
   // So once equal is ruled out, at least one term is known to cover cases that the other doesn't.

@@ -44,7 +44,7 @@ pub fn stance_on(finding: Finding) -> Stance {
 
   // Nor does it hold back what's known.
   claim (result == :disputed) == not finding.disputes.is_empty()
-  claim (result == :unchecked) == (finding.disputes.is_empty() and finding.is_unchecked)
+  claim (result == :unchecked) == (finding.standing == :unchecked)
   claim if finding.is_cleared() and finding.possible().settled() is some(relation) {
     result == :established(relation)
   }
@@ -61,8 +61,8 @@ pub fn stance_on(finding: Finding) -> Stance {
       and shares_cases == not finding.possible().has(:distinct)
   }
 
-  if not finding.disputes.is_empty() { return :disputed }
-  if finding.is_unchecked { return :unchecked }
+  if finding.standing == :disputed { return :disputed }
+  if finding.standing == :unchecked { return :unchecked }
   possible = finding.possible()
   if possible.settled() is some(relation) { return :established(relation) }
   shares_cases = not possible.has(:distinct)

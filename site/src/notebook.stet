@@ -1,7 +1,7 @@
 // The translator's web as the browser keeps it, and what's worked out from it.
 import storage
 import extra/undo { History }
-import ./contradictions { disputed_links, find_contradictions }
+import ./contradictions { find_contradictions }
 import ./link { MeaningId }
 import ./names { Name, names_in }
 import ./routes { Network }
@@ -36,9 +36,6 @@ pub live has_save_failed = @store.has_failed
 pub live names = names_in(@web)
 pub live network = Network(@web.links_in_force())
 pub live audit = find_contradictions(@network)
-pub live contradictions = @audit.contradictions
-pub live disputed = disputed_links(@contradictions)
-pub live unchecked = @audit.unchecked
 pub live can_undo = @history.can_undo()
 pub live can_redo = @history.can_redo()
 

@@ -81,7 +81,7 @@ proof fn what_is_given_up_will_do(listed: [LinkId], loops: [Chain], basis: [Link
     any id in basis { rules_out(chain, id, links) }
   }
 
-  require every id in basis { is_cleared(id, loops, links) }
+  require every id in basis { has_no_loop_left(id, loops, links) }
   claim is_enough(listed, basis, links) and has_nothing_idle(listed, basis, links)
 }
 
@@ -103,7 +103,7 @@ fn impossible_loops(
   }
 
   claim if succeeds {
-    every id in basis { is_cleared(id, result, whole.links) }
+    every id in basis { has_no_loop_left(id, result, whole.links) }
   }
 
   var loops = List<Chain>(), rest = copy whole
@@ -113,7 +113,7 @@ fn impossible_loops(
       any other in basis { rules_out(chain, other, whole.links) }
     }
 
-    invariant every done in basis[..at] { is_cleared(done, loops, whole.links) }
+    invariant every done in basis[..at] { has_no_loop_left(done, loops, whole.links) }
 
     link = whole.links[id]
     doubted = Hop { link: id, from: link.from, relation: link.relation, to: link.to }
@@ -123,7 +123,7 @@ fn impossible_loops(
         any other in basis { rules_out(chain, other, whole.links) }
       }
 
-      invariant every done in basis[..at] { is_cleared(done, loops, whole.links) }
+      invariant every done in basis[..at] { has_no_loop_left(done, loops, whole.links) }
 
       if not against.hops.any(hop => aside.has(hop.link)) { panic("the basis is disputed") }
       give_up(edit rest, [against])
@@ -136,7 +136,8 @@ fn impossible_loops(
   loops
 }
 
-spec fn is_cleared(id: LinkId, loops: [Chain], links: Links) -> Bool {
+// Whether every impossible loop through this link has lost a link that was given up.
+spec fn has_no_loop_left(id: LinkId, loops: [Chain], links: Links) -> Bool {
   every chain: Chain {
     if rules_out(chain, id, links) {
       any hop in chain.hops { is_given_up(hop.link, loops, links) }

@@ -58,16 +58,17 @@ test "no undisputed path says more than the best route, or gives support that it
 ) {
   facts = facts_from(drawn)
   network = Network(links_of(facts))
-  disputed = disputed_links(find_contradictions(network).contradictions)
+  audit = find_contradictions(network)
+  disputed = disputed_links(audit.contradictions)
   for end in 1..meaning_count {
     for path in paths(facts, 0, end) {
       if path.any(id => disputed.has(LinkId(id))) { continue }
       left = relations_left(facts_at(facts, path), 0, end)
       best = network.best_route(MeaningId(0), MeaningId(end), disputed) else panic("no route")
       expect best.possible.list().size <= left.size
-      if left.size < 5 { expect judge(best, disputed, Set()) != :disputed }
+      if left.size < 5 { expect judge(best, audit) != :disputed }
       if left.size == 1 {
-        expect judge(best, disputed, Set()).allows_translation == (left[0] != :distinct)
+        expect judge(best, audit).allows_translation == (left[0] != :distinct)
       }
     }
   }

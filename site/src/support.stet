@@ -1,6 +1,6 @@
 // Whether what's known about two meanings supports translating one by the other.
 import ./chain { Chain, one_direction_settles }
-import ./link { LinkId }
+import ./contradictions { Audit, is_undisputed }
 import ./relation { Possible, Relation }
 
 pub table Support | allows_translation: Bool | label: Str        | tone: Literal {
@@ -35,45 +35,37 @@ pub fn support_of(possible: Possible) -> Support {
 }
 
 // Whatever a chain seems to show, it's no support while one of its links is disputed or unchecked.
-pub fn judge(chain: Chain, disputed: Set<LinkId>, unchecked: Set<LinkId>) -> Support {
-  spec is_undisputed = every hop in chain.hops { not disputed.has(hop.link) }
-  spec is_checked = every hop in chain.hops { not unchecked.has(hop.link) }
-  claim if not is_undisputed {
+pub fn judge(chain: Chain, audit: Audit) -> Support {
+  claim if not is_undisputed(chain, audit.contradictions) {
     result == :disputed
-  } else if is_checked {
+  } else if audit.clears(chain) {
     result == support_of(chain.possible)
   } else {
     result == :unchecked
   }
 
   claim result.allows_translation
-    == (is_undisputed
-      and is_checked
-      and chain.possible.settled() is some(known)
-      and known != :distinct)
+    == (audit.clears(chain) and chain.possible.settled() is some(known) and known != :distinct)
 
-  if chain.hops.any(hop => disputed.has(hop.link)) { return :disputed }
-  if chain.hops.any(hop => unchecked.has(hop.link)) { return :unchecked }
-  support_of(chain.possible)
+  match audit.standing_along(chain) {
+    :cleared => support_of(chain.possible)
+    :disputed => :disputed
+    :unchecked => :unchecked
+  }
 }
 
 // She isn't warned off a sound chain: one whose hops only keep or widen the meaning, or only keep
 // or narrow it, supports a translation unless one of its own links is disputed or unchecked.
-pub proof fn a_chain_in_one_direction_is_accepted(
-  chain: Chain,
-  direction: Relation,
-  disputed: Set<LinkId>,
-  unchecked: Set<LinkId>,
-) {
+pub proof fn a_chain_in_one_direction_is_accepted(chain: Chain, direction: Relation, audit: Audit) {
   require direction is :broader | :narrower
   require every hop in chain.hops { hop.relation == :equal or hop.relation == direction }
-  require every hop in chain.hops { not disputed.has(hop.link) and not unchecked.has(hop.link) }
-  claim judge(chain, disputed, unchecked).allows_translation
+  require audit.clears(chain)
+  claim judge(chain, audit).allows_translation
 
   one_direction_settles(chain.hops, direction)
 }
 
 // The position of the hop at which the chain stopped supporting a translation.
-pub fn breaking_hop(chain: Chain, disputed: Set<LinkId>, unchecked: Set<LinkId>) -> Size? {
-  chain.stages().find_where(stage => not judge(stage, disputed, unchecked).allows_translation)
+pub fn breaking_hop(chain: Chain, audit: Audit) -> Size? {
+  chain.stages().find_where(stage => not judge(stage, audit).allows_translation)
 }

@@ -1,6 +1,7 @@
 // The sentences in which the page reports what's known.
 import ./chain { Chain }
-import ./link { Hop, LinkId }
+import ./contradictions { Audit }
+import ./link { Hop }
 import ./names { Names }
 import ./relation { Possible }
 import ./support { breaking_hop, support_of }
@@ -37,11 +38,12 @@ pub fn advice(names: Names, chain: Chain) -> Text {
 }
 
 // Why the chain stopped supporting a translation, if it has.
-pub fn reason_for_break(chain: Chain, disputed: Set<LinkId>, unchecked: Set<LinkId>) -> Str? {
-  at = try breaking_hop(chain, disputed, unchecked)
-  if disputed.has(chain.hops[at].link) { return "Your sources disagree about this hop." }
-  if unchecked.has(chain.hops[at].link) {
-    return "This hop hasn’t been checked against your other sources."
+pub fn reason_for_break(chain: Chain, audit: Audit) -> Str? {
+  at = try breaking_hop(chain, audit)
+  match audit.standing_of(chain.hops[at].link) {
+    :disputed => return "Your sources disagree about this hop."
+    :unchecked => return "This hop hasn’t been checked against your other sources."
+    :cleared => {}
   }
 
   before = if at == 0 { none } else { chain.stages()[at - 1].possible.settled() }

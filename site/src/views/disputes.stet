@@ -11,7 +11,7 @@ import ./term { Term }
 import ./venn { Venn }
 
 pub view Disputes() {
-  live doubts = doubts_among(notebook.contradictions, notebook.network.links)
+  live doubts = doubts_among(notebook.audit.contradictions, notebook.network.links)
 
   <div class="stack" tabindex="-1">
     if not @doubts.is_empty() {
@@ -24,7 +24,7 @@ pub view Disputes() {
         <DoubtedLinks doubts={@doubts}/>
       </section>
     }
-    if notebook.contradictions.is_empty() and notebook.unchecked.is_empty() {
+    if notebook.audit.contradictions.is_empty() and notebook.audit.unchecked.is_empty() {
       is_any_aside = notebook.web.links.any((_, link) => link.is_aside())
       <div class="empty panel">
         <Icon name={icons.scale}/>
@@ -37,7 +37,7 @@ pub view Disputes() {
         }
       </div>
     }
-    for contradiction in notebook.contradictions key contradiction.link {
+    for contradiction in notebook.audit.contradictions key contradiction.link {
       <Dispute contradiction={contradiction}/>
     }
   </div>

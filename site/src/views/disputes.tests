@@ -130,7 +130,7 @@ test "when the search stops, the page says so, and vouches only through the link
   compare(tab, "t80", "t81")
   expect text_of(tab, ".headline") == "This chain supports a direct translation"
   open_screen(tab, "Links")
-  expect tab.is_visible(css("td .tag", text: "unchecked"))
+  expect tab.is_visible(css("td .tag[data-tone=warning]", text: "unchecked"))
 
   link(tab, "t10", "equal", "t11")
   expect text_of(tab, ".toast")

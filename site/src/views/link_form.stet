@@ -162,7 +162,7 @@ pub view LinkForm(id: LinkId? = none, from: MeaningId? = none, to: MeaningId? = 
       <textarea value={edit @entered.remark}></textarea>
     </label>
     if @original is some(seen) {
-      <Standing
+      <InForce
         seen={seen}
         on.set_aside={@setting_aside = value}
         on.restore={restore()}
@@ -189,7 +189,7 @@ pub view LinkForm(id: LinkId? = none, from: MeaningId? = none, to: MeaningId? = 
 }
 
 // Whether the link is in force, and the ways to change that.
-view Standing(seen: SeenLink, on.set_aside: Subject, on.restore, on.restore_source) {
+view InForce(seen: SeenLink, on.set_aside: Subject, on.restore, on.restore_source) {
   live by_source = notebook.web.links_by(seen.link.source)
 
   link = seen.link

@@ -46,14 +46,12 @@ pub view LinkTable() {
     view cell(row, field) {
       id = LinkId(row.id)
       hop = hop_from(notebook.web.links, notebook.web.link(id).from, id) else return
+      standing = notebook.audit.standing_of(id)
       match field {
         "from" => <Term id={hop.from}/>
         "to" => <Term id={hop.to}/>
-        "relation" if notebook.disputed.has(id) => <span>
-          "{row.relation} " <span class="tag" data-tone="danger">"disputed"</span>
-        </span>
-        "relation" if notebook.unchecked.has(id) => <span>
-          "{row.relation} " <span class="tag" data-tone="warning">"unchecked"</span>
+        "relation" if standing != :cleared => <span>
+          "{row.relation} " <span class="tag" data-tone={standing.tone}>{standing.name}</span>
         </span>
         "status" if not row.reason.is_empty() => <span class="aside">
           <span class="tag" data-tone="warning">{row.status}</span> " {row.reason}"

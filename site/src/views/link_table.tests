@@ -9,6 +9,7 @@ test "links are listed as they were recorded, and the disputed ones are marked" 
   tab = open_tab("/")
   open_screen(tab, "Links")
   expect tab.count(css("tbody button")) == 15 and tab.count(css("tbody .tag")) == 3
+  expect text_of(tab, "tbody .tag[data-tone=danger]") == "disputed | disputed | disputed"
   tab.click("Edit: notario (Spain) is equal to notary public (United States)")
   tab.click("Delete")
   expect tab.count(css("tbody button")) == 14 and tab.count(css("tbody .tag")) == 0

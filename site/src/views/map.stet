@@ -28,7 +28,7 @@ pub view WebMap(chain: Chain) {
         <g
           class="line"
           class.walked={chain.link_ids().has(line.link)}
-          class.disputed={notebook.disputed.has(line.link)}
+          class.disputed={notebook.audit.standing_of(line.link) == :disputed}
         >
           <path class="highlight" d={segment(line.from, line.to)}/>
           <Stroke relation={line.relation} from={line.from} to={line.to}/>

@@ -7,10 +7,10 @@ import ./venn { Venn }
 
 pub view Notices() {
   for i, text in notebook.unread_texts key i { <Unreadable text={text}/> }
-  if not notebook.unchecked.is_empty() {
+  if not notebook.audit.unchecked.is_empty() {
     <p class="alert warning unchecked" role="status">
       "The search for contradictions stopped at its limit, with "
-      "{notebook.unchecked.size.with_noun("link", "links")} unchecked. Nothing is vouched for "
+      "{notebook.audit.unchecked.size.with_noun("link", "links")} unchecked. Nothing is vouched for "
       "through an unchecked link, and the Links screen marks each. Settling the contradictions that "
       "were found may let it finish."
     </p>

@@ -50,7 +50,7 @@ pub view Onward(chain: Chain) {
 }
 
 view Choice(chain: Chain, hop: Hop) {
-  support = judge(chain.then(hop), notebook.disputed, notebook.unchecked)
+  support = judge(chain.then(hop), notebook.audit)
 
   <button class="plain choice" on.click={trail.step(hop)}>
     <Term id={hop.to}/>

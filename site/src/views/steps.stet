@@ -9,7 +9,7 @@ import ./grounds { EditLink }
 import ./term { Term }
 
 pub view Steps(chain: Chain) {
-  live break_at = breaking_hop(chain, notebook.disputed, notebook.unchecked)
+  live break_at = breaking_hop(chain, notebook.audit)
 
   <section class="panel" aria-labelledby="steps-title" tabindex="-1">
     <h2 id="steps-title">
@@ -18,13 +18,11 @@ pub view Steps(chain: Chain) {
     <ol class="steps">
       <li><Stop id={chain.start} is_last={false}/></li>
       for i, stage in chain.stages() key stage.end {
-        <li data-tone={judge(stage, notebook.disputed, notebook.unchecked).tone}>
+        <li data-tone={judge(stage, notebook.audit).tone}>
           <div class="hop">
             <div class="edit"><EditLink hop={chain.hops[i]}/></div>
             <HopDetails hop={chain.hops[i]}/>
-            if @break_at == i
-                and wording.reason_for_break(chain, notebook.disputed, notebook.unchecked)
-                  is some(reason) {
+            if @break_at == i and wording.reason_for_break(chain, notebook.audit) is some(reason) {
               <p class="break"><strong>"Support ends here. "</strong>{reason}</p>
             }
           </div>
@@ -56,11 +54,11 @@ view Stop(id: MeaningId, is_last: Bool, children: view()) {
 
 view HopDetails(hop: Hop) {
   link = notebook.web.link(hop.link)
+  standing = notebook.audit.standing_of(hop.link)
 
   <p class="effect">
     <strong>"{hop.relation.effect} the meaning"</strong>" · "<cite>{link.source}</cite>
-    if notebook.disputed.has(hop.link) { " " <span class="tag">"disputed"</span> }
-    if notebook.unchecked.has(hop.link) { " " <span class="tag">"unchecked"</span> }
+    if standing != :cleared { " " <span class="tag">{standing.name}</span> }
   </p>
   if not link.remark.is_empty() { <p class="muted">{link.remark}</p> }
 }

@@ -19,7 +19,7 @@ table headline(support: Support) -> Str {
 }
 
 pub view Verdict(chain: Chain, overruled: Overruled) {
-  support = judge(chain, notebook.disputed, notebook.unchecked)
+  support = judge(chain, notebook.audit)
 
   <section class="verdict panel" aria-label="Verdict" data-tone={support.tone}>
     <p class="headline" role="status">
