@@ -7,12 +7,13 @@ import widgets/toasts
 import ./editing
 import ./notebook
 import ./sample { sample_web }
+import ./saving
 import ./screens
 import ./trail
 import ./web { Web }
 
 pub fn download() {
-  notebook.catch_up()
+  saving.catch_up()
   name = "term-web-{time.date(Clock.now())}.json"
   Files.download(File([json.encode(notebook.web)], name))
 }
@@ -48,7 +49,7 @@ pub action load_sample() {
 }
 
 fn ask_and_replace(replacement: Web, question: Text) {
-  notebook.catch_up()
+  saving.catch_up()
   agreed = copy notebook.web
   if not notebook.is_sample and not agreed.meanings.is_empty() {
     meanings = agreed.meanings.size.with_noun("meaning", "meanings")

@@ -3,6 +3,7 @@ import widgets/dialog
 import widgets/toasts
 import ./link { Filled, Link, LinkId, MeaningId }
 import ./notebook
+import ./saving
 import ./trail
 import ./web { Meaning, Refusal, SeenLink, SeenMeaning }
 
@@ -48,7 +49,7 @@ pub fn change_meaning(seen: SeenMeaning, meaning: Meaning) {
 
 // Asks first if links would go too, and returns false if she declines.
 pub fn remove_meaning(seen: SeenMeaning) -> Bool {
-  notebook.catch_up()
+  saving.catch_up()
   notebook.web.check_meaning(seen)
   name = notebook.name(seen.id).text()
   links = notebook.web.links_of(seen.id)
@@ -104,7 +105,7 @@ pub fn restore(seen: SeenLink) {
 
 // Asks first, and returns false if she declines.
 pub fn set_source_aside(source: Text, reason: Filled) -> Bool {
-  notebook.catch_up()
+  saving.catch_up()
   links = notebook.web.links_by(source)
   count = links.count((_, link) => not link.is_aside()).with_noun("link", "links")
   if not await dialog.confirm(
@@ -123,7 +124,7 @@ pub fn set_source_aside(source: Text, reason: Filled) -> Bool {
 
 // Asks first, and returns false if she declines.
 pub fn restore_source(source: Text) -> Bool {
-  notebook.catch_up()
+  saving.catch_up()
   links = notebook.web.links_by(source)
   count = links.count((_, link) => link.is_aside()).with_noun("link", "links")
   if not await dialog.confirm(
@@ -150,7 +151,7 @@ fn report_on(link: LinkId, done: Str) {
 
 // Every change is announced through this, so that none is called done if it wasn't saved.
 fn announce(done: Str, kind: toasts.Kind = :info, caveat: Str? = none) {
-  if notebook.has_save_failed {
+  if saving.has_failed {
     also = caveat.map(it => " Also, {it}.") else ""
     toasts.show(
       "This browser couldn’t save that change, so a reload would lose it.{also}",

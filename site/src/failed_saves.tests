@@ -214,3 +214,15 @@ test "a tab that couldn't save warns of another's work, though it missed hearing
   wait(500ms)
   expect tab.has_text(css(".alert"), "will replace its work")
 }
+
+test "a second failed save neither raises the warning of another tab's work nor takes it down" {
+  set_time_limit(2m)
+  tab = open_web(web_of(2, []))
+  tab.set_storage_full(true)
+  record(tab, "dolo")
+  is_overtaken = each(true, false)
+  if is_overtaken { store_web(tab, web_of(1, []), is_heard: false) }
+  record(tab, "fianza")
+  wait(500ms)
+  expect tab.has_text(css(".alert"), "will replace its work") == is_overtaken
+}

@@ -2,11 +2,13 @@
 import ../backup
 import ../editing
 import ../notebook
+import ../overtaking
 import ../sample { has_sample_links }
+import ../saving
 import ./venn { Venn }
 
 pub view Notices() {
-  for i, text in notebook.unread_texts key i { <Unreadable text={text}/> }
+  for i, text in saving.unread_texts key i { <Unreadable text={text}/> }
   if not notebook.audit.unchecked.is_empty() {
     <p class="alert warning unchecked" role="status">
       "The search for contradictions stopped at its limit, with "
@@ -26,10 +28,10 @@ pub view Notices() {
 
 // This stays in view as she scrolls. A form covers the page, so it draws one of its own.
 pub view SaveWarning() {
-  if notebook.has_save_failed {
+  if saving.has_failed {
     <p class="alert danger unsaved" role="alert">
       "This browser couldn’t save your latest changes. Download a backup from File before you leave."
-      if notebook.is_overtaken {
+      if overtaking.is_overtaken {
         " Another tab has saved since, and your next change here will replace its work. "
         "Download a backup there too."
       }
@@ -47,7 +49,7 @@ view Unreadable(text: Text) {
     </p>
     <div class="row">
       <button on.click={backup.download_unread(text)}>"Download the saved text"</button>
-      <button class="ghost" on.click={notebook.dismiss_unread(text)}>"Dismiss this warning"</button>
+      <button class="ghost" on.click={saving.dismiss_unread(text)}>"Dismiss this warning"</button>
     </div>
   </div>
 }
