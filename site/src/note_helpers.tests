@@ -4,8 +4,9 @@ import ./budget { Limits }
 import ./chain { follow }
 import ./contradictions { find_contradictions }
 import ./finding { Finding }
+import ./full_note { FullNote, draft_full_note }
 import ./names { names_in }
-import ./note { Note, draft_note, links_not_followed }
+import ./note { links_not_followed }
 import ./note_phrases { Language }
 import ./overruled { Overruled }
 import ./routes { Network }
@@ -20,9 +21,14 @@ fn found_on(web: Web, path: [Int], limits: Limits) -> (Finding, Overruled) {
   (finding, overruled)
 }
 
-pub fn full_note_on(web: Web, path: [Int], language: Language, limits: Limits = Limits {}) -> Note {
+pub fn full_note_on(
+  web: Web,
+  path: [Int],
+  language: Language,
+  limits: Limits = Limits {},
+) -> FullNote {
   (finding, overruled) = found_on(web, path, limits)
-  draft_note(web, names_in(web), finding, overruled, language)
+  draft_full_note(web, names_in(web), finding, overruled, language)
 }
 
 pub fn short_note_on(web: Web, path: [Int], language: Language) -> Text {

@@ -1,6 +1,7 @@
 // The fixed words of a translator's note, in each language.
 import json { Json }
 import ./direction { kept_in_place }
+import ./note { Stance }
 import ./relation { Relation }
 
 pub table Language | label: Str | code: Literal | heading: Str         | basis: Str    | sense: Str {
@@ -10,33 +11,18 @@ pub table Language | label: Str | code: Literal | heading: Str         | basis: 
 
 pub Language is Json
 
-// Which of a note's two terms is known to cover cases that the other doesn't.
-pub type Excess = first | last | each
+// Some openings mention a term twice, and a note needn't write it the same way both times.
+pub data OpeningTerm { introduced: Text, repeated: Text }
 
-// What the note asserts.
-pub type Stance =
-  | established(Relation)
-  | different(excess: Excess, shares_cases: Bool)  // Several relations are left, but not equal.
-  | related                                        // They share some cases, and may be equal.
-  | unknown
-  | disputed
-  | unchecked  // The search for contradictions stopped short.
-
-// Some openings mention their terms twice. `again` has them for the second time, if they differ.
-pub fn opening(
-  language: Language,
-  stance: Stance,
-  first: Str,
-  last: Str,
-  again: (Str, Str)? = none,
-) -> Text {
+pub fn opening(language: Language, stance: Stance, first: OpeningTerm, last: OpeningTerm) -> Text {
   match language {
-    :english => english_opening(stance, first, last, again else (first, last))
-    :spanish => spanish_opening(stance, first, last, again else (first, last))
+    :english => english_opening(stance, first, last)
+    :spanish => spanish_opening(stance, first, last)
   }
 }
 
-fn english_opening(stance: Stance, first: Str, last: Str, again: (Str, Str)) -> Text {
+fn english_opening(stance: Stance, first_term: OpeningTerm, last_term: OpeningTerm) -> Text {
+  (first, last) = (first_term.introduced, last_term.introduced)
   match stance {
     :established(:equal) => "{first} and {last} are equivalent: they cover the same cases."
     :established(:broader) => "{first} is broader than {last}, which covers only some of its cases."
@@ -47,8 +33,8 @@ fn english_opening(stance: Stance, first: Str, last: Str, again: (Str, Str)) -> 
       "{first} must not be confused with {last}: they have no case in common."
     :different(excess, shares_cases) => {
       difference = match excess {
-        :first => "{again.0} covers cases that {again.1} does not"
-        :last => "{again.1} covers cases that {again.0} does not"
+        :first => "{first_term.repeated} covers cases that {last_term.repeated} does not"
+        :last => "{last_term.repeated} covers cases that {first_term.repeated} does not"
         :each => "each covers cases that the other does not"
       }
 
@@ -62,7 +48,8 @@ fn english_opening(stance: Stance, first: Str, last: Str, again: (Str, Str)) -> 
   }
 }
 
-fn spanish_opening(stance: Stance, first: Str, last: Str, again: (Str, Str)) -> Text {
+fn spanish_opening(stance: Stance, first_term: OpeningTerm, last_term: OpeningTerm) -> Text {
+  (first, last) = (first_term.introduced, last_term.introduced)
   match stance {
     :established(:equal) => "{first} y {last} son equivalentes: abarcan los mismos supuestos."
     :established(:broader) =>
@@ -75,8 +62,8 @@ fn spanish_opening(stance: Stance, first: Str, last: Str, again: (Str, Str)) -> 
       "{first} no debe confundirse con {last}: no comparten ningún supuesto."
     :different(excess, shares_cases) => {
       difference = match excess {
-        :first => "{again.0} abarca supuestos ajenos a {again.1}"
-        :last => "{again.1} abarca supuestos ajenos a {again.0}"
+        :first => "{first_term.repeated} abarca supuestos ajenos a {last_term.repeated}"
+        :last => "{last_term.repeated} abarca supuestos ajenos a {first_term.repeated}"
         :each => "cada término abarca supuestos ajenos al otro"
       }
 

@@ -4,8 +4,9 @@ import ./finding { Finding }
 import ./link { Link, LinkId, MeaningId }
 import ./mentions { Ends, can_stand_alone, introductions }
 import ./names { Name, Names }
-import ./note { cited_links, quoted, sourced, stance_on, stated_reason }
-import ./note_phrases { Language, in_quotes, not_followed_heading, opening }
+import ./note { cited_links, stance_on }
+import ./note_phrases { Language, OpeningTerm, not_followed_heading, opening }
+import ./note_wording { sourced, stated_reason, term_alone, term_with_country }
 import ./overruled { Overruled }
 import ./web { Web }
 
@@ -30,20 +31,8 @@ pub fn draft_short_note(
   claim result.opening == opening(
     language,
     stance_on(finding),
-    quoted(names[finding.trail.start], language),
-    quoted(names[finding.trail.end], language),
-    again: (
-      written(
-        names[finding.trail.start],
-        can_stand_alone(finding.trail.start, all, 1, names),
-        language,
-      ),
-      written(
-        names[finding.trail.end],
-        can_stand_alone(finding.trail.end, all, 1, names),
-        language,
-      ),
-    ),
+    due_opening_term(finding.trail.start, all, names, language),
+    due_opening_term(finding.trail.end, all, names, language),
   )
   claim result.basis.size == basis.size and result.not_followed.size == overruled.links.size
   claim every i, id in basis {
@@ -66,12 +55,8 @@ pub fn draft_short_note(
     opening: opening(
       language,
       stance_on(finding),
-      quoted(names[first], language),
-      quoted(names[last], language),
-      again: (
-        mention(first, 1, introduced, names, language),
-        mention(last, 1, introduced, names, language),
-      ),
+      opening_term(first, introduced, names, language),
+      opening_term(last, introduced, names, language),
     ),
     basis: List.filled_by(
       cited.size,
@@ -99,6 +84,31 @@ fn statements_of(web: Web, finding: Finding, overruled: [LinkId]) -> List<Ends> 
   [(finding.trail.start, finding.trail.end)] + links
 }
 
+// A term of the opening as it ought to read. The opening has introduced it when it comes again.
+spec fn due_opening_term(
+  id: MeaningId,
+  statements: [Ends],
+  names: Names,
+  language: Language,
+) -> OpeningTerm {
+  OpeningTerm {
+    introduced: term_with_country(names[id], language),
+    repeated: term_alone_if(can_stand_alone(id, statements, 1, names), names[id], language),
+  }
+}
+
+fn opening_term(
+  id: MeaningId,
+  introduced: Map<MeaningId, Int>,
+  names: Names,
+  language: Language,
+) -> OpeningTerm {
+  OpeningTerm {
+    introduced: term_with_country(names[id], language),
+    repeated: mention(id, 1, introduced, names, language),
+  }
+}
+
 // A link's line as it ought to read, once this many of the statements have been made.
 spec fn due_line(
   link: Link,
@@ -107,8 +117,9 @@ spec fn due_line(
   names: Names,
   language: Language,
 ) -> Text {
-  from = written(names[link.from], can_stand_alone(link.from, statements, made, names), language)
-  to = written(names[link.to], can_stand_alone(link.to, statements, made, names), language)
+  from =
+    term_alone_if(can_stand_alone(link.from, statements, made, names), names[link.from], language)
+  to = term_alone_if(can_stand_alone(link.to, statements, made, names), names[link.to], language)
   sourced(link, from, to, language)
 }
 
@@ -136,11 +147,11 @@ fn mention(
   names: Names,
   language: Language,
 ) -> Text {
-  written(names[id], introduced.get(id) is some(at) and at < made, language)
+  term_alone_if(introduced.get(id) is some(at) and at < made, names[id], language)
 }
 
-fn written(name: Name, is_alone: Bool, language: Language) -> Text {
-  if is_alone { in_quotes(language, name.term) } else { quoted(name, language) }
+fn term_alone_if(is_enough: Bool, name: Name, language: Language) -> Text {
+  if is_enough { term_alone(name, language) } else { term_with_country(name, language) }
 }
 
 // All that follows the heading.

@@ -1,8 +1,8 @@
 import random
 import ./bidi_model { as_displayed }
+import ./full_note { FullNote }
 import ./helpers { in_a_row, web_named, web_of, with_aside }
 import ./link { Filled, Link }
-import ./note { Note }
 import ./note_helpers { full_note_on, short_note_on }
 import ./path_model { Drawn, paths, tangle }
 import ./relation { Relation }
@@ -24,7 +24,7 @@ test "an opening that mentions its terms twice gives their countries once" {
 }
 
 // A slow model, which cuts the full note down as she would by hand. The web has no remarks.
-fn cut_down(full: Note) -> Text {
+fn cut_down(full: FullNote) -> Text {
   basis = full.basis.join(" ").replace("]. ", "]; ")
   var text = "{full.language.heading} {full.opening} {full.language.basis} {basis}"
   for i, line in full.not_followed {

@@ -3,7 +3,7 @@ import json { Json }
 import storage
 import widgets/toasts
 import ../finding { Finding }
-import ../note { Note, draft_note }
+import ../full_note { FullNote, draft_full_note }
 import ../note_phrases { Language }
 import ../notebook
 import ../overruled { Overruled }
@@ -30,7 +30,7 @@ action copy_note(text: Text) {
 }
 
 pub view NoteDraft(finding: Finding, overruled: Overruled) {
-  live full = draft_note(notebook.web, notebook.names, finding, overruled, @language.value)
+  live full = draft_full_note(notebook.web, notebook.names, finding, overruled, @language.value)
   live short = draft_short_note(notebook.web, notebook.names, finding, overruled, @language.value)
   live text = match @length.value {
     :full => @full.text()
@@ -60,14 +60,14 @@ pub view NoteDraft(finding: Finding, overruled: Overruled) {
     </header>
     <blockquote lang={@language.value.code}>
       match @length.value {
-        :full => <FullNote note={@full}/>
+        :full => <FullText note={@full}/>
         :short => <p class="short"><strong>{@short.language.heading}</strong>" {@short.body()}"</p>
       }
     </blockquote>
   </section>
 }
 
-view FullNote(note: Note) {
+view FullText(note: FullNote) {
   <p class="opening"><strong>{note.language.heading}</strong>" {note.opening}"</p>
   <p>{note.definitions}</p>
   <div class="basis">

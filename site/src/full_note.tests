@@ -2,13 +2,15 @@ import ./budget { Limits }
 import ./helpers { in_a_row, web_named, web_of }
 import ./link { Filled, Link }
 import ./names { names_in }
+import ./note { Stance }
 import ./note_helpers { full_note_on }
 import ./path_model { Drawn, facts_at, is_in_an_impossible_loop, paths, tangle }
+import ./relation { Relation }
 import ./venn_model { Number, can_all_be_true, facts_from, meaning_count, relations_left }
 import ./web { SeenLink }
 
 // The note on a trail through the terms t0, t1 and so on.
-fn note_after(steps: [Relation], language: Language) -> Note {
+fn note_after(steps: [Relation], language: Language) -> FullNote {
   web = web_of(steps.size + 1, in_a_row(steps))
   full_note_on(web, List.filled_by(steps.size, at => Int(at)), language)
 }
@@ -98,6 +100,10 @@ fn stance_for(left: [Relation]) -> Stance {
   }
 }
 
+fn in_quebec(term: Str) -> OpeningTerm {
+  OpeningTerm { introduced: "“{term}” (Quebec)", repeated: "“{term}” (Quebec)" }
+}
+
 test "on any trail, a note says what the undisputed links show, and its sources bear it out" (
   drawn: Drawn,
 ) {
@@ -112,7 +118,7 @@ test "on any trail, a note says what the undisputed links show, and its sources 
 
     if path.all(at => undisputed.has(facts[at])) {
       stance = stance_for(relations_left(undisputed, 0, 1))
-      expect note.opening == opening(:english, stance, "“t0” (Quebec)", "“t1” (Quebec)")
+      expect note.opening == opening(:english, stance, in_quebec("t0"), in_quebec("t1"))
       expect cited.all(fact => undisputed.has(fact))
       expect stance_for(relations_left(cited, 0, 1)) == stance
     } else {
@@ -221,6 +227,7 @@ test "no two meanings look the same, on the page or in a note" (drawn: List<(Num
   names = names_in(web)
   expect Set.of(names.map((_, name) => as_it_looks(name.text()))).size == ids.size
   for language in Language.all {
-    expect Set.of(ids.map(id => as_it_looks(quoted(names[id], language)))).size == ids.size
+    expect Set.of(ids.map(id => as_it_looks(term_with_country(names[id], language)))).size
+      == ids.size
   }
 }
