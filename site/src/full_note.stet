@@ -1,13 +1,13 @@
 // A translator's note in full, with her definitions and remarks and a numbered line for each link.
-import ./direction { kept_in_place }
 import ./finding { Finding }
 import ./link { LinkId }
-import ./names { Name, Names }
+import ./names { Names }
 import ./note { cited_links, stance_on }
 import ./note_phrases { Language, OpeningTerm, defines, not_followed_heading, opening }
-import ./note_wording { sourced, stated_reason, term_with_country, with_full_stop }
+import ./note_wording { sourced, stated_reason, term_with_country }
 import ./overruled { Overruled }
-import ./web { Meaning, Web }
+import ./quotes { QuotedMeaning, QuotedWeb }
+import ./web { Web }
 
 // The basis has a line for each recorded link that the note rests on.
 pub data FullNote {
@@ -26,31 +26,30 @@ pub fn draft_full_note(
   overruled: Overruled,
   language: Language,
 ) -> FullNote {
+  spec words = QuotedWeb(web, names)
   claim result.opening == opening(
     language,
     stance_on(finding),
-    always_with_country(names[finding.trail.start], language),
-    always_with_country(names[finding.trail.end], language),
+    always_with_country(words.meaning(finding.trail.start), language),
+    always_with_country(words.meaning(finding.trail.end), language),
   )
-  claim result.basis == cited_links(finding).map(id => citation(web, names, id, language))
-  claim result.not_followed == overruled.links.map(id => overruling(web, names, id, language))
+  claim result.basis == cited_links(finding).map(id => citation(words, id, language))
+  claim result.not_followed == overruled.links.map(id => overruling(words, id, language))
 
-  (first, last) = (finding.trail.start, finding.trail.end)
-  stance = stance_on(finding)
+  quoted = QuotedWeb(web, names)
+  (first, last) = (quoted.meaning(finding.trail.start), quoted.meaning(finding.trail.end))
   FullNote {
     language,
     opening: opening(
       language,
-      stance,
-      always_with_country(names[first], language),
-      always_with_country(names[last], language),
+      stance_on(finding),
+      always_with_country(first, language),
+      always_with_country(last, language),
     ),
-    definitions: [first, last]
-      .map(id => definition(web.meaning(id), names[id], language))
-      .join(" "),
-    basis: cited_links(finding).map(id => citation(web, names, id, language)),
+    definitions: "{definition(first, language)} {definition(last, language)}",
+    basis: cited_links(finding).map(id => citation(quoted, id, language)),
     not_followed_heading: not_followed_heading(language, overruled.has_stopped),
-    not_followed: overruled.links.map(id => overruling(web, names, id, language)),
+    not_followed: overruled.links.map(id => overruling(quoted, id, language)),
   }
 }
 
@@ -62,31 +61,31 @@ pub fn FullNote.text(self) -> Text {
   text
 }
 
-fn always_with_country(name: Name, language: Language) -> OpeningTerm {
-  term = term_with_country(name, language)
+fn always_with_country(meaning: QuotedMeaning, language: Language) -> OpeningTerm {
+  term = term_with_country(meaning, language)
   OpeningTerm { introduced: term, repeated: term }
 }
 
-fn definition(meaning: Meaning, name: Name, language: Language) -> Text {
-  account = if meaning.definition.is_blank() {
-    with_full_stop(meaning.source)
+fn definition(meaning: QuotedMeaning, language: Language) -> Text {
+  account = if meaning.definition is some(words) {
+    "{meaning.source.text()}: {words.with_full_stop()}"
   } else {
-    "{kept_in_place(meaning.source)}: {with_full_stop(meaning.definition)}"
+    meaning.source.with_full_stop()
   }
 
-  defines(language, term_with_country(name, language), account)
+  defines(language, term_with_country(meaning, language), account)
 }
 
 // A remark is about its own link's two meanings, which needn't be the note's, so it stays with
 // them.
-fn citation(web: Web, names: Names, id: LinkId, language: Language) -> Text {
+fn citation(web: QuotedWeb, id: LinkId, language: Language) -> Text {
   link = web.link(id)
-  (from, to) =
-    (term_with_country(names[link.from], language), term_with_country(names[link.to], language))
+  from = term_with_country(web.meaning(link.from), language)
+  to = term_with_country(web.meaning(link.to), language)
   line = "{sourced(link, from, to, language)}."
-  if link.remark.is_blank() { line } else { "{line} {with_full_stop(link.remark)}" }
+  if link.remark is some(remark) { "{line} {remark.with_full_stop()}" } else { line }
 }
 
-fn overruling(web: Web, names: Names, id: LinkId, language: Language) -> Text {
-  "{citation(web, names, id, language)} {stated_reason(web.link(id), language)}"
+fn overruling(web: QuotedWeb, id: LinkId, language: Language) -> Text {
+  "{citation(web, id, language)} {stated_reason(web.link(id), language)}"
 }

@@ -225,9 +225,10 @@ test "no two meanings look the same, on the page or in a note" (drawn: List<(Num
   web = web_named(drawn.map(((term, country)) => (terms[term], places[country])), [])
   ids = web.meanings.keys()
   names = names_in(web)
+  quoted = QuotedWeb(web, names)
   expect Set.of(names.map((_, name) => as_it_looks(name.text()))).size == ids.size
   for language in Language.all {
-    expect Set.of(ids.map(id => as_it_looks(term_with_country(names[id], language)))).size
+    expect Set.of(ids.map(id => as_it_looks(term_with_country(quoted.meaning(id), language)))).size
       == ids.size
   }
 }

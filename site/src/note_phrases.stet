@@ -1,6 +1,5 @@
 // The fixed words of a translator's note, in each language.
 import json { Json }
-import ./direction { kept_in_place }
 import ./note { Stance }
 import ./relation { Relation }
 
@@ -83,10 +82,10 @@ table shared(language: Language, shares_cases: Bool) -> Str {
   :spanish | false => "Las fuentes citadas no acreditan que compartan supuesto alguno"
 }
 
-pub fn in_quotes(language: Language, term: Str) -> Text {
+pub fn in_quotation_marks(language: Language, term: Str) -> Text {
   match language {
-    :english => "“{kept_in_place(term)}”"
-    :spanish => "«{kept_in_place(term)}»"
+    :english => "“{term}”"
+    :spanish => "«{term}»"
   }
 }
 

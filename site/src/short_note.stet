@@ -1,13 +1,14 @@
 // A translator's note as one paragraph, for the foot of a page.
 import unicode
 import ./finding { Finding }
-import ./link { Link, LinkId, MeaningId }
+import ./link { LinkId, MeaningId }
 import ./mentions { Ends, can_stand_alone, introductions }
-import ./names { Name, Names }
+import ./names { Names }
 import ./note { cited_links, stance_on }
 import ./note_phrases { Language, OpeningTerm, not_followed_heading, opening }
 import ./note_wording { sourced, stated_reason, term_alone, term_with_country }
 import ./overruled { Overruled }
+import ./quotes { QuotedLink, QuotedMeaning, QuotedWeb }
 import ./web { Web }
 
 pub data ShortNote {
@@ -28,26 +29,27 @@ pub fn draft_short_note(
   // It takes the full note's stance and cites its links, in the same order.
   spec all = statements_of(web, finding, overruled.links)
   spec basis = cited_links(finding)
+  spec words = QuotedWeb(web, names)
   claim result.opening == opening(
     language,
     stance_on(finding),
-    due_opening_term(finding.trail.start, all, names, language),
-    due_opening_term(finding.trail.end, all, names, language),
+    due_opening_term(words, finding.trail.start, all, names, language),
+    due_opening_term(words, finding.trail.end, all, names, language),
   )
   claim result.basis.size == basis.size and result.not_followed.size == overruled.links.size
   claim every i, id in basis {
-    result.basis[i] == due_line(web.link(id), all, 1 + i, names, language)
+    result.basis[i] == due_line(words, id, all, 1 + i, names, language)
   }
 
   claim every i, id in overruled.links {
     result.not_followed[i] == with_reason(
-      due_line(web.link(id), all, 1 + basis.size + i, names, language),
-      web.link(id),
+      due_line(words, id, all, 1 + basis.size + i, names, language),
+      words.link(id),
       language,
     )
   }
 
-  (first, last) = (finding.trail.start, finding.trail.end)
+  quoted = QuotedWeb(web, names)
   cited = cited_links(finding)
   introduced = introductions(statements_of(web, finding, overruled.links), names)
   ShortNote {
@@ -55,17 +57,15 @@ pub fn draft_short_note(
     opening: opening(
       language,
       stance_on(finding),
-      opening_term(first, introduced, names, language),
-      opening_term(last, introduced, names, language),
+      opening_term(quoted, finding.trail.start, introduced, language),
+      opening_term(quoted, finding.trail.end, introduced, language),
     ),
-    basis: List.filled_by(
-      cited.size,
-      i => line(web.link(cited[i]), 1 + i, introduced, names, language),
-    ),
+    basis: List.filled_by(cited.size, i => line(quoted, cited[i], 1 + i, introduced, language)),
     not_followed_heading: not_followed_heading(language, overruled.has_stopped),
     not_followed: List.filled_by(overruled.links.size, i => {
-      link = web.link(overruled.links[i])
-      with_reason(line(link, 1 + cited.size + i, introduced, names, language), link, language)
+      id = overruled.links[i]
+      statement = line(quoted, id, 1 + cited.size + i, introduced, language)
+      with_reason(statement, quoted.link(id), language)
     }),
   }
 }
@@ -86,72 +86,77 @@ fn statements_of(web: Web, finding: Finding, overruled: [LinkId]) -> List<Ends> 
 
 // A term of the opening as it ought to read. The opening has introduced it when it comes again.
 spec fn due_opening_term(
+  web: QuotedWeb,
   id: MeaningId,
   statements: [Ends],
   names: Names,
   language: Language,
 ) -> OpeningTerm {
   OpeningTerm {
-    introduced: term_with_country(names[id], language),
-    repeated: term_alone_if(can_stand_alone(id, statements, 1, names), names[id], language),
-  }
-}
-
-fn opening_term(
-  id: MeaningId,
-  introduced: Map<MeaningId, Int>,
-  names: Names,
-  language: Language,
-) -> OpeningTerm {
-  OpeningTerm {
-    introduced: term_with_country(names[id], language),
-    repeated: mention(id, 1, introduced, names, language),
+    introduced: term_with_country(web.meaning(id), language),
+    repeated: term_alone_if(can_stand_alone(id, statements, 1, names), web.meaning(id), language),
   }
 }
 
 // A link's line as it ought to read, once this many of the statements have been made.
 spec fn due_line(
-  link: Link,
+  web: QuotedWeb,
+  id: LinkId,
   statements: [Ends],
   made: Int,
   names: Names,
   language: Language,
 ) -> Text {
-  from =
-    term_alone_if(can_stand_alone(link.from, statements, made, names), names[link.from], language)
-  to = term_alone_if(can_stand_alone(link.to, statements, made, names), names[link.to], language)
+  link = web.link(id)
+  is_from_alone = can_stand_alone(link.from, statements, made, names)
+  is_to_alone = can_stand_alone(link.to, statements, made, names)
+  from = term_alone_if(is_from_alone, web.meaning(link.from), language)
+  to = term_alone_if(is_to_alone, web.meaning(link.to), language)
   sourced(link, from, to, language)
+}
+
+fn opening_term(
+  web: QuotedWeb,
+  id: MeaningId,
+  introduced: Map<MeaningId, Int>,
+  language: Language,
+) -> OpeningTerm {
+  OpeningTerm {
+    introduced: term_with_country(web.meaning(id), language),
+    repeated: mention(web, id, 1, introduced, language),
+  }
 }
 
 fn line(
-  link: Link,
+  web: QuotedWeb,
+  id: LinkId,
   made: Int,
   introduced: Map<MeaningId, Int>,
-  names: Names,
   language: Language,
 ) -> Text {
-  from = mention(link.from, made, introduced, names, language)
-  to = mention(link.to, made, introduced, names, language)
+  link = web.link(id)
+  from = mention(web, link.from, made, introduced, language)
+  to = mention(web, link.to, made, introduced, language)
   sourced(link, from, to, language)
 }
 
-fn with_reason(statement: Str, link: Link, language: Language) -> Text {
+fn with_reason(statement: Str, link: QuotedLink, language: Language) -> Text {
   "{statement}. {stated_reason(link, language)}"
 }
 
 // A term as it's written once this many statements have been made.
 fn mention(
+  web: QuotedWeb,
   id: MeaningId,
   made: Int,
   introduced: Map<MeaningId, Int>,
-  names: Names,
   language: Language,
 ) -> Text {
-  term_alone_if(introduced.get(id) is some(at) and at < made, names[id], language)
+  term_alone_if(introduced.get(id) is some(at) and at < made, web.meaning(id), language)
 }
 
-fn term_alone_if(is_enough: Bool, name: Name, language: Language) -> Text {
-  if is_enough { term_alone(name, language) } else { term_with_country(name, language) }
+fn term_alone_if(is_enough: Bool, meaning: QuotedMeaning, language: Language) -> Text {
+  if is_enough { term_alone(meaning, language) } else { term_with_country(meaning, language) }
 }
 
 // All that follows the heading.

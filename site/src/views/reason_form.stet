@@ -1,9 +1,9 @@
 // Asking why a link or a whole source is set aside.
 import unicode
-import ../direction { kept_in_place }
 import ../editing { Subject }
 import ../link { Filled }
 import ../notebook
+import ../quotes { QuotedLink }
 import ./form_frame { FormFrame }
 
 pub view ReasonForm(subject: Subject, on.save, on.close) {
@@ -63,7 +63,8 @@ fn describe(subject: Subject) -> Text? {
   match subject {
     :link(seen) => {
       (from, to) = (try notebook.names.get(seen.link.from), try notebook.names.get(seen.link.to))
-      "{from.text()} {seen.link.relation.phrase} {to.text()} [{kept_in_place(seen.link.source)}]."
+      link = QuotedLink(seen.link)
+      "{from.text()} {link.relation.phrase} {to.text()} [{link.source.text()}]."
     }
     :source(source) => "Every link by “{source}” that’s in force."
   }
