@@ -1,9 +1,11 @@
 // Finding the links that can't all be true.
 import ./budget { Budget, Limits, OutOfSteps }
 import ./chain { Chain }
+import ./inquiry { is_unrebutted }
 import ./link { Hop, LinkId, Links }
-import ./rebuttal { is_suspect, is_unrebutted, quick_rebuttal, rebuttal }
+import ./rebuttal { quick_rebuttal, rebuttal }
 import ./routes { Network }
+import ./survey { one_survey_finds_a_way }
 
 // A link, and a chain of other links between the same two meanings that rules out what it says.
 pub type Contradiction { pub readonly link: LinkId, pub readonly against: Chain }
@@ -142,7 +144,8 @@ fn suspects_in(network: Network, edit budget: Budget) -> List<Hop> {
       suspects.has(done) or is_unrebutted(done, network.links)
     }
 
-    if (is_suspect(network, hop, edit budget) catch OutOfSteps(_) { true }) { suspects.push(hop) }
+    is_suspect = one_survey_finds_a_way(network, hop, edit budget) catch OutOfSteps(_) { true }
+    if is_suspect { suspects.push(hop) }
   }
 
   suspects

@@ -8,9 +8,9 @@ import ./coverage {
   World, covers_something, is_true, share_a_case, the_listed_links_are_enough, true_relation,
 }
 import ./finding { Finding }
+import ./inquiry { is_unrebutted }
 import ./link { Hop, LinkId, Links }
 import ./overruled { Overruled, has_nothing_idle, is_enough, overruled_by }
-import ./rebuttal { is_unrebutted }
 import ./relation { Possible, Relation }
 import ./routes { Network }
 import ./web { Web }

@@ -1,13 +1,14 @@
 // Finding the set-aside links that a note has to own up to.
 import ./budget { Budget, Limits, OutOfSteps }
 import ./chain { Chain }
+import ./inquiry { rebuts }
 import ./link { Hop, LinkId, Links }
-import ./rebuttal { rebuts, rebuttal }
+import ./rebuttal { rebuttal }
 import ./routes { Network }
 import ./variations { variations }
 
 // Whether the chain and this link make an impossible loop, which visits no meaning twice.
-spec fn rules_out(chain: Chain, id: LinkId, links: Links) -> Bool {
+spec fn rebuts_link(chain: Chain, id: LinkId, links: Links) -> Bool {
   link = links.get(id) else return false
   rebuts(chain, Hop { link: id, from: link.from, relation: link.relation, to: link.to }, links)
 }
@@ -20,7 +21,7 @@ spec fn is_aside(id: LinkId, links: Links) -> Bool {
 pub spec fn is_enough(listed: [LinkId], basis: [LinkId], links: Links) -> Bool {
   every id in basis {
     every chain: Chain {
-      if rules_out(chain, id, links) and chain.hops.any(hop => is_aside(hop.link, links)) {
+      if rebuts_link(chain, id, links) and chain.hops.any(hop => is_aside(hop.link, links)) {
         any hop in chain.hops { listed.has(hop.link) }
       }
     }
@@ -32,7 +33,7 @@ pub spec fn has_nothing_idle(listed: [LinkId], basis: [LinkId], links: Links) ->
   every member in listed {
     is_aside(member, links) and any chain: Chain {
       chain.goes_by(member)
-        and (any id in basis { rules_out(chain, id, links) })
+        and (any id in basis { rebuts_link(chain, id, links) })
         and every hop in chain.hops {
           if is_aside(hop.link, links) { listed.has(hop.link) }
         }
@@ -52,7 +53,7 @@ pub fn overruled_by(basis: [LinkId], whole: Network, limits: Limits = Limits {})
   aside = whole.links.keys().filter(id => whole.links[id].is_aside())
   if aside.is_empty() { return Overruled {} }
 
-  var budget = Budget(limits.full)
+  var budget = Budget(limits.not_followed)
   loops = impossible_loops(basis, whole, aside, edit budget) catch OutOfSteps(_) {
     return Overruled { links: aside, has_stopped: true }
   }
@@ -78,7 +79,7 @@ fn given_up_by(loops: [Chain], links: Links) -> List<LinkId> {
 proof fn what_is_given_up_will_do(listed: [LinkId], loops: [Chain], basis: [LinkId], links: Links) {
   require every id: LinkId { listed.has(id) == is_given_up(id, loops, links) }
   require every chain in loops {
-    any id in basis { rules_out(chain, id, links) }
+    any id in basis { rebuts_link(chain, id, links) }
   }
 
   require every id in basis { has_no_loop_left(id, loops, links) }
@@ -98,7 +99,7 @@ fn impossible_loops(
 ) -> List<Chain> {
   claim if succeeds {
     every chain in result {
-      any id in basis { rules_out(chain, id, whole.links) }
+      any id in basis { rebuts_link(chain, id, whole.links) }
     }
   }
 
@@ -110,7 +111,7 @@ fn impossible_loops(
   for at, id in basis {
     invariant is_what_is_left(rest.links, loops, whole.links)
     invariant every chain in loops {
-      any other in basis { rules_out(chain, other, whole.links) }
+      any other in basis { rebuts_link(chain, other, whole.links) }
     }
 
     invariant every done in basis[..at] { has_no_loop_left(done, loops, whole.links) }
@@ -120,7 +121,7 @@ fn impossible_loops(
     while rebuttal(rest, doubted, edit budget) is some(against) {
       invariant is_what_is_left(rest.links, loops, whole.links)
       invariant every chain in loops {
-        any other in basis { rules_out(chain, other, whole.links) }
+        any other in basis { rebuts_link(chain, other, whole.links) }
       }
 
       invariant every done in basis[..at] { has_no_loop_left(done, loops, whole.links) }
@@ -139,7 +140,7 @@ fn impossible_loops(
 // Whether every impossible loop through this link has lost a link that was given up.
 spec fn has_no_loop_left(id: LinkId, loops: [Chain], links: Links) -> Bool {
   every chain: Chain {
-    if rules_out(chain, id, links) {
+    if rebuts_link(chain, id, links) {
       any hop in chain.hops { is_given_up(hop.link, loops, links) }
     }
   }

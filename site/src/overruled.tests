@@ -67,7 +67,7 @@ test "a search that stops lists every link that's aside, and says so" {
   links = with_aside(web_of(4, facts), [1, 2]).links
   ids = links.keys()
   expect overruled_by([ids[0]], Network(links)) == Overruled { links: [ids[1]] }
-  expect overruled_by([ids[0]], Network(links), limits: Limits { full: each(0, 10, 40) })
+  expect overruled_by([ids[0]], Network(links), limits: Limits { not_followed: each(0, 10, 40) })
     == Overruled { links: [ids[1], ids[2]], has_stopped: true }
 }
 

@@ -1,6 +1,6 @@
 import ./budget { Limits }
 import ./helpers { links_of }
-import ./link { LinkId }
+import ./link { LinkId, MeaningId }
 import ./path_model { Drawn, is_in_an_impossible_loop, tangle }
 import ./venn_model { facts_from }
 

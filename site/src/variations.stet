@@ -5,11 +5,10 @@
 // between the two. It may miss some loops, which `rebuttal` then finds.
 import ./budget { Budget }
 import ./chain { Chain, follow }
+import ./inquiry { Inquiry, Place, rebuts }
 import ./link { Hop, LinkId, MeaningId, hop_from }
-import ./rebuttal { rebuts }
 import ./relation { Possible }
 import ./routes { Network }
-import ./sharing { Inquiry, Place }
 
 // For each meaning that a search has reached, one way there for each conclusion.
 type Ways = Map<MeaningId, List<Chain>>

@@ -1,5 +1,5 @@
 // Why a chain that allows distinct can be dropped once it leaves the meanings that share a case.
-part of sharing
+part of inquiry
 
 // Whether the hop leads to a place that has been seen, or to one that shows no case in common.
 spec fn is_covered(seen: Set<Place>, from: Place, hop: Hop) -> Bool {
@@ -50,11 +50,11 @@ proof fn the_rest_are_astray(seen: Set<Place>, doubted: Hop, links: Links) {
   claim every place: Place { stays_among(seen, place) or is_astray(place, doubted, links) }
 
   prove every chain: Chain {
-    if rules_out(chain, doubted, links) {
+    if ends_at_odds(chain, doubted, links) {
       every count in 0..=chain.hops.size { stays_among(seen, place_after(chain, count)) }
     }
   } by {
-    if rules_out(chain, doubted, links) {
+    if ends_at_odds(chain, doubted, links) {
       prove every count in 0..=chain.hops.size { stays_among(seen, place_after(chain, count)) } by {
         one_side_shares_a_case(
           seen,

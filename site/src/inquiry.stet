@@ -1,4 +1,5 @@
-// Narrowing the search for an impossible loop to the neighborhood of the doubted link.
+// What every search for an impossible loop starts from: the link that's doubted, what would rebut
+// it, and the neighborhood in which that's worth looking for.
 //
 // A loop is only impossible if, at each of its meanings, at least one of its two sides shows a case
 // in common with where it began. So a chain that allows distinct need only be followed through the
@@ -9,7 +10,33 @@ import ./link { Hop, Links, MeaningId }
 import ./relation { Possible, Relation }
 import ./routes { Network }
 
-part proofs/sharing
+part proofs/inquiry
+
+// Whether the chain leaves from where the doubted hop does, by other recorded links.
+pub spec fn sets_out(chain: Chain, doubted: Hop, links: Links) -> Bool {
+  chain.start == doubted.from
+    and chain.rests_on(links)
+    and chain.never_doubles_back()
+    and not chain.goes_by(doubted.link)
+}
+
+// Whether the chain and the doubted hop make an impossible loop.
+pub spec fn rebuts(chain: Chain, doubted: Hop, links: Links) -> Bool {
+  sets_out(chain, doubted, links)
+    and chain.end == doubted.to
+    and not chain.possible.has(doubted.relation)
+}
+
+pub spec fn is_unrebutted(doubted: Hop, links: Links) -> Bool {
+  every chain: Chain { not rebuts(chain, doubted, links) }
+}
+
+// Whether no rebuttal begins with `so_far`.
+pub spec fn is_hopeless(so_far: Chain, doubted: Hop, links: Links) -> Bool {
+  every chain: Chain {
+    not (chain.begins_with(so_far) and rebuts(chain, doubted, links))
+  }
+}
 
 // Where a chain has got to, and what it allows there.
 pub data Place { meaning: MeaningId, possible: Possible }
@@ -25,14 +52,15 @@ pub spec fn place_after(chain: Chain, count: Int) -> Place {
   }
 }
 
-spec fn rules_out(chain: Chain, doubted: Hop, links: Links) -> Bool {
+// This asks less than `rebuts`. The chain may start anywhere, double back or use the doubted link.
+spec fn ends_at_odds(chain: Chain, doubted: Hop, links: Links) -> Bool {
   chain.rests_on(links) and chain.end == doubted.to and not chain.possible.has(doubted.relation)
 }
 
-// Whether no chain that rules out the doubted hop passes through this place.
+// Whether no chain that ends at odds with the doubted hop passes through this place.
 pub spec fn is_astray(place: Place, doubted: Hop, links: Links) -> Bool {
   every chain: Chain {
-    if rules_out(chain, doubted, links) {
+    if ends_at_odds(chain, doubted, links) {
       every count in 0..=chain.hops.size { place_after(chain, count) != place }
     }
   }
