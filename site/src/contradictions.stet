@@ -134,10 +134,7 @@ fn suspects_in(network: Network, edit budget: Budget) -> List<Hop> {
     if is_as_recorded(hop, network.links) { result.has(hop) or is_unrebutted(hop, network.links) }
   }
 
-  newest_first = network.links
-    .map((id, link) => Hop { link: id, from: link.from, relation: link.relation, to: link.to })
-    .reversed()
-
+  newest_first = network.links.map((id, link) => link.as_hop(id)).reversed()
   var suspects = List<Hop>()
   for at, hop in newest_first {
     invariant every done in newest_first[..at] {

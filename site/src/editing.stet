@@ -103,41 +103,48 @@ pub fn restore(seen: SeenLink) {
   report_on(seen.id, "Restored the link")
 }
 
-// Asks first, and returns false if she declines.
-pub fn set_source_aside(source: Text, reason: Filled) -> Bool {
-  saving.catch_up()
-  links = notebook.web.links_by(source)
-  count = links.count((_, link) => not link.is_aside()).with_noun("link", "links")
-  if not await dialog.confirm(
-    "Set aside {count} by “{source}”?",
+// What she's asked before a change, and told after it.
+data Exchange { question: Text, detail: Text, accept: Text, decline: Text, done: Text }
+
+fn on_setting_aside(count: Str, source: Str) -> Exchange {
+  Exchange {
+    question: "Set aside {count} by “{source}”?",
     detail: "Any that are already aside keep their own reasons, and links that you record later will be in force.",
     accept: "Set them aside",
     decline: "Leave them in force",
-  ) {
+    done: "Set {count} aside",
+  }
+}
+
+fn on_restoring(count: Str, source: Str) -> Exchange {
+  Exchange {
+    question: "Restore {count} by “{source}”?",
+    detail: "Your reasons for setting them aside won’t be kept.",
+    accept: "Restore them",
+    decline: "Leave them aside",
+    done: "Restored {count}",
+  }
+}
+
+// Sets a whole source aside, or with no reason restores it. Asks first, and returns false if she
+// declines.
+pub fn set_source_reason(source: Text, reason: Filled?) -> Bool {
+  saving.catch_up()
+  links = notebook.web.links_by(source)
+  is_restoring = reason is none
+  count = links.count((_, link) => link.is_aside() == is_restoring).with_noun("link", "links")
+  Exchange { question, detail, accept, decline, done } = if is_restoring {
+    on_restoring(count, source)
+  } else {
+    on_setting_aside(count, source)
+  }
+
+  if not await dialog.confirm(question, detail: detail, accept: accept, decline: decline) {
     return false
   }
 
   notebook.change(it => it.set_source_reason(source, links, reason))
-  announce("Set {count} aside")
-  true
-}
-
-// Asks first, and returns false if she declines.
-pub fn restore_source(source: Text) -> Bool {
-  saving.catch_up()
-  links = notebook.web.links_by(source)
-  count = links.count((_, link) => link.is_aside()).with_noun("link", "links")
-  if not await dialog.confirm(
-    "Restore {count} by “{source}”?",
-    detail: "Your reasons for setting them aside won’t be kept.",
-    accept: "Restore them",
-    decline: "Leave them aside",
-  ) {
-    return false
-  }
-
-  notebook.change(it => it.set_source_reason(source, links, none))
-  announce("Restored {count}")
+  announce(done)
   true
 }
 

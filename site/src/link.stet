@@ -27,6 +27,11 @@ pub fn Link.is_aside(self) -> Bool { @reason is not none }
 // A link, read in the direction that it's being followed.
 pub data Hop { link: LinkId, from: MeaningId, relation: Relation, to: MeaningId }
 
+// The link as a hop, in the direction that she recorded it.
+pub fn Link.as_hop(self, id: LinkId) -> Hop {
+  Hop { link: id, from: @from, relation: @relation, to: @to }
+}
+
 pub fn Hop.reversed(self) -> Hop {
   Hop { link: @link, from: @to, relation: @relation.reversed(), to: @from }
 }
@@ -46,10 +51,6 @@ pub fn hop_from(links: Links, from: MeaningId, id: LinkId) -> Hop? {
   }
 
   link = try links.get(id)
-  if link.from == from {
-    return Hop { link: id, from, relation: link.relation, to: link.to }
-  }
-
-  if link.to != from { return none }
-  Hop { link: id, from, relation: link.relation.reversed(), to: link.from }
+  if link.from == from { return link.as_hop(id) }
+  if link.to == from { link.as_hop(id).reversed() } else { none }
 }

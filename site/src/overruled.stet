@@ -116,8 +116,7 @@ fn impossible_loops(
 
     invariant every done in basis[..at] { has_no_loop_left(done, loops, whole.links) }
 
-    link = whole.links[id]
-    doubted = Hop { link: id, from: link.from, relation: link.relation, to: link.to }
+    doubted = whole.links[id].as_hop(id)
     while rebuttal(rest, doubted, edit budget) is some(against) {
       invariant is_what_is_left(rest.links, loops, whole.links)
       invariant every chain in loops {

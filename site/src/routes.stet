@@ -29,10 +29,8 @@ pub fn Network.new(links: Links) -> Network {
       }
     }
 
-    (from, relation, to) = (link.from, link.relation, link.to)
-    exits.get_or_insert(from, []).push(Hop { link: id, from, relation, to })
-    exits.get_or_insert(to, [])
-      .push(Hop { link: id, from: to, relation: relation.reversed(), to: from })
+    exits.get_or_insert(link.from, []).push(link.as_hop(id))
+    exits.get_or_insert(link.to, []).push(link.as_hop(id).reversed())
   }
 
   Network { links, exits }

@@ -24,7 +24,12 @@ pub fn one_survey_finds_a_way(network: Network, doubted: Hop, edit budget: Budge
 }
 
 // This is false only if no rebuttal begins with `so_far`. It's false more often than one survey is.
-pub fn split_surveys_find_a_way(network: Network, so_far: Chain, inquiry: Inquiry, edit budget: Budget) -> Bool {
+pub fn split_surveys_find_a_way(
+  network: Network,
+  so_far: Chain,
+  inquiry: Inquiry,
+  edit budget: Budget,
+) -> Bool {
   proved require inquiry.misses_nothing(network.links)
   claim if succeeds and not result { is_hopeless(so_far, inquiry.doubted, network.links) }
 

@@ -2,7 +2,7 @@
 import icons { Icon }
 import ../contradictions { Contradiction }
 import ../doubts { doubts_among }
-import ../link { Hop, hop_from }
+import ../link { Hop }
 import ../notebook
 import ../relation { Possible }
 import ../wording { summary }
@@ -45,7 +45,7 @@ pub view Disputes() {
 
 pub view Dispute(contradiction: Contradiction) {
   against = contradiction.against
-  direct = hop_from(notebook.web.links, against.start, contradiction.link) else return
+  direct = notebook.web.links.get(contradiction.link)?.as_hop(contradiction.link) else return
 
   <section class="dispute panel">
     <h2>"Sources disagree on " <Term id={against.start}/> " and " <Term id={against.end}/></h2>

@@ -1,7 +1,7 @@
 import icons { Icon }
 import ../doubts { Doubt }
 import ../editing
-import ../link { Hop, hop_from }
+import ../link { Hop }
 import ../notebook
 import ../wording { statement }
 import ./term { Term }
@@ -17,8 +17,7 @@ pub view Grounds(hops: [Hop], offers_aside: Bool = false) {
 pub view DoubtedLinks(doubts: [Doubt]) {
   <ol class="grounds">
     for doubt in doubts {
-      links = notebook.network.links
-      hop = hop_from(links, links[doubt.link].from, doubt.link) else continue
+      hop = notebook.web.link(doubt.link).as_hop(doubt.link)
       <Ground hop={hop} offers_aside={true}>
         <span class="tag" data-tone="danger">"in {doubt.count.with_commas()} contradictions"</span>
       </Ground>

@@ -99,7 +99,7 @@ pub view LinkForm(id: LinkId? = none, from: MeaningId? = none, to: MeaningId? = 
   action restore_source(source: Text) {
     skip if running
 
-    is_restored = await editing.restore_source(source) catch refusal {
+    is_restored = await editing.set_source_reason(source, none) catch refusal {
       @problem = editing.explain(refusal)
       return
     }

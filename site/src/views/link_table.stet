@@ -1,6 +1,6 @@
 import fields
 import extra/data_table { DataTable, column }
-import ../link { LinkId, hop_from }
+import ../link { LinkId }
 import ../notebook
 import ./grounds { EditLink }
 import ./term { Term }
@@ -45,7 +45,7 @@ pub view LinkTable() {
   <DataTable table={@table} label="Links">
     view cell(row, field) {
       id = LinkId(row.id)
-      hop = hop_from(notebook.web.links, notebook.web.link(id).from, id) else return
+      hop = notebook.web.link(id).as_hop(id)
       standing = notebook.audit.standing_of(id)
       match field {
         "from" => <Term id={hop.from}/>

@@ -24,7 +24,7 @@ pub view ReasonForm(subject: Subject, on.save, on.close) {
 
     match copy subject {
       :link(seen) => editing.set_aside(seen, reason)
-      :source(source) => if not await editing.set_source_aside(source, reason) { return }
+      :source(source) => if not await editing.set_source_reason(source, reason) { return }
     } catch refusal {
       @problem = editing.explain(refusal)
       return
