@@ -26,7 +26,7 @@ pub action open_file(file: File) {
   queue if running
 
   if json.try_decode<Web>(await Files.read_text(file) else "") is some(opened)
-      and opened.has_sound_ids() {
+      and opened.has_plausible_next_id() {
     await ask_and_replace(opened, "Replace your web with this backup?")
   } else {
     toasts.show(

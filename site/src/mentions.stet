@@ -14,7 +14,7 @@ spec fn are_namesakes(id: MeaningId, other: MeaningId, names: Names) -> Bool {
   id != other
     and names.has(id)
     and names.has(other)
-    and names[id].spelling() == names[other].spelling()
+    and names[id].namesake_key() == names[other].namesake_key()
 }
 
 // The reader has met this meaning, and no other in the whole note could be taken for it.
@@ -34,13 +34,13 @@ pub fn introductions(statements: [Ends], names: Names) -> Map<MeaningId, Int> {
   }
 
   firsts = first_mentions(statements)
-  shared = shared_spellings(firsts.keys(), names)
+  shared = shared_keys(firsts.keys(), names)
   prove every id, _ in firsts {
-    shared.has(names[id].spelling())
+    shared.has(names[id].namesake_key())
       == any other: MeaningId { firsts.has(other) and are_namesakes(id, other, names) }
   }
 
-  firsts.filter((id, _) => not shared.has(names[id].spelling()))
+  firsts.filter((id, _) => not shared.has(names[id].namesake_key()))
 }
 
 fn first_mentions(statements: [Ends]) -> Map<MeaningId, Int> {
@@ -71,30 +71,31 @@ fn first_mentions(statements: [Ends]) -> Map<MeaningId, Int> {
   firsts
 }
 
-fn shared_spellings(meanings: [MeaningId], names: Names) -> Set<Text> {
+fn shared_keys(meanings: [MeaningId], names: Names) -> Set<Text> {
   claim every id in meanings {
     names.has(id)
-      and result.has(names[id].spelling()) == meanings.any(other => are_namesakes(id, other, names))
+      and result.has(names[id].namesake_key())
+        == meanings.any(other => are_namesakes(id, other, names))
   }
 
   var owners = Map<Text, MeaningId>(), shared = Set<Text>()
   for at, id in meanings {
     invariant every spelled, owner in owners {
-      meanings.has(owner) and names.has(owner) and names[owner].spelling() == spelled
+      meanings.has(owner) and names.has(owner) and names[owner].namesake_key() == spelled
     }
 
     invariant every done in meanings[..at] {
       names.has(done)
-        and owners.has(names[done].spelling())
-        and (owners[names[done].spelling()] == done or shared.has(names[done].spelling()))
+        and owners.has(names[done].namesake_key())
+        and (owners[names[done].namesake_key()] == done or shared.has(names[done].namesake_key()))
     }
 
     invariant every spelled in shared {
       owners.has(spelled) and meanings.any(other => are_namesakes(owners[spelled], other, names))
     }
 
-    spelling = names[id].spelling()
-    if owners.get_or_insert(spelling, id) != id { shared.add(spelling) }
+    namesake_key = names[id].namesake_key()
+    if owners.get_or_insert(namesake_key, id) != id { shared.add(namesake_key) }
   }
 
   shared

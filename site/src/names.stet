@@ -1,5 +1,12 @@
 // How meanings are told apart on the page. A term is always shown with its country, and if a
 // country has several senses of one term, they're numbered.
+//
+// Terms are compared in three ways. Two meanings are:
+// - senses of one term, which are numbered, if their terms and countries read the same;
+// - namesakes, which keep their countries in a short note, if their terms read the same but for
+//   capitals and apostrophes;
+// - lookalikes, which the page points out, if their terms are the same but for capitals and
+//   accents.
 import text_search
 import unicode
 import ./countries { country_named }
@@ -21,23 +28,23 @@ fn as_read(text: Str) -> Text {
   unicode.words(unicode.nfc(visible)).join(" ")
 }
 
-// The term as a reader would tell it from another, which isn't by its capitals or the shape of an
-// apostrophe. Turkish pairs i with İ and ı with I, so all four count as one letter.
-pub fn Name.spelling(self) -> Text {
+// Namesakes have the same key. Turkish pairs i with İ and ı with I, so all four count as one
+// letter.
+pub fn Name.namesake_key(self) -> Text {
   folded = unicode.nfc(unicode.fold_full(as_read(@term))).replace("i\u{307}", "i").replace("ı", "i")
   unicode.split_where(folded, c => c is '’' | '‘' | 'ʼ').join("'")
 }
 
-// Meanings with the same heading are senses of one term. A note translates a country's name, so
-// Spain and España have to count as one.
-fn heading_of(meaning: Meaning) -> (Text, Text) {
+// Senses of one term have the same key. A note translates a country's name, so Spain and
+// España have to count as one.
+fn sense_key(meaning: Meaning) -> (Text, Text) {
   country = as_read(meaning.country)
   (as_read(meaning.term), country_named(country)?.english else country)
 }
 
 pub fn names_in(web: Web) -> Names {
   var senses = Map<(Text, Text), List<MeaningId>>()
-  for id, meaning in web.meanings { senses.get_or_insert(heading_of(meaning), []).push(id) }
+  for id, meaning in web.meanings { senses.get_or_insert(sense_key(meaning), []).push(id) }
 
   var names: Names = Map()
   for _, ids in senses {
@@ -50,10 +57,9 @@ pub fn names_in(web: Web) -> Names {
   names
 }
 
-// The meanings that are spelled like this term, ignoring case and accents.
-pub fn spelled_like(names: Names, term: Str) -> List<MeaningId> {
-  spelling = text_search.fold(term.trim())
-  names.keys().filter(id => text_search.fold(names[id].term) == spelling)
+pub fn lookalikes_of(names: Names, term: Str) -> List<MeaningId> {
+  folded = text_search.fold(term.trim())
+  names.keys().filter(id => text_search.fold(names[id].term) == folded)
 }
 
 // The meanings whose names have every word that was typed, ignoring case and accents. Those whose

@@ -23,3 +23,18 @@ test "a capital or an apostrophe doesn't make two terms senses of one" {
   web = web_named(terms.map(term => (term, "France")), [])
   expect names_in(web).all((_, name) => name.sense is none)
 }
+
+test "senses, namesakes and lookalikes each overlook their own differences" {
+  (other, answers): (Filled, (Bool, Bool, Bool)) = each(
+    ("de\u{301}lit d'initié", (true, true, true)),
+    ("Délit d'initié", (false, true, true)),
+    ("delit d'initie", (false, false, true)),
+    ("délit", (false, false, false)),
+  )
+  names = names_in(web_named([("délit d'initié", "France"), (other, "Francia")], []))
+  [first, second] = names.values() else panic("the web has two meanings")
+  are_senses = first.sense is not none
+  are_namesakes = first.namesake_key() == second.namesake_key()
+  are_lookalikes = lookalikes_of(names, first.term).size == 2
+  expect (are_senses, are_namesakes, are_lookalikes) == answers
+}

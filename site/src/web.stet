@@ -91,7 +91,7 @@ pub fn Web.check_chosen(self, ends: [SeenMeaning]) {
 // No one records this many, so a backup whose next id is higher has been damaged.
 const highest_next_id = 1 << 53
 
-pub fn Web.has_sound_ids(self) -> Bool { @next_id <= highest_next_id }
+pub fn Web.has_plausible_next_id(self) -> Bool { @next_id <= highest_next_id }
 
 // The count stops at its highest, and goes on with the ids below that aren't in use. So it can't
 // overflow, and a web whose backup opens never grows into one whose backup doesn't.

@@ -2,7 +2,7 @@ import unicode
 import ../countries { Country }
 import ../editing
 import ../link { Filled, MeaningId }
-import ../names { spelled_like }
+import ../names { lookalikes_of }
 import ../notebook
 import ../web { Meaning }
 import ../wording { listed }
@@ -95,7 +95,7 @@ pub view MeaningForm(id: MeaningId?, on.add: MeaningId, on.close) {
 }
 
 view SameSpelling(term: Str, id: MeaningId?) {
-  others = spelled_like(notebook.names, term).filter(other => other != id)
+  others = lookalikes_of(notebook.names, term).filter(other => other != id)
 
   if not others.is_empty() {
     <p class="same-spelling muted">

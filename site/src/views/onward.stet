@@ -3,7 +3,7 @@ import icons { Icon }
 import ../chain { Chain }
 import ../editing
 import ../link { Hop, MeaningId }
-import ../names { spelled_like }
+import ../names { lookalikes_of }
 import ../notebook
 import ../support { judge }
 import ../trail
@@ -64,7 +64,7 @@ view Choice(chain: Chain, hop: Hop) {
 // The meanings that are spelled like this one, and that no link in force joins to it.
 view Lookalikes(id: MeaningId) {
   live linked = notebook.network.hops_from(id).map(hop => hop.to)
-  live alike = spelled_like(notebook.names, notebook.name(id).term)
+  live alike = lookalikes_of(notebook.names, notebook.name(id).term)
 
   for other in @alike {
     if other == id or @linked.has(other) { continue }
