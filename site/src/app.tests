@@ -2,11 +2,32 @@ import random
 import test_tabs { BrowserTab, css, open_tab }
 import ./link { Filled, Link }
 import ./sample { sample_web }
-import ./page_helpers { compare, edit_link, open_screen, open_web, set_aside, store_web, text_of }
+import ./page_helpers {
+  compare, edit_link, hop_to, open_screen, open_web, set_aside, stops, store_web, text_of,
+}
 import ./relation { Relation }
 import ./web { Meaning, SeenMeaning, Web }
 
 with test_tabs
+
+test "the example in README.md runs as it's shown" {
+  tab = open_tab("/")
+  compare(tab, "hurto", "vol")
+  expect stops(tab) == ["hurto (Spain)", "robo (Mexico)", "vol (France)"]
+  expect text_of(tab, ".headline") == "This chain supports a translation with a note"
+  tab.click("Short")
+  tab.click("Copy note")
+  expect tab.copied()
+    == "Translator’s note: “hurto” (Spain) is narrower than “vol” (France), which also covers other "
+      + "cases. Basis: “hurto” is narrower than “robo” (Mexico) [Sample handbook]; "
+      + "“robo” is equal to “vol” [Sample dictionary]."
+
+  hop_to(tab, "theft (England and Wales)")
+  hop_to(tab, "robbery (England and Wales)")
+  expect text_of(tab, ".headline") == "This chain no longer supports a translation"
+  compare(tab, "notario", "notary public")
+  expect tab.count(css(".dispute")) == 1
+}
 
 test "the screens are offered in order, with a count of the contradictions" {
   expect open_tab("/").texts(css("[role=tab]"))

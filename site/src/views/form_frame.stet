@@ -45,7 +45,8 @@ pub view FormFrame(
   }
 }
 
-// dialog.confirm won't do here, since it leaves Escape to the browser.
+// dialog.confirm won't do here, since it leaves Escape to the browser, and repeated presses don't
+// reliably close it over a form.
 view DiscardQuestion(on.discard, on.decline) {
   <dialog.AlertDialog
     aria-label="Discard your changes?"
